@@ -1,0 +1,47 @@
+// These tests run the real server on a simulated network, disk and clock.
+import json
+import server/scenarios { TestClient, anonymous, as_user, kill, start }
+
+const analyst_token = "a-long-token-for-the-tests"
+
+fn with_server(scene: fn()) {
+  scenarios.run(main, settings: ["ANALYST_TOKENS=thandi:{analyst_token}"], scene)
+}
+
+fn analyst() -> TestClient {
+  as_user("thandi").with_header("authorization", "Bearer {analyst_token}")
+}
+
+// Returns the new study's path. Its runs cost 1, 2 and 6, and it promotes one in two.
+fn new_study(budget: Int, name: Str = "visits") -> Text {
+  plan = json.object().put("name", name).put("levels", [1, 3, 9]).put("promote_one_in", 2)
+  id = analyst().post("/studies", plan.put("budget", budget).finish()).text_at("id")
+  "/studies/{id}"
+}
+
+test "a study is saved, and only analysts see it" with scenarios {
+  with_server(() => {
+    study = new_study(budget: 100)
+    kill()
+    start([])
+    expect analyst().get(study).int_at("spending.available") == 100
+    expect anonymous().get(study).status() == 401
+    expect analyst().get("/studies/unknown").status() == 404
+  })
+}
+
+test "a study needs rising levels, a real share and a budget in range" with scenarios {
+  with_server(() => {
+    for fields in [
+      `"levels":[],"budget":9`,
+      `"levels":[0,1],"budget":9`,
+      `"levels":[3,3],"budget":9`,
+      `"levels":[3,1],"budget":9`,
+      `"levels":[1,3],"budget":-1`,
+      `"levels":[1,3],"budget":9223372036854775807`,
+      `"levels":[1,3],"budget":9,"promote_one_in":1`,
+    ] {
+      expect analyst().post("/studies", `{"name":"a",` + fields + "}").status() == 400
+    }
+  })
+}

@@ -1,0 +1,40 @@
+// The stored data, and the rules that every change has to pass.
+import server/saved_state { Tx }
+import server/store
+import ./budget { Budget, Effort }
+
+pub type Name = Text where 1 <= it.char_count() <= 200
+
+// The total effort that a candidate has had by the end of each level.
+pub type Levels = List<Effort> where is_ladder(it), "must be 1 to 32 rising efforts above 0"
+
+fn is_ladder(efforts: [Effort]) -> Bool {
+  1 <= efforts.size <= 32
+    and efforts[0] > 0
+    and every i in 1..efforts.size { efforts[i - 1] < efforts[i] }
+}
+
+// The top share of a level is the best one in this many of its results.
+pub type OneIn = Int where 2 <= it <= 1_000_000
+
+pub data Study { name: Name, levels: Levels, promote_one_in: OneIn, budget: Budget }
+
+pub type State { pub studies: store.Table<Text, Study> = store.Table() }
+pub State is store.Tables
+
+pub const database = saved_state.Database<State>.new()
+
+pub State is saved_state.Stored {
+  fn rules(before: State, after: State, edit tx: Tx) {
+    State { studies } = after  // A new table won't compile until it's listed here.
+
+    plans_are_fixed = studies.all_changes(before.studies, (_, was, now) => keeps_plan(was, now))
+    tx.guard_rule("a study keeps its levels and its top share", plans_are_fixed)
+  }
+}
+
+fn keeps_plan(was: Study?, now: Study?) -> Bool {
+  earlier = was else return true
+  later = now else return false
+  later.levels == earlier.levels and later.promote_one_in == earlier.promote_one_in
+}
