@@ -8,11 +8,13 @@ import server/config
 import server/http
 import server/saved_state
 import ./access
+import ./candidates
 import ./state { database }
 import ./studies
 
 fn add_routes(edit router: http.Router<Text>) {
   studies.add_routes(edit router)
+  candidates.add_routes(edit router)
   router.health("/healthz", () => true)
 }
 

@@ -45,3 +45,28 @@ test "a study needs rising levels, a real share and a budget in range" with scen
     }
   })
 }
+
+// Adds candidates whose settings are {"window":1}, {"window":2} and so on.
+fn add_candidates(study: Str, count: Int) {
+  settings = List.filled_by(count, i => "\{\"window\":{i + 1}}").join(",")
+  expect analyst().post("{study}/candidates", "\{\"settings\":[{settings}]}").status() == 201
+}
+
+test "candidates are numbered in order, and keep their settings exactly" with scenarios {
+  with_server(() => {
+    study = new_study(budget: 100)
+    add_candidates(study, 2)
+    added = analyst().post("{study}/candidates", `{"settings":[{"rate":0.10000000000000000001}]}`)
+    expect added.int_at("first") == 3 and added.int_at("last") == 3
+    expect analyst().get("{study}/candidates/3").body.contains(`{"rate":0.10000000000000000001}`)
+    expect analyst().get("{study}/candidates/4").status() == 404
+
+    page = analyst().get("{study}/candidates?limit=2")
+    expect page.int_at("items.size") == 2 and page.int_at("items.1.settings.window") == 2
+    rest = analyst().get("{study}/candidates?from={page.text_at("next")}")
+    expect rest.int_at("items.0.number") == 3 and rest.json_at("next") == "null"
+
+    expect analyst().post("{study}/candidates", `{"settings":[]}`).status() == 400
+    expect analyst().post("/studies/unknown/candidates", `{"settings":[1]}`).status() == 404
+  })
+}

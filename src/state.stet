@@ -1,4 +1,5 @@
 // The stored data, and the rules that every change has to pass.
+import json { RawJson }
 import server/saved_state { Tx }
 import server/store
 import ./budget { Budget, Effort }
@@ -19,17 +20,49 @@ pub type OneIn = Int where 2 <= it <= 1_000_000
 
 pub data Study { name: Name, levels: Levels, promote_one_in: OneIn, budget: Budget }
 
-pub type State { pub studies: store.Table<Text, Study> = store.Table() }
+// A position in a study's `levels`.
+pub type Level = Int where 0 <= it < 32
+
+// A study's candidates are numbered from 1, in the order that they were added.
+pub type Number = Int
+
+// How far a candidate has got at its current level.
+pub type Stage = untried
+
+pub data Candidate { level: Level = 0, stage: Stage = :untried }
+
+// Every key that has parts begins with the study's id.
+pub type State {
+  pub studies: store.Table<Text, Study> = store.Table(),
+  pub candidates: store.Table<(Text, Number), Candidate> = store.Table(),
+  pub settings: store.Table<(Text, Number), Text> = store.Table(),  // JSON, exactly as it was sent
+}
+
 pub State is store.Tables
+
+pub fn State.add_candidate(edit self, study_id: Str, settings: Str) {
+  number = @candidates.count_under(study_id) + 1
+  @candidates.insert((study_id, number), Candidate {})
+  @settings.insert((study_id, number), settings)
+}
+
+pub fn State.settings_of(self, study_id: Str, number: Number) -> RawJson {
+  text = @settings.get((study_id, number)) else panic("every candidate has settings")
+  RawJson.read_json(text) else panic("settings are saved as JSON")
+}
 
 pub const database = saved_state.Database<State>.new()
 
 pub State is saved_state.Stored {
   fn rules(before: State, after: State, edit tx: Tx) {
-    State { studies } = after  // A new table won't compile until it's listed here.
+    // A new table won't compile until it's listed here.
+    State { studies, candidates: _, settings } = after
 
     plans_are_fixed = studies.all_changes(before.studies, (_, was, now) => keeps_plan(was, now))
     tx.guard_rule("a study keeps its levels and its top share", plans_are_fixed)
+
+    settings_are_fixed = settings.all_old_rows(before.settings, _ => false)
+    tx.guard_rule("a candidate keeps its settings", settings_are_fixed)
   }
 }
 

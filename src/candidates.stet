@@ -1,0 +1,54 @@
+// The routes by which analysts add candidates and see how each has fared.
+import error
+import json { Json, RawJson }
+import server/http { Created, Reply, Request, Response }
+import server/verbs { Verbs }
+import ./access { Analyst }
+import ./paging { Listing, Wanted }
+import ./state { Candidate, database, Number, State }
+
+pub fn add_routes(edit router: http.Router<Text>) {
+  router.with(http.Options { max_body: 16 << 20, cpu: 5s }, group => {
+    group.write("POST /studies/:id/candidates", add)
+  })
+
+  router.read("GET /studies/:id/candidates", list)
+  router.read("GET /studies/:id/candidates/:number", show)
+}
+
+type Settings = RawJson where it.text().size <= 65_536, "must be at most 64 KiB of JSON"
+type Batch = List<Settings> where 1 <= it.size <= 10_000, "must have 1 to 10,000 items"
+
+data NewCandidates is Json { settings: Batch }
+data Added is Json { first: Number, last: Number }
+
+fn add(analyst: Analyst, request: Request, id: Str, new: NewCandidates) -> Response {
+  database.write(request, analyst, (state, _) => {
+    _ = error.found(state.studies.get(id))
+    first = state.candidates.count_under(id) + 1
+    for settings in new.settings { state.add_candidate(id, settings.text()) }
+    Created(Added { first, last: state.candidates.count_under(id) }).respond()
+  })
+}
+
+data CandidateView is Json { number: Number, settings: RawJson, level: Int }
+
+fn view_of(state: State, study_id: Str, number: Number, candidate: Candidate) -> CandidateView {
+  CandidateView { number, settings: state.settings_of(study_id, number), level: candidate.level }
+}
+
+fn list(_: Analyst, request: Request, id: Str, wanted: Wanted) -> Listing<CandidateView> {
+  database.read(request, state => {
+    _ = error.found(state.studies.get(id))
+    rows = state.candidates.all().under(id)
+    paging.listing(rows.page(wanted.from, wanted.limit, ((_, number), candidate) => {
+      view_of(state, id, number, candidate)
+    }))
+  })
+}
+
+fn show(_: Analyst, request: Request, id: Str, number: Number) -> CandidateView {
+  database.read(request, state => {
+    view_of(state, id, number, error.found(state.candidates.get((id, number))))
+  })
+}
