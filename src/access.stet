@@ -1,13 +1,26 @@
 // Who is calling, and what they may reach.
+import codec
 import server/auth
 import server/config
 import server/http
+import ./state { database }
 
 pub const analyst_role = 1
 
 // Analysts work for the unit, and may see and manage every study.
 pub type Analyst = http.Staff<Text>
 
+// A machine's key works only on routes with these options, and an analyst's token doesn't.
+pub const for_machines = http.Options { caller_kinds: ["machine"] }
+
 pub fn sign_in(analysts: config.Tokens, request: http.SignInRequest) -> auth.SignIn<Text> {
-  auth.by_proof(auth.verify_token(request.bearer(), analysts), analyst_role)
+  if auth.verify_token(request.bearer(), analysts) is some(proof) {
+    return auth.by_proof(proof, analyst_role)
+  }
+
+  auth.restrict_to_routes_of_kind("machine", auth.by_hash(request.bearer(), hash => {
+    (id, _) =
+      database.state().machines.find(it => it.key_hash, codec.hex(hash)) else return :unknown
+    :found(id, 0)
+  }))
 }

@@ -9,12 +9,14 @@ import server/http
 import server/saved_state
 import ./access
 import ./candidates
+import ./machines
 import ./state { database }
 import ./studies
 
 fn add_routes(edit router: http.Router<Text>) {
   studies.add_routes(edit router)
   candidates.add_routes(edit router)
+  machines.add_routes(edit router)
   router.health("/healthz", () => true)
 }
 
@@ -26,7 +28,7 @@ fn main() {
   http_config = http.Config {
     max_body: 65_536,
     staff_role: access.analyst_role,
-    logged_params: ["id"],
+    logged_params: ["id", "machine_id"],
   }
 
   // Check the settings first, since opening the data may upgrade it, and that can't be undone.

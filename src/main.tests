@@ -70,3 +70,23 @@ test "candidates are numbered in order, and keep their settings exactly" with sc
     expect analyst().post("/studies/unknown/candidates", `{"settings":[1]}`).status() == 404
   })
 }
+
+// Returns a client that has the new machine's key, and the machine's path.
+fn enroll(study: Str, name: Str = "rig") -> (TestClient, Text) {
+  reply = analyst().post("{study}/machines", json.object().put("name", name).finish())
+  client = as_user(name).with_header("authorization", "Bearer {reply.text_at("key")}")
+  (client, "{study}/machines/{reply.text_at("id")}")
+}
+
+test "a machine is listed until and after it's revoked, and is never an analyst" with scenarios {
+  with_server(() => {
+    (study, other) = (new_study(budget: 100), new_study(budget: 100))
+    (machine, path) = enroll(study)
+    expect machine.get(study).status() == 401
+    expect analyst().get("{other}/machines").int_at("items.size") == 0
+    expect analyst().delete(path.replace(study, other)).status() == 404
+    expect analyst().get("{study}/machines").json_at("items.0.revoked") == "false"
+    expect analyst().delete(path).status() == 204
+    expect analyst().get("{study}/machines").json_at("items.0.revoked") == "true"
+  })
+}

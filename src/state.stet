@@ -1,4 +1,5 @@
 // The stored data, and the rules that every change has to pass.
+import error
 import json { RawJson }
 import server/saved_state { Tx }
 import server/store
@@ -31,11 +32,24 @@ pub type Stage = untried
 
 pub data Candidate { level: Level = 0, stage: Stage = :untried }
 
+// An outside machine, which works on one study. It has no key once it's been revoked.
+pub data Machine { study: Text, name: Name, key_hash: Text? }
+
+pub data MachineIndexes { study: store.Index<Text>, key_hash: store.Index<Text> }
+
+pub MachineIndexes is store.Indexes<Text, Machine> {
+  fn add_keys(edit self, _id: Text, machine: Machine) {
+    @study.add(machine.study)
+    if machine.key_hash is some(hash) { @key_hash.add_unique(hash) }
+  }
+}
+
 // Every key that has parts begins with the study's id.
 pub type State {
   pub studies: store.Table<Text, Study> = store.Table(),
   pub candidates: store.Table<(Text, Number), Candidate> = store.Table(),
   pub settings: store.Table<(Text, Number), Text> = store.Table(),  // JSON, exactly as it was sent
+  pub machines: store.Table<Text, Machine, store.InMemory, MachineIndexes> = store.Table(),
 }
 
 pub State is store.Tables
@@ -54,9 +68,15 @@ pub fn State.settings_of(self, study_id: Str, number: Number) -> RawJson {
 pub const database = saved_state.Database<State>.new()
 
 pub State is saved_state.Stored {
+  // A key may be revoked while a request that used it is under way.
+  fn check_caller(self, user: saved_state.AppUser, _now: Moment) {
+    hash = user.key_hash else return
+    if @machines.get(user.id)?.key_hash != hash { fail error.new(401, code: "key_revoked") }
+  }
+
   fn rules(before: State, after: State, edit tx: Tx) {
     // A new table won't compile until it's listed here.
-    State { studies, candidates: _, settings } = after
+    State { studies, candidates: _, settings, machines: _ } = after
 
     plans_are_fixed = studies.all_changes(before.studies, (_, was, now) => keeps_plan(was, now))
     tx.guard_rule("a study keeps its levels and its top share", plans_are_fixed)

@@ -1,0 +1,53 @@
+// The routes by which analysts give outside machines a key to one study, and take it away.
+import codec
+import error
+import json { Json }
+import server/auth
+import server/http { Created, Reply, Request, Response }
+import server/verbs { Verbs }
+import ./access { Analyst }
+import ./paging { Listing, Wanted }
+import ./state { database, Machine, Name }
+
+pub fn add_routes(edit router: http.Router<Text>) {
+  router.write("POST /studies/:id/machines", enroll)
+  router.read("GET /studies/:id/machines", list)
+  router.write("DELETE /studies/:id/machines/:machine_id", revoke)
+}
+
+data MachineView is Json { id: Text, name: Text, revoked: Bool }
+
+fn view_of(id: Str, machine: Machine) -> MachineView {
+  MachineView { id, name: machine.name, revoked: machine.key_hash is none }
+}
+
+data NewMachine is Json { name: Name }
+
+fn enroll(analyst: Analyst, request: Request, id: Str, new: NewMachine) -> Response {
+  key = auth.new_token()
+  database.write(request, analyst, (state, tx) => {
+    _ = error.found(state.studies.get(id))
+    machine_id = tx.new_id()
+    machine = Machine { study: id, name: new.name, key_hash: codec.hex(key.hash) }
+    state.machines.insert(machine_id, machine)
+    Created(view_of(machine_id, machine)).respond().with_token("key", key)
+  })
+}
+
+fn list(_: Analyst, request: Request, id: Str, wanted: Wanted) -> Listing<MachineView> {
+  database.read(request, state => {
+    _ = error.found(state.studies.get(id))
+    rows = state.machines.all_with_key(it => it.study, id)
+    paging.listing(rows.page(wanted.from, wanted.limit, (key, machine) => view_of(key, machine)))
+  })
+}
+
+// The row stays, so that analysts can still tell which machine made each run.
+fn revoke(analyst: Analyst, request: Request, id: Str, machine_id: Str) -> Response {
+  database.write(request, analyst, (state, tx) => {
+    if state.machines.get(machine_id)?.study != id { fail error.not_found() }
+    _ = state.machines.update(machine_id, machine => { machine.key_hash = none })
+    tx.allow_when_full()
+    http.empty(204)
+  })
+}
