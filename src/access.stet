@@ -3,7 +3,8 @@ import codec
 import server/auth
 import server/config
 import server/http
-import ./state { database }
+import server/saved_state { Tx }
+import ./state { database, State }
 
 pub const analyst_role = 1
 
@@ -23,4 +24,10 @@ pub fn sign_in(analysts: config.Tokens, request: http.SignInRequest) -> auth.Sig
       database.state().machines.find(it => it.key_hash, codec.hex(hash)) else return :unknown
     :found(id, 0)
   }))
+}
+
+// The only study that the machine making this change may work on.
+pub fn study_of_machine(state: State, tx: Tx) -> Text {
+  machine = state.machines.get(tx.user_id) else panic("a machine that has signed in is stored")
+  machine.study
 }

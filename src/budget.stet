@@ -20,3 +20,12 @@ pub Budget is Equal
 pub fn Budget.new(limit: Effort) -> Budget { Budget { limit } }
 
 pub fn Budget.available(self) -> Effort { @limit - @spent - @claimed }
+
+pub fn Budget.covers(self, effort: Effort) -> Bool { effort <= @available() }
+
+// Holds `effort` for a run that's starting.
+pub fn Budget.hold(edit self, effort: Effort) {
+  require @covers(effort)
+
+  @claimed += effort
+}

@@ -12,11 +12,13 @@ import ./candidates
 import ./machines
 import ./state { database }
 import ./studies
+import ./work
 
 fn add_routes(edit router: http.Router<Text>) {
   studies.add_routes(edit router)
   candidates.add_routes(edit router)
   machines.add_routes(edit router)
+  work.add_routes(edit router)
   router.health("/healthz", () => true)
 }
 

@@ -1,6 +1,7 @@
 // These tests run the real server on a simulated network, disk and clock.
 import json
-import server/scenarios { TestClient, anonymous, as_user, kill, start }
+import tasks
+import server/scenarios { Reply, TestClient, anonymous, as_user, kill, start }
 
 const analyst_token = "a-long-token-for-the-tests"
 
@@ -88,5 +89,54 @@ test "a machine is listed until and after it's revoked, and is never an analyst"
     expect analyst().get("{study}/machines").json_at("items.0.revoked") == "false"
     expect analyst().delete(path).status() == 204
     expect analyst().get("{study}/machines").json_at("items.0.revoked") == "true"
+  })
+}
+
+// Returns a new study's path, and a machine that works on it.
+fn ready_study(budget: Int, candidates: Int) -> (Text, TestClient) {
+  study = new_study(budget)
+  add_candidates(study, candidates)
+  (study, enroll(study).0)
+}
+
+fn claim_run(machine: TestClient) -> Reply { machine.post("/runs", "") }
+
+// Returns the effort that's spent, and the effort that's claimed.
+fn spending(study: Str) -> (Int, Int) {
+  reply = analyst().get(study)
+  (reply.int_at("spending.spent"), reply.int_at("spending.claimed"))
+}
+
+test "a machine claims the candidates in order, until there are none" with scenarios {
+  with_server(() => {
+    (study, machine) = ready_study(budget: 100, candidates: 2)
+    for number in 1..=2 {
+      run = claim_run(machine)
+      expect run.int_at("candidate") == number and run.int_at("settings.window") == number
+      expect run.int_at("level") == 0 and run.int_at("effort") == 1
+    }
+
+    expect claim_run(machine).status() == 204
+    expect spending(study) == (0, 2)
+  })
+}
+
+test "machines that claim at once get different candidates, within the budget" with scenarios {
+  with_server(() => {
+    (study, _) = ready_study(budget: 2, candidates: 5)
+    machines = List.filled_by(4, i => enroll(study, "rig{i}").0)
+    replies = simulate(only: [], () => tasks.map_index(4, i => claim_run(machines[i])))
+    runs = replies.filter(reply => reply.status() == 201)
+    expect runs.map(run => run.int_at("candidate")).sorted() == [1, 2]
+    expect spending(study) == (0, 2)
+  })
+}
+
+test "only a machine whose key is current can claim" with scenarios {
+  with_server(() => {
+    (study, _) = ready_study(budget: 100, candidates: 2)
+    (machine, path) = enroll(study)
+    expect analyst().delete(path).status() == 204
+    for caller in [machine, analyst(), anonymous()] { expect claim_run(caller).status() == 401 }
   })
 }

@@ -24,13 +24,54 @@ pub data Study { name: Name, levels: Levels, promote_one_in: OneIn, budget: Budg
 // A position in a study's `levels`.
 pub type Level = Int where 0 <= it < 32
 
+// A promoted candidate resumes from its saved state, so it needs only the effort that's missing.
+pub fn Study.cost(self, level: Level) -> Effort {
+  if level == 0 { @levels[0] } else { @levels[level] - @levels[level - 1] }
+}
+
 // A study's candidates are numbered from 1, in the order that they were added.
 pub type Number = Int
 
 // How far a candidate has got at its current level.
-pub type Stage = untried
+pub type Stage = untried | running
 
 pub data Candidate { level: Level = 0, stage: Stage = :untried }
+
+pub data CandidateIndexes { untried: store.Index<Text> }
+
+pub CandidateIndexes is store.Indexes<(Text, Number), Candidate> {
+  fn add_keys(edit self, key: (Text, Number), candidate: Candidate) {
+    if candidate.stage is :untried { @untried.add(key.0) }
+  }
+}
+
+pub type Outcome = running
+
+// One machine's attempt to take one candidate through one level.
+pub data Run {
+  study: Text,
+  number: Number,
+  level: Level,
+  machine: Text,
+  effort: Effort,
+  started: Moment,
+  outcome: Outcome,
+}
+
+pub fn Run.claimed(self) -> Effort {
+  if @outcome is :running { @effort } else { 0 }
+}
+
+pub data RunIndexes { study: store.Index<Text>, holder: store.Index<(Text, Number, Level)> }
+
+pub RunIndexes is store.Indexes<Text, Run> {
+  fn add_keys(edit self, _id: Text, run: Run) {
+    @study.add(run.study)
+
+    // Two machines never have the same candidate at the same level.
+    @holder.add_unique((run.study, run.number, run.level))
+  }
+}
 
 // An outside machine, which works on one study. It has no key once it's been revoked.
 pub data Machine { study: Text, name: Name, key_hash: Text? }
@@ -47,12 +88,21 @@ pub MachineIndexes is store.Indexes<Text, Machine> {
 // Every key that has parts begins with the study's id.
 pub type State {
   pub studies: store.Table<Text, Study> = store.Table(),
-  pub candidates: store.Table<(Text, Number), Candidate> = store.Table(),
+  pub candidates: store.Table<(Text, Number), Candidate, store.InMemory, CandidateIndexes> =
+    store.Table(),
   pub settings: store.Table<(Text, Number), Text> = store.Table(),  // JSON, exactly as it was sent
   pub machines: store.Table<Text, Machine, store.InMemory, MachineIndexes> = store.Table(),
+  pub runs: store.Table<Text, Run, store.InMemory, RunIndexes> = store.Table(),
 }
 
 pub State is store.Tables
+
+// This and the next are for an id that was read from another row, and not from a request.
+pub fn State.study(self, id: Str) -> Study { @studies.get(id) else panic("studies aren't removed") }
+
+pub fn State.candidate(self, study_id: Str, number: Number) -> Candidate {
+  @candidates.get((study_id, number)) else panic("candidates aren't removed")
+}
 
 pub fn State.add_candidate(edit self, study_id: Str, settings: Str) {
   number = @candidates.count_under(study_id) + 1
@@ -76,13 +126,23 @@ pub State is saved_state.Stored {
 
   fn rules(before: State, after: State, edit tx: Tx) {
     // A new table won't compile until it's listed here.
-    State { studies, candidates: _, settings, machines: _ } = after
+    State { studies, candidates: _, settings, machines: _, runs } = after
 
     plans_are_fixed = studies.all_changes(before.studies, (_, was, now) => keeps_plan(was, now))
     tx.guard_rule("a study keeps its levels and its top share", plans_are_fixed)
 
     settings_are_fixed = settings.all_old_rows(before.settings, _ => false)
     tx.guard_rule("a candidate keeps its settings", settings_are_fixed)
+
+    claims_add_up = runs.totals_match(
+      before.runs,
+      key: run => run.study,
+      amount: run => run.claimed(),
+      totals: studies,
+      totals_before: before.studies,
+      total: study => study.budget.claimed,
+    )
+    tx.guard_rule("the effort claimed is that of the runs under way", claims_add_up)
   }
 }
 
