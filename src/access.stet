@@ -1,10 +1,11 @@
 // Who is calling, and what they may reach.
 import codec
+import error
 import server/auth
 import server/config
 import server/http
 import server/saved_state { Tx }
-import ./state { database, State }
+import ./state { database, Run, State }
 
 pub const analyst_role = 1
 
@@ -30,4 +31,13 @@ pub fn sign_in(analysts: config.Tokens, request: http.SignInRequest) -> auth.Sig
 pub fn study_of_machine(state: State, tx: Tx) -> Text {
   machine = state.machines.get(tx.user_id) else panic("a machine that has signed in is stored")
   machine.study
+}
+
+// Another machine's run gets 404, as if it didn't exist.
+pub fn own_run(state: State, machine: Str, run_id: Str) -> Run {
+  claim if succeeds { result.machine == machine }
+
+  run = error.found(state.runs.get(run_id))
+  if run.machine != machine { fail error.not_found() }
+  run
 }

@@ -29,3 +29,11 @@ pub fn Budget.hold(edit self, effort: Effort) {
 
   @claimed += effort
 }
+
+// Ends a hold, of which the run has `used` some or all. The rest is available again.
+pub fn Budget.settle(edit self, held: Effort, used: Effort) {
+  require used <= held <= @claimed
+
+  @claimed -= held
+  @spent += used
+}

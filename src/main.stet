@@ -10,6 +10,7 @@ import server/saved_state
 import ./access
 import ./candidates
 import ./machines
+import ./standings
 import ./state { database }
 import ./studies
 import ./work
@@ -18,6 +19,7 @@ fn add_routes(edit router: http.Router<Text>) {
   studies.add_routes(edit router)
   candidates.add_routes(edit router)
   machines.add_routes(edit router)
+  standings.add_routes(edit router)
   work.add_routes(edit router)
   router.health("/healthz", () => true)
 }

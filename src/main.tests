@@ -140,3 +140,49 @@ test "only a machine whose key is current can claim" with scenarios {
     for caller in [machine, analyst(), anonymous()] { expect claim_run(caller).status() == 401 }
   })
 }
+
+fn report(machine: TestClient, run: Reply, error: F64) -> Reply {
+  machine.post("/runs/{run.text_at("id")}/result", json.object().put("error", error).finish())
+}
+
+// Returns the candidates' numbers, best first.
+fn ranking(study: Str, level: Int) -> List<Int> {
+  reply = analyst().get("{study}/standings/{level}")
+  List.filled_by(reply.int_at("items.size"), i => {
+    expect reply.int_at("items.{i}.rank") == i + 1
+    reply.int_at("items.{i}.candidate")
+  })
+}
+
+test "results are ranked by error, and a tie goes to the earlier candidate" with scenarios {
+  with_server(() => {
+    (study, machine) = ready_study(budget: 100, candidates: 4)
+    runs = List.filled_by(4, _ => claim_run(machine))
+    for i, error in reverse [10.0, 2.5, -1.0, 2.5] {
+      expect report(machine, runs[i], error).status() == 204
+    }
+
+    expect ranking(study, 0) == [3, 2, 4, 1]
+    expect analyst().get("{study}/standings/0").json_at("items.1.error") == "2.5"
+    expect ranking(study, 2).is_empty()
+    expect analyst().get("{study}/standings/3").status() == 404
+    expect spending(study) == (4, 0)
+  })
+}
+
+test "a run is reported once, by its own machine, with a finite error" with scenarios {
+  with_server(() => {
+    (study, machine) = ready_study(budget: 100, candidates: 1)
+    run = claim_run(machine)
+    expect report(enroll(study, "other").0, run, 1.0).status() == 404
+    for error in ["null", "1e999", `"NaN"`] {
+      body = "\{\"error\":{error}}"
+      expect machine.post("/runs/{run.text_at("id")}/result", body).status() == 400
+    }
+
+    statuses =
+      simulate(only: [], () => tasks.map_index(2, i => report(machine, run, F64(i)).status()))
+    expect statuses.sorted() == [204, 409]
+    expect ranking(study, 0) == [1] and spending(study) == (1, 0)
+  })
+}

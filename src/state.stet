@@ -4,6 +4,7 @@ import json { RawJson }
 import server/saved_state { Tx }
 import server/store
 import ./budget { Budget, Effort }
+import ./score { Score }
 
 pub type Name = Text where 1 <= it.char_count() <= 200
 
@@ -33,7 +34,7 @@ pub fn Study.cost(self, level: Level) -> Effort {
 pub type Number = Int
 
 // How far a candidate has got at its current level.
-pub type Stage = untried | running
+pub type Stage = untried | running | scored
 
 pub data Candidate { level: Level = 0, stage: Stage = :untried }
 
@@ -45,7 +46,7 @@ pub CandidateIndexes is store.Indexes<(Text, Number), Candidate> {
   }
 }
 
-pub type Outcome = running
+pub type Outcome = running | scored
 
 // One machine's attempt to take one candidate through one level.
 pub data Run {
@@ -62,6 +63,13 @@ pub fn Run.claimed(self) -> Effort {
   if @outcome is :running { @effort } else { 0 }
 }
 
+pub fn Run.spent(self) -> Effort {
+  match @outcome {
+    :running => 0
+    :scored => @effort
+  }
+}
+
 pub data RunIndexes { study: store.Index<Text>, holder: store.Index<(Text, Number, Level)> }
 
 pub RunIndexes is store.Indexes<Text, Run> {
@@ -72,6 +80,21 @@ pub RunIndexes is store.Indexes<Text, Run> {
     @holder.add_unique((run.study, run.number, run.level))
   }
 }
+
+pub data Result { score: Score, run: Text }
+
+// A tie goes to the candidate that was added first, so it doesn't matter whose machine was faster.
+pub data ResultIndexes { ranking: store.Index<(Text, Level, Score, Number)> }
+
+pub ResultIndexes is store.Indexes<(Text, Number, Level), Result> {
+  fn add_keys(edit self, key: (Text, Number, Level), result: Result) {
+    (study_id, number, level) = key
+    @ranking.add((study_id, level, result.score, number))
+  }
+}
+
+// Where a result stands among all those at its level. The best has rank 1.
+pub data Place { rank: Int, out_of: Int }
 
 // An outside machine, which works on one study. It has no key once it's been revoked.
 pub data Machine { study: Text, name: Name, key_hash: Text? }
@@ -93,6 +116,8 @@ pub type State {
   pub settings: store.Table<(Text, Number), Text> = store.Table(),  // JSON, exactly as it was sent
   pub machines: store.Table<Text, Machine, store.InMemory, MachineIndexes> = store.Table(),
   pub runs: store.Table<Text, Run, store.InMemory, RunIndexes> = store.Table(),
+  pub results: store.Table<(Text, Number, Level), Result, store.InMemory, ResultIndexes> =
+    store.Table(),
 }
 
 pub State is store.Tables
@@ -115,6 +140,15 @@ pub fn State.settings_of(self, study_id: Str, number: Number) -> RawJson {
   RawJson.read_json(text) else panic("settings are saved as JSON")
 }
 
+pub fn State.place(self, study_id: Str, number: Number, level: Level, score: Score) -> Place {
+  at_level = @results.all_by(it => it.ranking).under((study_id, level))
+  ahead = @results
+    .all_by(it => it.ranking)
+    .under((study_id, level))
+    .before((study_id, level, score, number))
+  Place { rank: ahead.count() + 1, out_of: at_level.count() }
+}
+
 pub const database = saved_state.Database<State>.new()
 
 pub State is saved_state.Stored {
@@ -126,7 +160,7 @@ pub State is saved_state.Stored {
 
   fn rules(before: State, after: State, edit tx: Tx) {
     // A new table won't compile until it's listed here.
-    State { studies, candidates: _, settings, machines: _, runs } = after
+    State { studies, candidates: _, settings, machines: _, runs, results } = after
 
     plans_are_fixed = studies.all_changes(before.studies, (_, was, now) => keeps_plan(was, now))
     tx.guard_rule("a study keeps its levels and its top share", plans_are_fixed)
@@ -143,6 +177,19 @@ pub State is saved_state.Stored {
       total: study => study.budget.claimed,
     )
     tx.guard_rule("the effort claimed is that of the runs under way", claims_add_up)
+
+    spending_adds_up = runs.totals_match(
+      before.runs,
+      key: run => run.study,
+      amount: run => run.spent(),
+      totals: studies,
+      totals_before: before.studies,
+      total: study => study.budget.spent,
+    )
+    tx.guard_rule("the effort spent is that of the runs that have ended", spending_adds_up)
+
+    results_are_fixed = results.all_old_rows(before.results, _ => false)
+    tx.guard_rule("a result is never changed or removed", results_are_fixed)
   }
 }
 

@@ -1,14 +1,20 @@
 // The routes by which machines claim runs and report on them.
+import error
 import json { Json, RawJson }
 import server/http { Created, Reply, Request, Response, SignedIn }
 import server/verbs { Verbs }
 import ./access
 import ./budget { Effort }
+import ./outcomes
 import ./schedule
+import ./score
 import ./state { database, Level, Number, Run, State }
 
 pub fn add_routes(edit router: http.Router<Text>) {
-  router.with(access.for_machines, group => { group.write("POST /runs", claim_run) })
+  router.with(access.for_machines, group => {
+    group.write("POST /runs", claim_run)
+    group.write("POST /runs/:id/result", report_result)
+  })
 }
 
 data Assignment is Json {
@@ -41,5 +47,30 @@ fn claim_run(machine: SignedIn<Text>, request: Request) -> Response {
     }
 
     Created(assignment_of(state, id, run)).respond()
+  })
+}
+
+// Fails unless the run is this machine's, and is still under way.
+fn open_run(state: State, machine: Str, id: Str) -> Run {
+  run = access.own_run(state, machine, id)
+  match run.outcome {
+    :running => run
+    :scored => fail error.conflict("This run has already been reported.", code: "already_reported")
+  }
+}
+
+data ResultReport is Json { error: F64 }
+
+fn report_result(
+  machine: SignedIn<Text>,
+  request: Request,
+  id: Str,
+  report: ResultReport,
+) -> Response {
+  reported = error.check_field("error", score.of_error(report.error), "must be finite")
+  database.write(request, machine, (state, tx) => {
+    _ = open_run(state, tx.user_id, id)
+    outcomes.record_result(edit state, id, reported)
+    http.empty(204)
   })
 }

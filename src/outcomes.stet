@@ -1,0 +1,25 @@
+// How a run ends, and what that does to its candidate and its study's budget.
+import ./score { Score }
+import ./state { Outcome, Result, Run, Stage, State }
+
+pub fn record_result(edit state: State, run_id: Str, score: Score) {
+  run = end_run(edit state, run_id, :scored, :scored)
+  state.results.insert((run.study, run.number, run.level), Result { score, run: run_id })
+}
+
+// Returns the run as it has ended.
+fn end_run(edit state: State, run_id: Str, outcome: Outcome, stage: Stage) -> Run {
+  var run = state.runs.get(run_id) else panic("the caller found the run")
+  held = run.claimed()
+  run.outcome = outcome
+  state.runs.put(run_id, run)
+
+  var study = state.study(run.study)
+  study.budget.settle(held, run.spent())
+  state.studies.put(run.study, study)
+
+  var candidate = state.candidate(run.study, run.number)
+  candidate.stage = stage
+  state.candidates.put((run.study, run.number), candidate)
+  run
+}

@@ -1,0 +1,29 @@
+// The route by which analysts see how a level's results rank.
+import error
+import json { Json, RawJson }
+import server/http { Request }
+import server/verbs { Verbs }
+import ./access { Analyst }
+import ./paging { Listing, Wanted }
+import ./score
+import ./state { database, Level, Number }
+
+pub fn add_routes(edit router: http.Router<Text>) {
+  router.read("GET /studies/:id/standings/:level", list)
+}
+
+data Standing is Json { rank: Int, candidate: Number, error: F64, settings: RawJson }
+
+fn list(_: Analyst, request: Request, id: Str, level: Level, wanted: Wanted) -> Listing<Standing> {
+  database.read(request, state => {
+    study = error.found(state.studies.get(id))
+    if level >= study.levels.size { fail error.not_found() }
+    rows = state.results.all_by(it => it.ranking).under((id, level))
+    paging.listing(rows.page(wanted.from, wanted.limit, ((_, number, _), result) => Standing {
+      rank: state.place(id, number, level, result.score).rank,
+      candidate: number,
+      error: score.to_error(result.score),
+      settings: state.settings_of(id, number),
+    }))
+  })
+}
