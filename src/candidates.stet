@@ -5,7 +5,7 @@ import server/http { Created, Reply, Request, Response }
 import server/verbs { Verbs }
 import ./access { Analyst }
 import ./paging { Listing, Wanted }
-import ./state { Candidate, database, Number, State }
+import ./state { Candidate, database, Level, Number, State }
 
 pub fn add_routes(edit router: http.Router<Text>) {
   router.with(http.Options { max_body: 16 << 20, cpu: 5s }, group => {
@@ -14,6 +14,7 @@ pub fn add_routes(edit router: http.Router<Text>) {
 
   router.read("GET /studies/:id/candidates", list)
   router.read("GET /studies/:id/candidates/:number", show)
+  router.read("GET /studies/:id/candidates/:number/states/:level", show_state)
 }
 
 type Settings = RawJson where it.text().size <= 65_536, "must be at most 64 KiB of JSON"
@@ -50,5 +51,13 @@ fn list(_: Analyst, request: Request, id: Str, wanted: Wanted) -> Listing<Candid
 fn show(_: Analyst, request: Request, id: Str, number: Number) -> CandidateView {
   database.read(request, state => {
     view_of(state, id, number, error.found(state.candidates.get((id, number))))
+  })
+}
+
+data StateView is Json { state: Text }
+
+fn show_state(_: Analyst, request: Request, id: Str, number: Number, level: Level) -> StateView {
+  database.read(request, state => {
+    StateView { state: error.found(state.saved_states.get((id, number, level))) }
   })
 }

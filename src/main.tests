@@ -1,7 +1,7 @@
 // These tests run the real server on a simulated network, disk and clock.
 import json
 import tasks
-import server/scenarios { Reply, TestClient, anonymous, as_user, kill, start }
+import server/scenarios { Reply, TestClient, anonymous, as_user, kill, power_loss, start }
 
 const analyst_token = "a-long-token-for-the-tests"
 
@@ -141,8 +141,11 @@ test "only a machine whose key is current can claim" with scenarios {
   })
 }
 
+// The saved state says which candidate and level it's from.
 fn report(machine: TestClient, run: Reply, error: F64) -> Reply {
-  machine.post("/runs/{run.text_at("id")}/result", json.object().put("error", error).finish())
+  saved = "weights of {run.int_at("candidate")} at {run.int_at("level")}"
+  body = json.object().put("error", error).put("state", saved).finish()
+  machine.post("/runs/{run.text_at("id")}/result", body)
 }
 
 // Returns the candidates' numbers, best first.
@@ -176,7 +179,7 @@ test "a run is reported once, by its own machine, with a finite error" with scen
     run = claim_run(machine)
     expect report(enroll(study, "other").0, run, 1.0).status() == 404
     for error in ["null", "1e999", `"NaN"`] {
-      body = "\{\"error\":{error}}"
+      body = "\{\"error\":{error},\"state\":\"\"}"
       expect machine.post("/runs/{run.text_at("id")}/result", body).status() == 400
     }
 
@@ -184,5 +187,17 @@ test "a run is reported once, by its own machine, with a finite error" with scen
       simulate(only: [], () => tasks.map_index(2, i => report(machine, run, F64(i)).status()))
     expect statuses.sorted() == [204, 409]
     expect ranking(study, 0) == [1] and spending(study) == (1, 0)
+  })
+}
+
+test "a result and its saved state outlast a power failure" with scenarios {
+  with_server(() => {
+    (study, machine) = ready_study(budget: 100, candidates: 1)
+    expect report(machine, claim_run(machine), 0.5).status() == 204
+    power_loss()
+    start([])
+    expect ranking(study, 0) == [1]
+    expect analyst().get("{study}/candidates/1/states/0").text_at("state") == "weights of 1 at 0"
+    expect analyst().get("{study}/candidates/1/states/1").status() == 404
   })
 }

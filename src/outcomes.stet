@@ -1,10 +1,12 @@
 // How a run ends, and what that does to its candidate and its study's budget.
 import ./score { Score }
-import ./state { Outcome, Result, Run, Stage, State }
+import ./state { Outcome, Result, Run, SavedState, Stage, State }
 
-pub fn record_result(edit state: State, run_id: Str, score: Score) {
+pub fn record_result(edit state: State, run_id: Str, score: Score, saved: SavedState) {
   run = end_run(edit state, run_id, :scored, :scored)
-  state.results.insert((run.study, run.number, run.level), Result { score, run: run_id })
+  key = (run.study, run.number, run.level)
+  state.results.insert(key, Result { score, run: run_id })
+  state.saved_states.insert(key, saved)
 }
 
 // Returns the run as it has ended.

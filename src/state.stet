@@ -93,6 +93,9 @@ pub ResultIndexes is store.Indexes<(Text, Number, Level), Result> {
   }
 }
 
+// What a machine needs to resume a model. It's any text, such as base64 or a file's address.
+pub type SavedState = Text where it.size <= 4 << 20, "must be at most 4 MiB"
+
 // Where a result stands among all those at its level. The best has rank 1.
 pub data Place { rank: Int, out_of: Int }
 
@@ -118,6 +121,8 @@ pub type State {
   pub runs: store.Table<Text, Run, store.InMemory, RunIndexes> = store.Table(),
   pub results: store.Table<(Text, Number, Level), Result, store.InMemory, ResultIndexes> =
     store.Table(),
+  // There's one for each result. They're large and seldom read, so they stay out of memory.
+  pub saved_states: store.Table<(Text, Number, Level), SavedState, store.OnDisk> = store.Table(),
 }
 
 pub State is store.Tables
@@ -160,7 +165,7 @@ pub State is saved_state.Stored {
 
   fn rules(before: State, after: State, edit tx: Tx) {
     // A new table won't compile until it's listed here.
-    State { studies, candidates: _, settings, machines: _, runs, results } = after
+    State { studies, candidates: _, settings, machines: _, runs, results, saved_states } = after
 
     plans_are_fixed = studies.all_changes(before.studies, (_, was, now) => keeps_plan(was, now))
     tx.guard_rule("a study keeps its levels and its top share", plans_are_fixed)
@@ -190,6 +195,9 @@ pub State is saved_state.Stored {
 
     results_are_fixed = results.all_old_rows(before.results, _ => false)
     tx.guard_rule("a result is never changed or removed", results_are_fixed)
+
+    states_are_fixed = saved_states.all_old_rows(before.saved_states, _ => false)
+    tx.guard_rule("a saved state is never changed or removed", states_are_fixed)
   }
 }
 

@@ -8,12 +8,14 @@ import ./budget { Effort }
 import ./outcomes
 import ./schedule
 import ./score
-import ./state { database, Level, Number, Run, State }
+import ./state { database, Level, Number, Run, SavedState, State }
 
 pub fn add_routes(edit router: http.Router<Text>) {
   router.with(access.for_machines, group => {
     group.write("POST /runs", claim_run)
-    group.write("POST /runs/:id/result", report_result)
+    group.with(http.Options { max_body: 16 << 20, cpu: 2s }, large => {
+      large.write("POST /runs/:id/result", report_result)
+    })
   })
 }
 
@@ -59,7 +61,7 @@ fn open_run(state: State, machine: Str, id: Str) -> Run {
   }
 }
 
-data ResultReport is Json { error: F64 }
+data ResultReport is Json { error: F64, state: SavedState }
 
 fn report_result(
   machine: SignedIn<Text>,
@@ -70,7 +72,7 @@ fn report_result(
   reported = error.check_field("error", score.of_error(report.error), "must be finite")
   database.write(request, machine, (state, tx) => {
     _ = open_run(state, tx.user_id, id)
-    outcomes.record_result(edit state, id, reported)
+    outcomes.record_result(edit state, id, reported, report.state)
     http.empty(204)
   })
 }
