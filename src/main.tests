@@ -201,3 +201,53 @@ test "a result and its saved state outlast a power failure" with scenarios {
     expect analyst().get("{study}/candidates/1/states/1").status() == 404
   })
 }
+
+// Returns the run's candidate and level.
+fn job_of(run: Reply) -> (Int, Int) { (run.int_at("candidate"), run.int_at("level")) }
+
+test "a leader is promoted while other first runs go on, and resumes its state" with scenarios {
+  with_server(() => {
+    (study, machine) = ready_study(budget: 100, candidates: 5)
+    runs = List.filled_by(3, _ => claim_run(machine))
+    expect machine.get("/runs/{runs[0].text_at("id")}/state").json_at("state") == "null"
+
+    // One result has no top half.
+    _ = report(machine, runs[0], 0.9)
+    expect job_of(claim_run(machine)) == (4, 0)
+
+    _ = report(machine, runs[1], 0.4)
+    longer = claim_run(machine)
+    expect job_of(longer) == (2, 1)
+    expect longer.int_at("effort") == 2 and longer.int_at("total_effort") == 3
+    expect machine.get("/runs/{longer.text_at("id")}/state").text_at("state") == "weights of 2 at 0"
+    expect analyst().get("{study}/standings/0").json_at("items.0.promoted") == "true"
+    expect job_of(claim_run(machine)) == (5, 0)
+
+    // A late result that's better is promoted too, and the earlier promotion stands.
+    _ = report(machine, runs[2], 0.1)
+    expect job_of(claim_run(machine)) == (3, 1)
+    expect claim_run(machine).status() == 204
+    expect report(machine, longer, 0.3).status() == 204
+    expect spending(study) == (5, 4)
+  })
+}
+
+test "machines that claim at once promote a leader only once" with scenarios {
+  with_server(() => {
+    (study, machine) = ready_study(budget: 100, candidates: 2)
+    for error in [0.9, 0.4] { _ = report(machine, claim_run(machine), error) }
+    machines = List.filled_by(3, i => enroll(study, "rig{i}").0)
+    replies = simulate(only: [], () => tasks.map_index(3, i => claim_run(machines[i])))
+    expect replies.filter(reply => reply.status() == 201).map(run => job_of(run)) == [(2, 1)]
+  })
+}
+
+test "what's too little for a promotion goes to a shorter run" with scenarios {
+  with_server(() => {
+    (study, machine) = ready_study(budget: 3, candidates: 4)
+    for error in [0.9, 0.4] { _ = report(machine, claim_run(machine), error) }
+    expect job_of(claim_run(machine)) == (3, 0)
+    expect claim_run(machine).status() == 204
+    expect analyst().get("{study}/standings/0").json_at("items.0.promoted") == "false"
+  })
+}

@@ -1,27 +1,62 @@
-// Which run a machine gets when it asks for work.
-import ./state { Level, Number, Run, State, Study }
+// Which run a machine gets when it asks for work. Promotions are decided here, at each claim and
+// from the results so far, which is why no machine waits for a round to end.
+import ./state { Level, Number, Place, Promotion, Run, State, Study }
 
 // A run that could start now.
-pub data Job { number: Number, level: Level }
+pub data Job { number: Number, level: Level, kind: JobKind }
 
-// Returns none if no candidate has a run that the budget covers.
+// A promotion has the candidate's place at the level below.
+pub type JobKind = first_run | promotion(Place)
+
+// Returns the job at the highest level, or none if no candidate has one that the budget covers.
 pub fn next_job(state: State, study_id: Str, study: Study) -> Job? {
-  if not study.budget.covers(study.cost(0)) { return none }
+  for level in reverse 0..study.levels.size {
+    if not study.budget.covers(study.cost(level)) { continue }
+    job = if level == 0 {
+      first_run(state, study_id)
+    } else {
+      promotion(state, study_id, study, level)
+    }
+
+    if job is not none { return job }
+  }
+
+  none
+}
+
+fn first_run(state: State, study_id: Str) -> Job? {
   untried = state.candidates.all_with_key(it => it.untried, study_id).limit(1).keys()
   (_, number) = try untried.first()
-  Job { number, level: 0 }
+  Job { number, level: 0, kind: :first_run }
+}
+
+// If the best of those who are still at the level below isn't in its top share, none of them is.
+fn promotion(state: State, study_id: Str, study: Study, level: Level) -> Job? {
+  require level > 0
+
+  below = level - 1
+  best = state.results.all_by(it => it.unpromoted).under((study_id, below)).limit(1).to_list()
+  ((_, number, _), result) = try best.first()
+  place = state.place(study_id, number, below, result.score)
+  if study.is_in_top_share(place) { Job { number, level, kind: :promotion(place) } } else { none }
 }
 
 // Gives the machine the study's next job, and holds its effort.
 pub fn start_run(edit state: State, run_id: Str, study_id: Str, machine: Str, now: Moment) -> Run? {
   var study = state.study(study_id)
-  job = try next_job(state, study_id, study)
-  Job { number, level } = job
+  Job { number, level, kind } = try next_job(state, study_id, study)
   effort = study.cost(level)
   study.budget.hold(effort)
   state.studies.put(study_id, study)
 
   var candidate = state.candidate(study_id, number)
+  if kind is :promotion(place) {
+    var result = state.result(study_id, number, level - 1)
+    result.promotion = Promotion { place, at: now }
+    state.results.put((study_id, number, level - 1), result)
+    candidate.level = level
+  }
+
   candidate.stage = :running
   state.candidates.put((study_id, number), candidate)
 

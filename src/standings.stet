@@ -12,7 +12,13 @@ pub fn add_routes(edit router: http.Router<Text>) {
   router.read("GET /studies/:id/standings/:level", list)
 }
 
-data Standing is Json { rank: Int, candidate: Number, error: F64, settings: RawJson }
+data Standing is Json {
+  rank: Int,
+  candidate: Number,
+  error: F64,
+  promoted: Bool,
+  settings: RawJson,
+}
 
 fn list(_: Analyst, request: Request, id: Str, level: Level, wanted: Wanted) -> Listing<Standing> {
   database.read(request, state => {
@@ -23,6 +29,7 @@ fn list(_: Analyst, request: Request, id: Str, level: Level, wanted: Wanted) -> 
       rank: state.place(id, number, level, result.score).rank,
       candidate: number,
       error: score.to_error(result.score),
+      promoted: result.promotion is not none,
       settings: state.settings_of(id, number),
     }))
   })

@@ -30,6 +30,11 @@ pub fn Study.cost(self, level: Level) -> Effort {
   if level == 0 { @levels[0] } else { @levels[level] - @levels[level - 1] }
 }
 
+// How many of a level's results are in its top share. It's rounded down.
+pub fn Study.top_share(self, results: Int) -> Int { results / @promote_one_in }
+
+pub fn Study.is_in_top_share(self, place: Place) -> Bool { place.rank <= @top_share(place.out_of) }
+
 // A study's candidates are numbered from 1, in the order that they were added.
 pub type Number = Int
 
@@ -81,15 +86,22 @@ pub RunIndexes is store.Indexes<Text, Run> {
   }
 }
 
-pub data Result { score: Score, run: Text }
+pub data Result { score: Score, run: Text, promotion: Promotion? = none }
+
+// When a result took its candidate to the next level, and where it stood then.
+pub data Promotion { place: Place, at: Moment }
 
 // A tie goes to the candidate that was added first, so it doesn't matter whose machine was faster.
-pub data ResultIndexes { ranking: store.Index<(Text, Level, Score, Number)> }
+pub data ResultIndexes {
+  ranking: store.Index<(Text, Level, Score, Number)>,
+  unpromoted: store.Index<(Text, Level, Score, Number)>,
+}
 
 pub ResultIndexes is store.Indexes<(Text, Number, Level), Result> {
   fn add_keys(edit self, key: (Text, Number, Level), result: Result) {
     (study_id, number, level) = key
     @ranking.add((study_id, level, result.score, number))
+    if result.promotion is none { @unpromoted.add((study_id, level, result.score, number)) }
   }
 }
 
@@ -127,11 +139,15 @@ pub type State {
 
 pub State is store.Tables
 
-// This and the next are for an id that was read from another row, and not from a request.
+// This and the next two are for an id that was read from another row, and not from a request.
 pub fn State.study(self, id: Str) -> Study { @studies.get(id) else panic("studies aren't removed") }
 
 pub fn State.candidate(self, study_id: Str, number: Number) -> Candidate {
   @candidates.get((study_id, number)) else panic("candidates aren't removed")
+}
+
+pub fn State.result(self, study_id: Str, number: Number, level: Level) -> Result {
+  @results.get((study_id, number, level)) else panic("results aren't removed")
 }
 
 pub fn State.add_candidate(edit self, study_id: Str, settings: Str) {
@@ -193,8 +209,34 @@ pub State is saved_state.Stored {
     )
     tx.guard_rule("the effort spent is that of the runs that have ended", spending_adds_up)
 
-    results_are_fixed = results.all_old_rows(before.results, _ => false)
+    results_are_fixed = results.all_changes(before.results, (_, was, now) => {
+      was is none or (now?.score == was?.score and now?.run == was?.run)
+    })
+
     tx.guard_rule("a result is never changed or removed", results_are_fixed)
+
+    promoted_once = results.all_old_rows(before.results, result => result.promotion is none)
+    tx.guard_rule("a promotion is never repeated or taken away", promoted_once)
+
+    only_leaders = results.all_changes(before.results, (key, _, now) => {
+      result = now else return true
+      promotion = result.promotion else return true
+      (study_id, number, level) = key
+      promotion.place == before.place(study_id, number, level, result.score)
+        and before.studies.get(study_id) is some(study)
+        and promotion.place.rank <= promotion.place.out_of / study.promote_one_in
+    })
+
+    tx.guard_rule("only a result in its level's top share is promoted", only_leaders)
+
+    longer_runs_are_earned = runs.all_changes(before.runs, (_, was, now) => {
+      run = now else return true
+      was is not none
+        or run.level == 0
+        or results.get((run.study, run.number, run.level - 1))?.promotion is not none
+    })
+
+    tx.guard_rule("only a promoted candidate gets a longer run", longer_runs_are_earned)
 
     states_are_fixed = saved_states.all_old_rows(before.saved_states, _ => false)
     tx.guard_rule("a saved state is never changed or removed", states_are_fixed)

@@ -13,6 +13,7 @@ import ./state { database, Level, Number, Run, SavedState, State }
 pub fn add_routes(edit router: http.Router<Text>) {
   router.with(access.for_machines, group => {
     group.write("POST /runs", claim_run)
+    group.read("GET /runs/:id/state", resume)
     group.with(http.Options { max_body: 16 << 20, cpu: 2s }, large => {
       large.write("POST /runs/:id/result", report_result)
     })
@@ -59,6 +60,19 @@ fn open_run(state: State, machine: Str, id: Str) -> Run {
     :running => run
     :scored => fail error.conflict("This run has already been reported.", code: "already_reported")
   }
+}
+
+data Resumption { state: Text? }
+Resumption is Json { writes_null = true }
+
+// This is apart from the claim, whose reply is stored so that it can be repeated.
+fn resume(machine: SignedIn<Text>, request: Request, id: Str) -> Resumption {
+  database.read(request, state => {
+    run = open_run(state, machine.id, id)
+    if run.level == 0 { return Resumption { state: none } }
+    saved = state.saved_states.get((run.study, run.number, run.level - 1))
+    Resumption { state: saved else panic("a promoted result has a saved state") }
+  })
 }
 
 data ResultReport is Json { error: F64, state: SavedState }
