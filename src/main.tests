@@ -251,3 +251,52 @@ test "what's too little for a promotion goes to a shorter run" with scenarios {
     expect analyst().get("{study}/standings/0").json_at("items.0.promoted") == "false"
   })
 }
+
+fn crash(machine: TestClient, run: Reply, body: Str = `{}`) -> Reply {
+  machine.post("/runs/{run.text_at("id")}/crash", body)
+}
+
+test "a crash is no result, and its candidate is tried again first" with scenarios {
+  with_server(() => {
+    (study, machine) = ready_study(budget: 100, candidates: 3)
+    _ = report(machine, claim_run(machine), 0.9)
+    run = claim_run(machine)
+    expect crash(machine, run).status() == 204
+    expect report(machine, run, 0.1).status() == 409
+    expect ranking(study, 0) == [1] and spending(study) == (2, 0)
+
+    // Had the crash counted as a poor score, candidate 1 would now be in the top half.
+    again = claim_run(machine)
+    expect job_of(again) == (2, 0)
+    _ = report(machine, again, 0.1)
+    expect job_of(claim_run(machine)) == (2, 1)
+  })
+}
+
+test "a promotion outlasts a crash, which costs only the effort that was used" with scenarios {
+  with_server(() => {
+    (study, machine) = ready_study(budget: 100, candidates: 3)
+    runs = List.filled_by(3, _ => claim_run(machine))
+    for i in 0..2 { _ = report(machine, runs[i], F64(i)) }
+    longer = claim_run(machine)
+    expect crash(machine, longer, `{"effort_used":3}`).status() == 400
+    expect crash(machine, longer, `{"effort_used":1}`).status() == 204
+    expect spending(study) == (3, 1)
+
+    _ = report(machine, runs[2], -1.0)  // This pushes candidate 1 out of the top half.
+    again = claim_run(machine)
+    expect job_of(again) == (1, 1)
+    expect machine.get("/runs/{again.text_at("id")}/state").text_at("state") == "weights of 1 at 0"
+  })
+}
+
+test "a candidate that keeps crashing is set aside" with scenarios {
+  with_server(() => {
+    (_, machine) = ready_study(budget: 100, candidates: 2)
+    for number in [1, 1, 1, 2] {
+      run = claim_run(machine)
+      expect job_of(run) == (number, 0)
+      _ = crash(machine, run)
+    }
+  })
+}

@@ -1,12 +1,17 @@
 // How a run ends, and what that does to its candidate and its study's budget.
 import ./score { Score }
-import ./state { Outcome, Result, Run, SavedState, Stage, State }
+import ./state { Crash, Outcome, Result, Run, SavedState, Stage, State }
 
 pub fn record_result(edit state: State, run_id: Str, score: Score, saved: SavedState) {
   run = end_run(edit state, run_id, :scored, :scored)
   key = (run.study, run.number, run.level)
   state.results.insert(key, Result { score, run: run_id })
   state.saved_states.insert(key, saved)
+}
+
+// The candidate gets no result, and keeps its level, where it's tried again.
+pub fn record_crash(edit state: State, run_id: Str, crash: Crash) {
+  _ = end_run(edit state, run_id, :crashed(crash), :crashed)
 }
 
 // Returns the run as it has ended.
@@ -22,6 +27,7 @@ fn end_run(edit state: State, run_id: Str, outcome: Outcome, stage: Stage) -> Ru
 
   var candidate = state.candidate(run.study, run.number)
   candidate.stage = stage
+  if stage is :crashed { candidate.crashes += 1 }
   state.candidates.put((run.study, run.number), candidate)
   run
 }

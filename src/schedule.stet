@@ -6,22 +6,28 @@ import ./state { Level, Number, Place, Promotion, Run, State, Study }
 pub data Job { number: Number, level: Level, kind: JobKind }
 
 // A promotion has the candidate's place at the level below.
-pub type JobKind = first_run | promotion(Place)
+pub type JobKind = first_run | promotion(Place) | retry
 
 // Returns the job at the highest level, or none if no candidate has one that the budget covers.
 pub fn next_job(state: State, study_id: Str, study: Study) -> Job? {
   for level in reverse 0..study.levels.size {
     if not study.budget.covers(study.cost(level)) { continue }
-    job = if level == 0 {
-      first_run(state, study_id)
-    } else {
-      promotion(state, study_id, study, level)
-    }
-
+    job = retry(state, study_id, study, level) else newcomer(state, study_id, study, level)
     if job is not none { return job }
   }
 
   none
+}
+
+// Retries come before newcomers, or a crash could lose a candidate its turn at the budget.
+fn retry(state: State, study_id: Str, study: Study, level: Level) -> Job? {
+  fewest = state.candidates.all_by(it => it.crashed).under((study_id, level)).limit(1).to_list()
+  ((_, number), candidate) = try fewest.first()
+  if study.may_retry(candidate) { Job { number, level, kind: :retry } } else { none }
+}
+
+fn newcomer(state: State, study_id: Str, study: Study, level: Level) -> Job? {
+  if level == 0 { first_run(state, study_id) } else { promotion(state, study_id, study, level) }
 }
 
 fn first_run(state: State, study_id: Str) -> Job? {
@@ -55,6 +61,7 @@ pub fn start_run(edit state: State, run_id: Str, study_id: Str, machine: Str, no
     result.promotion = Promotion { place, at: now }
     state.results.put((study_id, number, level - 1), result)
     candidate.level = level
+    candidate.crashes = 0
   }
 
   candidate.stage = :running

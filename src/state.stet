@@ -20,7 +20,16 @@ fn is_ladder(efforts: [Effort]) -> Bool {
 // The top share of a level is the best one in this many of its results.
 pub type OneIn = Int where 2 <= it <= 1_000_000
 
-pub data Study { name: Name, levels: Levels, promote_one_in: OneIn, budget: Budget }
+// A candidate is set aside, with no score, once it has crashed this often at one level.
+pub type MaxCrashes = Int where it >= 1
+
+pub data Study {
+  name: Name,
+  levels: Levels,
+  promote_one_in: OneIn,
+  max_crashes: MaxCrashes,
+  budget: Budget,
+}
 
 // A position in a study's `levels`.
 pub type Level = Int where 0 <= it < 32
@@ -35,23 +44,31 @@ pub fn Study.top_share(self, results: Int) -> Int { results / @promote_one_in }
 
 pub fn Study.is_in_top_share(self, place: Place) -> Bool { place.rank <= @top_share(place.out_of) }
 
+pub fn Study.may_retry(self, candidate: Candidate) -> Bool { candidate.crashes < @max_crashes }
+
 // A study's candidates are numbered from 1, in the order that they were added.
 pub type Number = Int
 
 // How far a candidate has got at its current level.
-pub type Stage = untried | running | scored
+pub type Stage = untried | running | scored | crashed
 
-pub data Candidate { level: Level = 0, stage: Stage = :untried }
+// `crashes` counts only those at its current level.
+pub data Candidate { level: Level = 0, stage: Stage = :untried, crashes: Int = 0 }
 
-pub data CandidateIndexes { untried: store.Index<Text> }
+pub data CandidateIndexes { untried: store.Index<Text>, crashed: store.Index<(Text, Level, Int)> }
 
 pub CandidateIndexes is store.Indexes<(Text, Number), Candidate> {
   fn add_keys(edit self, key: (Text, Number), candidate: Candidate) {
     if candidate.stage is :untried { @untried.add(key.0) }
+    if candidate.stage is :crashed { @crashed.add((key.0, candidate.level, candidate.crashes)) }
   }
 }
 
-pub type Outcome = running | scored
+pub type CrashMessage = Text where it.size <= 16_384
+
+pub data Crash { used: Effort, message: CrashMessage }
+
+pub type Outcome = running | scored | crashed(Crash)
 
 // One machine's attempt to take one candidate through one level.
 pub data Run {
@@ -72,6 +89,7 @@ pub fn Run.spent(self) -> Effort {
   match @outcome {
     :running => 0
     :scored => @effort
+    :crashed(crash) => crash.used
   }
 }
 
@@ -81,8 +99,8 @@ pub RunIndexes is store.Indexes<Text, Run> {
   fn add_keys(edit self, _id: Text, run: Run) {
     @study.add(run.study)
 
-    // Two machines never have the same candidate at the same level.
-    @holder.add_unique((run.study, run.number, run.level))
+    // A candidate runs at a level again only if its earlier runs there crashed.
+    if run.outcome is :running | :scored { @holder.add_unique((run.study, run.number, run.level)) }
   }
 }
 
@@ -214,6 +232,18 @@ pub State is saved_state.Stored {
     })
 
     tx.guard_rule("a result is never changed or removed", results_are_fixed)
+
+    endings_are_final = runs.all_old_rows(before.runs, run => run.outcome is :running)
+    tx.guard_rule("a run that has ended never changes", endings_are_final)
+
+    no_crash_is_scored = results.all_changes(before.results, (key, was, now) => {
+      result = now else return true
+      if was is not none { return true }
+      run = runs.get(result.run) else return false
+      run.outcome is :scored and (run.study, run.number, run.level) == key
+    })
+
+    tx.guard_rule("a score comes only from a run that finished", no_crash_is_scored)
 
     promoted_once = results.all_old_rows(before.results, result => result.promotion is none)
     tx.guard_rule("a promotion is never repeated or taken away", promoted_once)

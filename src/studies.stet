@@ -5,7 +5,7 @@ import server/http { Created, Reply, Request, Response }
 import server/verbs { Verbs }
 import ./access { Analyst }
 import ./budget { Budget, Effort }
-import ./state { database, Levels, Name, OneIn, Study }
+import ./state { database, Levels, MaxCrashes, Name, OneIn, Study }
 
 pub fn add_routes(edit router: http.Router<Text>) {
   router.write("POST /studies", create)
@@ -19,11 +19,12 @@ data StudyView is Json {
   name: Text,
   levels: List<Effort>,
   promote_one_in: Int,
+  max_crashes: Int,
   spending: Spending,
 }
 
 fn view_of(id: Str, study: Study) -> StudyView {
-  Study { name, levels, promote_one_in, budget, .. } = study
+  Study { name, levels, promote_one_in, max_crashes, budget, .. } = study
   spending = Spending {
     budget: budget.limit,
     spent: budget.spent,
@@ -31,10 +32,16 @@ fn view_of(id: Str, study: Study) -> StudyView {
     available: budget.available(),
   }
 
-  StudyView { id, name, levels, promote_one_in, spending }
+  StudyView { id, name, levels, promote_one_in, max_crashes, spending }
 }
 
-data NewStudy is Json { name: Name, levels: Levels, budget: Effort, promote_one_in: OneIn = 3 }
+data NewStudy is Json {
+  name: Name,
+  levels: Levels,
+  budget: Effort,
+  promote_one_in: OneIn = 3,
+  max_crashes: MaxCrashes = 3,
+}
 
 fn create(analyst: Analyst, request: Request, new: NewStudy) -> Response {
   database.write(request, analyst, (state, tx) => {
@@ -43,6 +50,7 @@ fn create(analyst: Analyst, request: Request, new: NewStudy) -> Response {
       name: new.name,
       levels: new.levels,
       promote_one_in: new.promote_one_in,
+      max_crashes: new.max_crashes,
       budget: Budget(new.budget),
     }
 

@@ -8,12 +8,13 @@ import ./budget { Effort }
 import ./outcomes
 import ./schedule
 import ./score
-import ./state { database, Level, Number, Run, SavedState, State }
+import ./state { Crash, CrashMessage, database, Level, Number, Run, SavedState, State }
 
 pub fn add_routes(edit router: http.Router<Text>) {
   router.with(access.for_machines, group => {
     group.write("POST /runs", claim_run)
     group.read("GET /runs/:id/state", resume)
+    group.write("POST /runs/:id/crash", report_crash)
     group.with(http.Options { max_body: 16 << 20, cpu: 2s }, large => {
       large.write("POST /runs/:id/result", report_result)
     })
@@ -58,7 +59,8 @@ fn open_run(state: State, machine: Str, id: Str) -> Run {
   run = access.own_run(state, machine, id)
   match run.outcome {
     :running => run
-    :scored => fail error.conflict("This run has already been reported.", code: "already_reported")
+    :scored | :crashed(_) =>
+      fail error.conflict("This run has already been reported.", code: "already_reported")
   }
 }
 
@@ -87,6 +89,24 @@ fn report_result(
   database.write(request, machine, (state, tx) => {
     _ = open_run(state, tx.user_id, id)
     outcomes.record_result(edit state, id, reported, report.state)
+    http.empty(204)
+  })
+}
+
+// A machine that doesn't say how much effort it used is charged for all of it.
+data CrashReport is Json { effort_used: Effort? = none, message: CrashMessage = "" }
+
+fn report_crash(
+  machine: SignedIn<Text>,
+  request: Request,
+  id: Str,
+  report: CrashReport,
+) -> Response {
+  database.write(request, machine, (state, tx) => {
+    run = open_run(state, tx.user_id, id)
+    used = report.effort_used else run.effort
+    error.check(used <= run.effort, "effort_used can't be more than the run's {run.effort}")
+    outcomes.record_crash(edit state, id, Crash { used, message: report.message })
     http.empty(204)
   })
 }
