@@ -1,7 +1,9 @@
 // These tests run the real server on a simulated network, disk and clock.
 import json
 import tasks
-import server/scenarios { Reply, TestClient, anonymous, as_user, kill, power_loss, start }
+import server/scenarios {
+  Reply, TestClient, anonymous, as_user, becomes_true, kill, power_loss, start, wait,
+}
 
 const analyst_token = "a-long-token-for-the-tests"
 
@@ -298,5 +300,37 @@ test "a candidate that keeps crashing is set aside" with scenarios {
       expect job_of(run) == (number, 0)
       _ = crash(machine, run)
     }
+  })
+}
+
+test "a silent machine's run lapses like a crash, even across a restart" with scenarios {
+  with_server(() => {
+    (study, machine) = ready_study(budget: 100, candidates: 2)
+    run = claim_run(machine)
+    expect run.is_time_near("deadline", 1h)
+    kill()
+    wait(61m)
+    start([])
+    expect report(machine, run, 0.1).status() == 409
+    expect becomes_true(5s, () => spending(study) == (1, 0))
+    expect ranking(study, 0).is_empty()
+    expect job_of(claim_run(enroll(study, "other").0)) == (1, 0)
+  })
+}
+
+test "heartbeats keep a long run alive" with scenarios {
+  with_server(() => {
+    (study, machine) = ready_study(budget: 100, candidates: 1)
+    run = claim_run(machine)
+    heartbeat = "/runs/{run.text_at("id")}/heartbeat"
+    for _ in 0..3 {
+      wait(50m)
+      expect machine.post(heartbeat, "").is_time_near("deadline", 1h)
+    }
+
+    expect report(machine, run, 0.1).status() == 204
+    expect machine.post(heartbeat, "").status() == 409
+    wait(2h)
+    expect ranking(study, 0) == [1] and spending(study) == (1, 0)
   })
 }

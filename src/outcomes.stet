@@ -14,6 +14,11 @@ pub fn record_crash(edit state: State, run_id: Str, crash: Crash) {
   _ = end_run(edit state, run_id, :crashed(crash), :crashed)
 }
 
+// A machine that has gone silent is taken to have crashed.
+pub fn record_lapse(edit state: State, run_id: Str) {
+  _ = end_run(edit state, run_id, :lapsed, :crashed)
+}
+
 // Returns the run as it has ended.
 fn end_run(edit state: State, run_id: Str, outcome: Outcome, stage: Stage) -> Run {
   var run = state.runs.get(run_id) else panic("the caller found the run")

@@ -67,7 +67,17 @@ pub fn start_run(edit state: State, run_id: Str, study_id: Str, machine: Str, no
   candidate.stage = :running
   state.candidates.put((study_id, number), candidate)
 
-  run = Run { study: study_id, number, level, machine, effort, started: now, outcome: :running }
+  run = Run {
+    study: study_id,
+    number,
+    level,
+    machine,
+    effort,
+    started: now,
+    deadline: study.deadline_from(now),
+    outcome: :running,
+  }
+
   state.runs.insert(run_id, run)
   run
 }

@@ -23,12 +23,20 @@ pub type OneIn = Int where 2 <= it <= 1_000_000
 // A candidate is set aside, with no score, once it has crashed this often at one level.
 pub type MaxCrashes = Int where it >= 1
 
+// How long a machine may be silent before its run counts as a crash. It's at most a year.
+pub type LeaseSeconds = Int where 1 <= it <= 366 * 86_400
+
 pub data Study {
   name: Name,
   levels: Levels,
   promote_one_in: OneIn,
   max_crashes: MaxCrashes,
+  lease_seconds: LeaseSeconds,
   budget: Budget,
+}
+
+pub fn Study.deadline_from(self, now: Moment) -> Moment {
+  now + Duration.from_seconds(@lease_seconds)
 }
 
 // A position in a study's `levels`.
@@ -68,7 +76,8 @@ pub type CrashMessage = Text where it.size <= 16_384
 
 pub data Crash { used: Effort, message: CrashMessage }
 
-pub type Outcome = running | scored | crashed(Crash)
+// A run has lapsed if its machine was silent until the deadline.
+pub type Outcome = running | scored | crashed(Crash) | lapsed
 
 // One machine's attempt to take one candidate through one level.
 pub data Run {
@@ -78,6 +87,7 @@ pub data Run {
   machine: Text,
   effort: Effort,
   started: Moment,
+  deadline: Moment,
   outcome: Outcome,
 }
 
@@ -89,15 +99,21 @@ pub fn Run.spent(self) -> Effort {
   match @outcome {
     :running => 0
     :scored => @effort
+    :lapsed => @effort  // For all we know, its machine has used all of it.
     :crashed(crash) => crash.used
   }
 }
 
-pub data RunIndexes { study: store.Index<Text>, holder: store.Index<(Text, Number, Level)> }
+pub data RunIndexes {
+  study: store.Index<Text>,
+  holder: store.Index<(Text, Number, Level)>,
+  deadline: store.Due,
+}
 
 pub RunIndexes is store.Indexes<Text, Run> {
   fn add_keys(edit self, _id: Text, run: Run) {
     @study.add(run.study)
+    if run.outcome is :running { @deadline.add(run.deadline) }
 
     // A candidate runs at a level again only if its earlier runs there crashed.
     if run.outcome is :running | :scored { @holder.add_unique((run.study, run.number, run.level)) }
@@ -235,6 +251,14 @@ pub State is saved_state.Stored {
 
     endings_are_final = runs.all_old_rows(before.runs, run => run.outcome is :running)
     tx.guard_rule("a run that has ended never changes", endings_are_final)
+
+    only_own_runs = runs.all_changes(before.runs, (_, was, now) => {
+      run = now else return false
+      if was is some(earlier) and earlier.machine != run.machine { return false }
+      run.machine == tx.user_id or (run.outcome is :lapsed and run.deadline <= tx.now)
+    })
+
+    tx.guard_rule("until it lapses, only a run's own machine can change it", only_own_runs)
 
     no_crash_is_scored = results.all_changes(before.results, (key, was, now) => {
       result = now else return true

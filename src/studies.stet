@@ -5,7 +5,7 @@ import server/http { Created, Reply, Request, Response }
 import server/verbs { Verbs }
 import ./access { Analyst }
 import ./budget { Budget, Effort }
-import ./state { database, Levels, MaxCrashes, Name, OneIn, Study }
+import ./state { database, LeaseSeconds, Levels, MaxCrashes, Name, OneIn, Study }
 
 pub fn add_routes(edit router: http.Router<Text>) {
   router.write("POST /studies", create)
@@ -20,11 +20,12 @@ data StudyView is Json {
   levels: List<Effort>,
   promote_one_in: Int,
   max_crashes: Int,
+  lease_seconds: Int,
   spending: Spending,
 }
 
 fn view_of(id: Str, study: Study) -> StudyView {
-  Study { name, levels, promote_one_in, max_crashes, budget, .. } = study
+  Study { name, levels, promote_one_in, max_crashes, lease_seconds, budget } = study
   spending = Spending {
     budget: budget.limit,
     spent: budget.spent,
@@ -32,7 +33,7 @@ fn view_of(id: Str, study: Study) -> StudyView {
     available: budget.available(),
   }
 
-  StudyView { id, name, levels, promote_one_in, max_crashes, spending }
+  StudyView { id, name, levels, promote_one_in, max_crashes, lease_seconds, spending }
 }
 
 data NewStudy is Json {
@@ -41,6 +42,7 @@ data NewStudy is Json {
   budget: Effort,
   promote_one_in: OneIn = 3,
   max_crashes: MaxCrashes = 3,
+  lease_seconds: LeaseSeconds = 3_600,
 }
 
 fn create(analyst: Analyst, request: Request, new: NewStudy) -> Response {
@@ -51,6 +53,7 @@ fn create(analyst: Analyst, request: Request, new: NewStudy) -> Response {
       levels: new.levels,
       promote_one_in: new.promote_one_in,
       max_crashes: new.max_crashes,
+      lease_seconds: new.lease_seconds,
       budget: Budget(new.budget),
     }
 

@@ -2,6 +2,8 @@
 import error
 import json { Json, RawJson }
 import server/http { Created, Reply, Request, Response, SignedIn }
+import server/jobs
+import server/saved_state { Tx }
 import server/verbs { Verbs }
 import ./access
 import ./budget { Effort }
@@ -14,11 +16,16 @@ pub fn add_routes(edit router: http.Router<Text>) {
   router.with(access.for_machines, group => {
     group.write("POST /runs", claim_run)
     group.read("GET /runs/:id/state", resume)
+    group.write("POST /runs/:id/heartbeat", heartbeat)
     group.write("POST /runs/:id/crash", report_crash)
     group.with(http.Options { max_body: 16 << 20, cpu: 2s }, large => {
       large.write("POST /runs/:id/result", report_result)
     })
   })
+
+  router.background(
+    () => jobs.when_due(database, state => state.runs.times(it => it.deadline), lapse)
+  )
 }
 
 data Assignment is Json {
@@ -28,6 +35,7 @@ data Assignment is Json {
   level: Level,
   effort: Effort,
   total_effort: Effort,
+  deadline: Moment,
 }
 
 fn assignment_of(state: State, id: Str, run: Run) -> Assignment {
@@ -38,6 +46,7 @@ fn assignment_of(state: State, id: Str, run: Run) -> Assignment {
     level: run.level,
     effort: run.effort,
     total_effort: state.study(run.study).levels[run.level],
+    deadline: run.deadline,
   }
 }
 
@@ -55,10 +64,11 @@ fn claim_run(machine: SignedIn<Text>, request: Request) -> Response {
 }
 
 // Fails unless the run is this machine's, and is still under way.
-fn open_run(state: State, machine: Str, id: Str) -> Run {
+fn open_run(state: State, machine: Str, id: Str, now: Moment) -> Run {
   run = access.own_run(state, machine, id)
   match run.outcome {
-    :running => run
+    :running if now < run.deadline => run
+    :running | :lapsed => fail error.conflict("This run is past its deadline.", code: "lapsed")
     :scored | :crashed(_) =>
       fail error.conflict("This run has already been reported.", code: "already_reported")
   }
@@ -69,11 +79,23 @@ Resumption is Json { writes_null = true }
 
 // This is apart from the claim, whose reply is stored so that it can be repeated.
 fn resume(machine: SignedIn<Text>, request: Request, id: Str) -> Resumption {
+  now = Clock.now()
   database.read(request, state => {
-    run = open_run(state, machine.id, id)
+    run = open_run(state, machine.id, id, now)
     if run.level == 0 { return Resumption { state: none } }
     saved = state.saved_states.get((run.study, run.number, run.level - 1))
     Resumption { state: saved else panic("a promoted result has a saved state") }
+  })
+}
+
+data Renewal is Json { deadline: Moment }
+
+fn heartbeat(machine: SignedIn<Text>, request: Request, id: Str) -> Response {
+  database.write(request, machine, (state, tx) => {
+    var run = open_run(state, tx.user_id, id, tx.now)
+    run.deadline = state.study(run.study).deadline_from(tx.now)
+    state.runs.put(id, run)
+    http.json_of(200, Renewal { deadline: run.deadline })
   })
 }
 
@@ -87,7 +109,7 @@ fn report_result(
 ) -> Response {
   reported = error.check_field("error", score.of_error(report.error), "must be finite")
   database.write(request, machine, (state, tx) => {
-    _ = open_run(state, tx.user_id, id)
+    _ = open_run(state, tx.user_id, id, tx.now)
     outcomes.record_result(edit state, id, reported, report.state)
     http.empty(204)
   })
@@ -103,10 +125,15 @@ fn report_crash(
   report: CrashReport,
 ) -> Response {
   database.write(request, machine, (state, tx) => {
-    run = open_run(state, tx.user_id, id)
+    run = open_run(state, tx.user_id, id, tx.now)
     used = report.effort_used else run.effort
     error.check(used <= run.effort, "effort_used can't be more than the run's {run.effort}")
     outcomes.record_crash(edit state, id, Crash { used, message: report.message })
     http.empty(204)
   })
+}
+
+fn lapse(edit state: State, edit tx: Tx, id: Str) {
+  run = state.runs.get(id) else panic("a run that's due is stored")
+  if run.outcome is :running and run.deadline <= tx.now { outcomes.record_lapse(edit state, id) }
 }
