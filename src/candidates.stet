@@ -5,7 +5,9 @@ import server/http { Created, Reply, Request, Response }
 import server/verbs { Verbs }
 import ./access { Analyst }
 import ./paging { Listing, Wanted }
-import ./state { Candidate, database, Level, Number, State }
+import ./progress
+import ./score
+import ./state { Candidate, database, Level, Number, Place, Result, State }
 
 pub fn add_routes(edit router: http.Router<Text>) {
   router.with(http.Options { max_body: 16 << 20, cpu: 5s }, group => {
@@ -32,10 +34,52 @@ fn add(analyst: Analyst, request: Request, id: Str, new: NewCandidates) -> Respo
   })
 }
 
-data CandidateView is Json { number: Number, settings: RawJson, level: Int }
+// `promotion` has the rank that it had then, which later results may have changed.
+data ResultView { level: Level, error: F64, rank: Int, out_of: Int, promotion: PromotionView? }
+data PromotionView { rank: Int, out_of: Int, at: Moment }
+data ReasonView { code: Text, explanation: Text }
+
+data CandidateView is Json {
+  number: Number,
+  settings: RawJson,
+  level: Level,
+  status: Text,
+  reason: ReasonView?,
+  results: List<ResultView>,
+}
 
 fn view_of(state: State, study_id: Str, number: Number, candidate: Candidate) -> CandidateView {
-  CandidateView { number, settings: state.settings_of(study_id, number), level: candidate.level }
+  study = state.study(study_id)
+  status = progress.status(state, study_id, study, number, candidate)
+  reason: ReasonView? = if status is :stopped(why) {
+    ReasonView { code: why.code(), explanation: why.explain(study, candidate) }
+  } else {
+    none
+  }
+
+  results = state.results.all().under((study_id, number)).to_list()
+  CandidateView {
+    number,
+    settings: state.settings_of(study_id, number),
+    level: candidate.level,
+    status: status.label(),
+    reason,
+    results: results.map((((_, _, level), result)) => {
+      result_view(level, result, state.place(study_id, number, level, result.score))
+    }),
+  }
+}
+
+fn result_view(level: Level, result: Result, place: Place) -> ResultView {
+  ResultView {
+    level,
+    error: score.to_error(result.score),
+    rank: place.rank,
+    out_of: place.out_of,
+    promotion: result.promotion.map(promotion => {
+      PromotionView { rank: promotion.place.rank, out_of: promotion.place.out_of, at: promotion.at }
+    }),
+  }
 }
 
 fn list(_: Analyst, request: Request, id: Str, wanted: Wanted) -> Listing<CandidateView> {

@@ -118,7 +118,7 @@ test "a machine claims the candidates in order, until there are none" with scena
       expect run.int_at("level") == 0 and run.int_at("effort") == 1
     }
 
-    expect claim_run(machine).status() == 204
+    expect claim_run(machine).text_at("study_status") == "active"
     expect spending(study) == (0, 2)
   })
 }
@@ -228,7 +228,7 @@ test "a leader is promoted while other first runs go on, and resumes its state" 
     // A late result that's better is promoted too, and the earlier promotion stands.
     _ = report(machine, runs[2], 0.1)
     expect job_of(claim_run(machine)) == (3, 1)
-    expect claim_run(machine).status() == 204
+    expect claim_run(machine).text_at("study_status") == "active"
     expect report(machine, longer, 0.3).status() == 204
     expect spending(study) == (5, 4)
   })
@@ -249,7 +249,7 @@ test "what's too little for a promotion goes to a shorter run" with scenarios {
     (study, machine) = ready_study(budget: 3, candidates: 4)
     for error in [0.9, 0.4] { _ = report(machine, claim_run(machine), error) }
     expect job_of(claim_run(machine)) == (3, 0)
-    expect claim_run(machine).status() == 204
+    expect claim_run(machine).text_at("study_status") == "active"
     expect analyst().get("{study}/standings/0").json_at("items.0.promoted") == "false"
   })
 }
@@ -332,5 +332,58 @@ test "heartbeats keep a long run alive" with scenarios {
     expect machine.post(heartbeat, "").status() == 409
     wait(2h)
     expect ranking(study, 0) == [1] and spending(study) == (1, 0)
+  })
+}
+
+// Works alone until the study is finished. A run crashes if `error_of` its candidate is none.
+fn work_to_the_end(machine: TestClient, error_of: fn(Int) -> F64?) {
+  loop {
+    run = claim_run(machine)
+    if run.status() == 200 {
+      expect run.text_at("study_status") == "finished"
+      return
+    }
+
+    reply = match error_of(run.int_at("candidate")) {
+      some(error) => report(machine, run, error)
+      none => crash(machine, run, `{"message":"out of memory"}`)
+    }
+
+    expect reply.status() == 204
+  }
+}
+
+fn reason_for(study: Str, number: Int) -> Text {
+  reply = analyst().get("{study}/candidates/{number}")
+  expect reply.text_at("status") == "stopped"
+  "{reply.text_at("reason.code")}: {reply.text_at("reason.explanation")}"
+}
+
+test "a finished study says why each candidate stopped" with scenarios {
+  with_server(() => {
+    (study, machine) = ready_study(budget: 17, candidates: 6)
+    expect analyst().get("{study}/candidates/6").text_at("status") == "waiting"
+    work_to_the_end(machine, number => if number == 3 { none } else { F64(number) })
+    expect List.filled_by(6, i => reason_for(study, i + 1)) == [
+      "completed: It completed the last level.",
+      "outranked: It ranks 2 of 2 at level 1, and needs to be in the top 1.",
+      "crashed: It crashed 3 times at level 0, and has no score there.",
+      "outranked: It ranks 3 of 4 at level 0, and needs to be in the top 2.",
+      "outranked: It ranks 4 of 4 at level 0, and needs to be in the top 2.",
+      "out_of_budget: Its next run needs an effort of 1, and 0 is available.",
+    ]
+
+    first = analyst().get("{study}/candidates/1")
+    expect first.int_at("results.size") == 3 and first.int_at("results.0.out_of") == 4
+    expect first.int_at("results.0.promotion.out_of") == 2
+  })
+}
+
+test "a candidate with no rivals is told so, and isn't called outranked" with scenarios {
+  with_server(() => {
+    (study, machine) = ready_study(budget: 100, candidates: 1)
+    work_to_the_end(machine, _ => 0.5)
+    expect reason_for(study, 1)
+      == "too_few_results: Level 0 has 1 result, and promotes nobody until it has 2."
   })
 }

@@ -8,6 +8,7 @@ import server/verbs { Verbs }
 import ./access
 import ./budget { Effort }
 import ./outcomes
+import ./progress { StudyStatus }
 import ./schedule
 import ./score
 import ./state { Crash, CrashMessage, database, Level, Number, Run, SavedState, State }
@@ -50,13 +51,17 @@ fn assignment_of(state: State, id: Str, run: Run) -> Assignment {
   }
 }
 
+// While the study is active, it's worth asking again.
+data NoWork is Json { study_status: StudyStatus }
+
 fn claim_run(machine: SignedIn<Text>, request: Request) -> Response {
   database.write(request, machine, (state, tx) => {
     study_id = access.study_of_machine(state, tx)
     id = tx.new_id()
     run = schedule.start_run(edit state, id, study_id, tx.user_id, tx.now) else {
       tx.rollback()  // so that an idle machine's polls write nothing and use up no idempotency keys
-      return http.empty(204)
+      study_status = progress.study_status(state, study_id, state.study(study_id))
+      return http.json_of(200, NoWork { study_status })
     }
 
     Created(assignment_of(state, id, run)).respond()

@@ -1,0 +1,90 @@
+// Where a candidate stands, and why it has stopped. None of this is stored, because a candidate
+// that has stopped can go on again if more results come in, or its study's limits are raised.
+import ./budget { Effort }
+import ./schedule
+import ./state { Candidate, Level, Number, Place, State, Study }
+
+// One that's `waiting` has a run that a machine could claim.
+pub type Status = waiting | running | stopped(Reason)
+
+pub type Reason =
+  | completed
+  | outranked(Place)
+  | too_few_results(Place)
+  | crashed
+  | out_of_budget(Effort)  // what its next run would cost
+
+pub fn status(
+  state: State,
+  study_id: Str,
+  study: Study,
+  number: Number,
+  candidate: Candidate,
+) -> Status {
+  level = candidate.level
+  match candidate.stage {
+    :running => :running
+    :untried => ready_for(study, level)
+    :crashed => if study.may_retry(candidate) {
+      ready_for(study, level)
+    } else {
+      :stopped(:crashed)
+    }
+    :scored => {
+      if level == study.levels.size - 1 { return :stopped(:completed) }
+      place = state.place(study_id, number, level, state.result(study_id, number, level).score)
+      if study.top_share(place.out_of) == 0 { return :stopped(:too_few_results(place)) }
+      if not study.is_in_top_share(place) { return :stopped(:outranked(place)) }
+      ready_for(study, level + 1)
+    }
+  }
+}
+
+fn ready_for(study: Study, level: Level) -> Status {
+  cost = study.cost(level)
+  if study.budget.covers(cost) { :waiting } else { :stopped(:out_of_budget(cost)) }
+}
+
+pub fn Status.label(self) -> Text {
+  match self {
+    :waiting => "waiting"
+    :running => "running"
+    :stopped(_) => "stopped"
+  }
+}
+
+pub fn Reason.code(self) -> Text {
+  match self {
+    :completed => "completed"
+    :outranked(_) => "outranked"
+    :too_few_results(_) => "too_few_results"
+    :crashed => "crashed"
+    :out_of_budget(_) => "out_of_budget"
+  }
+}
+
+pub fn Reason.explain(self, study: Study, candidate: Candidate) -> Text {
+  level = candidate.level
+  match self {
+    :completed => "It completed the last level."
+    :outranked(place) =>
+      "It ranks {place.rank} of {place.out_of} at level {level}, and needs to be in the top "
+        + "{study.top_share(place.out_of)}."
+    :too_few_results(place) =>
+      "Level {level} has {place.out_of.with_noun("result", "results")}, and promotes nobody until "
+        + "it has {study.promote_one_in}."
+    :crashed =>
+      "It crashed {candidate.crashes.with_noun("time", "times")} at level {level}, and has no "
+        + "score there."
+    :out_of_budget(cost) =>
+      "Its next run needs an effort of {cost}, and {study.budget.available()} is available."
+  }
+}
+
+// A finished study has no run under way and none to give out, until an analyst changes it.
+pub type StudyStatus = active | finished
+
+pub fn study_status(state: State, study_id: Str, study: Study) -> StudyStatus {
+  is_idle = study.budget.claimed == 0 and schedule.next_job(state, study_id, study) is none
+  if is_idle { :finished } else { :active }
+}
