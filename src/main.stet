@@ -11,6 +11,7 @@ import server/saved_state_disk
 import ./access
 import ./candidates
 import ./machines
+import ./run_log
 import ./standings
 import ./state { database }
 import ./studies
@@ -21,6 +22,7 @@ fn add_routes(edit router: http.Router<Text>) {
   candidates.add_routes(edit router)
   machines.add_routes(edit router)
   standings.add_routes(edit router)
+  run_log.add_routes(edit router)
   work.add_routes(edit router)
   router.health("/healthz", () => true)
 }

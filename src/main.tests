@@ -387,3 +387,27 @@ test "a candidate with no rivals is told so, and isn't called outranked" with sc
       == "too_few_results: Level 0 has 1 result, and promotes nobody until it has 2."
   })
 }
+
+test "a study shows each level's leader and spending, and every run" with scenarios {
+  with_server(() => {
+    (study, machine) = ready_study(budget: 100, candidates: 3)
+    expect analyst().get(study).text_at("status") == "active"
+    work_to_the_end(machine, number => if number == 3 { none } else { 1.0 / F64(number) })
+    overview = analyst().get(study)
+    expect overview.text_at("status") == "finished" and overview.int_at("candidates") == 3
+    expect List.filled_by(3, level => overview.json_at("levels.{level}")) == [
+      `{"total_effort":1,"results":2,"promoted":1,"spent":5,"leader":{"candidate":2,"error":0.5}}`,
+      `{"total_effort":3,"results":1,"promoted":0,"spent":2,"leader":{"candidate":2,"error":0.5}}`,
+      `{"total_effort":9,"results":0,"promoted":0,"spent":0}`,
+    ]
+
+    runs = analyst().get("{study}/runs")
+    expect runs.int_at("items.size") == 6 and runs.int_at("items.2.spent") == 2
+    expect runs.text_at("items.5.outcome") == "crashed"
+    expect runs.text_at("items.5.message") == "out of memory"
+
+    _ = new_study(budget: 1, name: "newer")
+    studies = analyst().get("/studies")
+    expect studies.int_at("items.size") == 2 and studies.text_at("items.0.name") == "newer"
+  })
+}

@@ -108,11 +108,13 @@ pub data RunIndexes {
   study: store.Index<Text>,
   holder: store.Index<(Text, Number, Level)>,
   deadline: store.Due,
+  spent: store.Index<(Text, Level)>,
 }
 
 pub RunIndexes is store.Indexes<Text, Run> {
   fn add_keys(edit self, _id: Text, run: Run) {
     @study.add(run.study)
+    @spent.add_amount((run.study, run.level), run.spent())
     if run.outcome is :running { @deadline.add(run.deadline) }
 
     // A candidate runs at a level again only if its earlier runs there crashed.

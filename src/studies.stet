@@ -5,35 +5,68 @@ import server/http { Created, Reply, Request, Response }
 import server/verbs { Verbs }
 import ./access { Analyst }
 import ./budget { Budget, Effort }
-import ./state { database, LeaseSeconds, Levels, MaxCrashes, Name, OneIn, Study }
+import ./paging { Listing, Wanted }
+import ./progress { StudyStatus }
+import ./score
+import ./state {
+  database, LeaseSeconds, Level, Levels, MaxCrashes, Name, Number, OneIn, State, Study,
+}
 
 pub fn add_routes(edit router: http.Router<Text>) {
   router.write("POST /studies", create)
+  router.read("GET /studies", list)
   router.read("GET /studies/:id", show)
 }
 
 data Spending { budget: Effort, spent: Effort, claimed: Effort, available: Effort }
+data Leader { candidate: Number, error: F64 }
+
+data LevelView { total_effort: Effort, results: Int, promoted: Int, spent: Int, leader: Leader? }
 
 data StudyView is Json {
   id: Text,
   name: Text,
-  levels: List<Effort>,
+  status: StudyStatus,
   promote_one_in: Int,
   max_crashes: Int,
   lease_seconds: Int,
+  candidates: Int,
   spending: Spending,
+  levels: List<LevelView>,
 }
 
-fn view_of(id: Str, study: Study) -> StudyView {
+fn view_of(state: State, id: Str, study: Study) -> StudyView {
   Study { name, levels, promote_one_in, max_crashes, lease_seconds, budget } = study
-  spending = Spending {
-    budget: budget.limit,
-    spent: budget.spent,
-    claimed: budget.claimed,
-    available: budget.available(),
+  StudyView {
+    id,
+    name,
+    status: progress.study_status(state, id, study),
+    promote_one_in,
+    max_crashes,
+    lease_seconds,
+    candidates: state.candidates.count_under(id),
+    spending: Spending {
+      budget: budget.limit,
+      spent: budget.spent,
+      claimed: budget.claimed,
+      available: budget.available(),
+    },
+    levels: List.filled_by(levels.size, level => level_view(state, id, study, level)),
   }
+}
 
-  StudyView { id, name, levels, promote_one_in, max_crashes, lease_seconds, spending }
+fn level_view(state: State, id: Str, study: Study, level: Level) -> LevelView {
+  results = state.results.all_by(it => it.ranking).under((id, level)).count()
+  best = state.results.all_by(it => it.ranking).under((id, level)).limit(1).to_list()
+  LevelView {
+    total_effort: study.levels[level],
+    results,
+    promoted: results - state.results.all_by(it => it.unpromoted).under((id, level)).count(),
+    spent: state.runs.sum_by(it => it.spent, (id, level)),
+    leader: best.first().map((((_, number, _), result)) => {
+      Leader { candidate: number, error: score.to_error(result.score) }
+    }),
+  }
 }
 
 data NewStudy is Json {
@@ -58,10 +91,19 @@ fn create(analyst: Analyst, request: Request, new: NewStudy) -> Response {
     }
 
     state.studies.insert(id, study)
-    Created(view_of(id, study)).respond()
+    Created(view_of(state, id, study)).respond()
+  })
+}
+
+fn list(_: Analyst, request: Request, wanted: Wanted) -> Listing<StudyView> {
+  database.read(request, state => {
+    newest_first = state.studies.all().reversed()
+    paging.listing(
+      newest_first.page(wanted.from, wanted.limit, (id, study) => view_of(state, id, study))
+    )
   })
 }
 
 fn show(_: Analyst, request: Request, id: Str) -> StudyView {
-  database.read(request, state => view_of(id, error.found(state.studies.get(id))))
+  database.read(request, state => view_of(state, id, error.found(state.studies.get(id))))
 }
