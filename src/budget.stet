@@ -37,3 +37,10 @@ pub fn Budget.settle(edit self, held: Effort, used: Effort) {
   @claimed -= held
   @spent += used
 }
+
+// Returns false, and changes nothing, if more than `limit` is already spent or claimed.
+pub fn Budget.set_limit(edit self, limit: Effort) -> Bool {
+  if limit < @spent + @claimed { return false }
+  @limit = limit
+  true
+}

@@ -411,3 +411,29 @@ test "a study shows each level's leader and spending, and every run" with scenar
     expect studies.int_at("items.size") == 2 and studies.text_at("items.0.name") == "newer"
   })
 }
+
+test "a budget can be raised, or cut as far as what's spent and claimed" with scenarios {
+  with_server(() => {
+    (study, machine) = ready_study(budget: 100, candidates: 3)
+    _ = report(machine, claim_run(machine), 0.5)
+    run = claim_run(machine)
+    expect analyst().patch(study, `{"budget":1}`).status() == 409
+    expect analyst().patch(study, `{"budget":2}`).int_at("spending.available") == 0
+    expect report(machine, run, 0.6).status() == 204
+    expect claim_run(machine).text_at("study_status") == "finished"
+    expect reason_for(study, 1).starts_with("out_of_budget")
+
+    expect analyst().patch(study, `{"budget":4}`).text_at("status") == "active"
+    expect job_of(claim_run(machine)) == (1, 1)
+  })
+}
+
+test "allowing more crashes brings back the candidates that were set aside" with scenarios {
+  with_server(() => {
+    (study, machine) = ready_study(budget: 100, candidates: 2)
+    work_to_the_end(machine, _ => none)
+    expect analyst().patch(study, `{"max_crashes":4}`).text_at("status") == "active"
+    work_to_the_end(machine, number => F64(number))
+    expect ranking(study, 0) == [1, 2] and ranking(study, 1) == [1]
+  })
+}

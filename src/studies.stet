@@ -16,6 +16,7 @@ pub fn add_routes(edit router: http.Router<Text>) {
   router.write("POST /studies", create)
   router.read("GET /studies", list)
   router.read("GET /studies/:id", show)
+  router.write("PATCH /studies/:id", amend)
 }
 
 data Spending { budget: Effort, spent: Effort, claimed: Effort, available: Effort }
@@ -106,4 +107,22 @@ fn list(_: Analyst, request: Request, wanted: Wanted) -> Listing<StudyView> {
 
 fn show(_: Analyst, request: Request, id: Str) -> StudyView {
   database.read(request, state => view_of(state, id, error.found(state.studies.get(id))))
+}
+
+data Amendment { budget: Effort? = none, max_crashes: MaxCrashes? = none }
+Amendment is Json { null_is_none = false }
+
+// Raising either limit lets the candidates that it had stopped go on.
+fn amend(analyst: Analyst, request: Request, id: Str, amendment: Amendment) -> Response {
+  database.write(request, analyst, (state, _) => {
+    var study = error.found(state.studies.get(id))
+    if amendment.budget is some(limit) and not study.budget.set_limit(limit) {
+      committed = study.budget.spent + study.budget.claimed
+      fail error.conflict("{committed} is already spent or claimed.", code: "budget_committed")
+    }
+
+    if amendment.max_crashes is some(most) { study.max_crashes = most }
+    state.studies.put(id, study)
+    http.json_of(200, view_of(state, id, study))
+  })
 }
