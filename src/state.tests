@@ -1,0 +1,113 @@
+// These tests break each rule in `State.rules` on purpose. The routes never do, so nothing else
+// would notice if a rule were weakened or removed.
+import ./fixtures
+import ./outcomes
+import ./schedule
+
+// Candidates 1 and 2 have results at level 0, of which 1's is better. Run "r3" is under way.
+fn midway() -> State {
+  var state = fixtures.state_with(budget: 20, promote_one_in: 2, candidates: 4)
+  for number in 1..=3 {
+    _ = schedule.start_run(edit state, "r{number}", "s", "rig", Moment.epoch())
+  }
+
+  for number in 1..=2 {
+    outcomes.record_result(edit state, "r{number}", number, "weights")
+  }
+
+  state
+}
+
+// Returns the name of the first rule that the edit breaks, or "" if it breaks none.
+fn broken_by(
+  before: State,
+  make_edit: fn(edit State),
+  user: Str = "rig",
+  now: Moment = Moment.epoch(),
+) -> Text {
+  var after = copy before, tx = saved_state.fake_tx(user, now)
+  make_edit(edit after)
+  saved_state.run_rules(before, after, edit tx)
+  if tx.broken_rule is some(e) { "{e.text()}" } else { "" }
+}
+
+fn promote(edit state: State, number: Number, rank: Int, out_of: Int) {
+  expect state.results.update(("s", number, 0), result => {
+    result.promotion = Promotion { place: Place { rank, out_of }, at: Moment.epoch() }
+  })
+}
+
+test "only the top share is promoted, by its true place" {
+  rule = "only a result in its level's top share is promoted"
+  expect broken_by(midway(), state => promote(edit state, 1, rank: 1, out_of: 2)) == ""
+  expect broken_by(midway(), state => promote(edit state, 2, rank: 2, out_of: 2)) == rule
+  expect broken_by(midway(), state => promote(edit state, 2, rank: 1, out_of: 2)) == rule
+  expect broken_by(midway(), state => promote(edit state, 2, rank: 2, out_of: 4)) == rule
+}
+
+test "a promotion is final" {
+  var before = midway()
+  promote(edit before, 1, rank: 1, out_of: 2)
+  expect broken_by(before, state => {
+    _ = state.results.update(("s", 1, 0), it => { it.promotion = none })
+  }) == "a promotion is never repeated or taken away"
+}
+
+test "a longer run needs a promotion" {
+  expect broken_by(midway(), state => {
+    run = state.runs.get("r3") else panic("it's under way")
+    state.runs.insert("r4", Run { ..run, number: 2, level: 1 })
+    _ = state.studies.update("s", study => study.budget.hold(run.effort))
+  }) == "only a promoted candidate gets a longer run"
+}
+
+test "the budget follows the runs" {
+  expect broken_by(midway(), state => {
+    _ = state.studies.update("s", study => study.budget.hold(1))
+  }) == "the effort claimed is that of the runs under way"
+
+  expect broken_by(midway(), state => {
+    _ = state.runs.update("r3", run => { run.outcome = :lapsed })
+    _ = state.studies.update("s", study => study.budget.settle(held: 1, used: 0))
+  }) == "the effort spent is that of the runs that have ended"
+}
+
+test "a crash can't be given a score" {
+  expect broken_by(midway(), state => {
+    outcomes.record_crash(edit state, "r3", Crash { used: 1, message: "" })
+    state.results.insert(("s", 3, 0), Result { score: 999, run: "r3" })
+  }) == "a score comes only from a run that finished"
+}
+
+test "others can end a machine's run only by its lapsing" {
+  rule = "until it lapses, only a run's own machine can change it"
+  expect broken_by(
+    midway(),
+    state => outcomes.record_result(edit state, "r3", 0, ""),
+    user: "other",
+  ) == rule
+  expect broken_by(midway(), state => outcomes.record_lapse(edit state, "r3"), user: "") == rule
+  late = Moment.epoch() + 60s
+  expect broken_by(midway(), state => outcomes.record_lapse(edit state, "r3"), user: "", now: late)
+    == ""
+}
+
+test "the record can't be rewritten" {
+  result_rule = "a result is never changed or removed"
+  expect broken_by(midway(), state => state.results.remove(("s", 1, 0))) == result_rule
+  expect broken_by(midway(), state => {
+    _ = state.results.update(("s", 2, 0), it => { it.score = 0 })
+  }) == result_rule
+
+  expect broken_by(midway(), state => {
+    _ = state.runs.update("r1", run => { run.outcome = :lapsed })
+  }) == "a run that has ended never changes"
+
+  expect broken_by(midway(), state => state.saved_states.put(("s", 1, 0), "other"))
+    == "a saved state is never changed or removed"
+  expect broken_by(midway(), state => state.settings.put(("s", 1), "1"))
+    == "a candidate keeps its settings"
+  expect broken_by(midway(), state => {
+    _ = state.studies.update("s", it => { it.promote_one_in = 3 })
+  }) == "a study keeps its levels and its top share"
+}
