@@ -1,6 +1,8 @@
 // These tests run the real server on a simulated network, disk and clock.
 import json
 import tasks
+import server/access_test { Customer }
+import server/request_search
 import server/scenarios {
   Reply, TestClient, anonymous, as_user, becomes_true, kill, power_loss, start, wait,
 }
@@ -435,5 +437,108 @@ test "allowing more crashes brings back the candidates that were set aside" with
     expect analyst().patch(study, `{"max_crashes":4}`).text_at("status") == "active"
     work_to_the_end(machine, number => F64(number))
     expect ranking(study, 0) == [1, 2] and ranking(study, 1) == [1]
+  })
+}
+
+// Each simulation has a different crash, power loss, full disk or failed sync.
+test "whatever fails, a claim that's sent again holds its effort once" with scenarios {
+  set_time_limit(120s)
+  with_server(() => {
+    (study, machine) = ready_study(budget: 100, candidates: 4)
+    for error in [0.9, 0.4] { _ = report(machine, claim_run(machine), error) }
+    clients = List.filled_by(2, i => machine.with_header("idempotency-key", "claim-{i}"))
+    replies = simulate(() => tasks.map_index(2, i => claim_run(clients[i])))
+    retries = clients.map(client => claim_run(client))
+    for i, reply in replies {
+      if reply.end is :status(201) { expect reply.text_at("id") == retries[i].text_at("id") }
+    }
+
+    expect retries.map(run => job_of(run)).sorted() == [(2, 1), (3, 0)]
+    expect spending(study) == (2, 3)
+  })
+}
+
+test "whatever fails, an acknowledged result is kept with its state" with scenarios {
+  set_time_limit(120s)
+  with_server(() => {
+    (study, machine) = ready_study(budget: 100, candidates: 2)
+    runs = List.filled_by(2, _ => claim_run(machine))
+    replies = simulate(() => tasks.map_index(2, i => report(machine, runs[i], F64(i))))
+    saved = ranking(study, 0)
+    expect spending(study) == (saved.size, 2 - saved.size)
+    for i, reply in replies {
+      if reply.end is :status(204) { expect saved.has(i + 1) }
+      expect report(machine, runs[i], F64(i)).status() == if saved.has(i + 1) { 409 } else { 204 }
+      expect analyst().get("{study}/candidates/{i + 1}/states/0").contains("weights of {i + 1}")
+    }
+
+    expect ranking(study, 0) == [1, 2] and spending(study) == (2, 0)
+  })
+}
+
+test "a result that races its deadline is either scored or retried, and charged once"
+    with scenarios {
+  with_server(() => {
+    (study, machine) = ready_study(budget: 100, candidates: 1)
+    run = claim_run(machine)
+    wait(1h - each(0ms, 2ms, 20ms))
+    status = simulate(only: [], () => report(machine, run, 0.1).status())
+    wait(1m)
+    outcome = analyst().get("{study}/runs").text_at("items.0.outcome")
+    expect (status, outcome, ranking(study, 0).size) is (204, "scored", 1) | (409, "lapsed", 0)
+    expect spending(study) == (1, 0)
+  })
+}
+
+test "a revoked machine loses the run that it had" with scenarios {
+  with_server(() => {
+    (study, _) = ready_study(budget: 100, candidates: 1)
+    (machine, path) = enroll(study, "retired")
+    run = claim_run(machine)
+    expect analyst().delete(path).status() == 204
+    expect machine.get("/runs/{run.text_at("id")}/state").status() == 401
+    expect report(machine, run, 0.1).status() == 401 and crash(machine, run).status() == 401
+    wait(61m)
+    expect analyst().get("{study}/runs").text_at("items.0.outcome") == "lapsed"
+  })
+}
+
+// What's kept apart here is a study's machines. Analysts are staff, who see every study.
+fn set_up_study(name: Str) -> Customer {
+  study = new_study(budget: 40, name)
+  settings = List.filled(12, json.quote(name)).join(",")
+  _ = analyst().post("{study}/candidates", "\{\"settings\":[{settings}]}")
+  (machine, _) = enroll(study, name)
+  (spare, spare_path) = enroll(study, "{name}-spare")
+  _ = crash(machine, claim_run(machine), json.object().put("message", name).finish())
+  for worker in [machine, spare] {
+    for error in [0.9, 0.4] {
+      result = json.object().put("error", error).put("state", name).finish()
+      _ = worker.post("/runs/{claim_run(worker).text_at("id")}/result", result)
+    }
+
+    longer = "/runs/{claim_run(worker).text_at("id")}"
+    _ = worker.post("{longer}/heartbeat", "")
+    expect worker.get("{longer}/state").text_at("state") == name
+  }
+
+  Customer {
+    people: [machine],
+    staff: [analyst()],
+    staff_only: ["/studies/*"],
+    leavers: [(spare, analyst().new_request("DELETE", spare_path, ""))],
+  }
+}
+
+test "each route keeps one study's machines from another's data" with scenarios {
+  set_time_limit(5m)
+  access_test.run(with_server, set_up_study)
+}
+
+// This fails if a generated request breaks a rule in state.stet, causes a panic or gets a 500.
+test "no sequence of requests breaks a rule" (seed: request_search.Seed) with scenarios {
+  set_time_limit(5m)
+  request_search.run(with_server, seed, name => {
+    Customer { people: [analyst()] + set_up_study(name).people }
   })
 }
