@@ -7,7 +7,7 @@ import ./access { Analyst }
 import ./paging { Listing, Wanted }
 import ./progress
 import ./score
-import ./state { Candidate, database, Level, Number, Place, Result, State }
+import ./state { Candidate, database, Level, Number, Place, Result, ResultKey, State }
 
 pub fn add_routes(edit router: http.Router<Text>) {
   router.with(http.Options { max_body: 16 << 20, cpu: 5s }, group => {
@@ -57,23 +57,21 @@ fn view_of(state: State, study_id: Str, number: Number, candidate: Candidate) ->
     none
   }
 
-  results = state.results.all().under((study_id, number)).to_list()
+  results = state.results.all_by(it => it.candidate).under((study_id, number)).to_list()
   CandidateView {
     number,
     settings: state.settings_of(study_id, number),
     level: candidate.level,
     status: status.label(),
     reason,
-    results: results.map((((_, _, level), result)) => {
-      result_view(level, result, state.place(study_id, number, level, result.score))
-    }),
+    results: results.map(((key, result)) => result_view(key, result, state.place(key))),
   }
 }
 
-fn result_view(level: Level, result: Result, place: Place) -> ResultView {
+fn result_view(key: ResultKey, result: Result, place: Place) -> ResultView {
   ResultView {
-    level,
-    error: score.to_error(result.score),
+    level: key.1,
+    error: score.to_error(key.2),
     rank: place.rank,
     out_of: place.out_of,
     promotion: result.promotion.map(promotion => {

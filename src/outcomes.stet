@@ -4,9 +4,8 @@ import ./state { Crash, Outcome, Result, Run, SavedState, Stage, State }
 
 pub fn record_result(edit state: State, run_id: Str, score: Score, saved: SavedState) {
   run = end_run(edit state, run_id, :scored, :scored)
-  key = (run.study, run.number, run.level)
-  state.results.insert(key, Result { score, run: run_id })
-  state.saved_states.insert(key, saved)
+  state.results.insert((run.study, run.level, score, run.number), Result { run: run_id })
+  state.saved_states.insert((run.study, run.number, run.level), saved)
 }
 
 // The candidate gets no result, and keeps its level, where it's tried again.

@@ -32,7 +32,7 @@ pub fn status(
     }
     :scored => {
       if level == study.levels.size - 1 { return :stopped(:completed) }
-      place = state.place(study_id, number, level, state.result(study_id, number, level).score)
+      place = state.place(state.result_key(study_id, number, level))
       if study.top_share(place.out_of) == 0 { return :stopped(:too_few_results(place)) }
       if not study.is_in_top_share(place) { return :stopped(:outranked(place)) }
       ready_for(study, level + 1)

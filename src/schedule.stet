@@ -1,12 +1,12 @@
 // Which run a machine gets when it asks for work. Promotions are decided here, at each claim and
 // from the results so far, which is why no machine waits for a round to end.
-import ./state { Level, Number, Place, Promotion, Run, State, Study }
+import ./state { Level, Number, Place, Promotion, ResultKey, Run, State, Study }
 
 // A run that could start now.
 pub data Job { number: Number, level: Level, kind: JobKind }
 
-// A promotion has the candidate's place at the level below.
-pub type JobKind = first_run | promotion(Place) | retry
+// A promotion has the candidate's result at the level below, and that result's place.
+pub type JobKind = first_run | promotion(ResultKey, Place) | retry
 
 // Returns the job at the highest level, or none if no candidate has one that the budget covers.
 pub fn next_job(state: State, study_id: Str, study: Study) -> Job? {
@@ -40,11 +40,11 @@ fn first_run(state: State, study_id: Str) -> Job? {
 fn promotion(state: State, study_id: Str, study: Study, level: Level) -> Job? {
   require level > 0
 
-  below = level - 1
-  best = state.results.all_by(it => it.unpromoted).under((study_id, below)).limit(1).to_list()
-  ((_, number, _), result) = try best.first()
-  place = state.place(study_id, number, below, result.score)
-  if study.is_in_top_share(place) { Job { number, level, kind: :promotion(place) } } else { none }
+  best = state.results.all_with_key(it => it.unpromoted, (study_id, level - 1)).limit(1).keys()
+  key = try best.first()
+  place = state.place(key)
+  if not study.is_in_top_share(place) { return none }
+  Job { number: key.3, level, kind: :promotion(key, place) }
 }
 
 // Gives the machine the study's next job, and holds its effort.
@@ -56,10 +56,8 @@ pub fn start_run(edit state: State, run_id: Str, study_id: Str, machine: Str, no
   state.studies.put(study_id, study)
 
   var candidate = state.candidate(study_id, number)
-  if kind is :promotion(place) {
-    var result = state.result(study_id, number, level - 1)
-    result.promotion = Promotion { place, at: now }
-    state.results.put((study_id, number, level - 1), result)
+  if kind is :promotion(key, place) {
+    _ = state.results.update(key, result => { result.promotion = Promotion { place, at: now } })
     candidate.level = level
     candidate.crashes = 0
   }

@@ -24,13 +24,13 @@ fn list(_: Analyst, request: Request, id: Str, level: Level, wanted: Wanted) -> 
   database.read(request, state => {
     study = error.found(state.studies.get(id))
     if level >= study.levels.size { fail error.not_found() }
-    rows = state.results.all_by(it => it.ranking).under((id, level))
-    paging.listing(rows.page(wanted.from, wanted.limit, ((_, number, _), result) => Standing {
-      rank: state.place(id, number, level, result.score).rank,
-      candidate: number,
-      error: score.to_error(result.score),
+    rows = state.results.all().under((id, level))
+    paging.listing(rows.page(wanted.from, wanted.limit, (key, result) => Standing {
+      rank: state.place(key).rank,
+      candidate: key.3,
+      error: score.to_error(key.2),
       promoted: result.promotion is not none,
-      settings: state.settings_of(id, number),
+      settings: state.settings_of(id, key.3),
     }))
   })
 }

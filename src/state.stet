@@ -122,22 +122,25 @@ pub RunIndexes is store.Indexes<Text, Run> {
   }
 }
 
-pub data Result { score: Score, run: Text, promotion: Promotion? = none }
+// A result's study, level, score and candidate, which puts each level's results in order of rank.
+// A tie goes to the candidate that was added first, so it doesn't matter whose machine was faster.
+pub type ResultKey = (Text, Level, Score, Number)
+
+pub data Result { run: Text, promotion: Promotion? = none }
 
 // When a result took its candidate to the next level, and where it stood then.
 pub data Promotion { place: Place, at: Moment }
 
-// A tie goes to the candidate that was added first, so it doesn't matter whose machine was faster.
 pub data ResultIndexes {
-  ranking: store.Index<(Text, Level, Score, Number)>,
-  unpromoted: store.Index<(Text, Level, Score, Number)>,
+  candidate: store.Index<(Text, Number, Level)>,
+  unpromoted: store.Index<(Text, Level)>,
 }
 
-pub ResultIndexes is store.Indexes<(Text, Number, Level), Result> {
-  fn add_keys(edit self, key: (Text, Number, Level), result: Result) {
-    (study_id, number, level) = key
-    @ranking.add((study_id, level, result.score, number))
-    if result.promotion is none { @unpromoted.add((study_id, level, result.score, number)) }
+pub ResultIndexes is store.Indexes<ResultKey, Result> {
+  fn add_keys(edit self, key: ResultKey, result: Result) {
+    (study_id, level, _, number) = key
+    @candidate.add_unique((study_id, number, level))
+    if result.promotion is none { @unpromoted.add((study_id, level)) }
   }
 }
 
@@ -167,8 +170,7 @@ pub type State {
   pub settings: store.Table<(Text, Number), Text> = store.Table(),  // JSON, exactly as it was sent
   pub machines: store.Table<Text, Machine, store.InMemory, MachineIndexes> = store.Table(),
   pub runs: store.Table<Text, Run, store.InMemory, RunIndexes> = store.Table(),
-  pub results: store.Table<(Text, Number, Level), Result, store.InMemory, ResultIndexes> =
-    store.Table(),
+  pub results: store.Table<ResultKey, Result, store.InMemory, ResultIndexes> = store.Table(),
   // There's one for each result. They're large and seldom read, so they stay out of memory.
   pub saved_states: store.Table<(Text, Number, Level), SavedState, store.OnDisk> = store.Table(),
 }
@@ -182,8 +184,10 @@ pub fn State.candidate(self, study_id: Str, number: Number) -> Candidate {
   @candidates.get((study_id, number)) else panic("candidates aren't removed")
 }
 
-pub fn State.result(self, study_id: Str, number: Number, level: Level) -> Result {
-  @results.get((study_id, number, level)) else panic("results aren't removed")
+pub fn State.result_key(self, study_id: Str, number: Number, level: Level) -> ResultKey {
+  found = @results.find(it => it.candidate, (study_id, number, level))
+  (key, _) = found else panic("results aren't removed")
+  key
 }
 
 pub fn State.add_candidate(edit self, study_id: Str, settings: Str) {
@@ -197,13 +201,10 @@ pub fn State.settings_of(self, study_id: Str, number: Number) -> RawJson {
   RawJson.read_json(text) else panic("settings are saved as JSON")
 }
 
-pub fn State.place(self, study_id: Str, number: Number, level: Level, score: Score) -> Place {
-  at_level = @results.all_by(it => it.ranking).under((study_id, level))
-  ahead = @results
-    .all_by(it => it.ranking)
-    .under((study_id, level))
-    .before((study_id, level, score, number))
-  Place { rank: ahead.count() + 1, out_of: at_level.count() }
+pub fn State.place(self, key: ResultKey) -> Place {
+  (study_id, level, _, _) = key
+  ahead = @results.all().under((study_id, level)).before(key).count()
+  Place { rank: ahead + 1, out_of: @results.count_under((study_id, level)) }
 }
 
 pub const database = saved_state.Database<State>.new()
@@ -245,9 +246,8 @@ pub State is saved_state.Stored {
     )
     tx.guard_rule("the effort spent is that of the runs that have ended", spending_adds_up)
 
-    results_are_fixed = results.all_changes(before.results, (_, was, now) => {
-      was is none or (now?.score == was?.score and now?.run == was?.run)
-    })
+    results_are_fixed =
+      results.all_changes(before.results, (_, was, now) => { was is none or now?.run == was?.run })
 
     tx.guard_rule("a result is never changed or removed", results_are_fixed)
 
@@ -266,7 +266,8 @@ pub State is saved_state.Stored {
       result = now else return true
       if was is not none { return true }
       run = runs.get(result.run) else return false
-      run.outcome is :scored and (run.study, run.number, run.level) == key
+      (study_id, level, _, number) = key
+      run.outcome is :scored and (run.study, run.level, run.number) == (study_id, level, number)
     })
 
     tx.guard_rule("a score comes only from a run that finished", no_crash_is_scored)
@@ -277,9 +278,8 @@ pub State is saved_state.Stored {
     only_leaders = results.all_changes(before.results, (key, _, now) => {
       result = now else return true
       promotion = result.promotion else return true
-      (study_id, number, level) = key
-      promotion.place == before.place(study_id, number, level, result.score)
-        and before.studies.get(study_id) is some(study)
+      promotion.place == before.place(key)
+        and before.studies.get(key.0) is some(study)
         and promotion.place.rank <= promotion.place.out_of / study.promote_one_in
     })
 
@@ -287,9 +287,9 @@ pub State is saved_state.Stored {
 
     longer_runs_are_earned = runs.all_changes(before.runs, (_, was, now) => {
       run = now else return true
-      was is not none
-        or run.level == 0
-        or results.get((run.study, run.number, run.level - 1))?.promotion is not none
+      if was is not none or run.level == 0 { return true }
+      below = results.find(it => it.candidate, (run.study, run.number, run.level - 1))
+      below is some((_, result)) and result.promotion is not none
     })
 
     tx.guard_rule("only a promoted candidate gets a longer run", longer_runs_are_earned)

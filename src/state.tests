@@ -32,7 +32,7 @@ fn broken_by(
 }
 
 fn promote(edit state: State, number: Number, rank: Int, out_of: Int) {
-  expect state.results.update(("s", number, 0), result => {
+  expect state.results.update(state.result_key("s", number, 0), result => {
     result.promotion = Promotion { place: Place { rank, out_of }, at: Moment.epoch() }
   })
 }
@@ -49,7 +49,7 @@ test "a promotion is final" {
   var before = midway()
   promote(edit before, 1, rank: 1, out_of: 2)
   expect broken_by(before, state => {
-    _ = state.results.update(("s", 1, 0), it => { it.promotion = none })
+    _ = state.results.update(("s", 0, 1, 1), it => { it.promotion = none })
   }) == "a promotion is never repeated or taken away"
 }
 
@@ -75,7 +75,7 @@ test "the budget follows the runs" {
 test "a crash can't be given a score" {
   expect broken_by(midway(), state => {
     outcomes.record_crash(edit state, "r3", Crash { used: 1, message: "" })
-    state.results.insert(("s", 3, 0), Result { score: 999, run: "r3" })
+    state.results.insert(("s", 0, 999, 3), Result { run: "r3" })
   }) == "a score comes only from a run that finished"
 }
 
@@ -94,9 +94,9 @@ test "others can end a machine's run only by its lapsing" {
 
 test "the record can't be rewritten" {
   result_rule = "a result is never changed or removed"
-  expect broken_by(midway(), state => state.results.remove(("s", 1, 0))) == result_rule
+  expect broken_by(midway(), state => state.results.remove(("s", 0, 1, 1))) == result_rule
   expect broken_by(midway(), state => {
-    _ = state.results.update(("s", 2, 0), it => { it.score = 0 })
+    _ = state.results.update(("s", 0, 2, 2), it => { it.run = "r1" })
   }) == result_rule
 
   expect broken_by(midway(), state => {

@@ -57,16 +57,14 @@ fn view_of(state: State, id: Str, study: Study) -> StudyView {
 }
 
 fn level_view(state: State, id: Str, study: Study, level: Level) -> LevelView {
-  results = state.results.all_by(it => it.ranking).under((id, level)).count()
-  best = state.results.all_by(it => it.ranking).under((id, level)).limit(1).to_list()
+  results = state.results.count_under((id, level))
+  best = state.results.all().under((id, level)).limit(1).keys()
   LevelView {
     total_effort: study.levels[level],
     results,
-    promoted: results - state.results.all_by(it => it.unpromoted).under((id, level)).count(),
+    promoted: results - state.results.count_by(it => it.unpromoted, (id, level)),
     spent: state.runs.sum_by(it => it.spent, (id, level)),
-    leader: best.first().map((((_, number, _), result)) => {
-      Leader { candidate: number, error: score.to_error(result.score) }
-    }),
+    leader: best.first().map(key => Leader { candidate: key.3, error: score.to_error(key.2) }),
   }
 }
 
