@@ -10,11 +10,15 @@ pub fn record_result(edit state: State, run_id: Str, score: Score, saved: SavedS
 
 // The candidate gets no result, and keeps its level, where it's tried again.
 pub fn record_crash(edit state: State, run_id: Str, crash: Crash) {
+  claim identical(state.results, (old state).results)
+
   _ = end_run(edit state, run_id, :crashed(crash), :crashed)
 }
 
 // A machine that has gone silent is taken to have crashed.
 pub fn record_lapse(edit state: State, run_id: Str) {
+  claim identical(state.results, (old state).results)
+
   _ = end_run(edit state, run_id, :lapsed, :crashed)
 }
 

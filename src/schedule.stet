@@ -10,13 +10,40 @@ pub type JobKind = first_run | promotion(ResultKey, Place) | retry
 
 // Returns the job at the highest level, or none if no candidate has one that the budget covers.
 pub fn next_job(state: State, study_id: Str, study: Study) -> Job? {
+  claim if result is some(job) { study.budget.covers(study.cost(job.level)) }
+  claim if result is some(job) and job.kind is :promotion(key, place) {
+    is_earned(state, study, key, place)
+      and key.0 == study_id
+      and key.1 + 1 == job.level
+      and key.3 == job.number
+  }
+
+  // Whatever else is under way, a machine isn't turned away while there's a candidate to try.
+  claim if has_untried(state, study_id) and study.levels[0] <= study.budget.available() {
+    result is not none
+  }
+
   for level in reverse 0..study.levels.size {
+    invariant level > 0 or not (has_untried(state, study_id) and study.budget.covers(study.cost(0)))
+
     if not study.budget.covers(study.cost(level)) { continue }
     job = retry(state, study_id, study, level) else newcomer(state, study_id, study, level)
     if job is not none { return job }
   }
 
   none
+}
+
+spec fn has_untried(state: State, study_id: Str) -> Bool {
+  any number: Number { state.candidates.row((study_id, number))?.stage == :untried }
+}
+
+// Whether this result is unpromoted, and has a `place` that's in the top share.
+spec fn is_earned(state: State, study: Study, key: ResultKey, place: Place) -> Bool {
+  state.results.row(key) is some(result)
+    and result.promotion is none
+    and place == state.place(key)
+    and place.rank * study.promote_one_in <= place.out_of
 }
 
 // Retries come before newcomers, or a crash could lose a candidate its turn at the budget.
@@ -31,6 +58,9 @@ fn newcomer(state: State, study_id: Str, study: Study, level: Level) -> Job? {
 }
 
 fn first_run(state: State, study_id: Str) -> Job? {
+  claim if has_untried(state, study_id) { result is not none }
+  claim if result is some(job) { job.level == 0 and job.kind is :first_run }
+
   untried = state.candidates.all_with_key(it => it.untried, study_id).limit(1).keys()
   (_, number) = try untried.first()
   Job { number, level: 0, kind: :first_run }

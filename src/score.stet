@@ -21,6 +21,12 @@ expect of_error(F64.infinity()) is none and of_error(-F64.infinity()) is none
 expect of_error(F64.from_bits(0x7FF8_0000_0000_0000)) is none
 expect of_error(F64.max_value()) is not none and of_error(-F64.max_value()) is not none
 
+pub proof fn keeps_order(a: F64, b: F64) {
+  claim if of_error(a) is some(first) and of_error(b) is some(second) {
+    (first < second) == (a < b)
+  }
+}
+
 test "scores sort as errors do, and lose nothing" (a: F64, b: F64) {
   if of_error(a) is some(first) and of_error(b) is some(second) {
     expect (first < second) == (a < b)

@@ -202,9 +202,26 @@ pub fn State.settings_of(self, study_id: Str, number: Number) -> RawJson {
 }
 
 pub fn State.place(self, key: ResultKey) -> Place {
+  claim result.out_of == min(@rivals(key).size(), 1 << 50)  // The store counts no further.
+
+  // The prover doesn't know which keys `before` keeps.
+  tested claim result.rank == 1 + @rivals(key).filter((other, _) => beats(other, key)).size()
+
   (study_id, level, _, _) = key
-  ahead = @results.all().under((study_id, level)).before(key).count()
-  Place { rank: ahead + 1, out_of: @results.count_under((study_id, level)) }
+  at_level = @results.all().under((study_id, level))
+  prove every other: ResultKey { at_level.plan.rows.has(other) == @rivals(key).has(other) }
+  prove at_level.plan.rows.size() == @rivals(key).size()
+  ahead = @results.all().under((study_id, level)).before(key)
+  Place { rank: ahead.count() + 1, out_of: at_level.count() }
+}
+
+// All the results at the same level of the same study.
+spec fn State.rivals(self, key: ResultKey) -> SpecMap<ResultKey, Result> {
+  @results.contents().filter((other, _) => other.0 == key.0 and other.1 == key.1)
+}
+
+spec fn beats(one: ResultKey, other: ResultKey) -> Bool {
+  one.2 < other.2 or (one.2 == other.2 and one.3 < other.3)
 }
 
 pub const database = saved_state.Database<State>.new()
@@ -221,10 +238,13 @@ pub State is saved_state.Stored {
     State { studies, candidates: _, settings, machines: _, runs, results, saved_states } = after
 
     plans_are_fixed = studies.all_changes(before.studies, (_, was, now) => keeps_plan(was, now))
-    tx.guard_rule("a study keeps its levels and its top share", plans_are_fixed)
+    kept_plans_are_fixed =
+      tx.keeps_rule("a study keeps its levels and its top share", plans_are_fixed)
+    proved require kept_plans_are_fixed
 
     settings_are_fixed = settings.all_old_rows(before.settings, _ => false)
-    tx.guard_rule("a candidate keeps its settings", settings_are_fixed)
+    kept_settings_are_fixed = tx.keeps_rule("a candidate keeps its settings", settings_are_fixed)
+    proved require kept_settings_are_fixed
 
     claims_add_up = runs.totals_match(
       before.runs,
@@ -234,7 +254,9 @@ pub State is saved_state.Stored {
       totals_before: before.studies,
       total: study => study.budget.claimed,
     )
-    tx.guard_rule("the effort claimed is that of the runs under way", claims_add_up)
+    kept_claims_add_up =
+      tx.keeps_rule("the effort claimed is that of the runs under way", claims_add_up)
+    proved require kept_claims_add_up
 
     spending_adds_up = runs.totals_match(
       before.runs,
@@ -244,15 +266,20 @@ pub State is saved_state.Stored {
       totals_before: before.studies,
       total: study => study.budget.spent,
     )
-    tx.guard_rule("the effort spent is that of the runs that have ended", spending_adds_up)
+    kept_spending_adds_up =
+      tx.keeps_rule("the effort spent is that of the runs that have ended", spending_adds_up)
+    proved require kept_spending_adds_up
 
     results_are_fixed =
       results.all_changes(before.results, (_, was, now) => { was is none or now?.run == was?.run })
 
-    tx.guard_rule("a result is never changed or removed", results_are_fixed)
+    kept_results_are_fixed =
+      tx.keeps_rule("a result is never changed or removed", results_are_fixed)
+    proved require kept_results_are_fixed
 
     endings_are_final = runs.all_old_rows(before.runs, run => run.outcome is :running)
-    tx.guard_rule("a run that has ended never changes", endings_are_final)
+    kept_endings_are_final = tx.keeps_rule("a run that has ended never changes", endings_are_final)
+    proved require kept_endings_are_final
 
     only_own_runs = runs.all_changes(before.runs, (_, was, now) => {
       run = now else return false
@@ -260,7 +287,9 @@ pub State is saved_state.Stored {
       run.machine == tx.user_id or (run.outcome is :lapsed and run.deadline <= tx.now)
     })
 
-    tx.guard_rule("until it lapses, only a run's own machine can change it", only_own_runs)
+    kept_only_own_runs =
+      tx.keeps_rule("until it lapses, only a run's own machine can change it", only_own_runs)
+    proved require kept_only_own_runs
 
     no_crash_is_scored = results.all_changes(before.results, (key, was, now) => {
       result = now else return true
@@ -270,10 +299,13 @@ pub State is saved_state.Stored {
       run.outcome is :scored and (run.study, run.level, run.number) == (study_id, level, number)
     })
 
-    tx.guard_rule("a score comes only from a run that finished", no_crash_is_scored)
+    kept_no_crash_is_scored =
+      tx.keeps_rule("a score comes only from a run that finished", no_crash_is_scored)
+    proved require kept_no_crash_is_scored
 
     promoted_once = results.all_old_rows(before.results, result => result.promotion is none)
-    tx.guard_rule("a promotion is never repeated or taken away", promoted_once)
+    kept_promoted_once = tx.keeps_rule("a promotion is never repeated or taken away", promoted_once)
+    proved require kept_promoted_once
 
     only_leaders = results.all_changes(before.results, (key, _, now) => {
       result = now else return true
@@ -283,7 +315,9 @@ pub State is saved_state.Stored {
         and promotion.place.rank <= promotion.place.out_of / study.promote_one_in
     })
 
-    tx.guard_rule("only a result in its level's top share is promoted", only_leaders)
+    kept_only_leaders =
+      tx.keeps_rule("only a result in its level's top share is promoted", only_leaders)
+    proved require kept_only_leaders
 
     longer_runs_are_earned = runs.all_changes(before.runs, (_, was, now) => {
       run = now else return true
@@ -295,7 +329,9 @@ pub State is saved_state.Stored {
     tx.guard_rule("only a promoted candidate gets a longer run", longer_runs_are_earned)
 
     states_are_fixed = saved_states.all_old_rows(before.saved_states, _ => false)
-    tx.guard_rule("a saved state is never changed or removed", states_are_fixed)
+    kept_states_are_fixed =
+      tx.keeps_rule("a saved state is never changed or removed", states_are_fixed)
+    proved require kept_states_are_fixed
   }
 }
 
