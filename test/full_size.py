@@ -1,0 +1,118 @@
+#!/usr/bin/env python3
+"""Runs the built server on the largest requests, and on a whole study with eight machines at once."""
+import base64, http.client, json, os, random, subprocess, time
+from concurrent.futures import ThreadPoolExecutor
+
+TOKEN = "a-long-token-for-this-script"
+BUDGET = 5_000
+
+
+def start():
+    env = dict(os.environ, ANALYST_TOKENS="thandi:" + TOKEN)
+    with open("server.log", "a") as log:
+        server = subprocess.Popen([os.environ["PROGRAM"]], env=env, stdout=subprocess.PIPE, stderr=log)
+    assert server.stdout.readline(), "the server didn't start"
+    return server
+
+
+def call(method, path, body=None, token=TOKEN):
+    connection = http.client.HTTPConnection("127.0.0.1", int(os.environ["PORT"]), timeout=60)
+    headers = {"authorization": "Bearer " + token, "content-type": "application/json"}
+    connection.request(method, path, None if body is None else json.dumps(body), headers)
+    response = connection.getresponse()
+    text = response.read()
+    connection.close()
+    assert response.status < 300, (method, path, response.status, text)
+    return json.loads(text) if text else None
+
+
+def all_items(path):
+    items, cursor = [], ""
+    while cursor is not None:
+        page = call("GET", f"{path}?limit=1000&from={cursor}")
+        items += page["items"]
+        cursor = page["next"]
+    return items
+
+
+def new_study(**plan):
+    return "/studies/" + call("POST", "/studies", dict(name="clinic visits", **plan))["id"]
+
+
+def enroll(study):
+    return call("POST", study + "/machines", {"name": "rig"})["key"]
+
+
+def largest_values():
+    study = new_study(levels=list(range(1, 33)), budget=10**15, promote_one_in=2)
+    settings = "s" * 65_534
+    for _ in range(4):
+        call("POST", study + "/candidates", {"settings": [settings] * 250})
+    assert [each["settings"] for each in all_items(study + "/candidates")] == [settings] * 1000
+
+    key = enroll(study)
+    state = base64.b64encode(os.urandom(3 << 20)).decode()
+    for error in [1.5, 2.5]:
+        run = call("POST", "/runs", token=key)
+        call("POST", f"/runs/{run['id']}/result", {"error": error, "state": state}, key)
+    run = call("POST", "/runs", token=key)
+    assert call("GET", f"/runs/{run['id']}/state", token=key)["state"] == state
+    return study, state
+
+
+def work(study, seed):
+    key, rng = enroll(study), random.Random(seed)
+    while True:
+        run = call("POST", "/runs", token=key)
+        if run.get("study_status") == "finished":
+            return
+        if "id" not in run:
+            time.sleep(0.01)
+        elif rng.random() < 0.05:
+            call("POST", f"/runs/{run['id']}/crash", {"effort_used": rng.randint(0, run["effort"])}, key)
+        else:
+            error = run["settings"]["quality"] + rng.random() / run["total_effort"]
+            call("POST", f"/runs/{run['id']}/result", {"error": error, "state": "weights"}, key)
+
+
+def whole_study():
+    study = new_study(levels=[1, 3, 9, 27, 81], budget=BUDGET)
+    rng = random.Random(1)
+    settings = [{"quality": rng.random(), "notes": "n" * 1_600} for _ in range(10_000)]
+    call("POST", study + "/candidates", {"settings": settings})
+    with ThreadPoolExecutor(8) as pool:
+        list(pool.map(lambda seed: work(study, seed), range(8)))
+    return study
+
+
+def check(study):
+    overview = call("GET", study)
+    assert overview["spending"] == {"budget": BUDGET, "spent": BUDGET, "claimed": 0, "available": 0}
+    assert sum(run["spent"] for run in all_items(study + "/runs")) == BUDGET
+    assert overview["levels"][4]["results"] > 0
+
+    candidates = all_items(study + "/candidates")
+    assert len(candidates) == 10_000 and all("reason" in each for each in candidates)
+    for candidate in candidates:
+        for result in candidate["results"]:
+            if "promotion" in result:
+                assert result["promotion"]["rank"] * 3 <= result["promotion"]["out_of"]
+
+    standings = all_items(study + "/standings/0")
+    assert standings == sorted(standings, key=lambda each: each["error"])
+    assert [each["rank"] for each in standings] == list(range(1, overview["levels"][0]["results"] + 1))
+
+
+server = start()
+try:
+    large, state = largest_values()
+    study = whole_study()
+    server.kill()
+    server.wait()
+    server = start()
+    check(study)
+    assert call("GET", large + "/candidates/1/states/0")["state"] == state
+    server.terminate()
+    assert server.wait(30) == 0, "the server didn't stop cleanly"
+finally:
+    server.kill()
