@@ -20,3 +20,22 @@
 5. No machine waits for a round to end. If there's a run that the budget covers, a claim gets it.
 6. A result that was acknowledged is never lost or changed, and nor is its saved state.
 7. A machine can report only on its own runs, and can't see another study.
+
+## Other rules
+
+- A lower error is better, and may be negative. A tie goes to the candidate that was added first.
+- A claim gets the highest level's run that the budget covers. Within a level, retries come first,
+  fewest crashes first. Then comes the best unpromoted result, or at level 0 the next untried candidate.
+- A promotion is made when its run is claimed, and stands even if better results come in later. So
+  over time, more than the top share of a level may have been promoted.
+- A retry isn't a second promotion. It resumes from the same saved state, on any machine.
+- A reason for stopping is as of now. More results, more candidates, a larger budget or a higher
+  `max_crashes` can set a stopped candidate, or a finished study, going again.
+- A report at or after its run's deadline is refused, even if the service was down meanwhile.
+- A revoked machine's runs hold their effort until their deadlines, and then lapse.
+- A budget can be cut, but not below what's spent and claimed. Levels and the top share can't change.
+- Candidates are numbered from 1, and two with the same settings are two candidates.
+- Nothing is ever deleted.
+- Sizes: 32 levels, an effort of 10^15, a share of one in 2 to 1,000,000, a lease of 366 days,
+  10,000 candidates a request, 64 KiB of settings each, a 4 MiB saved state and a 16 KiB crash
+  message. A request with candidates or a result may have 16 MiB, and any other 64 KiB.

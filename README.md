@@ -1,3 +1,101 @@
 # Promote the Promising Runs
 
-An HTTP service that gives many candidate settings a short run, and lets only the best continue.
+An HTTP service that coordinates model fitting. It gives many candidate settings a short run, and
+promotes the leaders to longer ones. Promotions are decided whenever a machine asks for work, from
+the results so far, so nobody waits for a round to end (the method is known as asynchronous
+successive halving). Analysts see the standings, the spending and why each candidate stopped.
+
+## Running it
+
+    stet build
+    TOKEN=$(python3 -c 'import secrets; print(secrets.token_hex(24))')
+    ANALYST_TOKENS=thandi:$TOKEN tmp/main &
+
+`ANALYST_TOKENS` lists the analysts, as `name:token` pairs with commas between them. `HOST`, `PORT`
+and `DATA` default to 127.0.0.1, 8080 and data/. For outside machines, put it behind a proxy that
+has TLS, and set `HOSTS` to its public name.
+
+An analyst sets up a study, and gives each machine a key, which is shown only once:
+
+    api() { curl -s -w '\n' -H "Authorization: Bearer $1" "127.0.0.1:8080$2" ${3:+--json "$3"}; }
+    field() { python3 -c "import json, sys; print(json.load(sys.stdin)['$1'])"; }
+
+    STUDY=/studies/$(api $TOKEN /studies '{"name": "Clinic visits", "levels": [1, 3, 9], "budget": 50}' | field id)
+    api $TOKEN $STUDY/candidates '{"settings": [{"window": 7}, {"window": 14}, {"window": 28}]}'
+    KEY=$(api $TOKEN $STUDY/machines '{"name": "rig-1"}' | field key)
+
+A machine claims runs and reports on them. After three results, the best is promoted:
+
+    for error in 0.31 0.12 0.25 0.09; do
+      RUN=$(api $KEY /runs '{}' | field id)
+      api $KEY /runs/$RUN/result '{"error": '$error', "state": "weights"}'
+    done
+    api $TOKEN $STUDY/standings/0
+    api $TOKEN $STUDY/candidates/1    # "It ranks 3 of 3 at level 0, and needs to be in the top 1."
+
+## Studies
+
+| Field | Default | Meaning |
+|-|-|-|
+| `name` | | Up to 200 characters |
+| `levels` | | The total effort that a candidate has had by the end of each level, in whole units of your choice. A promoted run resumes from the saved state, so with `[1, 3, 9]` the runs at levels 0, 1 and 2 cost 1, 2 and 6 |
+| `budget` | | The most effort that may be spent and claimed together |
+| `promote_one_in` | 3 | The top share of a level is the best one in this many of its results |
+| `max_crashes` | 3 | A candidate is set aside, with no score, after this many crashes at one level |
+| `lease_seconds` | 3600 | How long a machine may be silent before its run counts as a crash |
+
+## Routes for analysts
+
+| Route | What it does |
+|-|-|
+| `POST /studies` | Creates a study |
+| `GET /studies`, `GET /studies/:id` | Whether it's `active` or `finished`, its spending, and each level's results, spending and leader |
+| `PATCH /studies/:id` | Changes `budget` or `max_crashes` |
+| `POST /studies/:id/candidates` | Adds a candidate for each JSON value in `settings` |
+| `GET /studies/:id/candidates`, `…/:number` | Each one's status, results and promotions, and why it stopped |
+| `GET /studies/:id/candidates/:number/states/:level` | A result's saved state |
+| `GET /studies/:id/standings/:level` | The level's results, lowest error first |
+| `GET /studies/:id/runs` | Every run, with its machine, its charge and how it ended |
+| `POST /studies/:id/machines`, `GET` the same | Makes a key for a machine with this `name`, or lists the machines |
+| `DELETE /studies/:id/machines/:machine_id` | Revokes a key |
+
+A list has `items` and `next`. Pass `next` as `?from=` for the following page, and `?limit=` for up
+to 1,000 items. A candidate is `waiting`, `running` or `stopped`, and the reason for stopping is
+`completed`, `outranked`, `too_few_results`, `crashed` or `out_of_budget`.
+
+## Routes for machines
+
+| Route | What it does |
+|-|-|
+| `POST /runs` | 201 with a run's `id`, `candidate`, `settings`, `level`, `effort`, `total_effort` and `deadline`. With no work it's 200 with `study_status`: ask again later if that's `active` |
+| `GET /runs/:id/state` | The `state` to resume from, which is null at level 0 |
+| `POST /runs/:id/heartbeat` | Moves the deadline to a whole lease from now |
+| `POST /runs/:id/result` | Reports `error`, a finite number, and `state`, which is any text, such as base64 or a file's address |
+| `POST /runs/:id/crash` | Reports a crash, with an optional `effort_used` and `message`. Use it for a fit whose error is NaN or infinite too |
+
+Send a new `idempotency-key` header with each claim, and the same one if you retry it. Otherwise a
+claim whose reply is lost holds its effort until the deadline, and is then charged. A run that has
+ended gets 409, with the code `already_reported` or `lapsed`.
+
+## What's proved, and what isn't
+
+These are proved for every route and background job, trusting the store's library:
+
+- Effort spent plus effort claimed never exceeds the budget, and each moves exactly with the study's
+  runs. What a run costs, and what a crash is charged, are only tested.
+- A result is promoted only if its rank at that moment is in the top share of all its level's
+  results. Working out the rank is only tested, though errors are proved to keep their order as they're stored.
+- A result's promotion is never repeated or taken away.
+- A score comes only from a run that ended with a result. Recording a crash or a lapse changes no result.
+- Results, saved states, candidates' settings and ended runs are never rewritten or removed.
+- Only a run's own machine can change it, until it lapses at its deadline.
+
+It's also proved that the scheduler finds a run whenever there's an untried candidate that the
+budget covers. That the route then hands it out is only tested.
+
+These are checked on every change: only a promoted candidate gets a longer run, and at each level a
+candidate has at most one result, and at most one run that hasn't crashed.
+
+These are only tested: which run comes next and why each candidate stopped (against a plain model),
+the replies, who may call each route, machines that act at once, recovery from kills, power
+failures and full disks, and the largest requests.
