@@ -27,6 +27,11 @@ pub proof fn keeps_order(a: F64, b: F64) {
   }
 }
 
+pub proof fn loses_nothing(error: F64) {
+  claim if of_error(error) is some(score) { to_error(score) == error }
+  claim (of_error(error) is not none) == (-F64.infinity() < error < F64.infinity())
+}
+
 test "scores sort as errors do, and lose nothing" (a: F64, b: F64) {
   if of_error(a) is some(first) and of_error(b) is some(second) {
     expect (first < second) == (a < b)

@@ -201,26 +201,56 @@ pub fn State.settings_of(self, study_id: Str, number: Number) -> RawJson {
   RawJson.read_json(text) else panic("settings are saved as JSON")
 }
 
+// The scheduler and the rule on the top share both call this, so only its claims would notice a
+// slip in it. The store counts no further than 1 << 50.
 pub fn State.place(self, key: ResultKey) -> Place {
-  claim result.out_of == min(@rivals(key).size(), 1 << 50)  // The store counts no further.
-
-  // The prover doesn't know which keys `before` keeps.
-  tested claim result.rank == 1 + @rivals(key).filter((other, _) => beats(other, key)).size()
+  claim result.out_of == min(@rivals(key).size(), 1 << 50)
+  claim result.rank == min(@betters(key).size(), 1 << 50) + 1
 
   (study_id, level, _, _) = key
   at_level = @results.all().under((study_id, level))
   prove every other: ResultKey { at_level.plan.rows.has(other) == @rivals(key).has(other) }
   prove at_level.plan.rows.size() == @rivals(key).size()
-  ahead = @results.all().under((study_id, level)).before(key)
-  Place { rank: ahead.count() + 1, out_of: at_level.count() }
+  Place { rank: @count_betters(key) + 1, out_of: at_level.count() }
+}
+
+fn State.count_betters(self, key: ResultKey) -> Size {
+  claim result == min(@betters(key).size(), 1 << 50)
+
+  end: store.Prefix<ResultKey> = key
+
+  // Within a level, the store's order of keys is the order of rank.
+  prove every other: ResultKey {
+    if other.0 == key.0 and other.1 == key.1 { end.follows(other) == beats(other, key) }
+  } by {
+    prove end.follows(other) == beats(other, key)
+  }
+
+  at_level = @results.all().under((key.0, key.1))
+  spec rows = at_level.plan.rows
+  prove every other: ResultKey { rows.has(other) == @rivals(key).has(other) }
+  spec bound = end
+  ahead = at_level.before(end)
+  prove every other: ResultKey {
+    ahead.plan.rows.has(other) == (rows.has(other) and bound.follows(other))
+  }
+
+  prove every other: ResultKey { ahead.plan.rows.has(other) == @betters(key).has(other) }
+  prove ahead.plan.rows.size() == @betters(key).size()
+  ahead.count()
 }
 
 // All the results at the same level of the same study.
-spec fn State.rivals(self, key: ResultKey) -> SpecMap<ResultKey, Result> {
+pub spec fn State.rivals(self, key: ResultKey) -> SpecMap<ResultKey, Result> {
   @results.contents().filter((other, _) => other.0 == key.0 and other.1 == key.1)
 }
 
-spec fn beats(one: ResultKey, other: ResultKey) -> Bool {
+// The rivals that have a lower error, or the same error and an earlier candidate.
+pub spec fn State.betters(self, key: ResultKey) -> SpecMap<ResultKey, Result> {
+  @rivals(key).filter((other, _) => beats(other, key))
+}
+
+pub spec fn beats(one: ResultKey, other: ResultKey) -> Bool {
   one.2 < other.2 or (one.2 == other.2 and one.3 < other.3)
 }
 
