@@ -1,5 +1,5 @@
 // A coordinator that gives many candidate settings a short run, and promotes the leaders to longer
-// ones. NOTES.md lists what must never happen, and `State.rules` in state.stet enforces it.
+// ones. NOTES.md lists what must never happen, and state_rules.stet enforces it.
 
 import cores
 import settings

@@ -535,7 +535,7 @@ test "each route keeps one study's machines from another's data" with scenarios 
   access_test.run(with_server, set_up_study)
 }
 
-// This fails if a generated request breaks a rule in state.stet, causes a panic or gets a 500.
+// This fails if a generated request breaks a rule in state_rules.stet, panics or gets a 500.
 test "no sequence of requests breaks a rule" (seed: request_search.Seed) with scenarios {
   set_time_limit(5m)
   request_search.run(with_server, seed, name => {
