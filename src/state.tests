@@ -111,3 +111,71 @@ test "the record can't be rewritten" {
     _ = state.studies.update("s", it => { it.promote_one_in = 3 })
   }) == "a study keeps its levels and its top share"
 }
+
+fn broken_by_editing_run(make_edit: fn(edit Run)) -> Text {
+  broken_by(midway(), state => { expect state.runs.update("r3", run => make_edit(edit run)) })
+}
+
+test "a run that's under way keeps its terms" {
+  rule = "only a run's deadline and outcome can change"
+  expect broken_by_editing_run(run => { run.deadline += 1h }) == ""
+  expect broken_by_editing_run(run => { run.number = 4 }) == rule
+  expect broken_by_editing_run(run => { run.level = 1 }) == rule
+  expect broken_by_editing_run(run => { run.machine = "other" }) == rule
+  expect broken_by_editing_run(run => { run.started += 1s }) == rule
+
+  // These two move the budgets as well, so that the totals still add up.
+  expect broken_by(midway(), state => {
+    _ = state.runs.update("r3", run => { run.effort += 1 })
+    _ = state.studies.update("s", study => study.budget.hold(1))
+  }) == rule
+
+  expect broken_by(midway(), state => {
+    state.studies.insert("t", Study { ..state.study("s"), budget: Budget(1) })
+    _ = state.runs.update("r3", run => { run.study = "t" })
+    _ = state.studies.update("s", study => study.budget.settle(held: 1, used: 0))
+    _ = state.studies.update("t", study => study.budget.hold(1))
+  }) == rule
+}
+
+test "a run lapses at the deadline that it had, and can't be reported or renewed then" {
+  rule = "until it lapses, only a run's own machine can change it"
+  expect broken_by(midway(), state => {
+    _ = state.runs.update("r3", run => { run.deadline = Moment.epoch() })
+    outcomes.record_lapse(edit state, "r3")
+  }, user: each("rig", "other", "")) == rule
+
+  late = Moment.epoch() + 60s
+  expect broken_by(midway(), state => outcomes.record_result(edit state, "r3", 0, ""), now: late)
+    == rule
+  expect broken_by(midway(), state => {
+    _ = state.runs.update("r3", run => { run.deadline += 1h })
+  }, now: late) == rule
+}
+
+fn start_next(edit state: State, machine: Str = "rig") {
+  expect schedule.start_run(edit state, "r4", "s", machine, Moment.epoch()) is not none
+}
+
+test "a machine is kept to its own study" {
+  var before = midway()
+  before.machines.insert("stranger", Machine { study: "t", name: "stranger", key_hash: "other" })
+  expect broken_by(before, state => start_next(edit state)) == ""
+  machine = each("stranger", "unknown")
+  expect broken_by(before, state => start_next(edit state, machine), user: machine)
+    == "a machine gets runs only from its own study"
+}
+
+test "a machine isn't moved, removed or given its key back" {
+  rule = "a machine keeps its study, and stays revoked"
+  var before = midway()
+  _ = before.machines.update("rig", it => { it.key_hash = none })
+  expect broken_by(before, state => state.machines.remove("rig")) == rule
+  expect broken_by(before, state => {
+    _ = state.machines.update("rig", it => { it.study = "t" })
+  }) == rule
+
+  expect broken_by(before, state => {
+    _ = state.machines.update("rig", it => { it.key_hash = "hash" })
+  }) == rule
+}

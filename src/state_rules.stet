@@ -10,7 +10,7 @@ pub State is saved_state.Stored {
 
   fn rules(before: State, after: State, edit tx: Tx) {
     // A new table won't compile until it's listed here.
-    State { studies, candidates: _, settings, machines: _, runs, results, saved_states } = after
+    State { studies, candidates: _, settings, machines, runs, results, saved_states } = after
 
     plans_are_fixed = studies.all_changes(before.studies, (_, was, now) => keeps_plan(was, now))
     kept_plans_are_fixed =
@@ -56,15 +56,45 @@ pub State is saved_state.Stored {
     kept_endings_are_final = tx.keeps_rule("a run that has ended never changes", endings_are_final)
     proved require kept_endings_are_final
 
+    terms_are_fixed = runs.all_changes(before.runs, (_, was, now) => keeps_terms(was, now))
+    kept_terms_are_fixed =
+      tx.keeps_rule("only a run's deadline and outcome can change", terms_are_fixed)
+    proved require kept_terms_are_fixed
+
+    // This goes by the deadline that the run had, or a change could move it and then lapse the run.
     only_own_runs = runs.all_changes(before.runs, (_, was, now) => {
       run = now else return false
-      if was is some(earlier) and earlier.machine != run.machine { return false }
-      run.machine == tx.user_id or (run.outcome is :lapsed and run.deadline <= tx.now)
+      earlier = was else return run.machine == tx.user_id and run.outcome is :running
+      if tx.now < earlier.deadline {
+        earlier.machine == tx.user_id and run.outcome is not :lapsed
+      } else {
+        run.outcome is :lapsed
+      }
     })
 
     kept_only_own_runs =
       tx.keeps_rule("until it lapses, only a run's own machine can change it", only_own_runs)
     proved require kept_only_own_runs
+
+    runs_stay_in_study = runs.all_changes(before.runs, (_, was, now) => {
+      run = added(was, now) else return true
+      machine = before.machines.get(run.machine) else return false
+      machine.study == run.study
+    })
+
+    kept_runs_stay_in_study =
+      tx.keeps_rule("a machine gets runs only from its own study", runs_stay_in_study)
+    proved require kept_runs_stay_in_study
+
+    machines_are_fixed = machines.all_changes(before.machines, (_, was, now) => {
+      earlier = was else return true
+      later = now else return false
+      later.study == earlier.study and (earlier.key_hash is not none or later.key_hash is none)
+    })
+
+    kept_machines_are_fixed =
+      tx.keeps_rule("a machine keeps its study, and stays revoked", machines_are_fixed)
+    proved require kept_machines_are_fixed
 
     no_crash_is_scored = results.all_changes(before.results, (key, was, now) => {
       result = now else return true
@@ -114,4 +144,15 @@ fn keeps_plan(was: Study?, now: Study?) -> Bool {
   earlier = was else return true
   later = now else return false
   later.levels == earlier.levels and later.promote_one_in == earlier.promote_one_in
+}
+
+fn keeps_terms(was: Run?, now: Run?) -> Bool {
+  earlier = was else return true
+  later = now else return false
+  later == Run { ..earlier, deadline: later.deadline, outcome: later.outcome }
+}
+
+// Returns the row only if this change added it.
+fn added<T: Copy + Owned>(was: T?, now: T?) -> T? {
+  if was is none { now } else { none }
 }
