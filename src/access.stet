@@ -4,7 +4,6 @@ import error
 import server/auth
 import server/config
 import server/http
-import server/saved_state { Tx }
 import ./state { database, Run, State }
 
 pub const analyst_role = 1
@@ -27,9 +26,9 @@ pub fn sign_in(analysts: config.Tokens, request: http.SignInRequest) -> auth.Sig
   }))
 }
 
-// The only study that the machine making this change may work on.
-pub fn study_of_machine(state: State, tx: Tx) -> Text {
-  machine = state.machines.get(tx.user_id) else panic("a machine that has signed in is stored")
+// The only study that a machine may work on.
+pub fn study_of_machine(state: State, machine_id: Str) -> Text {
+  machine = state.machines.get(machine_id) else panic("a machine that has signed in is stored")
   machine.study
 }
 

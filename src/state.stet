@@ -93,11 +93,18 @@ pub data Run {
   outcome: Outcome,
 }
 
+// The budget and the rules on it both call these two, so only their claims would notice a slip.
 pub fn Run.claimed(self) -> Effort {
+  claim if @outcome is :running { result == @effort } else { result == 0 }
+
   if @outcome is :running { @effort } else { 0 }
 }
 
 pub fn Run.spent(self) -> Effort {
+  claim if @outcome is :running { result == 0 }
+  claim if @outcome is :scored | :lapsed { result == @effort }
+  claim if @outcome is :crashed(crash) { result == crash.used }
+
   match @outcome {
     :running => 0
     :scored => @effort

@@ -56,8 +56,8 @@ test "a promotion is final" {
 test "a longer run needs a promotion" {
   expect broken_by(midway(), state => {
     run = state.runs.get("r3") else panic("it's under way")
-    state.runs.insert("r4", Run { ..run, number: 2, level: 1 })
-    _ = state.studies.update("s", study => study.budget.hold(run.effort))
+    state.runs.insert("r4", Run { ..run, number: 2, level: 1, effort: 2 })
+    _ = state.studies.update("s", study => study.budget.hold(2))
   }) == "only a promoted candidate gets a longer run"
 }
 
@@ -178,4 +178,35 @@ test "a machine isn't moved, removed or given its key back" {
   expect broken_by(before, state => {
     _ = state.machines.update("rig", it => { it.key_hash = "hash" })
   }) == rule
+}
+
+test reaches_level {
+  [1, 3, 9], 0, 1 => true
+  [1, 3, 9], 2, 6 => true
+  [1, 3, 9], 2, 9 => false
+  [1, 3, 9], 1, 1 => false
+  [1, 3, 9], 3, 0 => false
+}
+
+test "a run can't hold more or less than its level costs" {
+  effort = each(1, 3)  // The next run is at level 1, which costs 2.
+  expect broken_by(midway(), state => {
+    start_next(edit state)
+    run = state.runs.get("r4") else panic("it has just started")
+    state.runs.put("r4", Run { ..run, effort })
+    _ = state.studies.update("s", study => {
+      study.budget.settle(held: 2, used: 0)
+      study.budget.hold(effort)
+    })
+  }) == "a run's effort is what its level costs"
+}
+
+test "a crash can't be charged more than its run held" {
+  expect broken_by(midway(), state => {
+    _ = state.runs.update("r3", run => { run.outcome = :crashed(Crash { used: 2, message: "" }) })
+    _ = state.studies.update("s", study => {
+      study.budget.hold(1)
+      study.budget.settle(held: 2, used: 2)
+    })
+  }) == "a crash costs no more than its run held"
 }

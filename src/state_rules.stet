@@ -45,6 +45,25 @@ pub State is saved_state.Stored {
       tx.keeps_rule("the effort spent is that of the runs that have ended", spending_adds_up)
     proved require kept_spending_adds_up
 
+    runs_cost_their_level = runs.all_changes(before.runs, (_, was, now) => {
+      run = added(was, now) else return true
+      study = studies.get(run.study) else return false
+      reaches_level(study.levels, run.level, run.effort)
+    })
+
+    kept_runs_cost_their_level =
+      tx.keeps_rule("a run's effort is what its level costs", runs_cost_their_level)
+    proved require kept_runs_cost_their_level
+
+    crashes_fit_their_runs = runs.all_changes(before.runs, (_, _, now) => {
+      run = now else return true
+      if run.outcome is :crashed(crash) { crash.used <= run.effort } else { true }
+    })
+
+    kept_crashes_fit_their_runs =
+      tx.keeps_rule("a crash costs no more than its run held", crashes_fit_their_runs)
+    proved require kept_crashes_fit_their_runs
+
     results_are_fixed =
       results.all_changes(before.results, (_, was, now) => { was is none or now?.run == was?.run })
 
@@ -144,6 +163,14 @@ fn keeps_plan(was: Study?, now: Study?) -> Bool {
   earlier = was else return true
   later = now else return false
   later.levels == earlier.levels and later.promote_one_in == earlier.promote_one_in
+}
+
+// Whether `effort` takes a candidate from the end of the level below to the end of `level`. It
+// doesn't call `Study.cost`, since it's there to catch a slip in that.
+pub fn reaches_level(levels: [Effort], level: Level, effort: Effort) -> Bool {
+  total = levels.get(level) else return false
+  already_had = if level == 0 { 0 } else { levels[level - 1] }
+  already_had + effort == total
 }
 
 fn keeps_terms(was: Run?, now: Run?) -> Bool {

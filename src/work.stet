@@ -11,7 +11,9 @@ import ./outcomes
 import ./progress { StudyStatus }
 import ./schedule
 import ./score
-import ./state { Crash, CrashMessage, database, Level, Number, Run, SavedState, State }
+import ./state {
+  Crash, CrashMessage, database, Level, Number, reaches_level, Run, SavedState, State,
+}
 
 pub fn add_routes(edit router: http.Router<Text>) {
   router.with(access.for_machines, group => {
@@ -56,16 +58,42 @@ data NoWork is Json { study_status: StudyStatus }
 
 fn claim_run(machine: SignedIn<Text>, request: Request) -> Response {
   database.write(request, machine, (state, tx) => {
-    study_id = access.study_of_machine(state, tx)
     id = tx.new_id()
-    run = schedule.start_run(edit state, id, study_id, tx.user_id, tx.now) else {
+    assignment = assign(edit state, id, tx.user_id, tx.now) else {
       tx.rollback()  // so that an idle machine's polls write nothing and use up no idempotency keys
+      study_id = access.study_of_machine(state, tx.user_id)
       study_status = progress.study_status(state, study_id, state.study(study_id))
       return http.json_of(200, NoWork { study_status })
     }
 
-    Created(assignment_of(state, id, run)).respond()
+    Created(assignment).respond()
   })
+}
+
+// Starts the machine's next run, and returns what it's told of it.
+fn assign(edit state: State, id: Str, machine: Str, now: Moment) -> Assignment? {
+  // The machine is told just what was recorded.
+  claim if result is some(told) {
+    state.runs.row(told.id) is some(run)
+      and run.machine == machine
+      and run.outcome is :running
+      and (told.candidate, told.level, told.effort) == (run.number, run.level, run.effort)
+      and told.deadline == run.deadline
+  }
+
+  // The effort that it's told to spend is what its level costs, and is held against the budget.
+  claim if result is some(told) {
+    state.machines.row(machine) is some(own)
+      and (old state).studies.row(own.study) is some(earlier)
+      and state.studies.row(own.study) is some(later)
+      and later.budget.claimed == earlier.budget.claimed + told.effort
+      and reaches_level(earlier.levels, told.level, told.effort)
+      and earlier.levels.get(told.level) == told.total_effort
+  }
+
+  study_id = access.study_of_machine(state, machine)
+  run = try schedule.start_run(edit state, id, study_id, machine, now)
+  assignment_of(state, id, run)
 }
 
 // Fails unless the run is this machine's, and is still under way.
