@@ -31,10 +31,23 @@ fn broken_by(
   if tx.broken_rule is some(e) { "{e.text()}" } else { "" }
 }
 
-fn promote(edit state: State, number: Number, rank: Int, out_of: Int) {
+fn mark_promoted(edit state: State, number: Number, rank: Int, out_of: Int) {
   expect state.results.update(state.result_key("s", number, 0), result => {
     result.promotion = Promotion { place: Place { rank, out_of }, at: Moment.epoch() }
   })
+}
+
+// Starts run "r4" at level 1, without asking the scheduler.
+fn force_longer_run(edit state: State, number: Number) {
+  run = state.runs.get("r3") else panic("it's under way")
+  state.runs.insert("r4", Run { ..run, number, level: 1, effort: 2 })
+  state.candidates.put(("s", number), Candidate { level: 1, stage: :running })
+  _ = state.studies.update("s", study => study.budget.hold(2))
+}
+
+fn promote(edit state: State, number: Number, rank: Int, out_of: Int) {
+  mark_promoted(edit state, number, rank, out_of)
+  force_longer_run(edit state, number)
 }
 
 test "only the top share is promoted, by its true place" {
@@ -54,11 +67,17 @@ test "a promotion is final" {
 }
 
 test "a longer run needs a promotion" {
+  expect broken_by(midway(), state => force_longer_run(edit state, 2))
+    == "only a promoted candidate gets a longer run"
+}
+
+test "a promotion needs a longer run, for the same candidate" {
+  rule = "a promotion comes with its longer run"
+  expect broken_by(midway(), state => mark_promoted(edit state, 1, rank: 1, out_of: 2)) == rule
   expect broken_by(midway(), state => {
-    run = state.runs.get("r3") else panic("it's under way")
-    state.runs.insert("r4", Run { ..run, number: 2, level: 1, effort: 2 })
-    _ = state.studies.update("s", study => study.budget.hold(2))
-  }) == "only a promoted candidate gets a longer run"
+    mark_promoted(edit state, 1, rank: 1, out_of: 2)
+    force_longer_run(edit state, 2)
+  }) == rule
 }
 
 test "the budget follows the runs" {
@@ -77,6 +96,40 @@ test "a crash can't be given a score" {
     outcomes.record_crash(edit state, "r3", Crash { used: 1, message: "" })
     state.results.insert(("s", 0, 999, 3), Result { run: "r3" })
   }) == "a score comes only from a run that finished"
+}
+
+test "a crash or a lapse can't move anyone else's rank" {
+  var before = midway()
+  start_next(edit before)
+  _ = before.runs.update("r4", run => { run.deadline += 1h })
+  lapses = each(false, true)
+  expect broken_by(
+    before,
+    state => {
+      if lapses {
+        outcomes.record_lapse(edit state, "r3")
+      } else {
+        outcomes.record_crash(edit state, "r3", Crash { used: 1, message: "" })
+      }
+
+      outcomes.record_result(edit state, "r4", 0, "")
+    },
+    now: Moment.epoch() + (if lapses { 60s } else { 0s }),
+  ) == "recording a crash or a lapse changes no result"
+}
+
+test "a run can't finish without its result and its saved state" {
+  rule = "a run that finished has its result and its saved state"
+  expect broken_by(midway(), state => outcomes.record_result(edit state, "r3", 5, "")) == ""
+  expect broken_by(midway(), state => {
+    outcomes.record_result(edit state, "r3", 5, "")
+    state.results.remove(("s", 0, 5, 3))
+  }) == rule
+
+  expect broken_by(midway(), state => {
+    outcomes.record_result(edit state, "r3", 5, "")
+    state.saved_states.remove(("s", 3, 0))
+  }) == rule
 }
 
 test "others can end a machine's run only by its lapsing" {

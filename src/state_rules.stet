@@ -127,6 +127,28 @@ pub State is saved_state.Stored {
       tx.keeps_rule("a score comes only from a run that finished", no_crash_is_scored)
     proved require kept_no_crash_is_scored
 
+    scores_are_saved = runs.all_changes(before.runs, (id, _, now) => {
+      run = now else return true
+      if run.outcome is not :scored { return true }
+      slot = (run.study, run.number, run.level)
+      (_, result) = results.find(it => it.candidate, slot) else return false
+      result.run == id and saved_states.has(slot)
+    })
+
+    kept_scores_are_saved =
+      tx.keeps_rule("a run that finished has its result and its saved state", scores_are_saved)
+    proved require kept_scores_are_saved
+
+    nothing_crashed = runs.all_changes(before.runs, (_, _, now) => {
+      now?.outcome is not some(:crashed(_) | :lapsed)
+    })
+
+    crashes_leave_results =
+      nothing_crashed or results.all_changes(before.results, (_, _, _) => false)
+    kept_crashes_leave_results =
+      tx.keeps_rule("recording a crash or a lapse changes no result", crashes_leave_results)
+    proved require kept_crashes_leave_results
+
     promoted_once = results.all_old_rows(before.results, result => result.promotion is none)
     kept_promoted_once = tx.keeps_rule("a promotion is never repeated or taken away", promoted_once)
     proved require kept_promoted_once
@@ -142,6 +164,19 @@ pub State is saved_state.Stored {
     kept_only_leaders =
       tx.keeps_rule("only a result in its level's top share is promoted", only_leaders)
     proved require kept_only_leaders
+
+    promotions_have_runs = results.all_changes(before.results, (key, _, now) => {
+      result = now else return true
+      if result.promotion is none { return true }
+      (study_id, level, _, number) = key
+      next = Level.of(level + 1) else return false
+      (id, _) = runs.find(it => it.holder, (study_id, number, next)) else return false
+      not before.runs.has(id)
+    })
+
+    kept_promotions_have_runs =
+      tx.keeps_rule("a promotion comes with its longer run", promotions_have_runs)
+    proved require kept_promotions_have_runs
 
     longer_runs_are_earned = runs.all_changes(before.runs, (_, was, now) => {
       run = now else return true
