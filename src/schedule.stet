@@ -1,6 +1,8 @@
 // Which run a machine gets when it asks for work. Promotions are decided here, at each claim and
 // from the results so far, which is why no machine waits for a round to end.
-import ./state { Level, Number, Place, Promotion, ResultKey, Run, State, Study }
+part schedule_spec
+
+import ./state { beats, Level, Number, Place, Promotion, ResultKey, Run, State, Study }
 
 // A run that could start now.
 pub data Job { number: Number, level: Level, kind: JobKind }
@@ -10,21 +12,22 @@ pub type JobKind = first_run | promotion(ResultKey, Place) | retry
 
 // Returns the job at the highest level, or none if no candidate has one that the budget covers.
 pub fn next_job(state: State, study_id: Str, study: Study) -> Job? {
-  claim if result is some(job) { study.budget.covers(study.cost(job.level)) }
-  claim if result is some(job) and job.kind is :promotion(key, place) {
-    is_earned(state, study, key, place)
-      and key.0 == study_id
-      and key.1 + 1 == job.level
-      and key.3 == job.number
+  claim if result is some(job) {
+    is_affordable(study, job.level) and is_next(state, study_id, study, job)
   }
 
-  // Whatever else is under way, a machine isn't turned away while there's a candidate to try.
-  claim if has_untried(state, study_id) and study.levels[0] <= study.budget.available() {
-    result is not none
+  claim if result is some(job) and job.kind is :promotion(key, place) { place == state.place(key) }
+
+  // Whatever else is under way, a machine isn't turned away, or given a shorter run, while there's
+  // a first run, a retry or a promotion that the budget covers.
+  claim every level in 0..study.levels.size {
+    if has_work_at(state, study_id, study, level) { result is some(job) and job.level >= level }
   }
 
   for level in reverse 0..study.levels.size {
-    invariant level > 0 or not (has_untried(state, study_id) and study.budget.covers(study.cost(0)))
+    invariant every higher in level..study.levels.size {
+      not has_work_at(state, study_id, study, higher)
+    }
 
     if not study.budget.covers(study.cost(level)) { continue }
     job = retry(state, study_id, study, level) else newcomer(state, study_id, study, level)
@@ -34,23 +37,30 @@ pub fn next_job(state: State, study_id: Str, study: Study) -> Job? {
   none
 }
 
-spec fn has_untried(state: State, study_id: Str) -> Bool {
-  any number: Number { state.candidates.row((study_id, number))?.stage == :untried }
-}
-
-// Whether this result is unpromoted, and has a `place` that's in the top share.
-spec fn is_earned(state: State, study: Study, key: ResultKey, place: Place) -> Bool {
-  state.results.row(key) is some(result)
-    and result.promotion is none
-    and place == state.place(key)
-    and place.rank * study.promote_one_in <= place.out_of
-}
-
 // Retries come before newcomers, or a crash could lose a candidate its turn at the budget.
 fn retry(state: State, study_id: Str, study: Study, level: Level) -> Job? {
+  claim if has_retry(state, study_id, study, level) { result is not none }
+  claim if result is some(job) {
+    job.level == level
+      and job.kind is :retry
+      and is_next_retry(state, study_id, study, level, job.number)
+  }
+
   fewest = state.candidates.all_by(it => it.crashed).under((study_id, level)).limit(1).to_list()
-  ((_, number), candidate) = try fewest.first()
-  if study.may_retry(candidate) { Job { number, level, kind: :retry } } else { none }
+  prove every other: Number {
+    if crashes_at(state, study_id, level, other) is not none { fewest.size > 0 }
+  }
+
+  (key, candidate) = try fewest.first()
+  prove fewest.map(row => row.0)[0] == key
+  prove state.candidates.row(key) == candidate
+  prove candidate.stage is :crashed
+  prove key.0 == study_id and candidate.level == level
+  prove every other: Number {
+    if crashes_at(state, study_id, level, other) is some(crashes) { candidate.crashes <= crashes }
+  }
+
+  if study.may_retry(candidate) { Job { number: key.1, level, kind: :retry } } else { none }
 }
 
 fn newcomer(state: State, study_id: Str, study: Study, level: Level) -> Job? {
@@ -59,7 +69,9 @@ fn newcomer(state: State, study_id: Str, study: Study, level: Level) -> Job? {
 
 fn first_run(state: State, study_id: Str) -> Job? {
   claim if has_untried(state, study_id) { result is not none }
-  claim if result is some(job) { job.level == 0 and job.kind is :first_run }
+  claim if result is some(job) {
+    job.level == 0 and job.kind is :first_run and is_next_untried(state, study_id, job.number)
+  }
 
   untried = state.candidates.all_with_key(it => it.untried, study_id).limit(1).keys()
   (_, number) = try untried.first()
@@ -69,16 +81,44 @@ fn first_run(state: State, study_id: Str) -> Job? {
 // If the best of those who are still at the level below isn't in its top share, none of them is.
 fn promotion(state: State, study_id: Str, study: Study, level: Level) -> Job? {
   require level > 0
+  claim if has_leader(state, study_id, study, level - 1) { result is not none }
+  claim if result is some(job) {
+    job.level == level
+      and job.kind is :promotion(key, place)
+      and key.0 == study_id
+      and key.1 + 1 == level
+      and key.3 == job.number
+      and place == state.place(key)
+      and is_next_leader(state, study, key)
+  }
 
   best = state.results.all_with_key(it => it.unpromoted, (study_id, level - 1)).limit(1).keys()
   key = try best.first()
+  prove key.0 == study_id and key.1 == level - 1 and is_unpromoted(state, key)
+  prove every other: ResultKey {
+    if other.0 == key.0 and other.1 == key.1 and is_unpromoted(state, other) {
+      not beats(other, key)
+    }
+  }
+
+  prove every other: ResultKey {
+    if other.0 == key.0 and other.1 == key.1 and is_leader(state, study, other) {
+      is_leader(state, study, key)
+    }
+  } by {
+    no_worse_is_a_leader(state, study, key, other)
+  }
+
   place = state.place(key)
+  prove study.is_in_top_share(place) == is_leader(state, study, key)
   if not study.is_in_top_share(place) { return none }
   Job { number: key.3, level, kind: :promotion(key, place) }
 }
 
 // Gives the machine the study's next job, and holds its effort.
 pub fn start_run(edit state: State, run_id: Str, study_id: Str, machine: Str, now: Moment) -> Run? {
+  claim (result is not none) == has_work(old state, study_id)
+
   var study = state.study(study_id)
   Job { number, level, kind } = try next_job(state, study_id, study)
   effort = study.cost(level)

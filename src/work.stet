@@ -72,7 +72,11 @@ fn claim_run(machine: SignedIn<Text>, request: Request) -> Response {
 
 // Starts the machine's next run, and returns what it's told of it.
 fn assign(edit state: State, id: Str, machine: Str, now: Moment) -> Assignment? {
-  // The machine is told just what was recorded.
+  // The machine is turned away only if its study has no run that could start.
+  claim (old state).machines.row(machine) is some(own)
+    and (result is not none) == schedule.has_work(old state, own.study)
+
+  // It's told just what was recorded.
   claim if result is some(told) {
     state.runs.row(told.id) is some(run)
       and run.machine == machine

@@ -1,0 +1,125 @@
+// The terms of the scheduler's claims. They read the rows themselves, and use none of the indexes
+// or helpers that the scheduler does, so that a slip in one of those can't change both.
+part of schedule
+
+// Whether some run could start now.
+pub spec fn has_work(state: State, study_id: Str) -> Bool {
+  state.studies.row(study_id) is some(study)
+    and any level in 0..study.levels.size { has_work_at(state, study_id, study, level) }
+}
+
+spec fn has_work_at(state: State, study_id: Str, study: Study, level: Int) -> Bool {
+  has_newcomer = if level == 0 {
+    has_untried(state, study_id)
+  } else {
+    has_leader(state, study_id, study, level - 1)
+  }
+
+  is_affordable(study, level) and (has_newcomer or has_retry(state, study_id, study, level))
+}
+
+spec fn is_affordable(study: Study, level: Int) -> Bool {
+  total = study.levels.get(level) else return false
+  already_had = if level == 0 { 0 } else { study.levels[level - 1] }
+  study.budget.spent + study.budget.claimed + total - already_had <= study.budget.limit
+}
+
+// Whether it's this job's turn, among those at its level.
+spec fn is_next(state: State, study_id: Str, study: Study, job: Job) -> Bool {
+  match job.kind {
+    :retry => is_next_retry(state, study_id, study, job.level, job.number)
+    :first_run => job.level == 0
+      and is_next_untried(state, study_id, job.number)
+      and not has_retry(state, study_id, study, job.level)
+    :promotion(key, _) => key.0 == study_id
+      and key.1 + 1 == job.level
+      and key.3 == job.number
+      and is_next_leader(state, study, key)
+      and not has_retry(state, study_id, study, job.level)
+  }
+}
+
+// ## First runs
+
+spec fn is_untried(state: State, study_id: Str, number: Number) -> Bool {
+  state.candidates.row((study_id, number))?.stage == :untried
+}
+
+spec fn has_untried(state: State, study_id: Str) -> Bool {
+  any number: Number { is_untried(state, study_id, number) }
+}
+
+spec fn is_next_untried(state: State, study_id: Str, number: Number) -> Bool {
+  is_untried(state, study_id, number) and every other: Number {
+    if is_untried(state, study_id, other) { number <= other }
+  }
+}
+
+// ## Retries
+
+// How often a candidate has crashed at this level, or none unless a crash has left it there.
+spec fn crashes_at(state: State, study_id: Str, level: Int, number: Number) -> Int? {
+  candidate = try state.candidates.row((study_id, number))
+  if candidate.stage is :crashed and candidate.level == level { candidate.crashes } else { none }
+}
+
+spec fn has_retry(state: State, study_id: Str, study: Study, level: Int) -> Bool {
+  any number: Number {
+    crashes_at(state, study_id, level, number) is some(crashes) and crashes < study.max_crashes
+  }
+}
+
+// The fewest crashes come first.
+spec fn is_next_retry(
+  state: State,
+  study_id: Str,
+  study: Study,
+  level: Int,
+  number: Number,
+) -> Bool {
+  own = crashes_at(state, study_id, level, number) else return false
+  own < study.max_crashes and every other: Number {
+    if crashes_at(state, study_id, level, other) is some(crashes) { own <= crashes }
+  }
+}
+
+// ## Promotions
+
+spec fn is_unpromoted(state: State, key: ResultKey) -> Bool {
+  state.results.row(key) is some(result) and result.promotion is none
+}
+
+// Whether this result is in its level's top share, and is yet to be promoted.
+spec fn is_leader(state: State, study: Study, key: ResultKey) -> Bool {
+  rank = state.betters(key).size() + 1
+  is_unpromoted(state, key)
+    and rank * study.promote_one_in <= min(state.rivals(key).size(), 1 << 50)
+}
+
+spec fn has_leader(state: State, study_id: Str, study: Study, level: Int) -> Bool {
+  any key: ResultKey {
+    key.0 == study_id and key.1 == level and is_leader(state, study, key)
+  }
+}
+
+// Nobody is promoted ahead of a better result.
+spec fn is_next_leader(state: State, study: Study, key: ResultKey) -> Bool {
+  is_leader(state, study, key) and every other: ResultKey {
+    if other.0 == key.0 and other.1 == key.1 and is_unpromoted(state, other) {
+      not beats(other, key)
+    }
+  }
+}
+
+proof fn no_worse_is_a_leader(state: State, study: Study, key: ResultKey, leader: ResultKey) {
+  require key.0 == leader.0 and key.1 == leader.1 and not beats(leader, key)
+  require is_unpromoted(state, key) and is_leader(state, study, leader)
+  claim is_leader(state, study, key)
+
+  prove state.rivals(key).size() == state.rivals(leader).size()
+  prove every other: ResultKey {
+    if state.betters(key).has(other) { state.betters(leader).has(other) }
+  }
+
+  prove state.betters(key).size() <= state.betters(leader).size()
+}
