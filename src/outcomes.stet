@@ -3,6 +3,8 @@ import ./score { Score }
 import ./state { Crash, Outcome, Result, Run, SavedState, Stage, State }
 
 pub fn record_result(edit state: State, run_id: Str, score: Score, saved: SavedState) {
+  claim if (old state).is_consistent() { state.is_consistent() }
+
   run = end_run(edit state, run_id, :scored, :scored)
   state.results.insert((run.study, run.level, score, run.number), Result { run: run_id })
   state.saved_states.insert((run.study, run.number, run.level), saved)
@@ -10,6 +12,7 @@ pub fn record_result(edit state: State, run_id: Str, score: Score, saved: SavedS
 
 // The candidate gets no result, and keeps its level, where it's tried again.
 pub fn record_crash(edit state: State, run_id: Str, crash: Crash) {
+  claim if (old state).is_consistent() { state.is_consistent() }
   claim identical(state.results, (old state).results)
 
   _ = end_run(edit state, run_id, :crashed(crash), :crashed)
@@ -17,6 +20,7 @@ pub fn record_crash(edit state: State, run_id: Str, crash: Crash) {
 
 // A machine that has gone silent is taken to have crashed.
 pub fn record_lapse(edit state: State, run_id: Str) {
+  claim if (old state).is_consistent() { state.is_consistent() }
   claim identical(state.results, (old state).results)
 
   _ = end_run(edit state, run_id, :lapsed, :crashed)
@@ -25,6 +29,7 @@ pub fn record_lapse(edit state: State, run_id: Str) {
 // Returns the run as it has ended.
 fn end_run(edit state: State, run_id: Str, outcome: Outcome, stage: Stage) -> Run {
   var run = state.runs.get(run_id) else panic("the caller found the run")
+  if run.outcome is not :running { panic("the caller saw that the run is under way") }
   held = run.claimed()
   run.outcome = outcome
   state.runs.put(run_id, run)

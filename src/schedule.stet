@@ -118,6 +118,7 @@ fn promotion(state: State, study_id: Str, study: Study, level: Level) -> Job? {
 // Gives the machine the study's next job, and holds its effort.
 pub fn start_run(edit state: State, run_id: Str, study_id: Str, machine: Str, now: Moment) -> Run? {
   claim (result is not none) == has_work(old state, study_id)
+  claim if (old state).is_consistent() { state.is_consistent() }
 
   var study = state.study(study_id)
   Job { number, level, kind } = try next_job(state, study_id, study)
@@ -126,6 +127,14 @@ pub fn start_run(edit state: State, run_id: Str, study_id: Str, machine: Str, no
   state.studies.put(study_id, study)
 
   var candidate = state.candidate(study_id, number)
+  prove if (old state).is_consistent() {
+    match kind {
+      :first_run => candidate.stage is :untried and candidate.level == 0
+      :retry => candidate.stage is :crashed and candidate.level == level
+      :promotion(_, _) => candidate.stage is :scored and candidate.level + 1 == level
+    }
+  }
+
   if kind is :promotion(key, place) {
     _ = state.results.update(key, result => { result.promotion = Promotion { place, at: now } })
     candidate.level = level
@@ -147,5 +156,6 @@ pub fn start_run(edit state: State, run_id: Str, study_id: Str, machine: Str, no
   }
 
   state.runs.insert(run_id, run)
+  prove if (old state).is_consistent() { state.is_consistent() } by { cases kind }
   run
 }

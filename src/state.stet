@@ -1,5 +1,5 @@
 // The stored data.
-part state_rules
+part consistency, state_rules
 
 import error
 import json { RawJson }
@@ -200,6 +200,8 @@ pub fn State.result_key(self, study_id: Str, number: Number, level: Level) -> Re
 }
 
 pub fn State.add_candidate(edit self, study_id: Str, settings: Str) {
+  claim if (old self).is_consistent() { @is_consistent() }
+
   number = @candidates.count_under(study_id) + 1
   @candidates.insert((study_id, number), Candidate {})
   @settings.insert((study_id, number), settings)

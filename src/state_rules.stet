@@ -178,9 +178,9 @@ pub State is saved_state.Stored {
       tx.keeps_rule("a promotion comes with its longer run", promotions_have_runs)
     proved require kept_promotions_have_runs
 
-    longer_runs_are_earned = runs.all_changes(before.runs, (_, was, now) => {
+    longer_runs_are_earned = runs.all_changes(before.runs, (_, _, now) => {
       run = now else return true
-      if was is not none or run.level == 0 { return true }
+      if run.level == 0 { return true }
       below = results.find(it => it.candidate, (run.study, run.number, run.level - 1))
       below is some((_, result)) and result.promotion is not none
     })
@@ -191,6 +191,19 @@ pub State is saved_state.Stored {
     kept_states_are_fixed =
       tx.keeps_rule("a saved state is never changed or removed", states_are_fixed)
     proved require kept_states_are_fixed
+
+    if not tx.skips_proof {
+      proved require if before.is_consistent() { after.is_consistent() }
+      prove if after.is_consistent() {
+        every id: Text {
+          if runs.row(id) is some(run) and run.level > 0 {
+            has_result(results, run.study, run.number, run.level - 1)
+          }
+        }
+      }
+
+      proved require if before.is_consistent() { longer_runs_are_earned }
+    }
   }
 }
 
