@@ -8,6 +8,8 @@ type Runs = store.Table<Text, Run, store.InMemory, RunIndexes>
 type Results = store.Table<ResultKey, Result, store.InMemory, ResultIndexes>
 
 pub spec fn State.is_consistent(self) -> Bool {
+  opaque
+
   runs_fit_candidates(@runs, @candidates)
     and results_fit_candidates(@results, @candidates)
     and stages_are_backed(@candidates, @runs, @results)

@@ -118,6 +118,29 @@ test "a crash or a lapse can't move anyone else's rank" {
   ) == "recording a crash or a lapse changes no result"
 }
 
+test "a candidate isn't blamed for a crash that it didn't have, or let off one" {
+  rule = "a candidate counts just its crashes at its current level"
+  for (number, forged) in [
+    (4, Candidate { crashes: 1 }),
+    (4, Candidate { stage: :crashed, crashes: 1 }),
+    (5, Candidate { crashes: 1 }),
+    (3, Candidate { stage: :crashed, crashes: 0 }),
+    (3, Candidate { stage: :crashed, crashes: 2 }),
+    (1, Candidate { level: 1, stage: :running, crashes: 1 }),
+  ] {
+    expect broken_by(midway(), state => state.candidates.put(("s", number), forged)) == rule
+  }
+
+  expect broken_by(midway(), state => state.candidates.remove(("s", 4))) == rule
+}
+
+test "a crash can't strand its candidate" {
+  expect broken_by(midway(), state => {
+    outcomes.record_crash(edit state, "r3", Crash { used: 1, message: "" })
+    state.candidates.put(("s", 3), Candidate { stage: :scored })
+  }) == "a crash leaves its candidate to be retried at that level"
+}
+
 test "a run can't finish without its result and its saved state" {
   rule = "a run that finished has its result and its saved state"
   expect broken_by(midway(), state => outcomes.record_result(edit state, "r3", 5, "")) == ""

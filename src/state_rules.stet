@@ -10,7 +10,7 @@ pub State is saved_state.Stored {
 
   fn rules(before: State, after: State, edit tx: Tx) {
     // A new table won't compile until it's listed here.
-    State { studies, candidates: _, settings, machines, runs, results, saved_states } = after
+    State { studies, candidates, settings, machines, runs, results, saved_states } = after
 
     plans_are_fixed = studies.all_changes(before.studies, (_, was, now) => keeps_plan(was, now))
     kept_plans_are_fixed =
@@ -149,6 +149,19 @@ pub State is saved_state.Stored {
       tx.keeps_rule("recording a crash or a lapse changes no result", crashes_leave_results)
     proved require kept_crashes_leave_results
 
+    crashes_are_counted =
+      candidates.all_changes(before.candidates, (_, was, now) => counts_crashes(was, now))
+    tx.guard_rule("a candidate counts just its crashes at its current level", crashes_are_counted)
+
+    crashes_await_retries = runs.all_changes(before.runs, (_, _, now) => {
+      run = now else return true
+      if run.outcome is :running | :scored { return true }
+      candidate = candidates.get((run.study, run.number)) else return false
+      candidate.stage is :crashed and candidate.level == run.level
+    })
+
+    tx.guard_rule("a crash leaves its candidate to be retried at that level", crashes_await_retries)
+
     promoted_once = results.all_old_rows(before.results, result => result.promotion is none)
     kept_promoted_once = tx.keeps_rule("a promotion is never repeated or taken away", promoted_once)
     proved require kept_promoted_once
@@ -192,8 +205,11 @@ pub State is saved_state.Stored {
       tx.keeps_rule("a saved state is never changed or removed", states_are_fixed)
     proved require kept_states_are_fixed
 
+    // The proofs of the `guard_rule`s above need the tables to agree, as they do from the start.
     if not tx.skips_proof {
       proved require if before.is_consistent() { after.is_consistent() }
+      proved require if before.is_consistent() { crashes_are_counted }
+      proved require if before.is_consistent() { crashes_await_retries }
       prove if after.is_consistent() {
         every id: Text {
           if runs.row(id) is some(run) and run.level > 0 {
@@ -225,6 +241,17 @@ fn keeps_terms(was: Run?, now: Run?) -> Bool {
   earlier = was else return true
   later = now else return false
   later == Run { ..earlier, deadline: later.deadline, outcome: later.outcome }
+}
+
+fn counts_crashes(was: Candidate?, now: Candidate?) -> Bool {
+  later = now else return false
+  earlier = was else return later.crashes == 0
+  if later.level != earlier.level { return later.crashes == 0 }
+  if later.stage is :crashed and earlier.stage is not :crashed {
+    earlier.stage is :running and later.crashes == earlier.crashes + 1
+  } else {
+    later.crashes == earlier.crashes
+  }
 }
 
 // Returns the row only if this change added it.
