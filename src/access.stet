@@ -35,6 +35,9 @@ pub fn study_of_machine(state: State, machine_id: Str) -> Text {
 // Another machine's run gets 404, as if it didn't exist.
 pub fn own_run(state: State, machine: Str, run_id: Str) -> Run {
   claim if succeeds { result.machine == machine }
+  claim if state.runs.row(run_id)?.machine != machine {
+    fails refusal and identical(refusal, error.not_found())
+  }
 
   run = error.found(state.runs.get(run_id))
   if run.machine != machine { fail error.not_found() }

@@ -102,6 +102,8 @@ fn assign(edit state: State, id: Str, machine: Str, now: Moment) -> Assignment? 
 
 // Fails unless the run is this machine's, and is still under way.
 fn open_run(state: State, machine: Str, id: Str, now: Moment) -> Run {
+  claim succeeds == is_open(state, machine, id, now)
+
   run = access.own_run(state, machine, id)
   match run.outcome {
     :running if now < run.deadline => run
@@ -111,18 +113,36 @@ fn open_run(state: State, machine: Str, id: Str, now: Moment) -> Run {
   }
 }
 
+spec fn is_open(state: State, machine: Str, id: Str, now: Moment) -> Bool {
+  run = state.runs.row(id) else return false
+  run.machine == machine and run.outcome is :running and now < run.deadline
+}
+
 data Resumption { state: Text? }
 Resumption is Json { writes_null = true }
 
 // This is apart from the claim, whose reply is stored so that it can be repeated.
 fn resume(machine: SignedIn<Text>, request: Request, id: Str) -> Resumption {
   now = Clock.now()
-  database.read(request, state => {
-    run = open_run(state, machine.id, id, now)
-    if run.level == 0 { return Resumption { state: none } }
-    saved = state.saved_states.get((run.study, run.number, run.level - 1))
-    Resumption { state: saved else panic("a promoted result has a saved state") }
-  })
+  database.read(request, state => resumption(state, machine.id, id, now))
+}
+
+fn resumption(state: State, machine: Str, id: Str, now: Moment) -> Resumption {
+  claim succeeds == is_open(state, machine, id, now)
+
+  // It resumes from what the same candidate, in the same study, saved at the level below.
+  claim if succeeds and state.runs.row(id) is some(run) {
+    if run.level == 0 {
+      result.state is none
+    } else {
+      result.state == state.saved_states.row((run.study, run.number, run.level - 1))
+    }
+  }
+
+  run = open_run(state, machine, id, now)
+  if run.level == 0 { return Resumption { state: none } }
+  saved = state.saved_states.get((run.study, run.number, run.level - 1))
+  Resumption { state: saved else panic("a promoted result has a saved state") }
 }
 
 data Renewal is Json { deadline: Moment }
@@ -144,12 +164,26 @@ fn report_result(
   id: Str,
   report: ResultReport,
 ) -> Response {
-  reported = error.check_field("error", score.of_error(report.error), "must be finite")
   database.write(request, machine, (state, tx) => {
-    _ = open_run(state, tx.user_id, id, tx.now)
-    outcomes.record_result(edit state, id, reported, report.state)
+    accept_result(edit state, tx.user_id, id, tx.now, report)
     http.empty(204)
   })
+}
+
+fn accept_result(edit state: State, machine: Str, id: Str, now: Moment, report: ResultReport) {
+  claim succeeds
+    == (is_open(old state, machine, id, now) and score.of_error(report.error) is not none)
+
+  // What's saved is what was reported.
+  claim if succeeds and (old state).runs.row(id) is some(run) {
+    score.of_error(report.error) is some(reported)
+      and state.results.row((run.study, run.level, reported, run.number))?.run == id
+      and state.saved_states.row((run.study, run.number, run.level)) == report.state
+  }
+
+  reported = error.check_field("error", score.of_error(report.error), "must be finite")
+  _ = open_run(state, machine, id, now)
+  outcomes.record_result(edit state, id, reported, report.state)
 }
 
 // A machine that doesn't say how much effort it used is charged for all of it.
@@ -162,12 +196,27 @@ fn report_crash(
   report: CrashReport,
 ) -> Response {
   database.write(request, machine, (state, tx) => {
-    run = open_run(state, tx.user_id, id, tx.now)
-    used = report.effort_used else run.effort
-    error.check(used <= run.effort, "effort_used can't be more than the run's {run.effort}")
-    outcomes.record_crash(edit state, id, Crash { used, message: report.message })
+    accept_crash(edit state, tx.user_id, id, tx.now, report)
     http.empty(204)
   })
+}
+
+fn accept_crash(edit state: State, machine: Str, id: Str, now: Moment, report: CrashReport) {
+  claim succeeds
+    == (is_open(old state, machine, id, now)
+      and (old state).runs.row(id) is some(run)
+      and (report.effort_used else 0) <= run.effort)
+
+  claim if succeeds {
+    state.runs.row(id) is some(run)
+      and run.outcome is :crashed(crash)
+      and crash.used == (report.effort_used else run.effort)
+  }
+
+  run = open_run(state, machine, id, now)
+  used = report.effort_used else run.effort
+  error.check(used <= run.effort, "effort_used can't be more than the run's {run.effort}")
+  outcomes.record_crash(edit state, id, Crash { used, message: report.message })
 }
 
 fn lapse(edit state: State, edit tx: Tx, id: Str) {
