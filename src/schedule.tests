@@ -1,134 +1,117 @@
-// Compares the real scheduler with a slow model, which keeps only a list of attempts and works
-// everything else out from that. The model calls none of the real code.
+// Compares the real scheduler with the slow one in model.tests.
 import random
+import ./budget { Budget }
 import ./fixtures
+import ./model { draw_ending, Attempt, Model }
 import ./outcomes
 import ./progress
 import ./score
 import ./state { Crash }
 
-type Ending = under_way | error(Int) | crash
-data Attempt { id: Text, number: Int, level: Int, charge: Int, ending: Ending = :under_way }
-data Model { budget: Int, one_in: Int, candidates: Int, attempts: List<Attempt> = [] }
-
-const costs = [1, 2, 6]
-
-fn Model.available(self) -> Int { @budget - @attempts.sum(attempt => attempt.charge) }
-
-// The candidates that have a result at this level, best first.
-fn Model.ranking(self, level: Int) -> List<Int> {
-  var results = List<(Int, Int)>()
-  for attempt in @attempts {
-    if attempt.level == level and attempt.ending is :error(error) {
-      results.push((error, attempt.number))
-    }
-  }
-
-  results.sorted().map(result => result.1)
+fn add_study(edit state: State, id: Str, model: Model) {
+  state.studies.insert(id, Study {
+    name: "visits",
+    levels: List.filled_by(model.costs.size, level => model.total_effort(level)),
+    promote_one_in: model.one_in,
+    max_crashes: model.max_crashes,
+    lease_seconds: 60,
+    budget: Budget(model.budget),
+  })
 }
 
-// What a candidate is doing, or why it has stopped, and the level of its next run.
-fn Model.standing(self, number: Int) -> (Text, Int) {
-  own = @attempts.filter(attempt => attempt.number == number)
-  var level = 0
-  if own.last() is some(latest) {
-    level = latest.level
-    match latest.ending {
-      :under_way => return ("running", level)
-      :crash => if own.count(attempt => attempt.level == level) >= 2 { return ("crashed", level) }
-      :error(_) => {
-        if level == 2 { return ("completed", level) }
-        ranking = @ranking(level)
-        if ranking.size < @one_in { return ("too_few_results", level) }
-        if not ranking[..ranking.size / @one_in].has(number) { return ("outranked", level) }
-        level += 1
-      }
-    }
-  }
-
-  (if costs[level] <= @available() { "waiting" } else { "out_of_budget" }, level)
+fn claim_in_both(edit state: State, study_id: Str, edit model: Model) {
+  id = "{study_id}-run{model.attempts.size}"
+  run = start_run(edit state, id, study_id, "rig", Moment.epoch())
+  next = model.next()
+  expect run.map(started => (started.number, Int(started.level))) == next
+  if next is some((number, level)) { model.attempts.push(Attempt { id, number, level }) }
 }
 
-// The highest level comes first. Within it, retries do, and then the best from the level below.
-fn Model.next(self) -> (Int, Int)? {
-  var waiting = List<(Int, Int, Int, Int)>()
-  for number in 1..=@candidates {
-    (status, level) = @standing(number)
-    if status != "waiting" { continue }
-    is_retry = @attempts.any(attempt => attempt.number == number and attempt.level == level)
-    rank = if is_retry or level == 0 {
-      0
-    } else {
-      @ranking(level - 1).find(number) else panic("ranked")
-    }
-
-    waiting.push((-level, if is_retry { 0 } else { 1 }, rank, number))
-  }
-
-  first = try waiting.min()
-  (first.3, -first.0)
-}
-
-fn claim_in_both(edit state: State, edit model: Model) {
-  id = "run{model.attempts.size}"
-  run = start_run(edit state, id, "s", "rig", Moment.epoch())
-  expect run.map(started => (started.number, Int(started.level))) == model.next()
-  if model.next() is some((number, level)) {
-    model.attempts.push(Attempt { id, number, level, charge: costs[level] })
-  }
-}
-
-// There are few different errors, so ties are common.
-fn end_in_both(edit state: State, edit attempt: Attempt, edit rng: random.Rng) {
-  match rng.below(6) {
-    0 => {
-      attempt.ending = :crash
-      outcomes.record_lapse(edit state, attempt.id)
-    }
-    1 => {
-      attempt.ending = :crash
-      attempt.charge = rng.below(attempt.charge + 1)
-      outcomes.record_crash(edit state, attempt.id, Crash { used: attempt.charge, message: "" })
-    }
-    else => {
-      error = rng.below(7) - 3
-      attempt.ending = :error(error)
+fn record_ending(edit state: State, attempt: Attempt) {
+  match attempt.ending {
+    :under_way => {}
+    :lapse => outcomes.record_lapse(edit state, attempt.id)
+    :crash(used) => outcomes.record_crash(edit state, attempt.id, Crash { used, message: "" })
+    :error(error) => {
       reported = score.of_error(F64(error) / 4.0) else panic("it's finite")
       outcomes.record_result(edit state, attempt.id, reported, "")
     }
   }
 }
 
-fn expect_agreement(state: State, model: Model) {
-  study = state.study("s")
-  under_way = model.attempts.filter(attempt => attempt.ending is :under_way)
-  expect study.budget.claimed == under_way.sum(attempt => attempt.charge)
+fn step_in_both(edit state: State, study_id: Str, edit model: Model, edit rng: random.Rng) {
+  match rng.below(16) {
+    0 => {
+      limit = model.draw_budget(edit rng)
+      is_allowed = model.set_budget(limit)
+      _ = state.studies.update(study_id, it => { expect it.budget.set_limit(limit) == is_allowed })
+    }
+    1 => {
+      model.max_crashes = 1 + rng.below(4)
+      _ = state.studies.update(study_id, it => { it.max_crashes = model.max_crashes })
+    }
+    2 => add_in_both(edit state, study_id, edit model, 1 + rng.below(3))
+    3..=9 => for _ in 0..=rng.below(3) { claim_in_both(edit state, study_id, edit model) }
+    else => for edit attempt in model.attempts {
+      if attempt.ending is :under_way and rng.below(2) == 0 {
+        attempt.ending = draw_ending(edit rng, model.costs[attempt.level])
+        record_ending(edit state, attempt)
+      }
+    }
+  }
+}
+
+fn add_in_both(edit state: State, study_id: Str, edit model: Model, count: Int) {
+  model.candidates += count
+  for _ in 0..count { state.add_candidate(study_id, `{}`) }
+}
+
+fn expect_agreement(state: State, study_id: Str, model: Model) {
+  study = state.study(study_id)
+  expect study.budget.claimed == model.claimed()
   expect study.budget.available() == model.available()
-  is_finished = progress.study_status(state, "s", study) is :finished
-  expect is_finished == (under_way.is_empty() and model.next() is none)
+  expect (progress.study_status(state, study_id, study) is :finished) == model.is_finished()
   for number in 1..=model.candidates {
-    status = progress.status(state, "s", study, number, state.candidate("s", number))
+    status = progress.status(state, study_id, study, number, state.candidate(study_id, number))
     word = if status is :stopped(reason) { reason.code() } else { status.label() }
     expect word == model.standing(number).0
   }
 }
 
+// Two studies share the tables, and one's id begins with the other's.
 test "jobs, spending and reasons agree with a plain model" (seed: u64) {
   set_time_limit(120s)
-  var rng = random.new(seed)
-  var model = Model { budget: rng.below(90), one_in: 2 + rng.below(2), candidates: rng.below(20) }
-  var state = fixtures.state_with(model.budget, model.one_in, model.candidates)
-  for _ in 0..100 {
-    if rng.below(2) == 0 {
-      claim_in_both(edit state, edit model)
-    } else {
-      for edit attempt in model.attempts {
-        if attempt.ending is :under_way and rng.below(2) == 0 {
-          end_in_both(edit state, edit attempt, edit rng)
-        }
-      }
-    }
-
-    expect_agreement(state, model)
+  ids = ["s", "s1"]
+  var rng = random.new(seed), state = State {}
+  var models = List.filled_by(ids.size, _ => Model.draw(edit rng))
+  for i, id in ids {
+    add_study(edit state, id, models[i])
+    add_in_both(edit state, id, edit models[i], rng.below(20))
   }
+
+  for _ in 0..100 {
+    for i, id in ids {
+      step_in_both(edit state, id, edit models[i], edit rng)
+      expect_agreement(state, id, models[i])
+    }
+  }
+}
+
+// Returns the run's candidate.
+fn claim_as(edit state: State, run_id: Str) -> Number? {
+  start_run(edit state, run_id, "s", "rig", Moment.epoch())?.number
+}
+
+test "the candidate with the fewest crashes is retried first" {
+  var state = fixtures.state_with(budget: 20, promote_one_in: 2, candidates: 3)
+  _ = state.studies.update("s", it => { it.max_crashes = 3 })
+  expect claim_as(edit state, "a") == 1
+  outcomes.record_lapse(edit state, "a")
+  expect claim_as(edit state, "b") == 1
+  expect claim_as(edit state, "c") == 2
+  for run_id in ["b", "c"] { outcomes.record_lapse(edit state, run_id) }
+
+  expect claim_as(edit state, "d") == 2
+  expect claim_as(edit state, "e") == 1
+  expect claim_as(edit state, "f") == 3
 }

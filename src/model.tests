@@ -1,0 +1,121 @@
+// A slow model of one study, which keeps only its plan and a list of attempts, and works everything
+// else out from those. It calls none of the real code.
+import random
+
+pub type Ending = under_way | error(Int) | crash(Int) | lapse
+pub data Attempt { id: Text, number: Int, level: Int, ending: Ending = :under_way }
+
+pub data Model {
+  costs: List<Int>,  // of a run at each level
+  budget: Int,
+  one_in: Int,
+  max_crashes: Int,
+  candidates: Int = 0,
+  attempts: List<Attempt> = [],
+}
+
+// A longer run may cost less than a shorter one, as it does with the levels [4, 5].
+pub fn Model.draw(edit rng: random.Rng) -> Model {
+  Model {
+    costs: List.filled_by(1 + rng.below(4), _ => 1 + rng.below(5)),
+    budget: rng.below(150),
+    one_in: 2 + rng.below(3),
+    max_crashes: 1 + rng.below(4),
+  }
+}
+
+// Half of all runs fail. There are few different errors, so ties are common.
+pub fn draw_ending(edit rng: random.Rng, cost: Int) -> Ending {
+  match rng.below(4) {
+    0 => :lapse
+    1 => :crash(rng.below(cost + 1))
+    else => :error(rng.below(7) - 3)
+  }
+}
+
+pub fn Model.total_effort(self, level: Int) -> Int { @costs[..level + 1].sum() }
+
+pub fn Model.under_way(self) -> List<Attempt> { @attempts.filter(it => it.ending is :under_way) }
+
+pub fn Model.claimed(self) -> Int { @under_way().sum(attempt => @costs[attempt.level]) }
+
+pub fn Model.spent(self) -> Int {
+  @attempts.sum(attempt => match attempt.ending {
+    :under_way => 0
+    :crash(used) => used
+    :error(_) | :lapse => @costs[attempt.level]
+  })
+}
+
+pub fn Model.available(self) -> Int { @budget - @spent() - @claimed() }
+
+// Half of these are within one of what's spent and claimed.
+pub fn Model.draw_budget(self, edit rng: random.Rng) -> Int {
+  spread = if rng.below(2) == 0 { 3 } else { 80 }
+  max(@spent() + @claimed() - 1 + rng.below(spread), 0)
+}
+
+// Returns false if it's refused.
+pub fn Model.set_budget(edit self, budget: Int) -> Bool {
+  if budget < @spent() + @claimed() { return false }
+  @budget = budget
+  true
+}
+
+// The candidates that have a result at this level, best first.
+pub fn Model.ranking(self, level: Int) -> List<Int> {
+  var results = List<(Int, Int)>()
+  for attempt in @attempts {
+    if attempt.level == level and attempt.ending is :error(error) {
+      results.push((error, attempt.number))
+    }
+  }
+
+  results.sorted().map(result => result.1)
+}
+
+// What a candidate is doing, or why it has stopped, and the level of its next run.
+pub fn Model.standing(self, number: Int) -> (Text, Int) {
+  own = @attempts.filter(attempt => attempt.number == number)
+  var level = 0
+  if own.last() is some(latest) {
+    level = latest.level
+    match latest.ending {
+      :under_way => return ("running", level)
+      :crash(_) | :lapse => if own.count(attempt => attempt.level == level) >= @max_crashes {
+        return ("crashed", level)
+      }
+      :error(_) => {
+        if level == @costs.size - 1 { return ("completed", level) }
+        ranking = @ranking(level)
+        if ranking.size < @one_in { return ("too_few_results", level) }
+        if not ranking[..ranking.size / @one_in].has(number) { return ("outranked", level) }
+        level += 1
+      }
+    }
+  }
+
+  (if @costs[level] <= @available() { "waiting" } else { "out_of_budget" }, level)
+}
+
+// The next run's candidate and level. The highest level comes first. Within it, retries do, fewest
+// crashes first, and then the best from the level below.
+pub fn Model.next(self) -> (Int, Int)? {
+  var waiting = List<(Int, Int, Int, Int)>()
+  for number in 1..=@candidates {
+    (status, level) = @standing(number)
+    if status != "waiting" { continue }
+    crashes = @attempts.count(attempt => attempt.number == number and attempt.level == level)
+    if crashes > 0 {
+      waiting.push((-level, 0, crashes, number))
+    } else {
+      rank = if level == 0 { 0 } else { @ranking(level - 1).find(number) else panic("ranked") }
+      waiting.push((-level, 1, rank, number))
+    }
+  }
+
+  first = try waiting.min()
+  (first.3, -first.0)
+}
+
+pub fn Model.is_finished(self) -> Bool { @under_way().is_empty() and @next() is none }
