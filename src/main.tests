@@ -1,11 +1,13 @@
 // These tests run the real server on a simulated network, disk and clock.
 import json
+import random
 import tasks
 import server/access_test { Customer }
 import server/request_search
 import server/scenarios {
   Reply, TestClient, anonymous, as_user, becomes_true, kill, power_loss, start, wait,
 }
+import ./model { draw_ending, Attempt, Model }
 
 const analyst_token = "a-long-token-for-the-tests"
 
@@ -540,5 +542,104 @@ test "no sequence of requests breaks a rule" (seed: request_search.Seed) with sc
   set_time_limit(5m)
   request_search.run(with_server, seed, name => {
     Customer { people: [analyst()] + set_up_study(name).people }
+  })
+}
+
+// ## The whole server against the model in model.tests
+
+fn new_study_like(model: Model) -> Text {
+  plan = json.object()
+    .put("name", "visits")
+    .put("levels", List.filled_by(model.costs.size, level => model.total_effort(level)))
+    .put("budget", model.budget)
+    .put("promote_one_in", model.one_in)
+    .put("max_crashes", model.max_crashes)
+    .put("lease_seconds", 600)
+  "/studies/{analyst().post("/studies", plan.finish()).text_at("id")}"
+}
+
+fn claim_in_both(machine: TestClient, edit model: Model) {
+  run = claim_run(machine)
+  (number, level) = model.next() else {
+    expect run.text_at("study_status") == if model.is_finished() { "finished" } else { "active" }
+    return
+  }
+
+  expect job_of(run) == (number, level)
+  expect run.int_at("effort") == model.costs[level]
+  expect run.int_at("total_effort") == model.total_effort(level)
+  id = run.text_at("id")
+  saved = if level == 0 { "null" } else { json.quote("{number} at {level - 1}") }
+  expect machine.get("/runs/{id}/state").json_at("state") == saved
+  model.attempts.push(Attempt { id, number, level })
+}
+
+// Over one lease, each run that's under way is reported, kept alive or left to lapse.
+fn pass_a_lease(machine: TestClient, edit model: Model, edit rng: random.Rng) {
+  for edit attempt in model.attempts {
+    if attempt.ending is not :under_way or rng.below(4) == 0 { continue }
+    attempt.ending = draw_ending(edit rng, model.costs[attempt.level])
+    saved = "{attempt.number} at {attempt.level}"
+    (route, body) = match attempt.ending {
+      :error(error) => ("result", json.object().put("error", F64(error) / 4.0).put("state", saved))
+      :crash(used) => ("crash", json.object().put("effort_used", used))
+      :lapse | :under_way => continue
+    }
+
+    expect machine.post("/runs/{attempt.id}/{route}", body.finish()).status() == 204
+  }
+
+  for _ in 0..2 {
+    wait(6m)
+    for attempt in model.under_way() {
+      expect machine.post("/runs/{attempt.id}/heartbeat", "").status() == 200
+    }
+  }
+}
+
+// If the budget is refused, the limit on crashes doesn't change either.
+fn amend_in_both(study: Str, edit model: Model, edit rng: random.Rng) {
+  (budget, max_crashes) = (model.draw_budget(edit rng), 1 + rng.below(4))
+  is_allowed = model.set_budget(budget)
+  if is_allowed { model.max_crashes = max_crashes }
+  body = json.object().put("budget", budget).put("max_crashes", max_crashes).finish()
+  expect analyst().patch(study, body).status() == if is_allowed { 200 } else { 409 }
+}
+
+fn expect_agreement(study: Str, model: Model) {
+  expect spending(study) == (model.spent(), model.claimed())
+  for level in 0..model.costs.size { expect ranking(study, level) == model.ranking(level) }
+  listed = analyst().get("{study}/candidates")
+  expect listed.int_at("items.size") == model.candidates
+  for i in 0..model.candidates {
+    status = listed.text_at("items.{i}.status")
+    word = if status == "stopped" { listed.text_at("items.{i}.reason.code") } else { status }
+    expect word == model.standing(i + 1).0
+  }
+}
+
+test "the replies agree with a plain model" (seed: u64) with scenarios {
+  set_time_limit(120s)
+  with_server(() => {
+    var rng = random.new(seed)
+    var model = Model.draw(edit rng)
+    study = new_study_like(model)
+    (machine, _) = enroll(study)
+    for round in 0..12 {
+      if round % 4 == 0 {
+        add_candidates(study, 4)
+        model.candidates += 4
+      }
+
+      for _ in 0..rng.below(8) { claim_in_both(machine, edit model) }
+      if rng.below(4) == 0 { amend_in_both(study, edit model, edit rng) }
+      pass_a_lease(machine, edit model, edit rng)
+      if rng.below(8) == 0 {
+        power_loss()
+        start([])
+      }
+
+      expect_agreement(study, model)
+    }
   })
 }
