@@ -7,6 +7,7 @@ import server/request_search
 import server/scenarios {
   Reply, TestClient, anonymous, as_user, becomes_true, kill, power_loss, start, wait,
 }
+import server/two_worlds
 import ./model { draw_ending, Attempt, Model }
 
 const analyst_token = "a-long-token-for-the-tests"
@@ -535,6 +536,28 @@ fn set_up_study(name: Str) -> Customer {
 test "each route keeps one study's machines from another's data" with scenarios {
   set_time_limit(5m)
   access_test.run(with_server, set_up_study)
+}
+
+test "nothing that a machine is sent depends on another study's runs" with scenarios {
+  set_time_limit(120s)
+  two_worlds.run(with_server, worlds => {
+    (_, insider) = ready_study(budget: 100, candidates: 4)
+    study = new_study(budget: 100, name: "other")
+    add_candidates(study, 3)
+    (outsider, _) = enroll(study, "outsider")
+    _ = report(outsider, claim_run(outsider), 0.9)
+    hidden = worlds.secretly(owner: analyst(), outsiders: [outsider, anonymous()], () => {
+      _ = crash(insider, claim_run(insider))
+      for error in [0.1, 0.2] { _ = report(insider, claim_run(insider), error) }
+      claim_run(insider)
+    })
+
+    expect outsider.get("/runs/{hidden.text_at("id")}/state").status() == 404
+    expect outsider.post("/runs/{hidden.text_at("id")}/heartbeat", "").status() == 404
+    expect report(outsider, hidden, 0.1).status() == 404
+    expect crash(outsider, hidden, `{"effort_used":99}`).status() == 404
+    work_to_the_end(outsider, _ => 0.5)
+  })
 }
 
 // This fails if a generated request breaks a rule in state_rules.stet, panics or gets a 500.
