@@ -15,14 +15,15 @@ def start():
     return server
 
 
-def call(method, path, body=None, token=TOKEN):
+def call(method, path, body=None, token=TOKEN, refused_with=None):
     connection = http.client.HTTPConnection("127.0.0.1", int(os.environ["PORT"]), timeout=60)
     headers = {"authorization": "Bearer " + token, "content-type": "application/json"}
     connection.request(method, path, None if body is None else json.dumps(body), headers)
     response = connection.getresponse()
     text = response.read()
     connection.close()
-    assert response.status < 300, (method, path, response.status, text)
+    as_expected = response.status == refused_with if refused_with else response.status < 300
+    assert as_expected, (method, path, response.status, text)
     return json.loads(text) if text else None
 
 
@@ -58,6 +59,34 @@ def largest_values():
     run = call("POST", "/runs", token=key)
     assert call("GET", f"/runs/{run['id']}/state", token=key)["state"] == state
     return study, state
+
+
+def size_limits():
+    """A value at each limit in NOTES.md is accepted, and one just past it is refused."""
+    plan = dict(name="n" * 200, levels=[10**15], budget=10**15, promote_one_in=10**6, lease_seconds=366 * 86_400)
+    for field, value in [
+        ("name", "n" * 201),
+        ("levels", list(range(1, 34))),
+        ("levels", [10**15 + 1]),
+        ("budget", 10**15 + 1),
+        ("promote_one_in", 10**6 + 1),
+        ("lease_seconds", 366 * 86_400 + 1),
+        ("lease_seconds", 0),
+        ("max_crashes", 0),
+    ]:
+        call("POST", "/studies", {**plan, field: value}, refused_with=400)
+    study = "/studies/" + call("POST", "/studies", plan)["id"]
+
+    for settings in [["s" * 65_535], [0] * 10_001]:
+        call("POST", study + "/candidates", {"settings": settings}, refused_with=400)
+    assert call("POST", study + "/candidates", {"settings": [0]}) == {"first": 1, "last": 1}
+
+    key = enroll(study)
+    run = "/runs/" + call("POST", "/runs", token=key)["id"]
+    call("POST", run + "/result", {"error": 1, "state": "s" * ((4 << 20) + 1)}, key, refused_with=400)
+    call("POST", run + "/crash", {"message": "m" * 16_385}, key, refused_with=400)
+    call("POST", run + "/crash", {"message": "m" * 16_384}, key)
+    assert call("GET", study)["spending"]["spent"] == 10**15
 
 
 def work(study, seed):
@@ -106,6 +135,7 @@ def check(study):
 server = start()
 try:
     large, state = largest_values()
+    size_limits()
     study = whole_study()
     server.kill()
     server.wait()
