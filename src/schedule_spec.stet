@@ -123,3 +123,17 @@ proof fn no_worse_is_a_leader(state: State, study: Study, key: ResultKey, leader
 
   prove state.betters(key).size() <= state.betters(leader).size()
 }
+
+// Whatever the study's share, a level's worst result, or its only one, is never a leader.
+pub proof fn leader_beats_someone(state: State, study: Study, key: ResultKey) {
+  require is_leader(state, study, key)
+  claim any other: ResultKey { state.rivals(key).has(other) and beats(key, other) }
+
+  spec others = state.rivals(key).without(key)
+  prove others.size() > state.betters(key).size()
+  if every other: ResultKey {
+    if others.has(other) { state.betters(key).has(other) }
+  } {
+    prove others.size() <= state.betters(key).size()
+  }
+}
