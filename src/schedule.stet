@@ -156,6 +156,6 @@ pub fn start_run(edit state: State, run_id: Str, study_id: Str, machine: Str, no
   }
 
   state.runs.insert(run_id, run)
-  prove if (old state).is_consistent() { state.is_consistent() } by { cases kind }
+  prove if (old state).is_consistent() { state.is_consistent() }
   run
 }

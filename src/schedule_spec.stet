@@ -116,7 +116,6 @@ proof fn no_worse_is_a_leader(state: State, study: Study, key: ResultKey, leader
   require is_unpromoted(state, key) and is_leader(state, study, leader)
   claim is_leader(state, study, key)
 
-  prove state.rivals(key).size() == state.rivals(leader).size()
   prove every other: ResultKey {
     if state.betters(key).has(other) { state.betters(leader).has(other) }
   }
@@ -130,6 +129,8 @@ pub proof fn leader_beats_someone(state: State, study: Study, key: ResultKey) {
   claim any other: ResultKey { state.rivals(key).has(other) and beats(key, other) }
 
   spec others = state.rivals(key).without(key)
+
+  // There are too many others for them all to be better.
   prove others.size() > state.betters(key).size()
   if every other: ResultKey {
     if others.has(other) { state.betters(key).has(other) }
