@@ -14,12 +14,15 @@
 ## Rules that must always hold
 
 1. A candidate is promoted only if it ranks in the top share of its level's results at that moment.
-2. A candidate is promoted only once per level, and has at most one result there.
+2. A candidate is promoted only once per level, and has at most one result there. A promotion comes
+   with its longer run, and only a promoted candidate has one.
 3. Effort spent plus effort claimed never exceeds the study's budget, and both add up to its runs.
+   A run holds what its level costs, which is what its machine is told to spend.
 4. A crash never counts as a poor score: it changes nobody's rank, and takes no promotion away.
 5. No machine waits for a round to end. If there's a run that the budget covers, a claim gets it.
 6. A result that was acknowledged is never lost or changed, and nor is its saved state.
-7. A machine can report only on its own runs, and can't see another study.
+7. A machine can report only on its own runs, and can't see or work on another study.
+8. A run keeps the study, candidate, level, machine and effort that it started with.
 
 ## Other rules
 

@@ -79,23 +79,50 @@ ended gets 409, with the code `already_reported` or `lapsed`.
 
 ## What's proved, and what isn't
 
-These are proved for every route and background job, trusting the store's library:
+The proofs trust the store's library. They cover the calls that return or are refused, and don't
+rule out a panic, which fails its request and saves nothing.
 
-- Effort spent plus effort claimed never exceeds the budget, and each moves exactly with the study's
-  runs. What a run costs, and what a crash is charged, are only tested.
+**Proved for every route and background job,** and also checked on every change (src/state_rules.stet):
+
+- Effort spent plus effort claimed never exceeds the budget, and each moves exactly with the study's runs.
+- A run holds what its level costs. It's charged all of that if it finishes or lapses, and no more if it crashes.
 - A result is promoted only if its rank at that moment is in the top share of all its level's
-  results. Working out the rank is only tested, though errors are proved to keep their order as they're stored.
-- A result's promotion is never repeated or taken away.
-- A score comes only from a run that ended with a result. Recording a crash or a lapse changes no result.
-- Results, saved states, candidates' settings and ended runs are never rewritten or removed.
-- Only a run's own machine can change it, until it lapses at its deadline.
+  results. Its rank counts exactly those with a lower error, or the same error and an earlier candidate.
+- A promotion comes with its longer run, and is never repeated or taken away.
+- A score comes only from a run that finished, and a run that finishes has its result and its saved state.
+- Recording a crash or a lapse changes no result.
+- Results, saved states, candidates' settings and ended runs are never rewritten or removed. While
+  a run is under way, only its deadline and its outcome can change.
+- Before its deadline, only a run's own machine can change it. From then on it can only lapse.
+- A machine gets runs only from its own study. It never moves to another, or regains a key once it's revoked.
 
-It's also proved that the scheduler finds a run whenever there's an untried candidate that the
-budget covers. That the route then hands it out is only tested.
+**Also proved for every route and job,** for data whose candidates, runs and results agree
+(src/consistency.stet). They do in a new store, and every change is proved to keep it so, but
+nothing checks that of data that an earlier version saved. The first three are checked on every change too:
 
-These are checked on every change: only a promoted candidate gets a longer run, and at each level a
-candidate has at most one result, and at most one run that hasn't crashed.
+- Only a promoted candidate has a longer run.
+- At each level a candidate has at most one result, and at most one run that hasn't crashed or lapsed.
+- A crash or a lapse leaves its candidate at that level, and a candidate's count of crashes is of
+  just its own there.
+- A candidate that's recorded as running has exactly one run under way.
 
-These are only tested: which run comes next and why each candidate stopped (against a plain model),
-the replies, who may call each route, machines that act at once, recovery from kills, power
-failures and full disks, and the largest requests.
+**Proved of the functions behind the machines' routes** (src/work.stet and src/schedule.stet). That
+each route passes its function the right caller, time and body, and sends its answer, is only tested:
+
+- A claim gets a run exactly when its study has a first run, a retry or a promotion that the budget covers.
+- The scheduler picks the highest such level. There it picks a retry with the fewest crashes, or
+  else the best unpromoted result, or at level 0 the earliest untried candidate. It never promotes
+  a level's worst result. Which of two retries with as many crashes goes first is only tested.
+- The machine is told the candidate, level, effort and deadline that were recorded, and that effort
+  is what's held against the budget.
+- A report is accepted exactly when it's on the machine's own run, which is under way and before its
+  deadline, and it has a finite error or an `effort_used` that the run covers. The error and the
+  state are saved as they were sent. A crash is charged its `effort_used`, or else the whole run.
+- A run resumes from its own candidate's state at the level below.
+- Looking up another machine's run fails just as it does for a run that doesn't exist.
+
+**Only tested:** why each candidate stopped, whether a study is finished, and the standings and
+spending that analysts are sent (against a plain model, src/model.tests); the other replies; that a
+silent run does lapse; who may call each route; that no reply to a machine depends on another
+study's runs; machines that act at once; recovery from kills, power failures and full disks; and the
+limits on sizes.
