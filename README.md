@@ -82,7 +82,8 @@ ended gets 409, with the code `already_reported` or `lapsed`.
 The proofs trust the store's library. They cover the calls that return or are refused, and don't
 rule out a panic, which fails its request and saves nothing.
 
-**Proved for every route and background job,** and also checked on every change (src/state_rules.stet):
+**Proved for every route and background job.** Most of these are rules in src/state_rules.stet,
+which are checked on every change too:
 
 - Effort spent plus effort claimed never exceeds the budget, and each moves exactly with the study's runs.
 - A run holds what its level costs. It's charged all of that if it finishes or lapses, and no more if it crashes.
