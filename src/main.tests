@@ -340,6 +340,21 @@ test "heartbeats keep a long run alive" with scenarios {
   })
 }
 
+test "a heartbeat renews its run even if it repeats an idempotency key" with scenarios {
+  with_server(() => {
+    (_, machine) = ready_study(budget: 100, candidates: 1)
+    run = claim_run(machine)
+    with_key = machine.with_header("idempotency-key", "heartbeat")
+    for _ in 0..2 {
+      wait(40m)
+      expect with_key.post("/runs/{run.text_at("id")}/heartbeat", "").status() == 200
+    }
+
+    wait(40m)
+    expect report(machine, run, 0.1).status() == 204
+  })
+}
+
 // Works alone until the study is finished. A run crashes if `error_of` its candidate is none.
 fn work_to_the_end(machine: TestClient, error_of: fn(Int) -> F64?) {
   loop {
