@@ -612,6 +612,12 @@ fn claim_in_both(machine: TestClient, edit model: Model) {
   model.attempts.push(Attempt { id, number, level })
 }
 
+// The key may be new, or used before for this run or another, or there may be none.
+fn with_drawn_key(machine: TestClient, edit rng: random.Rng) -> TestClient {
+  if rng.below(2) == 0 { return machine }
+  machine.with_header("idempotency-key", "key-{rng.below(8)}")
+}
+
 // Over one lease, each run that's under way is reported, kept alive or left to lapse.
 fn pass_a_lease(machine: TestClient, edit model: Model, edit rng: random.Rng) {
   for edit attempt in model.attempts {
@@ -630,7 +636,8 @@ fn pass_a_lease(machine: TestClient, edit model: Model, edit rng: random.Rng) {
   for _ in 0..2 {
     wait(6m)
     for attempt in model.under_way() {
-      expect machine.post("/runs/{attempt.id}/heartbeat", "").status() == 200
+      renewal = with_drawn_key(machine, edit rng).post("/runs/{attempt.id}/heartbeat", "")
+      expect renewal.is_time_near("deadline", 10m)
     }
   }
 }
