@@ -69,7 +69,7 @@ to 1,000 items. A candidate is `waiting`, `running` or `stopped`, and the reason
 |-|-|
 | `POST /runs` | 201 with a run's `id`, `candidate`, `settings`, `level`, `effort`, `total_effort` and `deadline`. With no work it's 200 with `study_status`: ask again later if that's `active` |
 | `GET /runs/:id/state` | The `state` to resume from, which is null at level 0 |
-| `POST /runs/:id/heartbeat` | Moves the deadline to a whole lease from now |
+| `POST /runs/:id/heartbeat` | Moves the deadline to a whole lease from now. It ignores any `idempotency-key` |
 | `POST /runs/:id/result` | Reports `error`, a finite number, and `state`, which is any text, such as base64 or a file's address |
 | `POST /runs/:id/crash` | Reports a crash, with an optional `effort_used` and `message`. Use it for a fit whose error is NaN or infinite too |
 

@@ -3,6 +3,7 @@ import error
 import json { Json, RawJson }
 import server/http { Created, Reply, Request, Response, SignedIn }
 import server/jobs
+import server/rules
 import server/saved_state { Tx }
 import server/verbs { Verbs }
 import ./access
@@ -147,8 +148,9 @@ fn resumption(state: State, machine: Str, id: Str, now: Moment) -> Resumption {
 
 data Renewal is Json { deadline: Moment }
 
+// It has to run each time. A stored reply would say 200 and leave the run to lapse.
 fn heartbeat(machine: SignedIn<Text>, request: Request, id: Str) -> Response {
-  database.write(request, machine, (state, tx) => {
+  database.write(request, rules.caller(machine).ignore_idempotency_key(), (state, tx) => {
     var run = open_run(state, tx.user_id, id, tx.now)
     run.deadline = state.study(run.study).deadline_from(tx.now)
     state.runs.put(id, run)
