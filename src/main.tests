@@ -323,6 +323,20 @@ test "a silent machine's run lapses like a crash, even across a restart" with sc
   })
 }
 
+test "a claim that's sent again after its run has lapsed isn't given the run" with scenarios {
+  with_server(() => {
+    (study, machine) = ready_study(budget: 2, candidates: 1)
+    with_key = machine.with_header("idempotency-key", "claim")
+    expect claim_run(with_key).status() == 201
+    wait(61m)
+    expect job_of(claim_run(enroll(study, "other").0)) == (1, 0)
+
+    late = claim_run(with_key)
+    expect late.status() == 409 and late.text_at("error") == "lapsed"
+    expect spending(study) == (1, 1)
+  })
+}
+
 test "heartbeats keep a long run alive" with scenarios {
   with_server(() => {
     (study, machine) = ready_study(budget: 100, candidates: 1)

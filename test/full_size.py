@@ -1,5 +1,6 @@
 #!/usr/bin/env python3
-"""Runs the built server on the largest requests, and on a whole study with eight machines at once."""
+"""Runs the built server on the largest requests, on a whole study with eight machines at once, and
+with little memory."""
 import base64, http.client, json, os, random, subprocess, time
 from concurrent.futures import ThreadPoolExecutor
 
@@ -7,17 +8,19 @@ TOKEN = "a-long-token-for-this-script"
 BUDGET = 5_000
 
 
-def start():
-    env = dict(os.environ, ANALYST_TOKENS="thandi:" + TOKEN)
+def start(**settings):
+    env = dict(os.environ, ANALYST_TOKENS="thandi:" + TOKEN, **settings)
     with open("server.log", "a") as log:
         server = subprocess.Popen([os.environ["PROGRAM"]], env=env, stdout=subprocess.PIPE, stderr=log)
     assert server.stdout.readline(), "the server didn't start"
     return server
 
 
-def call(method, path, body=None, token=TOKEN, refused_with=None):
+def call(method, path, body=None, token=TOKEN, refused_with=None, idempotency_key=None):
     connection = http.client.HTTPConnection("127.0.0.1", int(os.environ["PORT"]), timeout=60)
     headers = {"authorization": "Bearer " + token, "content-type": "application/json"}
+    if idempotency_key:
+        headers["idempotency-key"] = idempotency_key
     connection.request(method, path, None if body is None else json.dumps(body), headers)
     response = connection.getresponse()
     text = response.read()
@@ -131,6 +134,27 @@ def check(study):
     assert standings == sorted(standings, key=lambda each: each["error"])
     assert [each["rank"] for each in standings] == list(range(1, overview["levels"][0]["results"] + 1))
 
+
+def claims_can_be_repeated():
+    """Settings come to fill over half of memory, when the store stops keeping large replies."""
+    study = new_study(levels=[1], budget=100)
+    key = enroll(study)
+    for step in range(52):
+        call("POST", study + "/candidates", {"settings": ["s" * 65_534] * 10})
+        run = call("POST", "/runs", token=key, idempotency_key=f"claim-{step}")
+        assert call("POST", "/runs", token=key, idempotency_key=f"claim-{step}") == run
+
+
+def with_little_memory(test):
+    server = start(STET_MEMORY="64M", DATA=test.__name__)
+    try:
+        test()
+    finally:
+        server.kill()
+        server.wait()
+
+
+with_little_memory(claims_can_be_repeated)
 
 server = start()
 try:
