@@ -610,20 +610,47 @@ fn new_study_like(model: Model) -> Text {
   "/studies/{analyst().post("/studies", plan.finish()).text_at("id")}"
 }
 
+// A claim that gets no work doesn't use up its key, so there's one key for each attempt.
+fn claim_attempt(machine: TestClient, index: Int) -> Reply {
+  claim_run(machine.with_header("idempotency-key", "claim-{index}"))
+}
+
 fn claim_in_both(machine: TestClient, edit model: Model) {
-  run = claim_run(machine)
+  run = claim_attempt(machine, model.attempts.size)
   (number, level) = model.next() else {
     expect run.text_at("study_status") == if model.is_finished() { "finished" } else { "active" }
     return
   }
 
-  expect job_of(run) == (number, level)
-  expect run.int_at("effort") == model.costs[level]
-  expect run.int_at("total_effort") == model.total_effort(level)
-  id = run.text_at("id")
+  attempt = Attempt { id: run.text_at("id"), number, level }
+  expect_told_of(run, attempt, model)
+  expect run.is_time_near("deadline", 10m)
   saved = if level == 0 { "null" } else { json.quote("{number} at {level - 1}") }
-  expect machine.get("/runs/{id}/state").json_at("state") == saved
-  model.attempts.push(Attempt { id, number, level })
+  expect machine.get("/runs/{attempt.id}/state").json_at("state") == saved
+  model.attempts.push(attempt)
+}
+
+// However often a claim is sent, the machine is given its run just while the effort is held.
+fn expect_told_of(run: Reply, attempt: Attempt, model: Model) {
+  match attempt.ending {
+    :lapse => expect (run.status(), run.text_at("error")) == (409, "lapsed")
+    :error(_) | :crash(_) =>
+      expect (run.status(), run.text_at("error")) == (409, "already_reported")
+    :under_way => {
+      expect (run.status(), run.text_at("id")) == (201, attempt.id)
+      expect job_of(run) == (attempt.number, attempt.level)
+      expect run.int_at("effort") == model.costs[attempt.level]
+      expect run.int_at("total_effort") == model.total_effort(attempt.level)
+    }
+  }
+}
+
+fn repeat_some_claims(machine: TestClient, model: Model, edit rng: random.Rng) {
+  for index, attempt in model.attempts {
+    if rng.below(4) == 0 {
+      expect_told_of(claim_attempt(machine, index), attempt, model)
+    }
+  }
 }
 
 // The key may be new, or used before for this run or another, or there may be none.
@@ -698,6 +725,7 @@ test "the replies agree with a plain model" (seed: u64) with scenarios {
         start([])
       }
 
+      repeat_some_claims(machine, model, edit rng)
       expect_agreement(study, model)
     }
   })
