@@ -75,7 +75,7 @@ to 1,000 items. A candidate is `waiting`, `running` or `stopped`, and the reason
 
 Send a new `idempotency-key` header with each claim, and the same one if you retry it. Otherwise a
 claim whose reply is lost holds its effort until the deadline, and is then charged. A run that has
-ended gets 409, with the code `already_reported` or `lapsed`.
+ended gets 409, with the code `already_reported` or `lapsed`, and so does a repeat of its claim.
 
 ## What's proved, and what isn't
 
@@ -115,7 +115,8 @@ each route passes its function the right caller, time and body, and sends its an
   else the best unpromoted result, or at level 0 the earliest untried candidate. It never promotes
   a level's worst result. Which of two retries with as many crashes goes first is only tested.
 - The machine is told the candidate, level, effort and deadline that were recorded, and that effort
-  is what's held against the budget.
+  is what's held against the budget. It's told of a run exactly while that's its own, under way and
+  before its deadline.
 - A report is accepted exactly when it's on the machine's own run, which is under way and before its
   deadline, and it has a finite error or an `effort_used` that the run covers. The error and the
   state are saved as they were sent. A crash is charged its `effort_used`, or else the whole run.

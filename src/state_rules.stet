@@ -193,9 +193,7 @@ pub State is saved_state.Stored {
 
     longer_runs_are_earned = runs.all_changes(before.runs, (_, _, now) => {
       run = now else return true
-      if run.level == 0 { return true }
-      below = results.find(it => it.candidate, (run.study, run.number, run.level - 1))
-      below is some((_, result)) and result.promotion is not none
+      after.is_earned(run)
     })
 
     tx.guard_rule("only a promoted candidate gets a longer run", longer_runs_are_earned)
@@ -210,17 +208,26 @@ pub State is saved_state.Stored {
       proved require if before.is_consistent() { after.is_consistent() }
       proved require if before.is_consistent() { crashes_are_counted }
       proved require if before.is_consistent() { crashes_await_retries }
-      prove if after.is_consistent() {
-        every id: Text {
-          if runs.row(id) is some(run) and run.level > 0 {
-            has_result(results, run.study, run.number, run.level - 1)
-          }
-        }
-      }
-
       proved require if before.is_consistent() { longer_runs_are_earned }
     }
   }
+}
+
+// Whether the run is at level 0, or its candidate was promoted from the level below.
+fn State.is_earned(self, run: Run) -> Bool {
+  claim every id: Text {
+    if @is_consistent() and @runs.row(id) is some(stored) and identical(stored, run) { result }
+  }
+
+  if run.level == 0 { return true }
+  prove every id: Text {
+    if @is_consistent() and @runs.row(id) is some(stored) and identical(stored, run) {
+      has_result(@results, run.study, run.number, run.level - 1)
+    }
+  }
+
+  found = @results.find(it => it.candidate, (run.study, run.number, run.level - 1))
+  found is some((_, below)) and below.promotion is not none
 }
 
 fn keeps_plan(was: Study?, now: Study?) -> Bool {

@@ -42,7 +42,68 @@ data Assignment is Json {
   deadline: Moment,
 }
 
-fn assignment_of(state: State, id: Str, run: Run) -> Assignment {
+// While the study is active, it's worth asking again.
+data NoWork is Json { study_status: StudyStatus }
+
+// All that's kept under a claim's idempotency key. The reply is made afresh each time, since the
+// run may have ended by a repeat, and a store that's short of room keeps only small replies.
+data Claimed is Json { id: Text }
+
+fn claim_run(machine: SignedIn<Text>, request: Request) -> Response {
+  kept = database.write(request, machine, (state, tx) => {
+    id = tx.new_id()
+    if assign(edit state, id, tx.user_id, tx.now) { return Created(Claimed { id }).respond() }
+
+    tx.rollback()  // so that an idle machine's polls write nothing and use up no idempotency keys
+    study_id = access.study_of_machine(state, tx.user_id)
+    study_status = progress.study_status(state, study_id, state.study(study_id))
+    http.json_of(200, NoWork { study_status })
+  })
+
+  if kept.status != 201 { return kept }
+  body = kept.bytes() else panic("a claim's 201 has a body")
+  claimed = json.decode<Claimed>(body) catch _ { panic("a claim's 201 has its run's id") }
+  Created(assignment(database.state(), machine.id, claimed.id, Clock.now())).respond()
+}
+
+// Starts the machine's next run, or returns false if there's none.
+fn assign(edit state: State, id: Str, machine: Str, now: Moment) -> Bool {
+  // The machine is turned away only if its study has no run that could start.
+  claim (old state).machines.row(machine) is some(own)
+    and result == schedule.has_work(old state, own.study)
+
+  claim if result {
+    state.runs.row(id) is some(run) and run.machine == machine and run.outcome is :running
+  }
+
+  // The run's effort is what its level costs, and is held against the budget.
+  claim if result {
+    state.runs.row(id) is some(run)
+      and state.machines.row(machine)?.study == run.study
+      and (old state).studies.row(run.study) is some(earlier)
+      and state.studies.row(run.study) is some(later)
+      and later.budget.claimed == earlier.budget.claimed + run.effort
+      and reaches_level(earlier.levels, run.level, run.effort)
+  }
+
+  study_id = access.study_of_machine(state, machine)
+  schedule.start_run(edit state, id, study_id, machine, now) is not none
+}
+
+fn assignment(state: State, machine: Str, id: Str, now: Moment) -> Assignment {
+  // A machine is told to spend effort only while that effort is held for it.
+  claim succeeds == is_open(state, machine, id, now)
+
+  // It's told just what was recorded.
+  claim if succeeds and state.runs.row(id) is some(run) {
+    result.id == id
+      and (result.candidate, result.level, result.effort) == (run.number, run.level, run.effort)
+      and result.deadline == run.deadline
+      and state.studies.row(run.study) is some(study)
+      and study.levels.get(run.level) == result.total_effort
+  }
+
+  run = open_run(state, machine, id, now)
   Assignment {
     id,
     candidate: run.number,
@@ -52,53 +113,6 @@ fn assignment_of(state: State, id: Str, run: Run) -> Assignment {
     total_effort: state.study(run.study).levels[run.level],
     deadline: run.deadline,
   }
-}
-
-// While the study is active, it's worth asking again.
-data NoWork is Json { study_status: StudyStatus }
-
-fn claim_run(machine: SignedIn<Text>, request: Request) -> Response {
-  database.write(request, machine, (state, tx) => {
-    id = tx.new_id()
-    assignment = assign(edit state, id, tx.user_id, tx.now) else {
-      tx.rollback()  // so that an idle machine's polls write nothing and use up no idempotency keys
-      study_id = access.study_of_machine(state, tx.user_id)
-      study_status = progress.study_status(state, study_id, state.study(study_id))
-      return http.json_of(200, NoWork { study_status })
-    }
-
-    Created(assignment).respond()
-  })
-}
-
-// Starts the machine's next run, and returns what it's told of it.
-fn assign(edit state: State, id: Str, machine: Str, now: Moment) -> Assignment? {
-  // The machine is turned away only if its study has no run that could start.
-  claim (old state).machines.row(machine) is some(own)
-    and (result is not none) == schedule.has_work(old state, own.study)
-
-  // It's told just what was recorded.
-  claim if result is some(told) {
-    state.runs.row(told.id) is some(run)
-      and run.machine == machine
-      and run.outcome is :running
-      and (told.candidate, told.level, told.effort) == (run.number, run.level, run.effort)
-      and told.deadline == run.deadline
-  }
-
-  // The effort that it's told to spend is what its level costs, and is held against the budget.
-  claim if result is some(told) {
-    state.machines.row(machine) is some(own)
-      and (old state).studies.row(own.study) is some(earlier)
-      and state.studies.row(own.study) is some(later)
-      and later.budget.claimed == earlier.budget.claimed + told.effort
-      and reaches_level(earlier.levels, told.level, told.effort)
-      and earlier.levels.get(told.level) == told.total_effort
-  }
-
-  study_id = access.study_of_machine(state, machine)
-  run = try schedule.start_run(edit state, id, study_id, machine, now)
-  assignment_of(state, id, run)
 }
 
 // Fails unless the run is this machine's, and is still under way.
@@ -122,7 +136,6 @@ spec fn is_open(state: State, machine: Str, id: Str, now: Moment) -> Bool {
 data Resumption { state: Text? }
 Resumption is Json { writes_null = true }
 
-// This is apart from the claim, whose reply is stored so that it can be repeated.
 fn resume(machine: SignedIn<Text>, request: Request, id: Str) -> Resumption {
   now = Clock.now()
   database.read(request, state => resumption(state, machine.id, id, now))
