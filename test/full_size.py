@@ -145,6 +145,16 @@ def claims_can_be_repeated():
         assert call("POST", "/runs", token=key, idempotency_key=f"claim-{step}") == run
 
 
+def crash_messages_leave_room():
+    """These come to 56 MiB, and cost no effort."""
+    study = new_study(levels=[1], budget=1)
+    call("POST", study + "/candidates", {"settings": [0] * 1_200})
+    key = enroll(study)
+    while "id" in (run := call("POST", "/runs", token=key)):
+        call("POST", f"/runs/{run['id']}/crash", {"effort_used": 0, "message": "m" * 16_384}, key)
+    assert [run["message"] for run in all_items(study + "/runs")] == ["m" * 16_384] * 3_600
+
+
 def with_little_memory(test):
     server = start(STET_MEMORY="64M", DATA=test.__name__)
     try:
@@ -155,6 +165,7 @@ def with_little_memory(test):
 
 
 with_little_memory(claims_can_be_repeated)
+with_little_memory(crash_messages_leave_room)
 
 server = start()
 try:
