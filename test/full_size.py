@@ -145,14 +145,17 @@ def claims_can_be_repeated():
         assert call("POST", "/runs", token=key, idempotency_key=f"claim-{step}") == run
 
 
-def crash_messages_leave_room():
-    """These come to 56 MiB, and cost no effort."""
-    study = new_study(levels=[1], budget=1)
-    call("POST", study + "/candidates", {"settings": [0] * 1_200})
-    key = enroll(study)
-    while "id" in (run := call("POST", "/runs", token=key)):
-        call("POST", f"/runs/{run['id']}/crash", {"effort_used": 0, "message": "m" * 16_384}, key)
-    assert [run["message"] for run in all_items(study + "/runs")] == ["m" * 16_384] * 3_600
+def machines_cannot_fill_memory():
+    """Each text that a machine can report comes to more than the 48 MiB that rows may take."""
+    count, text = 3_200, "t" * 16_384
+    for route, report in [("result", {"error": 1, "state": text}), ("crash", {"effort_used": 0, "message": text})]:
+        study = new_study(levels=[1], budget=count, max_crashes=1)
+        call("POST", study + "/candidates", {"settings": [0] * count})
+        key = enroll(study)
+        for step in range(count):
+            run = call("POST", "/runs", token=key, idempotency_key=f"claim-{step}")
+            call("POST", f"/runs/{run['id']}/{route}", report, key, idempotency_key=f"report-{step}")
+        assert [run.get("message") for run in all_items(study + "/runs")] == [report.get("message")] * count
 
 
 def with_little_memory(test):
@@ -165,7 +168,7 @@ def with_little_memory(test):
 
 
 with_little_memory(claims_can_be_repeated)
-with_little_memory(crash_messages_leave_room)
+with_little_memory(machines_cannot_fill_memory)
 
 server = start()
 try:
