@@ -92,8 +92,8 @@ which are checked on every change too:
 - A promotion comes with its longer run, and is never repeated or taken away.
 - A score comes only from a run that finished, and a run that finishes has its result and its saved state.
 - Recording a crash or a lapse changes no result.
-- Results, saved states, candidates' settings and ended runs are never rewritten or removed. While
-  a run is under way, only its deadline and its outcome can change.
+- Results, saved states, crash messages, candidates' settings and ended runs are never rewritten or
+  removed. While a run is under way, only its deadline and its outcome can change.
 - Before its deadline, only a run's own machine can change it. From then on it can only lapse.
 - A machine gets runs only from its own study. It never moves to another, or regains a key once it's revoked.
 
@@ -126,5 +126,5 @@ each route passes its function the right caller, time and body, and sends its an
 **Only tested:** why each candidate stopped, whether a study is finished, and the standings and
 spending that analysts are sent (against a plain model, src/model.tests); the other replies; that a
 silent run does lapse; who may call each route; that no reply to a machine depends on another
-study's runs; machines that act at once; recovery from kills, power failures and full disks; and the
-limits on sizes.
+study's runs; machines that act at once; recovery from kills, power failures and full disks; that
+saved states and crash messages stay out of memory; and the limits on sizes.

@@ -1,6 +1,7 @@
 // How a run ends, and what that does to its candidate and its study's budget.
+import ./budget { Effort }
 import ./score { Score }
-import ./state { Crash, Outcome, Result, Run, SavedState, Stage, State }
+import ./state { Crash, CrashMessage, Outcome, Result, Run, SavedState, Stage, State }
 
 pub fn record_result(edit state: State, run_id: Str, score: Score, saved: SavedState) {
   claim if (old state).is_consistent() { state.is_consistent() }
@@ -11,11 +12,12 @@ pub fn record_result(edit state: State, run_id: Str, score: Score, saved: SavedS
 }
 
 // The candidate gets no result, and keeps its level, where it's tried again.
-pub fn record_crash(edit state: State, run_id: Str, crash: Crash) {
+pub fn record_crash(edit state: State, run_id: Str, used: Effort, message: CrashMessage) {
   claim if (old state).is_consistent() { state.is_consistent() }
   claim identical(state.results, (old state).results)
 
-  _ = end_run(edit state, run_id, :crashed(crash), :crashed)
+  _ = end_run(edit state, run_id, :crashed(Crash { used }), :crashed)
+  if not message.is_empty() { state.crash_messages.insert(run_id, message) }
 }
 
 // A machine that has gone silent is taken to have crashed.

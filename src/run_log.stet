@@ -6,7 +6,7 @@ import server/verbs { Verbs }
 import ./access { Analyst }
 import ./budget { Effort }
 import ./paging { Listing, Wanted }
-import ./state { database, Level, Number, Run }
+import ./state { database, Level, Number, Run, State }
 
 pub fn add_routes(edit router: http.Router<Text>) { router.read("GET /studies/:id/runs", list) }
 
@@ -22,7 +22,7 @@ data RunView is Json {
   message: Text?,
 }
 
-fn view_of(id: Str, run: Run) -> RunView {
+fn view_of(state: State, id: Str, run: Run) -> RunView {
   RunView {
     id,
     candidate: run.number,
@@ -37,7 +37,11 @@ fn view_of(id: Str, run: Run) -> RunView {
       :crashed(_) => "crashed"
       :lapsed => "lapsed"
     },
-    message: if run.outcome is :crashed(crash) { crash.message } else { none },
+    message: if run.outcome is :crashed(crash) {
+      state.crash_messages.get(id) else crash.old_message
+    } else {
+      none
+    },
   }
 }
 
@@ -45,6 +49,8 @@ fn list(_: Analyst, request: Request, id: Str, wanted: Wanted) -> Listing<RunVie
   database.read(request, state => {
     _ = error.found(state.studies.get(id))
     rows = state.runs.all_with_key(it => it.study, id)
-    paging.listing(rows.page(wanted.from, wanted.limit, (run_id, run) => view_of(run_id, run)))
+    paging.listing(
+      rows.page(wanted.from, wanted.limit, (run_id, run) => view_of(state, run_id, run))
+    )
   })
 }

@@ -6,7 +6,6 @@ import ./model { draw_ending, Attempt, Model }
 import ./outcomes
 import ./progress
 import ./score
-import ./state { Crash }
 
 fn add_study(edit state: State, id: Str, model: Model) {
   state.studies.insert(id, Study {
@@ -31,7 +30,7 @@ fn record_ending(edit state: State, attempt: Attempt) {
   match attempt.ending {
     :under_way => {}
     :lapse => outcomes.record_lapse(edit state, attempt.id)
-    :crash(used) => outcomes.record_crash(edit state, attempt.id, Crash { used, message: "" })
+    :crash(used) => outcomes.record_crash(edit state, attempt.id, used, message: "")
     :error(error) => {
       reported = score.of_error(F64(error) / 4.0) else panic("it's finite")
       outcomes.record_result(edit state, attempt.id, reported, "")

@@ -76,7 +76,9 @@ pub CandidateIndexes is store.Indexes<(Text, Number), Candidate> {
 
 pub type CrashMessage = Text where it.size <= 16_384
 
-pub data Crash { used: Effort, message: CrashMessage }
+// Only a crash that was saved before there was a `State.crash_messages` has an `old_message`.
+pub data Crash { used: Effort, old_message: CrashMessage = "" }
+pub Crash is store.Row { old_message as "message" }
 
 // A run has lapsed if its machine was silent until the deadline.
 pub type Outcome = running | scored | crashed(Crash) | lapsed
@@ -182,6 +184,8 @@ pub type State {
   pub results: store.Table<ResultKey, Result, store.InMemory, ResultIndexes> = store.Table(),
   // There's one for each result. They're large and seldom read, so they stay out of memory.
   pub saved_states: store.Table<(Text, Number, Level), SavedState, store.OnDisk> = store.Table(),
+  // By run, for a crash whose message isn't empty. In memory, one broken machine could fill it.
+  pub crash_messages: store.Table<Text, CrashMessage, store.OnDisk> = store.Table(),
 }
 
 pub State is store.Tables

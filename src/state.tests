@@ -93,7 +93,7 @@ test "the budget follows the runs" {
 
 test "a crash can't be given a score" {
   expect broken_by(midway(), state => {
-    outcomes.record_crash(edit state, "r3", Crash { used: 1, message: "" })
+    outcomes.record_crash(edit state, "r3", used: 1, message: "")
     state.results.insert(("s", 0, 999, 3), Result { run: "r3" })
   }) == "a score comes only from a run that finished"
 }
@@ -109,7 +109,7 @@ test "a crash or a lapse can't move anyone else's rank" {
       if lapses {
         outcomes.record_lapse(edit state, "r3")
       } else {
-        outcomes.record_crash(edit state, "r3", Crash { used: 1, message: "" })
+        outcomes.record_crash(edit state, "r3", used: 1, message: "")
       }
 
       outcomes.record_result(edit state, "r4", 0, "")
@@ -136,7 +136,7 @@ test "a candidate isn't blamed for a crash that it didn't have, or let off one" 
 
 test "a crash can't strand its candidate" {
   expect broken_by(midway(), state => {
-    outcomes.record_crash(edit state, "r3", Crash { used: 1, message: "" })
+    outcomes.record_crash(edit state, "r3", used: 1, message: "")
     state.candidates.put(("s", 3), Candidate { stage: :scored })
   }) == "a crash leaves its candidate to be retried at that level"
 }
@@ -186,6 +186,14 @@ test "the record can't be rewritten" {
   expect broken_by(midway(), state => {
     _ = state.studies.update("s", it => { it.promote_one_in = 3 })
   }) == "a study keeps its levels and its top share"
+}
+
+test "a crash's message can't be rewritten" {
+  rule = "a crash's message is never changed or removed"
+  var before = midway()
+  outcomes.record_crash(edit before, "r3", used: 1, message: "out of memory")
+  expect broken_by(before, state => state.crash_messages.put("r3", "other")) == rule
+  expect broken_by(before, state => state.crash_messages.remove("r3")) == rule
 }
 
 fn broken_by_editing_run(make_edit: fn(edit Run)) -> Text {
@@ -279,7 +287,7 @@ test "a run can't hold more or less than its level costs" {
 
 test "a crash can't be charged more than its run held" {
   expect broken_by(midway(), state => {
-    _ = state.runs.update("r3", run => { run.outcome = :crashed(Crash { used: 2, message: "" }) })
+    _ = state.runs.update("r3", run => { run.outcome = :crashed(Crash { used: 2 }) })
     _ = state.studies.update("s", study => {
       study.budget.hold(1)
       study.budget.settle(held: 2, used: 2)

@@ -10,7 +10,8 @@ pub State is saved_state.Stored {
 
   fn rules(before: State, after: State, edit tx: Tx) {
     // A new table won't compile until it's listed here.
-    State { studies, candidates, settings, machines, runs, results, saved_states } = after
+    State { studies, candidates, settings, machines, runs, results, saved_states, crash_messages } =
+      after
 
     plans_are_fixed = studies.all_changes(before.studies, (_, was, now) => keeps_plan(was, now))
     kept_plans_are_fixed =
@@ -202,6 +203,11 @@ pub State is saved_state.Stored {
     kept_states_are_fixed =
       tx.keeps_rule("a saved state is never changed or removed", states_are_fixed)
     proved require kept_states_are_fixed
+
+    messages_are_fixed = crash_messages.all_old_rows(before.crash_messages, _ => false)
+    kept_messages_are_fixed =
+      tx.keeps_rule("a crash's message is never changed or removed", messages_are_fixed)
+    proved require kept_messages_are_fixed
 
     // The proofs of the `guard_rule`s above need the tables to agree, as they do from the start.
     if not tx.skips_proof {

@@ -12,9 +12,7 @@ import ./outcomes
 import ./progress { StudyStatus }
 import ./schedule
 import ./score
-import ./state {
-  Crash, CrashMessage, database, Level, Number, reaches_level, Run, SavedState, State,
-}
+import ./state { CrashMessage, database, Level, Number, reaches_level, Run, SavedState, State }
 
 pub fn add_routes(edit router: http.Router<Text>) {
   router.with(access.for_machines, group => {
@@ -231,7 +229,7 @@ fn accept_crash(edit state: State, machine: Str, id: Str, now: Moment, report: C
   run = open_run(state, machine, id, now)
   used = report.effort_used else run.effort
   error.check(used <= run.effort, "effort_used can't be more than the run's {run.effort}")
-  outcomes.record_crash(edit state, id, Crash { used, message: report.message })
+  outcomes.record_crash(edit state, id, used, report.message)
 }
 
 fn lapse(edit state: State, edit tx: Tx, id: Str) {
