@@ -86,6 +86,7 @@ rule out a panic, which fails its request and saves nothing.
 which are checked on every change too:
 
 - Effort spent plus effort claimed never exceeds the budget, and each moves exactly with the study's runs.
+  Starting, renewing or ending a run never changes the budget, `max_crashes` or the lease.
 - A run holds what its level costs. It's charged all of that if it finishes or lapses, and no more if it crashes.
 - A result is promoted only if its rank at that moment is in the top share of all its level's
   results. Its rank counts exactly those with a lower error, or the same error and an earlier candidate.

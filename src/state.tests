@@ -91,6 +91,18 @@ test "the budget follows the runs" {
   }) == "the effort spent is that of the runs that have ended"
 }
 
+test "a run can't make room for itself by moving its study's limits" {
+  (budget, max_crashes, lease_seconds) = each((21, 2, 60), (19, 2, 60), (20, 1, 60), (20, 2, 61))
+  expect broken_by(midway(), state => {
+    outcomes.record_crash(edit state, "r3", used: 1, message: "")
+    _ = state.studies.update("s", study => {
+      expect study.budget.set_limit(budget)
+      study.max_crashes = max_crashes
+      study.lease_seconds = lease_seconds
+    })
+  }) == "work on a run never moves a study's limits"
+}
+
 test "a crash can't be given a score" {
   expect broken_by(midway(), state => {
     outcomes.record_crash(edit state, "r3", used: 1, message: "")

@@ -18,6 +18,13 @@ pub State is saved_state.Stored {
       tx.keeps_rule("a study keeps its levels and its top share", plans_are_fixed)
     proved require kept_plans_are_fixed
 
+    // Otherwise a route could keep within the budget by raising it.
+    limits_are_fixed = runs.all_changes(before.runs, (_, _, _) => false)
+      or studies.all_changes(before.studies, (_, was, now) => keeps_limits(was, now))
+    kept_limits_are_fixed =
+      tx.keeps_rule("work on a run never moves a study's limits", limits_are_fixed)
+    proved require kept_limits_are_fixed
+
     settings_are_fixed = settings.all_old_rows(before.settings, _ => false)
     kept_settings_are_fixed = tx.keeps_rule("a candidate keeps its settings", settings_are_fixed)
     proved require kept_settings_are_fixed
@@ -240,6 +247,14 @@ fn keeps_plan(was: Study?, now: Study?) -> Bool {
   earlier = was else return true
   later = now else return false
   later.levels == earlier.levels and later.promote_one_in == earlier.promote_one_in
+}
+
+fn keeps_limits(was: Study?, now: Study?) -> Bool {
+  earlier = was else return true
+  later = now else return false
+  later.budget.limit == earlier.budget.limit
+    and later.max_crashes == earlier.max_crashes
+    and later.lease_seconds == earlier.lease_seconds
 }
 
 // Whether `effort` takes a candidate from the end of the level below to the end of `level`. It
