@@ -95,6 +95,7 @@ which are checked on every change too:
 - Recording a crash or a lapse changes no result.
 - Results, saved states, crash messages, candidates' settings and ended runs are never rewritten or
   removed. While a run is under way, only its deadline and its outcome can change.
+- A run that's started or renewed gets a deadline exactly one lease later.
 - Before its deadline, only a run's own machine can change it. From then on it can only lapse.
 - A machine gets runs only from its own study. It never moves to another, or regains a key once it's revoked.
 

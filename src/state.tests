@@ -212,9 +212,16 @@ fn broken_by_editing_run(make_edit: fn(edit Run)) -> Text {
   broken_by(midway(), state => { expect state.runs.update("r3", run => make_edit(edit run)) })
 }
 
+// Both times count from when run "r3" started.
+fn broken_by_renewing(at: Duration, until: Duration) -> Text {
+  broken_by(midway(), state => {
+    expect state.runs.update("r3", run => { run.deadline = Moment.epoch() + until })
+  }, now: Moment.epoch() + at)
+}
+
 test "a run that's under way keeps its terms" {
   rule = "only a run's deadline and outcome can change"
-  expect broken_by_editing_run(run => { run.deadline += 1h }) == ""
+  expect broken_by_renewing(at: 10s, until: 70s) == ""
   expect broken_by_editing_run(run => { run.number = 4 }) == rule
   expect broken_by_editing_run(run => { run.level = 1 }) == rule
   expect broken_by_editing_run(run => { run.machine = "other" }) == rule
@@ -251,6 +258,12 @@ test "a run lapses at the deadline that it had, and can't be reported or renewed
 
 fn start_next(edit state: State, machine: Str = "rig") {
   expect schedule.start_run(edit state, "r4", "s", machine, Moment.epoch()) is not none
+}
+
+test "a run can't be given more or less than a lease" {
+  rule = "a run is started or renewed for one whole lease"
+  expect broken_by_renewing(at: 10s, until: each(69s, 71s)) == rule
+  expect broken_by(midway(), state => start_next(edit state), now: Moment.epoch() + 1s) == rule
 }
 
 test "a machine is kept to its own study" {

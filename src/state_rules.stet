@@ -103,6 +103,17 @@ pub State is saved_state.Stored {
       tx.keeps_rule("until it lapses, only a run's own machine can change it", only_own_runs)
     proved require kept_only_own_runs
 
+    leases_are_whole = runs.all_changes(before.runs, (_, _, now) => {
+      run = now else return true
+      if run.outcome is not :running { return true }
+      study = studies.get(run.study) else return false
+      run.deadline == tx.now + Duration.from_seconds(study.lease_seconds)
+    })
+
+    kept_leases_are_whole =
+      tx.keeps_rule("a run is started or renewed for one whole lease", leases_are_whole)
+    proved require kept_leases_are_whole
+
     runs_stay_in_study = runs.all_changes(before.runs, (_, was, now) => {
       run = added(was, now) else return true
       machine = before.machines.get(run.machine) else return false
