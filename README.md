@@ -116,9 +116,9 @@ each route passes its function the right caller, time and body, and sends its an
 - The scheduler picks the highest such level. There it picks a retry with the fewest crashes, or
   else the best unpromoted result, or at level 0 the earliest untried candidate. It never promotes
   a level's worst result. Which of two retries with as many crashes goes first is only tested.
-- The machine is told the candidate, level, effort and deadline that were recorded, and that effort
-  is what's held against the budget. It's told of a run exactly while that's its own, under way and
-  before its deadline.
+- The machine is told the candidate, settings, level, effort and deadline that were recorded, and
+  that effort is what's held against the budget. It's told of a run exactly while that's its own,
+  under way and before its deadline.
 - A report is accepted exactly when it's on the machine's own run, which is under way and before its
   deadline, and it has a finite error or an `effort_used` that the run covers. The error and the
   state are saved as they were sent. A crash is charged its `effort_used`, or else the whole run.

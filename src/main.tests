@@ -54,9 +54,9 @@ test "a study needs rising levels, a real share and a budget in range" with scen
   })
 }
 
-// Adds candidates whose settings are {"window":1}, {"window":2} and so on.
-fn add_candidates(study: Str, count: Int) {
-  settings = List.filled_by(count, i => "\{\"window\":{i + 1}}").join(",")
+// Adds candidates whose settings are {"window":1}, {"window":2} and so on, counting from `first`.
+fn add_candidates(study: Str, count: Int, first: Int = 1) {
+  settings = List.filled_by(count, i => "\{\"window\":{first + i}}").join(",")
   expect analyst().post("{study}/candidates", "\{\"settings\":[{settings}]}").status() == 201
 }
 
@@ -639,6 +639,7 @@ fn expect_told_of(run: Reply, attempt: Attempt, model: Model) {
     :under_way => {
       expect (run.status(), run.text_at("id")) == (201, attempt.id)
       expect job_of(run) == (attempt.number, attempt.level)
+      expect run.int_at("settings.window") == attempt.number
       expect run.int_at("effort") == model.costs[attempt.level]
       expect run.int_at("total_effort") == model.total_effort(attempt.level)
     }
@@ -713,7 +714,7 @@ test "the replies agree with a plain model" (seed: u64) with scenarios {
     (machine, _) = enroll(study)
     for round in 0..12 {
       if round % 4 == 0 {
-        add_candidates(study, 4)
+        add_candidates(study, 4, first: model.candidates + 1)
         model.candidates += 4
       }
 

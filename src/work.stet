@@ -99,6 +99,8 @@ fn assignment(state: State, machine: Str, id: Str, now: Moment) -> Assignment {
       and result.deadline == run.deadline
       and state.studies.row(run.study) is some(study)
       and study.levels.get(run.level) == result.total_effort
+      and state.settings.row((run.study, run.number)) is some(settings)
+      and identical(RawJson.read_json(settings), some(result.settings))
   }
 
   run = open_run(state, machine, id, now)
