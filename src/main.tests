@@ -535,6 +535,22 @@ test "a revoked machine loses the run that it had" with scenarios {
   })
 }
 
+test "a report is refused if its key is revoked while it's being sent" with scenarios {
+  with_server(() => {
+    (study, _) = ready_study(budget: 100, candidates: 1)
+    (machine, path) = enroll(study, "retired")
+    run = claim_run(machine)
+    statuses = tasks.map_index(2, i => {
+      if i == 0 { return report(machine.with_slow_body(4s), run, 0.1).status() }
+      wait(2s)
+      analyst().delete(path).status()
+    })
+
+    expect statuses == [401, 204]
+    expect ranking(study, 0).is_empty()
+  })
+}
+
 // What's kept apart here is a study's machines. Analysts are staff, who see every study.
 fn set_up_study(name: Str) -> Customer {
   study = new_study(budget: 40, name)
@@ -555,7 +571,7 @@ fn set_up_study(name: Str) -> Customer {
   }
 
   Customer {
-    people: [machine],
+    people: [machine, spare],
     staff: [analyst()],
     staff_only: ["/studies/*"],
     leavers: [(spare, analyst().new_request("DELETE", spare_path, ""))],
