@@ -71,11 +71,14 @@ to 1,000 items. A candidate is `waiting`, `running` or `stopped`, and the reason
 | `GET /runs/:id/state` | The `state` to resume from, which is null at level 0 |
 | `POST /runs/:id/heartbeat` | Moves the deadline to a whole lease from now. It ignores any `idempotency-key` |
 | `POST /runs/:id/result` | Reports `error`, a finite number, and `state`, which is any text, such as base64 or a file's address |
-| `POST /runs/:id/crash` | Reports a crash, with an optional `effort_used` and `message`. Use it for a fit whose error is NaN or infinite too |
+| `POST /runs/:id/crash` | Reports a crash, with an optional `effort_used` and `message`, or `{}` for neither. Use it for a fit whose error is NaN or infinite too |
 
 Send a new `idempotency-key` header with each claim, and the same one if you retry it. Otherwise a
 claim whose reply is lost holds its effort until the deadline, and is then charged. A run that has
 ended gets 409, with the code `already_reported` or `lapsed`, and so does a repeat of its claim.
+
+Retry any request that gets a 5xx, as some may when many large states arrive at once. If a retried
+report gets `already_reported`, the first was saved.
 
 ## What's proved, and what isn't
 
@@ -127,6 +130,7 @@ each route passes its function the right caller, time and body, and sends its an
 
 **Only tested:** why each candidate stopped, whether a study is finished, and the standings and
 spending that analysts are sent (against a plain model, src/model.tests); the other replies; that a
-silent run does lapse; who may call each route; that no reply to a machine depends on another
-study's runs; machines that act at once; recovery from kills, power failures and full disks; that
-saved states and crash messages stay out of memory; and the limits on sizes.
+silent run does lapse; that a repeated claim finds the same run, and a repeated heartbeat renews its
+own; who may call each route; that no reply to a machine depends on another study's runs; machines
+that act at once; recovery from kills, power failures and full disks; that saved states and crash
+messages stay out of memory; and the limits on sizes.
