@@ -116,6 +116,7 @@ proof fn no_worse_is_a_leader(state: State, study: Study, key: ResultKey, leader
   require is_unpromoted(state, key) and is_leader(state, study, leader)
   claim is_leader(state, study, key)
 
+  // Whatever beats this result beats the leader too, so its rank is no worse.
   prove every other: ResultKey {
     if state.betters(key).has(other) { state.betters(leader).has(other) }
   }
