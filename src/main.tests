@@ -5,7 +5,8 @@ import tasks
 import server/access_test { Customer }
 import server/request_search
 import server/scenarios {
-  Reply, TestClient, anonymous, as_user, becomes_true, kill, power_loss, start, wait,
+  Reply, TestClient, anonymous, as_user, becomes_true, kill, power_loss, set_disk_fault, start,
+  wait,
 }
 import server/two_worlds
 import ./model { draw_ending, Attempt, Model }
@@ -547,6 +548,24 @@ test "a report is refused if its key is revoked while it's being sent" with scen
     })
 
     expect statuses == [401, 204]
+    expect ranking(study, 0).is_empty()
+  })
+}
+
+// Signing in reads only what's synced, so it's `State.check_caller` that has to refuse this.
+test "a report is refused while its key's revocation is being saved" with scenarios {
+  with_server(() => {
+    (study, _) = ready_study(budget: 100, candidates: 1)
+    (machine, path) = enroll(study, "retired")
+    run = claim_run(machine)
+    set_disk_fault(:slow(1s))
+    statuses = tasks.map_index(2, i => {
+      if i == 0 { return analyst().delete(path).status() }
+      wait(500ms)
+      report(machine, run, 0.1).status()
+    })
+
+    expect statuses == [204, 401]
     expect ranking(study, 0).is_empty()
   })
 }
