@@ -44,7 +44,7 @@ data Assignment is Json {
 data NoWork is Json { study_status: StudyStatus }
 
 // All that's kept under a claim's idempotency key. The reply is made afresh each time, since the
-// run may have ended by a repeat, and a store that's short of room keeps only small replies.
+// run may have ended meanwhile, and a store that's short of room keeps only small replies.
 data Claimed is Json { id: Text }
 
 fn claim_run(machine: SignedIn<Text>, request: Request) -> Response {
