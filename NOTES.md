@@ -2,25 +2,7 @@
 
 ## Open questions
 
-- **Does a crash use up budget?** The spec doesn't say. The computing time is gone, so it does: a
-  machine that reports a crash is charged what it says that it used, and one that goes silent is
-  charged for the whole run. A broken machine can therefore waste budget until its key is revoked.
-- **Should one machine's crashes be enough to set a candidate aside?** They are. A retry goes to
-  whoever asks next, so a broken machine can stop the leader, and then every other candidate, in
-  seconds. They get no score, and revoking it and raising `max_crashes` brings them back. The
-  alternative is to send a retry to another machine, or to pause one that keeps crashing.
-- **Should the service's own outage count as a crash?** It does. If it's down, or its disk is full,
-  past a run's deadline, the run is charged, its candidate has a crash, and its result is refused.
-  The alternative is to renew every lease on recovery.
-- **How far are outside machines trusted?** Fully, within their study. One can claim the whole
-  budget, and a false result stays in the standings after its key is revoked. The alternative is to
-  limit its runs, and let an analyst strike out a result.
-- **Is the top share rounded down?** It is, so with a share of one in three, nobody leaves a level
-  that has only two results. A small study can finish with no candidate at its last level.
-- **Should some budget be kept back for the long runs?** None is. When the leader's next run no
-  longer fits, what's left goes to shorter runs that do. With many machines, short runs can use it
-  all up before any candidate reaches the last levels.
-- **Who may see a study?** The service is for one unit, so every analyst sees and manages every study.
+None.
 
 ## Rules that must always hold
 
@@ -31,22 +13,49 @@
    A run holds what its level costs, which is what its machine is told to spend.
    A machine is never given a run that has ended, and work on a run never moves the budget.
 4. A crash never counts as a poor score: it changes nobody's rank, and takes no promotion away.
-5. No machine waits for a round to end. If there's a run that the budget covers, a claim gets it.
+5. No machine waits for a round to end. If there's a run that the budget covers, a claim gets it,
+   with two exceptions. A paused machine never starts a run. One that isn't paused is turned away
+   only if every run that the budget covers is a retry that it must pass over.
 6. A result that was acknowledged is never lost or changed, and nor is its saved state.
 7. A machine can report only on its own runs, and can't see or work on another study.
 8. A run keeps the study, candidate, level, machine and effort that it started with.
 9. A claim that starts a run, and every heartbeat that's accepted, gives it one whole lease.
 10. The texts that machines send are kept on disk, so that they can't fill the memory that all
     studies share.
+11. A restart never takes a run from a machine that still has its key, and never reopens a run that
+    has ended. Only the service's start may renew a run for its machine, or after its deadline.
+12. A crash message is never lost.
 
 ## Other rules
 
+- Crashes use budget. A machine that reports one is charged what it says that it used, and one that
+  goes silent is charged for the whole run.
+- The top share is rounded down, so with a share of one in three, nobody leaves a level that has
+  only two results. A small study can finish with no candidate at its last level.
+- Every analyst sees and manages every study.
+- Machines are trusted within their study. One can claim the whole budget, and its results stay in
+  the standings after its key is revoked.
+- For now, no budget is kept back for long runs. When the leader's next run no longer fits, what's
+  left goes to shorter runs that do.
 - A lower error is better, and may be negative. A tie goes to the candidate that was added first.
 - A claim gets the highest level's run that the budget covers. Within a level, retries come first,
   fewest crashes first. Then comes the best unpromoted result, or at level 0 the next untried candidate.
 - A promotion is made when its run is claimed, and stands even if better results come in later. So
   over time, more than the top share of a level may have been promoted.
-- A retry isn't a second promotion. It resumes from the same saved state, on any machine.
+- A retry isn't a second promotion. It resumes from the same saved state.
+- While another machine of the study has a run under way, a claim passes over any retry whose latest
+  run crashed or lapsed on the claiming machine. A run is under way until it's recorded as ended,
+  even if its machine is paused or revoked.
+- Each crash or lapse adds one to its machine's `crashes_in_a_row`, even while it's paused or revoked.
+  An accepted result or an analyst's resume sets that to 0. The machine is paused exactly while the
+  count is at least its study's `max_crashes_in_a_row`.
+- A paused machine's new claim is refused even if there's no work. Its runs under way go on as usual.
+- The statuses of studies and candidates ignore pauses and passing over.
+- When the service starts, each run under way gets one whole lease from then, unless its machine is
+  revoked. That comes before any run lapses or any request is answered, so if it can't be saved, the
+  service doesn't start. A full disk renews nothing.
+- In data from before machines could be paused, studies have the default limit and machines' counts
+  start at 0. No machine passes over a retry for a crash from back then.
 - A reason for stopping is as of now. More results, more candidates, a larger budget or a higher
   `max_crashes` can set a stopped candidate, or a finished study, going again.
 - A report at or after its run's deadline is refused.
