@@ -13,13 +13,17 @@ import ./model { draw_ending, Attempt, Model }
 
 const analyst_token = "a-long-token-for-the-tests"
 
-fn with_server(scene: fn()) {
-  scenarios.run(main, settings: ["ANALYST_TOKENS=thandi:{analyst_token}"], scene)
+fn with_server(scene: fn()) { with_files([], scene) }
+
+fn with_files(files: [(Str, [u8])], scene: fn()) {
+  scenarios.run(main, settings: ["ANALYST_TOKENS=thandi:{analyst_token}"], files: files, scene)
 }
 
-fn analyst() -> TestClient {
-  as_user("thandi").with_header("authorization", "Bearer {analyst_token}")
+fn with_token(name: Str, token: Str) -> TestClient {
+  as_user(name).with_header("authorization", "Bearer {token}")
 }
+
+fn analyst() -> TestClient { with_token("thandi", analyst_token) }
 
 // Returns the new study's path. Its runs cost 1, 2 and 6, and it promotes one in two.
 fn new_study(budget: Int, name: Str = "visits") -> Text {
@@ -83,8 +87,7 @@ test "candidates are numbered in order, and keep their settings exactly" with sc
 // Returns a client that has the new machine's key, and the machine's path.
 fn enroll(study: Str, name: Str = "rig") -> (TestClient, Text) {
   reply = analyst().post("{study}/machines", json.object().put("name", name).finish())
-  client = as_user(name).with_header("authorization", "Bearer {reply.text_at("key")}")
-  (client, "{study}/machines/{reply.text_at("id")}")
+  (with_token(name, reply.text_at("key")), "{study}/machines/{reply.text_at("id")}")
 }
 
 test "a machine is listed until and after it's revoked, and is never an analyst" with scenarios {
@@ -629,6 +632,32 @@ test "no sequence of requests breaks a rule" (seed: request_search.Seed) with sc
   set_time_limit(5m)
   request_search.run(with_server, seed, name => {
     Customer { people: [analyst()] + set_up_study(name).people }
+  })
+}
+
+// ## Data that an earlier version saved
+
+// The store's journal, as written by the last build that kept crash messages in their runs. Its
+// study has the levels [1, 3], a budget of 50, five candidates and the machines A, B and C. In its
+// one run, A crashed on candidate 1.
+const old_journal_0: [u8] = embed "old_data/state.0"
+const old_journal_1: [u8] = embed "old_data/state.1"
+const old_study = "/studies/06648d0a05c6c8c2ed4557c811c7f920"
+const old_key_of_b = "6c7a71814540c148aef7e65d037ba941"
+
+fn with_old_data(scene: fn()) {
+  with_files([("data/state.0", old_journal_0), ("data/state.1", old_journal_1)], scene)
+}
+
+test "data from before crash messages moved to disk opens, with its message" with scenarios {
+  with_old_data(() => {
+    runs = analyst().get("{old_study}/runs")
+    expect runs.int_at("items.size") == 1 and runs.text_at("items.0.outcome") == "crashed"
+    expect runs.text_at("items.0.message") == "out of memory"
+    expect job_of(claim_run(with_token("B", old_key_of_b))) == (1, 0)
+
+    start([])
+    expect analyst().get("{old_study}/runs").text_at("items.0.message") == "out of memory"
   })
 }
 
