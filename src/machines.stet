@@ -7,7 +7,7 @@ import server/http { Created, Reply, Request, Response }
 import server/verbs { Verbs }
 import ./access { Analyst }
 import ./paging { Listing, Wanted }
-import ./state { database, Machine, Name }
+import ./state { database, Machine, Name, Study }
 
 pub fn add_routes(edit router: http.Router<Text>) {
   router.write("POST /studies/:id/machines", enroll)
@@ -15,10 +15,22 @@ pub fn add_routes(edit router: http.Router<Text>) {
   router.write("DELETE /studies/:id/machines/:machine_id", revoke)
 }
 
-data MachineView is Json { id: Text, name: Text, revoked: Bool }
+data MachineView is Json {
+  id: Text,
+  name: Text,
+  revoked: Bool,
+  crashes_in_a_row: Int,
+  paused: Bool,
+}
 
-fn view_of(id: Str, machine: Machine) -> MachineView {
-  MachineView { id, name: machine.name, revoked: machine.key_hash is none }
+fn view_of(id: Str, machine: Machine, study: Study) -> MachineView {
+  MachineView {
+    id,
+    name: machine.name,
+    revoked: machine.key_hash is none,
+    crashes_in_a_row: machine.crashes_in_a_row,
+    paused: machine.is_paused(study),
+  }
 }
 
 data NewMachine is Json { name: Name }
@@ -26,19 +38,21 @@ data NewMachine is Json { name: Name }
 fn enroll(analyst: Analyst, request: Request, id: Str, new: NewMachine) -> Response {
   key = auth.new_token()
   database.write(request, analyst, (state, tx) => {
-    _ = error.found(state.studies.get(id))
+    study = error.found(state.studies.get(id))
     machine_id = tx.new_id()
     machine = Machine { study: id, name: new.name, key_hash: codec.hex(key.hash) }
     state.machines.insert(machine_id, machine)
-    Created(view_of(machine_id, machine)).respond().with_token("key", key)
+    Created(view_of(machine_id, machine, study)).respond().with_token("key", key)
   })
 }
 
 fn list(_: Analyst, request: Request, id: Str, wanted: Wanted) -> Listing<MachineView> {
   database.read(request, state => {
-    _ = error.found(state.studies.get(id))
+    study = error.found(state.studies.get(id))
     rows = state.machines.all_with_key(it => it.study, id)
-    paging.listing(rows.page(wanted.from, wanted.limit, (key, machine) => view_of(key, machine)))
+    paging.listing(
+      rows.page(wanted.from, wanted.limit, (key, machine) => view_of(key, machine, study))
+    )
   })
 }
 

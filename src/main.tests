@@ -635,6 +635,122 @@ test "no sequence of requests breaks a rule" (seed: request_search.Seed) with sc
   })
 }
 
+// ## Broken machines
+
+// Returns the path of a new study with the levels [1, 3], a budget of 50 and these other fields.
+fn small_study(candidates: Int = 5, fields: [(Str, Int)] = []) -> Text {
+  var plan = json.object().put("name", "visits").put("levels", [1, 3]).put("budget", 50)
+  for (name, value) in fields { plan = plan.put(name, value) }
+  study = "/studies/{analyst().post("/studies", plan.finish()).text_at("id")}"
+  add_candidates(study, candidates)
+  study
+}
+
+// Claims a run, which has to be of this candidate.
+fn claim_candidate(machine: TestClient, number: Int) -> Reply {
+  run = claim_run(machine)
+  expect run.int_at("candidate") == number
+  run
+}
+
+fn refusal(reply: Reply) -> (Int, Text) { (reply.status(), reply.text_at("error")) }
+
+// Returns the `crashes_in_a_row` and `paused` of the machine whose fields begin with `prefix`.
+fn streak_in(reply: Reply, prefix: Str = "") -> (Int, Bool) {
+  (reply.int_at("{prefix}crashes_in_a_row"), reply.json_at("{prefix}paused") == "true")
+}
+
+// The same for each of a study's machines, in the order that they were enrolled.
+fn streaks(study: Str) -> List<(Int, Bool)> {
+  reply = analyst().get("{study}/machines")
+  List.filled_by(reply.int_at("items.size"), i => streak_in(reply, "items.{i}."))
+}
+
+test "a study allows 10 crashes in a row by default, and a new machine has none" with scenarios {
+  with_server(() => {
+    study = small_study()
+    for value in ["0", "-1", "1.5", "null", `"2"`] {
+      expect analyst().patch(study, `{"max_crashes_in_a_row":` + value + "}").status() == 400
+    }
+
+    expect analyst().patch(study, `{"max_crashes":4}`).int_at("max_crashes_in_a_row") == 10
+    expect streak_in(analyst().post("{study}/machines", `{"name":"A"}`)) == (0, false)
+  })
+}
+
+test "a machine that keeps crashing is paused" with scenarios {
+  with_server(() => {
+    study = small_study(fields: [("max_crashes_in_a_row", 2)])
+    (a, _) = enroll(study, "A")
+    for _ in 0..2 { _ = crash(a, claim_candidate(a, 1)) }
+    with_key = a.with_header("idempotency-key", "claim")
+    expect refusal(claim_run(with_key)) == (409, "machine_paused")
+    expect streaks(study) == [(2, true)]
+    start([])
+    expect streaks(study) == [(2, true)]
+    expect analyst().get(study).text_at("status") == "active" and spending(study) == (2, 0)
+    expect analyst().get("{study}/candidates/1").text_at("status") == "waiting"
+  })
+}
+
+test "a pause follows the study's limit, and ends with a result" with scenarios {
+  with_server(() => {
+    study = small_study(fields: [("max_crashes_in_a_row", 2)])
+    a = enroll(study, "A").0
+    runs = List.filled_by(3, i => claim_candidate(a, i + 1))
+    for i in 0..2 { _ = crash(a, runs[i]) }
+    expect refusal(claim_run(a)) == (409, "machine_paused")
+    expect analyst().patch(study, `{"max_crashes_in_a_row":0}`).status() == 400
+    for (limit, is_paused) in [(3, false), (2, true)] {
+      body = json.object().put("max_crashes_in_a_row", limit).finish()
+      expect analyst().patch(study, body).int_at("max_crashes_in_a_row") == limit
+      expect streaks(study) == [(2, is_paused)]
+    }
+
+    expect report(a, runs[2], 0.5).status() == 204
+    expect streaks(study) == [(0, false)]
+    _ = claim_candidate(a, 1)
+  })
+}
+
+test "a paused machine's runs go on, and only accepted reports move its count" with scenarios {
+  with_server(() => {
+    study = small_study(candidates: 2, fields: [("max_crashes", 1), ("max_crashes_in_a_row", 1)])
+    a = enroll(study, "A").0
+    with_key = a.with_header("idempotency-key", "claim")
+    (first, second) = (claim_candidate(a, 1), claim_candidate(with_key, 2))
+    _ = crash(a, first)
+    expect refusal(claim_run(a)) == (409, "machine_paused")  // though there's no work for anyone
+
+    run = "/runs/{second.text_at("id")}"
+    expect claim_run(with_key).text_at("id") == second.text_at("id")
+    expect a.get("{run}/state").status() == 200 and a.post("{run}/heartbeat", "").status() == 200
+    expect crash(a, first).status() == 409 and report(a, first, 0.5).status() == 409
+    expect streaks(study) == [(1, true)]
+    expect crash(a, second).status() == 204
+    expect streaks(study) == [(2, true)]
+  })
+}
+
+test "a claim that races the crash that pauses its machine never gets the retry" with scenarios {
+  with_server(() => {
+    study = small_study(fields: [("max_crashes_in_a_row", 1)])
+    a = enroll(study, "A").0
+    run = claim_candidate(a, 1)
+    replies = simulate(only: [], () => tasks.map_index(2, i => {
+      if i == 0 { crash(a, run) } else { claim_run(a) }
+    }))
+
+    if replies[1].status() == 201 {
+      expect job_of(replies[1]) == (2, 0) and spending(study) == (1, 1)
+    } else {
+      expect refusal(replies[1]) == (409, "machine_paused") and spending(study) == (1, 0)
+    }
+
+    expect streaks(study) == [(1, true)]
+  })
+}
+
 // ## Data that an earlier version saved
 
 // The store's journal, as written by the last build that kept crash messages in their runs. Its
@@ -654,6 +770,8 @@ test "data from before crash messages moved to disk opens, with its message" wit
     runs = analyst().get("{old_study}/runs")
     expect runs.int_at("items.size") == 1 and runs.text_at("items.0.outcome") == "crashed"
     expect runs.text_at("items.0.message") == "out of memory"
+    expect analyst().get(old_study).int_at("max_crashes_in_a_row") == 10
+    expect streaks(old_study) == [(0, false), (0, false), (0, false)]
     expect job_of(claim_run(with_token("B", old_key_of_b))) == (1, 0)
 
     start([])

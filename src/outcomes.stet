@@ -1,4 +1,4 @@
-// How a run ends, and what that does to its candidate and its study's budget.
+// How a run ends, and what that does to its candidate, its machine and its study's budget.
 import ./budget { Effort }
 import ./score { Score }
 import ./state { Crash, CrashMessage, Outcome, Result, Run, SavedState, Stage, State }
@@ -44,5 +44,9 @@ fn end_run(edit state: State, run_id: Str, outcome: Outcome, stage: Stage) -> Ru
   candidate.stage = stage
   if stage is :crashed { candidate.crashes += 1 }
   state.candidates.put((run.study, run.number), candidate)
+
+  var machine = state.machine(run.machine)
+  machine.crashes_in_a_row = if stage is :crashed { machine.crashes_in_a_row + 1 } else { 0 }
+  state.machines.put(run.machine, machine)
   run
 }

@@ -6,6 +6,7 @@ import ./model { draw_ending, Attempt, Model }
 import ./outcomes
 import ./progress
 import ./score
+import ./state { Machine }
 
 fn add_study(edit state: State, id: Str, model: Model) {
   state.studies.insert(id, Study {
@@ -16,11 +17,13 @@ fn add_study(edit state: State, id: Str, model: Model) {
     lease_seconds: 60,
     budget: Budget(model.budget),
   })
+
+  state.machines.insert("{id}-rig", Machine { study: id, name: "rig", key_hash: none })
 }
 
 fn claim_in_both(edit state: State, study_id: Str, edit model: Model) {
   id = "{study_id}-run{model.attempts.size}"
-  run = start_run(edit state, id, study_id, "rig", Moment.epoch())
+  run = start_run(edit state, id, study_id, "{study_id}-rig", Moment.epoch())
   next = model.next()
   expect run.map(started => (started.number, Int(started.level))) == next
   if next is some((number, level)) { model.attempts.push(Attempt { id, number, level }) }

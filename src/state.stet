@@ -25,6 +25,9 @@ pub type OneIn = Int where 2 <= it <= 1_000_000
 // A candidate is set aside, with no score, once it has crashed this often at one level.
 pub type MaxCrashes = Int where it >= 1
 
+// A machine is paused once this many of its runs in a row have crashed or lapsed.
+pub type MaxCrashesInARow = Int where it >= 1
+
 // How long a machine may be silent before its run counts as a crash. It's at most a year.
 pub type LeaseSeconds = Int where 1 <= it <= 366 * 86_400
 
@@ -33,6 +36,7 @@ pub data Study {
   levels: Levels,
   promote_one_in: OneIn,
   max_crashes: MaxCrashes,
+  max_crashes_in_a_row: MaxCrashesInARow = 10,
   lease_seconds: LeaseSeconds,
   budget: Budget,
 }
@@ -162,7 +166,12 @@ pub type SavedState = Text where it.size <= 4 << 20, "must be at most 4 MiB"
 pub data Place { rank: Int, out_of: Int }
 
 // An outside machine, which works on one study. It has no key once it's been revoked.
-pub data Machine { study: Text, name: Name, key_hash: Text? }
+pub data Machine { study: Text, name: Name, key_hash: Text?, crashes_in_a_row: Int = 0 }
+
+// This isn't stored, since it changes with the study's limit too.
+pub fn Machine.is_paused(self, study: Study) -> Bool {
+  @crashes_in_a_row >= study.max_crashes_in_a_row
+}
 
 pub data MachineIndexes { study: store.Index<Text>, key_hash: store.Index<Text> }
 
@@ -190,11 +199,15 @@ pub type State {
 
 pub State is store.Tables
 
-// This and the next two are for an id that was read from another row, and not from a request.
+// This and the next three are for an id that was read from another row, and not from a request.
 pub fn State.study(self, id: Str) -> Study { @studies.get(id) else panic("studies aren't removed") }
 
 pub fn State.candidate(self, study_id: Str, number: Number) -> Candidate {
   @candidates.get((study_id, number)) else panic("candidates aren't removed")
+}
+
+pub fn State.machine(self, id: Str) -> Machine {
+  @machines.get(id) else panic("machines aren't removed")
 }
 
 pub fn State.result_key(self, study_id: Str, number: Number, level: Level) -> ResultKey {

@@ -92,12 +92,14 @@ test "the budget follows the runs" {
 }
 
 test "a run can't make room for itself by moving its study's limits" {
-  (budget, max_crashes, lease_seconds) = each((21, 2, 60), (19, 2, 60), (20, 1, 60), (20, 2, 61))
+  (budget, max_crashes, in_a_row, lease_seconds) =
+    each((21, 2, 10, 60), (19, 2, 10, 60), (20, 1, 10, 60), (20, 2, 11, 60), (20, 2, 10, 61))
   expect broken_by(midway(), state => {
     outcomes.record_crash(edit state, "r3", used: 1, message: "")
     _ = state.studies.update("s", study => {
       expect study.budget.set_limit(budget)
       study.max_crashes = max_crashes
+      study.max_crashes_in_a_row = in_a_row
       study.lease_seconds = lease_seconds
     })
   }) == "work on a run never moves a study's limits"
@@ -273,6 +275,36 @@ test "a machine is kept to its own study" {
   machine = each("stranger", "unknown")
   expect broken_by(before, state => start_next(edit state, machine), user: machine)
     == "a machine gets runs only from its own study"
+}
+
+fn set_crashes_in_a_row(edit state: State, count: Int) {
+  expect state.machines.update("rig", it => { it.crashes_in_a_row = count })
+}
+
+test "a paused machine can't start a run" {
+  rule = "a paused machine never starts a run"
+  for (count, broken) in [(9, ""), (10, rule), (11, rule)] {
+    var before = midway()
+    set_crashes_in_a_row(edit before, count)
+    expect broken_by(before, state => start_next(edit state)) == broken
+  }
+}
+
+test "a machine's crashes in a row can't be miscounted" {
+  rule = "a crash adds to its machine's count, and a result clears it"
+  var before = midway()
+  set_crashes_in_a_row(edit before, 4)
+  for count in [0, 4, 6] {
+    expect broken_by(before, state => {
+      outcomes.record_crash(edit state, "r3", used: 1, message: "")
+      set_crashes_in_a_row(edit state, count)
+    }) == rule
+  }
+
+  expect broken_by(before, state => {
+    outcomes.record_result(edit state, "r3", 5, "")
+    set_crashes_in_a_row(edit state, 4)
+  }) == rule
 }
 
 test "a machine isn't moved, removed or given its key back" {

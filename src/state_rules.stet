@@ -124,6 +124,16 @@ pub State is saved_state.Stored {
       tx.keeps_rule("a machine gets runs only from its own study", runs_stay_in_study)
     proved require kept_runs_stay_in_study
 
+    none_start_paused = runs.all_changes(before.runs, (_, was, now) => {
+      run = added(was, now) else return true
+      machine = before.machines.get(run.machine) else return false
+      study = before.studies.get(machine.study) else return false
+      machine.crashes_in_a_row < study.max_crashes_in_a_row
+    })
+
+    kept_none_start_paused = tx.keeps_rule("a paused machine never starts a run", none_start_paused)
+    proved require kept_none_start_paused
+
     machines_are_fixed = machines.all_changes(before.machines, (_, was, now) => {
       earlier = was else return true
       later = now else return false
@@ -180,6 +190,21 @@ pub State is saved_state.Stored {
     })
 
     tx.guard_rule("a crash leaves its candidate to be retried at that level", crashes_await_retries)
+
+    endings_are_counted = runs.all_changes(before.runs, (_, _, now) => {
+      run = now else return true
+      if run.outcome is :running { return true }
+      earlier = before.machines.get(run.machine) else return false
+      later = machines.get(run.machine) else return false
+      later.crashes_in_a_row
+        == if run.outcome is :scored { 0 } else { earlier.crashes_in_a_row + 1 }
+    })
+
+    kept_endings_are_counted = tx.keeps_rule(
+      "a crash adds to its machine's count, and a result clears it",
+      endings_are_counted,
+    )
+    proved require kept_endings_are_counted
 
     promoted_once = results.all_old_rows(before.results, result => result.promotion is none)
     kept_promoted_once = tx.keeps_rule("a promotion is never repeated or taken away", promoted_once)
@@ -265,6 +290,7 @@ fn keeps_limits(was: Study?, now: Study?) -> Bool {
   later = now else return false
   later.budget.limit == earlier.budget.limit
     and later.max_crashes == earlier.max_crashes
+    and later.max_crashes_in_a_row == earlier.max_crashes_in_a_row
     and later.lease_seconds == earlier.lease_seconds
 }
 

@@ -9,7 +9,8 @@ import ./paging { Listing, Wanted }
 import ./progress { StudyStatus }
 import ./score
 import ./state {
-  database, LeaseSeconds, Level, Levels, MaxCrashes, Name, Number, OneIn, State, Study,
+  database, LeaseSeconds, Level, Levels, MaxCrashes, MaxCrashesInARow, Name, Number, OneIn, State,
+  Study,
 }
 
 pub fn add_routes(edit router: http.Router<Text>) {
@@ -30,6 +31,7 @@ data StudyView is Json {
   status: StudyStatus,
   promote_one_in: Int,
   max_crashes: Int,
+  max_crashes_in_a_row: Int,
   lease_seconds: Int,
   candidates: Int,
   spending: Spending,
@@ -37,13 +39,15 @@ data StudyView is Json {
 }
 
 fn view_of(state: State, id: Str, study: Study) -> StudyView {
-  Study { name, levels, promote_one_in, max_crashes, lease_seconds, budget } = study
+  Study { name, levels, promote_one_in, max_crashes, max_crashes_in_a_row, lease_seconds, budget } =
+    study
   StudyView {
     id,
     name,
     status: progress.study_status(state, id, study),
     promote_one_in,
     max_crashes,
+    max_crashes_in_a_row,
     lease_seconds,
     candidates: state.candidates.count_under(id),
     spending: Spending {
@@ -74,6 +78,7 @@ data NewStudy is Json {
   budget: Effort,
   promote_one_in: OneIn = 3,
   max_crashes: MaxCrashes = 3,
+  max_crashes_in_a_row: MaxCrashesInARow = 10,
   lease_seconds: LeaseSeconds = 3_600,
 }
 
@@ -85,6 +90,7 @@ fn create(analyst: Analyst, request: Request, new: NewStudy) -> Response {
       levels: new.levels,
       promote_one_in: new.promote_one_in,
       max_crashes: new.max_crashes,
+      max_crashes_in_a_row: new.max_crashes_in_a_row,
       lease_seconds: new.lease_seconds,
       budget: Budget(new.budget),
     }
@@ -107,10 +113,15 @@ fn show(_: Analyst, request: Request, id: Str) -> StudyView {
   database.read(request, state => view_of(state, id, error.found(state.studies.get(id))))
 }
 
-data Amendment { budget: Effort? = none, max_crashes: MaxCrashes? = none }
+data Amendment {
+  budget: Effort? = none,
+  max_crashes: MaxCrashes? = none,
+  max_crashes_in_a_row: MaxCrashesInARow? = none,
+}
+
 Amendment is Json { null_is_none = false }
 
-// Raising either limit lets the candidates that it had stopped go on.
+// Raising a limit lets the candidates or machines that it had stopped go on.
 fn amend(analyst: Analyst, request: Request, id: Str, amendment: Amendment) -> Response {
   database.write(request, analyst, (state, _) => {
     var study = error.found(state.studies.get(id))
@@ -120,6 +131,7 @@ fn amend(analyst: Analyst, request: Request, id: Str, amendment: Amendment) -> R
     }
 
     if amendment.max_crashes is some(most) { study.max_crashes = most }
+    if amendment.max_crashes_in_a_row is some(most) { study.max_crashes_in_a_row = most }
     state.studies.put(id, study)
     http.json_of(200, view_of(state, id, study))
   })

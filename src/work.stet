@@ -64,18 +64,25 @@ fn claim_run(machine: SignedIn<Text>, request: Request) -> Response {
   Created(assignment(database.state(), machine.id, claimed.id, Clock.now())).respond()
 }
 
-// Starts the machine's next run, or returns false if there's none.
+// Starts the machine's next run, or returns false if there's none. Fails if it's paused.
 fn assign(edit state: State, id: Str, machine: Str, now: Moment) -> Bool {
-  // The machine is turned away only if its study has no run that could start.
   claim (old state).machines.row(machine) is some(own)
-    and result == schedule.has_work(old state, own.study)
+    and (old state).studies.row(own.study) is some(study)
+    and fails == (own.crashes_in_a_row >= study.max_crashes_in_a_row)
+  claim if fails { identical(state, old state) }
 
-  claim if result {
+  // Otherwise it's turned away only if its study has no run that could start.
+  claim if succeeds {
+    (old state).machines.row(machine) is some(own)
+      and result == schedule.has_work(old state, own.study)
+  }
+
+  claim if succeeds and result {
     state.runs.row(id) is some(run) and run.machine == machine and run.outcome is :running
   }
 
   // The run's effort is what its level costs, and is held against the budget.
-  claim if result {
+  claim if succeeds and result {
     state.runs.row(id) is some(run)
       and state.machines.row(machine)?.study == run.study
       and (old state).studies.row(run.study) is some(earlier)
@@ -85,6 +92,10 @@ fn assign(edit state: State, id: Str, machine: Str, now: Moment) -> Bool {
   }
 
   study_id = access.study_of_machine(state, machine)
+  if state.machine(machine).is_paused(state.study(study_id)) {
+    fail error.conflict("This machine has crashed too often in a row.", code: "machine_paused")
+  }
+
   schedule.start_run(edit state, id, study_id, machine, now) is not none
 }
 

@@ -76,6 +76,7 @@ def size_limits():
         ("lease_seconds", 366 * 86_400 + 1),
         ("lease_seconds", 0),
         ("max_crashes", 0),
+        ("max_crashes_in_a_row", 0),
     ]:
         call("POST", "/studies", {**plan, field: value}, refused_with=400)
     study = "/studies/" + call("POST", "/studies", plan)["id"]
@@ -149,7 +150,7 @@ def machines_cannot_fill_memory():
     """Each text that a machine can report comes to more than the 48 MiB that rows may take."""
     count, text = 3_200, "t" * 16_384
     for route, report in [("result", {"error": 1, "state": text}), ("crash", {"effort_used": 0, "message": text})]:
-        study = new_study(levels=[1], budget=count, max_crashes=1)
+        study = new_study(levels=[1], budget=count, max_crashes=1, max_crashes_in_a_row=count)
         call("POST", study + "/candidates", {"settings": [0] * count})
         key = enroll(study)
         for step in range(count):
