@@ -1,4 +1,5 @@
-// The routes by which analysts give outside machines a key to one study, and take it away.
+// The routes by which analysts give outside machines a key to one study, take it away, and resume a
+// machine that's paused.
 import codec
 import error
 import json { Json }
@@ -13,6 +14,7 @@ pub fn add_routes(edit router: http.Router<Text>) {
   router.write("POST /studies/:id/machines", enroll)
   router.read("GET /studies/:id/machines", list)
   router.write("DELETE /studies/:id/machines/:machine_id", revoke)
+  router.write("POST /studies/:id/machines/:machine_id/resume", resume)
 }
 
 data MachineView is Json {
@@ -63,5 +65,13 @@ fn revoke(analyst: Analyst, request: Request, id: Str, machine_id: Str) -> Respo
     _ = state.machines.update(machine_id, machine => { machine.key_hash = none })
     tx.allow_when_full()
     http.empty(204)
+  })
+}
+
+fn resume(analyst: Analyst, request: Request, id: Str, machine_id: Str) -> Response {
+  database.write(request, analyst, (state, _) => {
+    if state.machines.get(machine_id)?.study != id { fail error.not_found() }
+    _ = state.machines.update(machine_id, machine => { machine.crashes_in_a_row = 0 })
+    http.json_of(200, view_of(machine_id, state.machine(machine_id), state.study(id)))
   })
 }

@@ -678,10 +678,10 @@ test "a study allows 10 crashes in a row by default, and a new machine has none"
   })
 }
 
-test "a machine that keeps crashing is paused" with scenarios {
+test "a machine that keeps crashing is paused, until an analyst resumes it" with scenarios {
   with_server(() => {
     study = small_study(fields: [("max_crashes_in_a_row", 2)])
-    (a, _) = enroll(study, "A")
+    (a, path) = enroll(study, "A")
     for _ in 0..2 { _ = crash(a, claim_candidate(a, 1)) }
     with_key = a.with_header("idempotency-key", "claim")
     expect refusal(claim_run(with_key)) == (409, "machine_paused")
@@ -690,6 +690,28 @@ test "a machine that keeps crashing is paused" with scenarios {
     expect streaks(study) == [(2, true)]
     expect analyst().get(study).text_at("status") == "active" and spending(study) == (2, 0)
     expect analyst().get("{study}/candidates/1").text_at("status") == "waiting"
+
+    resumed = analyst().post("{path}/resume", "")
+    expect resumed.status() == 200 and streak_in(resumed) == (0, false)
+    _ = claim_candidate(with_key, 1)
+  })
+}
+
+test "only an analyst resumes a machine, in its own study, and it stays revoked" with scenarios {
+  with_server(() => {
+    (study, other) = (small_study(fields: [("max_crashes_in_a_row", 1)]), small_study())
+    (a, path) = enroll(study, "A")
+    for machine in [a, enroll(study, "B").0] { _ = crash(machine, claim_run(machine)) }
+    for caller in [a, anonymous()] { expect caller.post("{path}/resume", "").status() == 401 }
+    for wrong in [path.replace(study, other), path.replace(study, "/studies/x"), "{path}x"] {
+      expect analyst().post("{wrong}/resume", "").status() == 404
+    }
+
+    expect streaks(study) == [(1, true), (1, true)]
+    _ = analyst().delete(path)
+    expect analyst().post("{path}/resume", `{}`).json_at("revoked") == "true"
+    expect streaks(study) == [(0, false), (1, true)]
+    expect claim_run(a).status() == 401
   })
 }
 
