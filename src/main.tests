@@ -773,6 +773,49 @@ test "a claim that races the crash that pauses its machine never gets the retry"
   })
 }
 
+test "a retry goes to another machine while one is at work" with scenarios {
+  with_server(() => {
+    study = small_study()
+    (a, b) = (enroll(study, "A").0, enroll(study, "B").0)
+    run = claim_candidate(a, 1)
+    _ = claim_candidate(b, 2)
+    _ = crash(a, run)
+    _ = claim_candidate(a, 3)
+    expect analyst().get("{study}/candidates/1").text_at("status") == "waiting"
+    _ = claim_candidate(b, 1)
+  })
+}
+
+test "a machine gets its own retry once no other in its study is at work" with scenarios {
+  with_server(() => {
+    _ = claim_candidate(enroll(small_study(), "outsider").0, 1)
+    study = small_study(candidates: 2)
+    (a, b) = (enroll(study, "A").0, enroll(study, "B").0)
+    (first, second) = (claim_candidate(a, 1), claim_candidate(b, 2))
+    _ = crash(a, first)
+    idle = claim_run(a)
+    expect idle.status() == 200 and idle.text_at("study_status") == "active"
+    _ = report(b, second, 0.5)
+    _ = claim_candidate(a, 1)
+  })
+}
+
+test "two machines that crashed swap retries, whether or not they claim at once" with scenarios {
+  with_server(() => {
+    study = small_study()
+    machines = ["A", "B", "C"].map(name => enroll(study, name).0)
+    runs = List.filled_by(3, i => claim_candidate(machines[i], i + 1))
+    for i in 0..2 { _ = crash(machines[i], runs[i]) }
+    retries = if each(false, true) {
+      simulate(only: [], () => tasks.map_index(2, i => claim_run(machines[i])))
+    } else {
+      List.filled_by(2, i => claim_run(machines[i]))
+    }
+
+    expect retries.map(run => job_of(run)) == [(2, 0), (1, 0)]
+  })
+}
+
 // ## Data that an earlier version saved
 
 // The store's journal, as written by the last build that kept crash messages in their runs. Its
@@ -781,6 +824,7 @@ test "a claim that races the crash that pauses its machine never gets the retry"
 const old_journal_0: [u8] = embed "old_data/state.0"
 const old_journal_1: [u8] = embed "old_data/state.1"
 const old_study = "/studies/06648d0a05c6c8c2ed4557c811c7f920"
+const old_key_of_a = "f24dbebee8708340a9f6c07a61b3777e"
 const old_key_of_b = "6c7a71814540c148aef7e65d037ba941"
 
 fn with_old_data(scene: fn()) {
@@ -798,6 +842,16 @@ test "data from before crash messages moved to disk opens, with its message" wit
 
     start([])
     expect analyst().get("{old_study}/runs").text_at("items.0.message") == "out of memory"
+  })
+}
+
+test "a retry that was waiting in old data may go to the machine that crashed" with scenarios {
+  with_old_data(() => {
+    // Setting candidate 1 aside for a moment puts B to work without its taking the retry.
+    _ = analyst().patch(old_study, `{"max_crashes":1}`)
+    _ = claim_candidate(with_token("B", old_key_of_b), 2)
+    _ = analyst().patch(old_study, `{"max_crashes":3}`)
+    _ = claim_candidate(with_token("A", old_key_of_a), 1)
   })
 }
 

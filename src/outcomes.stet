@@ -42,7 +42,11 @@ fn end_run(edit state: State, run_id: Str, outcome: Outcome, stage: Stage) -> Ru
 
   var candidate = state.candidate(run.study, run.number)
   candidate.stage = stage
-  if stage is :crashed { candidate.crashes += 1 }
+  if stage is :crashed {
+    candidate.crashes += 1
+    candidate.crashed_on = run.machine
+  }
+
   state.candidates.put((run.study, run.number), candidate)
 
   var machine = state.machine(run.machine)

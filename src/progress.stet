@@ -85,6 +85,7 @@ pub fn Reason.explain(self, study: Study, candidate: Candidate) -> Text {
 pub type StudyStatus = active | finished
 
 pub fn study_status(state: State, study_id: Str, study: Study) -> StudyStatus {
-  is_idle = study.budget.claimed == 0 and schedule.next_job(state, study_id, study) is none
+  is_idle =
+    study.budget.claimed == 0 and schedule.next_job(state, study_id, study, avoided: none) is none
   if is_idle { :finished } else { :active }
 }

@@ -11,9 +11,10 @@ pub data Job { number: Number, level: Level, kind: JobKind }
 pub type JobKind = first_run | promotion(ResultKey, Place) | retry
 
 // Returns the job at the highest level, or none if no candidate has one that the budget covers.
-pub fn next_job(state: State, study_id: Str, study: Study) -> Job? {
+// It passes over the retries whose latest run crashed or lapsed on the `avoided` machine.
+pub fn next_job(state: State, study_id: Str, study: Study, avoided: Text?) -> Job? {
   claim if result is some(job) {
-    is_affordable(study, job.level) and is_next(state, study_id, study, job)
+    is_affordable(study, job.level) and is_next(state, study_id, study, job, avoided)
   }
 
   claim if result is some(job) and job.kind is :promotion(key, place) { place == state.place(key) }
@@ -21,16 +22,18 @@ pub fn next_job(state: State, study_id: Str, study: Study) -> Job? {
   // Whatever else is under way, a machine isn't turned away, or given a shorter run, while there's
   // a first run, a retry or a promotion that the budget covers.
   claim every level in 0..study.levels.size {
-    if has_work_at(state, study_id, study, level) { result is some(job) and job.level >= level }
+    if has_work_at(state, study_id, study, level, avoided) {
+      result is some(job) and job.level >= level
+    }
   }
 
   for level in reverse 0..study.levels.size {
     invariant every higher in level..study.levels.size {
-      not has_work_at(state, study_id, study, higher)
+      not has_work_at(state, study_id, study, higher, avoided)
     }
 
     if not study.budget.covers(study.cost(level)) { continue }
-    job = retry(state, study_id, study, level) else newcomer(state, study_id, study, level)
+    job = retry(state, study_id, study, level, avoided) else newcomer(state, study_id, study, level)
     if job is not none { return job }
   }
 
@@ -38,29 +41,29 @@ pub fn next_job(state: State, study_id: Str, study: Study) -> Job? {
 }
 
 // Retries come before newcomers, or a crash could lose a candidate its turn at the budget.
-fn retry(state: State, study_id: Str, study: Study, level: Level) -> Job? {
-  claim if has_retry(state, study_id, study, level) { result is not none }
+fn retry(state: State, study_id: Str, study: Study, level: Level, avoided: Text?) -> Job? {
+  claim if has_retry(state, study_id, study, level, avoided) { result is not none }
   claim if result is some(job) {
     job.level == level
       and job.kind is :retry
-      and is_next_retry(state, study_id, study, level, job.number)
+      and is_next_retry(state, study_id, study, level, job.number, avoided)
   }
 
-  fewest = state.candidates.all_by(it => it.crashed).under((study_id, level)).limit(1).to_list()
-  prove every other: Number {
-    if crashes_at(state, study_id, level, other) is not none { fewest.size > 0 }
-  }
+  // The first row usually settles it, so more are read only if all so far were passed over.
+  var count = 1
+  loop {
+    fewest =
+      state.candidates.all_by(it => it.crashed).under((study_id, level)).limit(count).to_list()
+    for (key, candidate) in fewest {
+      if not study.may_retry(candidate) { return none }
+      if avoided is none or candidate.crashed_on != avoided {
+        return Job { number: key.1, level, kind: :retry }
+      }
+    }
 
-  (key, candidate) = try fewest.first()
-  prove fewest.map(row => row.0)[0] == key
-  prove state.candidates.row(key) == candidate
-  prove candidate.stage is :crashed
-  prove key.0 == study_id and candidate.level == level
-  prove every other: Number {
-    if crashes_at(state, study_id, level, other) is some(crashes) { candidate.crashes <= crashes }
+    if fewest.size < count { return none }
+    count *= 8
   }
-
-  if study.may_retry(candidate) { Job { number: key.1, level, kind: :retry } } else { none }
 }
 
 fn newcomer(state: State, study_id: Str, study: Study, level: Level) -> Job? {
@@ -115,13 +118,23 @@ fn promotion(state: State, study_id: Str, study: Study, level: Level) -> Job? {
   Job { number: key.3, level, kind: :promotion(key, place) }
 }
 
+// The index is in order of machine, so if it has another's run, the first or the last is one.
+fn is_another_at_work(state: State, study_id: Str, machine: Str) -> Bool {
+  claim result == has_other_run_under_way(state, study_id, machine)
+
+  first = state.runs.all_by(it => it.under_way).under(study_id).limit(1).to_list()
+  last = state.runs.all_by(it => it.under_way).under(study_id).reversed().limit(1).to_list()
+  first.any(((_, run)) => run.machine != machine) or last.any(((_, run)) => run.machine != machine)
+}
+
 // Gives the machine the study's next job, and holds its effort.
 pub fn start_run(edit state: State, run_id: Str, study_id: Str, machine: Str, now: Moment) -> Run? {
-  claim (result is not none) == has_work(old state, study_id)
+  claim (result is not none) == has_work(old state, study_id, machine)
   claim if (old state).is_consistent() { state.is_consistent() }
 
   var study = state.study(study_id)
-  Job { number, level, kind } = try next_job(state, study_id, study)
+  avoided: Text? = if is_another_at_work(state, study_id, machine) { machine } else { none }
+  Job { number, level, kind } = try next_job(state, study_id, study, avoided)
   effort = study.cost(level)
   study.budget.hold(effort)
   state.studies.put(study_id, study)
@@ -142,6 +155,7 @@ pub fn start_run(edit state: State, run_id: Str, study_id: Str, machine: Str, no
   }
 
   candidate.stage = :running
+  candidate.crashed_on = none
   state.candidates.put((study_id, number), candidate)
 
   run = Run {

@@ -2,20 +2,31 @@
 // or helpers that the scheduler does, so that a slip in one of those can't change both.
 part of schedule
 
-// Whether some run could start now.
-pub spec fn has_work(state: State, study_id: Str) -> Bool {
+// Whether some run could start now, other than a retry that this machine must pass over.
+pub spec fn has_work(state: State, study_id: Str, machine: Text) -> Bool {
+  avoided: Text? = if has_other_run_under_way(state, study_id, machine) { machine } else { none }
   state.studies.row(study_id) is some(study)
-    and any level in 0..study.levels.size { has_work_at(state, study_id, study, level) }
+    and any level in 0..study.levels.size { has_work_at(state, study_id, study, level, avoided) }
 }
 
-spec fn has_work_at(state: State, study_id: Str, study: Study, level: Int) -> Bool {
+pub spec fn has_other_run_under_way(state: State, study_id: Str, machine: Str) -> Bool {
+  any id: Text {
+    state.runs.row(id) is some(run)
+      and run.study == study_id
+      and run.machine != machine
+      and run.outcome is :running
+  }
+}
+
+spec fn has_work_at(state: State, study_id: Str, study: Study, level: Int, avoided: Text?) -> Bool {
   has_newcomer = if level == 0 {
     has_untried(state, study_id)
   } else {
     has_leader(state, study_id, study, level - 1)
   }
 
-  is_affordable(study, level) and (has_newcomer or has_retry(state, study_id, study, level))
+  is_affordable(study, level)
+    and (has_newcomer or has_retry(state, study_id, study, level, avoided))
 }
 
 spec fn is_affordable(study: Study, level: Int) -> Bool {
@@ -25,17 +36,17 @@ spec fn is_affordable(study: Study, level: Int) -> Bool {
 }
 
 // Whether it's this job's turn, among those at its level.
-spec fn is_next(state: State, study_id: Str, study: Study, job: Job) -> Bool {
+spec fn is_next(state: State, study_id: Str, study: Study, job: Job, avoided: Text?) -> Bool {
   match job.kind {
-    :retry => is_next_retry(state, study_id, study, job.level, job.number)
+    :retry => is_next_retry(state, study_id, study, job.level, job.number, avoided)
     :first_run => job.level == 0
       and is_next_untried(state, study_id, job.number)
-      and not has_retry(state, study_id, study, job.level)
+      and not has_retry(state, study_id, study, job.level, avoided)
     :promotion(key, _) => key.0 == study_id
       and key.1 + 1 == job.level
       and key.3 == job.number
       and is_next_leader(state, study, key)
-      and not has_retry(state, study_id, study, job.level)
+      and not has_retry(state, study_id, study, job.level, avoided)
   }
 }
 
@@ -57,15 +68,24 @@ spec fn is_next_untried(state: State, study_id: Str, number: Number) -> Bool {
 
 // ## Retries
 
-// How often a candidate has crashed at this level, or none unless a crash has left it there.
-spec fn crashes_at(state: State, study_id: Str, level: Int, number: Number) -> Int? {
+// How often a candidate has crashed at this level, or none unless a crash has left it there. It's
+// also none if that crash was on the `avoided` machine.
+spec fn crashes_at(
+  state: State,
+  study_id: Str,
+  level: Int,
+  number: Number,
+  avoided: Text?,
+) -> Int? {
   candidate = try state.candidates.row((study_id, number))
+  if avoided is some(machine) and candidate.crashed_on == machine { return none }
   if candidate.stage is :crashed and candidate.level == level { candidate.crashes } else { none }
 }
 
-spec fn has_retry(state: State, study_id: Str, study: Study, level: Int) -> Bool {
+spec fn has_retry(state: State, study_id: Str, study: Study, level: Int, avoided: Text?) -> Bool {
   any number: Number {
-    crashes_at(state, study_id, level, number) is some(crashes) and crashes < study.max_crashes
+    crashes_at(state, study_id, level, number, avoided) is some(crashes)
+      and crashes < study.max_crashes
   }
 }
 
@@ -76,10 +96,11 @@ spec fn is_next_retry(
   study: Study,
   level: Int,
   number: Number,
+  avoided: Text?,
 ) -> Bool {
-  own = crashes_at(state, study_id, level, number) else return false
+  own = crashes_at(state, study_id, level, number, avoided) else return false
   own < study.max_crashes and every other: Number {
-    if crashes_at(state, study_id, level, other) is some(crashes) { own <= crashes }
+    if crashes_at(state, study_id, level, other, avoided) is some(crashes) { own <= crashes }
   }
 }
 

@@ -66,8 +66,14 @@ pub type Number = Int
 // How far a candidate has got at its current level.
 pub type Stage = untried | running | scored | crashed
 
-// `crashes` counts only those at its current level.
-pub data Candidate { level: Level = 0, stage: Stage = :untried, crashes: Int = 0 }
+// `crashes` counts only those at its current level. `crashed_on` is the machine on which its latest
+// run crashed or lapsed, unless that was before this field was saved.
+pub data Candidate {
+  level: Level = 0,
+  stage: Stage = :untried,
+  crashes: Int = 0,
+  crashed_on: Text? = none,
+}
 
 pub data CandidateIndexes { untried: store.Index<Text>, crashed: store.Index<(Text, Level, Int)> }
 
@@ -122,6 +128,7 @@ pub fn Run.spent(self) -> Effort {
 pub data RunIndexes {
   study: store.Index<Text>,
   holder: store.Index<(Text, Number, Level)>,
+  under_way: store.Index<(Text, Text)>,
   deadline: store.Due,
   spent: store.Index<(Text, Level)>,
 }
@@ -130,7 +137,10 @@ pub RunIndexes is store.Indexes<Text, Run> {
   fn add_keys(edit self, _id: Text, run: Run) {
     @study.add(run.study)
     @spent.add_amount((run.study, run.level), run.spent())
-    if run.outcome is :running { @deadline.add(run.deadline) }
+    if run.outcome is :running {
+      @under_way.add((run.study, run.machine))
+      @deadline.add(run.deadline)
+    }
 
     // A candidate runs at a level again only if its earlier runs there crashed.
     if run.outcome is :running | :scored { @holder.add_unique((run.study, run.number, run.level)) }

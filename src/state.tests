@@ -155,6 +155,16 @@ test "a crash can't strand its candidate" {
   }) == "a crash leaves its candidate to be retried at that level"
 }
 
+test "a crash can't be put down to another machine, or to none" {
+  machines: List<Text?> = ["other", none]
+  for machine in machines {
+    expect broken_by(midway(), state => {
+      outcomes.record_crash(edit state, "r3", used: 1, message: "")
+      _ = state.candidates.update(("s", 3), it => { it.crashed_on = machine })
+    }) == "a candidate records the machine that it crashed on"
+  }
+}
+
 test "a run can't finish without its result and its saved state" {
   rule = "a run that finished has its result and its saved state"
   expect broken_by(midway(), state => outcomes.record_result(edit state, "r3", 5, "")) == ""

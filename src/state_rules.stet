@@ -191,6 +191,19 @@ pub State is saved_state.Stored {
 
     tx.guard_rule("a crash leaves its candidate to be retried at that level", crashes_await_retries)
 
+    crashes_name_their_machine = runs.all_changes(before.runs, (_, _, now) => {
+      run = now else return true
+      if run.outcome is :running | :scored { return true }
+      candidate = candidates.get((run.study, run.number)) else return false
+      candidate.crashed_on == run.machine
+    })
+
+    kept_crashes_name_their_machine = tx.keeps_rule(
+      "a candidate records the machine that it crashed on",
+      crashes_name_their_machine,
+    )
+    proved require kept_crashes_name_their_machine
+
     endings_are_counted = runs.all_changes(before.runs, (_, _, now) => {
       run = now else return true
       if run.outcome is :running { return true }

@@ -71,10 +71,11 @@ fn assign(edit state: State, id: Str, machine: Str, now: Moment) -> Bool {
     and fails == (own.crashes_in_a_row >= study.max_crashes_in_a_row)
   claim if fails { identical(state, old state) }
 
-  // Otherwise it's turned away only if its study has no run that could start.
+  // Otherwise it's turned away only if every run that could start is a retry that it must pass
+  // over.
   claim if succeeds {
     (old state).machines.row(machine) is some(own)
-      and result == schedule.has_work(old state, own.study)
+      and result == schedule.has_work(old state, own.study, machine)
   }
 
   claim if succeeds and result {
