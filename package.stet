@@ -8,3 +8,6 @@ limits src/main.stet
   may edit ($DATA or data) including $MORE_DATA
   // The proofs in src/state_rules.stet leave out a change that calls this.
   nobody may use saved_state.Tx.skip_proof
+  // Only the service's start may renew a run for its machine, or after its deadline.
+  only src/recovery may use src/state.State.mark_recovery
+  only src/main may use src/recovery.stet

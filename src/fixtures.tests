@@ -5,7 +5,7 @@ import ./state { Machine, OneIn, State, Study }
 // Its one study, "s", has runs that cost 1, 2 and 6, and sets a candidate aside after two crashes.
 // The machine "rig" works on it.
 pub fn state_with(budget: Effort, promote_one_in: OneIn, candidates: Int) -> State {
-  var state = State {}
+  var state = State()
   state.studies.insert("s", Study {
     name: "visits",
     levels: [1, 3, 9],

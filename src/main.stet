@@ -11,6 +11,7 @@ import server/saved_state_disk
 import ./access
 import ./candidates
 import ./machines
+import ./recovery
 import ./run_log
 import ./standings
 import ./state { database }
@@ -41,6 +42,7 @@ fn main() {
   // Check the settings first, since opening the data may upgrade it, and that can't be undone.
   http_config.validate(host)
   with saved_state.Store = saved_state_disk.open(database) {
+    recovery.renew_leases()
     cores.each(config.core_count(port), _ => {
       http.serve(
         host,

@@ -312,7 +312,7 @@ test "a candidate that keeps crashing is set aside" with scenarios {
   })
 }
 
-test "a silent machine's run lapses like a crash, even across a restart" with scenarios {
+test "a silent machine's run lapses like a crash, one whole lease after a restart" with scenarios {
   with_server(() => {
     (study, machine) = ready_study(budget: 100, candidates: 2)
     run = claim_run(machine)
@@ -320,6 +320,9 @@ test "a silent machine's run lapses like a crash, even across a restart" with sc
     kill()
     wait(61m)
     start([])
+    wait(59m)
+    expect spending(study) == (0, 1)
+    wait(1m)
     expect report(machine, run, 0.1).status() == 409
     expect becomes_true(5s, () => spending(study) == (1, 0))
     expect ranking(study, 0).is_empty()
@@ -813,6 +816,99 @@ test "two machines that crashed swap retries, whether or not they claim at once"
     }
 
     expect retries.map(run => job_of(run)) == [(2, 0), (1, 0)]
+  })
+}
+
+// ## Outages
+
+fn outcome_of(study: Str, index: Int) -> Text {
+  analyst().get("{study}/runs").text_at("items.{index}.outcome")
+}
+
+test "a run outlasts the service's outage, unless its machine is revoked" with scenarios {
+  with_server(() => {
+    study = small_study(fields: [("lease_seconds", 2)])
+    a = enroll(study, "A").0
+    (b, path) = enroll(study, "B")
+    run = claim_candidate(a, 1)
+    _ = claim_candidate(b, 2)
+    _ = analyst().delete(path)
+    kill()
+    wait(3s)
+    start([])
+    expect report(a, run, 0.5).status() == 204
+    expect becomes_true(1s, () => outcome_of(study, 1) == "lapsed")
+    expect spending(study) == (2, 0)
+    expect analyst().get("{study}/candidates/2").text_at("status") == "waiting"
+  })
+}
+
+test "a restart doesn't reopen a run that has lapsed" with scenarios {
+  with_server(() => {
+    study = small_study(fields: [("lease_seconds", 2)])
+    a = enroll(study, "A").0
+    run = claim_candidate(a, 1)
+    expect becomes_true(5s, () => outcome_of(study, 0) == "lapsed")
+    start([])
+    expect refusal(report(a, run, 0.5)) == (409, "lapsed")
+    expect streaks(study) == [(1, false)] and spending(study) == (1, 0)
+  })
+}
+
+test "whatever fails during a start, no run is lost to the outage" with scenarios {
+  set_time_limit(120s)
+  with_server(() => {
+    study = small_study()
+    a = enroll(study, "A").0
+    runs = List.filled_by(2, _ => claim_run(a))
+    kill()
+    wait(2h)
+    simulate(() => start([]))
+    for run in runs { expect report(a, run, 0.5).status() == 204 }
+  })
+}
+
+test "a start that can't save its renewals answers nothing, and takes no run" with scenarios {
+  with_server(() => {
+    study = small_study()
+    a = enroll(study, "A").0
+    run = claim_candidate(a, 1)
+    kill()
+    set_disk_fault(:full)
+    wait(2h)
+    since = scenarios.checkpoint()
+    start([])
+    expect since.exit_codes() == [1]
+    set_disk_fault(:ok)
+    start([])
+    expect report(a, run, 0.5).status() == 204
+  })
+}
+
+test "a start that's short of disk space renews runs from the store's reserve" with scenarios {
+  with_server(() => {
+    study = small_study()
+    a = enroll(study, "A").0
+    run = claim_candidate(a, 1)
+    kill()
+    scenarios.main_host().edit_disk(disk => { disk.free_bytes = 0 })
+    wait(2h)
+    start([])
+    expect a.get("/runs/{run.text_at("id")}/state").status() == 200
+  })
+}
+
+test "a disk that's full while the service runs renews nothing" with scenarios {
+  with_server(() => {
+    study = small_study(fields: [("lease_seconds", 60)])
+    a = enroll(study, "A").0
+    run = claim_candidate(a, 1)
+    set_disk_fault(:full)
+    expect report(a, run, 0.5).status() == 507
+    wait(61s)
+    set_disk_fault(:ok)
+    expect refusal(report(a, run, 0.5)) == (409, "lapsed")
+    expect becomes_true(2m, () => outcome_of(study, 0) == "lapsed")
   })
 }
 

@@ -84,7 +84,7 @@ fn expect_agreement(state: State, study_id: Str, model: Model) {
 test "jobs, spending and reasons agree with a plain model" (seed: u64) {
   set_time_limit(120s)
   ids = ["s", "s1"]
-  var rng = random.new(seed), state = State {}
+  var rng = random.new(seed), state = State()
   var models = List.filled_by(ids.size, _ => Model.draw(edit rng))
   for i, id in ids {
     add_study(edit state, id, models[i])

@@ -205,9 +205,16 @@ pub type State {
   pub saved_states: store.Table<(Text, Number, Level), SavedState, store.OnDisk> = store.Table(),
   // By run, for a crash whose message isn't empty. In memory, one broken machine could fill it.
   pub crash_messages: store.Table<Text, CrashMessage, store.OnDisk> = store.Table(),
+  pub readonly recovery_changes: Int = 0,
 }
 
 pub State is store.Tables
+
+pub fn State.new() -> State { State {} }
+
+// Tells the rules that this change is part of the service's start, and so may renew others' runs.
+// package.stet limits who may call it.
+pub fn State.mark_recovery(edit self) { @recovery_changes += 1 }
 
 // This and the next three are for an id that was read from another row, and not from a request.
 pub fn State.study(self, id: Str) -> Study { @studies.get(id) else panic("studies aren't removed") }

@@ -268,6 +268,40 @@ test "a run lapses at the deadline that it had, and can't be reported or renewed
   }, now: late) == rule
 }
 
+// Renews a run as a start an hour in would, whose whole lease ends after 61 minutes.
+fn broken_by_recovery(before: State, run_id: Str, until: Duration = 61m, user: Str = "") -> Text {
+  broken_by(before, state => {
+    state.mark_recovery()
+    expect state.runs.update(run_id, run => { run.deadline = Moment.epoch() + until })
+  }, user, now: Moment.epoch() + 1h)
+}
+
+test "only a start renews a late run, for one lease, and not a revoked machine's" {
+  expect broken_by_recovery(midway(), "r3") == ""
+  expect broken_by(midway(), state => {
+    _ = state.runs.update("r3", run => { run.deadline = Moment.epoch() + 61m })
+  }, user: "", now: Moment.epoch() + 1h)
+    == "until it lapses, only a run's own machine can change it"
+
+  expect broken_by_recovery(midway(), "r3", until: 62m)
+    == "a run is started or renewed for one whole lease"
+  expect broken_by_recovery(midway(), "r1") == "a run that has ended never changes"
+
+  rule = "a start only renews the runs of machines that have keys"
+  expect broken_by_recovery(midway(), "r3", user: "rig") == rule
+  var revoked = midway()
+  _ = revoked.machines.update("rig", it => { it.key_hash = none })
+  expect broken_by_recovery(revoked, "r3") == rule
+}
+
+test "a start can't end a run, or begin one" {
+  ends = each(false, true)
+  expect broken_by(midway(), state => {
+    state.mark_recovery()
+    if ends { outcomes.record_lapse(edit state, "r3") } else { start_next(edit state) }
+  }, user: "") == "a start only renews the runs of machines that have keys"
+}
+
 fn start_next(edit state: State, machine: Str = "rig") {
   expect schedule.start_run(edit state, "r4", "s", machine, Moment.epoch()) is not none
 }

@@ -10,8 +10,17 @@ pub State is saved_state.Stored {
 
   fn rules(before: State, after: State, edit tx: Tx) {
     // A new table won't compile until it's listed here.
-    State { studies, candidates, settings, machines, runs, results, saved_states, crash_messages } =
-      after
+    State {
+      studies,
+      candidates,
+      settings,
+      machines,
+      runs,
+      results,
+      saved_states,
+      crash_messages,
+      recovery_changes,
+    } = after
 
     plans_are_fixed = studies.all_changes(before.studies, (_, was, now) => keeps_plan(was, now))
     kept_plans_are_fixed =
@@ -88,8 +97,22 @@ pub State is saved_state.Stored {
       tx.keeps_rule("only a run's deadline and outcome can change", terms_are_fixed)
     proved require kept_terms_are_fixed
 
+    is_recovery = recovery_changes != before.recovery_changes
+    recovery_only_renews = not is_recovery or runs.all_changes(before.runs, (_, was, now) => {
+      run = now else return false
+      machine = before.machines.get(run.machine) else return false
+      tx.user_id == ""
+        and was is not none
+        and run.outcome is :running
+        and machine.key_hash is not none
+    })
+
+    kept_recovery_only_renews =
+      tx.keeps_rule("a start only renews the runs of machines that have keys", recovery_only_renews)
+    proved require kept_recovery_only_renews
+
     // This goes by the deadline that the run had, or a change could move it and then lapse the run.
-    only_own_runs = runs.all_changes(before.runs, (_, was, now) => {
+    only_own_runs = is_recovery or runs.all_changes(before.runs, (_, was, now) => {
       run = now else return false
       earlier = was else return run.machine == tx.user_id and run.outcome is :running
       if tx.now < earlier.deadline {
