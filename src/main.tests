@@ -9,7 +9,7 @@ import server/scenarios {
   wait,
 }
 import server/two_worlds
-import ./model { draw_ending, Attempt, Model }
+import ./model { draw_crashes_in_a_row, draw_ending, Attempt, Model }
 
 const analyst_token = "a-long-token-for-the-tests"
 
@@ -960,27 +960,34 @@ fn new_study_like(model: Model) -> Text {
     .put("budget", model.budget)
     .put("promote_one_in", model.one_in)
     .put("max_crashes", model.max_crashes)
+    .put("max_crashes_in_a_row", model.max_crashes_in_a_row)
     .put("lease_seconds", 600)
   "/studies/{analyst().post("/studies", plan.finish()).text_at("id")}"
 }
 
-// A claim that gets no work doesn't use up its key, so there's one key for each attempt.
+// A claim that gets no run doesn't use up its key, so there's one key for each attempt.
 fn claim_attempt(machine: TestClient, index: Int) -> Reply {
   claim_run(machine.with_header("idempotency-key", "claim-{index}"))
 }
 
-fn claim_in_both(machine: TestClient, edit model: Model) {
-  run = claim_attempt(machine, model.attempts.size)
-  (number, level) = model.next() else {
+fn claim_in_both(machines: [TestClient], edit model: Model, edit rng: random.Rng) {
+  machine = rng.below(machines.size)
+  run = claim_attempt(machines[machine], model.attempts.size)
+  if model.is_paused(machine) {
+    expect refusal(run) == (409, "machine_paused")
+    return
+  }
+
+  (number, level) = model.next(machine) else {
     expect run.text_at("study_status") == if model.is_finished() { "finished" } else { "active" }
     return
   }
 
-  attempt = Attempt { id: run.text_at("id"), number, level }
+  attempt = Attempt { id: run.text_at("id"), number, level, machine }
   expect_told_of(run, attempt, model)
   expect run.is_time_near("deadline", 10m)
   saved = if level == 0 { "null" } else { json.quote("{number} at {level - 1}") }
-  expect machine.get("/runs/{attempt.id}/state").json_at("state") == saved
+  expect machines[machine].get("/runs/{attempt.id}/state").json_at("state") == saved
   model.attempts.push(attempt)
 }
 
@@ -1000,10 +1007,10 @@ fn expect_told_of(run: Reply, attempt: Attempt, model: Model) {
   }
 }
 
-fn repeat_some_claims(machine: TestClient, model: Model, edit rng: random.Rng) {
+fn repeat_some_claims(machines: [TestClient], model: Model, edit rng: random.Rng) {
   for index, attempt in model.attempts {
     if rng.below(4) == 0 {
-      expect_told_of(claim_attempt(machine, index), attempt, model)
+      expect_told_of(claim_attempt(machines[attempt.machine], index), attempt, model)
     }
   }
 }
@@ -1015,39 +1022,65 @@ fn with_drawn_key(machine: TestClient, edit rng: random.Rng) -> TestClient {
 }
 
 // Over one lease, each run that's under way is reported, kept alive or left to lapse.
-fn pass_a_lease(machine: TestClient, edit model: Model, edit rng: random.Rng) {
-  for edit attempt in model.attempts {
-    if attempt.ending is not :under_way or rng.below(4) == 0 { continue }
-    attempt.ending = draw_ending(edit rng, model.costs[attempt.level])
+fn pass_a_lease(machines: [TestClient], edit model: Model, edit rng: random.Rng) {
+  var silent = List<Text>()
+  for attempt in model.under_way() {
+    if rng.below(4) == 0 { continue }
+    ending = draw_ending(edit rng, model.costs[attempt.level])
     saved = "{attempt.number} at {attempt.level}"
-    (route, body) = match attempt.ending {
+    if ending is :lapse { silent.push(attempt.id) }
+    (route, body) = match ending {
       :error(error) => ("result", json.object().put("error", F64(error) / 4.0).put("state", saved))
       :crash(used) => ("crash", json.object().put("effort_used", used))
       :lapse | :under_way => continue
     }
 
-    expect machine.post("/runs/{attempt.id}/{route}", body.finish()).status() == 204
+    reply = machines[attempt.machine].post("/runs/{attempt.id}/{route}", body.finish())
+    expect reply.status() == 204
+    model.end(attempt.id, ending)
   }
 
+  for id in silent { model.end(id, :lapse) }
   for _ in 0..2 {
     wait(6m)
     for attempt in model.under_way() {
-      renewal = with_drawn_key(machine, edit rng).post("/runs/{attempt.id}/heartbeat", "")
+      machine = with_drawn_key(machines[attempt.machine], edit rng)
+      renewal = machine.post("/runs/{attempt.id}/heartbeat", "")
       expect renewal.is_time_near("deadline", 10m)
     }
   }
 }
 
-// If the budget is refused, the limit on crashes doesn't change either.
+// If the budget is refused, the limits on crashes don't change either.
 fn amend_in_both(study: Str, edit model: Model, edit rng: random.Rng) {
   (budget, max_crashes) = (model.draw_budget(edit rng), 1 + rng.below(4))
   is_allowed = model.set_budget(budget)
-  if is_allowed { model.max_crashes = max_crashes }
-  body = json.object().put("budget", budget).put("max_crashes", max_crashes).finish()
+  in_a_row = draw_crashes_in_a_row(edit rng)
+  if is_allowed {
+    model.max_crashes = max_crashes
+    model.max_crashes_in_a_row = in_a_row
+  }
+
+  body = json.object()
+    .put("budget", budget)
+    .put("max_crashes", max_crashes)
+    .put("max_crashes_in_a_row", in_a_row)
+    .finish()
   expect analyst().patch(study, body).status() == if is_allowed { 200 } else { 409 }
 }
 
+fn resume_some(paths: [Text], edit model: Model, edit rng: random.Rng) {
+  for machine, path in paths {
+    if rng.below(4) > 0 { continue }
+    model.resume(machine)
+    expect streak_in(analyst().post("{path}/resume", "")) == (0, false)
+  }
+}
+
 fn expect_agreement(study: Str, model: Model) {
+  expect streaks(study)
+    == List.filled_by(model.machines(), i => (model.crashes_in_a_row[i], model.is_paused(i)))
+  expect (analyst().get(study).text_at("status") == "finished") == model.is_finished()
   expect spending(study) == (model.spent(), model.claimed())
   for level in 0..model.costs.size { expect ranking(study, level) == model.ranking(level) }
   listed = analyst().get("{study}/candidates")
@@ -1065,22 +1098,25 @@ test "the replies agree with a plain model" (seed: u64) with scenarios {
     var rng = random.new(seed)
     var model = Model.draw(edit rng)
     study = new_study_like(model)
-    (machine, _) = enroll(study)
+    enrolled = List.filled_by(model.machines(), i => enroll(study, "rig{i}"))
+    (machines, paths) = (enrolled.map(it => it.0), enrolled.map(it => it.1))
     for round in 0..12 {
       if round % 4 == 0 {
         add_candidates(study, 4, first: model.candidates + 1)
         model.candidates += 4
       }
 
-      for _ in 0..rng.below(8) { claim_in_both(machine, edit model) }
+      for _ in 0..rng.below(8) { claim_in_both(machines, edit model, edit rng) }
       if rng.below(4) == 0 { amend_in_both(study, edit model, edit rng) }
-      pass_a_lease(machine, edit model, edit rng)
+      pass_a_lease(machines, edit model, edit rng)
+      resume_some(paths, edit model, edit rng)
       if rng.below(8) == 0 {
         power_loss()
+        wait(6m * rng.below(4))  // However long an outage is, it ends no run.
         start([])
       }
 
-      repeat_some_claims(machine, model, edit rng)
+      repeat_some_claims(machines, model, edit rng)
       expect_agreement(study, model)
     }
   })

@@ -1,15 +1,17 @@
-// A slow model of one study, which keeps only its plan and a list of attempts, and works everything
-// else out from those. It calls none of the real code.
+// A slow model of one study, which keeps only its plan, a list of attempts and a count for each
+// machine, and works everything else out from those. It calls none of the real code.
 import random
 
 pub type Ending = under_way | error(Int) | crash(Int) | lapse
-pub data Attempt { id: Text, number: Int, level: Int, ending: Ending = :under_way }
+pub data Attempt { id: Text, number: Int, level: Int, machine: Int, ending: Ending = :under_way }
 
 pub data Model {
   costs: List<Int>,  // of a run at each level
   budget: Int,
   one_in: Int,
   max_crashes: Int,
+  max_crashes_in_a_row: Int,
+  crashes_in_a_row: List<Int>,  // of each machine
   candidates: Int = 0,
   attempts: List<Attempt> = [],
 }
@@ -21,7 +23,29 @@ pub fn Model.draw(edit rng: random.Rng) -> Model {
     budget: rng.below(150),
     one_in: 2 + rng.below(3),
     max_crashes: 1 + rng.below(4),
+    max_crashes_in_a_row: draw_crashes_in_a_row(edit rng),
+    crashes_in_a_row: List.filled(1 + rng.below(3), 0),
   }
+}
+
+// Half of these limits are too high to reach.
+pub fn draw_crashes_in_a_row(edit rng: random.Rng) -> Int {
+  if rng.below(2) == 0 { 1 + rng.below(4) } else { 1_000 }
+}
+
+pub fn Model.machines(self) -> Int { @crashes_in_a_row.size }
+
+pub fn Model.is_paused(self, machine: Int) -> Bool {
+  @crashes_in_a_row[machine] >= @max_crashes_in_a_row
+}
+
+pub fn Model.resume(edit self, machine: Int) { @crashes_in_a_row[machine] = 0 }
+
+pub fn Model.end(edit self, id: Str, ending: Ending) {
+  index = @attempts.find_where(it => it.id == id) else panic("it was claimed")
+  @attempts[index].ending = ending
+  machine = @attempts[index].machine
+  if ending is :error(_) { @crashes_in_a_row[machine] = 0 } else { @crashes_in_a_row[machine] += 1 }
 }
 
 // Half of all runs fail. There are few different errors, so ties are common.
@@ -98,13 +122,20 @@ pub fn Model.standing(self, number: Int) -> (Text, Int) {
   (if @costs[level] <= @available() { "waiting" } else { "out_of_budget" }, level)
 }
 
+fn Model.must_pass_over(self, machine: Int, number: Int) -> Bool {
+  latest = @attempts.last_where(attempt => attempt.number == number) else return false
+  latest.machine == machine
+    and latest.ending is :crash(_) | :lapse
+    and @under_way().any(attempt => attempt.machine != machine)
+}
+
 // The next run's candidate and level. The highest level comes first. Within it, retries do, fewest
 // crashes first, and then the best from the level below.
-pub fn Model.next(self) -> (Int, Int)? {
+pub fn Model.next(self, machine: Int) -> (Int, Int)? {
   var waiting = List<(Int, Int, Int, Int)>()
   for number in 1..=@candidates {
     (status, level) = @standing(number)
-    if status != "waiting" { continue }
+    if status != "waiting" or @must_pass_over(machine, number) { continue }
     crashes = @attempts.count(attempt => attempt.number == number and attempt.level == level)
     if crashes > 0 {
       waiting.push((-level, 0, crashes, number))
@@ -118,4 +149,10 @@ pub fn Model.next(self) -> (Int, Int)? {
   (first.3, -first.0)
 }
 
-pub fn Model.is_finished(self) -> Bool { @under_way().is_empty() and @next() is none }
+pub fn Model.is_finished(self) -> Bool {
+  for number in 1..=@candidates {
+    if @standing(number).0 is "waiting" | "running" { return false }
+  }
+
+  true
+}

@@ -2,7 +2,7 @@
 import random
 import ./budget { Budget }
 import ./fixtures
-import ./model { draw_ending, Attempt, Model }
+import ./model { draw_ending, Attempt, Ending, Model }
 import ./outcomes
 import ./progress
 import ./score
@@ -18,19 +18,28 @@ fn add_study(edit state: State, id: Str, model: Model) {
     budget: Budget(model.budget),
   })
 
-  state.machines.insert("{id}-rig", Machine { study: id, name: "rig", key_hash: none })
+  for machine in 0..model.machines() {
+    state.machines.insert(machine_id(id, machine), Machine {
+      study: id,
+      name: "rig",
+      key_hash: none,
+    })
+  }
 }
 
-fn claim_in_both(edit state: State, study_id: Str, edit model: Model) {
+fn machine_id(study_id: Str, machine: Int) -> Text { "{study_id}-rig{machine}" }
+
+// The route refuses a paused machine before it asks the scheduler, so main.tests covers that.
+fn claim_in_both(edit state: State, study_id: Str, edit model: Model, machine: Int) {
   id = "{study_id}-run{model.attempts.size}"
-  run = start_run(edit state, id, study_id, "{study_id}-rig", Moment.epoch())
-  next = model.next()
+  run = start_run(edit state, id, study_id, machine_id(study_id, machine), Moment.epoch())
+  next = model.next(machine)
   expect run.map(started => (started.number, Int(started.level))) == next
-  if next is some((number, level)) { model.attempts.push(Attempt { id, number, level }) }
+  if next is some((number, level)) { model.attempts.push(Attempt { id, number, level, machine }) }
 }
 
-fn record_ending(edit state: State, attempt: Attempt) {
-  match attempt.ending {
+fn record_ending(edit state: State, attempt: Attempt, ending: Ending) {
+  match ending {
     :under_way => {}
     :lapse => outcomes.record_lapse(edit state, attempt.id)
     :crash(used) => outcomes.record_crash(edit state, attempt.id, used, message: "")
@@ -53,11 +62,15 @@ fn step_in_both(edit state: State, study_id: Str, edit model: Model, edit rng: r
       _ = state.studies.update(study_id, it => { it.max_crashes = model.max_crashes })
     }
     2 => add_in_both(edit state, study_id, edit model, 1 + rng.below(3))
-    3..=9 => for _ in 0..=rng.below(3) { claim_in_both(edit state, study_id, edit model) }
-    else => for edit attempt in model.attempts {
-      if attempt.ending is :under_way and rng.below(2) == 0 {
-        attempt.ending = draw_ending(edit rng, model.costs[attempt.level])
-        record_ending(edit state, attempt)
+    3..=9 => for _ in 0..=rng.below(3) {
+      machine = rng.below(model.machines())
+      claim_in_both(edit state, study_id, edit model, machine)
+    }
+    else => for attempt in model.under_way() {
+      if rng.below(2) == 0 {
+        ending = draw_ending(edit rng, model.costs[attempt.level])
+        model.end(attempt.id, ending)
+        record_ending(edit state, attempt, ending)
       }
     }
   }
@@ -73,6 +86,10 @@ fn expect_agreement(state: State, study_id: Str, model: Model) {
   expect study.budget.claimed == model.claimed()
   expect study.budget.available() == model.available()
   expect (progress.study_status(state, study_id, study) is :finished) == model.is_finished()
+  for machine, count in model.crashes_in_a_row {
+    expect state.machine(machine_id(study_id, machine)).crashes_in_a_row == count
+  }
+
   for number in 1..=model.candidates {
     status = progress.status(state, study_id, study, number, state.candidate(study_id, number))
     word = if status is :stopped(reason) { reason.code() } else { status.label() }
