@@ -30,6 +30,9 @@ pub fn record_lapse(edit state: State, run_id: Str) {
 
 // Returns the run as it has ended.
 fn end_run(edit state: State, run_id: Str, outcome: Outcome, stage: Stage) -> Run {
+  // No machine is paused, or let off, by another's run.
+  claim state.machines.differs_only_at((old state).machines, result.machine)
+
   var run = state.runs.get(run_id) else panic("the caller found the run")
   if run.outcome is not :running { panic("the caller saw that the run is under way") }
   held = run.claimed()

@@ -2,7 +2,7 @@
 // from the results so far, which is why no machine waits for a round to end.
 part schedule_spec
 
-import ./state { beats, Level, Number, Place, Promotion, ResultKey, Run, State, Study }
+import ./state { Candidate, beats, Level, Number, Place, Promotion, ResultKey, Run, State, Study }
 
 // A run that could start now.
 pub data Job { number: Number, level: Level, kind: JobKind }
@@ -52,9 +52,10 @@ fn retry(state: State, study_id: Str, study: Study, level: Level, avoided: Text?
   // The first row usually settles it, so more are read only if all so far were passed over.
   var count = 1
   loop {
-    fewest =
-      state.candidates.all_by(it => it.crashed).under((study_id, level)).limit(count).to_list()
-    for (key, candidate) in fewest {
+    fewest = least_crashed(state, study_id, level, count)
+    for at, (key, candidate) in fewest {
+      invariant every i in 0..at { avoided is not none and fewest[i].1.crashed_on == avoided }
+
       if not study.may_retry(candidate) { return none }
       if avoided is none or candidate.crashed_on != avoided {
         return Job { number: key.1, level, kind: :retry }
@@ -64,6 +65,41 @@ fn retry(state: State, study_id: Str, study: Study, level: Level, avoided: Text?
     if fewest.size < count { return none }
     count *= 8
   }
+}
+
+// Up to `count` of the candidates that a crash has left at this level, fewest crashes first.
+fn least_crashed(
+  state: State,
+  study_id: Str,
+  level: Level,
+  count: Int,
+) -> List<((Text, Number), Candidate)> {
+  claim every i in 0..result.size {
+    state.candidates.row((study_id, result[i].0.1)) == result[i].1
+      and result[i].1.stage is :crashed
+      and result[i].1.level == level
+  }
+
+  claim every other: Number {
+    if crashes_at(state, study_id, level, other, none) is some(crashes) {
+      every i in 0..result.size {
+        result[i].1.crashes <= crashes or any j in 0..i { result[j].0.1 == other }
+      }
+    }
+  }
+
+  claim every other: Number {
+    if result.size < count and crashes_at(state, study_id, level, other, none) is not none {
+      any i in 0..result.size { result[i].0.1 == other }
+    }
+  }
+
+  rows = state.candidates.all_by(it => it.crashed).under((study_id, level)).limit(count).to_list()
+  prove every i in 0..rows.size { rows.map(row => row.0)[i] == rows[i].0 }
+  prove every i in 0..rows.size { state.candidates.row(rows[i].0) == rows[i].1 }
+  prove every i in 0..rows.size { rows[i].1.stage is :crashed }
+  prove every i in 0..rows.size { rows[i].0.0 == study_id and rows[i].1.level == level }
+  rows
 }
 
 fn newcomer(state: State, study_id: Str, study: Study, level: Level) -> Job? {
@@ -131,6 +167,14 @@ fn is_another_at_work(state: State, study_id: Str, machine: Str) -> Bool {
 pub fn start_run(edit state: State, run_id: Str, study_id: Str, machine: Str, now: Moment) -> Run? {
   claim (result is not none) == has_work(old state, study_id, machine)
   claim if (old state).is_consistent() { state.is_consistent() }
+
+  // While another is at work, a machine isn't given back a candidate that it has just crashed.
+  claim if (old state).is_consistent()
+      and result is some(run)
+      and has_other_run_under_way(old state, study_id, machine) {
+    (old state).candidates.row((study_id, run.number)) is some(given)
+      and not (given.stage is :crashed and given.crashed_on == machine)
+  }
 
   var study = state.study(study_id)
   avoided: Text? = if is_another_at_work(state, study_id, machine) { machine } else { none }
