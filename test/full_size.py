@@ -1,8 +1,9 @@
 #!/usr/bin/env python3
-"""Runs the built server on the largest requests, on a whole study with eight machines at once, and
-with little memory."""
+"""Runs the built server on the largest requests, on a whole study with eight machines at once, through
+an outage with thousands of runs under way, and with little memory."""
 import base64, http.client, json, os, random, subprocess, time
 from concurrent.futures import ThreadPoolExecutor
+from datetime import datetime
 
 TOKEN = "a-long-token-for-this-script"
 BUDGET = 5_000
@@ -136,6 +137,33 @@ def check(study):
     assert [each["rank"] for each in standings] == list(range(1, overview["levels"][0]["results"] + 1))
 
 
+def claim_thousands():
+    """Leaves more runs under way than a start renews in one change."""
+    count = 2_500
+    study = new_study(levels=[1], budget=10 * count, max_crashes_in_a_row=2**63 - 1)
+    call("POST", study + "/candidates", {"settings": [0] * (count + 2)})
+    broken, healthy = enroll(study), enroll(study)
+    runs = [call("POST", "/runs", token=broken, idempotency_key=f"claim-{step}") for step in range(count)]
+    return broken, healthy, runs
+
+
+def check_renewed_and_passed_over(broken, healthy, runs):
+    extra, _ = [call("POST", "/runs", token=healthy) for _ in range(2)]
+    for step, run in enumerate(runs):
+        again = call("POST", "/runs", token=broken, idempotency_key=f"claim-{step}")
+        assert again["id"] == run["id"] and deadline(again) > deadline(run)
+        call("POST", f"/runs/{run['id']}/crash", {}, broken)
+    assert call("POST", "/runs", token=broken) == {"study_status": "active"}
+
+    call("POST", f"/runs/{extra['id']}/crash", {}, healthy)
+    assert call("POST", "/runs", token=broken)["candidate"] == extra["candidate"]
+    assert call("POST", "/runs", token=healthy)["candidate"] == 1
+
+
+def deadline(run):
+    return datetime.fromisoformat(run["deadline"].replace("Z", "+00:00"))
+
+
 def claims_can_be_repeated():
     """Settings come to fill over half of memory, when the store stops keeping large replies."""
     study = new_study(levels=[1], budget=100)
@@ -176,10 +204,12 @@ try:
     large, state = largest_values()
     size_limits()
     study = whole_study()
+    claimed = claim_thousands()
     server.kill()
     server.wait()
     server = start()
     check(study)
+    check_renewed_and_passed_over(*claimed)
     assert call("GET", large + "/candidates/1/states/0")["state"] == state
     server.terminate()
     assert server.wait(30) == 0, "the server didn't stop cleanly"
