@@ -2,7 +2,9 @@
 
 ## Open questions
 
-None.
+- **Should the service start if it can't save the renewed leases?** It doesn't. That takes a disk
+  that refuses writes even from the store's reserve. Starting anyway would let analysts read, but
+  the restart would then take runs from their machines, against rule 11.
 
 ## Rules that must always hold
 

@@ -42,6 +42,7 @@ A machine claims runs and reports on them. After three results, the best is prom
 | `budget` | | The most effort that may be spent and claimed together |
 | `promote_one_in` | 3 | The top share of a level is the best one in this many of its results |
 | `max_crashes` | 3 | A candidate is set aside, with no score, after this many crashes at one level |
+| `max_crashes_in_a_row` | 10 | A machine is paused after this many crashes or lapses with no result between them |
 | `lease_seconds` | 3600 | How long a machine may be silent before its run counts as a crash |
 
 ## Routes for analysts
@@ -50,14 +51,15 @@ A machine claims runs and reports on them. After three results, the best is prom
 |-|-|
 | `POST /studies` | Creates a study |
 | `GET /studies`, `GET /studies/:id` | Whether it's `active` or `finished`, its spending, and each level's results, spending and leader |
-| `PATCH /studies/:id` | Changes `budget` or `max_crashes` |
+| `PATCH /studies/:id` | Changes `budget`, `max_crashes` or `max_crashes_in_a_row` |
 | `POST /studies/:id/candidates` | Adds a candidate for each JSON value in `settings` |
 | `GET /studies/:id/candidates`, `…/:number` | Each one's status, results and promotions, and why it stopped |
 | `GET /studies/:id/candidates/:number/states/:level` | A result's saved state |
 | `GET /studies/:id/standings/:level` | The level's results, lowest error first |
 | `GET /studies/:id/runs` | Every run, with its machine, its charge and how it ended |
-| `POST /studies/:id/machines`, `GET` the same | Makes a key for a machine with this `name`, or lists the machines |
+| `POST /studies/:id/machines`, `GET` the same | Makes a key for a machine with this `name`, or lists the machines. Each has `revoked`, `crashes_in_a_row` and `paused` |
 | `DELETE /studies/:id/machines/:machine_id` | Revokes a key |
+| `POST /studies/:id/machines/:machine_id/resume` | Sets its `crashes_in_a_row` to 0, which ends a pause. A revoked machine stays revoked |
 
 A list has `items` and `next`. Pass `next` as `?from=` for the following page, and `?limit=` for up
 to 1,000 items. A candidate is `waiting`, `running` or `stopped`, and the reason for stopping is
@@ -80,16 +82,33 @@ ended gets 409, with the code `already_reported` or `lapsed`, and so does a repe
 Retry any request that gets a 5xx, as some may when many large states arrive at once. If a retried
 report gets `already_reported`, the first was saved.
 
+## Broken machines and outages
+
+While another machine of the study has a run under way, a claim passes over any retry whose latest
+run crashed or lapsed on the claiming machine. With no other at work, it gets its own retries.
+
+A machine is paused while its `crashes_in_a_row` is at least the study's limit. Its new claims get
+409 `machine_paused`, and its runs under way go on. The pause ends if one of those has a result, or
+an analyst resumes the machine or raises the limit above its count.
+
+When the service starts, each run under way gets a whole new lease, even if its deadline has passed,
+unless its machine is revoked.
+
+**A full disk renews nothing.** If it keeps a machine from reporting or sending heartbeats until its
+deadline, the run lapses, is charged, and counts against its candidate and its machine. At a start,
+the new leases can use the space that the store keeps in reserve. If they still can't be saved, the
+service exits with 1 and no run lapses, so make room and start it again.
+
 ## What's proved, and what isn't
 
 The proofs trust the store's library. They cover the calls that return or are refused, and don't
 rule out a panic, which fails its request and saves nothing.
 
-**Proved for every route and background job.** Most of these are rules in src/state_rules.stet,
-which are checked on every change too:
+**Proved for every route and background job, and for the start.** Most of these are rules in
+src/state_rules.stet, which are checked on every change too:
 
 - Effort spent plus effort claimed never exceeds the budget, and each moves exactly with the study's runs.
-  Starting, renewing or ending a run never changes the budget, `max_crashes` or the lease.
+  Starting, renewing or ending a run never changes the budget, a limit on crashes or the lease.
 - A run holds what its level costs. It's charged all of that if it finishes or lapses, and no more if it crashes.
 - A result is promoted only if its rank at that moment is in the top share of all its level's
   results. Its rank counts exactly those with a lower error, or the same error and an earlier candidate.
@@ -99,7 +118,11 @@ which are checked on every change too:
 - Results, saved states, crash messages, candidates' settings and ended runs are never rewritten or
   removed. While a run is under way, only its deadline and its outcome can change.
 - A run that's started or renewed gets a deadline exactly one lease later.
-- Before its deadline, only a run's own machine can change it. From then on it can only lapse.
+- Before its deadline, only a run's own machine can change it. From then on it can only lapse. The
+  exception is the service's start, which can only renew runs under way, and not a revoked machine's.
+- A paused machine never starts a run.
+- A crash or a lapse adds one to its own machine's count, and is recorded on its candidate as that
+  machine's. A result sets its machine's count to 0.
 - A machine gets runs only from its own study. It never moves to another, or regains a key once it's revoked.
 
 **Also proved for every route and job,** for data whose candidates, runs and results agree
@@ -111,12 +134,15 @@ nothing checks that of data that an earlier version saved. The first three are c
 - A crash or a lapse leaves its candidate at that level, and a candidate's count of crashes is of
   just its own there.
 - A candidate that's recorded as running has exactly one run under way.
+- The scheduler never gives a machine a retry that's recorded as its own crash, while another
+  machine of the study has a run under way.
 
 **Proved of the functions behind the machines' routes** (src/work.stet and src/schedule.stet). That
 each route passes its function the right caller, time and body, and sends its answer, is only tested:
 
-- A claim gets a run exactly when its study has a first run, a retry or a promotion that the budget covers.
-- The scheduler picks the highest such level. There it picks a retry with the fewest crashes, or
+- A new claim is refused exactly when its machine is paused, and then changes nothing. Otherwise it
+  gets a run exactly when the budget covers a first run, a promotion or a retry that it needn't pass over.
+- The scheduler picks the highest such level. There it picks such a retry with the fewest crashes, or
   else the best unpromoted result, or at level 0 the earliest untried candidate. It never promotes
   a level's worst result. Which of two retries with as many crashes goes first is only tested.
 - The machine is told the candidate, settings, level, effort and deadline that were recorded, and
@@ -133,4 +159,6 @@ spending that analysts are sent (against a plain model, src/model.tests); the ot
 silent run does lapse; that a repeated claim finds the same run, and a repeated heartbeat renews its
 own; who may call each route; that no reply to a machine depends on another study's runs; machines
 that act at once; recovery from kills, power failures and full disks; that saved states and crash
-messages stay out of memory; and the limits on sizes.
+messages stay out of memory; and the limits on sizes. So are resuming a machine, and that nothing
+else but its runs moves its count; that a start renews every run that it should, before anything
+else happens; and that older data opens, with its crash messages (src/old_data).
