@@ -28,6 +28,7 @@ pub fn next_job(state: State, study_id: Str, study: Study, avoided: Text?) -> Jo
   }
 
   for level in reverse 0..study.levels.size {
+    // None of the levels that were tried first had a run to give.
     invariant every higher in level..study.levels.size {
       not has_work_at(state, study_id, study, higher, avoided)
     }
