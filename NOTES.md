@@ -2,13 +2,12 @@
 
 ## Open questions
 
-- **Should the service start if it can't save the renewed leases?** It doesn't. That takes a disk
-  that refuses writes even from the store's reserve. Starting anyway would let analysts read, but
-  the restart would then take runs from their machines, against rule 11.
+None.
 
 ## Rules that must always hold
 
-1. A candidate is promoted only if it ranks in the top share of its level's results at that moment.
+1. A candidate is promoted only if it ranks in the top share of its level's results at that moment,
+   even to fill an open place.
 2. A candidate is promoted only once per level, and has at most one result there. A promotion comes
    with its longer run, and only a promoted candidate has one.
 3. Effort spent plus effort claimed never exceeds the study's budget, and both add up to its runs.
@@ -16,8 +15,8 @@
    A machine is never given a run that has ended, and work on a run never moves the budget.
 4. A crash never counts as a poor score: it changes nobody's rank, and takes no promotion away.
 5. No machine waits for a round to end. If there's a run that the budget covers, a claim gets it,
-   with two exceptions. A paused machine never starts a run. One that isn't paused is turned away
-   only if every run that the budget covers is a retry that it must pass over.
+   with three exceptions. A paused machine never starts a run. A machine passes over some of its own
+   retries. A run with no open place doesn't start if it would use what's kept for the finalists.
 6. A result that was acknowledged is never lost or changed, and nor is its saved state.
 7. A machine can report only on its own runs, and can't see or work on another study.
 8. A run keeps the study, candidate, level, machine and effort that it started with.
@@ -27,6 +26,9 @@
 11. A restart never takes a run from a machine that still has its key, and never reopens a run that
     has ended. Only the service's start may renew a run for its machine, or after its deadline.
 12. A crash message is never lost.
+13. A service that can't save its renewed leases doesn't start.
+14. Only a crash, a lapse or an analyst's change ever lowers `finalists_covered`.
+15. A finished study has at least `finalists_covered` results at its last level, and nothing reserved.
 
 ## Other rules
 
@@ -37,10 +39,16 @@
 - Every analyst sees and manages every study.
 - Machines are trusted within their study. One can claim the whole budget, and its results stay in
   the standings after its key is revoked.
-- For now, no budget is kept back for long runs. When the leader's next run no longer fits, what's
-  left goes to shorter runs that do.
+- Budget is kept back only for the plan of `finalists_covered`, which is the largest number, up to
+  `finalists`, whose plan is within reach now. When the leader's next run may not start, what's left
+  goes to shorter runs that may.
+- A run at a level with an open place may start. Any other must leave `reserved` available, and
+  `crash_allowance` on top while the last level has fewer results than `finalists_covered`.
+- A candidate whose run `available` doesn't cover is `out_of_budget`. It's `budget_reserved` only if
+  `available` does cover the run. The amount that its explanation says is kept includes the whole
+  allowance while that applies, so it can be more than what's available.
 - A lower error is better, and may be negative. A tie goes to the candidate that was added first.
-- A claim gets the highest level's run that the budget covers. Within a level, retries come first,
+- A claim gets the highest level's run that may start. Within a level, retries come first,
   fewest crashes first. Then comes the best unpromoted result, or at level 0 the next untried candidate.
 - A promotion is made when its run is claimed, and stands even if better results come in later. So
   over time, more than the top share of a level may have been promoted.
@@ -54,12 +62,12 @@
 - A paused machine's new claim is refused even if there's no work. Its runs under way go on as usual.
 - The statuses of studies and candidates ignore pauses and passing over.
 - When the service starts, each run under way gets one whole lease from then, unless its machine is
-  revoked. That comes before any run lapses or any request is answered, so if it can't be saved, the
-  service doesn't start. A full disk renews nothing.
+  revoked. That comes before any run lapses or any request is answered. A full disk renews nothing.
 - In data from before machines could be paused, studies have the default limit and machines' counts
   start at 0. No machine passes over a retry for a crash from back then.
-- A reason for stopping is as of now. More results, more candidates, a larger budget or a higher
-  `max_crashes` can set a stopped candidate, or a finished study, going again.
+- In data from before there were finalists, `finalists` and `crash_allowance` are 0.
+- A reason for stopping is as of now. More results, more candidates, a larger budget, a higher
+  `max_crashes` or less kept for finalists can set a stopped candidate, or a finished study, going again.
 - A report at or after its run's deadline is refused.
 - An idempotency key lasts a day, and a caller who has 100,000 gets 429 for a new one.
 - A revoked machine's runs hold their effort until their deadlines, and then lapse.
