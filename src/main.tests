@@ -912,6 +912,39 @@ test "a disk that's full while the service runs renews nothing" with scenarios {
   })
 }
 
+// ## Finalists
+
+// Returns a study's `finalists` and `crash_allowance`.
+fn asked_in(reply: Reply) -> (Int, Int) {
+  (reply.int_at("finalists"), reply.int_at("crash_allowance"))
+}
+
+test "finalists and the crash allowance default to 0, and are set and changed in range"
+    with scenarios {
+  with_server(() => {
+    expect asked_in(analyst().get(small_study())) == (0, 0)
+    study = small_study(fields: [("finalists", 2), ("crash_allowance", 3)])
+    for field in [
+      `"finalists":-1`,
+      `"finalists":1000001`,
+      `"finalists":1.5`,
+      `"finalists":null`,
+      `"crash_allowance":-1`,
+      `"crash_allowance":1000000000000001`,
+      `"crash_allowance":null`,
+    ] {
+      plan = `{"name":"a","levels":[1],"budget":9,` + field + "}"
+      expect analyst().post("/studies", plan).status() == 400
+      expect analyst().patch(study, `{` + field + "}").status() == 400
+    }
+
+    expect asked_in(analyst().patch(study, `{"finalists":1000000}`)) == (1_000_000, 3)
+    expect asked_in(analyst().patch(study, `{"crash_allowance":7}`)) == (1_000_000, 7)
+    start([])
+    expect asked_in(analyst().get(study)) == (1_000_000, 7)
+  })
+}
+
 // ## Data that an earlier version saved
 
 // The store's journal, as written by the last build that kept crash messages in their runs. Its
@@ -949,6 +982,10 @@ test "a retry that was waiting in old data may go to the machine that crashed" w
     _ = analyst().patch(old_study, `{"max_crashes":3}`)
     _ = claim_candidate(with_token("A", old_key_of_a), 1)
   })
+}
+
+test "a study in old data keeps nothing for finalists" with scenarios {
+  with_old_data(() => { expect asked_in(analyst().get(old_study)) == (0, 0) })
 }
 
 // ## The whole server against the model in model.tests

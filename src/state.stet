@@ -28,6 +28,9 @@ pub type MaxCrashes = Int where it >= 1
 // A machine is paused once this many of its runs in a row have crashed or lapsed.
 pub type MaxCrashesInARow = Int where it >= 1
 
+// How many results a study keeps budget for at its last level.
+pub type Finalists = Int where 0 <= it <= 1_000_000
+
 // How long a machine may be silent before its run counts as a crash. It's at most a year.
 pub type LeaseSeconds = Int where 1 <= it <= 366 * 86_400
 
@@ -39,6 +42,8 @@ pub data Study {
   max_crashes_in_a_row: MaxCrashesInARow = 10,
   lease_seconds: LeaseSeconds,
   budget: Budget,
+  finalists: Finalists = 0,
+  crash_allowance: Effort = 0,
 }
 
 pub fn Study.deadline_from(self, now: Moment) -> Moment {

@@ -105,6 +105,17 @@ test "a run can't make room for itself by moving its study's limits" {
   }) == "work on a run never moves a study's limits"
 }
 
+test "work on a run can't change what's kept for finalists" {
+  (finalists, crash_allowance) = each((1, 0), (0, 1))
+  expect broken_by(midway(), state => {
+    outcomes.record_crash(edit state, "r3", used: 1, message: "")
+    _ = state.studies.update("s", study => {
+      study.finalists = finalists
+      study.crash_allowance = crash_allowance
+    })
+  }) == "work on a run never moves a study's limits"
+}
+
 test "a crash can't be given a score" {
   expect broken_by(midway(), state => {
     outcomes.record_crash(edit state, "r3", used: 1, message: "")

@@ -328,6 +328,8 @@ fn keeps_limits(was: Study?, now: Study?) -> Bool {
     and later.max_crashes == earlier.max_crashes
     and later.max_crashes_in_a_row == earlier.max_crashes_in_a_row
     and later.lease_seconds == earlier.lease_seconds
+    and later.finalists == earlier.finalists
+    and later.crash_allowance == earlier.crash_allowance
 }
 
 // Whether `effort` takes a candidate from the end of the level below to the end of `level`. It

@@ -9,8 +9,8 @@ import ./paging { Listing, Wanted }
 import ./progress { StudyStatus }
 import ./score
 import ./state {
-  database, LeaseSeconds, Level, Levels, MaxCrashes, MaxCrashesInARow, Name, Number, OneIn, State,
-  Study,
+  database, Finalists, LeaseSeconds, Level, Levels, MaxCrashes, MaxCrashesInARow, Name, Number,
+  OneIn, State, Study,
 }
 
 pub fn add_routes(edit router: http.Router<Text>) {
@@ -33,14 +33,26 @@ data StudyView is Json {
   max_crashes: Int,
   max_crashes_in_a_row: Int,
   lease_seconds: Int,
+  finalists: Int,
+  crash_allowance: Effort,
   candidates: Int,
   spending: Spending,
   levels: List<LevelView>,
 }
 
 fn view_of(state: State, id: Str, study: Study) -> StudyView {
-  Study { name, levels, promote_one_in, max_crashes, max_crashes_in_a_row, lease_seconds, budget } =
-    study
+  Study {
+    name,
+    levels,
+    promote_one_in,
+    max_crashes,
+    max_crashes_in_a_row,
+    lease_seconds,
+    budget,
+    finalists,
+    crash_allowance,
+  } = study
+
   StudyView {
     id,
     name,
@@ -49,6 +61,8 @@ fn view_of(state: State, id: Str, study: Study) -> StudyView {
     max_crashes,
     max_crashes_in_a_row,
     lease_seconds,
+    finalists,
+    crash_allowance,
     candidates: state.candidates.count_under(id),
     spending: Spending {
       budget: budget.limit,
@@ -80,6 +94,8 @@ data NewStudy is Json {
   max_crashes: MaxCrashes = 3,
   max_crashes_in_a_row: MaxCrashesInARow = 10,
   lease_seconds: LeaseSeconds = 3_600,
+  finalists: Finalists = 0,
+  crash_allowance: Effort = 0,
 }
 
 fn create(analyst: Analyst, request: Request, new: NewStudy) -> Response {
@@ -93,6 +109,8 @@ fn create(analyst: Analyst, request: Request, new: NewStudy) -> Response {
       max_crashes_in_a_row: new.max_crashes_in_a_row,
       lease_seconds: new.lease_seconds,
       budget: Budget(new.budget),
+      finalists: new.finalists,
+      crash_allowance: new.crash_allowance,
     }
 
     state.studies.insert(id, study)
@@ -117,6 +135,8 @@ data Amendment {
   budget: Effort? = none,
   max_crashes: MaxCrashes? = none,
   max_crashes_in_a_row: MaxCrashesInARow? = none,
+  finalists: Finalists? = none,
+  crash_allowance: Effort? = none,
 }
 
 Amendment is Json { null_is_none = false }
@@ -132,6 +152,8 @@ fn amend(analyst: Analyst, request: Request, id: Str, amendment: Amendment) -> R
 
     if amendment.max_crashes is some(most) { study.max_crashes = most }
     if amendment.max_crashes_in_a_row is some(most) { study.max_crashes_in_a_row = most }
+    if amendment.finalists is some(count) { study.finalists = count }
+    if amendment.crash_allowance is some(effort) { study.crash_allowance = effort }
     state.studies.put(id, study)
     http.json_of(200, view_of(state, id, study))
   })
