@@ -437,9 +437,9 @@ test "a study shows each level's leader and spending, and every run" with scenar
     overview = analyst().get(study)
     expect overview.text_at("status") == "finished" and overview.int_at("candidates") == 3
     expect List.filled_by(3, level => overview.json_at("levels.{level}")) == [
-      `{"total_effort":1,"results":2,"promoted":1,"spent":5,"leader":{"candidate":2,"error":0.5}}`,
-      `{"total_effort":3,"results":1,"promoted":0,"spent":2,"leader":{"candidate":2,"error":0.5}}`,
-      `{"total_effort":9,"results":0,"promoted":0,"spent":0}`,
+      `{"total_effort":1,"results":2,"promoted":1,"spent":5,"open_places":0,"leader":{"candidate":2,"error":0.5}}`,
+      `{"total_effort":3,"results":1,"promoted":0,"spent":2,"open_places":0,"leader":{"candidate":2,"error":0.5}}`,
+      `{"total_effort":9,"results":0,"promoted":0,"spent":0,"open_places":0}`,
     ]
 
     runs = analyst().get("{study}/runs")
@@ -640,11 +640,16 @@ test "no sequence of requests breaks a rule" (seed: request_search.Seed) with sc
 
 // ## Broken machines
 
+// Returns the path of a new study with these levels and other fields, and no candidates.
+fn study_with(levels: [Int], budget: Int, fields: [(Str, Int)]) -> Text {
+  var plan = json.object().put("name", "visits").put("levels", levels).put("budget", budget)
+  for (name, value) in fields { plan = plan.put(name, value) }
+  "/studies/{analyst().post("/studies", plan.finish()).text_at("id")}"
+}
+
 // Returns the path of a new study with the levels [1, 3], a budget of 50 and these other fields.
 fn small_study(candidates: Int = 5, fields: [(Str, Int)] = []) -> Text {
-  var plan = json.object().put("name", "visits").put("levels", [1, 3]).put("budget", 50)
-  for (name, value) in fields { plan = plan.put(name, value) }
-  study = "/studies/{analyst().post("/studies", plan.finish()).text_at("id")}"
+  study = study_with([1, 3], budget: 50, fields)
   add_candidates(study, candidates)
   study
 }
@@ -945,6 +950,50 @@ test "finalists and the crash allowance default to 0, and are set and changed in
   })
 }
 
+// Returns `finalists_covered`, `reserved` and each level's open places, for the study whose fields
+// begin with `prefix`.
+fn plan_in(reply: Reply, prefix: Str = "") -> (Int, Int, List<Int>) {
+  open_places = List.filled_by(
+    reply.int_at("{prefix}levels.size"),
+    level => reply.int_at("{prefix}levels.{level}.open_places"),
+  )
+  (
+    reply.int_at("{prefix}finalists_covered"),
+    reply.int_at("{prefix}spending.reserved"),
+    open_places,
+  )
+}
+
+fn plan_of(study: Str) -> (Int, Int, List<Int>) { plan_in(analyst().get(study)) }
+
+fn available(study: Str) -> Int { analyst().get(study).int_at("spending.available") }
+
+test "a study shows the largest plan that its budget and its candidates allow" with scenarios {
+  with_server(() => {
+    study = study_with([1, 3, 9, 27, 81], budget: 600, [("finalists", 5)])
+    expect plan_of(study) == (0, 0, [0, 0, 0, 0, 0])
+    add_candidates(study, 100)
+    expect plan_of(study) == (1, 297, [81, 27, 9, 3, 1]) and available(study) == 600
+    add_candidates(study, 100)
+    expect plan_in(analyst().get("/studies"), "items.0.") == (2, 594, [162, 54, 18, 6, 2])
+    expect plan_in(analyst().patch(study, `{"budget":593}`)) == (1, 297, [81, 27, 9, 3, 1])
+  })
+}
+
+test "a plan that's far out of reach is no error" with scenarios {
+  with_server(() => {
+    most = 1_000_000_000_000_000
+    study = study_with(List.filled_by(32, i => i + 1), budget: most, [
+      ("promote_one_in", 1_000_000),
+      ("finalists", 1_000_000),
+      ("crash_allowance", most),
+    ])
+    add_candidates(study, 10)
+    expect plan_of(study) == (0, 0, List.filled(32, 0))
+    _ = claim_candidate(enroll(study, "A").0, 1)
+  })
+}
+
 // ## Data that an earlier version saved
 
 // The store's journal, as written by the last build that kept crash messages in their runs. Its
@@ -985,7 +1034,11 @@ test "a retry that was waiting in old data may go to the machine that crashed" w
 }
 
 test "a study in old data keeps nothing for finalists" with scenarios {
-  with_old_data(() => { expect asked_in(analyst().get(old_study)) == (0, 0) })
+  with_old_data(() => {
+    expect asked_in(analyst().get(old_study)) == (0, 0)
+    expect plan_of(old_study) == (0, 0, [0, 0])
+    expect plan_in(analyst().patch(old_study, `{"finalists":2}`)) == (1, 5, [3, 1])
+  })
 }
 
 // ## The whole server against the model in model.tests

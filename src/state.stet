@@ -134,6 +134,7 @@ pub data RunIndexes {
   study: store.Index<Text>,
   holder: store.Index<(Text, Number, Level)>,
   under_way: store.Index<(Text, Text)>,
+  under_way_at: store.Index<(Text, Level)>,
   deadline: store.Due,
   spent: store.Index<(Text, Level)>,
 }
@@ -144,6 +145,7 @@ pub RunIndexes is store.Indexes<Text, Run> {
     @spent.add_amount((run.study, run.level), run.spent())
     if run.outcome is :running {
       @under_way.add((run.study, run.machine))
+      @under_way_at.add((run.study, run.level))
       @deadline.add(run.deadline)
     }
 

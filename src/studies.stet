@@ -7,6 +7,7 @@ import ./access { Analyst }
 import ./budget { Budget, Effort }
 import ./paging { Listing, Wanted }
 import ./progress { StudyStatus }
+import ./reserve { Plan, reserve_of }
 import ./score
 import ./state {
   database, Finalists, LeaseSeconds, Level, Levels, MaxCrashes, MaxCrashesInARow, Name, Number,
@@ -20,10 +21,25 @@ pub fn add_routes(edit router: http.Router<Text>) {
   router.write("PATCH /studies/:id", amend)
 }
 
-data Spending { budget: Effort, spent: Effort, claimed: Effort, available: Effort }
+// `reserved` is a part of `available`.
+data Spending {
+  budget: Effort,
+  spent: Effort,
+  claimed: Effort,
+  available: Effort,
+  reserved: Effort,
+}
+
 data Leader { candidate: Number, error: F64 }
 
-data LevelView { total_effort: Effort, results: Int, promoted: Int, spent: Int, leader: Leader? }
+data LevelView {
+  total_effort: Effort,
+  results: Int,
+  promoted: Int,
+  spent: Int,
+  open_places: Int,
+  leader: Leader?,
+}
 
 data StudyView is Json {
   id: Text,
@@ -34,6 +50,7 @@ data StudyView is Json {
   max_crashes_in_a_row: Int,
   lease_seconds: Int,
   finalists: Int,
+  finalists_covered: Int,
   crash_allowance: Effort,
   candidates: Int,
   spending: Spending,
@@ -53,6 +70,7 @@ fn view_of(state: State, id: Str, study: Study) -> StudyView {
     crash_allowance,
   } = study
 
+  plan = reserve_of(state, id, study).plan
   StudyView {
     id,
     name,
@@ -62,6 +80,7 @@ fn view_of(state: State, id: Str, study: Study) -> StudyView {
     max_crashes_in_a_row,
     lease_seconds,
     finalists,
+    finalists_covered: plan.finalists,
     crash_allowance,
     candidates: state.candidates.count_under(id),
     spending: Spending {
@@ -69,12 +88,13 @@ fn view_of(state: State, id: Str, study: Study) -> StudyView {
       spent: budget.spent,
       claimed: budget.claimed,
       available: budget.available(),
+      reserved: plan.cost,
     },
-    levels: List.filled_by(levels.size, level => level_view(state, id, study, level)),
+    levels: List.filled_by(levels.size, level => level_view(state, id, study, plan, level)),
   }
 }
 
-fn level_view(state: State, id: Str, study: Study, level: Level) -> LevelView {
+fn level_view(state: State, id: Str, study: Study, plan: Plan, level: Level) -> LevelView {
   results = state.results.count_under((id, level))
   best = state.results.all().under((id, level)).limit(1).keys()
   LevelView {
@@ -82,6 +102,7 @@ fn level_view(state: State, id: Str, study: Study, level: Level) -> LevelView {
     results,
     promoted: results - state.results.count_by(it => it.unpromoted, (id, level)),
     spent: state.runs.sum_by(it => it.spent, (id, level)),
+    open_places: plan.open_places[level],
     leader: best.first().map(key => Leader { candidate: key.3, error: score.to_error(key.2) }),
   }
 }

@@ -121,7 +121,7 @@ def whole_study():
 
 def check(study):
     overview = call("GET", study)
-    assert overview["spending"] == {"budget": BUDGET, "spent": BUDGET, "claimed": 0, "available": 0}
+    assert overview["spending"] == {"budget": BUDGET, "spent": BUDGET, "claimed": 0, "available": 0, "reserved": 0}
     assert sum(run["spent"] for run in all_items(study + "/runs")) == BUDGET
     assert overview["levels"][4]["results"] > 0
 
