@@ -6,8 +6,9 @@ import server/verbs { Verbs }
 import ./access { Analyst }
 import ./paging { Listing, Wanted }
 import ./progress
+import ./reserve { Reserve, reserve_of }
 import ./score
-import ./state { Candidate, database, Level, Number, Place, Result, ResultKey, State }
+import ./state { Candidate, database, Level, Number, Place, Result, ResultKey, State, Study }
 
 pub fn add_routes(edit router: http.Router<Text>) {
   router.with(http.Options { max_body: 16 << 20, cpu: 5s }, group => {
@@ -48,11 +49,17 @@ data CandidateView is Json {
   results: List<ResultView>,
 }
 
-fn view_of(state: State, study_id: Str, number: Number, candidate: Candidate) -> CandidateView {
-  study = state.study(study_id)
-  status = progress.status(state, study_id, study, number, candidate)
+fn view_of(
+  state: State,
+  study_id: Str,
+  study: Study,
+  reserve: Reserve,
+  number: Number,
+  candidate: Candidate,
+) -> CandidateView {
+  status = progress.status(state, study_id, study, reserve, number, candidate)
   reason: ReasonView? = if status is :stopped(why) {
-    ReasonView { code: why.code(), explanation: why.explain(study, candidate) }
+    ReasonView { code: why.code(), explanation: why.explain(study, reserve, candidate) }
   } else {
     none
   }
@@ -82,17 +89,20 @@ fn result_view(key: ResultKey, result: Result, place: Place) -> ResultView {
 
 fn list(_: Analyst, request: Request, id: Str, wanted: Wanted) -> Listing<CandidateView> {
   database.read(request, state => {
-    _ = error.found(state.studies.get(id))
+    study = error.found(state.studies.get(id))
+    reserve = reserve_of(state, id, study)
     rows = state.candidates.all().under(id)
     paging.listing(rows.page(wanted.from, wanted.limit, ((_, number), candidate) => {
-      view_of(state, id, number, candidate)
+      view_of(state, id, study, reserve, number, candidate)
     }))
   })
 }
 
 fn show(_: Analyst, request: Request, id: Str, number: Number) -> CandidateView {
   database.read(request, state => {
-    view_of(state, id, number, error.found(state.candidates.get((id, number))))
+    candidate = error.found(state.candidates.get((id, number)))
+    study = state.study(id)
+    view_of(state, id, study, reserve_of(state, id, study), number, candidate)
   })
 }
 

@@ -994,6 +994,149 @@ test "a plan that's far out of reach is no error" with scenarios {
   })
 }
 
+// Returns the path of a new study with one finalist and ten candidates, and its machine A.
+fn finalist_study(
+  budget: Int,
+  fields: [(Str, Int)] = [],
+  levels: [Int] = [1, 3],
+) -> (Text, TestClient) {
+  study = study_with(levels, budget, [("finalists", 1)] + fields)
+  add_candidates(study, 10)
+  (study, enroll(study, "A").0)
+}
+
+// Claims a run at this level for each of these candidates, which have to come in this order.
+fn claim_each(machine: TestClient, numbers: [Int], level: Int = 0) -> List<Reply> {
+  numbers.map(number => {
+    run = claim_run(machine)
+    expect job_of(run) == (number, level)
+    run
+  })
+}
+
+// Each result's error is its candidate's number.
+fn report_each(machine: TestClient, runs: [Reply]) {
+  for run in runs {
+    expect report(machine, run, F64(run.int_at("candidate"))).status() == 204
+  }
+}
+
+fn expect_no_work(machine: TestClient) {
+  reply = claim_run(machine)
+  expect reply.status() == 200 and reply.text_at("study_status") == "active"
+}
+
+test "short runs leave enough for the finalist" with scenarios {
+  with_server(() => {
+    (study, a) = finalist_study(budget: 6)
+    runs = claim_each(a, [1, 2, 3, 4])
+    for _ in 0..2 {
+      expect_no_work(a)
+      expect available(study) == 2 and plan_of(study) == (1, 2, [0, 1])
+      expect reason_for(study, 5)
+        == "budget_reserved: Its next run needs an effort of 1, and 2 is available, but 2 is being "
+          + "kept: 2 for finalists and 0 for crashes."
+      start([])
+    }
+
+    report_each(a, runs)
+    report_each(a, claim_each(a, [1], level: 1))
+    expect analyst().get(study).text_at("status") == "finished"
+    expect spending(study) == (6, 0) and plan_of(study) == (1, 0, [0, 0])
+    expect reason_for(study, 5).starts_with("out_of_budget")
+  })
+}
+
+test "machines that claim at once leave enough for the finalist" with scenarios {
+  with_server(() => {
+    (study, a) = finalist_study(budget: 6)
+    _ = claim_each(a, [1, 2])
+    machines = List.filled_by(4, i => enroll(study, "rig{i}").0)
+    replies = simulate(only: [], () => tasks.map_index(4, i => claim_run(machines[i])))
+    runs = replies.filter(reply => reply.status() == 201)
+    expect runs.map(run => run.int_at("candidate")).sorted() == [3, 4]
+    expect plan_of(study) == (1, 2, [0, 1])
+  })
+}
+
+// Returns a study with an allowance of 2, its machine A, and A's run of the finalist.
+fn finalist_under_way() -> (Text, TestClient, Reply) {
+  (study, a) = finalist_study(budget: 7, [("crash_allowance", 2)])
+  runs = claim_each(a, [1, 2, 3])
+  expect_no_work(a)
+  expect reason_for(study, 4).ends_with("4 is being kept: 2 for finalists and 2 for crashes.")
+  report_each(a, runs)
+  (study, a, claim_each(a, [1], level: 1)[0])
+}
+
+test "the allowance pays for a finalist's crash" with scenarios {
+  with_server(() => {
+    (study, a, run) = finalist_under_way()
+    b = enroll(study, "B").0
+    expect_no_work(b)
+    _ = crash(a, run)
+    expect plan_of(study) == (1, 2, [0, 1])
+    report_each(b, claim_each(b, [1], level: 1))
+    expect analyst().get(study).text_at("status") == "finished" and spending(study) == (7, 0)
+  })
+}
+
+test "the allowance is kept until the finalist has its result" with scenarios {
+  with_server(() => {
+    (study, a, run) = finalist_under_way()
+    expect plan_of(study) == (1, 0, [0, 0])
+    expect reason_for(study, 4)
+      == "budget_reserved: Its next run needs an effort of 1, and 2 is available, but 2 is being "
+        + "kept: 0 for finalists and 2 for crashes."
+    report_each(a, [run])
+    expect analyst().get("{study}/candidates/4").text_at("status") == "waiting"
+    _ = claim_each(a, [4, 5])
+  })
+}
+
+test "a crash can put the plan out of reach, and more budget brings it back" with scenarios {
+  with_server(() => {
+    (study, a) = finalist_study(budget: 5)
+    expect plan_of(study) == (1, 5, [3, 1])
+    _ = crash(a, claim_candidate(a, 1))
+    expect plan_of(study) == (0, 0, [0, 0])
+    _ = claim_each(a, [1, 2, 3, 4])
+    expect plan_in(analyst().patch(study, `{"budget":7}`)) == (1, 2, [0, 1])
+    expect_no_work(a)
+  })
+}
+
+test "a finalist that's set aside opens places for its successor" with scenarios {
+  with_server(() => {
+    (study, a) = finalist_study(budget: 8, [("max_crashes", 1)])
+    report_each(a, claim_each(a, [1, 2, 3]))
+    _ = crash(a, claim_each(a, [1], level: 1)[0], `{"effort_used":0}`)
+    expect plan_of(study) == (1, 5, [3, 1])
+    runs = claim_each(a, [4, 5, 6])
+    expect_no_work(a)
+    report_each(a, runs)
+    _ = claim_each(a, [2], level: 1)
+  })
+}
+
+test "a leader isn't promoted with what's kept for the finalist" with scenarios {
+  with_server(() => {
+    (study, a) = finalist_study(budget: 21, levels: [1, 3, 9])
+    runs = claim_each(a, [1, 2, 3, 4, 5, 6, 7, 8, 9])
+    report_each(a, runs[..6])
+    _ = claim_each(a, [1, 2], level: 1)
+    _ = report(a, runs[6], 0.7)
+    _ = claim_each(a, [7], level: 1)
+    _ = report(a, runs[7], 0.5)
+    expect_no_work(a)
+    expect ranking(study, 0)[0] == 8 and reason_for(study, 8).starts_with("budget_reserved")
+    expect analyst().get("{study}/standings/0").json_at("items.0.promoted") == "false"
+    expect plan_of(study) == (1, 6, [0, 0, 1])
+    _ = analyst().patch(study, `{"finalists":0}`)
+    _ = claim_each(a, [8], level: 1)
+  })
+}
+
 // ## Data that an earlier version saved
 
 // The store's journal, as written by the last build that kept crash messages in their runs. Its

@@ -1,6 +1,7 @@
 // Where a candidate stands, and why it has stopped. None of this is stored, because a candidate
 // that has stopped can go on again if more results come in, or its study's limits are raised.
 import ./budget { Effort }
+import ./reserve { Reserve }
 import ./schedule
 import ./state { Candidate, Level, Number, Place, State, Study }
 
@@ -12,21 +13,23 @@ pub type Reason =
   | outranked(Place)
   | too_few_results(Place)
   | crashed
-  | out_of_budget(Effort)  // what its next run would cost
+  | out_of_budget(Effort)    // what its next run would cost
+  | budget_reserved(Effort)  // the same
 
 pub fn status(
   state: State,
   study_id: Str,
   study: Study,
+  reserve: Reserve,
   number: Number,
   candidate: Candidate,
 ) -> Status {
   level = candidate.level
   match candidate.stage {
     :running => :running
-    :untried => ready_for(study, level)
+    :untried => ready_for(study, reserve, level)
     :crashed => if study.may_retry(candidate) {
-      ready_for(study, level)
+      ready_for(study, reserve, level)
     } else {
       :stopped(:crashed)
     }
@@ -35,14 +38,15 @@ pub fn status(
       place = state.place(state.result_key(study_id, number, level))
       if study.top_share(place.out_of) == 0 { return :stopped(:too_few_results(place)) }
       if not study.is_in_top_share(place) { return :stopped(:outranked(place)) }
-      ready_for(study, level + 1)
+      ready_for(study, reserve, level + 1)
     }
   }
 }
 
-fn ready_for(study: Study, level: Level) -> Status {
+fn ready_for(study: Study, reserve: Reserve, level: Level) -> Status {
   cost = study.cost(level)
-  if study.budget.covers(cost) { :waiting } else { :stopped(:out_of_budget(cost)) }
+  if not study.budget.covers(cost) { return :stopped(:out_of_budget(cost)) }
+  if reserve.lets_start(study, level) { :waiting } else { :stopped(:budget_reserved(cost)) }
 }
 
 pub fn Status.label(self) -> Text {
@@ -60,10 +64,11 @@ pub fn Reason.code(self) -> Text {
     :too_few_results(_) => "too_few_results"
     :crashed => "crashed"
     :out_of_budget(_) => "out_of_budget"
+    :budget_reserved(_) => "budget_reserved"
   }
 }
 
-pub fn Reason.explain(self, study: Study, candidate: Candidate) -> Text {
+pub fn Reason.explain(self, study: Study, reserve: Reserve, candidate: Candidate) -> Text {
   level = candidate.level
   match self {
     :completed => "It completed the last level."
@@ -78,10 +83,14 @@ pub fn Reason.explain(self, study: Study, candidate: Candidate) -> Text {
         + "score there."
     :out_of_budget(cost) =>
       "Its next run needs an effort of {cost}, and {study.budget.available()} is available."
+    :budget_reserved(cost) =>
+      "Its next run needs an effort of {cost}, and {study.budget.available()} is available, but "
+        + "{reserve.kept()} is being kept: {reserve.plan.cost} for finalists and "
+        + "{reserve.allowance} for crashes."
   }
 }
 
-// A finished study has no run under way and none to give out, until an analyst changes it.
+// A finished study has no run under way and none that may start, until an analyst changes it.
 pub type StudyStatus = active | finished
 
 pub fn study_status(state: State, study_id: Str, study: Study) -> StudyStatus {

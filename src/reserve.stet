@@ -7,13 +7,27 @@ import ./state { Finalists, Level, OneIn, State, Study }
 // place, and `open_places` counts them at each level.
 pub data Plan { finalists: Finalists, open_places: List<Int>, cost: Effort }
 
-// `plan` is the largest that's within reach.
-pub data Reserve { plan: Plan }
+// `plan` is the largest that's within reach. `allowance` is the study's `crash_allowance` until
+// that plan's finalists have their results, and then 0.
+pub data Reserve { plan: Plan, allowance: Effort }
+
+// How much a run has to leave available, unless its level has an open place.
+pub fn Reserve.kept(self) -> Int { @plan.cost + @allowance }
+
+// The plan is within reach, so the budget covers a run for any of its open places.
+pub fn Reserve.lets_start(self, study: Study, level: Level) -> Bool {
+  @plan.open_places[level] > 0 or study.cost(level) + @kept() <= study.budget.available()
+}
 
 pub fn reserve_of(state: State, study_id: Str, study: Study) -> Reserve {
-  if study.finalists == 0 { return Reserve { plan: empty_plan(study.levels.size) } }
+  if study.finalists == 0 {
+    return Reserve { plan: empty_plan(study.levels.size), allowance: 0 }
+  }
+
   census = census_of(state, study_id, study)
-  Reserve { plan: largest_plan(census, study.finalists) }
+  plan = largest_plan(census, study.finalists)
+  finished = census.levels[census.levels.size - 1].results
+  Reserve { plan, allowance: if finished < plan.finalists { study.crash_allowance } else { 0 } }
 }
 
 // `cost` is that of one run, and `set_aside` counts the candidates that crashed too often here.

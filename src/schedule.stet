@@ -2,6 +2,7 @@
 // from the results so far, which is why no machine waits for a round to end.
 part schedule_spec
 
+import ./reserve { reserve_of }
 import ./state { Candidate, beats, Level, Number, Place, Promotion, ResultKey, Run, State, Study }
 
 // A run that could start now.
@@ -10,7 +11,7 @@ pub data Job { number: Number, level: Level, kind: JobKind }
 // A promotion has the candidate's result at the level below, and that result's place.
 pub type JobKind = first_run | promotion(ResultKey, Place) | retry
 
-// Returns the job at the highest level, or none if no candidate has one that the budget covers.
+// Returns the job at the highest level, or none if no candidate has one that may start.
 // It passes over the retries whose latest run crashed or lapsed on the `avoided` machine.
 pub fn next_job(state: State, study_id: Str, study: Study, avoided: Text?) -> Job? {
   claim if result is some(job) {
@@ -27,13 +28,14 @@ pub fn next_job(state: State, study_id: Str, study: Study, avoided: Text?) -> Jo
     }
   }
 
+  reserve = reserve_of(state, study_id, study)
   for level in reverse 0..study.levels.size {
     // None of the levels that were tried first had a run to give.
     invariant every higher in level..study.levels.size {
       not has_work_at(state, study_id, study, higher, avoided)
     }
 
-    if not study.budget.covers(study.cost(level)) { continue }
+    if not reserve.lets_start(study, level) { continue }
     job = retry(state, study_id, study, level, avoided) else newcomer(state, study_id, study, level)
     if job is not none { return job }
   }

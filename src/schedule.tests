@@ -90,8 +90,10 @@ fn expect_agreement(state: State, study_id: Str, model: Model) {
     expect state.machine(machine_id(study_id, machine)).crashes_in_a_row == count
   }
 
+  reserve = reserve_of(state, study_id, study)
   for number in 1..=model.candidates {
-    status = progress.status(state, study_id, study, number, state.candidate(study_id, number))
+    status =
+      progress.status(state, study_id, study, reserve, number, state.candidate(study_id, number))
     word = if status is :stopped(reason) { reason.code() } else { status.label() }
     expect word == model.standing(number).0
   }
