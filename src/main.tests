@@ -9,7 +9,9 @@ import server/scenarios {
   wait,
 }
 import server/two_worlds
-import ./model { draw_crashes_in_a_row, draw_ending, Attempt, Model }
+import ./model {
+  draw_allowance, draw_crashes_in_a_row, draw_ending, draw_finalists, Attempt, Model,
+}
 
 const analyst_token = "a-long-token-for-the-tests"
 
@@ -1195,6 +1197,8 @@ fn new_study_like(model: Model) -> Text {
     .put("max_crashes", model.max_crashes)
     .put("max_crashes_in_a_row", model.max_crashes_in_a_row)
     .put("lease_seconds", 600)
+    .put("finalists", model.finalists)
+    .put("crash_allowance", model.crash_allowance)
   "/studies/{analyst().post("/studies", plan.finish()).text_at("id")}"
 }
 
@@ -1284,12 +1288,15 @@ fn pass_a_lease(machines: [TestClient], edit model: Model, edit rng: random.Rng)
   }
 }
 
-// If the budget is refused, the limits on crashes don't change either.
+// If the budget is refused, the other settings don't change either.
 fn amend_in_both(study: Str, edit model: Model, edit rng: random.Rng) {
   (budget, max_crashes) = (model.draw_budget(edit rng), 1 + rng.below(4))
   is_allowed = model.set_budget(budget)
   in_a_row = draw_crashes_in_a_row(edit rng)
+  (finalists, allowance) = (draw_finalists(edit rng), draw_allowance(edit rng))
   if is_allowed {
+    model.finalists = finalists
+    model.crash_allowance = allowance
     model.max_crashes = max_crashes
     model.max_crashes_in_a_row = in_a_row
   }
@@ -1298,6 +1305,8 @@ fn amend_in_both(study: Str, edit model: Model, edit rng: random.Rng) {
     .put("budget", budget)
     .put("max_crashes", max_crashes)
     .put("max_crashes_in_a_row", in_a_row)
+    .put("finalists", finalists)
+    .put("crash_allowance", allowance)
     .finish()
   expect analyst().patch(study, body).status() == if is_allowed { 200 } else { 409 }
 }
@@ -1316,12 +1325,15 @@ fn expect_agreement(study: Str, model: Model) {
   expect (analyst().get(study).text_at("status") == "finished") == model.is_finished()
   expect spending(study) == (model.spent(), model.claimed())
   for level in 0..model.costs.size { expect ranking(study, level) == model.ranking(level) }
+  plan = model.plan()
+  expect plan_of(study) == (plan.finalists, plan.cost, plan.open_places)
+  standings = model.standings()
   listed = analyst().get("{study}/candidates")
   expect listed.int_at("items.size") == model.candidates
   for i in 0..model.candidates {
     status = listed.text_at("items.{i}.status")
     word = if status == "stopped" { listed.text_at("items.{i}.reason.code") } else { status }
-    expect word == model.standing(i + 1).0
+    expect word == standings[i].0
   }
 }
 

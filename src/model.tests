@@ -12,6 +12,8 @@ pub data Model {
   max_crashes: Int,
   max_crashes_in_a_row: Int,
   crashes_in_a_row: List<Int>,  // of each machine
+  finalists: Int,
+  crash_allowance: Int,
   candidates: Int = 0,
   attempts: List<Attempt> = [],
 }
@@ -25,7 +27,18 @@ pub fn Model.draw(edit rng: random.Rng) -> Model {
     max_crashes: 1 + rng.below(4),
     max_crashes_in_a_row: draw_crashes_in_a_row(edit rng),
     crashes_in_a_row: List.filled(1 + rng.below(3), 0),
+    finalists: draw_finalists(edit rng),
+    crash_allowance: draw_allowance(edit rng),
   }
+}
+
+// A third of studies ask for none.
+pub fn draw_finalists(edit rng: random.Rng) -> Int { max(rng.below(6) - 1, 0) }
+
+// Some of these are more than the whole budget.
+pub fn draw_allowance(edit rng: random.Rng) -> Int {
+  spread = if rng.below(4) == 0 { 200 } else { 6 }
+  rng.below(spread)
 }
 
 // Half of these limits are too high to reach.
@@ -98,8 +111,9 @@ pub fn Model.ranking(self, level: Int) -> List<Int> {
   results.sorted().map(result => result.1)
 }
 
-// What a candidate is doing, or why it has stopped, and the level of its next run.
-pub fn Model.standing(self, number: Int) -> (Text, Int) {
+// What a candidate would be doing if nothing were kept for finalists, or why it would have stopped,
+// and the level of its next run.
+fn Model.standing(self, number: Int) -> (Text, Int) {
   own = @attempts.filter(attempt => attempt.number == number)
   var level = 0
   if own.last() is some(latest) {
@@ -122,6 +136,51 @@ pub fn Model.standing(self, number: Int) -> (Text, Int) {
   (if @costs[level] <= @available() { "waiting" } else { "out_of_budget" }, level)
 }
 
+pub data Plan { finalists: Int, open_places: List<Int>, cost: Int }
+
+// Returns none unless it's within reach.
+fn Model.plan_for(self, finalists: Int) -> Plan? {
+  standings = List.filled_by(@candidates, i => @standing(i + 1))
+  var needs = List.filled(@costs.size, 0), open_places = List.filled(@costs.size, 0)
+  needs[@costs.size - 1] = finalists
+  for level in reverse 0..@costs.size {
+    under_way = @under_way().count(attempt => attempt.level == level)
+    open_places[level] = max(needs[level] - @ranking(level).size - under_way, 0)
+    if level > 0 and open_places[level] > 0 {
+      needs[level - 1] = @one_in * (needs[level] + set_aside_at(standings, level))
+    }
+  }
+
+  cost = List.filled_by(@costs.size, level => open_places[level] * @costs[level]).sum()
+  has_candidates = open_places[0] == 0 or @candidates >= needs[0] + set_aside_at(standings, 0)
+  if cost <= @available() and has_candidates { Plan { finalists, open_places, cost } } else { none }
+}
+
+fn set_aside_at(standings: [(Text, Int)], level: Int) -> Int {
+  standings.count(standing => standing.0 == "crashed" and standing.1 == level)
+}
+
+// The plan for `finalists_covered`.
+pub fn Model.plan(self) -> Plan {
+  for finalists in reverse 0..=@finalists {
+    if @plan_for(finalists) is some(plan) { return plan }
+  }
+
+  panic("a plan for none is always within reach")
+}
+
+// What each candidate is doing, or why it has stopped, and the level of its next run.
+pub fn Model.standings(self) -> List<(Text, Int)> {
+  plan = @plan()
+  var to_leave = plan.cost
+  if @ranking(@costs.size - 1).size < plan.finalists { to_leave += @crash_allowance }
+  List.filled_by(@candidates, i => {
+    (status, level) = @standing(i + 1)
+    may_start = plan.open_places[level] > 0 or @available() - @costs[level] >= to_leave
+    (if status == "waiting" and not may_start { "budget_reserved" } else { status }, level)
+  })
+}
+
 fn Model.must_pass_over(self, machine: Int, number: Int) -> Bool {
   latest = @attempts.last_where(attempt => attempt.number == number) else return false
   latest.machine == machine
@@ -133,8 +192,8 @@ fn Model.must_pass_over(self, machine: Int, number: Int) -> Bool {
 // crashes first, and then the best from the level below.
 pub fn Model.next(self, machine: Int) -> (Int, Int)? {
   var waiting = List<(Int, Int, Int, Int)>()
-  for number in 1..=@candidates {
-    (status, level) = @standing(number)
+  for i, (status, level) in @standings() {
+    number = i + 1
     if status != "waiting" or @must_pass_over(machine, number) { continue }
     crashes = @attempts.count(attempt => attempt.number == number and attempt.level == level)
     if crashes > 0 {
@@ -150,9 +209,5 @@ pub fn Model.next(self, machine: Int) -> (Int, Int)? {
 }
 
 pub fn Model.is_finished(self) -> Bool {
-  for number in 1..=@candidates {
-    if @standing(number).0 is "waiting" | "running" { return false }
-  }
-
-  true
+  not @standings().any(standing => standing.0 is "waiting" | "running")
 }

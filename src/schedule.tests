@@ -2,7 +2,7 @@
 import random
 import ./budget { Budget }
 import ./fixtures
-import ./model { draw_ending, Attempt, Ending, Model }
+import ./model { draw_allowance, draw_ending, draw_finalists, Attempt, Ending, Model }
 import ./outcomes
 import ./progress
 import ./score
@@ -16,6 +16,8 @@ fn add_study(edit state: State, id: Str, model: Model) {
     max_crashes: model.max_crashes,
     lease_seconds: 60,
     budget: Budget(model.budget),
+    finalists: model.finalists,
+    crash_allowance: model.crash_allowance,
   })
 
   for machine in 0..model.machines() {
@@ -29,10 +31,16 @@ fn add_study(edit state: State, id: Str, model: Model) {
 
 fn machine_id(study_id: Str, machine: Int) -> Text { "{study_id}-rig{machine}" }
 
+fn finalists_covered(state: State, study_id: Str) -> Int {
+  reserve_of(state, study_id, state.study(study_id)).plan.finalists
+}
+
 // The route refuses a paused machine before it asks the scheduler, so main.tests covers that.
 fn claim_in_both(edit state: State, study_id: Str, edit model: Model, machine: Int) {
   id = "{study_id}-run{model.attempts.size}"
+  covered = finalists_covered(state, study_id)
   run = start_run(edit state, id, study_id, machine_id(study_id, machine), Moment.epoch())
+  expect finalists_covered(state, study_id) >= covered
   next = model.next(machine)
   expect run.map(started => (started.number, Int(started.level))) == next
   if next is some((number, level)) { model.attempts.push(Attempt { id, number, level, machine }) }
@@ -51,7 +59,7 @@ fn record_ending(edit state: State, attempt: Attempt, ending: Ending) {
 }
 
 fn step_in_both(edit state: State, study_id: Str, edit model: Model, edit rng: random.Rng) {
-  match rng.below(16) {
+  match rng.below(17) {
     0 => {
       limit = model.draw_budget(edit rng)
       is_allowed = model.set_budget(limit)
@@ -66,11 +74,21 @@ fn step_in_both(edit state: State, study_id: Str, edit model: Model, edit rng: r
       machine = rng.below(model.machines())
       claim_in_both(edit state, study_id, edit model, machine)
     }
+    10 => {
+      model.finalists = draw_finalists(edit rng)
+      model.crash_allowance = draw_allowance(edit rng)
+      _ = state.studies.update(study_id, it => {
+        it.finalists = model.finalists
+        it.crash_allowance = model.crash_allowance
+      })
+    }
     else => for attempt in model.under_way() {
       if rng.below(2) == 0 {
         ending = draw_ending(edit rng, model.costs[attempt.level])
         model.end(attempt.id, ending)
+        covered = finalists_covered(state, study_id)
         record_ending(edit state, attempt, ending)
+        if ending is :error(_) { expect finalists_covered(state, study_id) >= covered }
       }
     }
   }
@@ -91,11 +109,19 @@ fn expect_agreement(state: State, study_id: Str, model: Model) {
   }
 
   reserve = reserve_of(state, study_id, study)
+  (plan, expected) = (reserve.plan, model.plan())
+  expect (Int(plan.finalists), Int(plan.cost)) == (expected.finalists, expected.cost)
+  expect plan.open_places == expected.open_places
+  if model.is_finished() {
+    expect model.ranking(model.costs.size - 1).size >= plan.finalists and plan.cost == 0
+  }
+
+  standings = model.standings()
   for number in 1..=model.candidates {
     status =
       progress.status(state, study_id, study, reserve, number, state.candidate(study_id, number))
     word = if status is :stopped(reason) { reason.code() } else { status.label() }
-    expect word == model.standing(number).0
+    expect word == standings[number - 1].0
   }
 }
 
@@ -116,6 +142,46 @@ test "jobs, spending and reasons agree with a plain model" (seed: u64) {
       expect_agreement(state, id, models[i])
     }
   }
+}
+
+// Random steps seldom take a study with several levels to its end, so this one does. Its budget is
+// close to the plan's cost, and in half of the studies a few runs fail.
+test "a study finishes the finalists that were covered after its last crash" (seed: u64) {
+  set_time_limit(120s)
+  var rng = random.new(seed), state = State()
+  var model = Model { ..Model.draw(edit rng), finalists: 1 + rng.below(2), budget: 10_000 }
+  model.candidates = model.finalists * model.one_in.pow(model.costs.size - 1)
+  model.budget = model.plan().cost + rng.below(20)
+  count = replace(edit model.candidates, 0) + rng.below(10)
+  add_study(edit state, "s", model)
+  add_in_both(edit state, "s", edit model, count)
+
+  var promised = model.finalists, failures_left = max(rng.below(8) - 3, 0)
+  while progress.study_status(state, "s", state.study("s")) is :active {
+    for _ in 0..=rng.below(20) {
+      machine = rng.below(model.machines())
+      id = "run{model.attempts.size}"
+      run = start_run(edit state, id, "s", machine_id("s", machine), Moment.epoch()) else continue
+      model.attempts.push(Attempt { id, number: run.number, level: run.level, machine })
+    }
+
+    for attempt in model.under_way() {
+      if rng.below(2) == 0 { continue }
+      fails_now = failures_left > 0 and rng.below(model.costs.size + 2) <= attempt.level
+      ending: Ending = if fails_now { :crash(rng.below(2)) } else { :error(rng.below(50)) }
+      model.end(attempt.id, ending)
+      record_ending(edit state, attempt, ending)
+      if fails_now {
+        failures_left -= 1
+        promised = finalists_covered(state, "s")
+      }
+    }
+
+    expect finalists_covered(state, "s") >= promised
+  }
+
+  expect_agreement(state, "s", model)
+  expect model.ranking(model.costs.size - 1).size >= promised
 }
 
 // Returns the run's candidate.
