@@ -1,51 +1,12 @@
 #!/usr/bin/env python3
 """Runs the built server on the largest requests, on a whole study with eight machines at once, through
 an outage with thousands of runs under way, and with little memory."""
-import base64, http.client, json, os, random, subprocess, time
+import base64, os, random
 from concurrent.futures import ThreadPoolExecutor
 from datetime import datetime
+from client import all_items, call, enroll, new_study, start, work
 
-TOKEN = "a-long-token-for-this-script"
 BUDGET = 5_000
-
-
-def start(**settings):
-    env = dict(os.environ, ANALYST_TOKENS="thandi:" + TOKEN, **settings)
-    with open("server.log", "a") as log:
-        server = subprocess.Popen([os.environ["PROGRAM"]], env=env, stdout=subprocess.PIPE, stderr=log)
-    assert server.stdout.readline(), "the server didn't start"
-    return server
-
-
-def call(method, path, body=None, token=TOKEN, refused_with=None, idempotency_key=None):
-    connection = http.client.HTTPConnection("127.0.0.1", int(os.environ["PORT"]), timeout=60)
-    headers = {"authorization": "Bearer " + token, "content-type": "application/json"}
-    if idempotency_key:
-        headers["idempotency-key"] = idempotency_key
-    connection.request(method, path, None if body is None else json.dumps(body), headers)
-    response = connection.getresponse()
-    text = response.read()
-    connection.close()
-    as_expected = response.status == refused_with if refused_with else response.status < 300
-    assert as_expected, (method, path, response.status, text)
-    return json.loads(text) if text else None
-
-
-def all_items(path):
-    items, cursor = [], ""
-    while cursor is not None:
-        page = call("GET", f"{path}?limit=1000&from={cursor}")
-        items += page["items"]
-        cursor = page["next"]
-    return items
-
-
-def new_study(**plan):
-    return "/studies/" + call("POST", "/studies", dict(name="clinic visits", **plan))["id"]
-
-
-def enroll(study):
-    return call("POST", study + "/machines", {"name": "rig"})["key"]
 
 
 def largest_values():
@@ -68,6 +29,7 @@ def largest_values():
 def size_limits():
     """A value at each limit in NOTES.md is accepted, and one just past it is refused."""
     plan = dict(name="n" * 200, levels=[10**15], budget=10**15, promote_one_in=10**6, lease_seconds=366 * 86_400)
+    plan.update(finalists=10**6, crash_allowance=10**15)
     for field, value in [
         ("name", "n" * 201),
         ("levels", list(range(1, 34))),
@@ -78,6 +40,8 @@ def size_limits():
         ("lease_seconds", 0),
         ("max_crashes", 0),
         ("max_crashes_in_a_row", 0),
+        ("finalists", 10**6 + 1),
+        ("crash_allowance", 10**15 + 1),
     ]:
         call("POST", "/studies", {**plan, field: value}, refused_with=400)
     study = "/studies/" + call("POST", "/studies", plan)["id"]
@@ -92,21 +56,6 @@ def size_limits():
     call("POST", run + "/crash", {"message": "m" * 16_385}, key, refused_with=400)
     call("POST", run + "/crash", {"message": "m" * 16_384}, key)
     assert call("GET", study)["spending"]["spent"] == 10**15
-
-
-def work(study, seed):
-    key, rng = enroll(study), random.Random(seed)
-    while True:
-        run = call("POST", "/runs", token=key)
-        if run.get("study_status") == "finished":
-            return
-        if "id" not in run:
-            time.sleep(0.01)
-        elif rng.random() < 0.05:
-            call("POST", f"/runs/{run['id']}/crash", {"effort_used": rng.randint(0, run["effort"])}, key)
-        else:
-            error = run["settings"]["quality"] + rng.random() / run["total_effort"]
-            call("POST", f"/runs/{run['id']}/result", {"error": error, "state": "weights"}, key)
 
 
 def whole_study():

@@ -1,0 +1,58 @@
+"""What the scripts share: starting the built server, and calling it as an analyst or a machine."""
+import http.client, json, os, random, subprocess, time
+
+TOKEN = "a-long-token-for-this-script"
+
+
+def start(**settings):
+    env = dict(os.environ, ANALYST_TOKENS="thandi:" + TOKEN, **settings)
+    with open("server.log", "a") as log:
+        server = subprocess.Popen([os.environ["PROGRAM"]], env=env, stdout=subprocess.PIPE, stderr=log)
+    assert server.stdout.readline(), "the server didn't start"
+    return server
+
+
+def call(method, path, body=None, token=TOKEN, refused_with=None, idempotency_key=None):
+    connection = http.client.HTTPConnection("127.0.0.1", int(os.environ["PORT"]), timeout=60)
+    headers = {"authorization": "Bearer " + token, "content-type": "application/json"}
+    if idempotency_key:
+        headers["idempotency-key"] = idempotency_key
+    connection.request(method, path, None if body is None else json.dumps(body), headers)
+    response = connection.getresponse()
+    text = response.read()
+    connection.close()
+    as_expected = response.status == refused_with if refused_with else response.status < 300
+    assert as_expected, (method, path, response.status, text)
+    return json.loads(text) if text else None
+
+
+def all_items(path):
+    items, cursor = [], ""
+    while cursor is not None:
+        page = call("GET", f"{path}?limit=1000&from={cursor}")
+        items += page["items"]
+        cursor = page["next"]
+    return items
+
+
+def new_study(**plan):
+    return "/studies/" + call("POST", "/studies", dict(name="clinic visits", **plan))["id"]
+
+
+def enroll(study):
+    return call("POST", study + "/machines", {"name": "rig"})["key"]
+
+
+def work(study, seed, crash_rate=0.05):
+    key, rng = enroll(study), random.Random(seed)
+    while True:
+        run = call("POST", "/runs", token=key)
+        if run.get("study_status") == "finished":
+            return
+        if "id" not in run:
+            time.sleep(0.01)
+        elif rng.random() < crash_rate:
+            call("POST", f"/runs/{run['id']}/crash", {"effort_used": rng.randint(0, run["effort"])}, key)
+        else:
+            error = run["settings"]["quality"] + rng.random() / run["total_effort"]
+            call("POST", f"/runs/{run['id']}/result", {"error": error, "state": "weights"}, key)
