@@ -6,6 +6,7 @@ import json { RawJson }
 import server/saved_state { Tx }
 import server/store
 import ./budget { Budget, Effort }
+import ./reserve { reserve_of }
 import ./score { Score }
 
 pub type Name = Text where 1 <= it.char_count() <= 200

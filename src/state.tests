@@ -116,6 +116,30 @@ test "work on a run can't change what's kept for finalists" {
   }) == "work on a run never moves a study's limits"
 }
 
+test "a run can't take what's kept for a finalist" {
+  // One finalist takes four runs at level 0, two at level 1 and one at level 2, which cost 14.
+  for (budget, broken) in [
+    (15, ""),
+    (14, "starting a run or recording a result never uncovers a finalist"),
+  ] {
+    var before = midway()
+    _ = before.studies.update("s", study => {
+      study.finalists = 1
+      expect study.budget.set_limit(budget)
+    })
+
+    start_next(edit before)
+    _ = schedule.start_run(edit before, "r5", "s", "rig", Moment.epoch())
+    before.add_candidate("s", `{}`)
+    expect broken_by(before, state => {
+      // The scheduler is told of no finalists, so it starts one more run at level 0.
+      _ = state.studies.update("s", it => { it.finalists = 0 })
+      expect schedule.start_run(edit state, "r6", "s", "rig", Moment.epoch())?.level == 0
+      _ = state.studies.update("s", it => { it.finalists = 1 })
+    }) == broken
+  }
+}
+
 test "a crash can't be given a score" {
   expect broken_by(midway(), state => {
     outcomes.record_crash(edit state, "r3", used: 1, message: "")

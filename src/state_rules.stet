@@ -28,8 +28,9 @@ pub State is saved_state.Stored {
     proved require kept_plans_are_fixed
 
     // Otherwise a route could keep within the budget by raising it.
-    limits_are_fixed = runs.all_changes(before.runs, (_, _, _) => false)
-      or studies.all_changes(before.studies, (_, was, now) => keeps_limits(was, now))
+    no_run_changed = runs.all_changes(before.runs, (_, _, _) => false)
+    limits_are_fixed =
+      no_run_changed or studies.all_changes(before.studies, (_, was, now) => keeps_limits(was, now))
     kept_limits_are_fixed =
       tx.keeps_rule("work on a run never moves a study's limits", limits_are_fixed)
     proved require kept_limits_are_fixed
@@ -200,6 +201,21 @@ pub State is saved_state.Stored {
     kept_crashes_leave_results =
       tx.keeps_rule("recording a crash or a lapse changes no result", crashes_leave_results)
     proved require kept_crashes_leave_results
+
+    // Starting or ending a run moves its study's budget, so that study is among those that changed.
+    finalists_stay_covered = no_run_changed
+      or not nothing_crashed
+      or studies.all_changes(before.studies, (id, was, now) => {
+        earlier = was else return true
+        later = now else return false
+        reserve_of(after, id, later).plan.finalists
+          >= reserve_of(before, id, earlier).plan.finalists
+      })
+
+    tx.guard_rule(
+      "starting a run or recording a result never uncovers a finalist",
+      finalists_stay_covered,
+    )
 
     crashes_are_counted =
       candidates.all_changes(before.candidates, (_, was, now) => counts_crashes(was, now))
