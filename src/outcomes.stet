@@ -1,14 +1,24 @@
 // How a run ends, and what that does to its candidate, its machine and its study's budget.
 import ./budget { Effort }
+import ./reserve { is_countable, result_uncovers_nobody, stays_covered }
 import ./score { Score }
 import ./state { Crash, CrashMessage, Outcome, Result, Run, SavedState, Stage, State }
 
 pub fn record_result(edit state: State, run_id: Str, score: Score, saved: SavedState) {
   claim if (old state).is_consistent() { state.is_consistent() }
 
+  // It never lowers `finalists_covered`.
+  claim if (old state).runs.row(run_id) is some(ended) and is_countable(old state) {
+    stays_covered(old state, state, ended.study)
+  }
+
   run = end_run(edit state, run_id, :scored, :scored)
+  spec key = (run.study, run.level, score, run.number)
   state.results.insert((run.study, run.level, score, run.number), Result { run: run_id })
   state.saved_states.insert((run.study, run.number, run.level), saved)
+  prove if is_countable(old state) { stays_covered(old state, state, key.0) } by {
+    result_uncovers_nobody(old state, state, run_id, key)
+  }
 }
 
 // The candidate gets no result, and keeps its level, where it's tried again.

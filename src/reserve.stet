@@ -1,7 +1,12 @@
 // What a study keeps of its budget to finish its best candidates. None of this is stored, since it
 // changes with every run, and with the study's settings.
+part reserve_proofs, reserve_spec
+
+import server/store
 import ./budget { Effort }
-import ./state { Finalists, Level, OneIn, State, Study }
+import ./state {
+  Candidate, Finalists, Level, Number, OneIn, reaches_level, Result, ResultKey, Run, State, Study,
+}
 
 // What it still takes to have `finalists` results at the last level. It has a run for each open
 // place, and `open_places` counts them at each level.
@@ -20,6 +25,24 @@ pub fn Reserve.lets_start(self, study: Study, level: Level) -> Bool {
 }
 
 pub fn reserve_of(state: State, study_id: Str, study: Study) -> Reserve {
+  claim result.plan.finalists == finalists_covered(state, study_id, study)
+  claim is_true_plan(true_census(state, study_id, study), result.plan)
+  claim result.plan.cost <= study.budget.available()
+  claim every level in 0..study.levels.size {
+    result.lets_start(study, level) == may_start(state, study_id, study, level)
+  }
+
+  spec counted = true_census(state, study_id, study)
+  spec covered = finalists_covered(state, study_id, study)
+  proof no_finalists_need_nothing(counted)
+  prove every level in 0..study.levels.size {
+    if open_at(counted, covered, level) > 0 {
+      counted.levels[level].cost <= cost_from(counted, covered, 0)
+    }
+  } by {
+    open_place_is_paid_for(counted, covered, level)
+  }
+
   if study.finalists == 0 {
     return Reserve { plan: empty_plan(study.levels.size), allowance: 0 }
   }
@@ -30,6 +53,9 @@ pub fn reserve_of(state: State, study_id: Str, study: Study) -> Reserve {
   Reserve { plan, allowance: if finished < plan.finalists { study.crash_allowance } else { 0 } }
 }
 
+// The store counts no further than 1 << 50.
+type Count = Int where 0 <= it < 1 << 50
+
 // `cost` is that of one run, and `set_aside` counts the candidates that crashed too often here.
 data Tally { cost: Effort, results: Size, under_way: Size, set_aside: Size }
 
@@ -38,22 +64,129 @@ data Census { levels: List<Tally>, candidates: Size, promote_one_in: OneIn, avai
 
 // The store makes each of these counts without visiting the rows.
 fn census_of(state: State, study_id: Str, study: Study) -> Census {
+  claim result == true_census(state, study_id, study)
+
   Census {
     levels: List.filled_by(study.levels.size, level => tally_of(state, study_id, study, level)),
-    candidates: state.candidates.count_under(study_id),
+    candidates: count_candidates(state, study_id),
     promote_one_in: study.promote_one_in,
     available: study.budget.available(),
   }
 }
 
 fn tally_of(state: State, study_id: Str, study: Study, level: Level) -> Tally {
-  crashed = state.candidates.all_by(it => it.crashed).under((study_id, level))
+  claim result == true_tally(state, study_id, study, level)
+
   Tally {
     cost: study.cost(level),
-    results: state.results.count_under((study_id, level)),
-    under_way: state.runs.count_by(it => it.under_way_at, (study_id, level)),
-    set_aside: crashed.from((study_id, level, study.max_crashes)).count(),
+    results: count_results(state, study_id, level),
+    under_way: count_under_way(state, study_id, level),
+    set_aside: count_set_aside(state, study_id, study.max_crashes, level),
   }
+}
+
+fn count_candidates(state: State, study_id: Str) -> Size {
+  claim result == min(candidates_in(state, study_id).size(), 1 << 50)
+
+  rows = state.candidates.all().under(study_id)
+  prove every key: (Text, Number) {
+    rows.plan.rows.has(key) == candidates_in(state, study_id).has(key)
+  }
+
+  prove rows.plan.rows.size() == candidates_in(state, study_id).size()
+  rows.count()
+}
+
+fn count_results(state: State, study_id: Str, level: Level) -> Size {
+  claim result == min(results_at(state, study_id, level).size(), 1 << 50)
+
+  rows = state.results.all().under((study_id, level))
+  prove every key: ResultKey {
+    rows.plan.rows.has(key) == results_at(state, study_id, level).has(key)
+  }
+
+  prove rows.plan.rows.size() == results_at(state, study_id, level).size()
+  rows.count()
+}
+
+fn count_under_way(state: State, study_id: Str, level: Level) -> Size {
+  claim result == min(under_way_at(state, study_id, level).size(), 1 << 50)
+
+  rows = state.runs.all_with_key(it => it.under_way_at, (study_id, level))
+  prove every id: Text {
+    rows.plan.rows.has(id) == under_way_at(state, study_id, level).has(id)
+  }
+
+  prove rows.plan.rows.size() == under_way_at(state, study_id, level).size()
+  rows.count()
+}
+
+// A proof can follow the store's count of one index key, but not of a range. So this takes a step
+// for each different number of crashes. There's just one, unless `max_crashes` has been lowered.
+fn count_set_aside(state: State, study_id: Str, max_crashes: Int, level: Level) -> Count {
+  claim result == set_aside_at(state, study_id, max_crashes, level).size()
+
+  var count: Count = 0, least = max_crashes
+  loop {
+    invariant count + set_aside_at(state, study_id, least, level).size()
+      == set_aside_at(state, study_id, max_crashes, level).size()
+
+    spec rest = set_aside_at(state, study_id, least, level)
+    crashes = fewest_crashes(state, study_id, least, level) else {
+      prove rest.size() == 0
+      return count
+    }
+
+    rows = state.candidates.all_with_key(it => it.crashed, (study_id, level, crashes))
+    least = crashes + 1
+    spec same = rows.plan.rows
+    spec more = set_aside_at(state, study_id, least, level)
+    prove every key: (Text, Number) { same.has(key) == (rest.get(key)?.crashes == crashes) }
+    prove every key: (Text, Number) { not (same.has(key) and more.has(key)) }
+    prove every key: (Text, Number) { same.union(more).has(key) == rest.has(key) }
+    prove same.union(more).size() == rest.size()
+    prove same.size() + more.size() == rest.size()
+    count += rows.count()
+  }
+}
+
+// The fewest crashes, from `least` up, with which any candidate is left at this level.
+fn fewest_crashes(state: State, study_id: Str, least: Int, level: Level) -> Int? {
+  claim if result is some(fewest) { fewest >= least }
+  claim every key: (Text, Number) {
+    if set_aside_at(state, study_id, least, level).get(key) is some(candidate) {
+      result is some(fewest) and fewest <= candidate.crashes
+    }
+  }
+
+  first: (Text, Level, Int) = (study_id, level, least)
+  start: store.Prefix<(Text, Level, Int)> = first
+  prove every other: (Text, Level, Int) {
+    if other.0 == first.0 and other.1 == first.1 { start.follows(other) == (other.2 < least) }
+  } by {
+    prove start.follows(other) == (other.2 < least)
+  }
+
+  keys =
+    state.candidates.all_by(it => it.crashed).under((study_id, level)).from(start).limit(1).keys()
+  prove every i in 0..keys.size {
+    state.candidates.row(keys[i]) is some(it) and it.stage is :crashed
+  }
+
+  prove every i in 0..keys.size {
+    keys[i].0 == study_id and state.candidates.row(keys[i]) is some(it) and it.level == level
+  }
+
+  prove every i in 0..keys.size {
+    state.candidates.row(keys[i]) is some(it) and it.crashes >= least
+  }
+
+  prove every key: (Text, Number) {
+    if set_aside_at(state, study_id, least, level).has(key) { keys.size == 1 }
+  }
+
+  (_, number) = try keys.first()
+  state.candidate(study_id, number).crashes
 }
 
 fn empty_plan(levels: Size) -> Plan {
@@ -62,8 +195,16 @@ fn empty_plan(levels: Size) -> Plan {
 
 // If a plan is within reach, so is every smaller one, so the search can halve its range each time.
 fn largest_plan(census: Census, most: Finalists) -> Plan {
+  claim result.finalists == most_within_reach(census, most)
+  claim is_true_plan(census, result) and is_within_reach(census, result.finalists)
+
+  proof no_finalists_need_nothing(census)
   var best = empty_plan(census.levels.size), too_many: Int = most + 1
   while best.finalists + 1 < too_many {
+    invariant best.finalists < too_many <= most + 1
+    invariant is_true_plan(census, best) and is_within_reach(census, best.finalists)
+    invariant too_many == most + 1 or not is_within_reach(census, too_many)
+
     middle = (best.finalists + too_many) / 2
     match plan_for(census, middle) {
       some(plan) => best = plan
@@ -71,16 +212,35 @@ fn largest_plan(census: Census, most: Finalists) -> Plan {
     }
   }
 
+  spec covered = most_within_reach(census, most)
+  prove if covered >= too_many { false } by { fewer_are_within_reach(census, too_many, covered) }
   best
 }
 
 // Returns none unless the plan is within reach. It gives up at the first level that the budget
 // can't cover, since the need could otherwise grow a millionfold at each of 32 levels.
 fn plan_for(census: Census, finalists: Finalists) -> Plan? {
+  claim (result is not none) == is_within_reach(census, finalists)
+  claim if result is some(plan) { plan.finalists == finalists and is_true_plan(census, plan) }
+
   var open_places = List.filled(census.levels.size, 0), cost: Effort = 0, need = i128(finalists)
   for level, tally in reverse census.levels {
+    invariant open_places.size == census.levels.size
+    invariant cost == cost_from(census, finalists, level) and cost <= census.available
+    invariant if level > 0 { need == need_at(census, finalists, level - 1) }
+    invariant every i in 0..census.levels.size {
+      open_places[i] == if i < level { 0 } else { open_at(census, finalists, i) }
+    }
+
+    invariant if level == 0 { is_within_reach(census, finalists) }
+
     open = need - tally.results - tally.under_way
-    if open <= 0 { break }
+    if open <= 0 {
+      proof nothing_open_below(census, finalists, level)
+      break
+    }
+
+    proof whole_costs_more(census, finalists, level)
     if open * tally.cost > census.available - cost { return none }
     open_places[level] = Int(open)
     cost += Int(open * tally.cost)

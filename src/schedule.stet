@@ -2,7 +2,7 @@
 // from the results so far, which is why no machine waits for a round to end.
 part schedule_spec
 
-import ./reserve { reserve_of }
+import ./reserve { is_countable, may_start, reserve_of, start_uncovers_nobody, stays_covered }
 import ./state { Candidate, beats, Level, Number, Place, Promotion, ResultKey, Run, State, Study }
 
 // A run that could start now.
@@ -15,13 +15,15 @@ pub type JobKind = first_run | promotion(ResultKey, Place) | retry
 // It passes over the retries whose latest run crashed or lapsed on the `avoided` machine.
 pub fn next_job(state: State, study_id: Str, study: Study, avoided: Text?) -> Job? {
   claim if result is some(job) {
-    is_affordable(study, job.level) and is_next(state, study_id, study, job, avoided)
+    is_affordable(study, job.level)
+      and may_start(state, study_id, study, job.level)
+      and is_next(state, study_id, study, job, avoided)
   }
 
   claim if result is some(job) and job.kind is :promotion(key, place) { place == state.place(key) }
 
   // Whatever else is under way, a machine isn't turned away, or given a shorter run, while there's
-  // a first run, a retry or a promotion that the budget covers.
+  // a first run, a retry or a promotion that may start.
   claim every level in 0..study.levels.size {
     if has_work_at(state, study_id, study, level, avoided) {
       result is some(job) and job.level >= level
@@ -161,15 +163,54 @@ fn promotion(state: State, study_id: Str, study: Study, level: Level) -> Job? {
 fn is_another_at_work(state: State, study_id: Str, machine: Str) -> Bool {
   claim result == has_other_run_under_way(state, study_id, machine)
 
-  first = state.runs.all_by(it => it.under_way).under(study_id).limit(1).to_list()
-  last = state.runs.all_by(it => it.under_way).under(study_id).reversed().limit(1).to_list()
-  first.any(((_, run)) => run.machine != machine) or last.any(((_, run)) => run.machine != machine)
+  first = first_under_way(state, study_id) else return false
+  last = last_under_way(state, study_id) else return false
+  state.runs.get(first)?.machine != machine or state.runs.get(last)?.machine != machine
+}
+
+fn first_under_way(state: State, study_id: Str) -> Text? {
+  claim if result is some(id) { is_under_way(state, study_id, id) }
+  claim every id: Text {
+    if is_under_way(state, study_id, id) and state.runs.row(id) is some(run) {
+      result is some(found) and state.runs.row(found) is some(own) and own.machine <= run.machine
+    }
+  }
+
+  ids = state.runs.all_by(it => it.under_way).under(study_id).limit(1).keys()
+  prove every i in 0..ids.size { is_under_way(state, study_id, ids[i]) }
+  prove every id: Text {
+    if is_under_way(state, study_id, id) { ids.size == 1 }
+  }
+
+  try ids.first()
+}
+
+fn last_under_way(state: State, study_id: Str) -> Text? {
+  claim if result is some(id) { is_under_way(state, study_id, id) }
+  claim every id: Text {
+    if is_under_way(state, study_id, id) and state.runs.row(id) is some(run) {
+      result is some(found) and state.runs.row(found) is some(own) and own.machine >= run.machine
+    }
+  }
+
+  ids = state.runs.all_by(it => it.under_way).under(study_id).reversed().limit(1).keys()
+  prove every i in 0..ids.size { is_under_way(state, study_id, ids[i]) }
+  prove every id: Text {
+    if is_under_way(state, study_id, id) { ids.size == 1 }
+  }
+
+  try ids.first()
 }
 
 // Gives the machine the study's next job, and holds its effort.
 pub fn start_run(edit state: State, run_id: Str, study_id: Str, machine: Str, now: Moment) -> Run? {
   claim (result is not none) == has_work(old state, study_id, machine)
   claim if (old state).is_consistent() { state.is_consistent() }
+
+  // It never lowers `finalists_covered`.
+  claim if result is not none and is_countable(old state) {
+    stays_covered(old state, state, study_id)
+  }
 
   // While another is at work, a machine isn't given back a candidate that it has just crashed.
   claim if (old state).is_consistent()
@@ -218,5 +259,9 @@ pub fn start_run(edit state: State, run_id: Str, study_id: Str, machine: Str, no
 
   state.runs.insert(run_id, run)
   prove if (old state).is_consistent() { state.is_consistent() }
+  prove if is_countable(old state) { stays_covered(old state, state, study_id) } by {
+    start_uncovers_nobody(old state, state, run_id, run, (old state).study(study_id), study)
+  }
+
   run
 }

@@ -2,7 +2,7 @@
 // or helpers that the scheduler does, so that a slip in one of those can't change both.
 part of schedule
 
-// Whether some run could start now, other than a retry that this machine must pass over.
+// Whether some run may start now, other than a retry that this machine must pass over.
 pub spec fn has_work(state: State, study_id: Str, machine: Text) -> Bool {
   avoided: Text? = if has_other_run_under_way(state, study_id, machine) { machine } else { none }
   state.studies.row(study_id) is some(study)
@@ -18,6 +18,10 @@ pub spec fn has_other_run_under_way(state: State, study_id: Str, machine: Str) -
   }
 }
 
+spec fn is_under_way(state: State, study_id: Str, id: Text) -> Bool {
+  state.runs.row(id) is some(run) and run.study == study_id and run.outcome is :running
+}
+
 spec fn has_work_at(state: State, study_id: Str, study: Study, level: Int, avoided: Text?) -> Bool {
   has_newcomer = if level == 0 {
     has_untried(state, study_id)
@@ -25,7 +29,7 @@ spec fn has_work_at(state: State, study_id: Str, study: Study, level: Int, avoid
     has_leader(state, study_id, study, level - 1)
   }
 
-  is_affordable(study, level)
+  may_start(state, study_id, study, level)
     and (has_newcomer or has_retry(state, study_id, study, level, avoided))
 }
 

@@ -71,7 +71,7 @@ fn assign(edit state: State, id: Str, machine: Str, now: Moment) -> Bool {
     and fails == (own.crashes_in_a_row >= study.max_crashes_in_a_row)
   claim if fails { identical(state, old state) }
 
-  // Otherwise it's turned away only if every run that could start is a retry that it must pass
+  // Otherwise it's turned away only if every run that may start is a retry that it must pass
   // over.
   claim if succeeds {
     (old state).machines.row(machine) is some(own)
