@@ -43,6 +43,35 @@ pub proof fn no_level_is_run_twice(state: State, id: Text, other_id: Text) {
   }
 }
 
+pub proof fn promoted_has_moved_up(state: State, key: ResultKey) {
+  require state.is_consistent(), state.results.row(key) is some(it) and it.promotion is not none
+
+  claim state.candidates.row((key.0, key.3)) is some(candidate)
+    and candidate.level > key.1
+    and candidate.stage is not :untried
+}
+
+pub proof fn candidate_has_one_result(state: State, key: ResultKey, other: ResultKey) {
+  require state.is_consistent(),
+    state.results.row(key) is not none,
+    state.results.row(other) is not none
+
+  claim if (key.0, key.1, key.3) == (other.0, other.1, other.3) { key == other }
+}
+
+// A candidate that has come to a level has a result there, has crashed there, or is running.
+pub proof fn entrant_is_accounted_for(state: State, study_id: Str, number: Number, level: Int) {
+  require state.is_consistent(), level >= 0
+
+  claim if state.candidates.row((study_id, number)) is some(it)
+      and it.level >= level
+      and it.stage is not :untried {
+    (it.level == level and it.stage is :crashed)
+      or has_result(state.results, study_id, number, level)
+      or has_run_under_way(state.runs, study_id, number)
+  }
+}
+
 // No run is above its candidate's level, and one that's under way is at it.
 spec fn runs_fit_candidates(runs: Runs, candidates: Candidates) -> Bool {
   every id: Text {

@@ -1,7 +1,7 @@
 // Where a candidate stands, and why it has stopped. None of this is stored, because a candidate
 // that has stopped can go on again if more results come in, or its study's limits are raised.
 import ./budget { Effort }
-import ./reserve { Reserve }
+import ./reserve { has_its_finalists, is_countable, Reserve }
 import ./schedule
 import ./state { Candidate, Level, Number, Place, State, Study }
 
@@ -94,6 +94,16 @@ pub fn Reason.explain(self, study: Study, reserve: Reserve, candidate: Candidate
 pub type StudyStatus = active | finished
 
 pub fn study_status(state: State, study_id: Str, study: Study) -> StudyStatus {
+  // That no run is under way once nothing is claimed rests on the rules, and isn't proved here.
+  claim if result is :finished
+      and schedule.is_idle(state, study_id)
+      and state.is_consistent()
+      and is_countable(state) {
+    has_its_finalists(state, study_id, study)
+  } by {
+    schedule.finished_study_has_its_finalists(state, study_id, study)
+  }
+
   is_idle =
     study.budget.claimed == 0 and schedule.next_job(state, study_id, study, avoided: none) is none
   if is_idle { :finished } else { :active }

@@ -4,6 +4,7 @@ part reserve_proofs, reserve_spec
 
 import server/store
 import ./budget { Effort }
+import ./schedule { is_idle, is_under_way }
 import ./state {
   Candidate, Finalists, Level, Number, OneIn, reaches_level, Result, ResultKey, Run, State, Study,
 }

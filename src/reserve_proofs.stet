@@ -267,3 +267,53 @@ pub proof fn result_uncovers_nobody(before: State, after: State, id: Text, key: 
     fuller_stays_covered(was, now, earlier.finalists, 0)
   }
 }
+
+// ## What finishing.stet needs to know of plans
+
+proof fn idle_level_is_empty(state: State, study_id: Str, level: Int) {
+  require is_idle(state, study_id)
+  claim under_way_at(state, study_id, level).size() == 0
+
+  spec ids = under_way_at(state, study_id, level).keys()
+  if ids.size > 0 { prove is_under_way(state, study_id, ids[0]) }
+}
+
+pub proof fn full_last_level_has_its_finalists(state: State, study_id: Str, study: Study) {
+  require is_idle(state, study_id),
+    not has_open_place(state, study_id, study, study.levels.size - 1)
+  claim has_its_finalists(state, study_id, study)
+
+  spec last = study.levels.size - 1
+  idle_level_is_empty(state, study_id, last)
+  nothing_open_below(
+    true_census(state, study_id, study),
+    finalists_covered(state, study_id, study),
+    last,
+  )
+}
+
+// More candidates have been let into the lowest open level, or could be, than have settled there.
+pub proof fn lowest_open_level_has_entrants(state: State, study_id: Str, study: Study, level: Int) {
+  require is_countable(state), is_idle(state, study_id), 0 <= level < study.levels.size
+  require has_open_place(state, study_id, study, level),
+    level == 0 or not has_open_place(state, study_id, study, level - 1)
+  claim may_start(state, study_id, study, level)
+  claim if level == 0 {
+    candidates_in(state, study_id).size() > settled_at(state, study_id, study, 0)
+  } else {
+    results_at(state, study_id, level - 1).size()
+      >= study.promote_one_in * (settled_at(state, study_id, study, level) + 1)
+  }
+
+  spec census = true_census(state, study_id, study)
+  spec covered = finalists_covered(state, study_id, study)
+  no_finalists_need_nothing(census)
+  idle_level_is_empty(state, study_id, level - 1)
+  spec entrants = need_at(census, covered, level) + census.levels[level].set_aside
+  prove entrants >= settled_at(state, study_id, study, level) + 1
+  prove study.promote_one_in * entrants
+    >= study.promote_one_in * (settled_at(state, study_id, study, level) + 1)
+  prove if level > 0 {
+    need_at(census, covered, level - 1) == study.promote_one_in * entrants
+  }
+}

@@ -13,7 +13,7 @@ spec fn under_way_at(state: State, study_id: Str, level: Int) -> SpecMap<Text, R
     .filter((_, run) => run.study == study_id and run.level == level and run.outcome is :running)
 }
 
-spec fn set_aside_at(
+pub spec fn set_aside_at(
   state: State,
   study_id: Str,
   max_crashes: Int,
@@ -27,7 +27,7 @@ spec fn set_aside_at(
   })
 }
 
-spec fn candidates_in(state: State, study_id: Str) -> SpecMap<(Text, Number), Candidate> {
+pub spec fn candidates_in(state: State, study_id: Str) -> SpecMap<(Text, Number), Candidate> {
   state.candidates.contents().filter((key, _) => key.0 == study_id)
 }
 
@@ -152,4 +152,21 @@ pub spec fn stays_covered(before: State, after: State, study_id: Str) -> Bool {
   before.studies.row(study_id) is some(earlier)
     and after.studies.row(study_id) is some(later)
     and finalists_covered(after, study_id, later) >= finalists_covered(before, study_id, earlier)
+}
+
+pub spec fn has_open_place(state: State, study_id: Str, study: Study, level: Int) -> Bool {
+  open_at(true_census(state, study_id, study), finalists_covered(state, study_id, study), level) > 0
+}
+
+// Whether the last level has `finalists_covered` results or more, and nothing is reserved.
+pub spec fn has_its_finalists(state: State, study_id: Str, study: Study) -> Bool {
+  covered = finalists_covered(state, study_id, study)
+  results_at(state, study_id, study.levels.size - 1).size() >= covered
+    and cost_from(true_census(state, study_id, study), covered, 0) == 0
+}
+
+// How many candidates have a result at this level, or are set aside there.
+pub spec fn settled_at(state: State, study_id: Str, study: Study, level: Int) -> Int {
+  results_at(state, study_id, level).size()
+    + set_aside_at(state, study_id, study.max_crashes, level).size()
 }

@@ -1,9 +1,16 @@
 // Which run a machine gets when it asks for work. Promotions are decided here, at each claim and
 // from the results so far, which is why no machine waits for a round to end.
-part schedule_spec
+part finishing, schedule_spec
 
-import ./reserve { is_countable, may_start, reserve_of, start_uncovers_nobody, stays_covered }
-import ./state { Candidate, beats, Level, Number, Place, Promotion, ResultKey, Run, State, Study }
+import ./reserve {
+  candidates_in, full_last_level_has_its_finalists, has_its_finalists, is_countable, has_open_place,
+  lowest_open_level_has_entrants, results_at, set_aside_at, settled_at, may_start, reserve_of,
+  start_uncovers_nobody, stays_covered,
+}
+import ./state {
+  Candidate, beats, Level, Number, Place, Promotion, promoted_has_moved_up,
+  candidate_has_one_result, entrant_is_accounted_for, Result, ResultKey, Run, State, Study,
+}
 
 // A run that could start now.
 pub data Job { number: Number, level: Level, kind: JobKind }

@@ -18,7 +18,7 @@ pub spec fn has_other_run_under_way(state: State, study_id: Str, machine: Str) -
   }
 }
 
-spec fn is_under_way(state: State, study_id: Str, id: Text) -> Bool {
+pub spec fn is_under_way(state: State, study_id: Str, id: Text) -> Bool {
   state.runs.row(id) is some(run) and run.study == study_id and run.outcome is :running
 }
 

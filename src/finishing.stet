@@ -1,0 +1,179 @@
+// Why a study can't finish short of its covered finalists: while any place is open and no run is
+// under way, the lowest level that has one also has a candidate to fill it. None of this runs.
+part of schedule
+
+pub spec fn is_idle(state: State, study_id: Str) -> Bool {
+  every id: Text { not is_under_way(state, study_id, id) }
+}
+
+// No run is under way, and none may start.
+spec fn is_over(state: State, study_id: Str, study: Study) -> Bool {
+  is_idle(state, study_id)
+    and every level in 0..study.levels.size { not has_work_at(state, study_id, study, level, none) }
+}
+
+pub proof fn finished_study_has_its_finalists(state: State, study_id: Str, study: Study) {
+  require state.is_consistent(), is_countable(state), is_over(state, study_id, study)
+  claim has_its_finalists(state, study_id, study)
+
+  no_place_is_open(state, study_id, study, study.levels.size - 1)
+  full_last_level_has_its_finalists(state, study_id, study)
+}
+
+proof fn no_place_is_open(state: State, study_id: Str, study: Study, level: Int) {
+  require state.is_consistent(), is_countable(state), is_over(state, study_id, study)
+  require 0 <= level < study.levels.size
+  decreases level
+  claim not has_open_place(state, study_id, study, level)
+
+  if level > 0 { no_place_is_open(state, study_id, study, level - 1) }
+  if has_open_place(state, study_id, study, level) {
+    lowest_open_level_has_entrants(state, study_id, study, level)
+    prove not has_work_at(state, study_id, study, level, none)
+    if level == 0 {
+      first_level_has_work(state, study_id, study)
+    } else {
+      later_level_has_work(state, study_id, study, level)
+    }
+  }
+}
+
+proof fn first_level_has_work(state: State, study_id: Str, study: Study) {
+  require state.is_consistent(), is_idle(state, study_id)
+  require candidates_in(state, study_id).size() > settled_at(state, study_id, study, 0)
+  claim has_untried(state, study_id) or has_retry(state, study_id, study, 0, none)
+
+  if not has_untried(state, study_id) and not has_retry(state, study_id, study, 0, none) {
+    spec keys = candidates_in(state, study_id).keys()
+    spec settled = settled_numbers(state, study_id, study, 0)
+    prove every key in keys { settled.has(key.1) } by {
+      prove not is_untried(state, study_id, key.1)
+      entrant_is_settled(state, study_id, study, 0, key.1)
+    }
+
+    prove keys.all_distinct(key => key.1)
+    pigeonhole(keys, key => key.1, settled)
+  }
+}
+
+proof fn later_level_has_work(state: State, study_id: Str, study: Study, level: Int) {
+  require state.is_consistent(), is_countable(state), is_idle(state, study_id), level > 0
+  require results_at(state, study_id, level - 1).size()
+    >= study.promote_one_in * (settled_at(state, study_id, study, level) + 1)
+  claim has_leader(state, study_id, study, level - 1)
+    or has_retry(state, study_id, study, level, none)
+
+  if not has_retry(state, study_id, study, level, none) {
+    spec promoted = promoted_at(state, study_id, level - 1)
+    spec keys = promoted.keys()
+    spec settled = settled_numbers(state, study_id, study, level)
+    prove every key in keys { settled.has(key.3) } by {
+      prove promoted.has(key)
+      promoted_has_moved_up(state, key)
+      entrant_is_settled(state, study_id, study, level, key.3)
+    }
+
+    prove every i in 0..keys.size {
+      every j in 0..keys.size {
+        if keys[i].3 == keys[j].3 { keys[i] == keys[j] }
+      }
+    } by {
+      prove promoted.has(keys[i]) and promoted.has(keys[j])
+      candidate_has_one_result(state, keys[i], keys[j])
+    }
+
+    prove keys.all_distinct(key => key.3)
+    pigeonhole(keys, key => key.3, settled)
+    prove promoted.size() <= settled_at(state, study_id, study, level)
+    prove study.promote_one_in * (promoted.size() + 1)
+      <= study.promote_one_in * (settled_at(state, study_id, study, level) + 1)
+    too_few_promoted_leaves_a_leader(state, study_id, study, level - 1)
+  }
+}
+
+// The candidates that have a result at this level, or are set aside there.
+spec fn settled_numbers(state: State, study_id: Str, study: Study, level: Int) -> [Number] {
+  claim result.size == settled_at(state, study_id, study, level)
+
+  results_at(state, study_id, level).keys().map(key => key.3)
+    + set_aside_at(state, study_id, study.max_crashes, level).keys().map(key => key.1)
+}
+
+proof fn entrant_is_settled(state: State, study_id: Str, study: Study, level: Int, number: Number) {
+  require state.is_consistent(), is_idle(state, study_id), level >= 0
+  require not has_retry(state, study_id, study, level, none)
+  require state.candidates.row((study_id, number)) is some(it)
+    and it.level >= level
+    and it.stage is not :untried
+  claim settled_numbers(state, study_id, study, level).has(number)
+
+  spec results = results_at(state, study_id, level)
+  spec set_aside = set_aside_at(state, study_id, study.max_crashes, level)
+  entrant_is_accounted_for(state, study_id, number, level)
+  prove every id: Text { not is_under_way(state, study_id, id) }
+  prove if crashes_at(state, study_id, level, number, none) is some(crashes) {
+    crashes >= study.max_crashes
+  }
+
+  prove if set_aside.has((study_id, number)) { set_aside.keys().map(key => key.1).has(number) }
+  prove every key: ResultKey {
+    if results.has(key) { results.keys().map(it => it.3).has(key.3) }
+  }
+
+  prove set_aside.has((study_id, number))
+    or any key: ResultKey { results.has(key) and key.3 == number }
+}
+
+spec fn promoted_at(state: State, study_id: Str, level: Int) -> SpecMap<ResultKey, Result> {
+  results_at(state, study_id, level).filter((_, result) => result.promotion is not none)
+}
+
+// Only promoted results beat the best of the others, so its rank is at most one more than their
+// count.
+proof fn too_few_promoted_leaves_a_leader(state: State, study_id: Str, study: Study, level: Int) {
+  require is_countable(state)
+  require study.promote_one_in * (promoted_at(state, study_id, level).size() + 1)
+    <= results_at(state, study_id, level).size()
+  claim has_leader(state, study_id, study, level)
+
+  spec results = results_at(state, study_id, level)
+  spec promoted = promoted_at(state, study_id, level)
+  spec others = results.filter((_, result) => result.promotion is none)
+  if others.size() == 0 {
+    prove every key: ResultKey {
+      if results.has(key) { promoted.has(key) }
+    } by {
+      prove not others.has(key)
+    }
+
+    prove results.size() <= promoted.size()
+    prove false
+  }
+
+  if best_of(others.keys()) is some(best) {
+    prove others.has(best)
+    prove every key: ResultKey {
+      if state.betters(best).has(key) { promoted.has(key) }
+    } by {
+      prove not others.keys().has(key)
+    }
+
+    prove state.betters(best).size() <= promoted.size()
+    prove every key: ResultKey { state.rivals(best).has(key) == results.has(key) }
+    prove state.rivals(best).size() == results.size()
+    prove (state.betters(best).size() + 1) * study.promote_one_in
+      <= study.promote_one_in * (promoted.size() + 1)
+    prove is_leader(state, study, best)
+  }
+}
+
+spec fn best_of(keys: [ResultKey]) -> ResultKey? {
+  claim (result is none) == (keys.size == 0)
+  claim if result is some(best) {
+    keys.has(best) and every key in keys { not beats(key, best) }
+  }
+
+  last = try keys.last()
+  earlier = best_of(keys[..keys.size - 1]) else return last
+  if beats(last, earlier) { last } else { earlier }
+}
