@@ -44,14 +44,16 @@ A machine claims runs and reports on them. After three results, the best is prom
 | `max_crashes` | 3 | A candidate is set aside, with no score, after this many crashes at one level |
 | `max_crashes_in_a_row` | 10 | A machine is paused after this many crashes or lapses with no result between them |
 | `lease_seconds` | 3600 | How long a machine may be silent before its run counts as a crash |
+| `finalists` | 0 | How many results to keep budget for at the last level, up to 1,000,000 |
+| `crash_allowance` | 0 | Effort that's kept on top of that, for crashes on the way |
 
 ## Routes for analysts
 
 | Route | What it does |
 |-|-|
 | `POST /studies` | Creates a study |
-| `GET /studies`, `GET /studies/:id` | Whether it's `active` or `finished`, its spending, and each level's results, spending and leader |
-| `PATCH /studies/:id` | Changes `budget`, `max_crashes` or `max_crashes_in_a_row` |
+| `GET /studies`, `GET /studies/:id` | Whether it's `active` or `finished`, its spending, `finalists_covered`, and each level's results, spending, open places and leader |
+| `PATCH /studies/:id` | Changes `budget`, `max_crashes`, `max_crashes_in_a_row`, `finalists` or `crash_allowance` |
 | `POST /studies/:id/candidates` | Adds a candidate for each JSON value in `settings` |
 | `GET /studies/:id/candidates`, `…/:number` | Each one's status, results and promotions, and why it stopped |
 | `GET /studies/:id/candidates/:number/states/:level` | A result's saved state |
@@ -63,7 +65,7 @@ A machine claims runs and reports on them. After three results, the best is prom
 
 A list has `items` and `next`. Pass `next` as `?from=` for the following page, and `?limit=` for up
 to 1,000 items. A candidate is `waiting`, `running` or `stopped`, and the reason for stopping is
-`completed`, `outranked`, `too_few_results`, `crashed` or `out_of_budget`.
+`completed`, `outranked`, `too_few_results`, `crashed`, `out_of_budget` or `budget_reserved`.
 
 ## Routes for machines
 
@@ -82,6 +84,42 @@ ended gets 409, with the code `already_reported` or `lapsed`, and so does a repe
 Retry any request that gets a 5xx, as some may when many large states arrive at once. If a retried
 report gets `already_reported`, the first was saved.
 
+## Finalists
+
+Short runs can use a whole budget before anyone reaches the last level. To prevent that, set
+`finalists`. The plan for N finalists works down from the last level, which needs N results:
+
+- A level's open places are its need, less its results and its runs under way, but at least 0.
+- If a level has no open place, no level below it has any.
+- Otherwise, the level below needs `promote_one_in` times the sum of this level's need and the
+  candidates that are set aside here for crashes.
+
+The plan costs a run for each open place. With the levels `[1, 3, 9, 27, 81]` and a share of one in
+three, one finalist takes 297:
+
+| Level | 0 | 1 | 2 | 3 | 4 | In all |
+|-|-|-|-|-|-|-|
+| Open places | 81 | 27 | 9 | 3 | 1 | |
+| Cost of a run | 1 | 2 | 6 | 18 | 54 | |
+| Cost of them all | 81 | 54 | 54 | 54 | 54 | 297 |
+
+A plan is within reach if `available` covers its cost and, where level 0 has open places, the study
+has as many candidates as level 0's need plus those set aside there. `finalists_covered` is the
+largest N, up to `finalists`, whose plan is within reach now. A study shows that plan's
+`open_places` on each level, and its cost as `spending.reserved`, which is a part of `available`.
+While `finalists_covered` is 0 nothing is kept, so add the candidates before machines start to claim.
+
+A run at a level with an open place may start. Any other, even a promotion or a retry, has to leave
+`reserved` available. While the last level has fewer results than `finalists_covered`, it has to
+leave `crash_allowance` on top. A candidate that's held back by this is `budget_reserved`, and a
+study is `finished` when no run is under way and none may start.
+
+**Choosing an allowance.** A crash uses budget and opens its place again, which can put the plan out
+of reach. The last level's cost pays for one crash there. Above, that's 54, so one finalist needs a
+budget of 351 to be sure of outlasting one. It costs more to replace a candidate that's set aside.
+The allowance only holds back other runs, and doesn't limit `finalists_covered`: a budget of 600
+covers two finalists, with just 6 left for crashes. So ask for no more than leave room for it.
+
 ## Broken machines and outages
 
 While another machine of the study has a run under way, a claim passes over any retry whose latest
@@ -90,6 +128,10 @@ run crashed or lapsed on the claiming machine. With no other at work, it gets it
 A machine is paused while its `crashes_in_a_row` is at least the study's limit. Its new claims get
 409 `machine_paused`, and its runs under way go on. The pause ends if one of those has a result, or
 an analyst resumes the machine or raises the limit above its count.
+
+**Bad settings count against healthy machines.** The service can't tell whose fault a crash is, so
+if many candidates in a row may have bad settings, raise `max_crashes_in_a_row`. A block of 100
+paused all 20 machines of one study.
 
 When the service starts, each run under way gets a whole new lease, even if its deadline has passed,
 unless its machine is revoked.
@@ -108,7 +150,8 @@ rule out a panic, which fails its request and saves nothing.
 src/state_rules.stet, which are checked on every change too:
 
 - Effort spent plus effort claimed never exceeds the budget, and each moves exactly with the study's runs.
-  Starting, renewing or ending a run never changes the budget, a limit on crashes or the lease.
+  Starting, renewing or ending a run never changes the budget, a limit on crashes, the lease,
+  `finalists` or `crash_allowance`.
 - A run holds what its level costs. It's charged all of that if it finishes or lapses, and no more if it crashes.
 - A result is promoted only if its rank at that moment is in the top share of all its level's
   results. Its rank counts exactly those with a lower error, or the same error and an earlier candidate.
@@ -141,7 +184,8 @@ nothing checks that of data that an earlier version saved. The first three are c
 each route passes its function the right caller, time and body, and sends its answer, is only tested:
 
 - A new claim is refused exactly when its machine is paused, and then changes nothing. Otherwise it
-  gets a run exactly when the budget covers a first run, a promotion or a retry that it needn't pass over.
+  gets a run exactly when there's one that may start, as Finalists describes: a first run, a
+  promotion, or a retry that it needn't pass over.
 - The scheduler picks the highest such level. There it picks such a retry with the fewest crashes, or
   else the best unpromoted result, or at level 0 the earliest untried candidate. It never promotes
   a level's worst result. Which of two retries with as many crashes goes first is only tested.
@@ -154,11 +198,21 @@ each route passes its function the right caller, time and body, and sends its an
 - A run resumes from its own candidate's state at the level below.
 - Looking up another machine's run fails just as it does for a run that doesn't exist.
 
-**Only tested:** why each candidate stopped, whether a study is finished, and the standings and
-spending that analysts are sent (against a plain model, src/model.tests); the other replies; that a
-silent run does lapse; that a repeated claim finds the same run, and a repeated heartbeat renews its
-own; who may call each route; that no reply to a machine depends on another study's runs; machines
-that act at once; recovery from kills, power failures and full disks; that saved states and crash
-messages stay out of memory; and the limits on sizes. So are resuming a machine, and that nothing
-else but its runs moves its count; that a start renews every run that it should, before anything
-else happens; and that older data opens, with its crash messages (src/old_data).
+**Proved of finalists** (src/reserve.stet and src/finishing.stet), for tables of under 2^50 rows:
+
+- `finalists_covered`, the open places and `reserved` are worked out from the stored rows as
+  Finalists describes, and `reserved` is never more than `available`.
+- Starting a run or recording its result never lowers `finalists_covered`. That's checked on every
+  change too.
+- A study that's called `finished` and has no run under way has at least `finalists_covered` results
+  at its last level, and nothing reserved. This is for data whose candidates, runs and results agree.
+
+**Only tested:** why each candidate stopped, whether a study is finished, and the standings,
+spending and plan that analysts are sent (against a plain model, src/model.tests); the other
+replies; that a silent run does lapse; that a repeated claim finds the same run, and a repeated
+heartbeat renews its own; who may call each route; that no reply to a machine depends on another
+study's runs; machines that act at once; recovery from kills, power failures and full disks; that
+saved states and crash messages stay out of memory; the limits on sizes; and that claims stay quick
+with 100,000 candidates. So are resuming a machine, and that nothing else but its runs moves its
+count; that a start renews every run that it should, before anything else happens; and that older
+data opens, with its crash messages (src/old_data).
