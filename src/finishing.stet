@@ -29,7 +29,6 @@ proof fn no_place_is_open(state: State, study_id: Str, study: Study, level: Int)
   if level > 0 { no_place_is_open(state, study_id, study, level - 1) }
   if has_open_place(state, study_id, study, level) {
     lowest_open_level_has_entrants(state, study_id, study, level)
-    prove not has_work_at(state, study_id, study, level, none)
     if level == 0 {
       first_level_has_work(state, study_id, study)
     } else {
@@ -47,11 +46,9 @@ proof fn first_level_has_work(state: State, study_id: Str, study: Study) {
     spec keys = candidates_in(state, study_id).keys()
     spec settled = settled_numbers(state, study_id, study, 0)
     prove every key in keys { settled.has(key.1) } by {
-      prove not is_untried(state, study_id, key.1)
       entrant_is_settled(state, study_id, study, 0, key.1)
     }
 
-    prove keys.all_distinct(key => key.1)
     pigeonhole(keys, key => key.1, settled)
   }
 }
@@ -68,8 +65,7 @@ proof fn later_level_has_work(state: State, study_id: Str, study: Study, level: 
     spec keys = promoted.keys()
     spec settled = settled_numbers(state, study_id, study, level)
     prove every key in keys { settled.has(key.3) } by {
-      prove promoted.has(key)
-      promoted_has_moved_up(state, key)
+      promoted_has_moved_up(state, key)  // so each promotion has put a candidate at this level
       entrant_is_settled(state, study_id, study, level, key.3)
     }
 
@@ -79,14 +75,10 @@ proof fn later_level_has_work(state: State, study_id: Str, study: Study, level: 
       }
     } by {
       prove promoted.has(keys[i]) and promoted.has(keys[j])
-      candidate_has_one_result(state, keys[i], keys[j])
+      candidate_has_one_result(state, keys[i], keys[j])  // so no two are of the same candidate
     }
 
-    prove keys.all_distinct(key => key.3)
     pigeonhole(keys, key => key.3, settled)
-    prove promoted.size() <= settled_at(state, study_id, study, level)
-    prove study.promote_one_in * (promoted.size() + 1)
-      <= study.promote_one_in * (settled_at(state, study_id, study, level) + 1)
     too_few_promoted_leaves_a_leader(state, study_id, study, level - 1)
   }
 }
@@ -107,21 +99,7 @@ proof fn entrant_is_settled(state: State, study_id: Str, study: Study, level: In
     and it.stage is not :untried
   claim settled_numbers(state, study_id, study, level).has(number)
 
-  spec results = results_at(state, study_id, level)
-  spec set_aside = set_aside_at(state, study_id, study.max_crashes, level)
   entrant_is_accounted_for(state, study_id, number, level)
-  prove every id: Text { not is_under_way(state, study_id, id) }
-  prove if crashes_at(state, study_id, level, number, none) is some(crashes) {
-    crashes >= study.max_crashes
-  }
-
-  prove if set_aside.has((study_id, number)) { set_aside.keys().map(key => key.1).has(number) }
-  prove every key: ResultKey {
-    if results.has(key) { results.keys().map(it => it.3).has(key.3) }
-  }
-
-  prove set_aside.has((study_id, number))
-    or any key: ResultKey { results.has(key) and key.3 == number }
 }
 
 spec fn promoted_at(state: State, study_id: Str, level: Int) -> SpecMap<ResultKey, Result> {
@@ -142,28 +120,20 @@ proof fn too_few_promoted_leaves_a_leader(state: State, study_id: Str, study: St
   if others.size() == 0 {
     prove every key: ResultKey {
       if results.has(key) { promoted.has(key) }
-    } by {
-      prove not others.has(key)
     }
 
     prove results.size() <= promoted.size()
-    prove false
   }
 
   if best_of(others.keys()) is some(best) {
     prove others.has(best)
     prove every key: ResultKey {
       if state.betters(best).has(key) { promoted.has(key) }
-    } by {
-      prove not others.keys().has(key)
     }
 
     prove state.betters(best).size() <= promoted.size()
     prove every key: ResultKey { state.rivals(best).has(key) == results.has(key) }
     prove state.rivals(best).size() == results.size()
-    prove (state.betters(best).size() + 1) * study.promote_one_in
-      <= study.promote_one_in * (promoted.size() + 1)
-    prove is_leader(state, study, best)
   }
 }
 

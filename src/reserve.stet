@@ -202,6 +202,7 @@ fn largest_plan(census: Census, most: Finalists) -> Plan {
   proof no_finalists_need_nothing(census)
   var best = empty_plan(census.levels.size), too_many: Int = most + 1
   while best.finalists + 1 < too_many {
+    // `best` is within reach, and `too_many` isn't, or is more than were asked for.
     invariant best.finalists < too_many <= most + 1
     invariant is_true_plan(census, best) and is_within_reach(census, best.finalists)
     invariant too_many == most + 1 or not is_within_reach(census, too_many)
@@ -226,12 +227,8 @@ fn plan_for(census: Census, finalists: Finalists) -> Plan? {
 
   var open_places = List.filled(census.levels.size, 0), cost: Effort = 0, need = i128(finalists)
   for level, tally in reverse census.levels {
-    invariant open_places.size == census.levels.size
     invariant cost == cost_from(census, finalists, level) and cost <= census.available
     invariant if level > 0 { need == need_at(census, finalists, level - 1) }
-    invariant every i in 0..census.levels.size {
-      open_places[i] == if i < level { 0 } else { open_at(census, finalists, i) }
-    }
 
     invariant if level == 0 { is_within_reach(census, finalists) }
 
@@ -241,7 +238,6 @@ fn plan_for(census: Census, finalists: Finalists) -> Plan? {
       break
     }
 
-    proof whole_costs_more(census, finalists, level)
     if open * tally.cost > census.available - cost { return none }
     open_places[level] = Int(open)
     cost += Int(open * tally.cost)

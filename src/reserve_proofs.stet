@@ -11,14 +11,6 @@ proof fn nothing_open_below(census: Census, finalists: Int, level: Int) {
   if level > 0 { nothing_open_below(census, finalists, level - 1) }
 }
 
-proof fn whole_costs_more(census: Census, finalists: Int, level: Int) {
-  require 0 <= level <= census.levels.size
-  decreases level
-  claim cost_from(census, finalists, 0) >= cost_from(census, finalists, level)
-
-  if level > 0 { whole_costs_more(census, finalists, level - 1) }
-}
-
 proof fn fewer_need_less(census: Census, fewer: Int, more: Int, level: Int) {
   require fewer <= more, 0 <= level <= census.levels.size
   decreases census.levels.size - level
@@ -48,8 +40,6 @@ proof fn open_place_is_paid_for(census: Census, finalists: Int, level: Int) {
   claim if open_at(census, finalists, level) > 0 {
     census.levels[level].cost <= cost_from(census, finalists, 0)
   }
-
-  whole_costs_more(census, finalists, level)
 }
 
 // ## Starting a run, or recording its result, never lowers `finalists_covered`
@@ -91,9 +81,7 @@ proof fn fuller_needs_less(before: Census, after: Census, finalists: Int, at: In
     spec cost = before.levels[level].cost
     spec was = open_at(before, finalists, level)
     spec now = open_at(after, finalists, level)
-    prove now <= was
     prove now * cost <= was * cost
-    prove if now < was { now * cost + cost <= was * cost }
   }
 }
 
@@ -105,7 +93,6 @@ proof fn fuller_stays_covered(before: Census, after: Census, most: Int, at: Int)
 
   spec covered = most_within_reach(before, most)
   fuller_needs_less(before, after, covered, at, 0)
-  prove if covered > 0 { is_within_reach(after, covered) }
 }
 
 // Only this candidate has changed, and it hasn't crashed.
@@ -127,10 +114,6 @@ proof fn nobody_is_set_aside(
   claim candidates_in(after, study_id).size() >= candidates_in(before, study_id).size()
   claim set_aside_at(after, study_id, max_crashes, level).size()
     <= set_aside_at(before, study_id, max_crashes, level).size()
-
-  prove every key: (Text, Number) {
-    if candidates_in(before, study_id).has(key) { candidates_in(after, study_id).has(key) }
-  }
 
   prove every key: (Text, Number) {
     if set_aside_at(after, study_id, max_crashes, level).has(key) {
@@ -205,8 +188,6 @@ pub proof fn start_uncovers_nobody(
 
   nobody_is_set_aside(before, after, run.study, run.number, earlier.max_crashes, 0)
   no_finalists_need_nothing(was)
-  prove is_no_emptier(was, now)
-  prove was.levels[run.level].cost == run.effort
   fuller_stays_covered(was, now, earlier.finalists, run.level)
 }
 
@@ -306,14 +287,6 @@ pub proof fn lowest_open_level_has_entrants(state: State, study_id: Str, study: 
   }
 
   spec census = true_census(state, study_id, study)
-  spec covered = finalists_covered(state, study_id, study)
   no_finalists_need_nothing(census)
   idle_level_is_empty(state, study_id, level - 1)
-  spec entrants = need_at(census, covered, level) + census.levels[level].set_aside
-  prove entrants >= settled_at(state, study_id, study, level) + 1
-  prove study.promote_one_in * entrants
-    >= study.promote_one_in * (settled_at(state, study_id, study, level) + 1)
-  prove if level > 0 {
-    need_at(census, covered, level - 1) == study.promote_one_in * entrants
-  }
 }
