@@ -2,7 +2,10 @@
 
 ## Open questions
 
-None.
+- **Should a place that a waiting retry would fill reopen the levels below?** It does, as the plan
+  is defined. So with two or more finalists, one crash at the last level can lower
+  `finalists_covered` even though the allowance would pay for the retry, and the retry then waits
+  for the other finalists' results.
 
 ## Rules that must always hold
 

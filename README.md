@@ -115,10 +115,13 @@ leave `crash_allowance` on top. A candidate that's held back by this is `budget_
 study is `finished` when no run is under way and none may start.
 
 **Choosing an allowance.** A crash uses budget and opens its place again, which can put the plan out
-of reach. The last level's cost pays for one crash there. Above, that's 54, so one finalist needs a
-budget of 351 to be sure of outlasting one. It costs more to replace a candidate that's set aside.
-The allowance only holds back other runs, and doesn't limit `finalists_covered`: a budget of 600
-covers two finalists, with just 6 left for crashes. So ask for no more than leave room for it.
+of reach. The last level's cost pays for one crash there, so above, choose an allowance of 54 and a
+budget of at least 351. The allowance doesn't limit `finalists_covered`: a budget of 600 covers two
+finalists, with just 6 left for crashes. So ask for few enough to leave room for it.
+
+The plan's cost can rise by more than the run that crashed. A candidate that's set aside has to be
+replaced from the levels below. And if late leaders filled a level early, a crash there reopens the
+places below it too, which can lower `finalists_covered` and make the retry wait.
 
 ## Broken machines and outages
 

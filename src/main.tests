@@ -1121,6 +1121,32 @@ test "a finalist that's set aside opens places for its successor" with scenarios
   })
 }
 
+test "with two finalists, a crash can reopen places below, and its retry then waits"
+    with scenarios {
+  with_server(() => {
+    fields: List<(Str, Int)> = [("promote_one_in", 2), ("finalists", 2), ("crash_allowance", 6)]
+    study = study_with([1, 3, 9], budget: 34, fields)
+    add_candidates(study, 20)
+    a = enroll(study, "A").0
+    report_each(a, claim_each(a, [1, 2, 3, 4, 5, 6]))
+    longer = claim_each(a, [1, 2, 3], level: 1)
+    report_each(a, longer[1..])
+    first = claim_each(a, [2], level: 2)
+
+    // A late leader fills the last level, though the one below has only three of its four results.
+    report_each(a, longer[..1])
+    second = claim_each(a, [1], level: 2)
+    _ = claim_each(a, [7, 8, 9, 10])
+    _ = crash(a, second[0])
+    expect plan_of(study) == (1, 0, [0, 0, 0])
+      and reason_for(study, 1).starts_with("budget_reserved")
+
+    report_each(a, first)
+    _ = claim_each(a, [1], level: 2)
+    expect plan_of(study) == (2, 0, [0, 0, 0])
+  })
+}
+
 test "a leader isn't promoted with what's kept for the finalist" with scenarios {
   with_server(() => {
     (study, a) = finalist_study(budget: 21, levels: [1, 3, 9])
