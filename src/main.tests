@@ -1096,6 +1096,18 @@ test "the allowance is kept until the finalist has its result" with scenarios {
   })
 }
 
+test "an allowance that's more than the budget holds back only the other runs" with scenarios {
+  with_server(() => {
+    (study, a) = finalist_study(budget: 7, [("crash_allowance", 1_000_000_000_000_000)])
+    runs = claim_each(a, [1, 2, 3])
+    expect_no_work(a)
+    expect reason_for(study, 4).contains("4 is available, but 1000000000000002 is being kept")
+    report_each(a, runs)
+    report_each(a, claim_each(a, [1], level: 1))
+    _ = claim_each(a, [4, 5])
+  })
+}
+
 test "a crash can put the plan out of reach, and more budget brings it back" with scenarios {
   with_server(() => {
     (study, a) = finalist_study(budget: 5)

@@ -229,7 +229,6 @@ fn plan_for(census: Census, finalists: Finalists) -> Plan? {
   for level, tally in reverse census.levels {
     invariant cost == cost_from(census, finalists, level) and cost <= census.available
     invariant if level > 0 { need == need_at(census, finalists, level - 1) }
-
     invariant if level == 0 { is_within_reach(census, finalists) }
 
     open = need - tally.results - tally.under_way
