@@ -2,10 +2,10 @@
 
 ## Open questions
 
-- **Should a place that a waiting retry would fill reopen the levels below?** It does, as the plan
-  is defined. So with two or more finalists, one crash at the last level can lower
-  `finalists_covered` even though the allowance would pay for the retry, and the retry then waits
-  for the other finalists' results.
+- **How should the plan for finalists count withdrawn candidates?** The ticket doesn't say. If the
+  plan ignored withdrawals, a study could finish with budget reserved for a finalist that can never
+  run, against rule 15. So the plan replaces those that it would have relied on, as "Other rules"
+  says. Withdrawing can then raise `reserved` or lower `finalists_covered`.
 
 ## Rules that must always hold
 
@@ -32,6 +32,8 @@
 13. A service that can't save its renewed leases doesn't start.
 14. Only a crash, a lapse or an analyst's change ever lowers `finalists_covered`.
 15. A finished study has at least `finalists_covered` results at its last level, and nothing reserved.
+16. A withdrawn candidate never starts another run, and stays withdrawn.
+17. Withdrawing changes no result, rank or charge.
 
 ## Other rules
 
@@ -47,6 +49,17 @@
   goes to shorter runs that may.
 - A run at a level with an open place may start. Any other must leave `reserved` available, and
   `crash_allowance` on top while the last level has fewer results than `finalists_covered`.
+- A place that a waiting retry would fill is open, and reopens the levels below.
+- The plan counts a withdrawn candidate as set aside if it has no result and no run under way at its
+  level. A withdrawn result that wasn't promoted widens the top share that the plan needs by one, if
+  it ranks ahead of a promotion that the plan has yet to make. A withdrawn candidate's run under way
+  is taken to rank first until its result is in.
+- A withdrawn result keeps its place in the top share, and the next best doesn't inherit it.
+- A withdrawn candidate's run under way goes on. If it crashes, that counts against its machine.
+- A withdrawn candidate is `running` while it has a run under way. Otherwise its reason is
+  `completed` if it has a result at the last level, or else `withdrawn`.
+- A withdrawal's range is checked before its study, so a bad range gets 400 even if there's no such
+  study. A refused request withdraws nobody.
 - A candidate whose run `available` doesn't cover is `out_of_budget`. It's `budget_reserved` only if
   `available` does cover the run. The amount that its explanation says is kept includes the whole
   allowance while that applies, so it can be more than what's available.
@@ -69,8 +82,10 @@
 - In data from before machines could be paused, studies have the default limit and machines' counts
   start at 0. No machine passes over a retry for a crash from back then.
 - In data from before there were finalists, `finalists` and `crash_allowance` are 0.
+- In data from before there were withdrawals, nobody is withdrawn.
 - A reason for stopping is as of now. More results, more candidates, a larger budget, a higher
   `max_crashes` or less kept for finalists can set a stopped candidate, or a finished study, going again.
+  Nothing brings back a withdrawn candidate.
 - A report at or after its run's deadline is refused.
 - An idempotency key lasts a day, and a caller who has 100,000 gets 429 for a new one.
 - A revoked machine's runs hold their effort until their deadlines, and then lapse.
@@ -78,5 +93,5 @@
 - Candidates are numbered from 1, and two with the same settings are two candidates.
 - Nothing is ever deleted.
 - Sizes: 32 levels, an effort of 10^15, a share of one in 2 to 1,000,000, a lease of 366 days,
-  10,000 candidates a request, 64 KiB of settings each, a 4 MiB saved state and a 16 KiB crash
-  message. A request with candidates or a result may have 16 MiB, and any other 64 KiB.
+  10,000 candidates added or withdrawn a request, 64 KiB of settings each, a 4 MiB saved state and a
+  16 KiB crash message. A request with candidates or a result may have 16 MiB, and any other 64 KiB.
