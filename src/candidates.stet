@@ -1,4 +1,4 @@
-// The routes by which analysts add candidates and see how each has fared.
+// The routes by which analysts add and withdraw candidates, and see how each has fared.
 import error
 import json { Json, RawJson }
 import server/http { Created, Reply, Request, Response }
@@ -13,6 +13,10 @@ import ./state { Candidate, database, Level, Number, Place, Result, ResultKey, S
 pub fn add_routes(edit router: http.Router<Text>) {
   router.with(http.Options { max_body: 16 << 20, cpu: 5s }, group => {
     group.write("POST /studies/:id/candidates", add)
+  })
+
+  router.with(http.Options { cpu: 5s }, group => {
+    group.write("POST /studies/:id/withdrawals", withdraw)
   })
 
   router.read("GET /studies/:id/candidates", list)
@@ -35,6 +39,24 @@ fn add(analyst: Analyst, request: Request, id: Str, new: NewCandidates) -> Respo
   })
 }
 
+data Withdrawal is Json { first: Number, last: Number }
+data Withdrawn is Json { withdrawn: Int }
+
+fn withdraw(analyst: Analyst, request: Request, id: Str, range: Withdrawal) -> Response {
+  error.check(1 <= range.first <= range.last, "first must be at least 1, and at most last")
+  error.check(range.last - range.first < 10_000, "a range may have at most 10,000 candidates")
+  database.write(request, analyst, (state, _) => {
+    // Numbers have no gaps, so if the last exists, they all do.
+    _ = error.found(state.candidates.get((id, range.last)))
+    var withdrawn = 0
+    for number in range.first..=range.last {
+      if state.withdraw(id, number) { withdrawn += 1 }
+    }
+
+    http.json_of(200, Withdrawn { withdrawn })
+  })
+}
+
 // `promotion` has the rank that it had then, which later results may have changed.
 data ResultView { level: Level, error: F64, rank: Int, out_of: Int, promotion: PromotionView? }
 data PromotionView { rank: Int, out_of: Int, at: Moment }
@@ -46,6 +68,7 @@ data CandidateView is Json {
   level: Level,
   status: Text,
   reason: ReasonView?,
+  withdrawn: Bool,
   results: List<ResultView>,
 }
 
@@ -71,6 +94,7 @@ fn view_of(
     level: candidate.level,
     status: status.label(),
     reason,
+    withdrawn: candidate.withdrawn,
     results: results.map(((key, result)) => result_view(key, result, state.place(key))),
   }
 }

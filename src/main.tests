@@ -1177,6 +1177,146 @@ test "a leader isn't promoted with what's kept for the finalist" with scenarios 
   })
 }
 
+// ## Withdrawals
+
+fn ask_to_withdraw(study: Str, first: Int, last: Int, caller: TestClient = analyst()) -> Reply {
+  caller.post("{study}/withdrawals", json.object().put("first", first).put("last", last).finish())
+}
+
+// Returns how many weren't already withdrawn.
+fn withdraw(study: Str, first: Int, last: Int) -> Int {
+  reply = ask_to_withdraw(study, first, last)
+  expect reply.status() == 200
+  reply.int_at("withdrawn")
+}
+
+// Returns the candidates that a list of candidates, or of standings, shows as withdrawn.
+fn withdrawn_in(path: Str, field: Str = "number") -> List<Int> {
+  reply = analyst().get(path)
+  var numbers = List<Int>()
+  for i in 0..reply.int_at("items.size") {
+    shown = reply.json_at("items.{i}.withdrawn")
+    expect shown is "true" | "false"
+    if shown == "true" { numbers.push(reply.int_at("items.{i}.{field}")) }
+  }
+
+  numbers
+}
+
+// Returns a candidate's status, or its reason if it has stopped, and whether it's withdrawn.
+fn fate_of(study: Str, number: Int) -> (Text, Bool) {
+  reply = analyst().get("{study}/candidates/{number}")
+  status = reply.text_at("status")
+  word = if status == "stopped" { reply.text_at("reason.code") } else { status }
+  (word, reply.json_at("withdrawn") == "true")
+}
+
+// Returns the path of a small study with ten candidates, and its machine A.
+fn study_of_ten() -> (Text, TestClient) {
+  study = small_study(candidates: 10)
+  (study, enroll(study, "A").0)
+}
+
+test "withdrawn candidates get no first run, and are counted once" with scenarios {
+  with_server(() => {
+    (study, a) = study_of_ten()
+    expect withdraw(study, 2, 4) == 3
+    expect withdraw(study, 4, 5) == 1
+    expect withdraw(study, 4, 5) == 0
+    _ = claim_each(a, [1, 6, 7])
+    for _ in 0..2 {
+      expect reason_for(study, 3) == "withdrawn: An analyst withdrew it, so it gets no more runs."
+      expect fate_of(study, 8) == ("waiting", false)
+      expect withdrawn_in("{study}/candidates") == [2, 3, 4, 5]
+      expect analyst().get(study).int_at("candidates") == 10
+      start([])
+    }
+  })
+}
+
+test "a withdrawal that's refused withdraws nobody" with scenarios {
+  with_server(() => {
+    (study, a) = study_of_ten()
+    (least, most) = (Int.min_value(), Int.max_value())
+    for (first, last) in [(0, 2), (3, 2), (1, 10_001), (1, most), (least, most), (1, least)] {
+      expect ask_to_withdraw(study, first, last).status() == 400
+      expect ask_to_withdraw("/studies/unknown", first, last).status() == 400
+    }
+
+    expect analyst().post("{study}/withdrawals", `{"first":1}`).status() == 400
+    for (first, last) in [(9, 11), (1, 10_000), (most, most)] {
+      expect ask_to_withdraw(study, first, last).status() == 404
+    }
+
+    expect ask_to_withdraw("/studies/unknown", 1, 2).status() == 404
+    for caller in [a, anonymous()] { expect ask_to_withdraw(study, 1, 2, caller).status() == 401 }
+    expect withdrawn_in("{study}/candidates").is_empty()
+  })
+}
+
+test "a withdrawn candidate gets no retry, even if more crashes are allowed" with scenarios {
+  with_server(() => {
+    (study, a) = study_of_ten()
+    _ = crash(a, claim_candidate(a, 1))
+    _ = withdraw(study, 1, 1)
+    _ = claim_candidate(a, 2)
+    expect analyst().patch(study, `{"max_crashes":5}`).status() == 200
+    expect fate_of(study, 1) == ("withdrawn", true)
+    _ = claim_candidate(a, 3)
+    expect spending(study) == (1, 2)
+  })
+}
+
+test "a withdrawn candidate's run goes on, and ends as usual" with scenarios {
+  with_server(() => {
+    (study, a) = study_of_ten()
+    runs = claim_each(a, [1, 2])
+    _ = withdraw(study, 1, 2)
+    for number in 1..=2 { expect fate_of(study, number) == ("running", true) }
+    expect spending(study) == (0, 2)
+    expect a.post("/runs/{runs[0].text_at("id")}/heartbeat", "").status() == 200
+    report_each(a, runs[..1])
+    expect crash(a, runs[1]).status() == 204
+    for number in 1..=2 { expect fate_of(study, number) == ("withdrawn", true) }
+    expect spending(study) == (2, 0) and streaks(study) == [(1, false)]
+    expect ranking(study, 0) == [1] and withdrawn_in("{study}/standings/0", "candidate") == [1]
+    expect analyst().get("{study}/candidates/1/states/0").text_at("state") == "weights of 1 at 0"
+    _ = claim_candidate(a, 3)
+  })
+}
+
+test "a withdrawn leader keeps its rank and isn't promoted, and a finalist stays completed"
+    with scenarios {
+  with_server(() => {
+    (study, a) = study_of_ten()
+    runs = claim_each(a, [1, 2, 3, 4, 5, 6])
+    is_withdrawn_first = each(false, true)
+    if is_withdrawn_first { _ = withdraw(study, 1, 1) }
+    report_each(a, runs)
+    _ = withdraw(study, 1, 1)
+    first = analyst().get("{study}/candidates/1")
+    expect first.int_at("results.0.rank") == 1 and first.int_at("results.0.out_of") == 6
+    report_each(a, claim_each(a, [2], level: 1))
+    _ = withdraw(study, 2, 2)
+    expect fate_of(study, 2) == ("completed", true)
+    expect withdrawn_in("{study}/standings/0", "candidate") == [1, 2]
+    expect analyst().get(study).int_at("levels.0.promoted") == 1
+    _ = claim_each(a, [7])  // Candidate 3 doesn't inherit the leader's place.
+  })
+}
+
+test "a study whose candidates are all withdrawn is finished, until one is added" with scenarios {
+  with_server(() => {
+    (study, a) = study_of_ten()
+    expect withdraw(study, 1, 10) == 10
+    expect analyst().get(study).text_at("status") == "finished" and spending(study) == (0, 0)
+    expect claim_run(a).text_at("study_status") == "finished"
+    add_candidates(study, 1, first: 11)
+    expect analyst().get(study).text_at("status") == "active"
+    _ = claim_candidate(a, 11)
+  })
+}
+
 // ## Data that an earlier version saved
 
 // The store's journal, as written by the last build that kept crash messages in their runs. Its
@@ -1221,6 +1361,15 @@ test "a study in old data keeps nothing for finalists" with scenarios {
     expect asked_in(analyst().get(old_study)) == (0, 0)
     expect plan_of(old_study) == (0, 0, [0, 0])
     expect plan_in(analyst().patch(old_study, `{"finalists":2}`)) == (1, 5, [3, 1])
+  })
+}
+
+test "nobody is withdrawn in old data, and anyone can be" with scenarios {
+  with_old_data(() => {
+    expect withdrawn_in("{old_study}/candidates").is_empty()
+    expect withdraw(old_study, 1, 2) == 2  // One was waiting for a retry, and one was untried.
+    expect fate_of(old_study, 2) == ("withdrawn", true)
+    _ = claim_candidate(with_token("B", old_key_of_b), 3)
   })
 }
 

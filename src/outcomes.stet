@@ -14,7 +14,8 @@ pub fn record_result(edit state: State, run_id: Str, score: Score, saved: SavedS
 
   run = end_run(edit state, run_id, :scored, :scored)
   spec key = (run.study, run.level, score, run.number)
-  state.results.insert((run.study, run.level, score, run.number), Result { run: run_id })
+  barred = state.candidate(run.study, run.number).withdrawn
+  state.results.insert((run.study, run.level, score, run.number), Result { run: run_id, barred })
   state.saved_states.insert((run.study, run.number, run.level), saved)
   prove if is_countable(old state) { stays_covered(old state, state, key.0) } by {
     result_uncovers_nobody(old state, state, run_id, key)

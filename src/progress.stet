@@ -13,6 +13,7 @@ pub type Reason =
   | outranked(Place)
   | too_few_results(Place)
   | crashed
+  | withdrawn
   | out_of_budget(Effort)    // what its next run would cost
   | budget_reserved(Effort)  // the same
 
@@ -27,6 +28,8 @@ pub fn status(
   level = candidate.level
   match candidate.stage {
     :running => :running
+    :scored if level == study.levels.size - 1 => :stopped(:completed)
+    _ if candidate.withdrawn => :stopped(:withdrawn)
     :untried => ready_for(study, reserve, level)
     :crashed => if study.may_retry(candidate) {
       ready_for(study, reserve, level)
@@ -34,7 +37,6 @@ pub fn status(
       :stopped(:crashed)
     }
     :scored => {
-      if level == study.levels.size - 1 { return :stopped(:completed) }
       place = state.place(state.result_key(study_id, number, level))
       if study.top_share(place.out_of) == 0 { return :stopped(:too_few_results(place)) }
       if not study.is_in_top_share(place) { return :stopped(:outranked(place)) }
@@ -63,6 +65,7 @@ pub fn Reason.code(self) -> Text {
     :outranked(_) => "outranked"
     :too_few_results(_) => "too_few_results"
     :crashed => "crashed"
+    :withdrawn => "withdrawn"
     :out_of_budget(_) => "out_of_budget"
     :budget_reserved(_) => "budget_reserved"
   }
@@ -81,6 +84,7 @@ pub fn Reason.explain(self, study: Study, reserve: Reserve, candidate: Candidate
     :crashed =>
       "It crashed {candidate.crashes.with_noun("time", "times")} at level {level}, and has no "
         + "score there."
+    :withdrawn => "An analyst withdrew it, so it gets no more runs."
     :out_of_budget(cost) =>
       "Its next run needs an effort of {cost}, and {study.budget.available()} is available."
     :budget_reserved(cost) =>

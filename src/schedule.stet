@@ -129,7 +129,7 @@ fn first_run(state: State, study_id: Str) -> Job? {
   Job { number, level: 0, kind: :first_run }
 }
 
-// If the best of those who are still at the level below isn't in its top share, none of them is.
+// If the best of those who could leave the level below isn't in its top share, none of them is.
 fn promotion(state: State, study_id: Str, study: Study, level: Level) -> Job? {
   require level > 0
   claim if has_leader(state, study_id, study, level - 1) { result is not none }
@@ -143,7 +143,7 @@ fn promotion(state: State, study_id: Str, study: Study, level: Level) -> Job? {
       and is_next_leader(state, study, key)
   }
 
-  best = state.results.all_with_key(it => it.unpromoted, (study_id, level - 1)).limit(1).keys()
+  best = state.results.all_with_key(it => it.promotable, (study_id, level - 1)).limit(1).keys()
   key = try best.first()
   prove key.0 == study_id and key.1 == level - 1 and is_unpromoted(state, key)
   prove every other: ResultKey {

@@ -17,6 +17,7 @@ data Standing is Json {
   candidate: Number,
   error: F64,
   promoted: Bool,
+  withdrawn: Bool,
   settings: RawJson,
 }
 
@@ -30,6 +31,7 @@ fn list(_: Analyst, request: Request, id: Str, level: Level, wanted: Wanted) -> 
       candidate: key.3,
       error: score.to_error(key.2),
       promoted: result.promotion is not none,
+      withdrawn: state.candidate(id, key.3).withdrawn,
       settings: state.settings_of(id, key.3),
     }))
   })

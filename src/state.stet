@@ -73,18 +73,21 @@ pub type Number = Int
 pub type Stage = untried | running | scored | crashed
 
 // `crashes` counts only those at its current level. `crashed_on` is the machine on which its latest
-// run crashed or lapsed, unless that was before this field was saved.
+// run crashed or lapsed, unless that was before this field was saved. One that's `withdrawn` gets
+// no more runs, whatever its stage.
 pub data Candidate {
   level: Level = 0,
   stage: Stage = :untried,
   crashes: Int = 0,
   crashed_on: Text? = none,
+  withdrawn: Bool = false,
 }
 
 pub data CandidateIndexes { untried: store.Index<Text>, crashed: store.Index<(Text, Level, Int)> }
 
 pub CandidateIndexes is store.Indexes<(Text, Number), Candidate> {
   fn add_keys(edit self, key: (Text, Number), candidate: Candidate) {
+    if candidate.withdrawn { return }
     if candidate.stage is :untried { @untried.add(key.0) }
     if candidate.stage is :crashed { @crashed.add((key.0, candidate.level, candidate.crashes)) }
   }
@@ -159,21 +162,28 @@ pub RunIndexes is store.Indexes<Text, Run> {
 // A tie goes to the candidate that was added first, so it doesn't matter whose machine was faster.
 pub type ResultKey = (Text, Level, Score, Number)
 
-pub data Result { run: Text, promotion: Promotion? = none }
+// It's `barred` if its candidate was withdrawn before it could be promoted. That repeats what the
+// candidate's row says, because an index sees only its own table.
+pub data Result { run: Text, promotion: Promotion? = none, barred: Bool = false }
 
 // When a result took its candidate to the next level, and where it stood then.
 pub data Promotion { place: Place, at: Moment }
 
 pub data ResultIndexes {
   candidate: store.Index<(Text, Number, Level)>,
-  unpromoted: store.Index<(Text, Level)>,
+  promoted: store.Index<(Text, Level)>,
+  promotable: store.Index<(Text, Level)>,
 }
 
 pub ResultIndexes is store.Indexes<ResultKey, Result> {
   fn add_keys(edit self, key: ResultKey, result: Result) {
     (study_id, level, _, number) = key
     @candidate.add_unique((study_id, number, level))
-    if result.promotion is none { @unpromoted.add((study_id, level)) }
+    if result.promotion is not none {
+      @promoted.add((study_id, level))
+    } else if not result.barred {
+      @promotable.add((study_id, level))
+    }
   }
 }
 
@@ -247,6 +257,21 @@ pub fn State.add_candidate(edit self, study_id: Str, settings: Str) {
   number = @candidates.count_under(study_id) + 1
   @candidates.insert((study_id, number), Candidate {})
   @settings.insert((study_id, number), settings)
+}
+
+// Returns false if it was already withdrawn.
+pub fn State.withdraw(edit self, study_id: Str, number: Number) -> Bool {
+  var candidate = @candidate(study_id, number)
+  if candidate.withdrawn { return false }
+  candidate.withdrawn = true
+  @candidates.put((study_id, number), candidate)
+
+  latest = @results.find(it => it.candidate, (study_id, number, candidate.level))
+  if latest is some((key, result)) and result.promotion is none {
+    @results.put(key, Result { ..result, barred: true })
+  }
+
+  true
 }
 
 pub fn State.settings_of(self, study_id: Str, number: Number) -> RawJson {

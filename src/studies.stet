@@ -100,7 +100,7 @@ fn level_view(state: State, id: Str, study: Study, plan: Plan, level: Level) -> 
   LevelView {
     total_effort: study.levels[level],
     results,
-    promoted: results - state.results.count_by(it => it.unpromoted, (id, level)),
+    promoted: state.results.count_by(it => it.promoted, (id, level)),
     spent: state.runs.sum_by(it => it.spent, (id, level)),
     open_places: plan.open_places[level],
     leader: best.first().map(key => Leader { candidate: key.3, error: score.to_error(key.2) }),
