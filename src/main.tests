@@ -1305,6 +1305,33 @@ test "a withdrawn leader keeps its rank and isn't promoted, and a finalist stays
   })
 }
 
+test "a claim that races two withdrawals starts its run before them, or not at all" with scenarios {
+  with_server(() => {
+    (study, a) = study_of_ten()
+    report_each(a, claim_each(a, [1, 2, 3]))
+    replies = simulate(only: [], () => tasks.map_index(3, i => {
+      if i == 0 { claim_run(a) } else { ask_to_withdraw(study, 1, 4) }
+    }))
+
+    expect replies[1..].map(reply => reply.int_at("withdrawn")).sorted() == [0, 4]
+    job = job_of(replies[0])
+    expect job is (1, 1) | (5, 0)
+    expect fate_of(study, 1) == (if job.0 == 1 { "running" } else { "withdrawn" }, true)
+  })
+}
+
+test "whatever fails, a withdrawal is saved whole or not at all" with scenarios {
+  set_time_limit(120s)
+  with_server(() => {
+    (study, a) = study_of_ten()
+    report_each(a, claim_each(a, [1, 2, 3]))
+    reply = simulate(() => analyst().post("{study}/withdrawals", `{"first":1,"last":4}`))
+    saved = withdrawn_in("{study}/candidates")
+    expect saved == [1, 2, 3, 4] or (saved.is_empty() and reply.end is not :status(200))
+    expect job_of(claim_run(a)) == if saved.is_empty() { (1, 1) } else { (5, 0) }
+  })
+}
+
 test "a study whose candidates are all withdrawn is finished, until one is added" with scenarios {
   with_server(() => {
     (study, a) = study_of_ten()

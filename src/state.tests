@@ -400,6 +400,52 @@ test "a machine isn't moved, removed or given its key back" {
   }) == rule
 }
 
+test "a withdrawn candidate can't start a first run, a retry or a longer run" {
+  rule = "a withdrawn candidate never starts a run"
+  var before = midway()
+  outcomes.record_crash(edit before, "r3", used: 1, message: "")
+  for number in 1..=4 { expect before.withdraw("s", number) }
+  number = each(1, 3, 4)
+  expect broken_by(before, state => {
+    // The scheduler isn't told of this one's withdrawal.
+    _ = state.candidates.update(("s", number), it => { it.withdrawn = false })
+    _ = state.results.update(("s", 0, number, number), it => { it.barred = false })
+    start_next(edit state)
+    _ = state.candidates.update(("s", number), it => { it.withdrawn = true })
+  }) == rule
+}
+
+test "a withdrawal is final" {
+  var before = midway()
+  expect before.withdraw("s", 4)
+  expect broken_by(before, state => state.candidates.put(("s", 4), Candidate {}))
+    == "a withdrawn candidate stays withdrawn"
+}
+
+test "a withdrawal can't end a run, or move a rank or the budget" {
+  rule = "withdrawing changes no result, rank or charge"
+  expect broken_by(midway(), state => {
+    for number in 1..=4 { expect state.withdraw("s", number) }
+  }) == ""
+
+  expect broken_by(midway(), state => {
+    expect state.withdraw("s", 3)
+    outcomes.record_crash(edit state, "r3", used: 0, message: "")
+  }) == rule
+
+  expect broken_by(midway(), state => {
+    expect state.withdraw("s", 1)
+    _ = state.studies.update("s", study => { expect study.budget.set_limit(21) })
+  }) == rule
+
+  var before = midway()
+  before.results.remove(("s", 0, 1, 1))
+  expect broken_by(before, state => {
+    expect state.withdraw("s", 2)
+    state.results.insert(("s", 0, 1, 1), Result { run: "r1" })
+  }) == rule
+}
+
 test reaches_level {
   [1, 3, 9], 0, 1 => true
   [1, 3, 9], 2, 6 => true

@@ -294,6 +294,35 @@ pub State is saved_state.Stored {
 
     tx.guard_rule("only a promoted candidate gets a longer run", longer_runs_are_earned)
 
+    none_start_withdrawn = runs.all_changes(before.runs, (_, was, now) => {
+      run = added(was, now) else return true
+      candidate = candidates.get((run.study, run.number)) else return false
+      not candidate.withdrawn
+    })
+
+    tx.guard_rule("a withdrawn candidate never starts a run", none_start_withdrawn)
+
+    withdrawals_are_final = candidates.all_changes(before.candidates, (_, was, now) => {
+      was?.withdrawn != true or now?.withdrawn == true
+    })
+
+    kept_withdrawals_are_final =
+      tx.keeps_rule("a withdrawn candidate stays withdrawn", withdrawals_are_final)
+    proved require kept_withdrawals_are_final
+
+    nobody_is_withdrawn = candidates.all_changes(before.candidates, (_, was, now) => {
+      was?.withdrawn == true or now?.withdrawn != true
+    })
+
+    // A result's key has its error, and the keys alone decide the ranks.
+    withdrawals_leave_the_record = nobody_is_withdrawn
+      or (no_run_changed
+        and studies.all_changes(before.studies, (_, _, _) => false)
+        and results.all_changes(before.results, (_, was, now) => is_only_barred(was, now)))
+    kept_withdrawals_leave_the_record =
+      tx.keeps_rule("withdrawing changes no result, rank or charge", withdrawals_leave_the_record)
+    proved require kept_withdrawals_leave_the_record
+
     states_are_fixed = saved_states.all_old_rows(before.saved_states, _ => false)
     kept_states_are_fixed =
       tx.keeps_rule("a saved state is never changed or removed", states_are_fixed)
@@ -310,6 +339,7 @@ pub State is saved_state.Stored {
       proved require if before.is_consistent() { crashes_are_counted }
       proved require if before.is_consistent() { crashes_await_retries }
       proved require if before.is_consistent() { longer_runs_are_earned }
+      proved require if before.is_consistent() { none_start_withdrawn }
     }
   }
 }
@@ -360,6 +390,11 @@ fn keeps_terms(was: Run?, now: Run?) -> Bool {
   earlier = was else return true
   later = now else return false
   later == Run { ..earlier, deadline: later.deadline, outcome: later.outcome }
+}
+
+fn is_only_barred(was: Result?, now: Result?) -> Bool {
+  earlier = was else return false
+  now == Result { ..earlier, barred: true }
 }
 
 fn counts_crashes(was: Candidate?, now: Candidate?) -> Bool {
