@@ -1344,6 +1344,34 @@ test "a study whose candidates are all withdrawn is finished, until one is added
   })
 }
 
+test "a plan can't count on untried candidates that are withdrawn" with scenarios {
+  with_server(() => {
+    (study, a) = finalist_study(budget: 50)
+    _ = withdraw(study, 1, 7)
+    expect plan_of(study) == (1, 5, [3, 1])
+    _ = withdraw(study, 8, 8)
+    expect plan_of(study) == (0, 0, [0, 0])
+    work_to_the_end(a, number => F64(number))
+    expect plan_of(study) == (0, 0, [0, 0])
+    add_candidates(study, 1, first: 11)
+    expect plan_of(study) == (1, 3, [1, 1])
+  })
+}
+
+test "a finalist that's withdrawn and has crashed is replaced, and counted once" with scenarios {
+  with_server(() => {
+    (study, a) = finalist_study(budget: 8, [("max_crashes", each(1, 3))])
+    report_each(a, claim_each(a, [1, 2, 3]))
+    run = claim_each(a, [1], level: 1)[0]
+    _ = withdraw(study, 1, 1)
+    expect plan_of(study) == (1, 0, [0, 0])
+    _ = crash(a, run, `{"effort_used":0}`)
+    expect plan_of(study) == (1, 5, [3, 1])
+    work_to_the_end(a, number => F64(number))
+    expect ranking(study, 1) == [2] and plan_of(study) == (1, 0, [0, 0])
+  })
+}
+
 // ## Data that an earlier version saved
 
 // The store's journal, as written by the last build that kept crash messages in their runs. Its

@@ -57,7 +57,8 @@ pub fn reserve_of(state: State, study_id: Str, study: Study) -> Reserve {
 // The store counts no further than 1 << 50.
 type Count = Int where 0 <= it < 1 << 50
 
-// `cost` is that of one run, and `set_aside` counts the candidates that crashed too often here.
+// `cost` is that of one run. `set_aside` counts the candidates that will get no result here,
+// because they crashed too often or were withdrawn.
 data Tally { cost: Effort, results: Size, under_way: Size, set_aside: Size }
 
 // All that a plan depends on.
@@ -82,7 +83,8 @@ fn tally_of(state: State, study_id: Str, study: Study, level: Level) -> Tally {
     cost: study.cost(level),
     results: count_results(state, study_id, level),
     under_way: count_under_way(state, study_id, level),
-    set_aside: count_set_aside(state, study_id, study.max_crashes, level),
+    set_aside: count_crashed_out(state, study_id, study.max_crashes, level)
+      + count_dropped(state, study_id, level),
   }
 }
 
@@ -122,9 +124,13 @@ fn count_under_way(state: State, study_id: Str, level: Level) -> Size {
   rows.count()
 }
 
+fn count_dropped(state: State, study_id: Str, level: Level) -> Size {
+  state.candidates.count_by(it => it.dropped, (study_id, level))
+}
+
 // A proof can follow the store's count of one index key, but not of a range. So this takes a step
 // for each different number of crashes. There's just one, unless `max_crashes` has been lowered.
-fn count_set_aside(state: State, study_id: Str, max_crashes: Int, level: Level) -> Count {
+fn count_crashed_out(state: State, study_id: Str, max_crashes: Int, level: Level) -> Count {
   claim result == set_aside_at(state, study_id, max_crashes, level).size()
 
   var count: Count = 0, least = max_crashes

@@ -83,13 +83,21 @@ pub data Candidate {
   withdrawn: Bool = false,
 }
 
-pub data CandidateIndexes { untried: store.Index<Text>, crashed: store.Index<(Text, Level, Int)> }
+// `dropped` has those that were withdrawn, and will never have a result at their level.
+pub data CandidateIndexes {
+  untried: store.Index<Text>,
+  crashed: store.Index<(Text, Level, Int)>,
+  dropped: store.Index<(Text, Level)>,
+}
 
 pub CandidateIndexes is store.Indexes<(Text, Number), Candidate> {
   fn add_keys(edit self, key: (Text, Number), candidate: Candidate) {
-    if candidate.withdrawn { return }
-    if candidate.stage is :untried { @untried.add(key.0) }
-    if candidate.stage is :crashed { @crashed.add((key.0, candidate.level, candidate.crashes)) }
+    if candidate.withdrawn {
+      if candidate.stage is :untried | :crashed { @dropped.add((key.0, candidate.level)) }
+    } else {
+      if candidate.stage is :untried { @untried.add(key.0) }
+      if candidate.stage is :crashed { @crashed.add((key.0, candidate.level, candidate.crashes)) }
+    }
   }
 }
 
