@@ -1372,6 +1372,43 @@ test "a finalist that's withdrawn and has crashed is replaced, and counted once"
   })
 }
 
+test "a withdrawn leader opens places for its successor, or puts the plan out of reach"
+    with scenarios {
+  with_server(() => {
+    (study, a) = finalist_study(budget: 7)
+    report_each(a, claim_each(a, [1, 2, 3]))
+    _ = withdraw(study, 1, 1)
+    expect plan_of(study) == (0, 0, [0, 0])
+    expect plan_in(analyst().patch(study, `{"budget":8}`)) == (1, 5, [3, 1])
+    work_to_the_end(a, number => F64(number))
+    expect ranking(study, 1) == [2] and plan_of(study) == (1, 0, [0, 0])
+  })
+}
+
+test "withdrawing results that are in nobody's way leaves the plan as it was" with scenarios {
+  with_server(() => {
+    (study, a) = finalist_study(budget: 6)
+    report_each(a, claim_each(a, [1, 2, 3, 4]))
+    _ = withdraw(study, 2, 10)
+    expect plan_of(study) == (1, 2, [0, 1])
+    report_each(a, claim_each(a, [1], level: 1))
+  })
+}
+
+test "a withdrawn candidate's run is taken to rank first, so its result uncovers nobody"
+    with scenarios {
+  with_server(() => {
+    (study, a) = finalist_study(budget: 8)
+    runs = claim_each(a, [1, 2, 3])
+    report_each(a, runs[..2])
+    _ = withdraw(study, 3, 3)
+    expect plan_of(study) == (1, 5, [3, 1])
+    is_best = each(false, true)
+    expect report(a, runs[2], if is_best { 0.5 } else { 3.0 }).status() == 204
+    expect plan_of(study) == if is_best { (1, 5, [3, 1]) } else { (1, 2, [0, 1]) }
+  })
+}
+
 // ## Data that an earlier version saved
 
 // The store's journal, as written by the last build that kept crash messages in their runs. Its

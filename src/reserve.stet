@@ -4,6 +4,7 @@ part reserve_proofs, reserve_spec
 
 import server/store
 import ./budget { Effort }
+import ./obstacles { count_obstacles }
 import ./schedule { is_idle, is_under_way }
 import ./state {
   Candidate, Finalists, Level, Number, OneIn, reaches_level, Result, ResultKey, Run, State, Study,
@@ -61,8 +62,15 @@ type Count = Int where 0 <= it < 1 << 50
 // because they crashed too often or were withdrawn.
 data Tally { cost: Effort, results: Size, under_way: Size, set_aside: Size }
 
-// All that a plan depends on.
-data Census { levels: List<Tally>, candidates: Size, promote_one_in: OneIn, available: Effort }
+// All that a plan depends on. Its obstacles differ with its size, so they're counted from `state`.
+data Census {
+  levels: List<Tally>,
+  candidates: Size,
+  promote_one_in: OneIn,
+  available: Effort,
+  state: read State,
+  study_id: Str,
+}
 
 // The store makes each of these counts without visiting the rows.
 fn census_of(state: State, study_id: Str, study: Study) -> Census {
@@ -73,6 +81,8 @@ fn census_of(state: State, study_id: Str, study: Study) -> Census {
     candidates: count_candidates(state, study_id),
     promote_one_in: study.promote_one_in,
     available: study.budget.available(),
+    state,
+    study_id,
   }
 }
 
@@ -248,8 +258,12 @@ fn plan_for(census: Census, finalists: Finalists) -> Plan? {
     cost += Int(open * tally.cost)
 
     entrants = need + tally.set_aside
-    if level == 0 and entrants > census.candidates { return none }
-    need = entrants * census.promote_one_in
+    if level > 0 {
+      obstacles = count_obstacles(census.state, census.study_id, level - 1, Int(entrants))
+      need = (entrants + obstacles) * census.promote_one_in
+    } else if entrants > census.candidates {
+      return none
+    }
   }
 
   Plan { finalists, open_places, cost }

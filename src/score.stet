@@ -1,7 +1,7 @@
 // A model's error, as an integer that sorts as the error does, so that an index can rank by it.
 
 const sign_bit: u64 = 1 << 63
-const infinity = 0x7FF0_0000_0000_0000
+pub const infinity = 0x7FF0_0000_0000_0000
 
 // Lower is better. It's the bits of the error's magnitude, with the error's sign, so 0 and -0 tie.
 pub type Score = Int where -infinity < it < infinity

@@ -88,12 +88,14 @@ pub data CandidateIndexes {
   untried: store.Index<Text>,
   crashed: store.Index<(Text, Level, Int)>,
   dropped: store.Index<(Text, Level)>,
+  withdrawn_running: store.Index<(Text, Level)>,
 }
 
 pub CandidateIndexes is store.Indexes<(Text, Number), Candidate> {
   fn add_keys(edit self, key: (Text, Number), candidate: Candidate) {
     if candidate.withdrawn {
       if candidate.stage is :untried | :crashed { @dropped.add((key.0, candidate.level)) }
+      if candidate.stage is :running { @withdrawn_running.add((key.0, candidate.level)) }
     } else {
       if candidate.stage is :untried { @untried.add(key.0) }
       if candidate.stage is :crashed { @crashed.add((key.0, candidate.level, candidate.crashes)) }
@@ -180,6 +182,7 @@ pub data Promotion { place: Place, at: Moment }
 pub data ResultIndexes {
   candidate: store.Index<(Text, Number, Level)>,
   promoted: store.Index<(Text, Level)>,
+  barred: store.Index<(Text, Level)>,
   promotable: store.Index<(Text, Level)>,
 }
 
@@ -189,7 +192,9 @@ pub ResultIndexes is store.Indexes<ResultKey, Result> {
     @candidate.add_unique((study_id, number, level))
     if result.promotion is not none {
       @promoted.add((study_id, level))
-    } else if not result.barred {
+    } else if result.barred {
+      @barred.add((study_id, level))
+    } else {
       @promotable.add((study_id, level))
     }
   }
