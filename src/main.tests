@@ -1590,6 +1590,11 @@ fn amend_in_both(study: Str, edit model: Model, edit rng: random.Rng) {
   expect analyst().patch(study, body).status() == if is_allowed { 200 } else { 409 }
 }
 
+fn withdraw_in_both(study: Str, edit model: Model, edit rng: random.Rng) {
+  (first, last) = model.draw_range(edit rng)
+  expect withdraw(study, first, last) == model.withdraw(first, last)
+}
+
 fn resume_some(paths: [Text], edit model: Model, edit rng: random.Rng) {
   for machine, path in paths {
     if rng.below(4) > 0 { continue }
@@ -1603,7 +1608,13 @@ fn expect_agreement(study: Str, model: Model) {
     == List.filled_by(model.machines(), i => (model.crashes_in_a_row[i], model.is_paused(i)))
   expect (analyst().get(study).text_at("status") == "finished") == model.is_finished()
   expect spending(study) == (model.spent(), model.claimed())
-  for level in 0..model.costs.size { expect ranking(study, level) == model.ranking(level) }
+  for level in 0..model.costs.size {
+    expect ranking(study, level) == model.ranking(level)
+    expect withdrawn_in("{study}/standings/{level}", "candidate")
+      == model.ranking(level).filter(number => model.withdrawn.has(number))
+  }
+
+  expect withdrawn_in("{study}/candidates") == model.withdrawn.keys().sorted()
   plan = model.plan()
   expect plan_of(study) == (plan.finalists, plan.cost, plan.open_places)
   standings = model.standings()
@@ -1632,6 +1643,7 @@ test "the replies agree with a plain model" (seed: u64) with scenarios {
 
       for _ in 0..rng.below(8) { claim_in_both(machines, edit model, edit rng) }
       if rng.below(4) == 0 { amend_in_both(study, edit model, edit rng) }
+      if rng.below(6) == 0 { withdraw_in_both(study, edit model, edit rng) }
       pass_a_lease(machines, edit model, edit rng)
       resume_some(paths, edit model, edit rng)
       if rng.below(8) == 0 {

@@ -1,5 +1,5 @@
-// A slow model of one study, which keeps only its plan, a list of attempts and a count for each
-// machine, and works everything else out from those. It calls none of the real code.
+// A slow model of one study, which keeps only its plan, a list of attempts, who's withdrawn and a
+// count for each machine, and works everything else out from those. It calls none of the real code.
 import random
 
 pub type Ending = under_way | error(Int) | crash(Int) | lapse
@@ -16,6 +16,7 @@ pub data Model {
   crash_allowance: Int,
   candidates: Int = 0,
   attempts: List<Attempt> = [],
+  withdrawn: Set<Int> = Set(),
 }
 
 // A longer run may cost less than a shorter one, as it does with the levels [4, 5].
@@ -59,6 +60,26 @@ pub fn Model.end(edit self, id: Str, ending: Ending) {
   @attempts[index].ending = ending
   machine = @attempts[index].machine
   if ending is :error(_) { @crashes_in_a_row[machine] = 0 } else { @crashes_in_a_row[machine] += 1 }
+}
+
+// Returns the first and last of up to three candidates. Most begin at one that has had a run.
+pub fn Model.draw_range(self, edit rng: random.Rng) -> (Int, Int) {
+  require @candidates > 0
+
+  first = if @attempts.is_empty() or rng.below(4) == 0 {
+    1 + rng.below(@candidates)
+  } else {
+    @attempts[rng.below(@attempts.size)].number
+  }
+
+  (first, min(first + rng.below(3), @candidates))
+}
+
+// Returns how many weren't already withdrawn.
+pub fn Model.withdraw(edit self, first: Int, last: Int) -> Int {
+  already = @withdrawn.size
+  for number in first..=last { @withdrawn.add(number) }
+  @withdrawn.size - already
 }
 
 // Half of all runs fail. There are few different errors, so ties are common.
@@ -116,6 +137,11 @@ pub fn Model.ranking(self, level: Int) -> List<Int> {
 fn Model.standing(self, number: Int) -> (Text, Int) {
   own = @attempts.filter(attempt => attempt.number == number)
   var level = 0
+  if @withdrawn.has(number) and not own.any(attempt => attempt.ending is :under_way) {
+    has_completed = @ranking(@costs.size - 1).has(number)
+    return (if has_completed { "completed" } else { "withdrawn" }, own.last()?.level else 0)
+  }
+
   if own.last() is some(latest) {
     level = latest.level
     match latest.ending {
@@ -147,17 +173,40 @@ fn Model.plan_for(self, finalists: Int) -> Plan? {
     under_way = @under_way().count(attempt => attempt.level == level)
     open_places[level] = max(needs[level] - @ranking(level).size - under_way, 0)
     if level > 0 and open_places[level] > 0 {
-      needs[level - 1] = @one_in * (needs[level] + set_aside_at(standings, level))
+      entrants = needs[level] + @set_aside_at(standings, level)
+      needs[level - 1] = @one_in * (entrants + @in_the_way(level - 1, entrants))
     }
   }
 
   cost = List.filled_by(@costs.size, level => open_places[level] * @costs[level]).sum()
-  has_candidates = open_places[0] == 0 or @candidates >= needs[0] + set_aside_at(standings, 0)
+  has_candidates = open_places[0] == 0 or @candidates >= needs[0] + @set_aside_at(standings, 0)
   if cost <= @available() and has_candidates { Plan { finalists, open_places, cost } } else { none }
 }
 
-fn set_aside_at(standings: [(Text, Int)], level: Int) -> Int {
-  standings.count(standing => standing.0 == "crashed" and standing.1 == level)
+// Those that have stopped at this level with no result there.
+fn Model.set_aside_at(self, standings: [(Text, Int)], level: Int) -> Int {
+  ranking = @ranking(level)
+  var count = 0
+  for i, (status, at) in standings {
+    if status is "crashed" | "withdrawn" and at == level and not ranking.has(i + 1) { count += 1 }
+  }
+
+  count
+}
+
+// Promotes from this level in order of rank until `entrants` have left it, and counts the withdrawn
+// candidates that it passes. Their runs under way come first.
+fn Model.in_the_way(self, level: Int, entrants: Int) -> Int {
+  var promoted = Set.of(@attempts.filter(it => it.level == level + 1).map(it => it.number))
+  running = @under_way().filter(it => it.level == level and @withdrawn.has(it.number))
+  var passed = 0
+  for number in running.map(it => it.number) + @ranking(level) {
+    if promoted.size >= entrants { break }
+    if promoted.has(number) { continue }
+    if @withdrawn.has(number) { passed += 1 } else { promoted.add(number) }
+  }
+
+  passed
 }
 
 // The plan for `finalists_covered`.

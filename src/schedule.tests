@@ -59,7 +59,7 @@ fn record_ending(edit state: State, attempt: Attempt, ending: Ending) {
 }
 
 fn step_in_both(edit state: State, study_id: Str, edit model: Model, edit rng: random.Rng) {
-  match rng.below(17) {
+  match rng.below(18) {
     0 => {
       limit = model.draw_budget(edit rng)
       is_allowed = model.set_budget(limit)
@@ -82,6 +82,7 @@ fn step_in_both(edit state: State, study_id: Str, edit model: Model, edit rng: r
         it.crash_allowance = model.crash_allowance
       })
     }
+    11 => if model.candidates > 0 { withdraw_in_both(edit state, study_id, edit model, edit rng) }
     else => for attempt in model.under_way() {
       if rng.below(2) == 0 {
         ending = draw_ending(edit rng, model.costs[attempt.level])
@@ -97,6 +98,13 @@ fn step_in_both(edit state: State, study_id: Str, edit model: Model, edit rng: r
 fn add_in_both(edit state: State, study_id: Str, edit model: Model, count: Int) {
   model.candidates += count
   for _ in 0..count { state.add_candidate(study_id, `{}`) }
+}
+
+fn withdraw_in_both(edit state: State, study_id: Str, edit model: Model, edit rng: random.Rng) {
+  (first, last) = model.draw_range(edit rng)
+  for number in first..=last {
+    expect state.withdraw(study_id, number) == (model.withdraw(number, number) == 1)
+  }
 }
 
 fn expect_agreement(state: State, study_id: Str, model: Model) {
@@ -145,14 +153,19 @@ test "jobs, spending and reasons agree with a plain model" (seed: u64) {
 }
 
 // Random steps seldom take a study with several levels to its end, so this one does. Its budget is
-// close to the plan's cost, and in half of the studies a few runs fail.
-test "a study finishes the finalists that were covered after its last crash" (seed: u64) {
+// close to the plan's cost, and in half of the studies a few runs fail. In half, a few candidates
+// are withdrawn, and there's some more of both budget and candidates to replace them.
+test "a study finishes the finalists that were covered after its last crash or withdrawal" (
+  seed: u64,
+) {
   set_time_limit(120s)
   var rng = random.new(seed), state = State()
   var model = Model { ..Model.draw(edit rng), finalists: 1 + rng.below(2), budget: 10_000 }
   model.candidates = model.finalists * model.one_in.pow(model.costs.size - 1)
-  model.budget = model.plan().cost + rng.below(20)
-  count = replace(edit model.candidates, 0) + rng.below(10)
+  var withdrawals_left = max(rng.below(8) - 3, 0)
+  spare = if withdrawals_left > 0 { 1 + rng.below(3) } else { 1 }
+  model.budget = spare * model.plan().cost + rng.below(20)
+  count = spare * replace(edit model.candidates, 0) + rng.below(10)
   add_study(edit state, "s", model)
   add_in_both(edit state, "s", edit model, count)
 
@@ -162,7 +175,14 @@ test "a study finishes the finalists that were covered after its last crash" (se
       machine = rng.below(model.machines())
       id = "run{model.attempts.size}"
       run = start_run(edit state, id, "s", machine_id("s", machine), Moment.epoch()) else continue
+      expect not model.withdrawn.has(run.number)
       model.attempts.push(Attempt { id, number: run.number, level: run.level, machine })
+    }
+
+    if withdrawals_left > 0 and rng.below(3) == 0 {
+      withdraw_in_both(edit state, "s", edit model, edit rng)
+      withdrawals_left -= 1
+      promised = finalists_covered(state, "s")
     }
 
     for attempt in model.under_way() {
