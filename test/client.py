@@ -1,5 +1,5 @@
 """What the scripts share: starting the built server, and calling it as an analyst or a machine."""
-import http.client, json, os, random, subprocess, time
+import http.client, json, os, random, statistics, subprocess, time
 
 TOKEN = "a-long-token-for-this-script"
 
@@ -56,3 +56,12 @@ def work(study, seed, crash_rate=0.05):
         else:
             error = run["settings"]["quality"] + rng.random() / run["total_effort"]
             call("POST", f"/runs/{run['id']}/result", {"error": error, "state": "weights"}, key)
+
+
+def median_claim_seconds(key):
+    seconds = []
+    for _ in range(101):
+        began = time.monotonic()
+        assert "id" in call("POST", "/runs", token=key)
+        seconds.append(time.monotonic() - began)
+    return statistics.median(seconds)

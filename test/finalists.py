@@ -1,9 +1,9 @@
 #!/usr/bin/env python3
 """Runs the built server on studies that have finalists, with 20 machines at once and with 100,000
 candidates."""
-import random, statistics, time
+import random
 from concurrent.futures import ThreadPoolExecutor
-from client import call, enroll, new_study, start, work
+from client import call, enroll, median_claim_seconds, new_study, start, work
 
 
 def finalists_finish():
@@ -30,15 +30,6 @@ def claims_stay_quick():
         assert call("PATCH", study, {"finalists": 10**6})["finalists_covered"] == covered
         assert median_claim_seconds(key) < 5 * without + 0.01
         assert len(call("GET", study + "/candidates?limit=1000")["items"]) == 1000
-
-
-def median_claim_seconds(key):
-    seconds = []
-    for _ in range(101):
-        began = time.monotonic()
-        assert "id" in call("POST", "/runs", token=key)
-        seconds.append(time.monotonic() - began)
-    return statistics.median(seconds)
 
 
 server = start()
