@@ -4,6 +4,12 @@ import server/store
 import ./score
 import ./state { Level, ResultKey, State }
 
+// Most studies have none at any level, and needn't count them for each plan that's tried.
+pub fn may_have_obstacles(state: State, study_id: Str) -> Bool {
+  state.candidates.all_by(it => it.withdrawn_running).under(study_id).count() > 0
+    or state.results.all_by(it => it.barred).under(study_id).count() > 0
+}
+
 // How many withdrawn candidates could be in the way, if this level is to promote `entrants` in all.
 // A run under way might come first, so it's counted, or its result could uncover a finalist.
 pub fn count_obstacles(state: State, study_id: Str, level: Level, entrants: Int) -> Int {

@@ -4,7 +4,7 @@ part reserve_proofs, reserve_spec
 
 import server/store
 import ./budget { Effort }
-import ./obstacles { count_obstacles }
+import ./obstacles { count_obstacles, may_have_obstacles }
 import ./schedule { is_idle, is_under_way }
 import ./state {
   Candidate, Finalists, Level, Number, OneIn, reaches_level, Result, ResultKey, Run, State, Study,
@@ -68,8 +68,13 @@ data Census {
   candidates: Size,
   promote_one_in: OneIn,
   available: Effort,
+  may_have_obstacles: Bool,
   state: read State,
   study_id: Str,
+}
+
+fn Census.obstacles(self, level: Level, entrants: Int) -> Int {
+  if @may_have_obstacles { count_obstacles(@state, @study_id, level, entrants) } else { 0 }
 }
 
 // The store makes each of these counts without visiting the rows.
@@ -81,6 +86,7 @@ fn census_of(state: State, study_id: Str, study: Study) -> Census {
     candidates: count_candidates(state, study_id),
     promote_one_in: study.promote_one_in,
     available: study.budget.available(),
+    may_have_obstacles: may_have_obstacles(state, study_id),
     state,
     study_id,
   }
@@ -259,8 +265,7 @@ fn plan_for(census: Census, finalists: Finalists) -> Plan? {
 
     entrants = need + tally.set_aside
     if level > 0 {
-      obstacles = count_obstacles(census.state, census.study_id, level - 1, Int(entrants))
-      need = (entrants + obstacles) * census.promote_one_in
+      need = (entrants + census.obstacles(level - 1, Int(entrants))) * census.promote_one_in
     } else if entrants > census.candidates {
       return none
     }
