@@ -52,8 +52,8 @@
 - A place that a waiting retry would fill is open, and reopens the levels below.
 - The plan counts a withdrawn candidate as set aside if it has no result and no run under way at its
   level. A withdrawn result that wasn't promoted widens the top share that the plan needs by one, if
-  it ranks ahead of a promotion that the plan has yet to make. A withdrawn candidate's run under way
-  is taken to rank first until its result is in.
+  it ranks within that share. A withdrawn candidate's run under way is taken to rank first until its
+  result is in.
 - A withdrawn result keeps its place in the top share, and the next best doesn't inherit it.
 - A withdrawn candidate's run under way goes on. If it crashes, that counts against its machine.
 - A withdrawn candidate is `running` while it has a run under way. Otherwise its reason is

@@ -194,16 +194,15 @@ fn Model.set_aside_at(self, standings: [(Text, Int)], level: Int) -> Int {
   count
 }
 
-// Promotes from this level in order of rank until `entrants` have left it, and counts the withdrawn
-// candidates that it passes. Their runs under way come first.
+// Goes down this level's ranks until it has found `entrants` that have been promoted or can be, and
+// counts the withdrawn candidates that it passes. Their runs under way come first.
 fn Model.in_the_way(self, level: Int, entrants: Int) -> Int {
-  var promoted = Set.of(@attempts.filter(it => it.level == level + 1).map(it => it.number))
   running = @under_way().filter(it => it.level == level and @withdrawn.has(it.number))
-  var passed = 0
+  var found = 0, passed = 0
   for number in running.map(it => it.number) + @ranking(level) {
-    if promoted.size >= entrants { break }
-    if promoted.has(number) { continue }
-    if @withdrawn.has(number) { passed += 1 } else { promoted.add(number) }
+    if found == entrants { break }
+    was_promoted = @attempts.any(it => it.number == number and it.level > level)
+    if was_promoted or not @withdrawn.has(number) { found += 1 } else { passed += 1 }
   }
 
   passed

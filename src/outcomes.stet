@@ -2,7 +2,7 @@
 import ./budget { Effort }
 import ./reserve { is_countable, result_uncovers_nobody, stays_covered }
 import ./score { Score }
-import ./state { Crash, CrashMessage, Outcome, Result, Run, SavedState, Stage, State }
+import ./state { Crash, CrashMessage, Outcome, Result, ResultKey, Run, SavedState, Stage, State }
 
 pub fn record_result(edit state: State, run_id: Str, score: Score, saved: SavedState) {
   claim if (old state).is_consistent() { state.is_consistent() }
@@ -13,9 +13,10 @@ pub fn record_result(edit state: State, run_id: Str, score: Score, saved: SavedS
   }
 
   run = end_run(edit state, run_id, :scored, :scored)
-  spec key = (run.study, run.level, score, run.number)
+  key: ResultKey = (run.study, run.level, score, run.number)
   barred = state.candidate(run.study, run.number).withdrawn
-  state.results.insert((run.study, run.level, score, run.number), Result { run: run_id, barred })
+  state.results.insert(key, Result { run: run_id, barred })
+  if barred { state.barred.insert(key, ()) }
   state.saved_states.insert((run.study, run.number, run.level), saved)
   prove if is_countable(old state) { stays_covered(old state, state, key.0) } by {
     result_uncovers_nobody(old state, state, run_id, key)

@@ -4,7 +4,7 @@ part reserve_proofs, reserve_spec
 
 import server/store
 import ./budget { Effort }
-import ./obstacles { count_obstacles, may_have_obstacles }
+import ./obstacles { count_obstacles }
 import ./schedule { is_idle, is_under_way }
 import ./state {
   Candidate, Finalists, Level, Number, OneIn, reaches_level, Result, ResultKey, Run, State, Study,
@@ -68,13 +68,14 @@ data Census {
   candidates: Size,
   promote_one_in: OneIn,
   available: Effort,
-  may_have_obstacles: Bool,
+  has_withdrawals: Bool,
   state: read State,
   study_id: Str,
 }
 
+// Most studies have none, and needn't count them for each plan that's tried.
 fn Census.obstacles(self, level: Level, entrants: Int) -> Int {
-  if @may_have_obstacles { count_obstacles(@state, @study_id, level, entrants) } else { 0 }
+  if @has_withdrawals { count_obstacles(@state, @study_id, level, entrants) } else { 0 }
 }
 
 // The store makes each of these counts without visiting the rows.
@@ -86,7 +87,7 @@ fn census_of(state: State, study_id: Str, study: Study) -> Census {
     candidates: count_candidates(state, study_id),
     promote_one_in: study.promote_one_in,
     available: study.budget.available(),
-    may_have_obstacles: may_have_obstacles(state, study_id),
+    has_withdrawals: state.candidates.count_by(it => it.withdrawn, study_id) > 0,
     state,
     study_id,
   }

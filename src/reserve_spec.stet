@@ -61,7 +61,7 @@ spec fn true_census(state: State, study_id: Str, study: Study) -> Census {
     candidates: min(candidates_in(state, study_id).size(), 1 << 50),
     promote_one_in: study.promote_one_in,
     available: study.budget.limit - study.budget.spent - study.budget.claimed,
-    may_have_obstacles: true,
+    has_withdrawals: true,
     state,
     study_id,
   }

@@ -88,12 +88,14 @@ pub data CandidateIndexes {
   untried: store.Index<Text>,
   crashed: store.Index<(Text, Level, Int)>,
   dropped: store.Index<(Text, Level)>,
+  withdrawn: store.Index<Text>,
   withdrawn_running: store.Index<(Text, Level)>,
 }
 
 pub CandidateIndexes is store.Indexes<(Text, Number), Candidate> {
   fn add_keys(edit self, key: (Text, Number), candidate: Candidate) {
     if candidate.withdrawn {
+      @withdrawn.add(key.0)
       if candidate.stage is :untried | :crashed { @dropped.add((key.0, candidate.level)) }
       if candidate.stage is :running { @withdrawn_running.add((key.0, candidate.level)) }
     } else {
@@ -182,7 +184,6 @@ pub data Promotion { place: Place, at: Moment }
 pub data ResultIndexes {
   candidate: store.Index<(Text, Number, Level)>,
   promoted: store.Index<(Text, Level)>,
-  barred: store.Index<(Text, Level)>,
   promotable: store.Index<(Text, Level)>,
 }
 
@@ -192,9 +193,7 @@ pub ResultIndexes is store.Indexes<ResultKey, Result> {
     @candidate.add_unique((study_id, number, level))
     if result.promotion is not none {
       @promoted.add((study_id, level))
-    } else if result.barred {
-      @barred.add((study_id, level))
-    } else {
+    } else if not result.barred {
       @promotable.add((study_id, level))
     }
   }
@@ -232,6 +231,9 @@ pub type State {
   pub machines: store.Table<Text, Machine, store.InMemory, MachineIndexes> = store.Table(),
   pub runs: store.Table<Text, Run, store.InMemory, RunIndexes> = store.Table(),
   pub results: store.Table<ResultKey, Result, store.InMemory, ResultIndexes> = store.Table(),
+  // The keys of the results that are `barred`. It's not an index, because a proof can't follow the
+  // count of an index's rows before a key.
+  pub barred: store.Table<ResultKey, ()> = store.Table(),
   // There's one for each result. They're large and seldom read, so they stay out of memory.
   pub saved_states: store.Table<(Text, Number, Level), SavedState, store.OnDisk> = store.Table(),
   // By run, for a crash whose message isn't empty. In memory, one broken machine could fill it.
@@ -282,6 +284,7 @@ pub fn State.withdraw(edit self, study_id: Str, number: Number) -> Bool {
   latest = @results.find(it => it.candidate, (study_id, number, candidate.level))
   if latest is some((key, result)) and result.promotion is none {
     @results.put(key, Result { ..result, barred: true })
+    @barred.insert(key, ())
   }
 
   true
@@ -305,7 +308,7 @@ pub fn State.place(self, key: ResultKey) -> Place {
   Place { rank: @count_betters(key) + 1, out_of: at_level.count() }
 }
 
-fn State.count_betters(self, key: ResultKey) -> Size {
+pub fn State.count_betters(self, key: ResultKey) -> Size {
   claim result == min(@betters(key).size(), 1 << 50)
 
   end: store.Prefix<ResultKey> = key

@@ -17,6 +17,7 @@ pub State is saved_state.Stored {
       machines,
       runs,
       results,
+      barred: _,
       saved_states,
       crash_messages,
       recovery_changes,
