@@ -16,6 +16,7 @@ pub spec fn State.is_consistent(self) -> Bool {
     and runs_one_at_a_time(@runs)
     and one_result_per_level(@results)
     and scored_runs_have_results(@runs, @results)
+    and barred_are_listed(@results, @barred)
 }
 
 pub proof fn new_state_is_consistent() { claim State {}.is_consistent() }
@@ -59,16 +60,46 @@ pub proof fn candidate_has_one_result(state: State, key: ResultKey, other: Resul
   claim if (key.0, key.1, key.3) == (other.0, other.1, other.3) { key == other }
 }
 
-// A candidate that has come to a level has a result there, has crashed there, or is running.
+// A candidate that has come to a level has a result there, is yet to get one there, or is running.
 pub proof fn entrant_is_accounted_for(state: State, study_id: Str, number: Number, level: Int) {
   require state.is_consistent(), level >= 0
 
-  claim if state.candidates.row((study_id, number)) is some(it)
-      and it.level >= level
-      and it.stage is not :untried {
-    (it.level == level and it.stage is :crashed)
+  claim if state.candidates.row((study_id, number)) is some(it) and it.level >= level {
+    (it.level == level and it.stage is :untried | :crashed)
       or has_result(state.results, study_id, number, level)
       or has_run_under_way(state.runs, study_id, number)
+  }
+}
+
+// What the scheduler and the plan need of withdrawn candidates. It follows from `is_consistent`,
+// and it's true of any data from before there were withdrawals.
+pub spec fn State.withdrawals_agree(self) -> Bool {
+  opaque
+
+  barred_are_listed(@results, @barred)
+    and (every key: ResultKey {
+      if @results.row(key) is some(result) {
+        result.barred
+          == (result.promotion is none and @candidates.row((key.0, key.3))?.withdrawn == true)
+      }
+    })
+    and every id: Text {
+      if @runs.row(id) is some(run)
+          and run.outcome is :running
+          and @candidates.row((run.study, run.number)) is some(candidate)
+          and candidate.withdrawn {
+        candidate.stage is :running and candidate.level == run.level
+      }
+    }
+}
+
+pub proof fn consistent_withdrawals_agree(state: State) {
+  claim if state.is_consistent() { state.withdrawals_agree() }
+}
+
+spec fn barred_are_listed(results: Results, barred: store.Table<ResultKey, ()>) -> Bool {
+  every key: ResultKey {
+    (barred.row(key) is not none) == (results.row(key)?.barred == true)
   }
 }
 
@@ -85,15 +116,18 @@ spec fn runs_fit_candidates(runs: Runs, candidates: Candidates) -> Bool {
   }
 }
 
-// A candidate has left just the levels where its result was promoted.
+// A candidate has left just the levels where its result was promoted. Its other result, if it has
+// one, is barred exactly if it's withdrawn.
 spec fn results_fit_candidates(results: Results, candidates: Candidates) -> Bool {
   every key: ResultKey {
     if results.row(key) is some(result) {
       candidates.row((key.0, key.3)) is some(candidate)
         and if result.promotion is none {
-          key.1 == candidate.level and candidate.stage is :scored
+          key.1 == candidate.level
+            and candidate.stage is :scored
+            and result.barred == candidate.withdrawn
         } else {
-          key.1 < candidate.level
+          key.1 < candidate.level and not result.barred
         }
     }
   }

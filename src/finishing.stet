@@ -55,8 +55,13 @@ proof fn first_level_has_work(state: State, study_id: Str, study: Study) {
 
 proof fn later_level_has_work(state: State, study_id: Str, study: Study, level: Int) {
   require state.is_consistent(), is_countable(state), is_idle(state, study_id), level > 0
-  require results_at(state, study_id, level - 1).size()
-    >= study.promote_one_in * (settled_at(state, study_id, study, level) + 1)
+  require has_share_for(
+    state,
+    study_id,
+    study,
+    level - 1,
+    settled_at(state, study_id, study, level) + 1,
+  )
   claim has_leader(state, study_id, study, level - 1)
     or has_retry(state, study_id, study, level, none)
 
@@ -79,7 +84,7 @@ proof fn later_level_has_work(state: State, study_id: Str, study: Study, level: 
     }
 
     pigeonhole(keys, key => key.3, settled)
-    too_few_promoted_leaves_a_leader(state, study_id, study, level - 1)
+    too_few_promoted_leaves_a_leader(state, study_id, study, level - 1, settled.size + 1)
   }
 }
 
@@ -96,7 +101,7 @@ proof fn entrant_is_settled(state: State, study_id: Str, study: Study, level: In
   require not has_retry(state, study_id, study, level, none)
   require state.candidates.row((study_id, number)) is some(it)
     and it.level >= level
-    and it.stage is not :untried
+    and (it.stage is not :untried or it.withdrawn)
   claim settled_numbers(state, study_id, study, level).has(number)
 
   entrant_is_accounted_for(state, study_id, number, level)
@@ -106,34 +111,63 @@ spec fn promoted_at(state: State, study_id: Str, level: Int) -> SpecMap<ResultKe
   results_at(state, study_id, level).filter((_, result) => result.promotion is not none)
 }
 
-// Only promoted results beat the best of the others, so its rank is at most one more than their
-// count.
-proof fn too_few_promoted_leaves_a_leader(state: State, study_id: Str, study: Study, level: Int) {
-  require is_countable(state)
-  require study.promote_one_in * (promoted_at(state, study_id, level).size() + 1)
-    <= results_at(state, study_id, level).size()
+spec fn promotable_at(state: State, study_id: Str, level: Int) -> SpecMap<ResultKey, Result> {
+  results_at(state, study_id, level)
+    .filter((_, result) => result.promotion is none and not result.barred)
+}
+
+// Only promoted results and obstacles beat the best promotable one, so it's in the top share.
+proof fn too_few_promoted_leaves_a_leader(
+  state: State,
+  study_id: Str,
+  study: Study,
+  level: Int,
+  entrants: Int,
+) {
+  require is_countable(state), promoted_at(state, study_id, level).size() < entrants
+  require has_share_for(state, study_id, study, level, entrants)
   claim has_leader(state, study_id, study, level)
 
   spec results = results_at(state, study_id, level)
   spec promoted = promoted_at(state, study_id, level)
-  spec others = results.filter((_, result) => result.promotion is none)
+  spec others = promotable_at(state, study_id, level)
+  spec passed = promoted.union(in_the_way(state, study_id, level, entrants))
+  spec share = entrants + obstacles_at(state, study_id, level, entrants)
+  prove passed.size() < share
   if others.size() == 0 {
     prove every key: ResultKey {
-      if results.has(key) { promoted.has(key) }
+      if results.has(key) { passed.has(key) }
+    } by {
+      if results.has(key) { unbeaten_is_served_next(state, key) }
     }
 
-    prove results.size() <= promoted.size()
+    prove results.size() <= passed.size()
   }
 
   if best_of(others.keys()) is some(best) {
     prove others.has(best)
     prove every key: ResultKey {
-      if state.betters(best).has(key) { promoted.has(key) }
+      if state.betters(best).has(key) { passed.has(key) }
+    } by {
+      if state.betters(best).has(key) { unbeaten_is_served_next(state, key) }
     }
 
-    prove state.betters(best).size() <= promoted.size()
+    prove state.betters(best).size() <= passed.size()
     prove every key: ResultKey { state.rivals(best).has(key) == results.has(key) }
     prove state.rivals(best).size() == results.size()
+    prove (state.betters(best).size() + 1) * study.promote_one_in <= share * study.promote_one_in
+  }
+}
+
+proof fn unbeaten_is_served_next(state: State, key: ResultKey) {
+  require every other: ResultKey {
+    if promotable_at(state, key.0, key.1).has(other) { not beats(other, key) }
+  }
+
+  claim served_before(state, key).size() <= promoted_at(state, key.0, key.1).size()
+
+  prove every other: ResultKey {
+    if served_before(state, key).has(other) { promoted_at(state, key.0, key.1).has(other) }
   }
 }
 

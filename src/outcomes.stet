@@ -8,7 +8,9 @@ pub fn record_result(edit state: State, run_id: Str, score: Score, saved: SavedS
   claim if (old state).is_consistent() { state.is_consistent() }
 
   // It never lowers `finalists_covered`.
-  claim if (old state).runs.row(run_id) is some(ended) and is_countable(old state) {
+  claim if (old state).runs.row(run_id) is some(ended)
+      and is_countable(old state)
+      and (old state).withdrawals_agree() {
     stays_covered(old state, state, ended.study)
   }
 
@@ -18,7 +20,9 @@ pub fn record_result(edit state: State, run_id: Str, score: Score, saved: SavedS
   state.results.insert(key, Result { run: run_id, barred })
   if barred { state.barred.insert(key, ()) }
   state.saved_states.insert((run.study, run.number, run.level), saved)
-  prove if is_countable(old state) { stays_covered(old state, state, key.0) } by {
+  prove if is_countable(old state) and (old state).withdrawals_agree() {
+    stays_covered(old state, state, key.0)
+  } by {
     result_uncovers_nobody(old state, state, run_id, key)
   }
 }

@@ -4,10 +4,14 @@ part reserve_proofs, reserve_spec
 
 import server/store
 import ./budget { Effort }
-import ./obstacles { count_obstacles }
+import ./obstacles {
+  bars_only_its_own, clear_study_has_none, count_obstacles, fewer_meet_fewer, keeps_results,
+  withdrawn_in, obstacles_at, work_adds_no_obstacle,
+}
 import ./schedule { is_idle, is_under_way }
 import ./state {
-  Candidate, Finalists, Level, Number, OneIn, reaches_level, Result, ResultKey, Run, State, Study,
+  Candidate, Count, Finalists, Level, Number, OneIn, reaches_level, Result, ResultKey, Run, State,
+  Study,
 }
 
 // What it still takes to have `finalists` results at the last level. It has a run for each open
@@ -27,11 +31,16 @@ pub fn Reserve.lets_start(self, study: Study, level: Level) -> Bool {
 }
 
 pub fn reserve_of(state: State, study_id: Str, study: Study) -> Reserve {
-  claim result.plan.finalists == finalists_covered(state, study_id, study)
-  claim is_true_plan(true_census(state, study_id, study), result.plan)
   claim result.plan.cost <= study.budget.available()
+  claim if state.withdrawals_agree() {
+    result.plan.finalists == finalists_covered(state, study_id, study)
+      and is_true_plan(true_census(state, study_id, study), result.plan)
+  }
+
   claim every level in 0..study.levels.size {
-    result.lets_start(study, level) == may_start(state, study_id, study, level)
+    if state.withdrawals_agree() {
+      result.lets_start(study, level) == may_start(state, study_id, study, level)
+    }
   }
 
   spec counted = true_census(state, study_id, study)
@@ -55,15 +64,12 @@ pub fn reserve_of(state: State, study_id: Str, study: Study) -> Reserve {
   Reserve { plan, allowance: if finished < plan.finalists { study.crash_allowance } else { 0 } }
 }
 
-// The store counts no further than 1 << 50.
-type Count = Int where 0 <= it < 1 << 50
-
 // `cost` is that of one run. `set_aside` counts the candidates that will get no result here,
 // because they crashed too often or were withdrawn.
 data Tally { cost: Effort, results: Size, under_way: Size, set_aside: Size }
 
 // All that a plan depends on. Its obstacles differ with its size, so they're counted from `state`.
-data Census {
+type Census {
   levels: List<Tally>,
   candidates: Size,
   promote_one_in: OneIn,
@@ -72,22 +78,29 @@ data Census {
   state: read State,
   study_id: Str,
 }
+  claim @has_withdrawals == (withdrawn_in(@state, @study_id).size() > 0)
 
 // Most studies have none, and needn't count them for each plan that's tried.
 fn Census.obstacles(self, level: Level, entrants: Int) -> Int {
+  claim if @state.withdrawals_agree() {
+    result == obstacles_at(@state, @study_id, level, entrants)
+  } by {
+    if not @has_withdrawals { clear_study_has_none(@state, @study_id, level, entrants) }
+  }
+
   if @has_withdrawals { count_obstacles(@state, @study_id, level, entrants) } else { 0 }
 }
 
 // The store makes each of these counts without visiting the rows.
 fn census_of(state: State, study_id: Str, study: Study) -> Census {
-  claim result == true_census(state, study_id, study)
+  claim identical(result, true_census(state, study_id, study))
 
   Census {
     levels: List.filled_by(study.levels.size, level => tally_of(state, study_id, study, level)),
     candidates: count_candidates(state, study_id),
     promote_one_in: study.promote_one_in,
     available: study.budget.available(),
-    has_withdrawals: state.candidates.count_by(it => it.withdrawn, study_id) > 0,
+    has_withdrawals: has_withdrawals(state, study_id),
     state,
     study_id,
   }
@@ -100,8 +113,7 @@ fn tally_of(state: State, study_id: Str, study: Study, level: Level) -> Tally {
     cost: study.cost(level),
     results: count_results(state, study_id, level),
     under_way: count_under_way(state, study_id, level),
-    set_aside: count_crashed_out(state, study_id, study.max_crashes, level)
-      + count_dropped(state, study_id, level),
+    set_aside: count_set_aside(state, study_id, study.max_crashes, level),
   }
 }
 
@@ -115,6 +127,18 @@ fn count_candidates(state: State, study_id: Str) -> Size {
 
   prove rows.plan.rows.size() == candidates_in(state, study_id).size()
   rows.count()
+}
+
+fn has_withdrawals(state: State, study_id: Str) -> Bool {
+  claim result == (withdrawn_in(state, study_id).size() > 0)
+
+  rows = state.candidates.all_with_key(it => it.withdrawn, study_id)
+  prove every key: (Text, Number) {
+    rows.plan.rows.has(key) == withdrawn_in(state, study_id).has(key)
+  }
+
+  prove rows.plan.rows.size() == withdrawn_in(state, study_id).size()
+  rows.count() > 0
 }
 
 fn count_results(state: State, study_id: Str, level: Level) -> Size {
@@ -141,21 +165,31 @@ fn count_under_way(state: State, study_id: Str, level: Level) -> Size {
   rows.count()
 }
 
-fn count_dropped(state: State, study_id: Str, level: Level) -> Size {
-  state.candidates.count_by(it => it.dropped, (study_id, level))
+fn count_set_aside(state: State, study_id: Str, max_crashes: Int, level: Level) -> Count {
+  claim result == set_aside_at(state, study_id, max_crashes, level).size()
+
+  dropped = state.candidates.all_with_key(it => it.dropped, (study_id, level))
+  spec rows = dropped.plan.rows
+  spec others = crashed_out_at(state, study_id, max_crashes, level)
+  spec both = set_aside_at(state, study_id, max_crashes, level)
+  prove every key: (Text, Number) { not (rows.has(key) and others.has(key)) }
+  prove every key: (Text, Number) { rows.union(others).has(key) == both.has(key) }
+  prove rows.union(others).size() == both.size()
+  prove rows.size() + others.size() == both.size()
+  dropped.count() + count_crashed_out(state, study_id, max_crashes, level)
 }
 
 // A proof can follow the store's count of one index key, but not of a range. So this takes a step
 // for each different number of crashes. There's just one, unless `max_crashes` has been lowered.
 fn count_crashed_out(state: State, study_id: Str, max_crashes: Int, level: Level) -> Count {
-  claim result == set_aside_at(state, study_id, max_crashes, level).size()
+  claim result == crashed_out_at(state, study_id, max_crashes, level).size()
 
   var count: Count = 0, least = max_crashes
   loop {
-    invariant count + set_aside_at(state, study_id, least, level).size()
-      == set_aside_at(state, study_id, max_crashes, level).size()
+    invariant count + crashed_out_at(state, study_id, least, level).size()
+      == crashed_out_at(state, study_id, max_crashes, level).size()
 
-    spec rest = set_aside_at(state, study_id, least, level)
+    spec rest = crashed_out_at(state, study_id, least, level)
     crashes = fewest_crashes(state, study_id, least, level) else {
       prove rest.size() == 0
       return count
@@ -164,7 +198,7 @@ fn count_crashed_out(state: State, study_id: Str, max_crashes: Int, level: Level
     rows = state.candidates.all_with_key(it => it.crashed, (study_id, level, crashes))
     least = crashes + 1
     spec same = rows.plan.rows
-    spec more = set_aside_at(state, study_id, least, level)
+    spec more = crashed_out_at(state, study_id, least, level)
     prove every key: (Text, Number) { same.has(key) == (rest.get(key)?.crashes == crashes) }
     prove every key: (Text, Number) { not (same.has(key) and more.has(key)) }
     prove every key: (Text, Number) { same.union(more).has(key) == rest.has(key) }
@@ -178,7 +212,7 @@ fn count_crashed_out(state: State, study_id: Str, max_crashes: Int, level: Level
 fn fewest_crashes(state: State, study_id: Str, least: Int, level: Level) -> Int? {
   claim if result is some(fewest) { fewest >= least }
   claim every key: (Text, Number) {
-    if set_aside_at(state, study_id, least, level).get(key) is some(candidate) {
+    if crashed_out_at(state, study_id, least, level).get(key) is some(candidate) {
       result is some(fewest) and fewest <= candidate.crashes
     }
   }
@@ -194,7 +228,7 @@ fn fewest_crashes(state: State, study_id: Str, least: Int, level: Level) -> Int?
   keys =
     state.candidates.all_by(it => it.crashed).under((study_id, level)).from(start).limit(1).keys()
   prove every i in 0..keys.size {
-    state.candidates.row(keys[i]) is some(it) and it.stage is :crashed
+    state.candidates.row(keys[i]) is some(it) and it.stage is :crashed and not it.withdrawn
   }
 
   prove every i in 0..keys.size {
@@ -206,7 +240,7 @@ fn fewest_crashes(state: State, study_id: Str, least: Int, level: Level) -> Int?
   }
 
   prove every key: (Text, Number) {
-    if set_aside_at(state, study_id, least, level).has(key) { keys.size == 1 }
+    if crashed_out_at(state, study_id, least, level).has(key) { keys.size == 1 }
   }
 
   (_, number) = try keys.first()
@@ -219,16 +253,26 @@ fn empty_plan(levels: Size) -> Plan {
 
 // If a plan is within reach, so is every smaller one, so the search can halve its range each time.
 fn largest_plan(census: Census, most: Finalists) -> Plan {
-  claim result.finalists == most_within_reach(census, most)
-  claim is_true_plan(census, result) and is_within_reach(census, result.finalists)
+  claim result.cost <= census.available
+  claim if census.state.withdrawals_agree() {
+    result.finalists == most_within_reach(census, most)
+      and is_true_plan(census, result)
+      and is_within_reach(census, result.finalists)
+  }
 
+  spec agrees = census.state.withdrawals_agree()
   proof no_finalists_need_nothing(census)
   var best = empty_plan(census.levels.size), too_many: Int = most + 1
   while best.finalists + 1 < too_many {
     // `best` is within reach, and `too_many` isn't, or is more than were asked for.
-    invariant best.finalists < too_many <= most + 1
-    invariant is_true_plan(census, best) and is_within_reach(census, best.finalists)
-    invariant too_many == most + 1 or not is_within_reach(census, too_many)
+    invariant best.finalists < too_many <= most + 1 and best.cost <= census.available
+    invariant if agrees {
+      is_true_plan(census, best) and is_within_reach(census, best.finalists)
+    }
+
+    invariant if agrees {
+      too_many == most + 1 or not is_within_reach(census, too_many)
+    }
 
     middle = (best.finalists + too_many) / 2
     match plan_for(census, middle) {
@@ -238,25 +282,47 @@ fn largest_plan(census: Census, most: Finalists) -> Plan {
   }
 
   spec covered = most_within_reach(census, most)
-  prove if covered >= too_many { false } by { fewer_are_within_reach(census, too_many, covered) }
+  prove if agrees and covered >= too_many { false } by {
+    fewer_are_within_reach(census, too_many, covered)
+  }
+
   best
 }
 
 // Returns none unless the plan is within reach. It gives up at the first level that the budget
 // can't cover, since the need could otherwise grow a millionfold at each of 32 levels.
 fn plan_for(census: Census, finalists: Finalists) -> Plan? {
-  claim (result is not none) == is_within_reach(census, finalists)
-  claim if result is some(plan) { plan.finalists == finalists and is_true_plan(census, plan) }
+  claim if result is some(plan) {
+    plan.finalists == finalists and plan.cost <= census.available
+  }
 
+  claim if census.state.withdrawals_agree() {
+    (result is not none) == is_within_reach(census, finalists)
+  }
+
+  claim if census.state.withdrawals_agree() and result is some(plan) { is_true_plan(census, plan) }
+
+  spec agrees = census.state.withdrawals_agree()
   var open_places = List.filled(census.levels.size, 0), cost: Effort = 0, need = i128(finalists)
   for level, tally in reverse census.levels {
-    invariant cost == cost_from(census, finalists, level) and cost <= census.available
-    invariant if level > 0 { need == need_at(census, finalists, level - 1) }
-    invariant if level == 0 { is_within_reach(census, finalists) }
+    invariant cost <= census.available and open_places.size == census.levels.size
+    invariant if agrees { cost == cost_from(census, finalists, level) }
+    invariant if agrees and level > 0 { need == need_at(census, finalists, level - 1) }
+    invariant if agrees and level == 0 { is_within_reach(census, finalists) }
+    invariant every lower in 0..level { open_places[lower] == 0 }
+    invariant every higher in level..census.levels.size {
+      if agrees { open_places[higher] == open_at(census, finalists, higher) }
+    }
 
     open = need - tally.results - tally.under_way
     if open <= 0 {
-      proof nothing_open_below(census, finalists, level)
+      prove if agrees {
+        cost == cost_from(census, finalists, 0)
+          and every lower in 0..level { open_at(census, finalists, lower) == 0 }
+      } by {
+        nothing_open_below(census, finalists, level)
+      }
+
       break
     }
 

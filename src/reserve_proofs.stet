@@ -18,6 +18,15 @@ proof fn fewer_need_less(census: Census, fewer: Int, more: Int, level: Int) {
   claim cost_from(census, fewer, level) <= cost_from(census, more, level)
 
   if level < census.levels.size { fewer_need_less(census, fewer, more, level + 1) }
+  if census.levels.get(level + 1) is some(above) {
+    fewer_meet_fewer(
+      census.state,
+      census.study_id,
+      level,
+      need_at(census, fewer, level + 1) + above.set_aside,
+      need_at(census, more, level + 1) + above.set_aside,
+    )
+  }
 }
 
 proof fn fewer_are_within_reach(census: Census, fewer: Int, more: Int) {
@@ -46,10 +55,13 @@ proof fn open_place_is_paid_for(census: Census, finalists: Int, level: Int) {
 
 spec fn filled(tally: Tally) -> Int { tally.results + tally.under_way }
 
-spec fn is_no_emptier(before: Census, after: Census) -> Bool {
+// `key` has the candidate that was worked on, and is that of its new result if it has one.
+spec fn is_no_emptier(before: Census, after: Census, key: ResultKey) -> Bool {
   after.levels.size == before.levels.size
     and after.promote_one_in == before.promote_one_in
     and after.candidates >= before.candidates
+    and (before.study_id == key.0 and after.study_id == key.0)
+    and bars_only_its_own(before.state, after.state, key)
     and every level in 0..before.levels.size {
       after.levels[level].cost == before.levels[level].cost
         and filled(after.levels[level]) >= filled(before.levels[level])
@@ -68,15 +80,30 @@ spec fn saving(before: Census, after: Census, finalists: Int, at: Int, level: In
   }
 }
 
-proof fn fuller_needs_less(before: Census, after: Census, finalists: Int, at: Int, level: Int) {
-  require is_no_emptier(before, after), 0 <= level <= before.levels.size
+proof fn fuller_needs_less(
+  before: Census,
+  after: Census,
+  key: ResultKey,
+  finalists: Int,
+  at: Int,
+  level: Int,
+) {
+  require is_no_emptier(before, after, key), 0 <= level <= before.levels.size
   decreases before.levels.size - level
   claim need_at(after, finalists, level) <= need_at(before, finalists, level)
   claim cost_from(after, finalists, level) + saving(before, after, finalists, at, level)
     <= cost_from(before, finalists, level)
 
   if level < before.levels.size {
-    fuller_needs_less(before, after, finalists, at, level + 1)
+    fuller_needs_less(before, after, key, finalists, at, level + 1)
+    if level + 1 < before.levels.size {
+      spec fewer = need_at(after, finalists, level + 1) + after.levels[level + 1].set_aside
+      spec more = need_at(before, finalists, level + 1) + before.levels[level + 1].set_aside
+      fewer_meet_fewer(before.state, before.study_id, level, fewer, more)
+      work_adds_no_obstacle(before.state, after.state, key, level, fewer)
+      prove share_for(after, level, fewer) <= share_for(before, level, more)
+    }
+
     prove need_at(after, finalists, level) <= need_at(before, finalists, level)
     spec cost = before.levels[level].cost
     spec was = open_at(before, finalists, level)
@@ -85,21 +112,21 @@ proof fn fuller_needs_less(before: Census, after: Census, finalists: Int, at: In
   }
 }
 
-proof fn fuller_stays_covered(before: Census, after: Census, most: Int, at: Int) {
-  require is_no_emptier(before, after), most >= 0
+proof fn fuller_stays_covered(before: Census, after: Census, key: ResultKey, most: Int, at: Int) {
+  require is_no_emptier(before, after, key), most >= 0
   require after.available + saving(before, after, most_within_reach(before, most), at, 0)
     >= cost_from(before, most_within_reach(before, most), 0)
   claim most_within_reach(after, most) >= most_within_reach(before, most)
 
   spec covered = most_within_reach(before, most)
-  fuller_needs_less(before, after, covered, at, 0)
+  fuller_needs_less(before, after, key, covered, at, 0)
 }
 
-// Only this candidate has changed, and it hasn't crashed.
+// Only this candidate has changed, and it's running or has a result.
 spec fn moves_on(before: State, after: State, study_id: Str, number: Number) -> Bool {
   after.candidates.differs_only_at(before.candidates, (study_id, number))
     and after.candidates.row((study_id, number)) is some(candidate)
-    and candidate.stage is not :crashed
+    and candidate.stage is :running | :scored
 }
 
 proof fn nobody_is_set_aside(
@@ -122,7 +149,7 @@ proof fn nobody_is_set_aside(
   }
 }
 
-// The run is new, and no result has come or gone.
+// The run is new, its candidate isn't withdrawn, and no result has come or gone.
 pub spec fn is_start(before: State, after: State, id: Text, run: Run) -> Bool {
   before.runs.row(id) is none
     and after.runs.row(id) is some(stored)
@@ -130,6 +157,8 @@ pub spec fn is_start(before: State, after: State, id: Text, run: Run) -> Bool {
     and run.outcome is :running
     and after.runs.differs_only_at(before.runs, id)
     and moves_on(before, after, run.study, run.number)
+    and after.candidates.row((run.study, run.number))?.withdrawn == false
+    and keeps_results(before, after)
     and every key: ResultKey {
       (after.results.row(key) is none) == (before.results.row(key) is none)
     }
@@ -187,8 +216,9 @@ pub proof fn start_uncovers_nobody(
   }
 
   nobody_is_set_aside(before, after, run.study, run.number, earlier.max_crashes, 0)
+  spec key: ResultKey = (run.study, run.level, 0, run.number)
   no_finalists_need_nothing(was)
-  fuller_stays_covered(was, now, earlier.finalists, run.level)
+  fuller_stays_covered(was, now, key, earlier.finalists, run.level)
 }
 
 // The run was under way, and now has this new result.
@@ -200,6 +230,7 @@ pub spec fn is_finish(before: State, after: State, id: Text, key: ResultKey) -> 
     and after.results.row(key) is not none
     and after.results.differs_only_at(before.results, key)
     and moves_on(before, after, key.0, key.3)
+    and bars_only_its_own(before, after, key)
 }
 
 proof fn result_keeps_its_place(before: State, after: State, id: Text, key: ResultKey, level: Int) {
@@ -244,8 +275,8 @@ pub proof fn result_uncovers_nobody(before: State, after: State, id: Text, key: 
 
     nobody_is_set_aside(before, after, key.0, key.3, earlier.max_crashes, 0)
     no_finalists_need_nothing(was)
-    prove is_no_emptier(was, now)
-    fuller_stays_covered(was, now, earlier.finalists, 0)
+    prove is_no_emptier(was, now, key)
+    fuller_stays_covered(was, now, key, earlier.finalists, 0)
   }
 }
 
@@ -282,11 +313,18 @@ pub proof fn lowest_open_level_has_entrants(state: State, study_id: Str, study: 
   claim if level == 0 {
     candidates_in(state, study_id).size() > settled_at(state, study_id, study, 0)
   } else {
-    results_at(state, study_id, level - 1).size()
-      >= study.promote_one_in * (settled_at(state, study_id, study, level) + 1)
+    has_share_for(state, study_id, study, level - 1, settled_at(state, study_id, study, level) + 1)
   }
 
   spec census = true_census(state, study_id, study)
   no_finalists_need_nothing(census)
   idle_level_is_empty(state, study_id, level - 1)
+  if level > 0 {
+    spec covered = finalists_covered(state, study_id, study)
+    spec entrants = need_at(census, covered, level) + census.levels[level].set_aside
+    spec fewer = settled_at(state, study_id, study, level) + 1
+    fewer_meet_fewer(state, study_id, level - 1, fewer, entrants)
+    prove study.promote_one_in * share_for(census, level - 1, fewer)
+      <= study.promote_one_in * share_for(census, level - 1, entrants)
+  }
 }

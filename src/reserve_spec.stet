@@ -22,6 +22,25 @@ pub spec fn set_aside_at(
   state.candidates.contents().filter((key, candidate) => {
     key.0 == study_id
       and candidate.level == level
+      and if candidate.withdrawn {
+        candidate.stage is :untried | :crashed
+      } else {
+        candidate.stage is :crashed and candidate.crashes >= max_crashes
+      }
+  })
+}
+
+// Those that are set aside for their crashes alone.
+spec fn crashed_out_at(
+  state: State,
+  study_id: Str,
+  max_crashes: Int,
+  level: Int,
+) -> SpecMap<(Text, Number), Candidate> {
+  state.candidates.contents().filter((key, candidate) => {
+    key.0 == study_id
+      and candidate.level == level
+      and not candidate.withdrawn
       and candidate.stage is :crashed
       and candidate.crashes >= max_crashes
   })
@@ -54,6 +73,7 @@ spec fn true_census(state: State, study_id: Str, study: Study) -> Census {
   claim result.candidates == min(candidates_in(state, study_id).size(), 1 << 50)
   claim result.promote_one_in == study.promote_one_in
   claim result.available == study.budget.limit - study.budget.spent - study.budget.claimed
+  claim identical(result.state, state) and result.study_id == study_id
 
   Census {
     levels: range_list(0, study.levels.size)
@@ -61,7 +81,7 @@ spec fn true_census(state: State, study_id: Str, study: Study) -> Census {
     candidates: min(candidates_in(state, study_id).size(), 1 << 50),
     promote_one_in: study.promote_one_in,
     available: study.budget.limit - study.budget.spent - study.budget.claimed,
-    has_withdrawals: true,
+    has_withdrawals: withdrawn_in(state, study_id).size() > 0,
     state,
     study_id,
   }
@@ -78,7 +98,12 @@ spec fn need_at(census: Census, finalists: Int, level: Int) -> Int {
   if level == census.levels.size - 1 { return max(finalists, 0) }
   (above, need_above) = (census.levels[level + 1], need_at(census, finalists, level + 1))
   if need_above <= above.results + above.under_way { return 0 }
-  census.promote_one_in * (need_above + above.set_aside)
+  census.promote_one_in * share_for(census, level, need_above + above.set_aside)
+}
+
+// How large a level's top share has to be for `entrants` to be promoted from it.
+spec fn share_for(census: Census, level: Int, entrants: Int) -> Int {
+  entrants + obstacles_at(census.state, census.study_id, level, entrants)
 }
 
 spec fn open_at(census: Census, finalists: Int, level: Int) -> Int {
@@ -166,6 +191,18 @@ pub spec fn has_its_finalists(state: State, study_id: Str, study: Study) -> Bool
   covered = finalists_covered(state, study_id, study)
   results_at(state, study_id, study.levels.size - 1).size() >= covered
     and cost_from(true_census(state, study_id, study), covered, 0) == 0
+}
+
+// Whether a level's top share has room for `entrants`, and for the obstacles in their way.
+pub spec fn has_share_for(
+  state: State,
+  study_id: Str,
+  study: Study,
+  level: Int,
+  entrants: Int,
+) -> Bool {
+  results_at(state, study_id, level).size()
+    >= study.promote_one_in * (entrants + obstacles_at(state, study_id, level, entrants))
 }
 
 // How many candidates have a result at this level, or are set aside there.

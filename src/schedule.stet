@@ -2,10 +2,11 @@
 // from the results so far, which is why no machine waits for a round to end.
 part finishing, schedule_spec
 
+import ./obstacles { in_the_way, keeps_results, obstacles_at, served_before }
 import ./reserve {
-  candidates_in, full_last_level_has_its_finalists, has_its_finalists, is_countable, has_open_place,
-  lowest_open_level_has_entrants, results_at, set_aside_at, settled_at, may_start, reserve_of,
-  start_uncovers_nobody, stays_covered,
+  candidates_in, has_share_for, full_last_level_has_its_finalists, has_its_finalists, is_countable,
+  has_open_place, lowest_open_level_has_entrants, results_at, set_aside_at, settled_at, may_start,
+  reserve_of, start_uncovers_nobody, stays_covered,
 }
 import ./state {
   Candidate, beats, Level, Number, Place, Promotion, promoted_has_moved_up,
@@ -21,10 +22,9 @@ pub type JobKind = first_run | promotion(ResultKey, Place) | retry
 // Returns the job at the highest level, or none if no candidate has one that may start.
 // It passes over the retries whose latest run crashed or lapsed on the `avoided` machine.
 pub fn next_job(state: State, study_id: Str, study: Study, avoided: Text?) -> Job? {
-  claim if result is some(job) {
-    is_affordable(study, job.level)
-      and may_start(state, study_id, study, job.level)
-      and is_next(state, study_id, study, job, avoided)
+  claim if result is some(job) { is_next(state, study_id, study, job, avoided) }
+  claim if result is some(job) and state.withdrawals_agree() {
+    is_affordable(study, job.level) and may_start(state, study_id, study, job.level)
   }
 
   claim if result is some(job) and job.kind is :promotion(key, place) { place == state.place(key) }
@@ -32,7 +32,7 @@ pub fn next_job(state: State, study_id: Str, study: Study, avoided: Text?) -> Jo
   // Whatever else is under way, a machine isn't turned away, or given a shorter run, while there's
   // a first run, a retry or a promotion that may start.
   claim every level in 0..study.levels.size {
-    if has_work_at(state, study_id, study, level, avoided) {
+    if state.withdrawals_agree() and has_work_at(state, study_id, study, level, avoided) {
       result is some(job) and job.level >= level
     }
   }
@@ -41,7 +41,7 @@ pub fn next_job(state: State, study_id: Str, study: Study, avoided: Text?) -> Jo
   for level in reverse 0..study.levels.size {
     // None of the levels that were tried first had a run to give.
     invariant every higher in level..study.levels.size {
-      not has_work_at(state, study_id, study, higher, avoided)
+      if state.withdrawals_agree() { not has_work_at(state, study_id, study, higher, avoided) }
     }
 
     if not reserve.lets_start(study, level) { continue }
@@ -90,6 +90,7 @@ fn least_crashed(
     state.candidates.row((study_id, result[i].0.1)) == result[i].1
       and result[i].1.stage is :crashed
       and result[i].1.level == level
+      and not result[i].1.withdrawn
   }
 
   claim every other: Number {
@@ -109,7 +110,7 @@ fn least_crashed(
   rows = state.candidates.all_by(it => it.crashed).under((study_id, level)).limit(count).to_list()
   prove every i in 0..rows.size { rows.map(row => row.0)[i] == rows[i].0 }
   prove every i in 0..rows.size { state.candidates.row(rows[i].0) == rows[i].1 }
-  prove every i in 0..rows.size { rows[i].1.stage is :crashed }
+  prove every i in 0..rows.size { rows[i].1.stage is :crashed and not rows[i].1.withdrawn }
   prove every i in 0..rows.size { rows[i].0.0 == study_id and rows[i].1.level == level }
   rows
 }
@@ -145,9 +146,9 @@ fn promotion(state: State, study_id: Str, study: Study, level: Level) -> Job? {
 
   best = state.results.all_with_key(it => it.promotable, (study_id, level - 1)).limit(1).keys()
   key = try best.first()
-  prove key.0 == study_id and key.1 == level - 1 and is_unpromoted(state, key)
+  prove key.0 == study_id and key.1 == level - 1 and is_promotable(state, key)
   prove every other: ResultKey {
-    if other.0 == key.0 and other.1 == key.1 and is_unpromoted(state, other) {
+    if other.0 == key.0 and other.1 == key.1 and is_promotable(state, other) {
       not beats(other, key)
     }
   }
@@ -211,12 +212,20 @@ fn last_under_way(state: State, study_id: Str) -> Text? {
 
 // Gives the machine the study's next job, and holds its effort.
 pub fn start_run(edit state: State, run_id: Str, study_id: Str, machine: Str, now: Moment) -> Run? {
-  claim (result is not none) == has_work(old state, study_id, machine)
+  claim if (old state).withdrawals_agree() {
+    (result is not none) == has_work(old state, study_id, machine)
+  }
+
   claim if (old state).is_consistent() { state.is_consistent() }
 
   // It never lowers `finalists_covered`.
-  claim if result is not none and is_countable(old state) {
+  claim if result is not none and is_countable(old state) and (old state).withdrawals_agree() {
     stays_covered(old state, state, study_id)
+  }
+
+  // Whatever kind of run it is, a withdrawn candidate doesn't get it.
+  claim if (old state).withdrawals_agree() and result is some(run) {
+    (old state).candidates.row((study_id, run.number))?.withdrawn == false
   }
 
   // While another is at work, a machine isn't given back a candidate that it has just crashed.
@@ -243,6 +252,7 @@ pub fn start_run(edit state: State, run_id: Str, study_id: Str, machine: Str, no
     }
   }
 
+  prove if (old state).is_consistent() { not candidate.withdrawn }
   if kind is :promotion(key, place) {
     _ = state.results.update(key, result => { result.promotion = Promotion { place, at: now } })
     candidate.level = level
@@ -265,8 +275,11 @@ pub fn start_run(edit state: State, run_id: Str, study_id: Str, machine: Str, no
   }
 
   state.runs.insert(run_id, run)
+  prove keeps_results(old state, state)
   prove if (old state).is_consistent() { state.is_consistent() }
-  prove if is_countable(old state) { stays_covered(old state, state, study_id) } by {
+  prove if is_countable(old state) and (old state).withdrawals_agree() {
+    stays_covered(old state, state, study_id)
+  } by {
     start_uncovers_nobody(old state, state, run_id, run, (old state).study(study_id), study)
   }
 

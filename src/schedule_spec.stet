@@ -57,7 +57,7 @@ spec fn is_next(state: State, study_id: Str, study: Study, job: Job, avoided: Te
 // ## First runs
 
 spec fn is_untried(state: State, study_id: Str, number: Number) -> Bool {
-  state.candidates.row((study_id, number))?.stage == :untried
+  state.candidates.row((study_id, number)) is some(it) and it.stage is :untried and not it.withdrawn
 }
 
 spec fn has_untried(state: State, study_id: Str) -> Bool {
@@ -73,7 +73,7 @@ spec fn is_next_untried(state: State, study_id: Str, number: Number) -> Bool {
 // ## Retries
 
 // How often a candidate has crashed at this level, or none unless a crash has left it there. It's
-// also none if that crash was on the `avoided` machine.
+// also none if it's withdrawn, or that crash was on the `avoided` machine.
 spec fn crashes_at(
   state: State,
   study_id: Str,
@@ -82,6 +82,7 @@ spec fn crashes_at(
   avoided: Text?,
 ) -> Int? {
   candidate = try state.candidates.row((study_id, number))
+  if candidate.withdrawn { return none }
   if avoided is some(machine) and candidate.crashed_on == machine { return none }
   if candidate.stage is :crashed and candidate.level == level { candidate.crashes } else { none }
 }
@@ -110,14 +111,14 @@ spec fn is_next_retry(
 
 // ## Promotions
 
-spec fn is_unpromoted(state: State, key: ResultKey) -> Bool {
-  state.results.row(key) is some(result) and result.promotion is none
+spec fn is_promotable(state: State, key: ResultKey) -> Bool {
+  state.results.row(key) is some(result) and result.promotion is none and not result.barred
 }
 
-// Whether this result is in its level's top share, and is yet to be promoted.
+// Whether this result is in its level's top share, is yet to be promoted, and isn't barred.
 spec fn is_leader(state: State, study: Study, key: ResultKey) -> Bool {
   rank = state.betters(key).size() + 1
-  is_unpromoted(state, key)
+  is_promotable(state, key)
     and rank * study.promote_one_in <= min(state.rivals(key).size(), 1 << 50)
 }
 
@@ -127,10 +128,10 @@ spec fn has_leader(state: State, study_id: Str, study: Study, level: Int) -> Boo
   }
 }
 
-// Nobody is promoted ahead of a better result.
+// Nobody is promoted ahead of a better result that could be.
 spec fn is_next_leader(state: State, study: Study, key: ResultKey) -> Bool {
   is_leader(state, study, key) and every other: ResultKey {
-    if other.0 == key.0 and other.1 == key.1 and is_unpromoted(state, other) {
+    if other.0 == key.0 and other.1 == key.1 and is_promotable(state, other) {
       not beats(other, key)
     }
   }
@@ -138,7 +139,7 @@ spec fn is_next_leader(state: State, study: Study, key: ResultKey) -> Bool {
 
 proof fn no_worse_is_a_leader(state: State, study: Study, key: ResultKey, leader: ResultKey) {
   require key.0 == leader.0 and key.1 == leader.1 and not beats(leader, key)
-  require is_unpromoted(state, key) and is_leader(state, study, leader)
+  require is_promotable(state, key) and is_leader(state, study, leader)
   claim is_leader(state, study, key)
 
   // Whatever beats this result beats the leader too, so its rank is no worse.

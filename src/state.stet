@@ -222,6 +222,9 @@ pub MachineIndexes is store.Indexes<Text, Machine> {
   }
 }
 
+// A number of rows. The store counts no further than 1 << 50.
+pub type Count = Int where 0 <= it < 1 << 50
+
 // Every key that has parts begins with the study's id.
 pub type State {
   pub studies: store.Table<Text, Study> = store.Table(),
@@ -276,6 +279,12 @@ pub fn State.add_candidate(edit self, study_id: Str, settings: Str) {
 
 // Returns false if it was already withdrawn.
 pub fn State.withdraw(edit self, study_id: Str, number: Number) -> Bool {
+  claim if (old self).is_consistent() { @is_consistent() }
+  claim (old self).candidates.row((study_id, number)) is some(was)
+    and result == not was.withdrawn
+    and @candidates.row((study_id, number)) == Candidate { ..was, withdrawn: true }
+  claim @candidates.differs_only_at((old self).candidates, (study_id, number))
+
   var candidate = @candidate(study_id, number)
   if candidate.withdrawn { return false }
   candidate.withdrawn = true

@@ -73,7 +73,7 @@ fn assign(edit state: State, id: Str, machine: Str, now: Moment) -> Bool {
 
   // Otherwise it's turned away only if every run that may start is a retry that it must pass
   // over.
-  claim if succeeds {
+  claim if succeeds and (old state).withdrawals_agree() {
     (old state).machines.row(machine) is some(own)
       and result == schedule.has_work(old state, own.study, machine)
   }
