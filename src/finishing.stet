@@ -79,7 +79,6 @@ proof fn later_level_has_work(state: State, study_id: Str, study: Study, level: 
         if keys[i].3 == keys[j].3 { keys[i] == keys[j] }
       }
     } by {
-      prove promoted.has(keys[i]) and promoted.has(keys[j])
       candidate_has_one_result(state, keys[i], keys[j])  // so no two are of the same candidate
     }
 
@@ -165,10 +164,6 @@ proof fn unbeaten_is_served_next(state: State, key: ResultKey) {
   }
 
   claim served_before(state, key).size() <= promoted_at(state, key.0, key.1).size()
-
-  prove every other: ResultKey {
-    if served_before(state, key).has(other) { promoted_at(state, key.0, key.1).has(other) }
-  }
 }
 
 spec fn best_of(keys: [ResultKey]) -> ResultKey? {

@@ -56,14 +56,7 @@ pub proof fn clear_study_has_none(state: State, study_id: Str, level: Int, entra
 
   spec barred = in_the_way(state, study_id, level, entrants)
   if barred.size() > 0 {
-    prove barred.has(barred.keys()[0])
     prove withdrawn_in(state, study_id).has((study_id, barred.keys()[0].3))
-  }
-
-  spec running = withdrawn_running_at(state, study_id, level)
-  if running.size() > 0 {
-    prove running.has(running.keys()[0])
-    prove withdrawn_in(state, study_id).has(running.keys()[0])
   }
 }
 
@@ -80,10 +73,6 @@ proof fn as_many_keys(listed: SpecMap<ResultKey, ()>, results: SpecMap<ResultKey
 proof fn better_is_served_sooner(state: State, key: ResultKey, other: ResultKey) {
   require key.0 == other.0 and key.1 == other.1 and not beats(other, key)
   claim served_before(state, key).size() <= served_before(state, other).size()
-
-  prove every third: ResultKey {
-    if served_before(state, key).has(third) { served_before(state, other).has(third) }
-  }
 }
 
 spec fn barred_before(state: State, cut: ResultKey) -> SpecMap<ResultKey, Result> {
@@ -96,8 +85,6 @@ proof fn betters_are_served_or_barred(state: State, cut: ResultKey) {
 
   spec served = served_before(state, cut)
   spec barred = barred_before(state, cut)
-  prove every key: ResultKey { not (served.has(key) and barred.has(key)) }
-  prove every key: ResultKey { served.union(barred).has(key) == state.betters(cut).has(key) }
   prove served.union(barred).size() == state.betters(cut).size()
 }
 
@@ -136,12 +123,6 @@ pub proof fn fewer_meet_fewer(state: State, study_id: Str, level: Int, fewer: In
   require fewer <= more
   claim obstacles_at(state, study_id, level, fewer) <= obstacles_at(state, study_id, level, more)
 
-  prove every key: ResultKey {
-    if in_the_way(state, study_id, level, fewer).has(key) {
-      in_the_way(state, study_id, level, more).has(key)
-    }
-  }
-
   prove in_the_way(state, study_id, level, fewer).size()
     <= in_the_way(state, study_id, level, more).size()
 }
@@ -156,10 +137,6 @@ pub spec fn keeps_results(before: State, after: State) -> Bool {
 proof fn no_fewer_are_served(before: State, after: State, key: ResultKey) {
   require keeps_results(before, after)
   claim served_before(before, key).size() <= served_before(after, key).size()
-
-  prove every other: ResultKey {
-    if served_before(before, key).has(other) { served_before(after, key).has(other) }
-  }
 }
 
 // Only this candidate has changed, and it isn't left running and withdrawn. If there's a new barred
@@ -188,10 +165,6 @@ pub proof fn work_adds_no_obstacle(
   claim obstacles_at(after, key.0, level, entrants) <= obstacles_at(before, key.0, level, entrants)
 
   spec others = withdrawn_running_at(before, key.0, level).without((key.0, key.3))
-  prove every other: (Text, Number) {
-    if withdrawn_running_at(after, key.0, level).has(other) { others.has(other) }
-  }
-
   prove withdrawn_running_at(after, key.0, level).size() <= others.size()
   spec was = in_the_way(before, key.0, level, entrants)
   spec now = in_the_way(after, key.0, level, entrants)

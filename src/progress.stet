@@ -3,7 +3,7 @@
 import ./budget { Effort }
 import ./reserve { has_its_finalists, is_countable, Reserve }
 import ./schedule
-import ./state { Candidate, consistent_withdrawals_agree, Level, Number, Place, State, Study }
+import ./state { Candidate, Level, Number, Place, State, Study }
 
 // One that's `waiting` has a run that a machine could claim.
 pub type Status = waiting | running | stopped(Reason)
@@ -105,7 +105,6 @@ pub fn study_status(state: State, study_id: Str, study: Study) -> StudyStatus {
       and is_countable(state) {
     has_its_finalists(state, study_id, study)
   } by {
-    consistent_withdrawals_agree(state)
     schedule.finished_study_has_its_finalists(state, study_id, study)
   }
 

@@ -264,12 +264,14 @@ fn largest_plan(census: Census, most: Finalists) -> Plan {
   proof no_finalists_need_nothing(census)
   var best = empty_plan(census.levels.size), too_many: Int = most + 1
   while best.finalists + 1 < too_many {
-    // `best` is within reach, and `too_many` isn't, or is more than were asked for.
     invariant best.finalists < too_many <= most + 1 and best.cost <= census.available
+
+    // `best` is within reach.
     invariant if agrees {
       is_true_plan(census, best) and is_within_reach(census, best.finalists)
     }
 
+    // `too_many` isn't, or is more than were asked for.
     invariant if agrees {
       too_many == most + 1 or not is_within_reach(census, too_many)
     }
@@ -305,11 +307,9 @@ fn plan_for(census: Census, finalists: Finalists) -> Plan? {
   spec agrees = census.state.withdrawals_agree()
   var open_places = List.filled(census.levels.size, 0), cost: Effort = 0, need = i128(finalists)
   for level, tally in reverse census.levels {
-    invariant cost <= census.available and open_places.size == census.levels.size
     invariant if agrees { cost == cost_from(census, finalists, level) }
     invariant if agrees and level > 0 { need == need_at(census, finalists, level - 1) }
     invariant if agrees and level == 0 { is_within_reach(census, finalists) }
-    invariant every lower in 0..level { open_places[lower] == 0 }
     invariant every higher in level..census.levels.size {
       if agrees { open_places[higher] == open_at(census, finalists, higher) }
     }

@@ -101,14 +101,7 @@ proof fn fuller_needs_less(
       spec more = need_at(before, finalists, level + 1) + before.levels[level + 1].set_aside
       fewer_meet_fewer(before.state, before.study_id, level, fewer, more)
       work_adds_no_obstacle(before.state, after.state, key, level, fewer)
-      prove share_for(after, level, fewer) <= share_for(before, level, more)
     }
-
-    prove need_at(after, finalists, level) <= need_at(before, finalists, level)
-    spec cost = before.levels[level].cost
-    spec was = open_at(before, finalists, level)
-    spec now = open_at(after, finalists, level)
-    prove now * cost <= was * cost
   }
 }
 
