@@ -55,9 +55,10 @@ A machine claims runs and reports on them. After three results, the best is prom
 | `GET /studies`, `GET /studies/:id` | Whether it's `active` or `finished`, its spending, `finalists_covered`, and each level's results, spending, open places and leader |
 | `PATCH /studies/:id` | Changes `budget`, `max_crashes`, `max_crashes_in_a_row`, `finalists` or `crash_allowance` |
 | `POST /studies/:id/candidates` | Adds a candidate for each JSON value in `settings` |
-| `GET /studies/:id/candidates`, `…/:number` | Each one's status, results and promotions, and why it stopped |
+| `POST /studies/:id/withdrawals` | Withdraws the candidates from `first` to `last`, for good. The reply's `withdrawn` counts those that weren't already |
+| `GET /studies/:id/candidates`, `…/:number` | Each one's status, results and promotions, why it stopped, and whether it's `withdrawn` |
 | `GET /studies/:id/candidates/:number/states/:level` | A result's saved state |
-| `GET /studies/:id/standings/:level` | The level's results, lowest error first |
+| `GET /studies/:id/standings/:level` | The level's results, lowest error first, each with whether its candidate is `withdrawn` |
 | `GET /studies/:id/runs` | Every run, with its machine, its charge and how it ended |
 | `POST /studies/:id/machines`, `GET` the same | Makes a key for a machine with this `name`, or lists the machines. Each has `revoked`, `crashes_in_a_row` and `paused` |
 | `DELETE /studies/:id/machines/:machine_id` | Revokes a key |
@@ -65,7 +66,8 @@ A machine claims runs and reports on them. After three results, the best is prom
 
 A list has `items` and `next`. Pass `next` as `?from=` for the following page, and `?limit=` for up
 to 1,000 items. A candidate is `waiting`, `running` or `stopped`, and the reason for stopping is
-`completed`, `outranked`, `too_few_results`, `crashed`, `out_of_budget` or `budget_reserved`.
+`completed`, `outranked`, `too_few_results`, `crashed`, `withdrawn`, `out_of_budget` or
+`budget_reserved`.
 
 ## Routes for machines
 
@@ -91,8 +93,9 @@ Short runs can use a whole budget before anyone reaches the last level. To preve
 
 - A level's open places are its need, less its results and its runs under way, but at least 0.
 - If a level has no open place, no level below it has any.
-- Otherwise, the level below needs `promote_one_in` times the sum of this level's need and the
-  candidates that are set aside here for crashes.
+- Otherwise, the level below needs `promote_one_in` times the sum of this level's need, the
+  candidates that are set aside here, and the withdrawn ones that are in their way there (see
+  Withdrawals).
 
 The plan costs a run for each open place. With the levels `[1, 3, 9, 27, 81]` and a share of one in
 three, one finalist takes 297:
@@ -123,6 +126,27 @@ The plan's cost can rise by more than the run that crashed. A candidate that's s
 replaced from the levels below. And if late leaders filled a level early, a crash there reopens the
 places below it too, which can lower `finalists_covered` and make the retry wait.
 
+## Withdrawals
+
+    api $TOKEN $STUDY/withdrawals '{"first": 2, "last": 3}'    # {"withdrawn":2}
+
+A range gets 400 if `first` is below 1 or above `last`, or it has more than 10,000 candidates.
+Otherwise it gets 404 if the study or any of them doesn't exist. Either way, nobody is withdrawn.
+
+A withdrawn candidate gets no first run, retry or promotion. A run that it has under way goes on,
+and is charged as usual. It's `running` until that ends, and otherwise its reason is `withdrawn`, or
+`completed` if it has a result at the last level. It keeps its number, its saved states and its
+results, with their ranks, so the next best doesn't inherit its place in a top share.
+
+**Withdrawing can raise `reserved`, or lower `finalists_covered`,** because the plan has to replace
+the candidates that it was counting on:
+
+- A withdrawn candidate with no result and no run under way at its level is set aside there, as one
+  that crashed too often is.
+- A withdrawn result that wasn't promoted is in the way if it ranks within the top share that the
+  plan needs, which it widens by one. One that ranks lower changes nothing.
+- A withdrawn candidate's run under way might come first, so it's in the way until its result is in.
+
 ## Broken machines and outages
 
 While another machine of the study has a run under way, a claim passes over any retry whose latest
@@ -134,7 +158,7 @@ an analyst resumes the machine or raises the limit above its count.
 
 **Bad settings count against healthy machines.** The service can't tell whose fault a crash is, so
 if many candidates in a row may have bad settings, raise `max_crashes_in_a_row`. A block of 100
-paused all 20 machines of one study.
+paused all 20 machines of one study. If that happens, withdraw the block and resume the machines.
 
 When the service starts, each run under way gets a whole new lease, even if its deadline has passed,
 unless its machine is revoked.
@@ -167,14 +191,16 @@ src/state_rules.stet, which are checked on every change too:
 - Before its deadline, only a run's own machine can change it. From then on it can only lapse. The
   exception is the service's start, which can only renew runs under way, and not a revoked machine's.
 - A paused machine never starts a run.
+- A withdrawn candidate stays withdrawn. Withdrawing changes no run, budget, error, rank or promotion.
 - A crash or a lapse adds one to its own machine's count, and is recorded on its candidate as that
   machine's. A result sets its machine's count to 0.
 - A machine gets runs only from its own study. It never moves to another, or regains a key once it's revoked.
 
 **Also proved for every route and job,** for data whose candidates, runs and results agree
 (src/consistency.stet). They do in a new store, and every change is proved to keep it so, but
-nothing checks that of data that an earlier version saved. The first three are checked on every change too:
+nothing checks that of data that an earlier version saved. The first four are checked on every change too:
 
+- A withdrawn candidate never starts a run.
 - Only a promoted candidate has a longer run.
 - At each level a candidate has at most one result, and at most one run that hasn't crashed or lapsed.
 - A crash or a lapse leaves its candidate at that level, and a candidate's count of crashes is of
@@ -184,14 +210,18 @@ nothing checks that of data that an earlier version saved. The first three are c
   machine of the study has a run under way.
 
 **Proved of the functions behind the machines' routes** (src/work.stet and src/schedule.stet). That
-each route passes its function the right caller, time and body, and sends its answer, is only tested:
+each route passes its function the right caller, time and body, and sends its answer, is only tested.
+The first two points, and all those on finalists below, are for data whose rows agree on who's
+withdrawn. That's part of what every change is proved to keep, and it's true of data from before
+there were withdrawals:
 
 - A new claim is refused exactly when its machine is paused, and then changes nothing. Otherwise it
   gets a run exactly when there's one that may start, as Finalists describes: a first run, a
   promotion, or a retry that it needn't pass over.
 - The scheduler picks the highest such level. There it picks such a retry with the fewest crashes, or
-  else the best unpromoted result, or at level 0 the earliest untried candidate. It never promotes
-  a level's worst result. Which of two retries with as many crashes goes first is only tested.
+  else the best unpromoted result, or at level 0 the earliest untried candidate, leaving out those
+  that are withdrawn. It never promotes a level's worst result. Which of two retries with as many
+  crashes goes first is only tested.
 - The machine is told the candidate, settings, level, effort and deadline that were recorded, and
   that effort is what's held against the budget. It's told of a run exactly while that's its own,
   under way and before its deadline.
@@ -201,10 +231,11 @@ each route passes its function the right caller, time and body, and sends its an
 - A run resumes from its own candidate's state at the level below.
 - Looking up another machine's run fails just as it does for a run that doesn't exist.
 
-**Proved of finalists** (src/reserve.stet and src/finishing.stet), for tables of under 2^50 rows:
+**Proved of finalists** (src/reserve.stet, src/obstacles.stet and src/finishing.stet), for tables of
+under 2^50 rows:
 
 - `finalists_covered`, the open places and `reserved` are worked out from the stored rows as
-  Finalists describes, and `reserved` is never more than `available`.
+  Finalists and Withdrawals describe, and `reserved` is never more than `available`.
 - Starting a run or recording its result never lowers `finalists_covered`. That's checked on every
   change too.
 - A study that's called `finished` and has no run under way has at least `finalists_covered` results
@@ -216,6 +247,7 @@ replies; that a silent run does lapse; that a repeated claim finds the same run,
 heartbeat renews its own; who may call each route; that no reply to a machine depends on another
 study's runs; machines that act at once; recovery from kills, power failures and full disks; that
 saved states and crash messages stay out of memory; the limits on sizes; and that claims stay quick
-with 100,000 candidates. So are resuming a machine, and that nothing else but its runs moves its
-count; that a start renews every run that it should, before anything else happens; and that older
-data opens, with its crash messages (src/old_data).
+with 100,000 candidates, withdrawn or not. So are which withdrawals are refused, and that one takes
+just its range; resuming a machine, and that nothing else but its runs moves its count; that a start
+renews every run that it should, before anything else happens; and that older data opens, with its
+crash messages (src/old_data).
