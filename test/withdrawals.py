@@ -49,14 +49,12 @@ def results_are_skipped(count, error_of):
     assert call("PATCH", study, {"finalists": 10**6})["finalists_covered"] > 0
     with_finalists = median_claim_seconds(key)
     assert max(after, with_finalists) < 5 * before + 0.02
-    return before, after, with_finalists
 
 
-if __name__ == "__main__":
-    server = start()
-    try:
-        untried_are_skipped()
-        results_are_skipped(4_000, lambda _: 0.5)
-        results_are_skipped(4_000, lambda number: random.Random(number).random())
-    finally:
-        server.kill()
+server = start()
+try:
+    untried_are_skipped()
+    results_are_skipped(4_000, lambda _: 0.5)
+    results_are_skipped(4_000, lambda number: random.Random(number).random())
+finally:
+    server.kill()
