@@ -173,6 +173,10 @@ service exits with 1 and no run lapses, so make room and start it again.
 The proofs trust the store's library. They cover the calls that return or are refused, and don't
 rule out a panic, which fails its request and saves nothing.
 
+Points marked † assume that the stored candidates, runs and results agree with each other
+(src/consistency.stet). They do in a new store, and every change is proved to keep it so, but
+nothing checks that of data that an earlier version saved.
+
 **Proved for every route and background job, and for the start.** Most of these are rules in
 src/state_rules.stet, which are checked on every change too:
 
@@ -195,33 +199,28 @@ src/state_rules.stet, which are checked on every change too:
 - A crash or a lapse adds one to its own machine's count, and is recorded on its candidate as that
   machine's. A result sets its machine's count to 0.
 - A machine gets runs only from its own study. It never moves to another, or regains a key once it's revoked.
-
-**Also proved for every route and job,** for data whose candidates, runs and results agree
-(src/consistency.stet). They do in a new store, and every change is proved to keep it so, but
-nothing checks that of data that an earlier version saved. The first four are checked on every change too:
-
-- A withdrawn candidate never starts a run.
-- Only a promoted candidate has a longer run.
-- At each level a candidate has at most one result, and at most one run that hasn't crashed or lapsed.
+- A withdrawn candidate never starts a run. †
+- Only a promoted candidate has a longer run. †
+- At each level a candidate has at most one result, and at most one run that hasn't crashed or lapsed. †
 - A crash or a lapse leaves its candidate at that level, and a candidate's count of crashes is of
-  just its own there.
-- A candidate that's recorded as running has exactly one run under way.
-- The scheduler never gives a machine a retry that's recorded as its own crash, while another
-  machine of the study has a run under way.
+  just its own there. †
+- A candidate that's recorded as running has exactly one run under way. †
 
 **Proved of the functions behind the machines' routes** (src/work.stet and src/schedule.stet). That
 each route passes its function the right caller, time and body, and sends its answer, is only tested.
-The first two points, and all those on finalists below, are for data whose rows agree on who's
-withdrawn. That's part of what every change is proved to keep, and it's true of data from before
-there were withdrawals:
+Whatever these points say, a request is refused if it's too large, its key is revoked, or there's no
+room to save it.
 
-- A new claim is refused exactly when its machine is paused, and then changes nothing. Otherwise it
-  gets a run exactly when there's one that may start, as Finalists describes: a first run, a
-  promotion, or a retry that it needn't pass over.
-- The scheduler picks the highest such level. There it picks such a retry with the fewest crashes, or
-  else the best unpromoted result, or at level 0 the earliest untried candidate, leaving out those
-  that are withdrawn. It never promotes a level's worst result. Which of two retries with as many
-  crashes goes first is only tested.
+- A new claim is refused exactly when its machine is paused, and then changes nothing.
+- Otherwise it gets a run exactly when there's one that may start, as Finalists describes: a first
+  run, a promotion, or a retry that it needn't pass over. †
+- A machine isn't given a retry that's recorded as its own crash while another machine of the study
+  has a run under way. †
+- The scheduler picks the highest level with a run that may start. There it picks the retry with the
+  fewest crashes, or else the best unpromoted result, or at level 0 the earliest untried candidate.
+  It leaves out withdrawn candidates and retries that are passed over, and never promotes a level's
+  worst result. † That the claim then starts the run that was picked is only tested, and so is which
+  of two retries with as many crashes goes first.
 - The machine is told the candidate, settings, level, effort and deadline that were recorded, and
   that effort is what's held against the budget. It's told of a run exactly while that's its own,
   under way and before its deadline.
@@ -235,19 +234,27 @@ there were withdrawals:
 under 2^50 rows:
 
 - `finalists_covered`, the open places and `reserved` are worked out from the stored rows as
-  Finalists and Withdrawals describe, and `reserved` is never more than `available`.
+  Finalists and Withdrawals describe, and `reserved` is never more than `available`. †
 - Starting a run or recording its result never lowers `finalists_covered`. That's checked on every
-  change too.
+  change too. †
 - A study that's called `finished` and has no run under way has at least `finalists_covered` results
-  at its last level, and nothing reserved. This is for data whose candidates, runs and results agree.
+  at its last level, and nothing reserved. †
 
-**Only tested:** why each candidate stopped, whether a study is finished, and the standings,
-spending and plan that analysts are sent (against a plain model, src/model.tests); the other
-replies; that a silent run does lapse; that a repeated claim finds the same run, and a repeated
-heartbeat renews its own; who may call each route; that no reply to a machine depends on another
-study's runs; machines that act at once; recovery from kills, power failures and full disks; that
-saved states and crash messages stay out of memory; the limits on sizes; and that claims stay quick
-with 100,000 candidates, withdrawn or not. So are which withdrawals are refused, and that one takes
-just its range; resuming a machine, and that nothing else but its runs moves its count; that a start
-renews every run that it should, before anything else happens; and that older data opens, with its
-crash messages (src/old_data).
+That doesn't promise the `finalists` that you asked for. A crash, a lapse or a withdrawal can lower
+`finalists_covered`, even to 0, and a withdrawn candidate's result at the last level counts as one.
+
+**Only tested:**
+
+- Why each candidate stopped, whether a study is finished, and the standings, spending and plan that
+  analysts are sent (against a plain model, src/model.tests), and the other replies.
+- That a study's fields, candidates' settings and crash messages are saved as they were sent.
+- Which withdrawals are refused, and that one withdraws all of its range and nobody else.
+- Who may call each route, and that no reply to a machine depends on another study's runs.
+- That a silent run does lapse, a repeated claim finds the same run, and a repeated heartbeat renews
+  its run.
+- Resuming a machine, and that only that and its own runs move its count of crashes.
+- Machines that act at once, and recovery from kills, power failures and full disks.
+- That a start renews every run that it should, before anything else happens.
+- That older data opens, with its crash messages (src/old_data).
+- The limits on sizes, that saved states and crash messages stay out of memory, and that claims stay
+  quick with 100,000 candidates, withdrawn or not.
