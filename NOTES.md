@@ -2,10 +2,7 @@
 
 ## Open questions
 
-- **How should the plan for finalists count withdrawn candidates?** The ticket doesn't say. If the
-  plan ignored withdrawals, a study could finish with budget reserved for a finalist that can never
-  run, against rule 15. So the plan replaces those that it would have relied on, as "Other rules"
-  says. Withdrawing can then raise `reserved` or lower `finalists_covered`.
+None.
 
 ## Rules that must always hold
 
