@@ -1409,6 +1409,38 @@ test "a withdrawn candidate's run is taken to rank first, so its result uncovers
   })
 }
 
+// ## Settings that are added in order
+
+// Claims each of these candidates at its level, and reports an error of 10 less its number.
+fn improve_through(machine: TestClient, jobs: [(Int, Int)]) {
+  for job in jobs {
+    run = claim_run(machine)
+    expect job_of(run) == job
+    expect report(machine, run, F64(10 - job.0)).status() == 204
+  }
+}
+
+test "a level promotes no more than its top share until the first runs are over" with scenarios {
+  with_server(() => {
+    study = small_study(candidates: 9)
+    a = enroll(study, "A").0
+    improve_through(a, [(1, 0), (2, 0), (3, 0), (3, 1), (4, 0), (5, 0), (6, 0), (6, 1)])
+    improve_through(a, [(7, 0), (8, 0), (9, 0), (9, 1), (8, 1), (7, 1)])
+    expect analyst().get(study).text_at("status") == "finished" and spending(study) == (19, 0)
+  })
+}
+
+test "a skipped leader is waiting, and is promoted once no first run may start" with scenarios {
+  with_server(() => {
+    study = small_study(candidates: 9)
+    a = enroll(study, "A").0
+    improve_through(a, [(1, 0), (2, 0), (3, 0), (3, 1), (4, 0)])
+    expect fate_of(study, 4) == ("waiting", false)
+    _ = withdraw(study, 5, 9)
+    _ = claim_each(a, [4], level: 1)
+  })
+}
+
 // ## Data that an earlier version saved
 
 // The store's journal, as written by the last build that kept crash messages in their runs. Its

@@ -222,3 +222,18 @@ test "the candidate with the fewest crashes is retried first" {
   expect claim_as(edit state, "e") == 1
   expect claim_as(edit state, "f") == 3
 }
+
+test "a thousand candidates, each better than the last, all get their first run" {
+  var state = fixtures.state_with(budget: 5_000, promote_one_in: 3, candidates: 1_000)
+  _ = state.studies.update("s", it => { it.levels = [1, 3, 9, 27, 81] })
+  loop {
+    id = "run{state.runs.size()}"
+    number = claim_as(edit state, id) else break
+    outcomes.record_result(edit state, id, 1_001 - number, "")
+  }
+
+  expect progress.study_status(state, "s", state.study("s")) is :finished
+  expect List.filled_by(5, level => state.results.count_under(("s", level)))
+    == [1_000, 335, 111, 55, 31]
+  expect state.place(state.result_key("s", 999, 4)).rank == 1
+}
