@@ -106,10 +106,6 @@ proof fn entrant_is_settled(state: State, study_id: Str, study: Study, level: In
   entrant_is_accounted_for(state, study_id, number, level)
 }
 
-spec fn promoted_at(state: State, study_id: Str, level: Int) -> SpecMap<ResultKey, Result> {
-  results_at(state, study_id, level).filter((_, result) => result.promotion is not none)
-}
-
 spec fn promotable_at(state: State, study_id: Str, level: Int) -> SpecMap<ResultKey, Result> {
   results_at(state, study_id, level)
     .filter((_, result) => result.promotion is none and not result.barred)

@@ -236,6 +236,24 @@ fn Model.must_pass_over(self, machine: Int, number: Int) -> Bool {
     and @under_way().any(attempt => attempt.machine != machine)
 }
 
+// How many candidates have been promoted out of this level.
+pub fn Model.promoted(self, level: Int) -> Int {
+  @ranking(level).count(number => @attempts.any(it => it.number == number and it.level > level))
+}
+
+fn Model.first_run_may_start(self) -> Bool {
+  for i, (status, _) in @standings() {
+    if status == "waiting" and not @attempts.any(it => it.number == i + 1) { return true }
+  }
+
+  false
+}
+
+// Whether a claim has to leave out every promotion into this level.
+fn Model.skips_promotions(self, level: Int) -> Bool {
+  @promoted(level - 1) >= @ranking(level - 1).size / @one_in and @first_run_may_start()
+}
+
 // The next run's candidate and level. The highest level comes first. Within it, retries do, fewest
 // crashes first, and then the best from the level below.
 pub fn Model.next(self, machine: Int) -> (Int, Int)? {
@@ -246,7 +264,7 @@ pub fn Model.next(self, machine: Int) -> (Int, Int)? {
     crashes = @attempts.count(attempt => attempt.number == number and attempt.level == level)
     if crashes > 0 {
       waiting.push((-level, 0, crashes, number))
-    } else {
+    } else if level == 0 or not @skips_promotions(level) {
       rank = if level == 0 { 0 } else { @ranking(level - 1).find(number) else panic("ranked") }
       waiting.push((-level, 1, rank, number))
     }

@@ -28,6 +28,9 @@ pub fn next_job(state: State, study_id: Str, study: Study, avoided: Text?) -> Jo
   }
 
   claim if result is some(job) and job.kind is :promotion(key, place) { place == state.place(key) }
+  claim if result is some(job) and job.kind is :promotion(_, _) and state.withdrawals_agree() {
+    not yields_to_first_run(state, study_id, study, job.level)
+  }
 
   // Whatever else is under way, a machine isn't turned away, or given a shorter run, while there's
   // a first run, a retry or a promotion that may start.

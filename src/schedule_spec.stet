@@ -137,6 +137,20 @@ spec fn is_next_leader(state: State, study: Study, key: ResultKey) -> Bool {
   }
 }
 
+spec fn promoted_at(state: State, study_id: Str, level: Int) -> SpecMap<ResultKey, Result> {
+  results_at(state, study_id, level).filter((_, result) => result.promotion is not none)
+}
+
+// Whether promotions into this level have to wait, because a first run may start and the level
+// below has already promoted as many as its top share holds.
+spec fn yields_to_first_run(state: State, study_id: Str, study: Study, level: Int) -> Bool {
+  results = min(results_at(state, study_id, level - 1).size(), 1 << 50)
+  level > 0
+    and has_untried(state, study_id)
+    and may_start(state, study_id, study, 0)
+    and promoted_at(state, study_id, level - 1).size() >= results / study.promote_one_in
+}
+
 proof fn no_worse_is_a_leader(state: State, study: Study, key: ResultKey, leader: ResultKey) {
   require key.0 == leader.0 and key.1 == leader.1 and not beats(leader, key)
   require is_promotable(state, key) and is_leader(state, study, leader)

@@ -37,10 +37,10 @@ fn mark_promoted(edit state: State, number: Number, rank: Int, out_of: Int) {
   })
 }
 
-// Starts run "r4" at level 1, without asking the scheduler.
-fn force_longer_run(edit state: State, number: Number) {
-  run = state.runs.get("r3") else panic("it's under way")
-  state.runs.insert("r4", Run { ..run, number, level: 1, effort: 2 })
+// Starts a run at level 1, without asking the scheduler.
+fn force_longer_run(edit state: State, number: Number, id: Str = "r4") {
+  run = state.runs.get("r3") else panic("it has started")
+  state.runs.insert(id, Run { ..run, number, level: 1, effort: 2, outcome: :running })
   state.candidates.put(("s", number), Candidate { level: 1, stage: :running })
   _ = state.studies.update("s", study => study.budget.hold(2))
 }
@@ -56,6 +56,19 @@ test "only the top share is promoted, by its true place" {
   expect broken_by(midway(), state => promote(edit state, 2, rank: 2, out_of: 2)) == rule
   expect broken_by(midway(), state => promote(edit state, 2, rank: 1, out_of: 2)) == rule
   expect broken_by(midway(), state => promote(edit state, 2, rank: 2, out_of: 4)) == rule
+}
+
+test "a late leader can't overfill its level's top share while a first run may start" {
+  rule = "while a first run may start, a level promotes no more than its top share"
+  var before = midway()
+  start_next(edit before)
+  outcomes.record_result(edit before, "r3", 0, "")
+  has_untried = each(true, false)
+  if not has_untried { expect before.withdraw("s", 4) }  // the only one that's untried
+  expect broken_by(before, state => {
+    mark_promoted(edit state, 3, rank: 1, out_of: 3)
+    force_longer_run(edit state, 3, id: "r5")
+  }) == if has_untried { rule } else { "" }
 }
 
 test "a promotion is final" {

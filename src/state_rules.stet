@@ -275,6 +275,21 @@ pub State is saved_state.Stored {
       tx.keeps_rule("only a result in its level's top share is promoted", only_leaders)
     proved require kept_only_leaders
 
+    first_runs_come_first = results.all_changes(before.results, (key, _, now) => {
+      if now?.promotion is none { return true }
+      (study_id, level, _, _) = key
+      study = before.studies.get(study_id) else return false
+      top_share = results.count_under((study_id, level)) / study.promote_one_in
+      results.count_by(it => it.promoted, (study_id, level)) <= top_share
+        or before.candidates.count_by(it => it.untried, study_id) == 0
+        or not reserve_of(before, study_id, study).lets_start(study, 0)
+    })
+
+    tx.guard_rule(
+      "while a first run may start, a level promotes no more than its top share",
+      first_runs_come_first,
+    )
+
     promotions_have_runs = results.all_changes(before.results, (key, _, now) => {
       result = now else return true
       if result.promotion is none { return true }
