@@ -31,6 +31,8 @@ None.
 15. A finished study has at least `finalists_covered` results at its last level, and nothing reserved.
 16. A withdrawn candidate never starts another run, and stays withdrawn.
 17. Withdrawing changes no result, rank or charge.
+18. While a first run may start, no promotion takes a level's `promoted` above the size of its top
+    share.
 
 ## Other rules
 
@@ -63,8 +65,9 @@ None.
 - A lower error is better, and may be negative. A tie goes to the candidate that was added first.
 - A claim gets the highest level's run that may start. Within a level, retries come first,
   fewest crashes first. Then comes the best unpromoted result, or at level 0 the next untried candidate.
+  It skips a promotion that would break rule 18, and takes the next run in that order.
 - A promotion is made when its run is claimed, and stands even if better results come in later. So
-  over time, more than the top share of a level may have been promoted.
+  once no first run may start, more than the top share of a level may be promoted.
 - A retry isn't a second promotion. It resumes from the same saved state.
 - While another machine of the study has a run under way, a claim passes over any retry whose latest
   run crashed or lapsed on the claiming machine. A run is under way until it's recorded as ended,

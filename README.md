@@ -47,6 +47,12 @@ A machine claims runs and reports on them. After three results, the best is prom
 | `finalists` | 0 | How many results to keep budget for at the last level, up to 1,000,000 |
 | `crash_allowance` | 0 | Effort that's kept on top of that, for crashes on the way |
 
+While an untried candidate's first run may start, a claim skips any promotion out of a level whose
+`promoted` is already at least the size of its top share. So settings that are added from worst to
+best, each leading when it arrives, aren't all promoted. A skipped candidate is still `waiting`, and
+nothing is skipped for this reason once no first run may start. First runs go in the order that the
+candidates were added, so **shuffling still helps when the budget can't try everything.**
+
 ## Routes for analysts
 
 | Route | What it does |
@@ -218,9 +224,11 @@ room to save it.
   has a run under way. †
 - The scheduler picks the highest level with a run that may start. There it picks the retry with the
   fewest crashes, or else the best unpromoted result, or at level 0 the earliest untried candidate.
-  It leaves out withdrawn candidates and retries that are passed over, and never promotes a level's
-  worst result. † That the claim then starts the run that was picked is only tested, and so is which
-  of two retries with as many crashes goes first.
+  It leaves out withdrawn candidates, retries that are passed over and promotions that are skipped,
+  and never promotes a level's worst result. † That the claim then starts the run that was picked is
+  only tested, and so is which of two retries with as many crashes goes first.
+- While a first run may start, the scheduler picks no promotion out of a level that has already
+  promoted as many as its top share holds. That's checked on every change too. †
 - The machine is told the candidate, settings, level, effort and deadline that were recorded, and
   that effort is what's held against the budget. It's told of a run exactly while that's its own,
   under way and before its deadline.

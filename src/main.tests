@@ -1147,8 +1147,9 @@ test "with two finalists, a crash can reopen places below, and its retry then wa
 
     // A late leader fills the last level, though the one below has only three of its four results.
     report_each(a, longer[..1])
+    _ = claim_each(a, [7, 8])  // It waits for the first runs that may start.
     second = claim_each(a, [1], level: 2)
-    _ = claim_each(a, [7, 8, 9, 10])
+    _ = claim_each(a, [9, 10])
     _ = crash(a, second[0])
     expect plan_of(study) == (1, 0, [0, 0, 0])
       and reason_for(study, 1).starts_with("budget_reserved")
@@ -1173,6 +1174,7 @@ test "a leader isn't promoted with what's kept for the finalist" with scenarios 
     expect analyst().get("{study}/standings/0").json_at("items.0.promoted") == "false"
     expect plan_of(study) == (1, 6, [0, 0, 1])
     _ = analyst().patch(study, `{"finalists":0}`)
+    _ = claim_each(a, [10])
     _ = claim_each(a, [8], level: 1)
   })
 }

@@ -141,7 +141,7 @@ fn has_withdrawals(state: State, study_id: Str) -> Bool {
   rows.count() > 0
 }
 
-fn count_results(state: State, study_id: Str, level: Level) -> Size {
+pub fn count_results(state: State, study_id: Str, level: Level) -> Size {
   claim result == min(results_at(state, study_id, level).size(), 1 << 50)
 
   rows = state.results.all().under((study_id, level))

@@ -4,9 +4,9 @@ part finishing, schedule_spec
 
 import ./obstacles { in_the_way, keeps_results, obstacles_at, served_before }
 import ./reserve {
-  candidates_in, has_share_for, full_last_level_has_its_finalists, has_its_finalists, is_countable,
-  has_open_place, lowest_open_level_has_entrants, results_at, set_aside_at, settled_at, may_start,
-  reserve_of, start_uncovers_nobody, stays_covered,
+  candidates_in, count_results, has_share_for, full_last_level_has_its_finalists, has_its_finalists,
+  is_countable, has_open_place, lowest_open_level_has_entrants, results_at, set_aside_at,
+  settled_at, may_start, reserve_of, start_uncovers_nobody, stays_covered,
 }
 import ./state {
   Candidate, beats, Level, Number, Place, Promotion, promoted_has_moved_up,
@@ -20,7 +20,8 @@ pub data Job { number: Number, level: Level, kind: JobKind }
 pub type JobKind = first_run | promotion(ResultKey, Place) | retry
 
 // Returns the job at the highest level, or none if no candidate has one that may start.
-// It passes over the retries whose latest run crashed or lapsed on the `avoided` machine.
+// It passes over the retries whose latest run crashed or lapsed on the `avoided` machine, and skips
+// the promotions that have to wait.
 pub fn next_job(state: State, study_id: Str, study: Study, avoided: Text?) -> Job? {
   claim if result is some(job) { is_next(state, study_id, study, job, avoided) }
   claim if result is some(job) and state.withdrawals_agree() {
@@ -32,30 +33,45 @@ pub fn next_job(state: State, study_id: Str, study: Study, avoided: Text?) -> Jo
     not yields_to_first_run(state, study_id, study, job.level)
   }
 
-  // Whatever else is under way, a machine isn't turned away, or given a shorter run, while there's
-  // a first run, a retry or a promotion that may start.
+  // Whatever else is under way, a machine isn't turned away while there's a first run, a retry or a
+  // promotion that may start.
   claim every level in 0..study.levels.size {
     if state.withdrawals_agree() and has_work_at(state, study_id, study, level, avoided) {
+      result is not none
+    }
+  }
+
+  // Nor is it given a shorter run, except in place of a promotion that yields to a first run.
+  claim every level in 0..study.levels.size {
+    if state.withdrawals_agree() and has_turn_at(state, study_id, study, level, avoided) {
       result is some(job) and job.level >= level
     }
   }
 
   reserve = reserve_of(state, study_id, study)
+  first_run_may_start = reserve.lets_start(study, 0) and first_run(state, study_id) is not none
   for level in reverse 0..study.levels.size {
     // None of the levels that were tried first had a run to give.
     invariant every higher in level..study.levels.size {
-      if state.withdrawals_agree() { not has_work_at(state, study_id, study, higher, avoided) }
+      if state.withdrawals_agree() { not has_turn_at(state, study_id, study, higher, avoided) }
     }
 
     if not reserve.lets_start(study, level) { continue }
-    job = retry(state, study_id, study, level, avoided) else newcomer(state, study_id, study, level)
-    if job is not none { return job }
+    if retry(state, study_id, study, level, avoided) is some(job) { return job }
+    if level == 0 { return first_run(state, study_id) }
+
+    // Settings that come from worst to best each lead on arrival, and would all be promoted.
+    if first_run_may_start and has_promoted_its_share(state, study_id, study, level - 1) {
+      continue
+    }
+
+    if promotion(state, study_id, study, level) is some(job) { return job }
   }
 
   none
 }
 
-// Retries come before newcomers, or a crash could lose a candidate its turn at the budget.
+// Retries come first at their level, or a crash could lose a candidate its turn at the budget.
 fn retry(state: State, study_id: Str, study: Study, level: Level, avoided: Text?) -> Job? {
   claim if has_retry(state, study_id, study, level, avoided) { result is not none }
   claim if result is some(job) {
@@ -118,10 +134,6 @@ fn least_crashed(
   rows
 }
 
-fn newcomer(state: State, study_id: Str, study: Study, level: Level) -> Job? {
-  if level == 0 { first_run(state, study_id) } else { promotion(state, study_id, study, level) }
-}
-
 fn first_run(state: State, study_id: Str) -> Job? {
   claim if has_untried(state, study_id) { result is not none }
   claim if result is some(job) {
@@ -168,6 +180,18 @@ fn promotion(state: State, study_id: Str, study: Study, level: Level) -> Job? {
   prove study.is_in_top_share(place) == is_leader(state, study, key)
   if not study.is_in_top_share(place) { return none }
   Job { number: key.3, level, kind: :promotion(key, place) }
+}
+
+fn has_promoted_its_share(state: State, study_id: Str, study: Study, level: Level) -> Bool {
+  claim result == is_share_used_up(state, study_id, study, level)
+
+  rows = state.results.all_with_key(it => it.promoted, (study_id, level))
+  prove every key: ResultKey {
+    rows.plan.rows.has(key) == promoted_at(state, study_id, level).has(key)
+  }
+
+  prove rows.plan.rows.size() == promoted_at(state, study_id, level).size()
+  rows.count() >= study.top_share(count_results(state, study_id, level))
 }
 
 // The index is in order of machine, so if it has another's run, the first or the last is one.

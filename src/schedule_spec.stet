@@ -33,6 +33,13 @@ spec fn has_work_at(state: State, study_id: Str, study: Study, level: Int, avoid
     and (has_newcomer or has_retry(state, study_id, study, level, avoided))
 }
 
+// Whether a level has work that comes before any at the levels below.
+spec fn has_turn_at(state: State, study_id: Str, study: Study, level: Int, avoided: Text?) -> Bool {
+  has_work_at(state, study_id, study, level, avoided)
+    and (has_retry(state, study_id, study, level, avoided)
+      or not yields_to_first_run(state, study_id, study, level))
+}
+
 spec fn is_affordable(study: Study, level: Int) -> Bool {
   total = study.levels.get(level) else return false
   already_had = if level == 0 { 0 } else { study.levels[level - 1] }
@@ -141,14 +148,18 @@ spec fn promoted_at(state: State, study_id: Str, level: Int) -> SpecMap<ResultKe
   results_at(state, study_id, level).filter((_, result) => result.promotion is not none)
 }
 
-// Whether promotions into this level have to wait, because a first run may start and the level
-// below has already promoted as many as its top share holds.
+// Whether a level has already promoted as many as its top share holds.
+spec fn is_share_used_up(state: State, study_id: Str, study: Study, level: Int) -> Bool {
+  results = min(results_at(state, study_id, level).size(), 1 << 50)
+  promoted_at(state, study_id, level).size() >= results / study.promote_one_in
+}
+
+// Whether promotions into this level have to wait for the first runs.
 spec fn yields_to_first_run(state: State, study_id: Str, study: Study, level: Int) -> Bool {
-  results = min(results_at(state, study_id, level - 1).size(), 1 << 50)
   level > 0
     and has_untried(state, study_id)
     and may_start(state, study_id, study, 0)
-    and promoted_at(state, study_id, level - 1).size() >= results / study.promote_one_in
+    and is_share_used_up(state, study_id, study, level - 1)
 }
 
 proof fn no_worse_is_a_leader(state: State, study: Study, key: ResultKey, leader: ResultKey) {
