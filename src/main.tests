@@ -1179,6 +1179,45 @@ test "a leader isn't promoted with what's kept for the finalist" with scenarios 
   })
 }
 
+// B holds candidate 1. A has scored 2 to 4, and then crashed on 2 at level 1, at no cost. Returns
+// the study's path, A, B and B's run.
+fn leader_has_crashed(finalists: Int) -> (Text, TestClient, TestClient, Reply) {
+  study = study_with([1, 10], budget: 22, [("finalists", finalists)])
+  add_candidates(study, 30)
+  (a, b) = (enroll(study, "A").0, enroll(study, "B").0)
+  held = claim_candidate(b, 1)
+  score_each(a, 2, 4)
+  expect crash(a, claim_each(a, [2], level: 1)[0], `{"effort_used":0}`).status() == 204
+  (study, a, b, held)
+}
+
+// Claims each of these first runs, and reports on it before the next.
+fn score_each(machine: TestClient, first: Int, last: Int) {
+  for number in first..=last { report_each(machine, claim_each(machine, [number])) }
+}
+
+test "a retry that's passed over keeps its open place" with scenarios {
+  with_server(() => {
+    (study, a, b, held) = leader_has_crashed(finalists: 1)
+    score_each(a, 5, 13)
+    expect_no_work(a)
+    expect available(study) == 9 and plan_of(study) == (1, 9, [0, 1])
+    for number in [2, 3] { expect fate_of(study, number) == ("waiting", false) }
+
+    report_each(b, [held])
+    report_each(b, claim_each(b, [2], level: 1))
+    expect analyst().get(study).text_at("status") == "finished" and ranking(study, 1) == [2]
+  })
+}
+
+test "with no open place, a retry that's passed over holds up no promotion" with scenarios {
+  with_server(() => {
+    (_, a, _, _) = leader_has_crashed(finalists: 0)
+    score_each(a, 5, 7)
+    _ = claim_each(a, [3], level: 1)
+  })
+}
+
 // ## Withdrawals
 
 fn ask_to_withdraw(study: Str, first: Int, last: Int, caller: TestClient = analyst()) -> Reply {
