@@ -249,9 +249,18 @@ fn Model.first_run_may_start(self) -> Bool {
   false
 }
 
-// Whether a claim has to leave out every promotion into this level.
-fn Model.skips_promotions(self, level: Int) -> Bool {
-  @promoted(level - 1) >= @ranking(level - 1).size / @one_in and @first_run_may_start()
+fn Model.passes_over_at(self, machine: Int, level: Int) -> Bool {
+  for i, standing in @standings() {
+    if standing == ("waiting", level) and @must_pass_over(machine, i + 1) { return true }
+  }
+
+  false
+}
+
+// Whether this machine's claim has to leave out every promotion into this level.
+fn Model.skips_promotions(self, machine: Int, level: Int) -> Bool {
+  (@promoted(level - 1) >= @ranking(level - 1).size / @one_in and @first_run_may_start())
+    or (@plan().open_places[level] > 0 and @passes_over_at(machine, level))
 }
 
 // The next run's candidate and level. The highest level comes first. Within it, retries do, fewest
@@ -264,7 +273,7 @@ pub fn Model.next(self, machine: Int) -> (Int, Int)? {
     crashes = @attempts.count(attempt => attempt.number == number and attempt.level == level)
     if crashes > 0 {
       waiting.push((-level, 0, crashes, number))
-    } else if level == 0 or not @skips_promotions(level) {
+    } else if level == 0 or not @skips_promotions(machine, level) {
       rank = if level == 0 { 0 } else { @ranking(level - 1).find(number) else panic("ranked") }
       waiting.push((-level, 1, rank, number))
     }

@@ -31,6 +31,7 @@ pub fn next_job(state: State, study_id: Str, study: Study, avoided: Text?) -> Jo
   claim if result is some(job) and job.kind is :promotion(key, place) { place == state.place(key) }
   claim if result is some(job) and job.kind is :promotion(_, _) and state.withdrawals_agree() {
     not yields_to_first_run(state, study_id, study, job.level)
+      and not yields_to_retry(state, study_id, study, job.level)
   }
 
   // Whatever else is under way, a machine isn't turned away while there's a first run, a retry or a

@@ -162,6 +162,11 @@ spec fn yields_to_first_run(state: State, study_id: Str, study: Study, level: In
     and is_share_used_up(state, study_id, study, level - 1)
 }
 
+// Whether promotions into this level have to wait, because a retry there may fill an open place.
+spec fn yields_to_retry(state: State, study_id: Str, study: Study, level: Int) -> Bool {
+  has_open_place(state, study_id, study, level) and has_retry(state, study_id, study, level, none)
+}
+
 proof fn no_worse_is_a_leader(state: State, study: Study, key: ResultKey, leader: ResultKey) {
   require key.0 == leader.0 and key.1 == leader.1 and not beats(leader, key)
   require is_promotable(state, key) and is_leader(state, study, leader)

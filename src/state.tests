@@ -71,6 +71,27 @@ test "a late leader can't overfill its level's top share while a first run may s
   }) == if has_untried { rule } else { "" }
 }
 
+test "nobody can be promoted into an open place that a retry is waiting for" {
+  rule = "nobody is promoted into an open place while a retry there may start"
+  for (finalists, max_crashes, broken) in [(1, 2, rule), (0, 2, ""), (1, 1, "")] {
+    var before = midway()
+    promote(edit before, 1, rank: 1, out_of: 2)
+    _ = schedule.start_run(edit before, "r5", "s", "rig", Moment.epoch())
+    outcomes.record_crash(edit before, "r4", used: 0, message: "")
+    outcomes.record_result(edit before, "r3", 0, "")
+    outcomes.record_result(edit before, "r5", 9, "")
+    _ = before.studies.update("s", study => {
+      study.finalists = finalists
+      study.max_crashes = max_crashes
+    })
+
+    expect broken_by(before, state => {
+      mark_promoted(edit state, 3, rank: 1, out_of: 4)
+      force_longer_run(edit state, 3, id: "r6")
+    }) == broken
+  }
+}
+
 test "a promotion is final" {
   var before = midway()
   promote(edit before, 1, rank: 1, out_of: 2)

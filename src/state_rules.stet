@@ -290,6 +290,21 @@ pub State is saved_state.Stored {
       first_runs_come_first,
     )
 
+    retries_keep_their_places = results.all_changes(before.results, (key, _, now) => {
+      if now?.promotion is none { return true }
+      (study_id, level, _, _) = key
+      study = before.studies.get(study_id) else return false
+      next = Level.of(level + 1) else return false
+      crashed = before.candidates.all_by(it => it.crashed).under((study_id, next))
+      crashed.before((study_id, next, study.max_crashes)).count() == 0
+        or reserve_of(before, study_id, study).plan.open_places.get(next) == 0
+    })
+
+    tx.guard_rule(
+      "nobody is promoted into an open place while a retry there may start",
+      retries_keep_their_places,
+    )
+
     promotions_have_runs = results.all_changes(before.results, (key, _, now) => {
       result = now else return true
       if result.promotion is none { return true }
