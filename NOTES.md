@@ -16,7 +16,8 @@ None.
 4. A crash never counts as a poor score: it changes nobody's rank, and takes no promotion away.
 5. No machine waits for a round to end. If there's a run that the budget covers, a claim gets it,
    with three exceptions. A paused machine never starts a run. A machine passes over some of its own
-   retries. A run with no open place doesn't start if it would use what's kept for the finalists.
+   retries, and while it does so at a level that has an open place, promotes nobody into that level.
+   A run with no open place doesn't start if it would use what's kept for the finalists.
 6. A result that was acknowledged is never lost or changed, and nor is its saved state.
 7. A machine can report only on its own runs, and can't see or work on another study.
 8. A run keeps the study, candidate, level, machine and effort that it started with.
@@ -33,6 +34,7 @@ None.
 17. Withdrawing changes no result, rank or charge.
 18. While a first run may start, no promotion takes a level's `promoted` above the size of its top
     share.
+19. Nobody is promoted into a level with an open place while a retry there may start.
 
 ## Other rules
 
@@ -65,7 +67,7 @@ None.
 - A lower error is better, and may be negative. A tie goes to the candidate that was added first.
 - A claim gets the highest level's run that may start. Within a level, retries come first,
   fewest crashes first. Then comes the best unpromoted result, or at level 0 the next untried candidate.
-  It skips a promotion that would break rule 18, and takes the next run in that order.
+  It skips a promotion that would break rule 18 or 19, and takes the next run in that order.
 - A promotion is made when its run is claimed, and stands even if better results come in later. So
   once no first run may start, more than the top share of a level may be promoted.
 - A retry isn't a second promotion. It resumes from the same saved state.
@@ -76,7 +78,7 @@ None.
   An accepted result or an analyst's resume sets that to 0. The machine is paused exactly while the
   count is at least its study's `max_crashes_in_a_row`.
 - A paused machine's new claim is refused even if there's no work. Its runs under way go on as usual.
-- The statuses of studies and candidates ignore pauses and passing over.
+- The statuses of studies and candidates ignore pauses, passing over and skipped promotions.
 - When the service starts, each run under way gets one whole lease from then, unless its machine is
   revoked. That comes before any run lapses or any request is answered. A full disk renews nothing.
 - In data from before machines could be paused, studies have the default limit and machines' counts

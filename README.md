@@ -157,6 +157,8 @@ the candidates that it was counting on:
 
 While another machine of the study has a run under way, a claim passes over any retry whose latest
 run crashed or lapsed on the claiming machine. With no other at work, it gets its own retries.
+While it passes over a retry at a level that has an open place, it promotes nobody into that level,
+so the retry keeps its place. It gets another run that may start, or no work.
 
 A machine is paused while its `crashes_in_a_row` is at least the study's limit. Its new claims get
 409 `machine_paused`, and its runs under way go on. The pause ends if one of those has a result, or
@@ -219,7 +221,8 @@ room to save it.
 
 - A new claim is refused exactly when its machine is paused, and then changes nothing.
 - Otherwise it gets a run exactly when there's one that may start, as Finalists describes: a first
-  run, a promotion, or a retry that it needn't pass over. †
+  run, a retry that it needn't pass over, or a promotion, unless that's into a level with an open
+  place where it passes over a retry. †
 - A machine isn't given a retry that's recorded as its own crash while another machine of the study
   has a run under way. †
 - The scheduler picks the highest level with a run that may start. There it picks the retry with the
@@ -228,7 +231,8 @@ room to save it.
   and never promotes a level's worst result. † That the claim then starts the run that was picked is
   only tested, and so is which of two retries with as many crashes goes first.
 - While a first run may start, the scheduler picks no promotion out of a level that has already
-  promoted as many as its top share holds. That's checked on every change too. †
+  promoted as many as its top share holds. Nor does it pick one into a level with an open place
+  while a retry there may start. Both are checked on every change too. †
 - The machine is told the candidate, settings, level, effort and deadline that were recorded, and
   that effort is what's held against the budget. It's told of a run exactly while that's its own,
   under way and before its deadline.

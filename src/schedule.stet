@@ -34,8 +34,8 @@ pub fn next_job(state: State, study_id: Str, study: Study, avoided: Text?) -> Jo
       and not yields_to_retry(state, study_id, study, job.level)
   }
 
-  // Whatever else is under way, a machine isn't turned away while there's a first run, a retry or a
-  // promotion that may start.
+  // Whatever else is under way, a machine isn't turned away while there's a run that may start,
+  // other than a retry that's passed over or a promotion that yields to one.
   claim every level in 0..study.levels.size {
     if state.withdrawals_agree() and has_work_at(state, study_id, study, level, avoided) {
       result is not none
@@ -60,6 +60,12 @@ pub fn next_job(state: State, study_id: Str, study: Study, avoided: Text?) -> Jo
     if not reserve.lets_start(study, level) { continue }
     if retry(state, study_id, study, level, avoided) is some(job) { return job }
     if level == 0 { return first_run(state, study_id) }
+
+    // A retry that's passed over keeps its open place, and so the budget that's kept for that.
+    if reserve.plan.open_places[level] > 0
+        and retry(state, study_id, study, level, avoided: none) is not none {
+      continue
+    }
 
     // Settings that come from worst to best each lead on arrival, and would all be promoted.
     if first_run_may_start and has_promoted_its_share(state, study_id, study, level - 1) {

@@ -2,7 +2,8 @@
 // or helpers that the scheduler does, so that a slip in one of those can't change both.
 part of schedule
 
-// Whether some run may start now, other than a retry that this machine must pass over.
+// Whether some run may start now, other than a retry that this machine must pass over, or a
+// promotion that yields to one.
 pub spec fn has_work(state: State, study_id: Str, machine: Text) -> Bool {
   avoided: Text? = if has_other_run_under_way(state, study_id, machine) { machine } else { none }
   state.studies.row(study_id) is some(study)
@@ -27,6 +28,7 @@ spec fn has_work_at(state: State, study_id: Str, study: Study, level: Int, avoid
     has_untried(state, study_id)
   } else {
     has_leader(state, study_id, study, level - 1)
+      and not yields_to_retry(state, study_id, study, level)
   }
 
   may_start(state, study_id, study, level)

@@ -72,7 +72,7 @@ fn assign(edit state: State, id: Str, machine: Str, now: Moment) -> Bool {
   claim if fails { identical(state, old state) }
 
   // Otherwise it's turned away only if every run that may start is a retry that it must pass
-  // over.
+  // over, or a promotion into a level where one of those has an open place.
   claim if succeeds and (old state).withdrawals_agree() {
     (old state).machines.row(machine) is some(own)
       and result == schedule.has_work(old state, own.study, machine)
