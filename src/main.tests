@@ -1450,6 +1450,29 @@ test "a withdrawn candidate's run is taken to rank first, so its result uncovers
   })
 }
 
+// ## Revoked machines
+
+test "revoking a machine lapses its run, and frees the retry that it held up" with scenarios {
+  with_server(() => {
+    study = small_study(candidates: 2, fields: [("lease_seconds", 30 * 86_400)])
+    a = enroll(study, "A").0
+    (b, path) = enroll(study, "B")
+    _ = claim_candidate(b, 1)
+    _ = crash(a, claim_candidate(a, 2))
+    expect_no_work(a)
+
+    expect analyst().delete(path).status() == 204
+    expect becomes_true(2s, () => outcome_of(study, 0) == "lapsed")
+    expect spending(study) == (2, 0) and streaks(study) == [(1, false), (1, false)]
+
+    runs = claim_each(a, [1, 2])
+    expect analyst().delete(path).status() == 204
+    wait(1m)
+    expect spending(study) == (2, 2) and streaks(study) == [(1, false), (1, false)]
+    report_each(a, runs)
+  })
+}
+
 // ## Settings that are added in order
 
 // Claims each of these candidates at its level, and reports an error of 10 less its number.
@@ -1535,6 +1558,23 @@ test "nobody is withdrawn in old data, and anyone can be" with scenarios {
     expect withdraw(old_study, 1, 2) == 2  // One was waiting for a retry, and one was untried.
     expect fate_of(old_study, 2) == ("withdrawn", true)
     _ = claim_candidate(with_token("B", old_key_of_b), 3)
+  })
+}
+
+// As written by the last build in which a revoked machine's runs waited for their deadlines. A and
+// then B claimed a run, each with a deadline in January 2028, and B was revoked.
+const revoked_journal_0: [u8] = embed "old_data/revoked/state.0"
+const revoked_journal_1: [u8] = embed "old_data/revoked/state.1"
+
+test "a machine that was revoked in old data loses its run when it's revoked again" with scenarios {
+  with_files([("data/state.0", revoked_journal_0), ("data/state.1", revoked_journal_1)], () => {
+    study = "/studies/0664927c2ea738ad21bc5a65f10279ec"
+    wait(1m)
+    expect spending(study) == (0, 2)
+    expect analyst().delete("{study}/machines/0664927c2eb2f0da6647ae6859b1045d").status() == 204
+    expect becomes_true(2s, () => outcome_of(study, 1) == "lapsed")
+    expect outcome_of(study, 0) == "running"
+    expect spending(study) == (1, 1) and streaks(study) == [(0, false), (1, false)]
   })
 }
 
