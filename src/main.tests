@@ -1602,6 +1602,11 @@ fn claim_attempt(machine: TestClient, index: Int) -> Reply {
 fn claim_in_both(machines: [TestClient], edit model: Model, edit rng: random.Rng) {
   machine = rng.below(machines.size)
   run = claim_attempt(machines[machine], model.attempts.size)
+  if model.revoked.has(machine) {
+    expect run.status() == 401
+    return
+  }
+
   if model.is_paused(machine) {
     expect refusal(run) == (409, "machine_paused")
     return
@@ -1638,8 +1643,12 @@ fn expect_told_of(run: Reply, attempt: Attempt, model: Model) {
 
 fn repeat_some_claims(machines: [TestClient], model: Model, edit rng: random.Rng) {
   for index, attempt in model.attempts {
-    if rng.below(4) == 0 {
-      expect_told_of(claim_attempt(machines[attempt.machine], index), attempt, model)
+    if rng.below(4) > 0 { continue }
+    run = claim_attempt(machines[attempt.machine], index)
+    if model.revoked.has(attempt.machine) {
+      expect run.status() == 401
+    } else {
+      expect_told_of(run, attempt, model)
     }
   }
 }
@@ -1708,6 +1717,27 @@ fn withdraw_in_both(study: Str, edit model: Model, edit rng: random.Rng) {
   expect withdraw(study, first, last) == model.withdraw(first, last)
 }
 
+// It may be revoked already. A new machine takes its place, so that the study goes on.
+fn revoke_in_both(
+  study: Str,
+  edit machines: List<TestClient>,
+  edit paths: List<Text>,
+  edit model: Model,
+  edit rng: random.Rng,
+) {
+  revoked = rng.below(paths.size)
+  expect analyst().delete(paths[revoked]).status() == 204
+  model.revoke(revoked)
+
+  (machine, path) = enroll(study, "rig{paths.size}")
+  machines.push(machine)
+  paths.push(path)
+  model.enroll()
+
+  wait(2s)
+  expect_agreement(study, model)
+}
+
 fn resume_some(paths: [Text], edit model: Model, edit rng: random.Rng) {
   for machine, path in paths {
     if rng.below(4) > 0 { continue }
@@ -1747,7 +1777,7 @@ test "the replies agree with a plain model" (seed: u64) with scenarios {
     var model = Model.draw(edit rng)
     study = new_study_like(model)
     enrolled = List.filled_by(model.machines(), i => enroll(study, "rig{i}"))
-    (machines, paths) = (enrolled.map(it => it.0), enrolled.map(it => it.1))
+    var machines = enrolled.map(it => it.0), paths = enrolled.map(it => it.1)
     for round in 0..12 {
       if round % 4 == 0 {
         add_candidates(study, 4, first: model.candidates + 1)
@@ -1757,6 +1787,10 @@ test "the replies agree with a plain model" (seed: u64) with scenarios {
       for _ in 0..rng.below(8) { claim_in_both(machines, edit model, edit rng) }
       if rng.below(4) == 0 { amend_in_both(study, edit model, edit rng) }
       if rng.below(6) == 0 { withdraw_in_both(study, edit model, edit rng) }
+      if rng.below(8) == 0 {
+        revoke_in_both(study, edit machines, edit paths, edit model, edit rng)
+      }
+
       pass_a_lease(machines, edit model, edit rng)
       resume_some(paths, edit model, edit rng)
       if rng.below(8) == 0 {

@@ -1,5 +1,6 @@
-// A slow model of one study, which keeps only its plan, a list of attempts, who's withdrawn and a
-// count for each machine, and works everything else out from those. It calls none of the real code.
+// A slow model of one study, which keeps only its plan, a list of attempts, who's withdrawn or
+// revoked and a count for each machine, and works everything else out from those. It calls none of
+// the real code.
 import random
 
 pub type Ending = under_way | error(Int) | crash(Int) | lapse
@@ -17,6 +18,7 @@ pub data Model {
   candidates: Int = 0,
   attempts: List<Attempt> = [],
   withdrawn: Set<Int> = Set(),
+  revoked: Set<Int> = Set(),
 }
 
 // A longer run may cost less than a shorter one, as it does with the levels [4, 5].
@@ -60,6 +62,15 @@ pub fn Model.end(edit self, id: Str, ending: Ending) {
   @attempts[index].ending = ending
   machine = @attempts[index].machine
   if ending is :error(_) { @crashes_in_a_row[machine] = 0 } else { @crashes_in_a_row[machine] += 1 }
+}
+
+pub fn Model.enroll(edit self) { @crashes_in_a_row.push(0) }
+
+pub fn Model.revoke(edit self, machine: Int) {
+  @revoked.add(machine)
+  for attempt in @under_way() {
+    if attempt.machine == machine { @end(attempt.id, :lapse) }
+  }
 }
 
 // Returns the first and last of up to three candidates. Most begin at one that has had a run.
