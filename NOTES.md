@@ -35,6 +35,9 @@ None.
 18. While a first run may start, no promotion takes a level's `promoted` above the size of its top
     share.
 19. Nobody is promoted into a level with an open place while a retry there may start.
+20. Revoking a machine ends nobody else's run, and changes no result. Nothing else lets anyone but a
+    run's own machine end it early.
+21. A full disk doesn't prevent revoking a key.
 
 ## Other rules
 
@@ -85,12 +88,15 @@ None.
   start at 0. No machine passes over a retry for a crash from back then.
 - In data from before there were finalists, `finalists` and `crash_allowance` are 0.
 - In data from before there were withdrawals, nobody is withdrawn.
+- In data from before revoking lapsed runs, a revoked machine's runs wait for their deadlines, unless
+  it's revoked again.
 - A reason for stopping is as of now. More results, more candidates, a larger budget, a higher
   `max_crashes` or less kept for finalists can set a stopped candidate, or a finished study, going again.
   Nothing brings back a withdrawn candidate.
 - A report at or after its run's deadline is refused.
 - An idempotency key lasts a day, and a caller who has 100,000 gets 429 for a new one.
-- A revoked machine's runs hold their effort until their deadlines, and then lapse.
+- A revoked machine's runs lapse within seconds, just after the reply, even if the service restarts
+  in between. On a full disk they stay under way until there's room, and then lapse within a minute.
 - A budget can be cut, but not below what's spent and claimed. Levels and the top share can't change.
 - Candidates are numbered from 1, and two with the same settings are two candidates.
 - Nothing is ever deleted.

@@ -67,7 +67,7 @@ candidates were added, so **shuffling still helps when the budget can't try ever
 | `GET /studies/:id/standings/:level` | The level's results, lowest error first, each with whether its candidate is `withdrawn` |
 | `GET /studies/:id/runs` | Every run, with its machine, its charge and how it ended |
 | `POST /studies/:id/machines`, `GET` the same | Makes a key for a machine with this `name`, or lists the machines. Each has `revoked`, `crashes_in_a_row` and `paused` |
-| `DELETE /studies/:id/machines/:machine_id` | Revokes a key |
+| `DELETE /studies/:id/machines/:machine_id` | Revokes a key, and lapses the machine's runs under way |
 | `POST /studies/:id/machines/:machine_id/resume` | Sets its `crashes_in_a_row` to 0, which ends a pause. A revoked machine stays revoked |
 
 A list has `items` and `next`. Pass `next` as `?from=` for the following page, and `?limit=` for up
@@ -168,6 +168,11 @@ an analyst resumes the machine or raises the limit above its count.
 if many candidates in a row may have bad settings, raise `max_crashes_in_a_row`. A block of 100
 paused all 20 machines of one study. If that happens, withdraw the block and resume the machines.
 
+**Revoking a machine lapses its runs under way** within seconds, whatever their deadlines. Each is
+charged in full, and counts against its candidate and its machine, as any lapse does. If an earlier
+version revoked the machine, revoke it again. A key can be revoked on a full disk, but its runs then
+lapse only once there's room.
+
 When the service starts, each run under way gets a whole new lease, even if its deadline has passed,
 unless its machine is revoked.
 
@@ -200,8 +205,9 @@ src/state_rules.stet, which are checked on every change too:
 - Results, saved states, crash messages, candidates' settings and ended runs are never rewritten or
   removed. While a run is under way, only its deadline and its outcome can change.
 - A run that's started or renewed gets a deadline exactly one lease later.
-- Before its deadline, only a run's own machine can change it. From then on it can only lapse. The
-  exception is the service's start, which can only renew runs under way, and not a revoked machine's.
+- Before its deadline, only a run's own machine can change it. From then on it can only lapse. There
+  are two exceptions. A revoked machine's run can lapse early. The service's start can only renew runs
+  under way, and not a revoked machine's.
 - A paused machine never starts a run.
 - A withdrawn candidate stays withdrawn. Withdrawing changes no run, budget, error, rank or promotion.
 - A crash or a lapse adds one to its own machine's count, and is recorded on its candidate as that
@@ -264,6 +270,8 @@ That doesn't promise the `finalists` that you asked for. A crash, a lapse or a w
 - Who may call each route, and that no reply to a machine depends on another study's runs.
 - That a silent run does lapse, a repeated claim finds the same run, and a repeated heartbeat renews
   its run.
+- That a revoked machine's runs do lapse, within seconds even if there are 60,000, and that a key can
+  be revoked on a full disk.
 - Resuming a machine, and that only that and its own runs move its count of crashes.
 - Machines that act at once, and recovery from kills, power failures and full disks.
 - That a start renews every run that it should, before anything else happens.

@@ -1473,6 +1473,77 @@ test "revoking a machine lapses its run, and frees the retry that it held up" wi
   })
 }
 
+// Returns a study in which A has a run of candidate 1 and B has runs of 2 to 4, B, and B's path.
+fn two_at_work() -> (Text, TestClient, Text) {
+  study = small_study()
+  _ = claim_candidate(enroll(study, "A").0, 1)
+  (b, path) = enroll(study, "B")
+  _ = claim_each(b, [2, 3, 4])
+  (study, b, path)
+}
+
+test "whatever fails, a revoked machine's runs lapse, once each" with scenarios {
+  set_time_limit(120s)
+  with_server(() => {
+    (study, _, path) = two_at_work()
+    reply = simulate(() => {
+      sent = analyst().delete(path)
+      wait(1s)
+      sent
+    })
+
+    wait(2m)
+    is_revoked = analyst().get("{study}/machines").json_at("items.1.revoked") == "true"
+    expect is_revoked or reply.end is not :status(204)
+    lapsed = if is_revoked { 3 } else { 0 }
+    expect spending(study) == (lapsed, 4 - lapsed)
+      and streaks(study) == [(0, false), (lapsed, false)]
+    expect outcome_of(study, 0) == "running"
+  })
+}
+
+test "a claim and a result that race two revocations leave no run under way" with scenarios {
+  with_server(() => {
+    study = small_study()
+    (b, path) = enroll(study, "B")
+    runs = claim_each(b, [1, 2])
+    statuses = simulate(only: [], () => tasks.map_index(4, i => match i {
+      0 => claim_run(b).status()
+      1 => report(b, runs[0], 0.5).status()
+      else => analyst().delete(path).status()
+    }))
+
+    expect statuses is [201 | 401, 204 | 401, 204, 204]
+    wait(2s)
+    (started, scored) = (statuses.count(it => it == 201) + 2, ranking(study, 0).size)
+    expect (scored == 1) == (statuses[1] == 204)
+    expect spending(study) == (started, 0) and streaks(study) == [(started - scored, false)]
+  })
+}
+
+test "keys are revoked on a full disk, and their runs lapse once there's room" with scenarios {
+  with_server(() => {
+    (study, b, path) = two_at_work()
+    (c, other_path) = enroll(study, "C")
+    run = claim_candidate(c, 5)
+    scenarios.main_host().edit_disk(disk => { disk.free_bytes = 0 })
+    expect crash(c, run, json.object().put("message", "x".repeat(16_000)).finish()).status() == 507
+    for revoked in [path, other_path] {
+      expect analyst().delete(revoked).status() == 204
+      wait(10s)
+    }
+
+    for machine in [b, c] { expect claim_run(machine).status() == 401 }
+    if each(false, true) {
+      kill()
+      start([])
+    }
+
+    scenarios.main_host().edit_disk(disk => { disk.free_bytes = 1_000_000_000 })
+    expect becomes_true(2m, () => spending(study) == (4, 1))
+  })
+}
+
 // ## Settings that are added in order
 
 // Claims each of these candidates at its level, and reports an error of 10 less its number.

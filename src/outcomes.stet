@@ -36,7 +36,7 @@ pub fn record_crash(edit state: State, run_id: Str, used: Effort, message: Crash
   if not message.is_empty() { state.crash_messages.insert(run_id, message) }
 }
 
-// A machine that has gone silent is taken to have crashed.
+// A machine that has gone silent, or been revoked, is taken to have crashed.
 pub fn record_lapse(edit state: State, run_id: Str) {
   claim if (old state).is_consistent() { state.is_consistent() }
   claim identical(state.results, (old state).results)

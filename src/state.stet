@@ -111,7 +111,7 @@ pub type CrashMessage = Text where it.size <= 16_384
 pub data Crash { used: Effort, old_message: CrashMessage = "" }
 pub Crash is store.Row { old_message as "message" }
 
-// A run has lapsed if its machine was silent until the deadline.
+// A run has lapsed if its machine was silent until the deadline, or was revoked.
 pub type Outcome = running | scored | crashed(Crash) | lapsed
 
 // One machine's attempt to take one candidate through one level.
@@ -205,20 +205,32 @@ pub type SavedState = Text where it.size <= 4 << 20, "must be at most 4 MiB"
 // Where a result stands among all those at its level. The best has rank 1.
 pub data Place { rank: Int, out_of: Int }
 
-// An outside machine, which works on one study. It has no key once it's been revoked.
-pub data Machine { study: Text, name: Name, key_hash: Text?, crashes_in_a_row: Int = 0 }
+// An outside machine, which works on one study. It has no key once it's been revoked, and then
+// `next_lapses` is when more of its runs are due to lapse, until it has none under way.
+pub data Machine {
+  study: Text,
+  name: Name,
+  key_hash: Text?,
+  crashes_in_a_row: Int = 0,
+  next_lapses: Moment? = none,
+}
 
 // This isn't stored, since it changes with the study's limit too.
 pub fn Machine.is_paused(self, study: Study) -> Bool {
   @crashes_in_a_row >= study.max_crashes_in_a_row
 }
 
-pub data MachineIndexes { study: store.Index<Text>, key_hash: store.Index<Text> }
+pub data MachineIndexes {
+  study: store.Index<Text>,
+  key_hash: store.Index<Text>,
+  next_lapses: store.Due,
+}
 
 pub MachineIndexes is store.Indexes<Text, Machine> {
   fn add_keys(edit self, _id: Text, machine: Machine) {
     @study.add(machine.study)
     if machine.key_hash is some(hash) { @key_hash.add_unique(hash) }
+    @next_lapses.add(machine.next_lapses)
   }
 }
 

@@ -261,6 +261,32 @@ test "others can end a machine's run only by its lapsing" {
     == ""
 }
 
+test "a revoked machine's runs can lapse early, and nothing else ends a run for it" {
+  rule = "until it lapses, only a run's own machine can change it"
+  var before = midway()
+  before.machines.insert("gone", Machine { study: "s", name: "gone", key_hash: none })
+  for id in ["r4", "r5"] {
+    _ = schedule.start_run(edit before, id, "s", "gone", Moment.epoch())
+  }
+
+  expect broken_by(before, state => {
+    for id in ["r4", "r5"] { outcomes.record_lapse(edit state, id) }
+  }, user: "") == ""
+
+  expect broken_by(before, state => {
+    for id in ["r3", "r4"] { outcomes.record_lapse(edit state, id) }
+  }, user: "") == rule
+
+  expect broken_by(before, state => outcomes.record_crash(edit state, "r4", 0, ""), user: "")
+    == rule
+  expect broken_by(before, state => outcomes.record_result(edit state, "r4", 0, ""), user: "")
+    == rule
+  expect broken_by(before, state => {
+    for id in ["r4", "r5"] { outcomes.record_lapse(edit state, id) }
+    _ = state.machines.update("gone", it => { it.crashes_in_a_row = 1 })
+  }, user: "") == "a crash adds to its machine's count, and a result clears it"
+}
+
 test "the record can't be rewritten" {
   result_rule = "a result is never changed or removed"
   expect broken_by(midway(), state => state.results.remove(("s", 0, 1, 1))) == result_rule

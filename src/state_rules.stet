@@ -117,10 +117,11 @@ pub State is saved_state.Stored {
     only_own_runs = is_recovery or runs.all_changes(before.runs, (_, was, now) => {
       run = now else return false
       earlier = was else return run.machine == tx.user_id and run.outcome is :running
-      if tx.now < earlier.deadline {
-        earlier.machine == tx.user_id and run.outcome is not :lapsed
+      is_revoked = before.machines.get(earlier.machine) is some(own) and own.key_hash is none
+      if run.outcome is :lapsed {
+        earlier.deadline <= tx.now or is_revoked
       } else {
-        run.outcome is :lapsed
+        tx.now < earlier.deadline and earlier.machine == tx.user_id
       }
     })
 
@@ -244,15 +245,23 @@ pub State is saved_state.Stored {
     )
     proved require kept_crashes_name_their_machine
 
-    endings_are_counted = runs.all_changes(before.runs, (_, _, now) => {
+    results_clear_counts = runs.all_changes(before.runs, (_, _, now) => {
       run = now else return true
-      if run.outcome is :running { return true }
-      earlier = before.machines.get(run.machine) else return false
-      later = machines.get(run.machine) else return false
-      later.crashes_in_a_row
-        == if run.outcome is :scored { 0 } else { earlier.crashes_in_a_row + 1 }
+      run.outcome is not :scored or machines.get(run.machine)?.crashes_in_a_row == 0
     })
 
+    // One change may lapse many of a revoked machine's runs.
+    crashes_add_to_counts = nothing_crashed
+      or runs.totals_match(
+        before.runs,
+        key: run => run.machine,
+        amount: run => if run.outcome is :crashed(_) | :lapsed { 1 } else { 0 },
+        totals: machines,
+        totals_before: before.machines,
+        total: machine => machine.crashes_in_a_row,
+      )
+
+    endings_are_counted = results_clear_counts and crashes_add_to_counts
     kept_endings_are_counted = tx.keeps_rule(
       "a crash adds to its machine's count, and a result clears it",
       endings_are_counted,

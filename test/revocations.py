@@ -1,0 +1,46 @@
+#!/usr/bin/env python3
+"""Revokes machines that have many runs under way, on the built server."""
+import time
+from concurrent.futures import ThreadPoolExecutor
+from client import call, enroll, median_claim_seconds, new_study, start
+
+
+def study_held_by_one(count):
+    """Returns a study, the key of a machine with one run, and the path of one with `count`."""
+    study = new_study(levels=[2, 6], budget=10**15, finalists=10, lease_seconds=30 * 86_400)
+    for _ in range(10):
+        call("POST", study + "/candidates", {"settings": [0] * 10_000})
+    other = enroll(study)
+    call("POST", "/runs", token=other)
+    machine = call("POST", study + "/machines", {"name": "dead"})
+    with ThreadPoolExecutor(8) as pool:
+        list(pool.map(lambda _: call("POST", "/runs", token=machine["key"]), range(count)))
+    return study, other, f"{study}/machines/{machine['id']}"
+
+
+def expect_lapsed(study, count):
+    give_up = time.monotonic() + 15
+    while (spending := call("GET", study)["spending"])["claimed"] > 2:
+        assert time.monotonic() < give_up, spending
+        time.sleep(0.05)
+    assert (spending["spent"], spending["claimed"]) == (2 * count, 2)
+    assert [each["crashes_in_a_row"] for each in call("GET", study + "/machines")["items"]] == [0, count]
+
+
+server = start()
+try:
+    study, other, machine = study_held_by_one(60_000)
+    before = median_claim_seconds(enroll(study_held_by_one(0)[0]))
+    call("DELETE", machine)
+    expect_lapsed(study, 60_000)
+    assert median_claim_seconds(other) < 5 * before + 0.01
+
+    # A restart goes on with the lapses that a kill has cut short.
+    study, _, machine = study_held_by_one(5_001)
+    call("DELETE", machine)
+    server.kill()
+    server.wait()
+    server = start()
+    expect_lapsed(study, 5_001)
+finally:
+    server.kill()
