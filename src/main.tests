@@ -1346,6 +1346,21 @@ test "a withdrawn leader keeps its rank and isn't promoted, and a finalist stays
   })
 }
 
+test "a level's leader says whether it's withdrawn, wherever the study is shown" with scenarios {
+  with_server(() => {
+    study = small_study(candidates: 3)
+    score_each(enroll(study, "A").0, 1, 3)
+    expect analyst().get(study).json_at("levels.0.leader")
+      == `{"candidate":1,"error":1,"withdrawn":false}`
+
+    _ = withdraw(study, 1, 1)
+    leader = `{"candidate":1,"error":1,"withdrawn":true}`
+    expect analyst().get(study).json_at("levels.0.leader") == leader
+    expect analyst().get("/studies").json_at("items.0.levels.0.leader") == leader
+    expect analyst().patch(study, `{"budget":60}`).json_at("levels.0.leader") == leader
+  })
+}
+
 test "a claim that races two withdrawals starts its run before them, or not at all" with scenarios {
   with_server(() => {
     (study, a) = study_of_ten()
