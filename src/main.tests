@@ -1832,6 +1832,16 @@ fn resume_some(paths: [Text], edit model: Model, edit rng: random.Rng) {
   }
 }
 
+// The study's fields begin with `prefix`.
+fn expect_leaders(reply: Reply, prefix: Str, model: Model) {
+  for level in 0..model.costs.size {
+    best = model.ranking(level).first() else continue
+    leader = "{prefix}levels.{level}.leader"
+    expect reply.int_at("{leader}.candidate") == best
+    expect reply.json_at("{leader}.withdrawn") == "{model.withdrawn.has(best)}"
+  }
+}
+
 fn expect_agreement(study: Str, model: Model) {
   expect streaks(study)
     == List.filled_by(model.machines(), i => (model.crashes_in_a_row[i], model.is_paused(i)))
@@ -1844,6 +1854,8 @@ fn expect_agreement(study: Str, model: Model) {
   }
 
   expect withdrawn_in("{study}/candidates") == model.withdrawn.keys().sorted()
+  expect_leaders(analyst().get(study), "", model)
+  expect_leaders(analyst().get("/studies"), "items.0.", model)
   plan = model.plan()
   expect plan_of(study) == (plan.finalists, plan.cost, plan.open_places)
   standings = model.standings()
