@@ -58,7 +58,7 @@ candidates were added, so **shuffling still helps when the budget can't try ever
 | Route | What it does |
 |-|-|
 | `POST /studies` | Creates a study |
-| `GET /studies`, `GET /studies/:id` | Whether it's `active` or `finished`, its spending, `finalists_covered`, and each level's results, spending, open places and leader |
+| `GET /studies`, `GET /studies/:id` | Whether it's `active` or `finished`, its spending, `finalists_covered`, and each level's results, spending, open places and `leader`, with whether that's `withdrawn` |
 | `PATCH /studies/:id` | Changes `budget`, `max_crashes`, `max_crashes_in_a_row`, `finalists` or `crash_allowance` |
 | `POST /studies/:id/candidates` | Adds a candidate for each JSON value in `settings` |
 | `POST /studies/:id/withdrawals` | Withdraws the candidates from `first` to `last`, for good. The reply's `withdrawn` counts those that weren't already |
@@ -142,7 +142,8 @@ Otherwise it gets 404 if the study or any of them doesn't exist. Either way, nob
 A withdrawn candidate gets no first run, retry or promotion. A run that it has under way goes on,
 and is charged as usual. It's `running` until that ends, and otherwise its reason is `withdrawn`, or
 `completed` if it has a result at the last level. It keeps its number, its saved states and its
-results, with their ranks, so the next best doesn't inherit its place in a top share.
+results, with their ranks, so the next best doesn't inherit its place in a top share. A level's
+`leader` is still whoever ranks first, so look at its `withdrawn` before you take it as the winner.
 
 **Withdrawing can raise `reserved`, or lower `finalists_covered`,** because the plan has to replace
 the candidates that it was counting on:
@@ -263,8 +264,8 @@ That doesn't promise the `finalists` that you asked for. A crash, a lapse or a w
 
 **Only tested:**
 
-- Why each candidate stopped, whether a study is finished, and the standings, spending and plan that
-  analysts are sent (against a plain model, src/model.tests), and the other replies.
+- Why each candidate stopped, whether a study is finished, and the standings, leaders, spending and
+  plan that analysts are sent (against a plain model, src/model.tests), and the other replies.
 - That a study's fields, candidates' settings and crash messages are saved as they were sent.
 - Which withdrawals are refused, and that one withdraws all of its range and nobody else.
 - Who may call each route, and that no reply to a machine depends on another study's runs.

@@ -439,8 +439,8 @@ test "a study shows each level's leader and spending, and every run" with scenar
     overview = analyst().get(study)
     expect overview.text_at("status") == "finished" and overview.int_at("candidates") == 3
     expect List.filled_by(3, level => overview.json_at("levels.{level}")) == [
-      `{"total_effort":1,"results":2,"promoted":1,"spent":5,"open_places":0,"leader":{"candidate":2,"error":0.5}}`,
-      `{"total_effort":3,"results":1,"promoted":0,"spent":2,"open_places":0,"leader":{"candidate":2,"error":0.5}}`,
+      `{"total_effort":1,"results":2,"promoted":1,"spent":5,"open_places":0,"leader":{"candidate":2,"error":0.5,"withdrawn":false}}`,
+      `{"total_effort":3,"results":1,"promoted":0,"spent":2,"open_places":0,"leader":{"candidate":2,"error":0.5,"withdrawn":false}}`,
       `{"total_effort":9,"results":0,"promoted":0,"spent":0,"open_places":0}`,
     ]
 

@@ -30,7 +30,7 @@ data Spending {
   reserved: Effort,
 }
 
-data Leader { candidate: Number, error: F64 }
+data Leader { candidate: Number, error: F64, withdrawn: Bool }
 
 data LevelView {
   total_effort: Effort,
@@ -103,7 +103,11 @@ fn level_view(state: State, id: Str, study: Study, plan: Plan, level: Level) -> 
     promoted: state.results.count_by(it => it.promoted, (id, level)),
     spent: state.runs.sum_by(it => it.spent, (id, level)),
     open_places: plan.open_places[level],
-    leader: best.first().map(key => Leader { candidate: key.3, error: score.to_error(key.2) }),
+    leader: best.first().map(key => Leader {
+      candidate: key.3,
+      error: score.to_error(key.2),
+      withdrawn: state.candidate(id, key.3).withdrawn,
+    }),
   }
 }
 
