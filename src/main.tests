@@ -303,6 +303,33 @@ test "a promotion outlasts a crash, which costs only the effort that was used" w
   })
 }
 
+// Has a run of 40 crash with each message, and returns the messages that are kept.
+fn kept_of(messages: [Text]) -> List<Text> {
+  study = study_with([40, 80], budget: 200, [])
+  add_candidates(study, messages.size)
+  machine = enroll(study).0
+  runs = messages.map(_ => claim_run(machine))
+  for i, message in messages {
+    body = json.object().put("effort_used", 1).put("message", message).finish()
+    expect crash(machine, runs[i], body).status() == 204
+  }
+
+  expect spending(study) == (messages.size, 0)
+  listed = analyst().get("{study}/runs")
+  start([])
+  expect analyst().get("{study}/runs").body == listed.body
+  List.filled_by(messages.size, i => listed.text_at("items.{i}.message"))
+}
+
+test "a long crash message is cut to its end, and the report is accepted" with scenarios {
+  with_server(() => {
+    whole = "x".repeat(16_384)
+    cut = "[cut] " + "x".repeat(16_375) + "END"
+    sent = [whole, "x".repeat(20_000) + "END", "x".repeat(1_000_000) + "END", "€".repeat(10_000)]
+    expect kept_of(sent) == [whole, cut, cut, "[cut] " + "€".repeat(5_459)]
+  })
+}
+
 test "a candidate that keeps crashing is set aside" with scenarios {
   with_server(() => {
     (_, machine) = ready_study(budget: 100, candidates: 2)
