@@ -330,6 +330,35 @@ test "a long crash message is cut to its end, and the report is accepted" with s
   })
 }
 
+// It has characters of every size, and some that JSON escapes. Most are close to 16 KiB.
+fn draw_message(edit rng: random.Rng) -> Text {
+  pieces: List<Str> = ["x", "\n", "\"", "\u{1}", "é", "€", "😀"]
+  size = if rng.below(4) == 0 { 1 + rng.below(70_000) } else { 16_378 + rng.below(12) }
+  var message = ""
+  while message.size < size { message.add(pieces[rng.below(pieces.size)]) }
+  message
+}
+
+test "any crash message is kept whole, or else as much of its end as fits" (seed: u64)
+    with scenarios {
+  set_time_limit(120s)
+  with_server(() => {
+    var rng = random.new(seed)
+    sent = List.filled_by(4, _ => draw_message(edit rng))
+    for i, kept in kept_of(sent) {
+      if sent[i].size <= 16_384 {
+        expect kept == sent[i]
+        continue
+      }
+
+      end = kept.strip_prefix("[cut] ") else panic("it's marked as cut")
+      lost = sent[i].strip_suffix(end) else panic("it's the message's end")
+      last_lost = lost.char_list().last() else panic("some of it was cut")
+      expect kept.size <= 16_384 < kept.size + last_lost.utf8_size()
+    }
+  })
+}
+
 test "a candidate that keeps crashing is set aside" with scenarios {
   with_server(() => {
     (_, machine) = ready_study(budget: 100, candidates: 2)
