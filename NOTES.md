@@ -26,7 +26,7 @@ None.
     studies share.
 11. A restart never takes a run from a machine that still has its key, and never reopens a run that
     has ended. Only the service's start may renew a run for its machine, or after its deadline.
-12. A crash message is never lost.
+12. What's kept of a crash message, which is all of one of up to 16 KiB, is never lost.
 13. A service that can't save its renewed leases doesn't start.
 14. Only a crash, a lapse or an analyst's change ever lowers `finalists_covered`.
 15. A finished study has at least `finalists_covered` results at its last level, and nothing reserved.
@@ -101,5 +101,5 @@ None.
 - Candidates are numbered from 1, and two with the same settings are two candidates.
 - Nothing is ever deleted.
 - Sizes: 32 levels, an effort of 10^15, a share of one in 2 to 1,000,000, a lease of 366 days,
-  10,000 candidates added or withdrawn a request, 64 KiB of settings each, a 4 MiB saved state and a
-  16 KiB crash message. A request with candidates or a result may have 16 MiB, and any other 64 KiB.
+  10,000 candidates added or withdrawn a request, 64 KiB of settings each, and a 4 MiB saved state.
+  A request with candidates, a result or a crash may have 16 MiB, and any other 64 KiB.

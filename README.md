@@ -89,6 +89,9 @@ Send a new `idempotency-key` header with each claim, and the same one if you ret
 claim whose reply is lost holds its effort until the deadline, and is then charged. A run that has
 ended gets 409, with the code `already_reported` or `lapsed`, and so does a repeat of its claim.
 
+A crash report may have up to 16 MiB, as a result may. A `message` of up to 16 KiB is kept whole. A
+longer one is kept as `[cut] ` and then as many whole characters from its end as fit in 16 KiB in all.
+
 Retry any request that gets a 5xx, as some may when many large states arrive at once. If a retried
 report gets `already_reported`, the first was saved.
 
@@ -266,7 +269,8 @@ That doesn't promise the `finalists` that you asked for. A crash, a lapse or a w
 
 - Why each candidate stopped, whether a study is finished, and the standings, leaders, spending and
   plan that analysts are sent (against a plain model, src/model.tests), and the other replies.
-- That a study's fields, candidates' settings and crash messages are saved as they were sent.
+- That a study's fields and candidates' settings are saved as they were sent, and what's kept of a
+  crash message.
 - Which withdrawals are refused, and that one withdraws all of its range and nobody else.
 - Who may call each route, and that no reply to a machine depends on another study's runs.
 - That a silent run does lapse, a repeated claim finds the same run, and a repeated heartbeat renews

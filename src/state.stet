@@ -105,7 +105,9 @@ pub CandidateIndexes is store.Indexes<(Text, Number), Candidate> {
   }
 }
 
-pub type CrashMessage = Text where it.size <= 16_384
+pub const max_crash_message = 16_384
+
+pub type CrashMessage = Text where it.size <= max_crash_message
 
 // Only a crash that was saved before there was a `State.crash_messages` has an `old_message`.
 pub data Crash { used: Effort, old_message: CrashMessage = "" }

@@ -12,16 +12,18 @@ import ./outcomes
 import ./progress { StudyStatus }
 import ./schedule
 import ./score
-import ./state { CrashMessage, database, Level, Number, reaches_level, Run, SavedState, State }
+import ./state {
+  CrashMessage, database, Level, max_crash_message, Number, reaches_level, Run, SavedState, State,
+}
 
 pub fn add_routes(edit router: http.Router<Text>) {
   router.with(access.for_machines, group => {
     group.write("POST /runs", claim_run)
     group.read("GET /runs/:id/state", resume)
     group.write("POST /runs/:id/heartbeat", heartbeat)
-    group.write("POST /runs/:id/crash", report_crash)
     group.with(http.Options { max_body: 16 << 20, cpu: 2s }, large => {
       large.write("POST /runs/:id/result", report_result)
+      large.write("POST /runs/:id/crash", report_crash)
     })
   })
 
@@ -214,7 +216,7 @@ fn accept_result(edit state: State, machine: Str, id: Str, now: Moment, report: 
 }
 
 // A machine that doesn't say how much effort it used is charged for all of it.
-data CrashReport is Json { effort_used: Effort? = none, message: CrashMessage = "" }
+data CrashReport is Json { effort_used: Effort? = none, message: Text = "" }
 
 fn report_crash(
   machine: SignedIn<Text>,
@@ -243,7 +245,14 @@ fn accept_crash(edit state: State, machine: Str, id: Str, now: Moment, report: C
   run = open_run(state, machine, id, now)
   used = report.effort_used else run.effort
   error.check(used <= run.effort, "effort_used can't be more than the run's {run.effort}")
-  outcomes.record_crash(edit state, id, used, report.message)
+  outcomes.record_crash(edit state, id, used, cut_to_fit(report.message))
+}
+
+// A log's last lines usually say what went wrong, so it's the start that goes.
+fn cut_to_fit(message: Str) -> CrashMessage {
+  if message.size <= max_crash_message { return message }
+  mark = "[cut] "
+  mark + message.last_bytes(max_crash_message - mark.size)
 }
 
 fn lapse(edit state: State, edit tx: Tx, id: Str) {

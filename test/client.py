@@ -26,6 +26,16 @@ def call(method, path, body=None, token=TOKEN, refused_with=None, idempotency_ke
     return json.loads(text) if text else None
 
 
+def status_for_length(path, token, length):
+    """Sends only the headers of a POST, since the server needn't read a body that it refuses."""
+    connection = http.client.HTTPConnection("127.0.0.1", int(os.environ["PORT"]), timeout=60)
+    headers = {"authorization": "Bearer " + token, "content-type": "application/json", "content-length": length}
+    connection.request("POST", path, None, headers)
+    status = connection.getresponse().status
+    connection.close()
+    return status
+
+
 def all_items(path):
     items, cursor = [], ""
     while cursor is not None:

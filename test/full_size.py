@@ -4,7 +4,7 @@ an outage with thousands of runs under way, and with little memory."""
 import base64, os, random
 from concurrent.futures import ThreadPoolExecutor
 from datetime import datetime
-from client import all_items, call, enroll, new_study, start, work
+from client import all_items, call, enroll, new_study, start, status_for_length, work
 
 BUDGET = 5_000
 
@@ -53,9 +53,22 @@ def size_limits():
     key = enroll(study)
     run = "/runs/" + call("POST", "/runs", token=key)["id"]
     call("POST", run + "/result", {"error": 1, "state": "s" * ((4 << 20) + 1)}, key, refused_with=400)
-    call("POST", run + "/crash", {"message": "m" * 16_385}, key, refused_with=400)
     call("POST", run + "/crash", {"message": "m" * 16_384}, key)
     assert call("GET", study)["spending"]["spent"] == 10**15
+
+
+def largest_crash_reports():
+    """A report of 16 MiB is accepted, even if it's all escapes, and one byte more is refused."""
+    study = new_study(levels=[1], budget=10)
+    call("POST", study + "/candidates", {"settings": [0]})
+    key = enroll(study)
+    room = (16 << 20) - len('{"message": ""}')
+    run = "/runs/" + call("POST", "/runs", token=key)["id"]
+    assert status_for_length(run + "/crash", key, (16 << 20) + 1) == 413
+    call("POST", run + "/crash", {"message": "m" * room}, key, idempotency_key="report")
+    run = "/runs/" + call("POST", "/runs", token=key)["id"]
+    call("POST", run + "/crash", {"message": "€" * (room // len(r"\u20ac"))}, key)
+    assert [run["message"] for run in all_items(study + "/runs")] == ["[cut] " + "m" * 16_378, "[cut] " + "€" * 5_459]
 
 
 def whole_study():
@@ -152,6 +165,7 @@ server = start()
 try:
     large, state = largest_values()
     size_limits()
+    largest_crash_reports()
     study = whole_study()
     claimed = claim_thousands()
     server.kill()
