@@ -248,7 +248,7 @@ fn Model.must_pass_over(self, machine: Int, number: Int) -> Bool {
 }
 
 // How many candidates have been promoted out of this level.
-pub fn Model.promoted(self, level: Int) -> Int {
+fn Model.promoted(self, level: Int) -> Int {
   @ranking(level).count(number => @attempts.any(it => it.number == number and it.level > level))
 }
 
