@@ -27,11 +27,34 @@ fn with_token(name: Str, token: Str) -> TestClient {
 
 fn analyst() -> TestClient { with_token("thandi", analyst_token) }
 
-// Returns the new study's path. Its runs cost 1, 2 and 6, and it promotes one in two.
-fn new_study(budget: Int, name: Str = "visits") -> Text {
-  plan = json.object().put("name", name).put("levels", [1, 3, 9]).put("promote_one_in", 2)
-  id = analyst().post("/studies", plan.put("budget", budget).finish()).text_at("id")
-  "/studies/{id}"
+// Returns a new study's path. A field that's none is left out, and gets the service's own default.
+fn new_study(
+  levels: [Int] = [1, 3],
+  budget: Int = 50,
+  candidates: Int = 0,
+  promote_one_in: Int? = none,
+  max_crashes: Int? = none,
+  max_crashes_in_a_row: Int? = none,
+  lease_seconds: Int? = none,
+  finalists: Int? = none,
+  crash_allowance: Int? = none,
+  name: Str = "visits",
+) -> Text {
+  var body = json.object().put("name", name).put("levels", levels).put("budget", budget)
+  for (field, value) in [
+    ("promote_one_in", promote_one_in),
+    ("max_crashes", max_crashes),
+    ("max_crashes_in_a_row", max_crashes_in_a_row),
+    ("lease_seconds", lease_seconds),
+    ("finalists", finalists),
+    ("crash_allowance", crash_allowance),
+  ] {
+    if value is some(given) { body = body.put(field, given) }
+  }
+
+  study = "/studies/{analyst().post("/studies", body.finish()).text_at("id")}"
+  if candidates > 0 { add_candidates(study, candidates) }
+  study
 }
 
 test "a study is saved, and only analysts see it" with scenarios {
@@ -69,8 +92,7 @@ fn add_candidates(study: Str, count: Int, first: Int = 1) {
 
 test "candidates are numbered in order, and keep their settings exactly" with scenarios {
   with_server(() => {
-    study = new_study(budget: 100)
-    add_candidates(study, 2)
+    study = new_study(candidates: 2)
     added = analyst().post("{study}/candidates", `{"settings":[{"rate":0.10000000000000000001}]}`)
     expect added.int_at("first") == 3 and added.int_at("last") == 3
     expect analyst().get("{study}/candidates/3").body.contains(`{"rate":0.10000000000000000001}`)
@@ -87,15 +109,17 @@ test "candidates are numbered in order, and keep their settings exactly" with sc
 }
 
 // Returns a client that has the new machine's key, and the machine's path.
-fn enroll(study: Str, name: Str = "rig") -> (TestClient, Text) {
+fn enroll_with_path(study: Str, name: Str) -> (TestClient, Text) {
   reply = analyst().post("{study}/machines", json.object().put("name", name).finish())
   (with_token(name, reply.text_at("key")), "{study}/machines/{reply.text_at("id")}")
 }
 
+fn enroll(study: Str, name: Str) -> TestClient { enroll_with_path(study, name).0 }
+
 test "a machine is listed until and after it's revoked, and is never an analyst" with scenarios {
   with_server(() => {
-    (study, other) = (new_study(budget: 100), new_study(budget: 100))
-    (machine, path) = enroll(study)
+    (study, other) = (new_study(), new_study())
+    (machine, path) = enroll_with_path(study, "A")
     expect machine.get(study).status() == 401
     expect analyst().get("{other}/machines").int_at("items.size") == 0
     expect analyst().delete(path.replace(study, other)).status() == 404
@@ -103,13 +127,6 @@ test "a machine is listed until and after it's revoked, and is never an analyst"
     expect analyst().delete(path).status() == 204
     expect analyst().get("{study}/machines").json_at("items.0.revoked") == "true"
   })
-}
-
-// Returns a new study's path, and a machine that works on it.
-fn ready_study(budget: Int, candidates: Int) -> (Text, TestClient) {
-  study = new_study(budget)
-  add_candidates(study, candidates)
-  (study, enroll(study).0)
 }
 
 fn claim_run(machine: TestClient) -> Reply { machine.post("/runs", "") }
@@ -122,7 +139,8 @@ fn spending(study: Str) -> (Int, Int) {
 
 test "a machine claims the candidates in order, until there are none" with scenarios {
   with_server(() => {
-    (study, machine) = ready_study(budget: 100, candidates: 2)
+    study = new_study(candidates: 2)
+    machine = enroll(study, "A")
     for number in 1..=2 {
       run = claim_run(machine)
       expect run.int_at("candidate") == number and run.int_at("settings.window") == number
@@ -136,8 +154,8 @@ test "a machine claims the candidates in order, until there are none" with scena
 
 test "machines that claim at once get different candidates, within the budget" with scenarios {
   with_server(() => {
-    (study, _) = ready_study(budget: 2, candidates: 5)
-    machines = List.filled_by(4, i => enroll(study, "rig{i}").0)
+    study = new_study(budget: 2, candidates: 5)
+    machines = List.filled_by(4, i => enroll(study, "rig{i}"))
     replies = simulate(only: [], () => tasks.map_index(4, i => claim_run(machines[i])))
     runs = replies.filter(reply => reply.status() == 201)
     expect runs.map(run => run.int_at("candidate")).sorted() == [1, 2]
@@ -147,8 +165,8 @@ test "machines that claim at once get different candidates, within the budget" w
 
 test "only a machine whose key is current can claim" with scenarios {
   with_server(() => {
-    (study, _) = ready_study(budget: 100, candidates: 2)
-    (machine, path) = enroll(study)
+    study = new_study(candidates: 2)
+    (machine, path) = enroll_with_path(study, "A")
     expect analyst().delete(path).status() == 204
     for caller in [machine, analyst(), anonymous()] { expect claim_run(caller).status() == 401 }
   })
@@ -172,7 +190,8 @@ fn ranking(study: Str, level: Int) -> List<Int> {
 
 test "results are ranked by error, and a tie goes to the earlier candidate" with scenarios {
   with_server(() => {
-    (study, machine) = ready_study(budget: 100, candidates: 4)
+    study = new_study(levels: [1, 3, 9], candidates: 4, promote_one_in: 2)
+    machine = enroll(study, "A")
     runs = List.filled_by(4, _ => claim_run(machine))
     for i, error in reverse [10.0, 2.5, -1.0, 2.5] {
       expect report(machine, runs[i], error).status() == 204
@@ -188,9 +207,10 @@ test "results are ranked by error, and a tie goes to the earlier candidate" with
 
 test "a run is reported once, by its own machine, with a finite error" with scenarios {
   with_server(() => {
-    (study, machine) = ready_study(budget: 100, candidates: 1)
+    study = new_study(candidates: 1)
+    machine = enroll(study, "A")
     run = claim_run(machine)
-    expect report(enroll(study, "other").0, run, 1.0).status() == 404
+    expect report(enroll(study, "other"), run, 1.0).status() == 404
     for error in ["null", "1e999", `"NaN"`] {
       body = "\{\"error\":{error},\"state\":\"\"}"
       expect machine.post("/runs/{run.text_at("id")}/result", body).status() == 400
@@ -205,7 +225,8 @@ test "a run is reported once, by its own machine, with a finite error" with scen
 
 test "a result and its saved state outlast a power failure" with scenarios {
   with_server(() => {
-    (study, machine) = ready_study(budget: 100, candidates: 1)
+    study = new_study(candidates: 1)
+    machine = enroll(study, "A")
     expect report(machine, claim_run(machine), 0.5).status() == 204
     power_loss()
     start([])
@@ -220,7 +241,8 @@ fn job_of(run: Reply) -> (Int, Int) { (run.int_at("candidate"), run.int_at("leve
 
 test "a leader is promoted while other first runs go on, and resumes its state" with scenarios {
   with_server(() => {
-    (study, machine) = ready_study(budget: 100, candidates: 5)
+    study = new_study(levels: [1, 3, 9], candidates: 5, promote_one_in: 2)
+    machine = enroll(study, "A")
     runs = List.filled_by(3, _ => claim_run(machine))
     expect machine.get("/runs/{runs[0].text_at("id")}/state").json_at("state") == "null"
 
@@ -247,9 +269,10 @@ test "a leader is promoted while other first runs go on, and resumes its state" 
 
 test "machines that claim at once promote a leader only once" with scenarios {
   with_server(() => {
-    (study, machine) = ready_study(budget: 100, candidates: 2)
+    study = new_study(levels: [1, 3, 9], candidates: 2, promote_one_in: 2)
+    machine = enroll(study, "A")
     for error in [0.9, 0.4] { _ = report(machine, claim_run(machine), error) }
-    machines = List.filled_by(3, i => enroll(study, "rig{i}").0)
+    machines = List.filled_by(3, i => enroll(study, "rig{i}"))
     replies = simulate(only: [], () => tasks.map_index(3, i => claim_run(machines[i])))
     expect replies.filter(reply => reply.status() == 201).map(run => job_of(run)) == [(2, 1)]
   })
@@ -257,7 +280,8 @@ test "machines that claim at once promote a leader only once" with scenarios {
 
 test "what's too little for a promotion goes to a shorter run" with scenarios {
   with_server(() => {
-    (study, machine) = ready_study(budget: 3, candidates: 4)
+    study = new_study(levels: [1, 3, 9], budget: 3, candidates: 4, promote_one_in: 2)
+    machine = enroll(study, "A")
     for error in [0.9, 0.4] { _ = report(machine, claim_run(machine), error) }
     expect job_of(claim_run(machine)) == (3, 0)
     expect claim_run(machine).text_at("study_status") == "active"
@@ -271,7 +295,8 @@ fn crash(machine: TestClient, run: Reply, body: Str = `{}`) -> Reply {
 
 test "a crash is no result, and its candidate is tried again first" with scenarios {
   with_server(() => {
-    (study, machine) = ready_study(budget: 100, candidates: 3)
+    study = new_study(levels: [1, 3, 9], candidates: 3, promote_one_in: 2)
+    machine = enroll(study, "A")
     _ = report(machine, claim_run(machine), 0.9)
     run = claim_run(machine)
     expect crash(machine, run).status() == 204
@@ -288,7 +313,8 @@ test "a crash is no result, and its candidate is tried again first" with scenari
 
 test "a promotion outlasts a crash, which costs only the effort that was used" with scenarios {
   with_server(() => {
-    (study, machine) = ready_study(budget: 100, candidates: 3)
+    study = new_study(levels: [1, 3, 9], candidates: 3, promote_one_in: 2)
+    machine = enroll(study, "A")
     runs = List.filled_by(3, _ => claim_run(machine))
     for i in 0..2 { _ = report(machine, runs[i], F64(i)) }
     longer = claim_run(machine)
@@ -305,9 +331,8 @@ test "a promotion outlasts a crash, which costs only the effort that was used" w
 
 // Has a run of 40 crash with each message, and returns the messages that are kept.
 fn kept_of(messages: [Text]) -> List<Text> {
-  study = study_with([40, 80], budget: 200, [])
-  add_candidates(study, messages.size)
-  machine = enroll(study).0
+  study = new_study(levels: [40, 80], budget: 200, candidates: messages.size)
+  machine = enroll(study, "A")
   runs = messages.map(_ => claim_run(machine))
   for i, message in messages {
     body = json.object().put("effort_used", 1).put("message", message).finish()
@@ -361,7 +386,7 @@ test "any crash message is kept whole, or else as much of its end as fits" (seed
 
 test "a candidate that keeps crashing is set aside" with scenarios {
   with_server(() => {
-    (_, machine) = ready_study(budget: 100, candidates: 2)
+    machine = enroll(new_study(candidates: 2), "A")
     for number in [1, 1, 1, 2] {
       run = claim_run(machine)
       expect job_of(run) == (number, 0)
@@ -372,7 +397,8 @@ test "a candidate that keeps crashing is set aside" with scenarios {
 
 test "a silent machine's run lapses like a crash, one whole lease after a restart" with scenarios {
   with_server(() => {
-    (study, machine) = ready_study(budget: 100, candidates: 2)
+    study = new_study(candidates: 2)
+    machine = enroll(study, "A")
     run = claim_run(machine)
     expect run.is_time_near("deadline", 1h)
     kill()
@@ -384,17 +410,18 @@ test "a silent machine's run lapses like a crash, one whole lease after a restar
     expect report(machine, run, 0.1).status() == 409
     expect becomes_true(5s, () => spending(study) == (1, 0))
     expect ranking(study, 0).is_empty()
-    expect job_of(claim_run(enroll(study, "other").0)) == (1, 0)
+    expect job_of(claim_run(enroll(study, "other"))) == (1, 0)
   })
 }
 
 test "a claim that's sent again after its run has lapsed isn't given the run" with scenarios {
   with_server(() => {
-    (study, machine) = ready_study(budget: 2, candidates: 1)
+    study = new_study(budget: 2, candidates: 1)
+    machine = enroll(study, "A")
     with_key = machine.with_header("idempotency-key", "claim")
     expect claim_run(with_key).status() == 201
     wait(61m)
-    expect job_of(claim_run(enroll(study, "other").0)) == (1, 0)
+    expect job_of(claim_run(enroll(study, "other"))) == (1, 0)
 
     late = claim_run(with_key)
     expect late.status() == 409 and late.text_at("error") == "lapsed"
@@ -404,7 +431,8 @@ test "a claim that's sent again after its run has lapsed isn't given the run" wi
 
 test "heartbeats keep a long run alive" with scenarios {
   with_server(() => {
-    (study, machine) = ready_study(budget: 100, candidates: 1)
+    study = new_study(candidates: 1)
+    machine = enroll(study, "A")
     run = claim_run(machine)
     heartbeat = "/runs/{run.text_at("id")}/heartbeat"
     for _ in 0..3 {
@@ -421,7 +449,7 @@ test "heartbeats keep a long run alive" with scenarios {
 
 test "a heartbeat renews its run even if it repeats an idempotency key" with scenarios {
   with_server(() => {
-    (_, machine) = ready_study(budget: 100, candidates: 1)
+    machine = enroll(new_study(candidates: 1), "A")
     run = claim_run(machine)
     with_key = machine.with_header("idempotency-key", "heartbeat")
     for _ in 0..2 {
@@ -460,7 +488,8 @@ fn reason_for(study: Str, number: Int) -> Text {
 
 test "a finished study says why each candidate stopped" with scenarios {
   with_server(() => {
-    (study, machine) = ready_study(budget: 17, candidates: 6)
+    study = new_study(levels: [1, 3, 9], budget: 17, candidates: 6, promote_one_in: 2)
+    machine = enroll(study, "A")
     expect analyst().get("{study}/candidates/6").text_at("status") == "waiting"
     work_to_the_end(machine, number => if number == 3 { none } else { F64(number) })
     expect List.filled_by(6, i => reason_for(study, i + 1)) == [
@@ -480,7 +509,8 @@ test "a finished study says why each candidate stopped" with scenarios {
 
 test "a candidate with no rivals is told so, and isn't called outranked" with scenarios {
   with_server(() => {
-    (study, machine) = ready_study(budget: 100, candidates: 1)
+    study = new_study(levels: [1, 3, 9], candidates: 1, promote_one_in: 2)
+    machine = enroll(study, "A")
     work_to_the_end(machine, _ => 0.5)
     expect reason_for(study, 1)
       == "too_few_results: Level 0 has 1 result, and promotes nobody until it has 2."
@@ -489,7 +519,8 @@ test "a candidate with no rivals is told so, and isn't called outranked" with sc
 
 test "a study shows each level's leader and spending, and every run" with scenarios {
   with_server(() => {
-    (study, machine) = ready_study(budget: 100, candidates: 3)
+    study = new_study(levels: [1, 3, 9], candidates: 3, promote_one_in: 2)
+    machine = enroll(study, "A")
     expect analyst().get(study).text_at("status") == "active"
     work_to_the_end(machine, number => if number == 3 { none } else { 1.0 / F64(number) })
     overview = analyst().get(study)
@@ -513,7 +544,8 @@ test "a study shows each level's leader and spending, and every run" with scenar
 
 test "a budget can be raised, or cut as far as what's spent and claimed" with scenarios {
   with_server(() => {
-    (study, machine) = ready_study(budget: 100, candidates: 3)
+    study = new_study(levels: [1, 3, 9], candidates: 3, promote_one_in: 2)
+    machine = enroll(study, "A")
     _ = report(machine, claim_run(machine), 0.5)
     run = claim_run(machine)
     expect analyst().patch(study, `{"budget":1}`).status() == 409
@@ -529,7 +561,8 @@ test "a budget can be raised, or cut as far as what's spent and claimed" with sc
 
 test "allowing more crashes brings back the candidates that were set aside" with scenarios {
   with_server(() => {
-    (study, machine) = ready_study(budget: 100, candidates: 2)
+    study = new_study(levels: [1, 3, 9], candidates: 2, promote_one_in: 2)
+    machine = enroll(study, "A")
     work_to_the_end(machine, _ => none)
     expect analyst().patch(study, `{"max_crashes":4}`).text_at("status") == "active"
     work_to_the_end(machine, number => F64(number))
@@ -541,7 +574,8 @@ test "allowing more crashes brings back the candidates that were set aside" with
 test "whatever fails, a claim that's sent again holds its effort once" with scenarios {
   set_time_limit(120s)
   with_server(() => {
-    (study, machine) = ready_study(budget: 100, candidates: 4)
+    study = new_study(levels: [1, 3, 9], candidates: 4, promote_one_in: 2)
+    machine = enroll(study, "A")
     for error in [0.9, 0.4] { _ = report(machine, claim_run(machine), error) }
     clients = List.filled_by(2, i => machine.with_header("idempotency-key", "claim-{i}"))
     replies = simulate(() => tasks.map_index(2, i => claim_run(clients[i])))
@@ -558,7 +592,8 @@ test "whatever fails, a claim that's sent again holds its effort once" with scen
 test "whatever fails, an acknowledged result is kept with its state" with scenarios {
   set_time_limit(120s)
   with_server(() => {
-    (study, machine) = ready_study(budget: 100, candidates: 2)
+    study = new_study(levels: [1, 3, 9], candidates: 2, promote_one_in: 2)
+    machine = enroll(study, "A")
     runs = List.filled_by(2, _ => claim_run(machine))
     replies = simulate(() => tasks.map_index(2, i => report(machine, runs[i], F64(i))))
     saved = ranking(study, 0)
@@ -576,7 +611,8 @@ test "whatever fails, an acknowledged result is kept with its state" with scenar
 test "a result that races its deadline is either scored or retried, and charged once"
     with scenarios {
   with_server(() => {
-    (study, machine) = ready_study(budget: 100, candidates: 1)
+    study = new_study(candidates: 1)
+    machine = enroll(study, "A")
     run = claim_run(machine)
     wait(1h - each(0ms, 2ms, 20ms))
     status = simulate(only: [], () => report(machine, run, 0.1).status())
@@ -589,8 +625,8 @@ test "a result that races its deadline is either scored or retried, and charged 
 
 test "a revoked machine loses the run that it had" with scenarios {
   with_server(() => {
-    (study, _) = ready_study(budget: 100, candidates: 1)
-    (machine, path) = enroll(study, "retired")
+    study = new_study(candidates: 1)
+    (machine, path) = enroll_with_path(study, "retired")
     run = claim_run(machine)
     expect analyst().delete(path).status() == 204
     expect machine.get("/runs/{run.text_at("id")}/state").status() == 401
@@ -602,8 +638,8 @@ test "a revoked machine loses the run that it had" with scenarios {
 
 test "a report is refused if its key is revoked while it's being sent" with scenarios {
   with_server(() => {
-    (study, _) = ready_study(budget: 100, candidates: 1)
-    (machine, path) = enroll(study, "retired")
+    study = new_study(candidates: 1)
+    (machine, path) = enroll_with_path(study, "retired")
     run = claim_run(machine)
     statuses = tasks.map_index(2, i => {
       if i == 0 { return report(machine.with_slow_body(4s), run, 0.1).status() }
@@ -619,8 +655,8 @@ test "a report is refused if its key is revoked while it's being sent" with scen
 // Signing in reads only what's synced, so it's `State.check_caller` that has to refuse this.
 test "a report is refused while its key's revocation is being saved" with scenarios {
   with_server(() => {
-    (study, _) = ready_study(budget: 100, candidates: 1)
-    (machine, path) = enroll(study, "retired")
+    study = new_study(candidates: 1)
+    (machine, path) = enroll_with_path(study, "retired")
     run = claim_run(machine)
     set_disk_fault(:slow(1s))
     statuses = tasks.map_index(2, i => {
@@ -636,11 +672,11 @@ test "a report is refused while its key's revocation is being saved" with scenar
 
 // What's kept apart here is a study's machines. Analysts are staff, who see every study.
 fn set_up_study(name: Str) -> Customer {
-  study = new_study(budget: 40, name)
+  study = new_study(levels: [1, 3, 9], budget: 40, promote_one_in: 2, name: name)
   settings = List.filled(12, json.quote(name)).join(",")
   _ = analyst().post("{study}/candidates", "\{\"settings\":[{settings}]}")
-  (machine, _) = enroll(study, name)
-  (spare, spare_path) = enroll(study, "{name}-spare")
+  machine = enroll(study, name)
+  (spare, spare_path) = enroll_with_path(study, "{name}-spare")
   _ = crash(machine, claim_run(machine), json.object().put("message", name).finish())
   for worker in [machine, spare] {
     for error in [0.9, 0.4] {
@@ -669,10 +705,10 @@ test "each route keeps one study's machines from another's data" with scenarios 
 test "nothing that a machine is sent depends on another study's runs" with scenarios {
   set_time_limit(120s)
   two_worlds.run(with_server, worlds => {
-    (_, insider) = ready_study(budget: 100, candidates: 4)
-    study = new_study(budget: 100, name: "other")
-    add_candidates(study, 3)
-    (outsider, _) = enroll(study, "outsider")
+    own = new_study(levels: [1, 3, 9], candidates: 4, promote_one_in: 2)
+    insider = enroll(own, "insider")
+    study = new_study(levels: [1, 3, 9], candidates: 3, promote_one_in: 2, name: "other")
+    outsider = enroll(study, "outsider")
     _ = report(outsider, claim_run(outsider), 0.9)
     hidden = worlds.secretly(owner: analyst(), outsiders: [outsider, anonymous()], () => {
       _ = crash(insider, claim_run(insider))
@@ -698,20 +734,6 @@ test "no sequence of requests breaks a rule" (seed: request_search.Seed) with sc
 
 // ## Broken machines
 
-// Returns the path of a new study with these levels and other fields, and no candidates.
-fn study_with(levels: [Int], budget: Int, fields: [(Str, Int)]) -> Text {
-  var plan = json.object().put("name", "visits").put("levels", levels).put("budget", budget)
-  for (name, value) in fields { plan = plan.put(name, value) }
-  "/studies/{analyst().post("/studies", plan.finish()).text_at("id")}"
-}
-
-// Returns the path of a new study with the levels [1, 3], a budget of 50 and these other fields.
-fn small_study(candidates: Int = 5, fields: [(Str, Int)] = []) -> Text {
-  study = study_with([1, 3], budget: 50, fields)
-  add_candidates(study, candidates)
-  study
-}
-
 // Claims a run, which has to be of this candidate.
 fn claim_candidate(machine: TestClient, number: Int) -> Reply {
   run = claim_run(machine)
@@ -734,7 +756,7 @@ fn streaks(study: Str) -> List<(Int, Bool)> {
 
 test "a study allows 10 crashes in a row by default, and a new machine has none" with scenarios {
   with_server(() => {
-    study = small_study()
+    study = new_study(candidates: 5)
     for value in ["0", "-1", "1.5", "null", `"2"`] {
       expect analyst().patch(study, `{"max_crashes_in_a_row":` + value + "}").status() == 400
     }
@@ -746,8 +768,8 @@ test "a study allows 10 crashes in a row by default, and a new machine has none"
 
 test "a machine that keeps crashing is paused, until an analyst resumes it" with scenarios {
   with_server(() => {
-    study = small_study(fields: [("max_crashes_in_a_row", 2)])
-    (a, path) = enroll(study, "A")
+    study = new_study(candidates: 5, max_crashes_in_a_row: 2)
+    (a, path) = enroll_with_path(study, "A")
     for _ in 0..2 { _ = crash(a, claim_candidate(a, 1)) }
     with_key = a.with_header("idempotency-key", "claim")
     expect refusal(claim_run(with_key)) == (409, "machine_paused")
@@ -765,9 +787,9 @@ test "a machine that keeps crashing is paused, until an analyst resumes it" with
 
 test "only an analyst resumes a machine, in its own study, and it stays revoked" with scenarios {
   with_server(() => {
-    (study, other) = (small_study(fields: [("max_crashes_in_a_row", 1)]), small_study())
-    (a, path) = enroll(study, "A")
-    for machine in [a, enroll(study, "B").0] { _ = crash(machine, claim_run(machine)) }
+    (study, other) = (new_study(candidates: 5, max_crashes_in_a_row: 1), new_study(candidates: 5))
+    (a, path) = enroll_with_path(study, "A")
+    for machine in [a, enroll(study, "B")] { _ = crash(machine, claim_run(machine)) }
     for caller in [a, anonymous()] { expect caller.post("{path}/resume", "").status() == 401 }
     for wrong in [path.replace(study, other), path.replace(study, "/studies/x"), "{path}x"] {
       expect analyst().post("{wrong}/resume", "").status() == 404
@@ -783,8 +805,8 @@ test "only an analyst resumes a machine, in its own study, and it stays revoked"
 
 test "a pause follows the study's limit, and ends with a result" with scenarios {
   with_server(() => {
-    study = small_study(fields: [("max_crashes_in_a_row", 2)])
-    a = enroll(study, "A").0
+    study = new_study(candidates: 5, max_crashes_in_a_row: 2)
+    a = enroll(study, "A")
     runs = List.filled_by(3, i => claim_candidate(a, i + 1))
     for i in 0..2 { _ = crash(a, runs[i]) }
     expect refusal(claim_run(a)) == (409, "machine_paused")
@@ -803,8 +825,8 @@ test "a pause follows the study's limit, and ends with a result" with scenarios 
 
 test "a paused machine's runs go on, and only accepted reports move its count" with scenarios {
   with_server(() => {
-    study = small_study(candidates: 2, fields: [("max_crashes", 1), ("max_crashes_in_a_row", 1)])
-    a = enroll(study, "A").0
+    study = new_study(candidates: 2, max_crashes: 1, max_crashes_in_a_row: 1)
+    a = enroll(study, "A")
     with_key = a.with_header("idempotency-key", "claim")
     (first, second) = (claim_candidate(a, 1), claim_candidate(with_key, 2))
     _ = crash(a, first)
@@ -822,8 +844,8 @@ test "a paused machine's runs go on, and only accepted reports move its count" w
 
 test "a claim that races the crash that pauses its machine never gets the retry" with scenarios {
   with_server(() => {
-    study = small_study(fields: [("max_crashes_in_a_row", 1)])
-    a = enroll(study, "A").0
+    study = new_study(candidates: 5, max_crashes_in_a_row: 1)
+    a = enroll(study, "A")
     run = claim_candidate(a, 1)
     replies = simulate(only: [], () => tasks.map_index(2, i => {
       if i == 0 { crash(a, run) } else { claim_run(a) }
@@ -841,8 +863,8 @@ test "a claim that races the crash that pauses its machine never gets the retry"
 
 test "a retry goes to another machine while one is at work" with scenarios {
   with_server(() => {
-    study = small_study()
-    (a, b) = (enroll(study, "A").0, enroll(study, "B").0)
+    study = new_study(candidates: 5)
+    (a, b) = (enroll(study, "A"), enroll(study, "B"))
     run = claim_candidate(a, 1)
     _ = claim_candidate(b, 2)
     _ = crash(a, run)
@@ -854,9 +876,9 @@ test "a retry goes to another machine while one is at work" with scenarios {
 
 test "a machine gets its own retry once no other in its study is at work" with scenarios {
   with_server(() => {
-    _ = claim_candidate(enroll(small_study(), "outsider").0, 1)
-    study = small_study(candidates: 2)
-    (a, b) = (enroll(study, "A").0, enroll(study, "B").0)
+    _ = claim_candidate(enroll(new_study(candidates: 5), "outsider"), 1)
+    study = new_study(candidates: 2)
+    (a, b) = (enroll(study, "A"), enroll(study, "B"))
     (first, second) = (claim_candidate(a, 1), claim_candidate(b, 2))
     _ = crash(a, first)
     idle = claim_run(a)
@@ -868,8 +890,8 @@ test "a machine gets its own retry once no other in its study is at work" with s
 
 test "two machines that crashed swap retries, whether or not they claim at once" with scenarios {
   with_server(() => {
-    study = small_study()
-    machines = ["A", "B", "C"].map(name => enroll(study, name).0)
+    study = new_study(candidates: 5)
+    machines = ["A", "B", "C"].map(name => enroll(study, name))
     runs = List.filled_by(3, i => claim_candidate(machines[i], i + 1))
     for i in 0..2 { _ = crash(machines[i], runs[i]) }
     retries = if each(false, true) {
@@ -890,9 +912,9 @@ fn outcome_of(study: Str, index: Int) -> Text {
 
 test "a run outlasts the service's outage, unless its machine is revoked" with scenarios {
   with_server(() => {
-    study = small_study(fields: [("lease_seconds", 2)])
-    a = enroll(study, "A").0
-    (b, path) = enroll(study, "B")
+    study = new_study(candidates: 5, lease_seconds: 2)
+    a = enroll(study, "A")
+    (b, path) = enroll_with_path(study, "B")
     run = claim_candidate(a, 1)
     _ = claim_candidate(b, 2)
     _ = analyst().delete(path)
@@ -908,8 +930,8 @@ test "a run outlasts the service's outage, unless its machine is revoked" with s
 
 test "a restart doesn't reopen a run that has lapsed" with scenarios {
   with_server(() => {
-    study = small_study(fields: [("lease_seconds", 2)])
-    a = enroll(study, "A").0
+    study = new_study(candidates: 5, lease_seconds: 2)
+    a = enroll(study, "A")
     run = claim_candidate(a, 1)
     expect becomes_true(5s, () => outcome_of(study, 0) == "lapsed")
     start([])
@@ -921,8 +943,8 @@ test "a restart doesn't reopen a run that has lapsed" with scenarios {
 test "whatever fails during a start, no run is lost to the outage" with scenarios {
   set_time_limit(120s)
   with_server(() => {
-    study = small_study()
-    a = enroll(study, "A").0
+    study = new_study(candidates: 5)
+    a = enroll(study, "A")
     runs = List.filled_by(2, _ => claim_run(a))
     kill()
     wait(2h)
@@ -933,8 +955,8 @@ test "whatever fails during a start, no run is lost to the outage" with scenario
 
 test "a start that can't save its renewals answers nothing, and takes no run" with scenarios {
   with_server(() => {
-    study = small_study()
-    a = enroll(study, "A").0
+    study = new_study(candidates: 5)
+    a = enroll(study, "A")
     run = claim_candidate(a, 1)
     kill()
     set_disk_fault(:full)
@@ -950,8 +972,8 @@ test "a start that can't save its renewals answers nothing, and takes no run" wi
 
 test "a start that's short of disk space renews runs from the store's reserve" with scenarios {
   with_server(() => {
-    study = small_study()
-    a = enroll(study, "A").0
+    study = new_study(candidates: 5)
+    a = enroll(study, "A")
     run = claim_candidate(a, 1)
     kill()
     scenarios.main_host().edit_disk(disk => { disk.free_bytes = 0 })
@@ -963,8 +985,8 @@ test "a start that's short of disk space renews runs from the store's reserve" w
 
 test "a disk that's full while the service runs renews nothing" with scenarios {
   with_server(() => {
-    study = small_study(fields: [("lease_seconds", 60)])
-    a = enroll(study, "A").0
+    study = new_study(candidates: 5, lease_seconds: 60)
+    a = enroll(study, "A")
     run = claim_candidate(a, 1)
     set_disk_fault(:full)
     expect report(a, run, 0.5).status() == 507
@@ -985,8 +1007,8 @@ fn asked_in(reply: Reply) -> (Int, Int) {
 test "finalists and the crash allowance default to 0, and are set and changed in range"
     with scenarios {
   with_server(() => {
-    expect asked_in(analyst().get(small_study())) == (0, 0)
-    study = small_study(fields: [("finalists", 2), ("crash_allowance", 3)])
+    expect asked_in(analyst().get(new_study(candidates: 5))) == (0, 0)
+    study = new_study(candidates: 5, finalists: 2, crash_allowance: 3)
     for field in [
       `"finalists":-1`,
       `"finalists":1000001`,
@@ -1028,7 +1050,7 @@ fn available(study: Str) -> Int { analyst().get(study).int_at("spending.availabl
 
 test "a study shows the largest plan that its budget and its candidates allow" with scenarios {
   with_server(() => {
-    study = study_with([1, 3, 9, 27, 81], budget: 600, [("finalists", 5)])
+    study = new_study(levels: [1, 3, 9, 27, 81], budget: 600, finalists: 5)
     expect plan_of(study) == (0, 0, [0, 0, 0, 0, 0])
     add_candidates(study, 100)
     expect plan_of(study) == (1, 297, [81, 27, 9, 3, 1]) and available(study) == 600
@@ -1041,26 +1063,18 @@ test "a study shows the largest plan that its budget and its candidates allow" w
 test "a plan that's far out of reach is no error" with scenarios {
   with_server(() => {
     most = 1_000_000_000_000_000
-    study = study_with(List.filled_by(32, i => i + 1), budget: most, [
-      ("promote_one_in", 1_000_000),
-      ("finalists", 1_000_000),
-      ("crash_allowance", most),
-    ])
-    add_candidates(study, 10)
-    expect plan_of(study) == (0, 0, List.filled(32, 0))
-    _ = claim_candidate(enroll(study, "A").0, 1)
-  })
-}
+    study = new_study(
+      levels: List.filled_by(32, i => i + 1),
+      budget: most,
+      candidates: 10,
+      promote_one_in: 1_000_000,
+      finalists: 1_000_000,
+      crash_allowance: most,
+    )
 
-// Returns the path of a new study with one finalist and ten candidates, and its machine A.
-fn finalist_study(
-  budget: Int,
-  fields: [(Str, Int)] = [],
-  levels: [Int] = [1, 3],
-) -> (Text, TestClient) {
-  study = study_with(levels, budget, [("finalists", 1)] + fields)
-  add_candidates(study, 10)
-  (study, enroll(study, "A").0)
+    expect plan_of(study) == (0, 0, List.filled(32, 0))
+    _ = claim_candidate(enroll(study, "A"), 1)
+  })
 }
 
 // Claims a run at this level for each of these candidates, which have to come in this order.
@@ -1086,7 +1100,8 @@ fn expect_no_work(machine: TestClient) {
 
 test "short runs leave enough for the finalist" with scenarios {
   with_server(() => {
-    (study, a) = finalist_study(budget: 6)
+    study = new_study(budget: 6, candidates: 10, finalists: 1)
+    a = enroll(study, "A")
     runs = claim_each(a, [1, 2, 3, 4])
     for _ in 0..2 {
       expect_no_work(a)
@@ -1107,9 +1122,10 @@ test "short runs leave enough for the finalist" with scenarios {
 
 test "machines that claim at once leave enough for the finalist" with scenarios {
   with_server(() => {
-    (study, a) = finalist_study(budget: 6)
+    study = new_study(budget: 6, candidates: 10, finalists: 1)
+    a = enroll(study, "A")
     _ = claim_each(a, [1, 2])
-    machines = List.filled_by(4, i => enroll(study, "rig{i}").0)
+    machines = List.filled_by(4, i => enroll(study, "rig{i}"))
     replies = simulate(only: [], () => tasks.map_index(4, i => claim_run(machines[i])))
     runs = replies.filter(reply => reply.status() == 201)
     expect runs.map(run => run.int_at("candidate")).sorted() == [3, 4]
@@ -1119,7 +1135,8 @@ test "machines that claim at once leave enough for the finalist" with scenarios 
 
 // Returns a study with an allowance of 2, its machine A, and A's run of the finalist.
 fn finalist_under_way() -> (Text, TestClient, Reply) {
-  (study, a) = finalist_study(budget: 7, [("crash_allowance", 2)])
+  study = new_study(budget: 7, candidates: 10, finalists: 1, crash_allowance: 2)
+  a = enroll(study, "A")
   runs = claim_each(a, [1, 2, 3])
   expect_no_work(a)
   expect reason_for(study, 4).ends_with("4 is being kept: 2 for finalists and 2 for crashes.")
@@ -1130,7 +1147,7 @@ fn finalist_under_way() -> (Text, TestClient, Reply) {
 test "the allowance pays for a finalist's crash" with scenarios {
   with_server(() => {
     (study, a, run) = finalist_under_way()
-    b = enroll(study, "B").0
+    b = enroll(study, "B")
     expect_no_work(b)
     _ = crash(a, run)
     expect plan_of(study) == (1, 2, [0, 1])
@@ -1154,7 +1171,9 @@ test "the allowance is kept until the finalist has its result" with scenarios {
 
 test "an allowance that's more than the budget holds back only the other runs" with scenarios {
   with_server(() => {
-    (study, a) = finalist_study(budget: 7, [("crash_allowance", 1_000_000_000_000_000)])
+    study =
+      new_study(budget: 7, candidates: 10, finalists: 1, crash_allowance: 1_000_000_000_000_000)
+    a = enroll(study, "A")
     runs = claim_each(a, [1, 2, 3])
     expect_no_work(a)
     expect reason_for(study, 4).contains("4 is available, but 1000000000000002 is being kept")
@@ -1166,7 +1185,8 @@ test "an allowance that's more than the budget holds back only the other runs" w
 
 test "a crash can put the plan out of reach, and more budget brings it back" with scenarios {
   with_server(() => {
-    (study, a) = finalist_study(budget: 5)
+    study = new_study(budget: 5, candidates: 10, finalists: 1)
+    a = enroll(study, "A")
     expect plan_of(study) == (1, 5, [3, 1])
     _ = crash(a, claim_candidate(a, 1))
     expect plan_of(study) == (0, 0, [0, 0])
@@ -1178,7 +1198,8 @@ test "a crash can put the plan out of reach, and more budget brings it back" wit
 
 test "a finalist that's set aside opens places for its successor" with scenarios {
   with_server(() => {
-    (study, a) = finalist_study(budget: 8, [("max_crashes", 1)])
+    study = new_study(budget: 8, candidates: 10, max_crashes: 1, finalists: 1)
+    a = enroll(study, "A")
     report_each(a, claim_each(a, [1, 2, 3]))
     _ = crash(a, claim_each(a, [1], level: 1)[0], `{"effort_used":0}`)
     expect plan_of(study) == (1, 5, [3, 1])
@@ -1192,10 +1213,15 @@ test "a finalist that's set aside opens places for its successor" with scenarios
 test "with two finalists, a crash can reopen places below, and its retry then waits"
     with scenarios {
   with_server(() => {
-    fields: List<(Str, Int)> = [("promote_one_in", 2), ("finalists", 2), ("crash_allowance", 6)]
-    study = study_with([1, 3, 9], budget: 34, fields)
-    add_candidates(study, 20)
-    a = enroll(study, "A").0
+    study = new_study(
+      levels: [1, 3, 9],
+      budget: 34,
+      candidates: 20,
+      promote_one_in: 2,
+      finalists: 2,
+      crash_allowance: 6,
+    )
+    a = enroll(study, "A")
     report_each(a, claim_each(a, [1, 2, 3, 4, 5, 6]))
     longer = claim_each(a, [1, 2, 3], level: 1)
     report_each(a, longer[1..])
@@ -1218,7 +1244,8 @@ test "with two finalists, a crash can reopen places below, and its retry then wa
 
 test "a leader isn't promoted with what's kept for the finalist" with scenarios {
   with_server(() => {
-    (study, a) = finalist_study(budget: 21, levels: [1, 3, 9])
+    study = new_study(levels: [1, 3, 9], budget: 21, candidates: 10, finalists: 1)
+    a = enroll(study, "A")
     runs = claim_each(a, [1, 2, 3, 4, 5, 6, 7, 8, 9])
     report_each(a, runs[..6])
     _ = claim_each(a, [1, 2], level: 1)
@@ -1238,9 +1265,8 @@ test "a leader isn't promoted with what's kept for the finalist" with scenarios 
 // B holds candidate 1. A has scored 2 to 4, and then crashed on 2 at level 1, at no cost. Returns
 // the study's path, A, B and B's run.
 fn leader_has_crashed(finalists: Int) -> (Text, TestClient, TestClient, Reply) {
-  study = study_with([1, 10], budget: 22, [("finalists", finalists)])
-  add_candidates(study, 30)
-  (a, b) = (enroll(study, "A").0, enroll(study, "B").0)
+  study = new_study(levels: [1, 10], budget: 22, candidates: 30, finalists: finalists)
+  (a, b) = (enroll(study, "A"), enroll(study, "B"))
   held = claim_candidate(b, 1)
   score_each(a, 2, 4)
   expect crash(a, claim_each(a, [2], level: 1)[0], `{"effort_used":0}`).status() == 204
@@ -1308,15 +1334,10 @@ fn fate_of(study: Str, number: Int) -> (Text, Bool) {
   (word, reply.json_at("withdrawn") == "true")
 }
 
-// Returns the path of a small study with ten candidates, and its machine A.
-fn study_of_ten() -> (Text, TestClient) {
-  study = small_study(candidates: 10)
-  (study, enroll(study, "A").0)
-}
-
 test "withdrawn candidates get no first run, and are counted once" with scenarios {
   with_server(() => {
-    (study, a) = study_of_ten()
+    study = new_study(candidates: 10)
+    a = enroll(study, "A")
     expect withdraw(study, 2, 4) == 3
     expect withdraw(study, 4, 5) == 1
     expect withdraw(study, 4, 5) == 0
@@ -1333,7 +1354,8 @@ test "withdrawn candidates get no first run, and are counted once" with scenario
 
 test "a withdrawal that's refused withdraws nobody" with scenarios {
   with_server(() => {
-    (study, a) = study_of_ten()
+    study = new_study(candidates: 10)
+    a = enroll(study, "A")
     (least, most) = (Int.min_value(), Int.max_value())
     for (first, last) in [(0, 2), (3, 2), (1, 10_001), (1, most), (least, most), (1, least)] {
       expect ask_to_withdraw(study, first, last).status() == 400
@@ -1353,7 +1375,8 @@ test "a withdrawal that's refused withdraws nobody" with scenarios {
 
 test "a withdrawn candidate gets no retry, even if more crashes are allowed" with scenarios {
   with_server(() => {
-    (study, a) = study_of_ten()
+    study = new_study(candidates: 10)
+    a = enroll(study, "A")
     _ = crash(a, claim_candidate(a, 1))
     _ = withdraw(study, 1, 1)
     _ = claim_candidate(a, 2)
@@ -1366,7 +1389,8 @@ test "a withdrawn candidate gets no retry, even if more crashes are allowed" wit
 
 test "a withdrawn candidate's run goes on, and ends as usual" with scenarios {
   with_server(() => {
-    (study, a) = study_of_ten()
+    study = new_study(candidates: 10)
+    a = enroll(study, "A")
     runs = claim_each(a, [1, 2])
     _ = withdraw(study, 1, 2)
     for number in 1..=2 { expect fate_of(study, number) == ("running", true) }
@@ -1385,7 +1409,8 @@ test "a withdrawn candidate's run goes on, and ends as usual" with scenarios {
 test "a withdrawn leader keeps its rank and isn't promoted, and a finalist stays completed"
     with scenarios {
   with_server(() => {
-    (study, a) = study_of_ten()
+    study = new_study(candidates: 10)
+    a = enroll(study, "A")
     runs = claim_each(a, [1, 2, 3, 4, 5, 6])
     is_withdrawn_first = each(false, true)
     if is_withdrawn_first { _ = withdraw(study, 1, 1) }
@@ -1404,8 +1429,8 @@ test "a withdrawn leader keeps its rank and isn't promoted, and a finalist stays
 
 test "a level's leader says whether it's withdrawn, wherever the study is shown" with scenarios {
   with_server(() => {
-    study = small_study(candidates: 3)
-    score_each(enroll(study, "A").0, 1, 3)
+    study = new_study(candidates: 3)
+    score_each(enroll(study, "A"), 1, 3)
     expect analyst().get(study).json_at("levels.0.leader")
       == `{"candidate":1,"error":1,"withdrawn":false}`
 
@@ -1419,7 +1444,8 @@ test "a level's leader says whether it's withdrawn, wherever the study is shown"
 
 test "a claim that races two withdrawals starts its run before them, or not at all" with scenarios {
   with_server(() => {
-    (study, a) = study_of_ten()
+    study = new_study(candidates: 10)
+    a = enroll(study, "A")
     report_each(a, claim_each(a, [1, 2, 3]))
     replies = simulate(only: [], () => tasks.map_index(3, i => {
       if i == 0 { claim_run(a) } else { ask_to_withdraw(study, 1, 4) }
@@ -1435,7 +1461,8 @@ test "a claim that races two withdrawals starts its run before them, or not at a
 test "whatever fails, a withdrawal is saved whole or not at all" with scenarios {
   set_time_limit(120s)
   with_server(() => {
-    (study, a) = study_of_ten()
+    study = new_study(candidates: 10)
+    a = enroll(study, "A")
     report_each(a, claim_each(a, [1, 2, 3]))
     reply = simulate(() => analyst().post("{study}/withdrawals", `{"first":1,"last":4}`))
     saved = withdrawn_in("{study}/candidates")
@@ -1446,7 +1473,8 @@ test "whatever fails, a withdrawal is saved whole or not at all" with scenarios 
 
 test "a study whose candidates are all withdrawn is finished, until one is added" with scenarios {
   with_server(() => {
-    (study, a) = study_of_ten()
+    study = new_study(candidates: 10)
+    a = enroll(study, "A")
     expect withdraw(study, 1, 10) == 10
     expect analyst().get(study).text_at("status") == "finished" and spending(study) == (0, 0)
     expect claim_run(a).text_at("study_status") == "finished"
@@ -1458,7 +1486,8 @@ test "a study whose candidates are all withdrawn is finished, until one is added
 
 test "a plan can't count on untried candidates that are withdrawn" with scenarios {
   with_server(() => {
-    (study, a) = finalist_study(budget: 50)
+    study = new_study(candidates: 10, finalists: 1)
+    a = enroll(study, "A")
     _ = withdraw(study, 1, 7)
     expect plan_of(study) == (1, 5, [3, 1])
     _ = withdraw(study, 8, 8)
@@ -1472,7 +1501,8 @@ test "a plan can't count on untried candidates that are withdrawn" with scenario
 
 test "a finalist that's withdrawn and has crashed is replaced, and counted once" with scenarios {
   with_server(() => {
-    (study, a) = finalist_study(budget: 8, [("max_crashes", each(1, 3))])
+    study = new_study(budget: 8, candidates: 10, max_crashes: each(1, 3), finalists: 1)
+    a = enroll(study, "A")
     report_each(a, claim_each(a, [1, 2, 3]))
     run = claim_each(a, [1], level: 1)[0]
     _ = withdraw(study, 1, 1)
@@ -1487,7 +1517,8 @@ test "a finalist that's withdrawn and has crashed is replaced, and counted once"
 test "a withdrawn leader opens places for its successor, or puts the plan out of reach"
     with scenarios {
   with_server(() => {
-    (study, a) = finalist_study(budget: 7)
+    study = new_study(budget: 7, candidates: 10, finalists: 1)
+    a = enroll(study, "A")
     report_each(a, claim_each(a, [1, 2, 3]))
     _ = withdraw(study, 1, 1)
     expect plan_of(study) == (0, 0, [0, 0])
@@ -1499,7 +1530,8 @@ test "a withdrawn leader opens places for its successor, or puts the plan out of
 
 test "withdrawing results that are in nobody's way leaves the plan as it was" with scenarios {
   with_server(() => {
-    (study, a) = finalist_study(budget: 6)
+    study = new_study(budget: 6, candidates: 10, finalists: 1)
+    a = enroll(study, "A")
     report_each(a, claim_each(a, [1, 2, 3, 4]))
     _ = withdraw(study, 2, 10)
     expect plan_of(study) == (1, 2, [0, 1])
@@ -1510,7 +1542,8 @@ test "withdrawing results that are in nobody's way leaves the plan as it was" wi
 test "a withdrawn candidate's run is taken to rank first, so its result uncovers nobody"
     with scenarios {
   with_server(() => {
-    (study, a) = finalist_study(budget: 8)
+    study = new_study(budget: 8, candidates: 10, finalists: 1)
+    a = enroll(study, "A")
     runs = claim_each(a, [1, 2, 3])
     report_each(a, runs[..2])
     _ = withdraw(study, 3, 3)
@@ -1525,9 +1558,9 @@ test "a withdrawn candidate's run is taken to rank first, so its result uncovers
 
 test "revoking a machine lapses its run, and frees the retry that it held up" with scenarios {
   with_server(() => {
-    study = small_study(candidates: 2, fields: [("lease_seconds", 30 * 86_400)])
-    a = enroll(study, "A").0
-    (b, path) = enroll(study, "B")
+    study = new_study(candidates: 2, lease_seconds: 30 * 86_400)
+    a = enroll(study, "A")
+    (b, path) = enroll_with_path(study, "B")
     _ = claim_candidate(b, 1)
     _ = crash(a, claim_candidate(a, 2))
     expect_no_work(a)
@@ -1546,9 +1579,9 @@ test "revoking a machine lapses its run, and frees the retry that it held up" wi
 
 // Returns a study in which A has a run of candidate 1 and B has runs of 2 to 4, B, and B's path.
 fn two_at_work() -> (Text, TestClient, Text) {
-  study = small_study()
-  _ = claim_candidate(enroll(study, "A").0, 1)
-  (b, path) = enroll(study, "B")
+  study = new_study(candidates: 5)
+  _ = claim_candidate(enroll(study, "A"), 1)
+  (b, path) = enroll_with_path(study, "B")
   _ = claim_each(b, [2, 3, 4])
   (study, b, path)
 }
@@ -1575,8 +1608,8 @@ test "whatever fails, a revoked machine's runs lapse, once each" with scenarios 
 
 test "a claim and a result that race two revocations leave no run under way" with scenarios {
   with_server(() => {
-    study = small_study()
-    (b, path) = enroll(study, "B")
+    study = new_study(candidates: 5)
+    (b, path) = enroll_with_path(study, "B")
     runs = claim_each(b, [1, 2])
     statuses = simulate(only: [], () => tasks.map_index(4, i => match i {
       0 => claim_run(b).status()
@@ -1595,7 +1628,7 @@ test "a claim and a result that race two revocations leave no run under way" wit
 test "keys are revoked on a full disk, and their runs lapse once there's room" with scenarios {
   with_server(() => {
     (study, b, path) = two_at_work()
-    (c, other_path) = enroll(study, "C")
+    (c, other_path) = enroll_with_path(study, "C")
     run = claim_candidate(c, 5)
     scenarios.main_host().edit_disk(disk => { disk.free_bytes = 0 })
     expect crash(c, run, json.object().put("message", "x".repeat(16_000)).finish()).status() == 507
@@ -1628,8 +1661,8 @@ fn improve_through(machine: TestClient, jobs: [(Int, Int)]) {
 
 test "a level promotes no more than its top share until the first runs are over" with scenarios {
   with_server(() => {
-    study = small_study(candidates: 9)
-    a = enroll(study, "A").0
+    study = new_study(candidates: 9)
+    a = enroll(study, "A")
     improve_through(a, [(1, 0), (2, 0), (3, 0), (3, 1), (4, 0), (5, 0), (6, 0), (6, 1)])
     improve_through(a, [(7, 0), (8, 0), (9, 0), (9, 1), (8, 1), (7, 1)])
     expect analyst().get(study).text_at("status") == "finished" and spending(study) == (19, 0)
@@ -1638,8 +1671,8 @@ test "a level promotes no more than its top share until the first runs are over"
 
 test "a skipped leader is waiting, and is promoted once no first run may start" with scenarios {
   with_server(() => {
-    study = small_study(candidates: 9)
-    a = enroll(study, "A").0
+    study = new_study(candidates: 9)
+    a = enroll(study, "A")
     improve_through(a, [(1, 0), (2, 0), (3, 0), (3, 1), (4, 0)])
     expect fate_of(study, 4) == ("waiting", false)
     _ = withdraw(study, 5, 9)
@@ -1721,20 +1754,6 @@ test "a machine that was revoked in old data loses its run when it's revoked aga
 }
 
 // ## The whole server against the model in model.tests
-
-fn new_study_like(model: Model) -> Text {
-  plan = json.object()
-    .put("name", "visits")
-    .put("levels", List.filled_by(model.costs.size, level => model.total_effort(level)))
-    .put("budget", model.budget)
-    .put("promote_one_in", model.one_in)
-    .put("max_crashes", model.max_crashes)
-    .put("max_crashes_in_a_row", model.max_crashes_in_a_row)
-    .put("lease_seconds", 600)
-    .put("finalists", model.finalists)
-    .put("crash_allowance", model.crash_allowance)
-  "/studies/{analyst().post("/studies", plan.finish()).text_at("id")}"
-}
 
 // A claim that gets no run doesn't use up its key, so there's one key for each attempt.
 fn claim_attempt(machine: TestClient, index: Int) -> Reply {
@@ -1871,7 +1890,7 @@ fn revoke_in_both(
   expect analyst().delete(paths[revoked]).status() == 204
   model.revoke(revoked)
 
-  (machine, path) = enroll(study, "rig{paths.size}")
+  (machine, path) = enroll_with_path(study, "rig{paths.size}")
   machines.push(machine)
   paths.push(path)
   model.enroll()
@@ -1929,8 +1948,18 @@ test "the replies agree with a plain model" (seed: u64) with scenarios {
   with_server(() => {
     var rng = random.new(seed)
     var model = Model.draw(edit rng)
-    study = new_study_like(model)
-    enrolled = List.filled_by(model.machines(), i => enroll(study, "rig{i}"))
+    study = new_study(
+      levels: List.filled_by(model.costs.size, level => model.total_effort(level)),
+      budget: model.budget,
+      promote_one_in: model.one_in,
+      max_crashes: model.max_crashes,
+      max_crashes_in_a_row: model.max_crashes_in_a_row,
+      lease_seconds: 600,
+      finalists: model.finalists,
+      crash_allowance: model.crash_allowance,
+    )
+
+    enrolled = List.filled_by(model.machines(), i => enroll_with_path(study, "rig{i}"))
     var machines = enrolled.map(it => it.0), paths = enrolled.map(it => it.1)
     for round in 0..12 {
       if round % 4 == 0 {
