@@ -734,10 +734,10 @@ test "no sequence of requests breaks a rule" (seed: request_search.Seed) with sc
 
 // ## Broken machines
 
-// Claims a run, which has to be of this candidate.
-fn claim_candidate(machine: TestClient, number: Int) -> Reply {
+// Claims a run, which has to be of this candidate at this level.
+fn claim_one(machine: TestClient, number: Int, level: Int = 0) -> Reply {
   run = claim_run(machine)
-  expect run.int_at("candidate") == number
+  expect job_of(run) == (number, level)
   run
 }
 
@@ -770,7 +770,7 @@ test "a machine that keeps crashing is paused, until an analyst resumes it" with
   with_server(() => {
     study = new_study(candidates: 5, max_crashes_in_a_row: 2)
     (a, path) = enroll_with_path(study, "A")
-    for _ in 0..2 { _ = crash(a, claim_candidate(a, 1)) }
+    for _ in 0..2 { _ = crash(a, claim_one(a, 1)) }
     with_key = a.with_header("idempotency-key", "claim")
     expect refusal(claim_run(with_key)) == (409, "machine_paused")
     expect streaks(study) == [(2, true)]
@@ -781,7 +781,7 @@ test "a machine that keeps crashing is paused, until an analyst resumes it" with
 
     resumed = analyst().post("{path}/resume", "")
     expect resumed.status() == 200 and streak_in(resumed) == (0, false)
-    _ = claim_candidate(with_key, 1)
+    _ = claim_one(with_key, 1)
   })
 }
 
@@ -807,7 +807,7 @@ test "a pause follows the study's limit, and ends with a result" with scenarios 
   with_server(() => {
     study = new_study(candidates: 5, max_crashes_in_a_row: 2)
     a = enroll(study, "A")
-    runs = List.filled_by(3, i => claim_candidate(a, i + 1))
+    runs = claim_each(a, [1, 2, 3])
     for i in 0..2 { _ = crash(a, runs[i]) }
     expect refusal(claim_run(a)) == (409, "machine_paused")
     expect analyst().patch(study, `{"max_crashes_in_a_row":0}`).status() == 400
@@ -819,7 +819,7 @@ test "a pause follows the study's limit, and ends with a result" with scenarios 
 
     expect report(a, runs[2], 0.5).status() == 204
     expect streaks(study) == [(0, false)]
-    _ = claim_candidate(a, 1)
+    _ = claim_one(a, 1)
   })
 }
 
@@ -828,7 +828,7 @@ test "a paused machine's runs go on, and only accepted reports move its count" w
     study = new_study(candidates: 2, max_crashes: 1, max_crashes_in_a_row: 1)
     a = enroll(study, "A")
     with_key = a.with_header("idempotency-key", "claim")
-    (first, second) = (claim_candidate(a, 1), claim_candidate(with_key, 2))
+    (first, second) = (claim_one(a, 1), claim_one(with_key, 2))
     _ = crash(a, first)
     expect refusal(claim_run(a)) == (409, "machine_paused")  // though there's no work for anyone
 
@@ -846,7 +846,7 @@ test "a claim that races the crash that pauses its machine never gets the retry"
   with_server(() => {
     study = new_study(candidates: 5, max_crashes_in_a_row: 1)
     a = enroll(study, "A")
-    run = claim_candidate(a, 1)
+    run = claim_one(a, 1)
     replies = simulate(only: [], () => tasks.map_index(2, i => {
       if i == 0 { crash(a, run) } else { claim_run(a) }
     }))
@@ -865,26 +865,26 @@ test "a retry goes to another machine while one is at work" with scenarios {
   with_server(() => {
     study = new_study(candidates: 5)
     (a, b) = (enroll(study, "A"), enroll(study, "B"))
-    run = claim_candidate(a, 1)
-    _ = claim_candidate(b, 2)
+    run = claim_one(a, 1)
+    _ = claim_one(b, 2)
     _ = crash(a, run)
-    _ = claim_candidate(a, 3)
+    _ = claim_one(a, 3)
     expect analyst().get("{study}/candidates/1").text_at("status") == "waiting"
-    _ = claim_candidate(b, 1)
+    _ = claim_one(b, 1)
   })
 }
 
 test "a machine gets its own retry once no other in its study is at work" with scenarios {
   with_server(() => {
-    _ = claim_candidate(enroll(new_study(candidates: 5), "outsider"), 1)
+    _ = claim_one(enroll(new_study(candidates: 5), "outsider"), 1)
     study = new_study(candidates: 2)
     (a, b) = (enroll(study, "A"), enroll(study, "B"))
-    (first, second) = (claim_candidate(a, 1), claim_candidate(b, 2))
+    (first, second) = (claim_one(a, 1), claim_one(b, 2))
     _ = crash(a, first)
     idle = claim_run(a)
     expect idle.status() == 200 and idle.text_at("study_status") == "active"
     _ = report(b, second, 0.5)
-    _ = claim_candidate(a, 1)
+    _ = claim_one(a, 1)
   })
 }
 
@@ -892,7 +892,7 @@ test "two machines that crashed swap retries, whether or not they claim at once"
   with_server(() => {
     study = new_study(candidates: 5)
     machines = ["A", "B", "C"].map(name => enroll(study, name))
-    runs = List.filled_by(3, i => claim_candidate(machines[i], i + 1))
+    runs = List.filled_by(3, i => claim_one(machines[i], i + 1))
     for i in 0..2 { _ = crash(machines[i], runs[i]) }
     retries = if each(false, true) {
       simulate(only: [], () => tasks.map_index(2, i => claim_run(machines[i])))
@@ -915,8 +915,8 @@ test "a run outlasts the service's outage, unless its machine is revoked" with s
     study = new_study(candidates: 5, lease_seconds: 2)
     a = enroll(study, "A")
     (b, path) = enroll_with_path(study, "B")
-    run = claim_candidate(a, 1)
-    _ = claim_candidate(b, 2)
+    run = claim_one(a, 1)
+    _ = claim_one(b, 2)
     _ = analyst().delete(path)
     kill()
     wait(3s)
@@ -932,7 +932,7 @@ test "a restart doesn't reopen a run that has lapsed" with scenarios {
   with_server(() => {
     study = new_study(candidates: 5, lease_seconds: 2)
     a = enroll(study, "A")
-    run = claim_candidate(a, 1)
+    run = claim_one(a, 1)
     expect becomes_true(5s, () => outcome_of(study, 0) == "lapsed")
     start([])
     expect refusal(report(a, run, 0.5)) == (409, "lapsed")
@@ -957,7 +957,7 @@ test "a start that can't save its renewals answers nothing, and takes no run" wi
   with_server(() => {
     study = new_study(candidates: 5)
     a = enroll(study, "A")
-    run = claim_candidate(a, 1)
+    run = claim_one(a, 1)
     kill()
     set_disk_fault(:full)
     wait(2h)
@@ -974,7 +974,7 @@ test "a start that's short of disk space renews runs from the store's reserve" w
   with_server(() => {
     study = new_study(candidates: 5)
     a = enroll(study, "A")
-    run = claim_candidate(a, 1)
+    run = claim_one(a, 1)
     kill()
     scenarios.main_host().edit_disk(disk => { disk.free_bytes = 0 })
     wait(2h)
@@ -987,7 +987,7 @@ test "a disk that's full while the service runs renews nothing" with scenarios {
   with_server(() => {
     study = new_study(candidates: 5, lease_seconds: 60)
     a = enroll(study, "A")
-    run = claim_candidate(a, 1)
+    run = claim_one(a, 1)
     set_disk_fault(:full)
     expect report(a, run, 0.5).status() == 507
     wait(61s)
@@ -1073,23 +1073,24 @@ test "a plan that's far out of reach is no error" with scenarios {
     )
 
     expect plan_of(study) == (0, 0, List.filled(32, 0))
-    _ = claim_candidate(enroll(study, "A"), 1)
+    _ = claim_one(enroll(study, "A"), 1)
   })
 }
 
-// Claims a run at this level for each of these candidates, which have to come in this order.
+// Claims a run of each of these candidates in turn, and holds them all.
 fn claim_each(machine: TestClient, numbers: [Int], level: Int = 0) -> List<Reply> {
-  numbers.map(number => {
-    run = claim_run(machine)
-    expect job_of(run) == (number, level)
-    run
-  })
+  numbers.map(number => claim_one(machine, number, level))
 }
 
-// Each result's error is its candidate's number.
-fn report_each(machine: TestClient, runs: [Reply]) {
+// Which of two candidates has the lower error.
+type Better = earlier | later
+
+// Each result's error is its candidate's number, or 10 less that if later ones are better.
+fn report_each(machine: TestClient, runs: [Reply], better: Better = :earlier) {
   for run in runs {
-    expect report(machine, run, F64(run.int_at("candidate"))).status() == 204
+    number = run.int_at("candidate")
+    error = if better is :earlier { number } else { 10 - number }
+    expect report(machine, run, F64(error)).status() == 204
   }
 }
 
@@ -1113,7 +1114,7 @@ test "short runs leave enough for the finalist" with scenarios {
     }
 
     report_each(a, runs)
-    report_each(a, claim_each(a, [1], level: 1))
+    score_each(a, [1], level: 1)
     expect analyst().get(study).text_at("status") == "finished"
     expect spending(study) == (6, 0) and plan_of(study) == (1, 0, [0, 0])
     expect reason_for(study, 5).starts_with("out_of_budget")
@@ -1141,7 +1142,7 @@ fn finalist_under_way() -> (Text, TestClient, Reply) {
   expect_no_work(a)
   expect reason_for(study, 4).ends_with("4 is being kept: 2 for finalists and 2 for crashes.")
   report_each(a, runs)
-  (study, a, claim_each(a, [1], level: 1)[0])
+  (study, a, claim_one(a, 1, level: 1))
 }
 
 test "the allowance pays for a finalist's crash" with scenarios {
@@ -1151,7 +1152,7 @@ test "the allowance pays for a finalist's crash" with scenarios {
     expect_no_work(b)
     _ = crash(a, run)
     expect plan_of(study) == (1, 2, [0, 1])
-    report_each(b, claim_each(b, [1], level: 1))
+    score_each(b, [1], level: 1)
     expect analyst().get(study).text_at("status") == "finished" and spending(study) == (7, 0)
   })
 }
@@ -1178,7 +1179,7 @@ test "an allowance that's more than the budget holds back only the other runs" w
     expect_no_work(a)
     expect reason_for(study, 4).contains("4 is available, but 1000000000000002 is being kept")
     report_each(a, runs)
-    report_each(a, claim_each(a, [1], level: 1))
+    score_each(a, [1], level: 1)
     _ = claim_each(a, [4, 5])
   })
 }
@@ -1188,7 +1189,7 @@ test "a crash can put the plan out of reach, and more budget brings it back" wit
     study = new_study(budget: 5, candidates: 10, finalists: 1)
     a = enroll(study, "A")
     expect plan_of(study) == (1, 5, [3, 1])
-    _ = crash(a, claim_candidate(a, 1))
+    _ = crash(a, claim_one(a, 1))
     expect plan_of(study) == (0, 0, [0, 0])
     _ = claim_each(a, [1, 2, 3, 4])
     expect plan_in(analyst().patch(study, `{"budget":7}`)) == (1, 2, [0, 1])
@@ -1201,12 +1202,12 @@ test "a finalist that's set aside opens places for its successor" with scenarios
     study = new_study(budget: 8, candidates: 10, max_crashes: 1, finalists: 1)
     a = enroll(study, "A")
     report_each(a, claim_each(a, [1, 2, 3]))
-    _ = crash(a, claim_each(a, [1], level: 1)[0], `{"effort_used":0}`)
+    _ = crash(a, claim_one(a, 1, level: 1), `{"effort_used":0}`)
     expect plan_of(study) == (1, 5, [3, 1])
     runs = claim_each(a, [4, 5, 6])
     expect_no_work(a)
     report_each(a, runs)
-    _ = claim_each(a, [2], level: 1)
+    _ = claim_one(a, 2, level: 1)
   })
 }
 
@@ -1225,19 +1226,19 @@ test "with two finalists, a crash can reopen places below, and its retry then wa
     report_each(a, claim_each(a, [1, 2, 3, 4, 5, 6]))
     longer = claim_each(a, [1, 2, 3], level: 1)
     report_each(a, longer[1..])
-    first = claim_each(a, [2], level: 2)
+    first = claim_one(a, 2, level: 2)
 
     // A late leader fills the last level, though the one below has only three of its four results.
     report_each(a, longer[..1])
     _ = claim_each(a, [7, 8])  // It waits for the first runs that may start.
-    second = claim_each(a, [1], level: 2)
+    second = claim_one(a, 1, level: 2)
     _ = claim_each(a, [9, 10])
-    _ = crash(a, second[0])
+    _ = crash(a, second)
     expect plan_of(study) == (1, 0, [0, 0, 0])
       and reason_for(study, 1).starts_with("budget_reserved")
 
-    report_each(a, first)
-    _ = claim_each(a, [1], level: 2)
+    report_each(a, [first])
+    _ = claim_one(a, 1, level: 2)
     expect plan_of(study) == (2, 0, [0, 0, 0])
   })
 }
@@ -1250,15 +1251,15 @@ test "a leader isn't promoted with what's kept for the finalist" with scenarios 
     report_each(a, runs[..6])
     _ = claim_each(a, [1, 2], level: 1)
     _ = report(a, runs[6], 0.7)
-    _ = claim_each(a, [7], level: 1)
+    _ = claim_one(a, 7, level: 1)
     _ = report(a, runs[7], 0.5)
     expect_no_work(a)
     expect ranking(study, 0)[0] == 8 and reason_for(study, 8).starts_with("budget_reserved")
     expect analyst().get("{study}/standings/0").json_at("items.0.promoted") == "false"
     expect plan_of(study) == (1, 6, [0, 0, 1])
     _ = analyst().patch(study, `{"finalists":0}`)
-    _ = claim_each(a, [10])
-    _ = claim_each(a, [8], level: 1)
+    _ = claim_one(a, 10)
+    _ = claim_one(a, 8, level: 1)
   })
 }
 
@@ -1267,27 +1268,29 @@ test "a leader isn't promoted with what's kept for the finalist" with scenarios 
 fn leader_has_crashed(finalists: Int) -> (Text, TestClient, TestClient, Reply) {
   study = new_study(levels: [1, 10], budget: 22, candidates: 30, finalists: finalists)
   (a, b) = (enroll(study, "A"), enroll(study, "B"))
-  held = claim_candidate(b, 1)
-  score_each(a, 2, 4)
-  expect crash(a, claim_each(a, [2], level: 1)[0], `{"effort_used":0}`).status() == 204
+  held = claim_one(b, 1)
+  score_each(a, [2, 3, 4])
+  expect crash(a, claim_one(a, 2, level: 1), `{"effort_used":0}`).status() == 204
   (study, a, b, held)
 }
 
-// Claims each of these first runs, and reports on it before the next.
-fn score_each(machine: TestClient, first: Int, last: Int) {
-  for number in first..=last { report_each(machine, claim_each(machine, [number])) }
+// Claims a run of each of these candidates in turn, and reports on it before the next.
+fn score_each(machine: TestClient, numbers: [Int], level: Int = 0, better: Better = :earlier) {
+  for number in numbers {
+    report_each(machine, [claim_one(machine, number, level)], better)
+  }
 }
 
 test "a retry that's passed over keeps its open place" with scenarios {
   with_server(() => {
     (study, a, b, held) = leader_has_crashed(finalists: 1)
-    score_each(a, 5, 13)
+    score_each(a, [5, 6, 7, 8, 9, 10, 11, 12, 13])
     expect_no_work(a)
     expect available(study) == 9 and plan_of(study) == (1, 9, [0, 1])
     for number in [2, 3] { expect fate_of(study, number) == ("waiting", false) }
 
     report_each(b, [held])
-    report_each(b, claim_each(b, [2], level: 1))
+    score_each(b, [2], level: 1)
     expect analyst().get(study).text_at("status") == "finished" and ranking(study, 1) == [2]
   })
 }
@@ -1295,8 +1298,8 @@ test "a retry that's passed over keeps its open place" with scenarios {
 test "with no open place, a retry that's passed over holds up no promotion" with scenarios {
   with_server(() => {
     (_, a, _, _) = leader_has_crashed(finalists: 0)
-    score_each(a, 5, 7)
-    _ = claim_each(a, [3], level: 1)
+    score_each(a, [5, 6, 7])
+    _ = claim_one(a, 3, level: 1)
   })
 }
 
@@ -1377,12 +1380,12 @@ test "a withdrawn candidate gets no retry, even if more crashes are allowed" wit
   with_server(() => {
     study = new_study(candidates: 10)
     a = enroll(study, "A")
-    _ = crash(a, claim_candidate(a, 1))
+    _ = crash(a, claim_one(a, 1))
     _ = withdraw(study, 1, 1)
-    _ = claim_candidate(a, 2)
+    _ = claim_one(a, 2)
     expect analyst().patch(study, `{"max_crashes":5}`).status() == 200
     expect fate_of(study, 1) == ("withdrawn", true)
-    _ = claim_candidate(a, 3)
+    _ = claim_one(a, 3)
     expect spending(study) == (1, 2)
   })
 }
@@ -1402,7 +1405,7 @@ test "a withdrawn candidate's run goes on, and ends as usual" with scenarios {
     expect spending(study) == (2, 0) and streaks(study) == [(1, false)]
     expect ranking(study, 0) == [1] and withdrawn_in("{study}/standings/0", "candidate") == [1]
     expect analyst().get("{study}/candidates/1/states/0").text_at("state") == "weights of 1 at 0"
-    _ = claim_candidate(a, 3)
+    _ = claim_one(a, 3)
   })
 }
 
@@ -1418,19 +1421,19 @@ test "a withdrawn leader keeps its rank and isn't promoted, and a finalist stays
     _ = withdraw(study, 1, 1)
     first = analyst().get("{study}/candidates/1")
     expect first.int_at("results.0.rank") == 1 and first.int_at("results.0.out_of") == 6
-    report_each(a, claim_each(a, [2], level: 1))
+    score_each(a, [2], level: 1)
     _ = withdraw(study, 2, 2)
     expect fate_of(study, 2) == ("completed", true)
     expect withdrawn_in("{study}/standings/0", "candidate") == [1, 2]
     expect analyst().get(study).int_at("levels.0.promoted") == 1
-    _ = claim_each(a, [7])  // Candidate 3 doesn't inherit the leader's place.
+    _ = claim_one(a, 7)  // Candidate 3 doesn't inherit the leader's place.
   })
 }
 
 test "a level's leader says whether it's withdrawn, wherever the study is shown" with scenarios {
   with_server(() => {
     study = new_study(candidates: 3)
-    score_each(enroll(study, "A"), 1, 3)
+    score_each(enroll(study, "A"), [1, 2, 3])
     expect analyst().get(study).json_at("levels.0.leader")
       == `{"candidate":1,"error":1,"withdrawn":false}`
 
@@ -1480,7 +1483,7 @@ test "a study whose candidates are all withdrawn is finished, until one is added
     expect claim_run(a).text_at("study_status") == "finished"
     add_candidates(study, 1, first: 11)
     expect analyst().get(study).text_at("status") == "active"
-    _ = claim_candidate(a, 11)
+    _ = claim_one(a, 11)
   })
 }
 
@@ -1504,7 +1507,7 @@ test "a finalist that's withdrawn and has crashed is replaced, and counted once"
     study = new_study(budget: 8, candidates: 10, max_crashes: each(1, 3), finalists: 1)
     a = enroll(study, "A")
     report_each(a, claim_each(a, [1, 2, 3]))
-    run = claim_each(a, [1], level: 1)[0]
+    run = claim_one(a, 1, level: 1)
     _ = withdraw(study, 1, 1)
     expect plan_of(study) == (1, 0, [0, 0])
     _ = crash(a, run, `{"effort_used":0}`)
@@ -1535,7 +1538,7 @@ test "withdrawing results that are in nobody's way leaves the plan as it was" wi
     report_each(a, claim_each(a, [1, 2, 3, 4]))
     _ = withdraw(study, 2, 10)
     expect plan_of(study) == (1, 2, [0, 1])
-    report_each(a, claim_each(a, [1], level: 1))
+    score_each(a, [1], level: 1)
   })
 }
 
@@ -1561,8 +1564,8 @@ test "revoking a machine lapses its run, and frees the retry that it held up" wi
     study = new_study(candidates: 2, lease_seconds: 30 * 86_400)
     a = enroll(study, "A")
     (b, path) = enroll_with_path(study, "B")
-    _ = claim_candidate(b, 1)
-    _ = crash(a, claim_candidate(a, 2))
+    _ = claim_one(b, 1)
+    _ = crash(a, claim_one(a, 2))
     expect_no_work(a)
 
     expect analyst().delete(path).status() == 204
@@ -1580,7 +1583,7 @@ test "revoking a machine lapses its run, and frees the retry that it held up" wi
 // Returns a study in which A has a run of candidate 1 and B has runs of 2 to 4, B, and B's path.
 fn two_at_work() -> (Text, TestClient, Text) {
   study = new_study(candidates: 5)
-  _ = claim_candidate(enroll(study, "A"), 1)
+  _ = claim_one(enroll(study, "A"), 1)
   (b, path) = enroll_with_path(study, "B")
   _ = claim_each(b, [2, 3, 4])
   (study, b, path)
@@ -1629,7 +1632,7 @@ test "keys are revoked on a full disk, and their runs lapse once there's room" w
   with_server(() => {
     (study, b, path) = two_at_work()
     (c, other_path) = enroll_with_path(study, "C")
-    run = claim_candidate(c, 5)
+    run = claim_one(c, 5)
     scenarios.main_host().edit_disk(disk => { disk.free_bytes = 0 })
     expect crash(c, run, json.object().put("message", "x".repeat(16_000)).finish()).status() == 507
     for revoked in [path, other_path] {
@@ -1650,21 +1653,16 @@ test "keys are revoked on a full disk, and their runs lapse once there's room" w
 
 // ## Settings that are added in order
 
-// Claims each of these candidates at its level, and reports an error of 10 less its number.
-fn improve_through(machine: TestClient, jobs: [(Int, Int)]) {
-  for job in jobs {
-    run = claim_run(machine)
-    expect job_of(run) == job
-    expect report(machine, run, F64(10 - job.0)).status() == 204
-  }
-}
-
 test "a level promotes no more than its top share until the first runs are over" with scenarios {
   with_server(() => {
     study = new_study(candidates: 9)
     a = enroll(study, "A")
-    improve_through(a, [(1, 0), (2, 0), (3, 0), (3, 1), (4, 0), (5, 0), (6, 0), (6, 1)])
-    improve_through(a, [(7, 0), (8, 0), (9, 0), (9, 1), (8, 1), (7, 1)])
+    score_each(a, [1, 2, 3], better: :later)
+    score_each(a, [3], level: 1, better: :later)
+    score_each(a, [4, 5, 6], better: :later)
+    score_each(a, [6], level: 1, better: :later)
+    score_each(a, [7, 8, 9], better: :later)
+    score_each(a, [9, 8, 7], level: 1, better: :later)
     expect analyst().get(study).text_at("status") == "finished" and spending(study) == (19, 0)
   })
 }
@@ -1673,10 +1671,12 @@ test "a skipped leader is waiting, and is promoted once no first run may start" 
   with_server(() => {
     study = new_study(candidates: 9)
     a = enroll(study, "A")
-    improve_through(a, [(1, 0), (2, 0), (3, 0), (3, 1), (4, 0)])
+    score_each(a, [1, 2, 3], better: :later)
+    score_each(a, [3], level: 1, better: :later)
+    score_each(a, [4], better: :later)
     expect fate_of(study, 4) == ("waiting", false)
     _ = withdraw(study, 5, 9)
-    _ = claim_each(a, [4], level: 1)
+    _ = claim_one(a, 4, level: 1)
   })
 }
 
@@ -1713,9 +1713,9 @@ test "a retry that was waiting in old data may go to the machine that crashed" w
   with_old_data(() => {
     // Setting candidate 1 aside for a moment puts B to work without its taking the retry.
     _ = analyst().patch(old_study, `{"max_crashes":1}`)
-    _ = claim_candidate(with_token("B", old_key_of_b), 2)
+    _ = claim_one(with_token("B", old_key_of_b), 2)
     _ = analyst().patch(old_study, `{"max_crashes":3}`)
-    _ = claim_candidate(with_token("A", old_key_of_a), 1)
+    _ = claim_one(with_token("A", old_key_of_a), 1)
   })
 }
 
@@ -1732,7 +1732,7 @@ test "nobody is withdrawn in old data, and anyone can be" with scenarios {
     expect withdrawn_in("{old_study}/candidates").is_empty()
     expect withdraw(old_study, 1, 2) == 2  // One was waiting for a retry, and one was untried.
     expect fate_of(old_study, 2) == ("withdrawn", true)
-    _ = claim_candidate(with_token("B", old_key_of_b), 3)
+    _ = claim_one(with_token("B", old_key_of_b), 3)
   })
 }
 
