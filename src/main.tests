@@ -5,56 +5,17 @@ import tasks
 import server/access_test { Customer }
 import server/request_search
 import server/scenarios {
-  Reply, TestClient, anonymous, as_user, becomes_true, kill, power_loss, set_disk_fault, start,
-  wait,
+  Reply, TestClient, anonymous, becomes_true, kill, power_loss, set_disk_fault, start, wait,
 }
 import server/two_worlds
 import ./model {
   draw_allowance, draw_crashes_in_a_row, draw_ending, draw_finalists, Attempt, Model,
 }
-
-const analyst_token = "a-long-token-for-the-tests"
-
-fn with_server(scene: fn()) { with_files([], scene) }
-
-fn with_files(files: [(Str, [u8])], scene: fn()) {
-  scenarios.run(main, settings: ["ANALYST_TOKENS=thandi:{analyst_token}"], files: files, scene)
-}
-
-fn with_token(name: Str, token: Str) -> TestClient {
-  as_user(name).with_header("authorization", "Bearer {token}")
-}
-
-fn analyst() -> TestClient { with_token("thandi", analyst_token) }
-
-// Returns a new study's path. A field that's none is left out, and gets the service's own default.
-fn new_study(
-  levels: [Int] = [1, 3],
-  budget: Int = 50,
-  candidates: Int = 0,
-  promote_one_in: Int? = none,
-  max_crashes: Int? = none,
-  max_crashes_in_a_row: Int? = none,
-  lease_seconds: Int? = none,
-  finalists: Int? = none,
-  crash_allowance: Int? = none,
-  name: Str = "visits",
-) -> Text {
-  var body = json.object().put("name", name).put("levels", levels).put("budget", budget)
-  for (field, value) in [
-    ("promote_one_in", promote_one_in),
-    ("max_crashes", max_crashes),
-    ("max_crashes_in_a_row", max_crashes_in_a_row),
-    ("lease_seconds", lease_seconds),
-    ("finalists", finalists),
-    ("crash_allowance", crash_allowance),
-  ] {
-    if value is some(given) { body = body.put(field, given) }
-  }
-
-  study = "/studies/{analyst().post("/studies", body.finish()).text_at("id")}"
-  if candidates > 0 { add_candidates(study, candidates) }
-  study
+import ./scenes/helpers {
+  add_candidates, analyst, ask_to_withdraw, asked_in, claim_each, claim_one, claim_run, crash,
+  enroll, enroll_with_path, expect_no_work, fate_of, job_of, new_study, outcome_of, plan_in,
+  plan_of, ranking, reason_for, refusal, report, report_each, score_each, spending, streak_in,
+  streaks, with_files, with_server, with_token, withdraw, withdrawn_in, work_to_the_end,
 }
 
 test "a study is saved, and only analysts see it" with scenarios {
@@ -84,12 +45,6 @@ test "a study needs rising levels, a real share and a budget in range" with scen
   })
 }
 
-// Adds candidates whose settings are {"window":1}, {"window":2} and so on, counting from `first`.
-fn add_candidates(study: Str, count: Int, first: Int = 1) {
-  settings = List.filled_by(count, i => "\{\"window\":{first + i}}").join(",")
-  expect analyst().post("{study}/candidates", "\{\"settings\":[{settings}]}").status() == 201
-}
-
 test "candidates are numbered in order, and keep their settings exactly" with scenarios {
   with_server(() => {
     study = new_study(candidates: 2)
@@ -108,14 +63,6 @@ test "candidates are numbered in order, and keep their settings exactly" with sc
   })
 }
 
-// Returns a client that has the new machine's key, and the machine's path.
-fn enroll_with_path(study: Str, name: Str) -> (TestClient, Text) {
-  reply = analyst().post("{study}/machines", json.object().put("name", name).finish())
-  (with_token(name, reply.text_at("key")), "{study}/machines/{reply.text_at("id")}")
-}
-
-fn enroll(study: Str, name: Str) -> TestClient { enroll_with_path(study, name).0 }
-
 test "a machine is listed until and after it's revoked, and is never an analyst" with scenarios {
   with_server(() => {
     (study, other) = (new_study(), new_study())
@@ -127,14 +74,6 @@ test "a machine is listed until and after it's revoked, and is never an analyst"
     expect analyst().delete(path).status() == 204
     expect analyst().get("{study}/machines").json_at("items.0.revoked") == "true"
   })
-}
-
-fn claim_run(machine: TestClient) -> Reply { machine.post("/runs", "") }
-
-// Returns the effort that's spent, and the effort that's claimed.
-fn spending(study: Str) -> (Int, Int) {
-  reply = analyst().get(study)
-  (reply.int_at("spending.spent"), reply.int_at("spending.claimed"))
 }
 
 test "a machine claims the candidates in order, until there are none" with scenarios {
@@ -169,22 +108,6 @@ test "only a machine whose key is current can claim" with scenarios {
     (machine, path) = enroll_with_path(study, "A")
     expect analyst().delete(path).status() == 204
     for caller in [machine, analyst(), anonymous()] { expect claim_run(caller).status() == 401 }
-  })
-}
-
-// The saved state says which candidate and level it's from.
-fn report(machine: TestClient, run: Reply, error: F64) -> Reply {
-  saved = "weights of {run.int_at("candidate")} at {run.int_at("level")}"
-  body = json.object().put("error", error).put("state", saved).finish()
-  machine.post("/runs/{run.text_at("id")}/result", body)
-}
-
-// Returns the candidates' numbers, best first.
-fn ranking(study: Str, level: Int) -> List<Int> {
-  reply = analyst().get("{study}/standings/{level}")
-  List.filled_by(reply.int_at("items.size"), i => {
-    expect reply.int_at("items.{i}.rank") == i + 1
-    reply.int_at("items.{i}.candidate")
   })
 }
 
@@ -236,9 +159,6 @@ test "a result and its saved state outlast a power failure" with scenarios {
   })
 }
 
-// Returns the run's candidate and level.
-fn job_of(run: Reply) -> (Int, Int) { (run.int_at("candidate"), run.int_at("level")) }
-
 test "a leader is promoted while other first runs go on, and resumes its state" with scenarios {
   with_server(() => {
     study = new_study(levels: [1, 3, 9], candidates: 5, promote_one_in: 2)
@@ -287,10 +207,6 @@ test "what's too little for a promotion goes to a shorter run" with scenarios {
     expect claim_run(machine).text_at("study_status") == "active"
     expect analyst().get("{study}/standings/0").json_at("items.0.promoted") == "false"
   })
-}
-
-fn crash(machine: TestClient, run: Reply, body: Str = `{}`) -> Reply {
-  machine.post("/runs/{run.text_at("id")}/crash", body)
 }
 
 test "a crash is no result, and its candidate is tried again first" with scenarios {
@@ -460,30 +376,6 @@ test "a heartbeat renews its run even if it repeats an idempotency key" with sce
     wait(40m)
     expect report(machine, run, 0.1).status() == 204
   })
-}
-
-// Works alone until the study is finished. A run crashes if `error_of` its candidate is none.
-fn work_to_the_end(machine: TestClient, error_of: fn(Int) -> F64?) {
-  loop {
-    run = claim_run(machine)
-    if run.status() == 200 {
-      expect run.text_at("study_status") == "finished"
-      return
-    }
-
-    reply = match error_of(run.int_at("candidate")) {
-      some(error) => report(machine, run, error)
-      none => crash(machine, run, `{"message":"out of memory"}`)
-    }
-
-    expect reply.status() == 204
-  }
-}
-
-fn reason_for(study: Str, number: Int) -> Text {
-  reply = analyst().get("{study}/candidates/{number}")
-  expect reply.text_at("status") == "stopped"
-  "{reply.text_at("reason.code")}: {reply.text_at("reason.explanation")}"
 }
 
 test "a finished study says why each candidate stopped" with scenarios {
@@ -734,26 +626,6 @@ test "no sequence of requests breaks a rule" (seed: request_search.Seed) with sc
 
 // ## Broken machines
 
-// Claims a run, which has to be of this candidate at this level.
-fn claim_one(machine: TestClient, number: Int, level: Int = 0) -> Reply {
-  run = claim_run(machine)
-  expect job_of(run) == (number, level)
-  run
-}
-
-fn refusal(reply: Reply) -> (Int, Text) { (reply.status(), reply.text_at("error")) }
-
-// Returns the `crashes_in_a_row` and `paused` of the machine whose fields begin with `prefix`.
-fn streak_in(reply: Reply, prefix: Str = "") -> (Int, Bool) {
-  (reply.int_at("{prefix}crashes_in_a_row"), reply.json_at("{prefix}paused") == "true")
-}
-
-// The same for each of a study's machines, in the order that they were enrolled.
-fn streaks(study: Str) -> List<(Int, Bool)> {
-  reply = analyst().get("{study}/machines")
-  List.filled_by(reply.int_at("items.size"), i => streak_in(reply, "items.{i}."))
-}
-
 test "a study allows 10 crashes in a row by default, and a new machine has none" with scenarios {
   with_server(() => {
     study = new_study(candidates: 5)
@@ -906,10 +778,6 @@ test "two machines that crashed swap retries, whether or not they claim at once"
 
 // ## Outages
 
-fn outcome_of(study: Str, index: Int) -> Text {
-  analyst().get("{study}/runs").text_at("items.{index}.outcome")
-}
-
 test "a run outlasts the service's outage, unless its machine is revoked" with scenarios {
   with_server(() => {
     study = new_study(candidates: 5, lease_seconds: 2)
@@ -999,11 +867,6 @@ test "a disk that's full while the service runs renews nothing" with scenarios {
 
 // ## Finalists
 
-// Returns a study's `finalists` and `crash_allowance`.
-fn asked_in(reply: Reply) -> (Int, Int) {
-  (reply.int_at("finalists"), reply.int_at("crash_allowance"))
-}
-
 test "finalists and the crash allowance default to 0, and are set and changed in range"
     with scenarios {
   with_server(() => {
@@ -1029,22 +892,6 @@ test "finalists and the crash allowance default to 0, and are set and changed in
     expect asked_in(analyst().get(study)) == (1_000_000, 7)
   })
 }
-
-// Returns `finalists_covered`, `reserved` and each level's open places, for the study whose fields
-// begin with `prefix`.
-fn plan_in(reply: Reply, prefix: Str = "") -> (Int, Int, List<Int>) {
-  open_places = List.filled_by(
-    reply.int_at("{prefix}levels.size"),
-    level => reply.int_at("{prefix}levels.{level}.open_places"),
-  )
-  (
-    reply.int_at("{prefix}finalists_covered"),
-    reply.int_at("{prefix}spending.reserved"),
-    open_places,
-  )
-}
-
-fn plan_of(study: Str) -> (Int, Int, List<Int>) { plan_in(analyst().get(study)) }
 
 fn available(study: Str) -> Int { analyst().get(study).int_at("spending.available") }
 
@@ -1075,28 +922,6 @@ test "a plan that's far out of reach is no error" with scenarios {
     expect plan_of(study) == (0, 0, List.filled(32, 0))
     _ = claim_one(enroll(study, "A"), 1)
   })
-}
-
-// Claims a run of each of these candidates in turn, and holds them all.
-fn claim_each(machine: TestClient, numbers: [Int], level: Int = 0) -> List<Reply> {
-  numbers.map(number => claim_one(machine, number, level))
-}
-
-// Which of two candidates has the lower error.
-type Better = earlier | later
-
-// Each result's error is its candidate's number, or 10 less that if later ones are better.
-fn report_each(machine: TestClient, runs: [Reply], better: Better = :earlier) {
-  for run in runs {
-    number = run.int_at("candidate")
-    error = if better is :earlier { number } else { 10 - number }
-    expect report(machine, run, F64(error)).status() == 204
-  }
-}
-
-fn expect_no_work(machine: TestClient) {
-  reply = claim_run(machine)
-  expect reply.status() == 200 and reply.text_at("study_status") == "active"
 }
 
 test "short runs leave enough for the finalist" with scenarios {
@@ -1274,13 +1099,6 @@ fn leader_has_crashed(finalists: Int) -> (Text, TestClient, TestClient, Reply) {
   (study, a, b, held)
 }
 
-// Claims a run of each of these candidates in turn, and reports on it before the next.
-fn score_each(machine: TestClient, numbers: [Int], level: Int = 0, better: Better = :earlier) {
-  for number in numbers {
-    report_each(machine, [claim_one(machine, number, level)], better)
-  }
-}
-
 test "a retry that's passed over keeps its open place" with scenarios {
   with_server(() => {
     (study, a, b, held) = leader_has_crashed(finalists: 1)
@@ -1304,38 +1122,6 @@ test "with no open place, a retry that's passed over holds up no promotion" with
 }
 
 // ## Withdrawals
-
-fn ask_to_withdraw(study: Str, first: Int, last: Int, caller: TestClient = analyst()) -> Reply {
-  caller.post("{study}/withdrawals", json.object().put("first", first).put("last", last).finish())
-}
-
-// Returns how many weren't already withdrawn.
-fn withdraw(study: Str, first: Int, last: Int) -> Int {
-  reply = ask_to_withdraw(study, first, last)
-  expect reply.status() == 200
-  reply.int_at("withdrawn")
-}
-
-// Returns the candidates that a list of candidates, or of standings, shows as withdrawn.
-fn withdrawn_in(path: Str, field: Str = "number") -> List<Int> {
-  reply = analyst().get(path)
-  var numbers = List<Int>()
-  for i in 0..reply.int_at("items.size") {
-    shown = reply.json_at("items.{i}.withdrawn")
-    expect shown is "true" | "false"
-    if shown == "true" { numbers.push(reply.int_at("items.{i}.{field}")) }
-  }
-
-  numbers
-}
-
-// Returns a candidate's status, or its reason if it has stopped, and whether it's withdrawn.
-fn fate_of(study: Str, number: Int) -> (Text, Bool) {
-  reply = analyst().get("{study}/candidates/{number}")
-  status = reply.text_at("status")
-  word = if status == "stopped" { reply.text_at("reason.code") } else { status }
-  (word, reply.json_at("withdrawn") == "true")
-}
 
 test "withdrawn candidates get no first run, and are counted once" with scenarios {
   with_server(() => {
