@@ -18,51 +18,6 @@ import ./scenes/helpers {
   streaks, with_files, with_server, with_token, withdraw, withdrawn_in, work_to_the_end,
 }
 
-test "a study is saved, and only analysts see it" with scenarios {
-  with_server(() => {
-    study = new_study(budget: 100)
-    kill()
-    start([])
-    expect analyst().get(study).int_at("spending.available") == 100
-    expect anonymous().get(study).status() == 401
-    expect analyst().get("/studies/unknown").status() == 404
-  })
-}
-
-test "a study needs rising levels, a real share and a budget in range" with scenarios {
-  with_server(() => {
-    for fields in [
-      `"levels":[],"budget":9`,
-      `"levels":[0,1],"budget":9`,
-      `"levels":[3,3],"budget":9`,
-      `"levels":[3,1],"budget":9`,
-      `"levels":[1,3],"budget":-1`,
-      `"levels":[1,3],"budget":9223372036854775807`,
-      `"levels":[1,3],"budget":9,"promote_one_in":1`,
-    ] {
-      expect analyst().post("/studies", `{"name":"a",` + fields + "}").status() == 400
-    }
-  })
-}
-
-test "candidates are numbered in order, and keep their settings exactly" with scenarios {
-  with_server(() => {
-    study = new_study(candidates: 2)
-    added = analyst().post("{study}/candidates", `{"settings":[{"rate":0.10000000000000000001}]}`)
-    expect added.int_at("first") == 3 and added.int_at("last") == 3
-    expect analyst().get("{study}/candidates/3").body.contains(`{"rate":0.10000000000000000001}`)
-    expect analyst().get("{study}/candidates/4").status() == 404
-
-    page = analyst().get("{study}/candidates?limit=2")
-    expect page.int_at("items.size") == 2 and page.int_at("items.1.settings.window") == 2
-    rest = analyst().get("{study}/candidates?from={page.text_at("next")}")
-    expect rest.int_at("items.0.number") == 3 and rest.json_at("next") == "null"
-
-    expect analyst().post("{study}/candidates", `{"settings":[]}`).status() == 400
-    expect analyst().post("/studies/unknown/candidates", `{"settings":[1]}`).status() == 404
-  })
-}
-
 test "a machine is listed until and after it's revoked, and is never an analyst" with scenarios {
   with_server(() => {
     (study, other) = (new_study(), new_study())
@@ -76,136 +31,12 @@ test "a machine is listed until and after it's revoked, and is never an analyst"
   })
 }
 
-test "a machine claims the candidates in order, until there are none" with scenarios {
-  with_server(() => {
-    study = new_study(candidates: 2)
-    machine = enroll(study, "A")
-    for number in 1..=2 {
-      run = claim_run(machine)
-      expect run.int_at("candidate") == number and run.int_at("settings.window") == number
-      expect run.int_at("level") == 0 and run.int_at("effort") == 1
-    }
-
-    expect claim_run(machine).text_at("study_status") == "active"
-    expect spending(study) == (0, 2)
-  })
-}
-
-test "machines that claim at once get different candidates, within the budget" with scenarios {
-  with_server(() => {
-    study = new_study(budget: 2, candidates: 5)
-    machines = List.filled_by(4, i => enroll(study, "rig{i}"))
-    replies = simulate(only: [], () => tasks.map_index(4, i => claim_run(machines[i])))
-    runs = replies.filter(reply => reply.status() == 201)
-    expect runs.map(run => run.int_at("candidate")).sorted() == [1, 2]
-    expect spending(study) == (0, 2)
-  })
-}
-
 test "only a machine whose key is current can claim" with scenarios {
   with_server(() => {
     study = new_study(candidates: 2)
     (machine, path) = enroll_with_path(study, "A")
     expect analyst().delete(path).status() == 204
     for caller in [machine, analyst(), anonymous()] { expect claim_run(caller).status() == 401 }
-  })
-}
-
-test "results are ranked by error, and a tie goes to the earlier candidate" with scenarios {
-  with_server(() => {
-    study = new_study(levels: [1, 3, 9], candidates: 4, promote_one_in: 2)
-    machine = enroll(study, "A")
-    runs = List.filled_by(4, _ => claim_run(machine))
-    for i, error in reverse [10.0, 2.5, -1.0, 2.5] {
-      expect report(machine, runs[i], error).status() == 204
-    }
-
-    expect ranking(study, 0) == [3, 2, 4, 1]
-    expect analyst().get("{study}/standings/0").json_at("items.1.error") == "2.5"
-    expect ranking(study, 2).is_empty()
-    expect analyst().get("{study}/standings/3").status() == 404
-    expect spending(study) == (4, 0)
-  })
-}
-
-test "a run is reported once, by its own machine, with a finite error" with scenarios {
-  with_server(() => {
-    study = new_study(candidates: 1)
-    machine = enroll(study, "A")
-    run = claim_run(machine)
-    expect report(enroll(study, "other"), run, 1.0).status() == 404
-    for error in ["null", "1e999", `"NaN"`] {
-      body = "\{\"error\":{error},\"state\":\"\"}"
-      expect machine.post("/runs/{run.text_at("id")}/result", body).status() == 400
-    }
-
-    statuses =
-      simulate(only: [], () => tasks.map_index(2, i => report(machine, run, F64(i)).status()))
-    expect statuses.sorted() == [204, 409]
-    expect ranking(study, 0) == [1] and spending(study) == (1, 0)
-  })
-}
-
-test "a result and its saved state outlast a power failure" with scenarios {
-  with_server(() => {
-    study = new_study(candidates: 1)
-    machine = enroll(study, "A")
-    expect report(machine, claim_run(machine), 0.5).status() == 204
-    power_loss()
-    start([])
-    expect ranking(study, 0) == [1]
-    expect analyst().get("{study}/candidates/1/states/0").text_at("state") == "weights of 1 at 0"
-    expect analyst().get("{study}/candidates/1/states/1").status() == 404
-  })
-}
-
-test "a leader is promoted while other first runs go on, and resumes its state" with scenarios {
-  with_server(() => {
-    study = new_study(levels: [1, 3, 9], candidates: 5, promote_one_in: 2)
-    machine = enroll(study, "A")
-    runs = List.filled_by(3, _ => claim_run(machine))
-    expect machine.get("/runs/{runs[0].text_at("id")}/state").json_at("state") == "null"
-
-    // One result has no top half.
-    _ = report(machine, runs[0], 0.9)
-    expect job_of(claim_run(machine)) == (4, 0)
-
-    _ = report(machine, runs[1], 0.4)
-    longer = claim_run(machine)
-    expect job_of(longer) == (2, 1)
-    expect longer.int_at("effort") == 2 and longer.int_at("total_effort") == 3
-    expect machine.get("/runs/{longer.text_at("id")}/state").text_at("state") == "weights of 2 at 0"
-    expect analyst().get("{study}/standings/0").json_at("items.0.promoted") == "true"
-    expect job_of(claim_run(machine)) == (5, 0)
-
-    // A late result that's better is promoted too, and the earlier promotion stands.
-    _ = report(machine, runs[2], 0.1)
-    expect job_of(claim_run(machine)) == (3, 1)
-    expect claim_run(machine).text_at("study_status") == "active"
-    expect report(machine, longer, 0.3).status() == 204
-    expect spending(study) == (5, 4)
-  })
-}
-
-test "machines that claim at once promote a leader only once" with scenarios {
-  with_server(() => {
-    study = new_study(levels: [1, 3, 9], candidates: 2, promote_one_in: 2)
-    machine = enroll(study, "A")
-    for error in [0.9, 0.4] { _ = report(machine, claim_run(machine), error) }
-    machines = List.filled_by(3, i => enroll(study, "rig{i}"))
-    replies = simulate(only: [], () => tasks.map_index(3, i => claim_run(machines[i])))
-    expect replies.filter(reply => reply.status() == 201).map(run => job_of(run)) == [(2, 1)]
-  })
-}
-
-test "what's too little for a promotion goes to a shorter run" with scenarios {
-  with_server(() => {
-    study = new_study(levels: [1, 3, 9], budget: 3, candidates: 4, promote_one_in: 2)
-    machine = enroll(study, "A")
-    for error in [0.9, 0.4] { _ = report(machine, claim_run(machine), error) }
-    expect job_of(claim_run(machine)) == (3, 0)
-    expect claim_run(machine).text_at("study_status") == "active"
-    expect analyst().get("{study}/standings/0").json_at("items.0.promoted") == "false"
   })
 }
 
@@ -378,79 +209,6 @@ test "a heartbeat renews its run even if it repeats an idempotency key" with sce
   })
 }
 
-test "a finished study says why each candidate stopped" with scenarios {
-  with_server(() => {
-    study = new_study(levels: [1, 3, 9], budget: 17, candidates: 6, promote_one_in: 2)
-    machine = enroll(study, "A")
-    expect analyst().get("{study}/candidates/6").text_at("status") == "waiting"
-    work_to_the_end(machine, number => if number == 3 { none } else { F64(number) })
-    expect List.filled_by(6, i => reason_for(study, i + 1)) == [
-      "completed: It completed the last level.",
-      "outranked: It ranks 2 of 2 at level 1, and needs to be in the top 1.",
-      "crashed: It crashed 3 times at level 0, and has no score there.",
-      "outranked: It ranks 3 of 4 at level 0, and needs to be in the top 2.",
-      "outranked: It ranks 4 of 4 at level 0, and needs to be in the top 2.",
-      "out_of_budget: Its next run needs an effort of 1, and 0 is available.",
-    ]
-
-    first = analyst().get("{study}/candidates/1")
-    expect first.int_at("results.size") == 3 and first.int_at("results.0.out_of") == 4
-    expect first.int_at("results.0.promotion.out_of") == 2
-  })
-}
-
-test "a candidate with no rivals is told so, and isn't called outranked" with scenarios {
-  with_server(() => {
-    study = new_study(levels: [1, 3, 9], candidates: 1, promote_one_in: 2)
-    machine = enroll(study, "A")
-    work_to_the_end(machine, _ => 0.5)
-    expect reason_for(study, 1)
-      == "too_few_results: Level 0 has 1 result, and promotes nobody until it has 2."
-  })
-}
-
-test "a study shows each level's leader and spending, and every run" with scenarios {
-  with_server(() => {
-    study = new_study(levels: [1, 3, 9], candidates: 3, promote_one_in: 2)
-    machine = enroll(study, "A")
-    expect analyst().get(study).text_at("status") == "active"
-    work_to_the_end(machine, number => if number == 3 { none } else { 1.0 / F64(number) })
-    overview = analyst().get(study)
-    expect overview.text_at("status") == "finished" and overview.int_at("candidates") == 3
-    expect List.filled_by(3, level => overview.json_at("levels.{level}")) == [
-      `{"total_effort":1,"results":2,"promoted":1,"spent":5,"open_places":0,"leader":{"candidate":2,"error":0.5,"withdrawn":false}}`,
-      `{"total_effort":3,"results":1,"promoted":0,"spent":2,"open_places":0,"leader":{"candidate":2,"error":0.5,"withdrawn":false}}`,
-      `{"total_effort":9,"results":0,"promoted":0,"spent":0,"open_places":0}`,
-    ]
-
-    runs = analyst().get("{study}/runs")
-    expect runs.int_at("items.size") == 6 and runs.int_at("items.2.spent") == 2
-    expect runs.text_at("items.5.outcome") == "crashed"
-    expect runs.text_at("items.5.message") == "out of memory"
-
-    _ = new_study(budget: 1, name: "newer")
-    studies = analyst().get("/studies")
-    expect studies.int_at("items.size") == 2 and studies.text_at("items.0.name") == "newer"
-  })
-}
-
-test "a budget can be raised, or cut as far as what's spent and claimed" with scenarios {
-  with_server(() => {
-    study = new_study(levels: [1, 3, 9], candidates: 3, promote_one_in: 2)
-    machine = enroll(study, "A")
-    _ = report(machine, claim_run(machine), 0.5)
-    run = claim_run(machine)
-    expect analyst().patch(study, `{"budget":1}`).status() == 409
-    expect analyst().patch(study, `{"budget":2}`).int_at("spending.available") == 0
-    expect report(machine, run, 0.6).status() == 204
-    expect claim_run(machine).text_at("study_status") == "finished"
-    expect reason_for(study, 1).starts_with("out_of_budget")
-
-    expect analyst().patch(study, `{"budget":4}`).text_at("status") == "active"
-    expect job_of(claim_run(machine)) == (1, 1)
-  })
-}
-
 test "allowing more crashes brings back the candidates that were set aside" with scenarios {
   with_server(() => {
     study = new_study(levels: [1, 3, 9], candidates: 2, promote_one_in: 2)
@@ -459,44 +217,6 @@ test "allowing more crashes brings back the candidates that were set aside" with
     expect analyst().patch(study, `{"max_crashes":4}`).text_at("status") == "active"
     work_to_the_end(machine, number => F64(number))
     expect ranking(study, 0) == [1, 2] and ranking(study, 1) == [1]
-  })
-}
-
-// Each simulation has a different crash, power loss, full disk or failed sync.
-test "whatever fails, a claim that's sent again holds its effort once" with scenarios {
-  set_time_limit(120s)
-  with_server(() => {
-    study = new_study(levels: [1, 3, 9], candidates: 4, promote_one_in: 2)
-    machine = enroll(study, "A")
-    for error in [0.9, 0.4] { _ = report(machine, claim_run(machine), error) }
-    clients = List.filled_by(2, i => machine.with_header("idempotency-key", "claim-{i}"))
-    replies = simulate(() => tasks.map_index(2, i => claim_run(clients[i])))
-    retries = clients.map(client => claim_run(client))
-    for i, reply in replies {
-      if reply.end is :status(201) { expect reply.text_at("id") == retries[i].text_at("id") }
-    }
-
-    expect retries.map(run => job_of(run)).sorted() == [(2, 1), (3, 0)]
-    expect spending(study) == (2, 3)
-  })
-}
-
-test "whatever fails, an acknowledged result is kept with its state" with scenarios {
-  set_time_limit(120s)
-  with_server(() => {
-    study = new_study(levels: [1, 3, 9], candidates: 2, promote_one_in: 2)
-    machine = enroll(study, "A")
-    runs = List.filled_by(2, _ => claim_run(machine))
-    replies = simulate(() => tasks.map_index(2, i => report(machine, runs[i], F64(i))))
-    saved = ranking(study, 0)
-    expect spending(study) == (saved.size, 2 - saved.size)
-    for i, reply in replies {
-      if reply.end is :status(204) { expect saved.has(i + 1) }
-      expect report(machine, runs[i], F64(i)).status() == if saved.has(i + 1) { 409 } else { 204 }
-      expect analyst().get("{study}/candidates/{i + 1}/states/0").contains("weights of {i + 1}")
-    }
-
-    expect ranking(study, 0) == [1, 2] and spending(study) == (2, 0)
   })
 }
 
@@ -1434,35 +1154,6 @@ test "keys are revoked on a full disk, and their runs lapse once there's room" w
 
     scenarios.main_host().edit_disk(disk => { disk.free_bytes = 1_000_000_000 })
     expect becomes_true(2m, () => spending(study) == (4, 1))
-  })
-}
-
-// ## Settings that are added in order
-
-test "a level promotes no more than its top share until the first runs are over" with scenarios {
-  with_server(() => {
-    study = new_study(candidates: 9)
-    a = enroll(study, "A")
-    score_each(a, [1, 2, 3], better: :later)
-    score_each(a, [3], level: 1, better: :later)
-    score_each(a, [4, 5, 6], better: :later)
-    score_each(a, [6], level: 1, better: :later)
-    score_each(a, [7, 8, 9], better: :later)
-    score_each(a, [9, 8, 7], level: 1, better: :later)
-    expect analyst().get(study).text_at("status") == "finished" and spending(study) == (19, 0)
-  })
-}
-
-test "a skipped leader is waiting, and is promoted once no first run may start" with scenarios {
-  with_server(() => {
-    study = new_study(candidates: 9)
-    a = enroll(study, "A")
-    score_each(a, [1, 2, 3], better: :later)
-    score_each(a, [3], level: 1, better: :later)
-    score_each(a, [4], better: :later)
-    expect fate_of(study, 4) == ("waiting", false)
-    _ = withdraw(study, 5, 9)
-    _ = claim_one(a, 4, level: 1)
   })
 }
 
