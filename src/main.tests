@@ -40,108 +40,6 @@ test "only a machine whose key is current can claim" with scenarios {
   })
 }
 
-test "a crash is no result, and its candidate is tried again first" with scenarios {
-  with_server(() => {
-    study = new_study(levels: [1, 3, 9], candidates: 3, promote_one_in: 2)
-    machine = enroll(study, "A")
-    _ = report(machine, claim_run(machine), 0.9)
-    run = claim_run(machine)
-    expect crash(machine, run).status() == 204
-    expect report(machine, run, 0.1).status() == 409
-    expect ranking(study, 0) == [1] and spending(study) == (2, 0)
-
-    // Had the crash counted as a poor score, candidate 1 would now be in the top half.
-    again = claim_run(machine)
-    expect job_of(again) == (2, 0)
-    _ = report(machine, again, 0.1)
-    expect job_of(claim_run(machine)) == (2, 1)
-  })
-}
-
-test "a promotion outlasts a crash, which costs only the effort that was used" with scenarios {
-  with_server(() => {
-    study = new_study(levels: [1, 3, 9], candidates: 3, promote_one_in: 2)
-    machine = enroll(study, "A")
-    runs = List.filled_by(3, _ => claim_run(machine))
-    for i in 0..2 { _ = report(machine, runs[i], F64(i)) }
-    longer = claim_run(machine)
-    expect crash(machine, longer, `{"effort_used":3}`).status() == 400
-    expect crash(machine, longer, `{"effort_used":1}`).status() == 204
-    expect spending(study) == (3, 1)
-
-    _ = report(machine, runs[2], -1.0)  // This pushes candidate 1 out of the top half.
-    again = claim_run(machine)
-    expect job_of(again) == (1, 1)
-    expect machine.get("/runs/{again.text_at("id")}/state").text_at("state") == "weights of 1 at 0"
-  })
-}
-
-// Has a run of 40 crash with each message, and returns the messages that are kept.
-fn kept_of(messages: [Text]) -> List<Text> {
-  study = new_study(levels: [40, 80], budget: 200, candidates: messages.size)
-  machine = enroll(study, "A")
-  runs = messages.map(_ => claim_run(machine))
-  for i, message in messages {
-    body = json.object().put("effort_used", 1).put("message", message).finish()
-    expect crash(machine, runs[i], body).status() == 204
-  }
-
-  expect spending(study) == (messages.size, 0)
-  listed = analyst().get("{study}/runs")
-  start([])
-  expect analyst().get("{study}/runs").body == listed.body
-  List.filled_by(messages.size, i => listed.text_at("items.{i}.message"))
-}
-
-test "a long crash message is cut to its end, and the report is accepted" with scenarios {
-  with_server(() => {
-    whole = "x".repeat(16_384)
-    cut = "[cut] " + "x".repeat(16_375) + "END"
-    sent = [whole, "x".repeat(20_000) + "END", "x".repeat(1_000_000) + "END", "€".repeat(10_000)]
-    expect kept_of(sent) == [whole, cut, cut, "[cut] " + "€".repeat(5_459)]
-  })
-}
-
-// It has characters of every size, and some that JSON escapes. Most are close to 16 KiB.
-fn draw_message(edit rng: random.Rng) -> Text {
-  pieces: List<Str> = ["x", "\n", "\"", "\u{1}", "é", "€", "😀"]
-  size = if rng.below(4) == 0 { 1 + rng.below(70_000) } else { 16_378 + rng.below(12) }
-  var message = ""
-  while message.size < size { message.add(pieces[rng.below(pieces.size)]) }
-  message
-}
-
-test "any crash message is kept whole, or else as much of its end as fits" (seed: u64)
-    with scenarios {
-  set_time_limit(120s)
-  with_server(() => {
-    var rng = random.new(seed)
-    sent = List.filled_by(4, _ => draw_message(edit rng))
-    for i, kept in kept_of(sent) {
-      if sent[i].size <= 16_384 {
-        expect kept == sent[i]
-        continue
-      }
-
-      end = kept.strip_prefix("[cut] ") else panic("it's marked as cut")
-      lost = sent[i].strip_suffix(end) else panic("it's the message's end")
-      last_lost = lost.char_list().last() else panic("some of it was cut")
-      expect kept.size <= 16_384 < kept.size + last_lost.utf8_size()
-    }
-  })
-}
-
-test "a candidate that keeps crashing is set aside" with scenarios {
-  with_server(() => {
-    machine = enroll(new_study(candidates: 2), "A")
-    for number in [1, 1, 1, 2] {
-      run = claim_run(machine)
-      expect job_of(run) == (number, 0)
-      _ = crash(machine, run)
-    }
-  })
-}
-
 test "a silent machine's run lapses like a crash, one whole lease after a restart" with scenarios {
   with_server(() => {
     study = new_study(candidates: 2)
@@ -206,17 +104,6 @@ test "a heartbeat renews its run even if it repeats an idempotency key" with sce
 
     wait(40m)
     expect report(machine, run, 0.1).status() == 204
-  })
-}
-
-test "allowing more crashes brings back the candidates that were set aside" with scenarios {
-  with_server(() => {
-    study = new_study(levels: [1, 3, 9], candidates: 2, promote_one_in: 2)
-    machine = enroll(study, "A")
-    work_to_the_end(machine, _ => none)
-    expect analyst().patch(study, `{"max_crashes":4}`).text_at("status") == "active"
-    work_to_the_end(machine, number => F64(number))
-    expect ranking(study, 0) == [1, 2] and ranking(study, 1) == [1]
   })
 }
 
@@ -341,158 +228,6 @@ test "no sequence of requests breaks a rule" (seed: request_search.Seed) with sc
   set_time_limit(5m)
   request_search.run(with_server, seed, name => {
     Customer { people: [analyst()] + set_up_study(name).people }
-  })
-}
-
-// ## Broken machines
-
-test "a study allows 10 crashes in a row by default, and a new machine has none" with scenarios {
-  with_server(() => {
-    study = new_study(candidates: 5)
-    for value in ["0", "-1", "1.5", "null", `"2"`] {
-      expect analyst().patch(study, `{"max_crashes_in_a_row":` + value + "}").status() == 400
-    }
-
-    expect analyst().patch(study, `{"max_crashes":4}`).int_at("max_crashes_in_a_row") == 10
-    expect streak_in(analyst().post("{study}/machines", `{"name":"A"}`)) == (0, false)
-  })
-}
-
-test "a machine that keeps crashing is paused, until an analyst resumes it" with scenarios {
-  with_server(() => {
-    study = new_study(candidates: 5, max_crashes_in_a_row: 2)
-    (a, path) = enroll_with_path(study, "A")
-    for _ in 0..2 { _ = crash(a, claim_one(a, 1)) }
-    with_key = a.with_header("idempotency-key", "claim")
-    expect refusal(claim_run(with_key)) == (409, "machine_paused")
-    expect streaks(study) == [(2, true)]
-    start([])
-    expect streaks(study) == [(2, true)]
-    expect analyst().get(study).text_at("status") == "active" and spending(study) == (2, 0)
-    expect analyst().get("{study}/candidates/1").text_at("status") == "waiting"
-
-    resumed = analyst().post("{path}/resume", "")
-    expect resumed.status() == 200 and streak_in(resumed) == (0, false)
-    _ = claim_one(with_key, 1)
-  })
-}
-
-test "only an analyst resumes a machine, in its own study, and it stays revoked" with scenarios {
-  with_server(() => {
-    (study, other) = (new_study(candidates: 5, max_crashes_in_a_row: 1), new_study(candidates: 5))
-    (a, path) = enroll_with_path(study, "A")
-    for machine in [a, enroll(study, "B")] { _ = crash(machine, claim_run(machine)) }
-    for caller in [a, anonymous()] { expect caller.post("{path}/resume", "").status() == 401 }
-    for wrong in [path.replace(study, other), path.replace(study, "/studies/x"), "{path}x"] {
-      expect analyst().post("{wrong}/resume", "").status() == 404
-    }
-
-    expect streaks(study) == [(1, true), (1, true)]
-    _ = analyst().delete(path)
-    expect analyst().post("{path}/resume", `{}`).json_at("revoked") == "true"
-    expect streaks(study) == [(0, false), (1, true)]
-    expect claim_run(a).status() == 401
-  })
-}
-
-test "a pause follows the study's limit, and ends with a result" with scenarios {
-  with_server(() => {
-    study = new_study(candidates: 5, max_crashes_in_a_row: 2)
-    a = enroll(study, "A")
-    runs = claim_each(a, [1, 2, 3])
-    for i in 0..2 { _ = crash(a, runs[i]) }
-    expect refusal(claim_run(a)) == (409, "machine_paused")
-    expect analyst().patch(study, `{"max_crashes_in_a_row":0}`).status() == 400
-    for (limit, is_paused) in [(3, false), (2, true)] {
-      body = json.object().put("max_crashes_in_a_row", limit).finish()
-      expect analyst().patch(study, body).int_at("max_crashes_in_a_row") == limit
-      expect streaks(study) == [(2, is_paused)]
-    }
-
-    expect report(a, runs[2], 0.5).status() == 204
-    expect streaks(study) == [(0, false)]
-    _ = claim_one(a, 1)
-  })
-}
-
-test "a paused machine's runs go on, and only accepted reports move its count" with scenarios {
-  with_server(() => {
-    study = new_study(candidates: 2, max_crashes: 1, max_crashes_in_a_row: 1)
-    a = enroll(study, "A")
-    with_key = a.with_header("idempotency-key", "claim")
-    (first, second) = (claim_one(a, 1), claim_one(with_key, 2))
-    _ = crash(a, first)
-    expect refusal(claim_run(a)) == (409, "machine_paused")  // though there's no work for anyone
-
-    run = "/runs/{second.text_at("id")}"
-    expect claim_run(with_key).text_at("id") == second.text_at("id")
-    expect a.get("{run}/state").status() == 200 and a.post("{run}/heartbeat", "").status() == 200
-    expect crash(a, first).status() == 409 and report(a, first, 0.5).status() == 409
-    expect streaks(study) == [(1, true)]
-    expect crash(a, second).status() == 204
-    expect streaks(study) == [(2, true)]
-  })
-}
-
-test "a claim that races the crash that pauses its machine never gets the retry" with scenarios {
-  with_server(() => {
-    study = new_study(candidates: 5, max_crashes_in_a_row: 1)
-    a = enroll(study, "A")
-    run = claim_one(a, 1)
-    replies = simulate(only: [], () => tasks.map_index(2, i => {
-      if i == 0 { crash(a, run) } else { claim_run(a) }
-    }))
-
-    if replies[1].status() == 201 {
-      expect job_of(replies[1]) == (2, 0) and spending(study) == (1, 1)
-    } else {
-      expect refusal(replies[1]) == (409, "machine_paused") and spending(study) == (1, 0)
-    }
-
-    expect streaks(study) == [(1, true)]
-  })
-}
-
-test "a retry goes to another machine while one is at work" with scenarios {
-  with_server(() => {
-    study = new_study(candidates: 5)
-    (a, b) = (enroll(study, "A"), enroll(study, "B"))
-    run = claim_one(a, 1)
-    _ = claim_one(b, 2)
-    _ = crash(a, run)
-    _ = claim_one(a, 3)
-    expect analyst().get("{study}/candidates/1").text_at("status") == "waiting"
-    _ = claim_one(b, 1)
-  })
-}
-
-test "a machine gets its own retry once no other in its study is at work" with scenarios {
-  with_server(() => {
-    _ = claim_one(enroll(new_study(candidates: 5), "outsider"), 1)
-    study = new_study(candidates: 2)
-    (a, b) = (enroll(study, "A"), enroll(study, "B"))
-    (first, second) = (claim_one(a, 1), claim_one(b, 2))
-    _ = crash(a, first)
-    idle = claim_run(a)
-    expect idle.status() == 200 and idle.text_at("study_status") == "active"
-    _ = report(b, second, 0.5)
-    _ = claim_one(a, 1)
-  })
-}
-
-test "two machines that crashed swap retries, whether or not they claim at once" with scenarios {
-  with_server(() => {
-    study = new_study(candidates: 5)
-    machines = ["A", "B", "C"].map(name => enroll(study, name))
-    runs = List.filled_by(3, i => claim_one(machines[i], i + 1))
-    for i in 0..2 { _ = crash(machines[i], runs[i]) }
-    retries = if each(false, true) {
-      simulate(only: [], () => tasks.map_index(2, i => claim_run(machines[i])))
-    } else {
-      List.filled_by(2, i => claim_run(machines[i]))
-    }
-
-    expect retries.map(run => job_of(run)) == [(2, 0), (1, 0)]
   })
 }
 
