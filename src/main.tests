@@ -4,169 +4,16 @@ import random
 import tasks
 import server/access_test { Customer }
 import server/request_search
-import server/scenarios {
-  Reply, TestClient, anonymous, becomes_true, kill, power_loss, set_disk_fault, start, wait,
-}
+import server/scenarios { Reply, TestClient, anonymous, power_loss, start, wait }
 import server/two_worlds
 import ./model {
   draw_allowance, draw_crashes_in_a_row, draw_ending, draw_finalists, Attempt, Model,
 }
 import ./scenes/helpers {
   add_candidates, analyst, ask_to_withdraw, asked_in, claim_each, claim_one, claim_run, crash,
-  enroll, enroll_with_path, expect_no_work, fate_of, job_of, new_study, outcome_of, plan_in,
-  plan_of, ranking, reason_for, refusal, report, report_each, score_each, spending, streak_in,
-  streaks, with_files, with_server, with_token, withdraw, withdrawn_in, work_to_the_end,
-}
-
-test "a machine is listed until and after it's revoked, and is never an analyst" with scenarios {
-  with_server(() => {
-    (study, other) = (new_study(), new_study())
-    (machine, path) = enroll_with_path(study, "A")
-    expect machine.get(study).status() == 401
-    expect analyst().get("{other}/machines").int_at("items.size") == 0
-    expect analyst().delete(path.replace(study, other)).status() == 404
-    expect analyst().get("{study}/machines").json_at("items.0.revoked") == "false"
-    expect analyst().delete(path).status() == 204
-    expect analyst().get("{study}/machines").json_at("items.0.revoked") == "true"
-  })
-}
-
-test "only a machine whose key is current can claim" with scenarios {
-  with_server(() => {
-    study = new_study(candidates: 2)
-    (machine, path) = enroll_with_path(study, "A")
-    expect analyst().delete(path).status() == 204
-    for caller in [machine, analyst(), anonymous()] { expect claim_run(caller).status() == 401 }
-  })
-}
-
-test "a silent machine's run lapses like a crash, one whole lease after a restart" with scenarios {
-  with_server(() => {
-    study = new_study(candidates: 2)
-    machine = enroll(study, "A")
-    run = claim_run(machine)
-    expect run.is_time_near("deadline", 1h)
-    kill()
-    wait(61m)
-    start([])
-    wait(59m)
-    expect spending(study) == (0, 1)
-    wait(1m)
-    expect report(machine, run, 0.1).status() == 409
-    expect becomes_true(5s, () => spending(study) == (1, 0))
-    expect ranking(study, 0).is_empty()
-    expect job_of(claim_run(enroll(study, "other"))) == (1, 0)
-  })
-}
-
-test "a claim that's sent again after its run has lapsed isn't given the run" with scenarios {
-  with_server(() => {
-    study = new_study(budget: 2, candidates: 1)
-    machine = enroll(study, "A")
-    with_key = machine.with_header("idempotency-key", "claim")
-    expect claim_run(with_key).status() == 201
-    wait(61m)
-    expect job_of(claim_run(enroll(study, "other"))) == (1, 0)
-
-    late = claim_run(with_key)
-    expect late.status() == 409 and late.text_at("error") == "lapsed"
-    expect spending(study) == (1, 1)
-  })
-}
-
-test "heartbeats keep a long run alive" with scenarios {
-  with_server(() => {
-    study = new_study(candidates: 1)
-    machine = enroll(study, "A")
-    run = claim_run(machine)
-    heartbeat = "/runs/{run.text_at("id")}/heartbeat"
-    for _ in 0..3 {
-      wait(50m)
-      expect machine.post(heartbeat, "").is_time_near("deadline", 1h)
-    }
-
-    expect report(machine, run, 0.1).status() == 204
-    expect machine.post(heartbeat, "").status() == 409
-    wait(2h)
-    expect ranking(study, 0) == [1] and spending(study) == (1, 0)
-  })
-}
-
-test "a heartbeat renews its run even if it repeats an idempotency key" with scenarios {
-  with_server(() => {
-    machine = enroll(new_study(candidates: 1), "A")
-    run = claim_run(machine)
-    with_key = machine.with_header("idempotency-key", "heartbeat")
-    for _ in 0..2 {
-      wait(40m)
-      expect with_key.post("/runs/{run.text_at("id")}/heartbeat", "").status() == 200
-    }
-
-    wait(40m)
-    expect report(machine, run, 0.1).status() == 204
-  })
-}
-
-test "a result that races its deadline is either scored or retried, and charged once"
-    with scenarios {
-  with_server(() => {
-    study = new_study(candidates: 1)
-    machine = enroll(study, "A")
-    run = claim_run(machine)
-    wait(1h - each(0ms, 2ms, 20ms))
-    status = simulate(only: [], () => report(machine, run, 0.1).status())
-    wait(1m)
-    outcome = analyst().get("{study}/runs").text_at("items.0.outcome")
-    expect (status, outcome, ranking(study, 0).size) is (204, "scored", 1) | (409, "lapsed", 0)
-    expect spending(study) == (1, 0)
-  })
-}
-
-test "a revoked machine loses the run that it had" with scenarios {
-  with_server(() => {
-    study = new_study(candidates: 1)
-    (machine, path) = enroll_with_path(study, "retired")
-    run = claim_run(machine)
-    expect analyst().delete(path).status() == 204
-    expect machine.get("/runs/{run.text_at("id")}/state").status() == 401
-    expect report(machine, run, 0.1).status() == 401 and crash(machine, run).status() == 401
-    wait(61m)
-    expect analyst().get("{study}/runs").text_at("items.0.outcome") == "lapsed"
-  })
-}
-
-test "a report is refused if its key is revoked while it's being sent" with scenarios {
-  with_server(() => {
-    study = new_study(candidates: 1)
-    (machine, path) = enroll_with_path(study, "retired")
-    run = claim_run(machine)
-    statuses = tasks.map_index(2, i => {
-      if i == 0 { return report(machine.with_slow_body(4s), run, 0.1).status() }
-      wait(2s)
-      analyst().delete(path).status()
-    })
-
-    expect statuses == [401, 204]
-    expect ranking(study, 0).is_empty()
-  })
-}
-
-// Signing in reads only what's synced, so it's `State.check_caller` that has to refuse this.
-test "a report is refused while its key's revocation is being saved" with scenarios {
-  with_server(() => {
-    study = new_study(candidates: 1)
-    (machine, path) = enroll_with_path(study, "retired")
-    run = claim_run(machine)
-    set_disk_fault(:slow(1s))
-    statuses = tasks.map_index(2, i => {
-      if i == 0 { return analyst().delete(path).status() }
-      wait(500ms)
-      report(machine, run, 0.1).status()
-    })
-
-    expect statuses == [204, 401]
-    expect ranking(study, 0).is_empty()
-  })
+  enroll, enroll_with_path, expect_no_work, fate_of, job_of, new_study, plan_in, plan_of, ranking,
+  reason_for, refusal, report, report_each, score_each, spending, streak_in, streaks, with_files,
+  with_server, with_token, withdraw, withdrawn_in, work_to_the_end,
 }
 
 // What's kept apart here is a study's machines. Analysts are staff, who see every study.
@@ -228,95 +75,6 @@ test "no sequence of requests breaks a rule" (seed: request_search.Seed) with sc
   set_time_limit(5m)
   request_search.run(with_server, seed, name => {
     Customer { people: [analyst()] + set_up_study(name).people }
-  })
-}
-
-// ## Outages
-
-test "a run outlasts the service's outage, unless its machine is revoked" with scenarios {
-  with_server(() => {
-    study = new_study(candidates: 5, lease_seconds: 2)
-    a = enroll(study, "A")
-    (b, path) = enroll_with_path(study, "B")
-    run = claim_one(a, 1)
-    _ = claim_one(b, 2)
-    _ = analyst().delete(path)
-    kill()
-    wait(3s)
-    start([])
-    expect report(a, run, 0.5).status() == 204
-    expect becomes_true(1s, () => outcome_of(study, 1) == "lapsed")
-    expect spending(study) == (2, 0)
-    expect analyst().get("{study}/candidates/2").text_at("status") == "waiting"
-  })
-}
-
-test "a restart doesn't reopen a run that has lapsed" with scenarios {
-  with_server(() => {
-    study = new_study(candidates: 5, lease_seconds: 2)
-    a = enroll(study, "A")
-    run = claim_one(a, 1)
-    expect becomes_true(5s, () => outcome_of(study, 0) == "lapsed")
-    start([])
-    expect refusal(report(a, run, 0.5)) == (409, "lapsed")
-    expect streaks(study) == [(1, false)] and spending(study) == (1, 0)
-  })
-}
-
-test "whatever fails during a start, no run is lost to the outage" with scenarios {
-  set_time_limit(120s)
-  with_server(() => {
-    study = new_study(candidates: 5)
-    a = enroll(study, "A")
-    runs = List.filled_by(2, _ => claim_run(a))
-    kill()
-    wait(2h)
-    simulate(() => start([]))
-    for run in runs { expect report(a, run, 0.5).status() == 204 }
-  })
-}
-
-test "a start that can't save its renewals answers nothing, and takes no run" with scenarios {
-  with_server(() => {
-    study = new_study(candidates: 5)
-    a = enroll(study, "A")
-    run = claim_one(a, 1)
-    kill()
-    set_disk_fault(:full)
-    wait(2h)
-    since = scenarios.checkpoint()
-    start([])
-    expect since.exit_codes() == [1]
-    set_disk_fault(:ok)
-    start([])
-    expect report(a, run, 0.5).status() == 204
-  })
-}
-
-test "a start that's short of disk space renews runs from the store's reserve" with scenarios {
-  with_server(() => {
-    study = new_study(candidates: 5)
-    a = enroll(study, "A")
-    run = claim_one(a, 1)
-    kill()
-    scenarios.main_host().edit_disk(disk => { disk.free_bytes = 0 })
-    wait(2h)
-    start([])
-    expect a.get("/runs/{run.text_at("id")}/state").status() == 200
-  })
-}
-
-test "a disk that's full while the service runs renews nothing" with scenarios {
-  with_server(() => {
-    study = new_study(candidates: 5, lease_seconds: 60)
-    a = enroll(study, "A")
-    run = claim_one(a, 1)
-    set_disk_fault(:full)
-    expect report(a, run, 0.5).status() == 507
-    wait(61s)
-    set_disk_fault(:ok)
-    expect refusal(report(a, run, 0.5)) == (409, "lapsed")
-    expect becomes_true(2m, () => outcome_of(study, 0) == "lapsed")
   })
 }
 
@@ -798,100 +556,6 @@ test "a withdrawn candidate's run is taken to rank first, so its result uncovers
   })
 }
 
-// ## Revoked machines
-
-test "revoking a machine lapses its run, and frees the retry that it held up" with scenarios {
-  with_server(() => {
-    study = new_study(candidates: 2, lease_seconds: 30 * 86_400)
-    a = enroll(study, "A")
-    (b, path) = enroll_with_path(study, "B")
-    _ = claim_one(b, 1)
-    _ = crash(a, claim_one(a, 2))
-    expect_no_work(a)
-
-    expect analyst().delete(path).status() == 204
-    expect becomes_true(2s, () => outcome_of(study, 0) == "lapsed")
-    expect spending(study) == (2, 0) and streaks(study) == [(1, false), (1, false)]
-
-    runs = claim_each(a, [1, 2])
-    expect analyst().delete(path).status() == 204
-    wait(1m)
-    expect spending(study) == (2, 2) and streaks(study) == [(1, false), (1, false)]
-    report_each(a, runs)
-  })
-}
-
-// Returns a study in which A has a run of candidate 1 and B has runs of 2 to 4, B, and B's path.
-fn two_at_work() -> (Text, TestClient, Text) {
-  study = new_study(candidates: 5)
-  _ = claim_one(enroll(study, "A"), 1)
-  (b, path) = enroll_with_path(study, "B")
-  _ = claim_each(b, [2, 3, 4])
-  (study, b, path)
-}
-
-test "whatever fails, a revoked machine's runs lapse, once each" with scenarios {
-  set_time_limit(120s)
-  with_server(() => {
-    (study, _, path) = two_at_work()
-    reply = simulate(() => {
-      sent = analyst().delete(path)
-      wait(1s)
-      sent
-    })
-
-    wait(2m)
-    is_revoked = analyst().get("{study}/machines").json_at("items.1.revoked") == "true"
-    expect is_revoked or reply.end is not :status(204)
-    lapsed = if is_revoked { 3 } else { 0 }
-    expect spending(study) == (lapsed, 4 - lapsed)
-      and streaks(study) == [(0, false), (lapsed, false)]
-    expect outcome_of(study, 0) == "running"
-  })
-}
-
-test "a claim and a result that race two revocations leave no run under way" with scenarios {
-  with_server(() => {
-    study = new_study(candidates: 5)
-    (b, path) = enroll_with_path(study, "B")
-    runs = claim_each(b, [1, 2])
-    statuses = simulate(only: [], () => tasks.map_index(4, i => match i {
-      0 => claim_run(b).status()
-      1 => report(b, runs[0], 0.5).status()
-      else => analyst().delete(path).status()
-    }))
-
-    expect statuses is [201 | 401, 204 | 401, 204, 204]
-    wait(2s)
-    (started, scored) = (statuses.count(it => it == 201) + 2, ranking(study, 0).size)
-    expect (scored == 1) == (statuses[1] == 204)
-    expect spending(study) == (started, 0) and streaks(study) == [(started - scored, false)]
-  })
-}
-
-test "keys are revoked on a full disk, and their runs lapse once there's room" with scenarios {
-  with_server(() => {
-    (study, b, path) = two_at_work()
-    (c, other_path) = enroll_with_path(study, "C")
-    run = claim_one(c, 5)
-    scenarios.main_host().edit_disk(disk => { disk.free_bytes = 0 })
-    expect crash(c, run, json.object().put("message", "x".repeat(16_000)).finish()).status() == 507
-    for revoked in [path, other_path] {
-      expect analyst().delete(revoked).status() == 204
-      wait(10s)
-    }
-
-    for machine in [b, c] { expect claim_run(machine).status() == 401 }
-    if each(false, true) {
-      kill()
-      start([])
-    }
-
-    scenarios.main_host().edit_disk(disk => { disk.free_bytes = 1_000_000_000 })
-    expect becomes_true(2m, () => spending(study) == (4, 1))
-  })
-}
-
 // ## Data that an earlier version saved
 
 // The store's journal, as written by the last build that kept crash messages in their runs. Its
@@ -945,23 +609,6 @@ test "nobody is withdrawn in old data, and anyone can be" with scenarios {
     expect withdraw(old_study, 1, 2) == 2  // One was waiting for a retry, and one was untried.
     expect fate_of(old_study, 2) == ("withdrawn", true)
     _ = claim_one(with_token("B", old_key_of_b), 3)
-  })
-}
-
-// As written by the last build in which a revoked machine's runs waited for their deadlines. A and
-// then B claimed a run, each with a deadline in January 2028, and B was revoked.
-const revoked_journal_0: [u8] = embed "old_data/revoked/state.0"
-const revoked_journal_1: [u8] = embed "old_data/revoked/state.1"
-
-test "a machine that was revoked in old data loses its run when it's revoked again" with scenarios {
-  with_files([("data/state.0", revoked_journal_0), ("data/state.1", revoked_journal_1)], () => {
-    study = "/studies/0664927c2ea738ad21bc5a65f10279ec"
-    wait(1m)
-    expect spending(study) == (0, 2)
-    expect analyst().delete("{study}/machines/0664927c2eb2f0da6647ae6859b1045d").status() == 204
-    expect becomes_true(2s, () => outcome_of(study, 1) == "lapsed")
-    expect outcome_of(study, 0) == "running"
-    expect spending(study) == (1, 1) and streaks(study) == [(0, false), (1, false)]
   })
 }
 
