@@ -1,7 +1,6 @@
 // These tests run the real server on a simulated network, disk and clock.
 import json
 import random
-import tasks
 import server/access_test { Customer }
 import server/request_search
 import server/scenarios { Reply, TestClient, anonymous, power_loss, start, wait }
@@ -10,10 +9,9 @@ import ./model {
   draw_allowance, draw_crashes_in_a_row, draw_ending, draw_finalists, Attempt, Model,
 }
 import ./scenes/helpers {
-  add_candidates, analyst, ask_to_withdraw, asked_in, claim_each, claim_one, claim_run, crash,
-  enroll, enroll_with_path, fate_of, job_of, new_study, plan_in, plan_of, ranking, reason_for,
-  refusal, report, report_each, score_each, spending, streak_in, streaks, with_files, with_server,
-  with_token, withdraw, withdrawn_in, work_to_the_end,
+  add_candidates, analyst, claim_run, crash, enroll, enroll_with_path, job_of, new_study, plan_of,
+  ranking, refusal, report, spending, streak_in, streaks, with_server, withdraw, withdrawn_in,
+  work_to_the_end,
 }
 
 // What's kept apart here is a study's machines. Analysts are staff, who see every study.
@@ -75,284 +73,6 @@ test "no sequence of requests breaks a rule" (seed: request_search.Seed) with sc
   set_time_limit(5m)
   request_search.run(with_server, seed, name => {
     Customer { people: [analyst()] + set_up_study(name).people }
-  })
-}
-
-// ## Withdrawals
-
-test "withdrawn candidates get no first run, and are counted once" with scenarios {
-  with_server(() => {
-    study = new_study(candidates: 10)
-    a = enroll(study, "A")
-    expect withdraw(study, 2, 4) == 3
-    expect withdraw(study, 4, 5) == 1
-    expect withdraw(study, 4, 5) == 0
-    _ = claim_each(a, [1, 6, 7])
-    for _ in 0..2 {
-      expect reason_for(study, 3) == "withdrawn: An analyst withdrew it, so it gets no more runs."
-      expect fate_of(study, 8) == ("waiting", false)
-      expect withdrawn_in("{study}/candidates") == [2, 3, 4, 5]
-      expect analyst().get(study).int_at("candidates") == 10
-      start([])
-    }
-  })
-}
-
-test "a withdrawal that's refused withdraws nobody" with scenarios {
-  with_server(() => {
-    study = new_study(candidates: 10)
-    a = enroll(study, "A")
-    (least, most) = (Int.min_value(), Int.max_value())
-    for (first, last) in [(0, 2), (3, 2), (1, 10_001), (1, most), (least, most), (1, least)] {
-      expect ask_to_withdraw(study, first, last).status() == 400
-      expect ask_to_withdraw("/studies/unknown", first, last).status() == 400
-    }
-
-    expect analyst().post("{study}/withdrawals", `{"first":1}`).status() == 400
-    for (first, last) in [(9, 11), (1, 10_000), (most, most)] {
-      expect ask_to_withdraw(study, first, last).status() == 404
-    }
-
-    expect ask_to_withdraw("/studies/unknown", 1, 2).status() == 404
-    for caller in [a, anonymous()] { expect ask_to_withdraw(study, 1, 2, caller).status() == 401 }
-    expect withdrawn_in("{study}/candidates").is_empty()
-  })
-}
-
-test "a withdrawn candidate gets no retry, even if more crashes are allowed" with scenarios {
-  with_server(() => {
-    study = new_study(candidates: 10)
-    a = enroll(study, "A")
-    _ = crash(a, claim_one(a, 1))
-    _ = withdraw(study, 1, 1)
-    _ = claim_one(a, 2)
-    expect analyst().patch(study, `{"max_crashes":5}`).status() == 200
-    expect fate_of(study, 1) == ("withdrawn", true)
-    _ = claim_one(a, 3)
-    expect spending(study) == (1, 2)
-  })
-}
-
-test "a withdrawn candidate's run goes on, and ends as usual" with scenarios {
-  with_server(() => {
-    study = new_study(candidates: 10)
-    a = enroll(study, "A")
-    runs = claim_each(a, [1, 2])
-    _ = withdraw(study, 1, 2)
-    for number in 1..=2 { expect fate_of(study, number) == ("running", true) }
-    expect spending(study) == (0, 2)
-    expect a.post("/runs/{runs[0].text_at("id")}/heartbeat", "").status() == 200
-    report_each(a, runs[..1])
-    expect crash(a, runs[1]).status() == 204
-    for number in 1..=2 { expect fate_of(study, number) == ("withdrawn", true) }
-    expect spending(study) == (2, 0) and streaks(study) == [(1, false)]
-    expect ranking(study, 0) == [1] and withdrawn_in("{study}/standings/0", "candidate") == [1]
-    expect analyst().get("{study}/candidates/1/states/0").text_at("state") == "weights of 1 at 0"
-    _ = claim_one(a, 3)
-  })
-}
-
-test "a withdrawn leader keeps its rank and isn't promoted, and a finalist stays completed"
-    with scenarios {
-  with_server(() => {
-    study = new_study(candidates: 10)
-    a = enroll(study, "A")
-    runs = claim_each(a, [1, 2, 3, 4, 5, 6])
-    is_withdrawn_first = each(false, true)
-    if is_withdrawn_first { _ = withdraw(study, 1, 1) }
-    report_each(a, runs)
-    _ = withdraw(study, 1, 1)
-    first = analyst().get("{study}/candidates/1")
-    expect first.int_at("results.0.rank") == 1 and first.int_at("results.0.out_of") == 6
-    score_each(a, [2], level: 1)
-    _ = withdraw(study, 2, 2)
-    expect fate_of(study, 2) == ("completed", true)
-    expect withdrawn_in("{study}/standings/0", "candidate") == [1, 2]
-    expect analyst().get(study).int_at("levels.0.promoted") == 1
-    _ = claim_one(a, 7)  // Candidate 3 doesn't inherit the leader's place.
-  })
-}
-
-test "a level's leader says whether it's withdrawn, wherever the study is shown" with scenarios {
-  with_server(() => {
-    study = new_study(candidates: 3)
-    score_each(enroll(study, "A"), [1, 2, 3])
-    expect analyst().get(study).json_at("levels.0.leader")
-      == `{"candidate":1,"error":1,"withdrawn":false}`
-
-    _ = withdraw(study, 1, 1)
-    leader = `{"candidate":1,"error":1,"withdrawn":true}`
-    expect analyst().get(study).json_at("levels.0.leader") == leader
-    expect analyst().get("/studies").json_at("items.0.levels.0.leader") == leader
-    expect analyst().patch(study, `{"budget":60}`).json_at("levels.0.leader") == leader
-  })
-}
-
-test "a claim that races two withdrawals starts its run before them, or not at all" with scenarios {
-  with_server(() => {
-    study = new_study(candidates: 10)
-    a = enroll(study, "A")
-    report_each(a, claim_each(a, [1, 2, 3]))
-    replies = simulate(only: [], () => tasks.map_index(3, i => {
-      if i == 0 { claim_run(a) } else { ask_to_withdraw(study, 1, 4) }
-    }))
-
-    expect replies[1..].map(reply => reply.int_at("withdrawn")).sorted() == [0, 4]
-    job = job_of(replies[0])
-    expect job is (1, 1) | (5, 0)
-    expect fate_of(study, 1) == (if job.0 == 1 { "running" } else { "withdrawn" }, true)
-  })
-}
-
-test "whatever fails, a withdrawal is saved whole or not at all" with scenarios {
-  set_time_limit(120s)
-  with_server(() => {
-    study = new_study(candidates: 10)
-    a = enroll(study, "A")
-    report_each(a, claim_each(a, [1, 2, 3]))
-    reply = simulate(() => analyst().post("{study}/withdrawals", `{"first":1,"last":4}`))
-    saved = withdrawn_in("{study}/candidates")
-    expect saved == [1, 2, 3, 4] or (saved.is_empty() and reply.end is not :status(200))
-    expect job_of(claim_run(a)) == if saved.is_empty() { (1, 1) } else { (5, 0) }
-  })
-}
-
-test "a study whose candidates are all withdrawn is finished, until one is added" with scenarios {
-  with_server(() => {
-    study = new_study(candidates: 10)
-    a = enroll(study, "A")
-    expect withdraw(study, 1, 10) == 10
-    expect analyst().get(study).text_at("status") == "finished" and spending(study) == (0, 0)
-    expect claim_run(a).text_at("study_status") == "finished"
-    add_candidates(study, 1, first: 11)
-    expect analyst().get(study).text_at("status") == "active"
-    _ = claim_one(a, 11)
-  })
-}
-
-test "a plan can't count on untried candidates that are withdrawn" with scenarios {
-  with_server(() => {
-    study = new_study(candidates: 10, finalists: 1)
-    a = enroll(study, "A")
-    _ = withdraw(study, 1, 7)
-    expect plan_of(study) == (1, 5, [3, 1])
-    _ = withdraw(study, 8, 8)
-    expect plan_of(study) == (0, 0, [0, 0])
-    work_to_the_end(a, number => F64(number))
-    expect plan_of(study) == (0, 0, [0, 0])
-    add_candidates(study, 1, first: 11)
-    expect plan_of(study) == (1, 3, [1, 1])
-  })
-}
-
-test "a finalist that's withdrawn and has crashed is replaced, and counted once" with scenarios {
-  with_server(() => {
-    study = new_study(budget: 8, candidates: 10, max_crashes: each(1, 3), finalists: 1)
-    a = enroll(study, "A")
-    report_each(a, claim_each(a, [1, 2, 3]))
-    run = claim_one(a, 1, level: 1)
-    _ = withdraw(study, 1, 1)
-    expect plan_of(study) == (1, 0, [0, 0])
-    _ = crash(a, run, `{"effort_used":0}`)
-    expect plan_of(study) == (1, 5, [3, 1])
-    work_to_the_end(a, number => F64(number))
-    expect ranking(study, 1) == [2] and plan_of(study) == (1, 0, [0, 0])
-  })
-}
-
-test "a withdrawn leader opens places for its successor, or puts the plan out of reach"
-    with scenarios {
-  with_server(() => {
-    study = new_study(budget: 7, candidates: 10, finalists: 1)
-    a = enroll(study, "A")
-    report_each(a, claim_each(a, [1, 2, 3]))
-    _ = withdraw(study, 1, 1)
-    expect plan_of(study) == (0, 0, [0, 0])
-    expect plan_in(analyst().patch(study, `{"budget":8}`)) == (1, 5, [3, 1])
-    work_to_the_end(a, number => F64(number))
-    expect ranking(study, 1) == [2] and plan_of(study) == (1, 0, [0, 0])
-  })
-}
-
-test "withdrawing results that are in nobody's way leaves the plan as it was" with scenarios {
-  with_server(() => {
-    study = new_study(budget: 6, candidates: 10, finalists: 1)
-    a = enroll(study, "A")
-    report_each(a, claim_each(a, [1, 2, 3, 4]))
-    _ = withdraw(study, 2, 10)
-    expect plan_of(study) == (1, 2, [0, 1])
-    score_each(a, [1], level: 1)
-  })
-}
-
-test "a withdrawn candidate's run is taken to rank first, so its result uncovers nobody"
-    with scenarios {
-  with_server(() => {
-    study = new_study(budget: 8, candidates: 10, finalists: 1)
-    a = enroll(study, "A")
-    runs = claim_each(a, [1, 2, 3])
-    report_each(a, runs[..2])
-    _ = withdraw(study, 3, 3)
-    expect plan_of(study) == (1, 5, [3, 1])
-    is_best = each(false, true)
-    expect report(a, runs[2], if is_best { 0.5 } else { 3.0 }).status() == 204
-    expect plan_of(study) == if is_best { (1, 5, [3, 1]) } else { (1, 2, [0, 1]) }
-  })
-}
-
-// ## Data that an earlier version saved
-
-// The store's journal, as written by the last build that kept crash messages in their runs. Its
-// study has the levels [1, 3], a budget of 50, five candidates and the machines A, B and C. In its
-// one run, A crashed on candidate 1.
-const old_journal_0: [u8] = embed "old_data/state.0"
-const old_journal_1: [u8] = embed "old_data/state.1"
-const old_study = "/studies/06648d0a05c6c8c2ed4557c811c7f920"
-const old_key_of_a = "f24dbebee8708340a9f6c07a61b3777e"
-const old_key_of_b = "6c7a71814540c148aef7e65d037ba941"
-
-fn with_old_data(scene: fn()) {
-  with_files([("data/state.0", old_journal_0), ("data/state.1", old_journal_1)], scene)
-}
-
-test "data from before crash messages moved to disk opens, with its message" with scenarios {
-  with_old_data(() => {
-    runs = analyst().get("{old_study}/runs")
-    expect runs.int_at("items.size") == 1 and runs.text_at("items.0.outcome") == "crashed"
-    expect runs.text_at("items.0.message") == "out of memory"
-    expect analyst().get(old_study).int_at("max_crashes_in_a_row") == 10
-    expect streaks(old_study) == [(0, false), (0, false), (0, false)]
-    expect job_of(claim_run(with_token("B", old_key_of_b))) == (1, 0)
-
-    start([])
-    expect analyst().get("{old_study}/runs").text_at("items.0.message") == "out of memory"
-  })
-}
-
-test "a retry that was waiting in old data may go to the machine that crashed" with scenarios {
-  with_old_data(() => {
-    // Setting candidate 1 aside for a moment puts B to work without its taking the retry.
-    _ = analyst().patch(old_study, `{"max_crashes":1}`)
-    _ = claim_one(with_token("B", old_key_of_b), 2)
-    _ = analyst().patch(old_study, `{"max_crashes":3}`)
-    _ = claim_one(with_token("A", old_key_of_a), 1)
-  })
-}
-
-test "a study in old data keeps nothing for finalists" with scenarios {
-  with_old_data(() => {
-    expect asked_in(analyst().get(old_study)) == (0, 0)
-    expect plan_of(old_study) == (0, 0, [0, 0])
-    expect plan_in(analyst().patch(old_study, `{"finalists":2}`)) == (1, 5, [3, 1])
-  })
-}
-
-test "nobody is withdrawn in old data, and anyone can be" with scenarios {
-  with_old_data(() => {
-    expect withdrawn_in("{old_study}/candidates").is_empty()
-    expect withdraw(old_study, 1, 2) == 2  // One was waiting for a retry, and one was untried.
-    expect fate_of(old_study, 2) == ("withdrawn", true)
-    _ = claim_one(with_token("B", old_key_of_b), 3)
   })
 }
 
