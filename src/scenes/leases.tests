@@ -1,8 +1,8 @@
 // How long a run lasts if its machine is silent, or the service is down.
 import server/scenarios { becomes_true, kill, set_disk_fault, start, wait }
 import ./helpers {
-  analyst, claim_one, claim_run, enroll, enroll_with_path, job_of, new_study, outcome_of, ranking,
-  refusal, report, spending, streaks, with_server,
+  analyst, claim_one, claim_run, enroll, job_of, new_study, outcome_of, ranking, refusal, report,
+  spending, streaks, with_server,
 }
 
 with scenarios
@@ -92,21 +92,16 @@ test "a result that races its deadline is either scored or retried, and charged 
 
 // ## Outages
 
-test "a run outlasts the service's outage, unless its machine is revoked" {
+test "a run outlasts the service's outage" {
   with_server(() => {
     study = new_study(candidates: 5, lease_seconds: 2)
     a = enroll(study, "A")
-    (b, path) = enroll_with_path(study, "B")
     run = claim_one(a, 1)
-    _ = claim_one(b, 2)
-    _ = analyst().delete(path)
     kill()
     wait(3s)
     start([])
     expect report(a, run, 0.5).status() == 204
-    expect becomes_true(1s, () => outcome_of(study, 1) == "lapsed")
-    expect spending(study) == (2, 0)
-    expect analyst().get("{study}/candidates/2").text_at("status") == "waiting"
+    expect spending(study) == (1, 0)
   })
 }
 

@@ -4,7 +4,8 @@ import tasks
 import server/scenarios { TestClient, anonymous, becomes_true, kill, set_disk_fault, start, wait }
 import ./helpers {
   analyst, claim_each, claim_one, claim_run, crash, enroll, enroll_with_path, expect_no_work,
-  new_study, outcome_of, ranking, report, report_each, spending, streaks, with_files, with_server,
+  fate_of, new_study, outcome_of, ranking, report, report_each, spending, streaks, with_files,
+  with_server,
 }
 
 with scenarios
@@ -77,8 +78,7 @@ test "a revoked machine loses the run that it had" {
     expect analyst().delete(path).status() == 204
     expect machine.get("/runs/{run.text_at("id")}/state").status() == 401
     expect report(machine, run, 0.1).status() == 401 and crash(machine, run).status() == 401
-    wait(61m)
-    expect analyst().get("{study}/runs").text_at("items.0.outcome") == "lapsed"
+    expect becomes_true(2s, () => outcome_of(study, 0) == "lapsed")
   })
 }
 
@@ -176,19 +176,40 @@ test "keys are revoked on a full disk, and their runs lapse once there's room" {
 
 // ## In data from before revoking lapsed runs
 
-// As written by the last build in which a revoked machine's runs waited for their deadlines. A and
-// then B claimed a run, each with a deadline in January 2028, and B was revoked.
+// As written by the last build in which a revoked machine's runs waited for their deadlines. The
+// lease is 366 days. A and then B claimed a run in January 2027, and B was revoked.
 const revoked_journal_0: [u8] = embed "../old_data/revoked/state.0"
 const revoked_journal_1: [u8] = embed "../old_data/revoked/state.1"
+const old_study = "/studies/0664927c2ea738ad21bc5a65f10279ec"
+const old_path_of_b = "{old_study}/machines/0664927c2eb2f0da6647ae6859b1045d"
+
+fn with_old_revocation(scene: fn()) {
+  with_files([("data/state.0", revoked_journal_0), ("data/state.1", revoked_journal_1)], scene)
+}
 
 test "a machine that was revoked in old data loses its run when it's revoked again" {
-  with_files([("data/state.0", revoked_journal_0), ("data/state.1", revoked_journal_1)], () => {
-    study = "/studies/0664927c2ea738ad21bc5a65f10279ec"
+  with_old_revocation(() => {
     wait(1m)
-    expect spending(study) == (0, 2)
-    expect analyst().delete("{study}/machines/0664927c2eb2f0da6647ae6859b1045d").status() == 204
-    expect becomes_true(2s, () => outcome_of(study, 1) == "lapsed")
-    expect outcome_of(study, 0) == "running"
-    expect spending(study) == (1, 1) and streaks(study) == [(0, false), (1, false)]
+    expect spending(old_study) == (0, 2)
+    expect analyst().delete(old_path_of_b).status() == 204
+    expect becomes_true(2s, () => outcome_of(old_study, 1) == "lapsed")
+    expect outcome_of(old_study, 0) == "running"
+    expect spending(old_study) == (1, 1) and streaks(old_study) == [(0, false), (1, false)]
+  })
+}
+
+// Only in such data does a revoked machine keep a run for long enough to show this.
+test "a start renews a run that's past its deadline, unless its machine is revoked" {
+  with_old_revocation(() => {
+    lease = Duration.from_seconds(analyst().get(old_study).int_at("lease_seconds"))
+    kill()
+    wait(lease)
+    start([])
+    expect becomes_true(1s, () => outcome_of(old_study, 1) == "lapsed")
+    expect spending(old_study) == (1, 1) and fate_of(old_study, 2) == ("waiting", false)
+
+    wait(lease - 1m)
+    expect outcome_of(old_study, 0) == "running"
+    expect becomes_true(2m, () => outcome_of(old_study, 0) == "lapsed")
   })
 }
