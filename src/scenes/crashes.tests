@@ -1,10 +1,10 @@
 // What a crash does to its candidate, and what's kept of its message.
 import json
 import random
-import server/scenarios { start }
+import server/scenarios { becomes_true, start }
 import ./helpers {
-  analyst, claim_run, crash, enroll, job_of, new_study, ranking, report, spending, with_server,
-  work_to_the_end,
+  analyst, claim_each, claim_one, claim_run, crash, enroll, enroll_with_path, job_of, new_study,
+  outcome_of, ranking, report, spending, with_server, work_to_the_end,
 }
 
 with scenarios
@@ -92,6 +92,28 @@ test "a long crash message is cut to its end, and the report is accepted" {
     cut = "[cut] " + "x".repeat(16_375) + "END"
     sent = [whole, "x".repeat(20_000) + "END", "x".repeat(1_000_000) + "END", "€".repeat(10_000)]
     expect kept_of(sent) == [whole, cut, cut, "[cut] " + "€".repeat(5_459)]
+  })
+}
+
+test "a crash is listed with its charge and its message, and a lapse has no message" {
+  with_server(() => {
+    study = new_study(levels: [4, 8], candidates: 3)
+    a = enroll(study, "A")
+    (b, path) = enroll_with_path(study, "B")
+    runs = claim_each(a, [1, 2])
+    _ = claim_one(b, 3)
+    _ = crash(a, runs[0], `{}`)
+    long = json.object().put("effort_used", 0).put("message", "x".repeat(16_385)).finish()
+    _ = crash(a, runs[1], long)
+    _ = analyst().delete(path)
+    expect becomes_true(2s, () => outcome_of(study, 2) == "lapsed")
+
+    listed = analyst().get("{study}/runs")
+    expect List.filled_by(3, i => outcome_of(study, i)) == ["crashed", "crashed", "lapsed"]
+    expect List.filled_by(3, i => listed.int_at("items.{i}.spent")) == [4, 0, 4]
+    expect listed.text_at("items.0.message") == ""
+    expect listed.text_at("items.1.message") == "[cut] " + "x".repeat(16_378)
+    expect not listed.json_at("items.2").contains("message")
   })
 }
 

@@ -4,8 +4,8 @@ import tasks
 import server/scenarios { TestClient, anonymous, becomes_true, kill, set_disk_fault, start, wait }
 import ./helpers {
   analyst, claim_each, claim_one, claim_run, crash, enroll, enroll_with_path, expect_no_work,
-  fate_of, new_study, outcome_of, ranking, report, report_each, spending, streaks, with_files,
-  with_server,
+  fate_of, new_study, outcome_of, ranking, report, report_each, score_each, spending, streaks,
+  with_files, with_server,
 }
 
 with scenarios
@@ -100,6 +100,25 @@ test "revoking a machine lapses its run, and frees the retry that it held up" {
     wait(1m)
     expect spending(study) == (2, 2) and streaks(study) == [(1, false), (1, false)]
     report_each(a, runs)
+  })
+}
+
+test "revoking can set a promoted candidate aside, until more crashes are allowed" {
+  with_server(() => {
+    study = new_study(candidates: 3, max_crashes: 1)
+    a = enroll(study, "A")
+    (b, path) = enroll_with_path(study, "B")
+    score_each(a, [1, 2, 3])
+    _ = claim_one(b, 1, level: 1)
+    expect analyst().delete(path).status() == 204
+    expect becomes_true(2s, () => outcome_of(study, 3) == "lapsed")
+    expect fate_of(study, 1) == ("crashed", false)
+    expect analyst().get(study).text_at("status") == "finished" and spending(study) == (5, 0)
+
+    expect analyst().patch(study, `{"max_crashes":2}`).text_at("status") == "active"
+    again = claim_one(a, 1, level: 1)
+    expect a.get("/runs/{again.text_at("id")}/state").text_at("state") == "weights of 1 at 0"
+    expect analyst().get(study).int_at("levels.0.promoted") == 1
   })
 }
 

@@ -1,8 +1,8 @@
 // Setting a study up and changing it, and what analysts are shown of it.
-import server/scenarios { anonymous, kill, start }
+import server/scenarios { Reply, anonymous, kill, start }
 import ./helpers {
-  analyst, claim_run, enroll, job_of, new_study, ranking, reason_for, report, spending, with_server,
-  work_to_the_end,
+  analyst, claim_one, claim_run, enroll, job_of, new_study, ranking, reason_for, refusal, report,
+  score_each, spending, with_server, work_to_the_end,
 }
 
 with scenarios
@@ -68,6 +68,23 @@ test "a budget can be raised, or cut as far as what's spent and claimed" {
 
     expect analyst().patch(study, `{"budget":4}`).text_at("status") == "active"
     expect job_of(claim_run(machine)) == (1, 1)
+  })
+}
+
+test "a change that's refused changes nothing, and some fields can never change" {
+  with_server(() => {
+    study = new_study(candidates: 3)
+    a = enroll(study, "A")
+    score_each(a, [1])
+    _ = claim_one(a, 2)
+    refused = analyst().patch(study, `{"budget":1,"max_crashes":5}`)
+    expect refusal(refused) == (409, "budget_committed")
+    expect refused.text_at("message") == "2 is already spent or claimed."
+    expect analyst().get(study).int_at("max_crashes") == 3
+
+    for body in [`{"levels":[1,4]}`, `{"promote_one_in":2}`, `{"lease_seconds":60}`] {
+      expect analyst().patch(study, body).status() == 400
+    }
   })
 }
 
@@ -144,4 +161,29 @@ test "a candidate with no rivals is told so, and isn't called outranked" {
     expect reason_for(study, 1)
       == "too_few_results: Level 0 has 1 result, and promotes nobody until it has 2."
   })
+}
+
+// Returns this field of each item on a page.
+fn column(page: Reply, field: Str) -> List<Int> {
+  List.filled_by(page.int_at("items.size"), i => page.int_at("items.{i}.{field}"))
+}
+
+test "a list comes in pages of 1 to 1,000, and a number isn't a cursor" {
+  with_server(() => {
+    study = new_study(levels: [1], candidates: 5)
+    score_each(enroll(study, "A"), [1, 2, 3, 4, 5])
+    first = analyst().get("{study}/standings/0?limit=2")
+    second = analyst().get("{study}/standings/0?limit=2&from={first.text_at("next")}")
+    expect column(first, "rank") == [1, 2] and column(second, "rank") == [3, 4]
+
+    for (limit, status) in [(0, 400), (1_000, 200), (1_001, 400)] {
+      expect analyst().get("{study}/candidates?limit={limit}").status() == status
+    }
+
+    expect column(analyst().get("{study}/candidates?from=5"), "number") == [1, 2, 3, 4, 5]
+  })
+}
+
+test "the health check needs no token" {
+  with_server(() => { expect anonymous().get("/healthz").status() == 200 })
 }

@@ -101,6 +101,26 @@ test "a withdrawn leader keeps its rank and isn't promoted, and a finalist stays
   })
 }
 
+test "withdrawn results that fill the top share stop all promotion, until it grows" {
+  with_server(() => {
+    study = new_study(candidates: 8)
+    a = enroll(study, "A")
+    runs = claim_each(a, [1, 2])
+    _ = withdraw(study, 1, 2)
+    report_each(a, runs)
+    score_each(a, [3, 4, 5, 6, 7, 8])
+    overview = analyst().get(study)
+    expect overview.text_at("status") == "finished" and overview.int_at("levels.0.promoted") == 0
+    expect spending(study) == (8, 0)
+    expect reason_for(study, 3)
+      == "outranked: It ranks 3 of 8 at level 0, and needs to be in the top 2."
+
+    add_candidates(study, 1, first: 9)
+    score_each(a, [9])
+    _ = claim_one(a, 3, level: 1)
+  })
+}
+
 test "a level's leader says whether it's withdrawn, wherever the study is shown" {
   with_server(() => {
     study = new_study(candidates: 3)
@@ -187,6 +207,22 @@ test "a finalist that's withdrawn and has crashed is replaced, and counted once"
     expect plan_of(study) == (1, 5, [3, 1])
     work_to_the_end(a, number => F64(number))
     expect ranking(study, 1) == [2] and plan_of(study) == (1, 0, [0, 0])
+  })
+}
+
+test "a withdrawn result counts as a finalist, and asking for one more replaces it" {
+  with_server(() => {
+    study = new_study(budget: 10, candidates: 10, finalists: 1)
+    a = enroll(study, "A")
+    score_each(a, [1, 2, 3])
+    score_each(a, [1], level: 1)
+    _ = withdraw(study, 1, 1)
+    expect plan_of(study) == (1, 0, [0, 0])
+
+    expect plan_in(analyst().patch(study, `{"finalists":2}`)) == (2, 5, [3, 1])
+    score_each(a, [4, 5, 6])
+    score_each(a, [2], level: 1)
+    expect analyst().get(study).text_at("status") == "finished" and spending(study) == (10, 0)
   })
 }
 
