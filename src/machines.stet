@@ -5,22 +5,16 @@ import error
 import json { Json }
 import server/auth
 import server/http { Created, Reply, Request, Response }
-import server/jobs
-import server/saved_state { Tx }
 import server/verbs { Verbs }
 import ./access { Analyst }
-import ./outcomes
 import ./paging { Listing, Wanted }
-import ./state { database, Machine, Name, Number, State, Study }
+import ./state { database, Machine, Name, Study }
 
 pub fn add_routes(edit router: http.Router<Text>) {
   router.write("POST /studies/:id/machines", enroll)
   router.read("GET /studies/:id/machines", list)
   router.write("DELETE /studies/:id/machines/:machine_id", revoke)
   router.write("POST /studies/:id/machines/:machine_id/resume", resume)
-  router.background(
-    () => jobs.when_due(database, state => state.machines.times(it => it.next_lapses), lapse_some)
-  )
 }
 
 data MachineView is Json {
@@ -65,7 +59,7 @@ fn list(_: Analyst, request: Request, id: Str, wanted: Wanted) -> Listing<Machin
 }
 
 // The row stays, so that analysts can still tell which machine made each run. Its runs lapse in
-// later changes, since this one has to be small enough to save on a full disk.
+// later changes (src/outcomes.stet), since this one has to be small enough to save on a full disk.
 fn revoke(analyst: Analyst, request: Request, id: Str, machine_id: Str) -> Response {
   database.write(request, analyst, (state, tx) => {
     if state.machines.get(machine_id)?.study != id { fail error.not_found() }
@@ -78,56 +72,6 @@ fn revoke(analyst: Analyst, request: Request, id: Str, machine_id: Str) -> Respo
     tx.allow_when_full()
     http.empty(204)
   })
-}
-
-// Other writers wait for a change, and a machine may have any number of runs under way.
-const lapses_per_change = 500
-
-fn lapse_some(edit state: State, edit _tx: Tx, machine_id: Str) {
-  claim identical(state.results, (old state).results)
-  claim every id: Text {
-    if (old state).runs.row(id)?.machine != machine_id {
-      identical(state.runs.row(id), (old state).runs.row(id))
-    }
-  }
-
-  machine = state.machine(machine_id)
-  if machine.key_hash is not none { panic("only a revoked machine's runs are due to lapse") }
-  under_way = state.runs.all_with_key(it => it.under_way, (machine.study, machine_id))
-  ids = under_way.limit(lapses_per_change).keys()
-  for id in ids {
-    // Each run that has changed is this machine's, has lapsed, and is recorded on its candidate.
-    invariant every other: Text {
-      identical(state.runs.row(other), (old state).runs.row(other))
-        or (state.runs.row(other) is some(run)
-          and run.machine == machine_id
-          and run.outcome is :lapsed
-          and state.candidates.row((run.study, run.number))?.crashed_on == machine_id)
-    }
-
-    // No candidate is charged twice, since it has just one run under way.
-    invariant if (old state).is_consistent() {
-      state.is_consistent() and every key: (Text, Number) {
-        identical(state.candidates.row(key), (old state).candidates.row(key))
-          or ((old state).candidates.row(key) is some(was)
-            and state.candidates.row(key) is some(now)
-            and was.stage is :running
-            and now.stage is :crashed
-            and now.level == was.level
-            and now.crashes == was.crashes + 1)
-      }
-    }
-
-    outcomes.record_lapse(edit state, id)
-  }
-
-  next_lapses = if ids.size < lapses_per_change {
-    none
-  } else {
-    machine.next_lapses.map(due => due + 1ms)
-  }
-
-  _ = state.machines.update(machine_id, it => { it.next_lapses = next_lapses })
 }
 
 fn resume(analyst: Analyst, request: Request, id: Str, machine_id: Str) -> Response {

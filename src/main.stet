@@ -11,6 +11,7 @@ import server/saved_state_disk
 import ./access
 import ./candidates
 import ./machines
+import ./outcomes
 import ./recovery
 import ./run_log
 import ./standings
@@ -25,6 +26,7 @@ fn add_routes(edit router: http.Router<Text>) {
   standings.add_routes(edit router)
   run_log.add_routes(edit router)
   work.add_routes(edit router)
+  outcomes.add_jobs(edit router)
   router.health("/healthz", () => true)
 }
 

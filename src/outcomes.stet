@@ -1,8 +1,14 @@
-// How a run ends, and what that does to its candidate, its machine and its study's budget.
+// How a run ends, and what that does to its candidate, its machine and its study's budget. Its
+// machine reports a result or a crash, or else one of the two jobs here lapses it.
+import server/http
+import server/jobs
+import server/saved_state { Tx }
 import ./budget { Effort }
 import ./reserve { is_countable, result_uncovers_nobody, stays_covered }
 import ./score { Score }
-import ./state { Crash, CrashMessage, Outcome, Result, ResultKey, Run, SavedState, Stage, State }
+import ./state {
+  Crash, CrashMessage, database, Number, Outcome, Result, ResultKey, Run, SavedState, State,
+}
 
 pub fn record_result(edit state: State, run_id: Str, score: Score, saved: SavedState) {
   claim if (old state).is_consistent() { state.is_consistent() }
@@ -14,7 +20,7 @@ pub fn record_result(edit state: State, run_id: Str, score: Score, saved: SavedS
     stays_covered(old state, state, ended.study)
   }
 
-  run = end_run(edit state, run_id, :scored, :scored)
+  run = end_run(edit state, run_id, :scored)
   key: ResultKey = (run.study, run.level, score, run.number)
   barred = state.candidate(run.study, run.number).withdrawn
   state.results.insert(key, Result { run: run_id, barred })
@@ -32,7 +38,7 @@ pub fn record_crash(edit state: State, run_id: Str, used: Effort, message: Crash
   claim if (old state).is_consistent() { state.is_consistent() }
   claim identical(state.results, (old state).results)
 
-  _ = end_run(edit state, run_id, :crashed(Crash { used }), :crashed)
+  _ = end_run(edit state, run_id, :crashed(Crash { used }))
   if not message.is_empty() { state.crash_messages.insert(run_id, message) }
 }
 
@@ -41,11 +47,13 @@ pub fn record_lapse(edit state: State, run_id: Str) {
   claim if (old state).is_consistent() { state.is_consistent() }
   claim identical(state.results, (old state).results)
 
-  _ = end_run(edit state, run_id, :lapsed, :crashed)
+  _ = end_run(edit state, run_id, :lapsed)
 }
 
 // Returns the run as it has ended.
-fn end_run(edit state: State, run_id: Str, outcome: Outcome, stage: Stage) -> Run {
+fn end_run(edit state: State, run_id: Str, outcome: Outcome) -> Run {
+  require outcome is not :running
+
   // No machine is paused, or let off, by another's run.
   claim state.machines.differs_only_at((old state).machines, result.machine)
 
@@ -59,17 +67,92 @@ fn end_run(edit state: State, run_id: Str, outcome: Outcome, stage: Stage) -> Ru
   study.budget.settle(held, run.spent())
   state.studies.put(run.study, study)
 
-  var candidate = state.candidate(run.study, run.number)
-  candidate.stage = stage
-  if stage is :crashed {
+  var candidate = state.candidate(run.study, run.number), machine = state.machine(run.machine)
+  if outcome is :scored {
+    candidate.stage = :scored
+    machine.crashes_in_a_row = 0
+  } else {
+    candidate.stage = :crashed
     candidate.crashes += 1
     candidate.crashed_on = run.machine
+    machine.crashes_in_a_row += 1
   }
 
   state.candidates.put((run.study, run.number), candidate)
-
-  var machine = state.machine(run.machine)
-  machine.crashes_in_a_row = if stage is :crashed { machine.crashes_in_a_row + 1 } else { 0 }
   state.machines.put(run.machine, machine)
   run
+}
+
+// ## The jobs that lapse runs
+
+pub fn add_jobs(edit router: http.Router<Text>) {
+  router.background(
+    () => jobs.when_due(database, state => state.runs.times(it => it.deadline), lapse_overdue)
+  )
+
+  router.background(
+    () => jobs.when_due(
+      database,
+      state => state.machines.times(it => it.next_lapses),
+      lapse_revoked,
+    )
+  )
+}
+
+fn lapse_overdue(edit state: State, edit tx: Tx, id: Str) {
+  run = state.runs.get(id) else panic("a run that's due is stored")
+  if run.outcome is :running and run.deadline <= tx.now { record_lapse(edit state, id) }
+}
+
+// Other writers wait for a change, and a machine may have any number of runs under way.
+const lapses_per_change = 500
+
+// Lapses the next batch of a revoked machine's runs.
+fn lapse_revoked(edit state: State, edit _tx: Tx, machine_id: Str) {
+  claim identical(state.results, (old state).results)
+  claim every id: Text {
+    if (old state).runs.row(id)?.machine != machine_id {
+      identical(state.runs.row(id), (old state).runs.row(id))
+    }
+  }
+
+  machine = state.machine(machine_id)
+  if machine.key_hash is not none { panic("only a revoked machine's runs are due to lapse") }
+  under_way = state.runs.all_with_key(it => it.under_way, (machine.study, machine_id))
+  ids = under_way.limit(lapses_per_change).keys()
+  for id in ids {
+    // Each run that has changed is this machine's, has lapsed, and is recorded on its candidate.
+    invariant every other: Text {
+      identical(state.runs.row(other), (old state).runs.row(other))
+        or (state.runs.row(other) is some(run)
+          and run.machine == machine_id
+          and run.outcome is :lapsed
+          and state.candidates.row((run.study, run.number))?.crashed_on == machine_id)
+    }
+
+    // No candidate is charged twice, since it has just one run under way.
+    invariant if (old state).is_consistent() {
+      state.is_consistent() and every key: (Text, Number) {
+        identical(state.candidates.row(key), (old state).candidates.row(key))
+          or ((old state).candidates.row(key) is some(was)
+            and state.candidates.row(key) is some(now)
+            and was.stage is :running
+            and now.stage is :crashed
+            and now.level == was.level
+            and now.crashes == was.crashes + 1)
+      }
+    }
+
+    record_lapse(edit state, id)
+  }
+
+  // A step that leaves its row's time as it was saves nothing. So if there may be more, the time
+  // moves on by a moment, which leaves the next batch due at once.
+  next_lapses = if ids.size < lapses_per_change {
+    none
+  } else {
+    machine.next_lapses.map(due => due + 1ms)
+  }
+
+  _ = state.machines.update(machine_id, it => { it.next_lapses = next_lapses })
 }

@@ -2,9 +2,7 @@
 import error
 import json { Json, RawJson }
 import server/http { Created, Reply, Request, Response, SignedIn }
-import server/jobs
 import server/rules
-import server/saved_state { Tx }
 import server/verbs { Verbs }
 import ./access
 import ./budget { Effort }
@@ -26,10 +24,6 @@ pub fn add_routes(edit router: http.Router<Text>) {
       large.write("POST /runs/:id/crash", report_crash)
     })
   })
-
-  router.background(
-    () => jobs.when_due(database, state => state.runs.times(it => it.deadline), lapse)
-  )
 }
 
 data Assignment is Json {
@@ -253,9 +247,4 @@ fn cut_to_fit(message: Str) -> CrashMessage {
   if message.size <= max_crash_message { return message }
   mark = "[cut] "
   mark + message.last_bytes(max_crash_message - mark.size)
-}
-
-fn lapse(edit state: State, edit tx: Tx, id: Str) {
-  run = state.runs.get(id) else panic("a run that's due is stored")
-  if run.outcome is :running and run.deadline <= tx.now { outcomes.record_lapse(edit state, id) }
 }
