@@ -8,7 +8,7 @@ import server/http { Created, Reply, Request, Response }
 import server/verbs { Verbs }
 import ./access { Analyst }
 import ./paging { Listing, Wanted }
-import ./state { database, Machine, Name, Study }
+import ./state { database, Machine, Name, State, Study }
 
 pub fn add_routes(edit router: http.Router<Text>) {
   router.write("POST /studies/:id/machines", enroll)
@@ -29,7 +29,7 @@ fn view_of(id: Str, machine: Machine, study: Study) -> MachineView {
   MachineView {
     id,
     name: machine.name,
-    revoked: machine.key_hash is none,
+    revoked: machine.is_revoked(),
     crashes_in_a_row: machine.crashes_in_a_row,
     paused: machine.is_paused(study),
   }
@@ -58,17 +58,22 @@ fn list(_: Analyst, request: Request, id: Str, wanted: Wanted) -> Listing<Machin
   })
 }
 
+// A machine of another study gets 404, as one that doesn't exist does.
+fn machine_in(state: State, study_id: Str, machine_id: Str) -> Machine {
+  machine = error.found(state.machines.get(machine_id))
+  if machine.study != study_id { fail error.not_found() }
+  machine
+}
+
 // The row stays, so that analysts can still tell which machine made each run. Its runs lapse in
 // later changes (src/outcomes.stet), since this one has to be small enough to save on a full disk.
 fn revoke(analyst: Analyst, request: Request, id: Str, machine_id: Str) -> Response {
   database.write(request, analyst, (state, tx) => {
-    if state.machines.get(machine_id)?.study != id { fail error.not_found() }
+    var machine = machine_in(state, id, machine_id)
+    machine.key_hash = none
     is_at_work = state.runs.count_by(it => it.under_way, (id, machine_id)) > 0
-    _ = state.machines.update(machine_id, machine => {
-      machine.key_hash = none
-      if is_at_work { machine.next_lapses = tx.now }
-    })
-
+    if is_at_work { machine.next_lapses = tx.now }
+    state.machines.put(machine_id, machine)
     tx.allow_when_full()
     http.empty(204)
   })
@@ -76,8 +81,9 @@ fn revoke(analyst: Analyst, request: Request, id: Str, machine_id: Str) -> Respo
 
 fn resume(analyst: Analyst, request: Request, id: Str, machine_id: Str) -> Response {
   database.write(request, analyst, (state, _) => {
-    if state.machines.get(machine_id)?.study != id { fail error.not_found() }
-    _ = state.machines.update(machine_id, machine => { machine.crashes_in_a_row = 0 })
-    http.json_of(200, view_of(machine_id, state.machine(machine_id), state.study(id)))
+    var machine = machine_in(state, id, machine_id)
+    machine.crashes_in_a_row = 0
+    state.machines.put(machine_id, machine)
+    http.json_of(200, view_of(machine_id, machine, state.study(id)))
   })
 }

@@ -117,7 +117,7 @@ fn lapse_revoked(edit state: State, edit _tx: Tx, machine_id: Str) {
   }
 
   machine = state.machine(machine_id)
-  if machine.key_hash is not none { panic("only a revoked machine's runs are due to lapse") }
+  if not machine.is_revoked() { panic("only a revoked machine's runs are due to lapse") }
   under_way = state.runs.all_with_key(it => it.under_way, (machine.study, machine_id))
   ids = under_way.limit(lapses_per_change).keys()
   for id in ids {

@@ -37,7 +37,7 @@ fn renew(edit state: State, id: Str, now: Moment) {
   }
 
   var run = state.runs.get(id) else panic("runs aren't removed")
-  if run.outcome is not :running or state.machine(run.machine).key_hash is none { return }
+  if run.outcome is not :running or state.machine(run.machine).is_revoked() { return }
   run.deadline = state.study(run.study).deadline_from(now)
   state.runs.put(id, run)
 }

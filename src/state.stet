@@ -217,6 +217,8 @@ pub data Machine {
   next_lapses: Moment? = none,
 }
 
+pub fn Machine.is_revoked(self) -> Bool { @key_hash is none }
+
 // This isn't stored, since it changes with the study's limit too.
 pub fn Machine.is_paused(self, study: Study) -> Bool {
   @crashes_in_a_row >= study.max_crashes_in_a_row

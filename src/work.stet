@@ -17,7 +17,7 @@ import ./state {
 pub fn add_routes(edit router: http.Router<Text>) {
   router.with(access.for_machines, group => {
     group.write("POST /runs", claim_run)
-    group.read("GET /runs/:id/state", resume)
+    group.read("GET /runs/:id/state", fetch_state)
     group.write("POST /runs/:id/heartbeat", heartbeat)
     group.with(http.Options { max_body: 16 << 20, cpu: 2s }, large => {
       large.write("POST /runs/:id/result", report_result)
@@ -144,7 +144,7 @@ spec fn is_open(state: State, machine: Str, id: Str, now: Moment) -> Bool {
 data Resumption { state: Text? }
 Resumption is Json { writes_null = true }
 
-fn resume(machine: SignedIn<Text>, request: Request, id: Str) -> Resumption {
+fn fetch_state(machine: SignedIn<Text>, request: Request, id: Str) -> Resumption {
   now = Clock.now()
   database.read(request, state => resumption(state, machine.id, id, now))
 }
