@@ -143,6 +143,17 @@ fn lapse_revoked(edit state: State, edit _tx: Tx, machine_id: Str) {
       }
     }
 
+    // Each of those candidates is left to be retried at its run's level.
+    invariant every other: Text {
+      if (old state).is_consistent()
+          and not identical(state.runs.row(other), (old state).runs.row(other))
+          and state.runs.row(other) is some(run) {
+        state.candidates.row((run.study, run.number)) is some(candidate)
+          and candidate.stage is :crashed
+          and candidate.level == run.level
+      }
+    }
+
     record_lapse(edit state, id)
   }
 
