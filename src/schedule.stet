@@ -6,7 +6,7 @@ import ./obstacles { in_the_way, keeps_results, obstacles_at, served_before }
 import ./reserve {
   candidates_in, count_results, has_share_for, full_last_level_has_its_finalists, has_its_finalists,
   is_countable, has_open_place, lowest_open_level_has_entrants, results_at, set_aside_at,
-  settled_at, may_start, reserve_of, start_uncovers_nobody, stays_covered,
+  settled_at, may_start, Reserve, reserve_of, start_uncovers_nobody, stays_covered,
 }
 import ./state {
   Candidate, beats, Level, Number, Place, Promotion, promoted_has_moved_up,
@@ -50,7 +50,7 @@ pub fn next_job(state: State, study_id: Str, study: Study, avoided: Text?) -> Jo
   }
 
   reserve = reserve_of(state, study_id, study)
-  first_run_may_start = reserve.lets_start(study, 0) and first_run(state, study_id) is not none
+  first = if reserve.lets_start(study, 0) { first_run(state, study_id) } else { none }
   for level in reverse 0..study.levels.size {
     // None of the levels that were tried first had a run to give.
     invariant every higher in level..study.levels.size {
@@ -59,24 +59,16 @@ pub fn next_job(state: State, study_id: Str, study: Study, avoided: Text?) -> Jo
 
     if not reserve.lets_start(study, level) { continue }
     if retry(state, study_id, study, level, avoided) is some(job) { return job }
-    if level == 0 { return first_run(state, study_id) }
-
-    // A retry that's passed over keeps its open place, and so the budget that's kept for that.
-    if reserve.plan.open_places[level] > 0
-        and retry(state, study_id, study, level, avoided: none) is not none {
-      continue
-    }
-
-    // Settings that come from worst to best each lead on arrival, and would all be promoted.
-    if first_run_may_start and has_promoted_its_share(state, study_id, study, level - 1) {
-      continue
-    }
-
-    if promotion(state, study_id, study, level) is some(job) { return job }
+    if level == 0 { return first }
+    must_wait = waits_for_retry(state, study_id, study, level, reserve)
+      or waits_for_first_run(state, study_id, study, level, first)
+    if not must_wait and promotion(state, study_id, study, level) is some(job) { return job }
   }
 
   none
 }
+
+// ## Retries
 
 // Retries come first at their level, or a crash could lose a candidate its turn at the budget.
 fn retry(state: State, study_id: Str, study: Study, level: Level, avoided: Text?) -> Job? {
@@ -141,6 +133,8 @@ fn least_crashed(
   rows
 }
 
+// ## First runs
+
 fn first_run(state: State, study_id: Str) -> Job? {
   claim if has_untried(state, study_id) { result is not none }
   claim if result is some(job) {
@@ -151,6 +145,8 @@ fn first_run(state: State, study_id: Str) -> Job? {
   (_, number) = try untried.first()
   Job { number, level: 0, kind: :first_run }
 }
+
+// ## Promotions
 
 // If the best of those who could leave the level below isn't in its top share, none of them is.
 fn promotion(state: State, study_id: Str, study: Study, level: Level) -> Job? {
@@ -189,6 +185,40 @@ fn promotion(state: State, study_id: Str, study: Study, level: Level) -> Job? {
   Job { number: key.3, level, kind: :promotion(key, place) }
 }
 
+// ## Why a promotion into a level may have to wait
+
+// A retry that's passed over keeps its open place, and so the budget that's kept for that. The
+// claims call this `yields_to_retry`.
+fn waits_for_retry(
+  state: State,
+  study_id: Str,
+  study: Study,
+  level: Level,
+  reserve: Reserve,
+) -> Bool {
+  reserve.plan.open_places[level] > 0 and can_retry_anyone(state, study_id, study, level)
+}
+
+// If the candidate with the fewest crashes is set aside, they all are.
+fn can_retry_anyone(state: State, study_id: Str, study: Study, level: Level) -> Bool {
+  claim result == has_retry(state, study_id, study, level, none)
+
+  fewest = least_crashed(state, study_id, level, 1)
+  fewest.first() is some((_, candidate)) and study.may_retry(candidate)
+}
+
+// Settings that come from worst to best each lead on arrival, and would all be promoted. `first` is
+// the first run that may start, if there is one. The claims call this `yields_to_first_run`.
+fn waits_for_first_run(
+  state: State,
+  study_id: Str,
+  study: Study,
+  level: Level,
+  first: Job?,
+) -> Bool {
+  first is not none and has_promoted_its_share(state, study_id, study, level - 1)
+}
+
 fn has_promoted_its_share(state: State, study_id: Str, study: Study, level: Level) -> Bool {
   claim result == is_share_used_up(state, study_id, study, level)
 
@@ -200,6 +230,8 @@ fn has_promoted_its_share(state: State, study_id: Str, study: Study, level: Leve
   prove rows.plan.rows.size() == promoted_at(state, study_id, level).size()
   rows.count() >= study.top_share(count_results(state, study_id, level))
 }
+
+// ## Starting a run
 
 // The index is in order of machine, so if it has another's run, the first or the last is one.
 fn is_another_at_work(state: State, study_id: Str, machine: Str) -> Bool {
