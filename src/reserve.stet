@@ -10,8 +10,8 @@ import ./obstacles {
 }
 import ./schedule { is_idle, is_under_way }
 import ./state {
-  Candidate, Count, Finalists, Level, Number, OneIn, reaches_level, Result, ResultKey, Run, State,
-  Study,
+  Candidate, Count, Finalists, Level, Number, OneIn, reaches_level, Result, ResultKey, results_at,
+  Run, State, Study,
 }
 
 // What it still takes to have `finalists` results at the last level. It has a run for each open
@@ -111,7 +111,7 @@ fn tally_of(state: State, study_id: Str, study: Study, level: Level) -> Tally {
 
   Tally {
     cost: study.cost(level),
-    results: count_results(state, study_id, level),
+    results: state.count_results(study_id, level),
     under_way: count_under_way(state, study_id, level),
     set_aside: count_set_aside(state, study_id, study.max_crashes, level),
   }
@@ -139,18 +139,6 @@ fn has_withdrawals(state: State, study_id: Str) -> Bool {
 
   prove rows.plan.rows.size() == withdrawn_in(state, study_id).size()
   rows.count() > 0
-}
-
-pub fn count_results(state: State, study_id: Str, level: Level) -> Size {
-  claim result == min(results_at(state, study_id, level).size(), 1 << 50)
-
-  rows = state.results.all().under((study_id, level))
-  prove every key: ResultKey {
-    rows.plan.rows.has(key) == results_at(state, study_id, level).has(key)
-  }
-
-  prove rows.plan.rows.size() == results_at(state, study_id, level).size()
-  rows.count()
 }
 
 fn count_under_way(state: State, study_id: Str, level: Level) -> Size {

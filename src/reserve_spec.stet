@@ -4,10 +4,6 @@ part of reserve
 
 // ## What the rows add up to
 
-pub spec fn results_at(state: State, study_id: Str, level: Int) -> SpecMap<ResultKey, Result> {
-  state.results.contents().filter((key, _) => key.0 == study_id and key.1 == level)
-}
-
 spec fn under_way_at(state: State, study_id: Str, level: Int) -> SpecMap<Text, Run> {
   state.runs.contents()
     .filter((_, run) => run.study == study_id and run.level == level and run.outcome is :running)

@@ -4,13 +4,14 @@ part finishing, schedule_spec
 
 import ./obstacles { in_the_way, keeps_results, obstacles_at, served_before }
 import ./reserve {
-  candidates_in, count_results, has_share_for, full_last_level_has_its_finalists, has_its_finalists,
-  is_countable, has_open_place, lowest_open_level_has_entrants, results_at, set_aside_at,
-  settled_at, may_start, Reserve, reserve_of, start_uncovers_nobody, stays_covered,
+  candidates_in, has_share_for, full_last_level_has_its_finalists, has_its_finalists, is_countable,
+  has_open_place, lowest_open_level_has_entrants, set_aside_at, settled_at, may_start, Reserve,
+  reserve_of, start_uncovers_nobody, stays_covered,
 }
 import ./state {
   Candidate, beats, Level, Number, Place, Promotion, promoted_has_moved_up,
-  candidate_has_one_result, entrant_is_accounted_for, Result, ResultKey, Run, State, Study,
+  candidate_has_one_result, entrant_is_accounted_for, Result, ResultKey, results_at, Run, State,
+  Study,
 }
 
 // A run that could start now.
@@ -228,7 +229,7 @@ fn has_promoted_its_share(state: State, study_id: Str, study: Study, level: Leve
   }
 
   prove rows.plan.rows.size() == promoted_at(state, study_id, level).size()
-  rows.count() >= study.top_share(count_results(state, study_id, level))
+  rows.count() >= study.top_share(state.count_results(study_id, level))
 }
 
 // ## Starting a run
@@ -237,37 +238,26 @@ fn has_promoted_its_share(state: State, study_id: Str, study: Study, level: Leve
 fn is_another_at_work(state: State, study_id: Str, machine: Str) -> Bool {
   claim result == has_other_run_under_way(state, study_id, machine)
 
-  first = first_under_way(state, study_id) else return false
-  last = last_under_way(state, study_id) else return false
+  first = run_at_end(state, study_id, :first) else return false
+  last = run_at_end(state, study_id, :last) else return false
   state.runs.get(first)?.machine != machine or state.runs.get(last)?.machine != machine
 }
 
-fn first_under_way(state: State, study_id: Str) -> Text? {
+type End = first | last
+
+// The study's run under way whose machine's id comes first, or last.
+fn run_at_end(state: State, study_id: Str, end: End) -> Text? {
   claim if result is some(id) { is_under_way(state, study_id, id) }
   claim every id: Text {
     if is_under_way(state, study_id, id) and state.runs.row(id) is some(run) {
-      result is some(found) and state.runs.row(found) is some(own) and own.machine <= run.machine
+      result is some(found)
+        and state.runs.row(found) is some(own)
+        and if end is :first { own.machine <= run.machine } else { own.machine >= run.machine }
     }
   }
 
-  ids = state.runs.all_by(it => it.under_way).under(study_id).limit(1).keys()
-  prove every i in 0..ids.size { is_under_way(state, study_id, ids[i]) }
-  prove every id: Text {
-    if is_under_way(state, study_id, id) { ids.size == 1 }
-  }
-
-  try ids.first()
-}
-
-fn last_under_way(state: State, study_id: Str) -> Text? {
-  claim if result is some(id) { is_under_way(state, study_id, id) }
-  claim every id: Text {
-    if is_under_way(state, study_id, id) and state.runs.row(id) is some(run) {
-      result is some(found) and state.runs.row(found) is some(own) and own.machine >= run.machine
-    }
-  }
-
-  ids = state.runs.all_by(it => it.under_way).under(study_id).reversed().limit(1).keys()
+  rows = state.runs.all_by(it => it.under_way).under(study_id)
+  ids = if end is :first { rows.limit(1).keys() } else { rows.reversed().limit(1).keys() }
   prove every i in 0..ids.size { is_under_way(state, study_id, ids[i]) }
   prove every id: Text {
     if is_under_way(state, study_id, id) { ids.size == 1 }

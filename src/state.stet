@@ -320,6 +320,22 @@ pub fn State.settings_of(self, study_id: Str, number: Number) -> RawJson {
   RawJson.read_json(text) else panic("settings are saved as JSON")
 }
 
+pub fn State.count_results(self, study_id: Str, level: Level) -> Size {
+  claim result == min(results_at(self, study_id, level).size(), 1 << 50)
+
+  rows = @results.all().under((study_id, level))
+  prove every key: ResultKey {
+    rows.plan.rows.has(key) == results_at(self, study_id, level).has(key)
+  }
+
+  prove rows.plan.rows.size() == results_at(self, study_id, level).size()
+  rows.count()
+}
+
+pub spec fn results_at(state: State, study_id: Str, level: Int) -> SpecMap<ResultKey, Result> {
+  state.results.contents().filter((key, _) => key.0 == study_id and key.1 == level)
+}
+
 // The scheduler and the rule on the top share both call this, so only its claims would notice a
 // slip in it. The store counts no further than 1 << 50.
 pub fn State.place(self, key: ResultKey) -> Place {
