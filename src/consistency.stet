@@ -71,6 +71,20 @@ pub proof fn entrant_is_accounted_for(state: State, study_id: Str, number: Numbe
   }
 }
 
+// Recording a run's result, at `key`, leaves every candidate with the rows that its stage needs.
+pub proof fn result_backs_its_candidate(before: State, after: State, id: Text, key: ResultKey) {
+  require before.is_consistent()
+  require before.runs.row(id) is some(run) and (run.study, run.number) == (key.0, key.3)
+  require after.runs.differs_only_at(before.runs, id)
+  require after.results.differs_only_at(before.results, key), after.results.row(key) is not none
+  require after.candidates.differs_only_at(before.candidates, (key.0, key.3))
+  require before.candidates.row((key.0, key.3))?.level == key.1
+  require after.candidates.row((key.0, key.3)) is some(it)
+    and it.level == key.1
+    and it.stage is :scored
+  claim stages_are_backed(after.candidates, after.runs, after.results)
+}
+
 // What the scheduler and the plan need of withdrawn candidates. It follows from `is_consistent`,
 // and it's true of any data from before there were withdrawals.
 pub spec fn State.withdrawals_agree(self) -> Bool {

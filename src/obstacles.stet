@@ -1,5 +1,6 @@
 // A withdrawn candidate's result keeps its rank, so it can take a place in the top share from which
 // nobody is promoted. A plan for finalists has to widen the share by one for each such obstacle.
+// withdrawals.stet explains the words that are used here.
 part obstacles_spec
 
 import server/store

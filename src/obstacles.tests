@@ -12,9 +12,8 @@ test "the search finds as many obstacles as a walk down the ranks" (seed: u64) {
   var rng = random.new(seed), state = State()
   for number in 1..=rng.below(40) {
     key: ResultKey = ("s", rng.below(2), draw_score(edit rng), number)
-    barred = rng.below(2) == 0
-    state.results.insert(key, Result { run: "run{number}", barred })
-    if barred { state.barred.insert(key, ()) }
+    state.results.insert(key, Result { run: "run{number}" })
+    if rng.below(2) == 0 { state.bar(key) }
   }
 
   ranked = state.results.all().under(("s", 0)).values()

@@ -7,7 +7,8 @@ import ./budget { Effort }
 import ./reserve { is_countable, result_uncovers_nobody, stays_covered }
 import ./score { Score }
 import ./state {
-  Crash, CrashMessage, database, Number, Outcome, Result, ResultKey, Run, SavedState, State,
+  Crash, CrashMessage, database, Number, Outcome, Result, result_backs_its_candidate, ResultKey,
+  Run, SavedState, State,
 }
 
 pub fn record_result(edit state: State, run_id: Str, score: Score, saved: SavedState) {
@@ -22,10 +23,15 @@ pub fn record_result(edit state: State, run_id: Str, score: Score, saved: SavedS
 
   run = end_run(edit state, run_id, :scored)
   key: ResultKey = (run.study, run.level, score, run.number)
-  barred = state.candidate(run.study, run.number).withdrawn
-  state.results.insert(key, Result { run: run_id, barred })
-  if barred { state.barred.insert(key, ()) }
+  state.results.insert(key, Result { run: run_id })
+  if state.candidate(run.study, run.number).withdrawn { state.bar(key) }
   state.saved_states.insert((run.study, run.number, run.level), saved)
+
+  // The prover can do without this step, but only by a long search.
+  prove if (old state).is_consistent() { state.is_consistent() } by {
+    result_backs_its_candidate(old state, state, run_id, key)
+  }
+
   prove if is_countable(old state) and (old state).withdrawals_agree() {
     stays_covered(old state, state, key.0)
   } by {

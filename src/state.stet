@@ -1,5 +1,5 @@
 // The stored data.
-part consistency, state_rules
+part consistency, state_rules, withdrawals
 
 import error
 import json { RawJson }
@@ -83,7 +83,8 @@ pub data Candidate {
   withdrawn: Bool = false,
 }
 
-// `dropped` has those that were withdrawn, and will never have a result at their level.
+// `dropped` has those that were withdrawn, and will never have a result at their level. That word
+// and the others for withdrawn candidates are explained together in withdrawals.stet.
 pub data CandidateIndexes {
   untried: store.Index<Text>,
   crashed: store.Index<(Text, Level, Int)>,
@@ -252,7 +253,7 @@ pub type State {
   pub results: store.Table<ResultKey, Result, store.InMemory, ResultIndexes> = store.Table(),
   // The keys of the results that are `barred`. It's not an index, because a proof can't follow the
   // count of an index's rows before a key.
-  pub barred: store.Table<ResultKey, ()> = store.Table(),
+  pub readonly barred: store.Table<ResultKey, ()> = store.Table(),
   // There's one for each result. They're large and seldom read, so they stay out of memory.
   pub saved_states: store.Table<(Text, Number, Level), SavedState, store.OnDisk> = store.Table(),
   // By run, for a crash whose message isn't empty. In memory, one broken machine could fill it.
@@ -291,28 +292,6 @@ pub fn State.add_candidate(edit self, study_id: Str, settings: Str) {
   number = @candidates.count_under(study_id) + 1
   @candidates.insert((study_id, number), Candidate {})
   @settings.insert((study_id, number), settings)
-}
-
-// Returns false if it was already withdrawn.
-pub fn State.withdraw(edit self, study_id: Str, number: Number) -> Bool {
-  claim if (old self).is_consistent() { @is_consistent() }
-  claim (old self).candidates.row((study_id, number)) is some(was)
-    and result == not was.withdrawn
-    and @candidates.row((study_id, number)) == Candidate { ..was, withdrawn: true }
-  claim @candidates.differs_only_at((old self).candidates, (study_id, number))
-
-  var candidate = @candidate(study_id, number)
-  if candidate.withdrawn { return false }
-  candidate.withdrawn = true
-  @candidates.put((study_id, number), candidate)
-
-  latest = @results.find(it => it.candidate, (study_id, number, candidate.level))
-  if latest is some((key, result)) and result.promotion is none {
-    @results.put(key, Result { ..result, barred: true })
-    @barred.insert(key, ())
-  }
-
-  true
 }
 
 pub fn State.settings_of(self, study_id: Str, number: Number) -> RawJson {
