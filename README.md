@@ -252,7 +252,7 @@ room to save it.
 - A run resumes from its own candidate's state at the level below.
 - Looking up another machine's run fails just as it does for a run that doesn't exist.
 
-**Proved of finalists** (src/reserve.stet, src/obstacles.stet and src/finishing.stet), for tables of
+**Proved of finalists** (src/reserve.stet, src/obstacles.stet and src/schedule_proofs.stet), for tables of
 under 2^50 rows:
 
 - `finalists_covered`, the open places and `reserved` are worked out from the stored rows as

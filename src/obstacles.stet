@@ -1,7 +1,7 @@
 // A withdrawn candidate's result keeps its rank, so it can take a place in the top share from which
 // nobody is promoted. A plan for finalists has to widen the share by one for each such obstacle.
 // withdrawals.stet explains the words that are used here.
-part obstacles_spec
+part obstacles_proofs, obstacles_spec
 
 import server/store
 import ./score

@@ -273,7 +273,7 @@ pub proof fn result_uncovers_nobody(before: State, after: State, id: Text, key: 
   }
 }
 
-// ## What finishing.stet needs to know of plans
+// ## What schedule_proofs.stet needs to know of plans
 
 proof fn idle_level_is_empty(state: State, study_id: Str, level: Int) {
   require is_idle(state, study_id)

@@ -1,6 +1,6 @@
 // Which run a machine gets when it asks for work. Promotions are decided here, at each claim and
 // from the results so far, which is why no machine waits for a round to end.
-part finishing, schedule_spec
+part schedule_proofs, schedule_spec
 
 import ./obstacles { in_the_way, keeps_results, obstacles_at, served_before }
 import ./reserve {

@@ -23,6 +23,10 @@ pub spec fn is_under_way(state: State, study_id: Str, id: Text) -> Bool {
   state.runs.row(id) is some(run) and run.study == study_id and run.outcome is :running
 }
 
+pub spec fn is_idle(state: State, study_id: Str) -> Bool {
+  every id: Text { not is_under_way(state, study_id, id) }
+}
+
 spec fn has_work_at(state: State, study_id: Str, study: Study, level: Int, avoided: Text?) -> Bool {
   has_newcomer = if level == 0 {
     has_untried(state, study_id)
@@ -167,33 +171,4 @@ spec fn yields_to_first_run(state: State, study_id: Str, study: Study, level: In
 // Whether promotions into this level have to wait, because a retry there may fill an open place.
 spec fn yields_to_retry(state: State, study_id: Str, study: Study, level: Int) -> Bool {
   has_open_place(state, study_id, study, level) and has_retry(state, study_id, study, level, none)
-}
-
-proof fn no_worse_is_a_leader(state: State, study: Study, key: ResultKey, leader: ResultKey) {
-  require key.0 == leader.0 and key.1 == leader.1 and not beats(leader, key)
-  require is_promotable(state, key) and is_leader(state, study, leader)
-  claim is_leader(state, study, key)
-
-  // Whatever beats this result beats the leader too, so its rank is no worse.
-  prove every other: ResultKey {
-    if state.betters(key).has(other) { state.betters(leader).has(other) }
-  }
-
-  prove state.betters(key).size() <= state.betters(leader).size()
-}
-
-// Whatever the study's share, a level's worst result, or its only one, is never a leader.
-pub proof fn leader_beats_someone(state: State, study: Study, key: ResultKey) {
-  require is_leader(state, study, key)
-  claim any other: ResultKey { state.rivals(key).has(other) and beats(key, other) }
-
-  spec others = state.rivals(key).without(key)
-
-  // There are too many others for them all to be better.
-  prove others.size() > state.betters(key).size()
-  if every other: ResultKey {
-    if others.has(other) { state.betters(key).has(other) }
-  } {
-    prove others.size() <= state.betters(key).size()
-  }
 }

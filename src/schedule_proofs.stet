@@ -1,10 +1,41 @@
-// Why a study can't finish short of its covered finalists: while any place is open and no run is
-// under way, the lowest level that has one also has a candidate to fill it. None of this runs.
+// Lemmas about the scheduler, in the terms of schedule_spec.stet. None of this runs.
 part of schedule
 
-pub spec fn is_idle(state: State, study_id: Str) -> Bool {
-  every id: Text { not is_under_way(state, study_id, id) }
+// ## Leaders
+
+proof fn no_worse_is_a_leader(state: State, study: Study, key: ResultKey, leader: ResultKey) {
+  require key.0 == leader.0 and key.1 == leader.1 and not beats(leader, key)
+  require is_promotable(state, key) and is_leader(state, study, leader)
+  claim is_leader(state, study, key)
+
+  // Whatever beats this result beats the leader too, so its rank is no worse.
+  prove every other: ResultKey {
+    if state.betters(key).has(other) { state.betters(leader).has(other) }
+  }
+
+  prove state.betters(key).size() <= state.betters(leader).size()
 }
+
+// Whatever the study's share, a level's worst result, or its only one, is never a leader.
+pub proof fn leader_beats_someone(state: State, study: Study, key: ResultKey) {
+  require is_leader(state, study, key)
+  claim any other: ResultKey { state.rivals(key).has(other) and beats(key, other) }
+
+  spec others = state.rivals(key).without(key)
+
+  // There are too many others for them all to be better.
+  prove others.size() > state.betters(key).size()
+  if every other: ResultKey {
+    if others.has(other) { state.betters(key).has(other) }
+  } {
+    prove others.size() <= state.betters(key).size()
+  }
+}
+
+// ## A study can't finish short of its covered finalists
+//
+// While any place is open and no run is under way, the lowest level that has one also has a
+// candidate to fill it.
 
 // No run is under way, and none may start.
 spec fn is_over(state: State, study_id: Str, study: Study) -> Bool {
