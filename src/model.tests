@@ -145,7 +145,7 @@ pub fn Model.ranking(self, level: Int) -> List<Int> {
 
 // What a candidate would be doing if nothing were kept for finalists, or why it would have stopped,
 // and the level of its next run.
-fn Model.standing(self, number: Int) -> (Text, Int) {
+fn Model.status_before_reserve(self, number: Int) -> (Text, Int) {
   own = @attempts.filter(attempt => attempt.number == number)
   var level = 0
   if @withdrawn.has(number) and not own.any(attempt => attempt.ending is :under_way) {
@@ -177,28 +177,28 @@ pub data Plan { finalists: Int, open_places: List<Int>, cost: Int }
 
 // Returns none unless it's within reach.
 fn Model.plan_for(self, finalists: Int) -> Plan? {
-  standings = List.filled_by(@candidates, i => @standing(i + 1))
+  statuses = List.filled_by(@candidates, i => @status_before_reserve(i + 1))
   var needs = List.filled(@costs.size, 0), open_places = List.filled(@costs.size, 0)
   needs[@costs.size - 1] = finalists
   for level in reverse 0..@costs.size {
     under_way = @under_way().count(attempt => attempt.level == level)
     open_places[level] = max(needs[level] - @ranking(level).size - under_way, 0)
     if level > 0 and open_places[level] > 0 {
-      entrants = needs[level] + @set_aside_at(standings, level)
+      entrants = needs[level] + @set_aside_at(statuses, level)
       needs[level - 1] = @one_in * (entrants + @in_the_way(level - 1, entrants))
     }
   }
 
   cost = List.filled_by(@costs.size, level => open_places[level] * @costs[level]).sum()
-  has_candidates = open_places[0] == 0 or @candidates >= needs[0] + @set_aside_at(standings, 0)
+  has_candidates = open_places[0] == 0 or @candidates >= needs[0] + @set_aside_at(statuses, 0)
   if cost <= @available() and has_candidates { Plan { finalists, open_places, cost } } else { none }
 }
 
 // Those that have stopped at this level with no result there.
-fn Model.set_aside_at(self, standings: [(Text, Int)], level: Int) -> Int {
+fn Model.set_aside_at(self, statuses: [(Text, Int)], level: Int) -> Int {
   ranking = @ranking(level)
   var count = 0
-  for i, (status, at) in standings {
+  for i, (status, at) in statuses {
     if status is "crashed" | "withdrawn" and at == level and not ranking.has(i + 1) { count += 1 }
   }
 
@@ -229,12 +229,12 @@ pub fn Model.plan(self) -> Plan {
 }
 
 // What each candidate is doing, or why it has stopped, and the level of its next run.
-pub fn Model.standings(self) -> List<(Text, Int)> {
+pub fn Model.statuses(self) -> List<(Text, Int)> {
   plan = @plan()
   var to_leave = plan.cost
   if @ranking(@costs.size - 1).size < plan.finalists { to_leave += @crash_allowance }
   List.filled_by(@candidates, i => {
-    (status, level) = @standing(i + 1)
+    (status, level) = @status_before_reserve(i + 1)
     may_start = plan.open_places[level] > 0 or @available() - @costs[level] >= to_leave
     (if status == "waiting" and not may_start { "budget_reserved" } else { status }, level)
   })
@@ -253,7 +253,7 @@ fn Model.promoted(self, level: Int) -> Int {
 }
 
 fn Model.first_run_may_start(self) -> Bool {
-  for i, (status, _) in @standings() {
+  for i, (status, _) in @statuses() {
     if status == "waiting" and not @attempts.any(it => it.number == i + 1) { return true }
   }
 
@@ -261,8 +261,8 @@ fn Model.first_run_may_start(self) -> Bool {
 }
 
 fn Model.passes_over_at(self, machine: Int, level: Int) -> Bool {
-  for i, standing in @standings() {
-    if standing == ("waiting", level) and @must_pass_over(machine, i + 1) { return true }
+  for i, status in @statuses() {
+    if status == ("waiting", level) and @must_pass_over(machine, i + 1) { return true }
   }
 
   false
@@ -278,7 +278,7 @@ fn Model.skips_promotions(self, machine: Int, level: Int) -> Bool {
 // crashes first, and then the best from the level below.
 pub fn Model.next(self, machine: Int) -> (Int, Int)? {
   var waiting = List<(Int, Int, Int, Int)>()
-  for i, (status, level) in @standings() {
+  for i, (status, level) in @statuses() {
     number = i + 1
     if status != "waiting" or @must_pass_over(machine, number) { continue }
     crashes = @attempts.count(attempt => attempt.number == number and attempt.level == level)
@@ -295,5 +295,5 @@ pub fn Model.next(self, machine: Int) -> (Int, Int)? {
 }
 
 pub fn Model.is_finished(self) -> Bool {
-  not @standings().any(standing => standing.0 is "waiting" | "running")
+  not @statuses().any(((status, _)) => status is "waiting" | "running")
 }

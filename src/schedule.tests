@@ -35,7 +35,7 @@ fn finalists_covered(state: State, study_id: Str) -> Int {
   reserve_of(state, study_id, state.study(study_id)).plan.finalists
 }
 
-// The route refuses a paused machine before it asks the scheduler, so main.tests covers that.
+// The route refuses a paused machine before it asks the scheduler, so the scenes cover that.
 fn claim_in_both(edit state: State, study_id: Str, edit model: Model, machine: Int) {
   id = "{study_id}-run{model.attempts.size}"
   covered = finalists_covered(state, study_id)
@@ -124,12 +124,12 @@ fn expect_agreement(state: State, study_id: Str, model: Model) {
     expect model.ranking(model.costs.size - 1).size >= plan.finalists and plan.cost == 0
   }
 
-  standings = model.standings()
+  statuses = model.statuses()
   for number in 1..=model.candidates {
     status =
       progress.status(state, study_id, study, reserve, number, state.candidate(study_id, number))
     word = if status is :stopped(reason) { reason.code() } else { status.label() }
-    expect word == standings[number - 1].0
+    expect word == statuses[number - 1].0
   }
 }
 

@@ -190,13 +190,13 @@ fn expect_agreement(study: Str, model: Model) {
   expect_leaders(analyst().get("/studies"), "items.0.", model)
   plan = model.plan()
   expect plan_of(study) == (plan.finalists, plan.cost, plan.open_places)
-  standings = model.standings()
+  statuses = model.statuses()
   listed = analyst().get("{study}/candidates")
   expect listed.int_at("items.size") == model.candidates
   for i in 0..model.candidates {
     status = listed.text_at("items.{i}.status")
     word = if status == "stopped" { listed.text_at("items.{i}.reason.code") } else { status }
-    expect word == standings[i].0
+    expect word == statuses[i].0
   }
 }
 
