@@ -4,12 +4,35 @@ import http.client, json, os, random, statistics, subprocess, time
 TOKEN = "a-long-token-for-this-script"
 
 
-def start(**settings):
-    env = dict(os.environ, ANALYST_TOKENS="thandi:" + TOKEN, **settings)
-    with open("server.log", "a") as log:
-        server = subprocess.Popen([os.environ["PROGRAM"]], env=env, stdout=subprocess.PIPE, stderr=log)
-    assert server.stdout.readline(), "the server didn't start"
-    return server
+class Server:
+    """Runs the built server, with these environment variables, until its `with` block ends."""
+
+    def __init__(self, **settings):
+        self.env = dict(os.environ, ANALYST_TOKENS="thandi:" + TOKEN, **settings)
+
+    def __enter__(self):
+        self._start()
+        return self
+
+    def __exit__(self, *_):
+        self._kill()
+
+    def kill_and_restart(self):
+        self._kill()
+        self._start()
+
+    def expect_clean_stop(self):
+        self.process.terminate()
+        assert self.process.wait(30) == 0, "the server didn't stop cleanly"
+
+    def _start(self):
+        with open("server.log", "a") as log:
+            self.process = subprocess.Popen([os.environ["PROGRAM"]], env=self.env, stdout=subprocess.PIPE, stderr=log)
+        assert self.process.stdout.readline(), "the server didn't start"
+
+    def _kill(self):
+        self.process.kill()
+        self.process.wait()
 
 
 def call(method, path, body=None, token=TOKEN, refused_with=None, idempotency_key=None):
@@ -49,6 +72,12 @@ def new_study(**plan):
     return "/studies/" + call("POST", "/studies", dict(name="clinic visits", **plan))["id"]
 
 
+def add_candidates(study, count):
+    """Adds them in the largest batches that a request may have."""
+    for done in range(0, count, 10_000):
+        call("POST", study + "/candidates", {"settings": [0] * min(count - done, 10_000)})
+
+
 def enroll(study):
     return call("POST", study + "/machines", {"name": "rig"})["key"]
 
@@ -75,3 +104,10 @@ def median_claim_seconds(key):
         assert "id" in call("POST", "/runs", token=key)
         seconds.append(time.monotonic() - began)
     return statistics.median(seconds)
+
+
+def expect_quick_claims(key, usual_seconds, slack_seconds=0.01):
+    """A claim takes about a millisecond, and one that walked a large table would take tens of times as long.
+    The scripts run side by side, so the factor and the slack leave room for a machine that has become busy."""
+    seconds = median_claim_seconds(key)
+    assert seconds < 5 * usual_seconds + slack_seconds, (seconds, usual_seconds)

@@ -3,7 +3,7 @@
 candidates."""
 import random
 from concurrent.futures import ThreadPoolExecutor
-from client import call, enroll, median_claim_seconds, new_study, start, work
+from client import Server, add_candidates, call, enroll, expect_quick_claims, median_claim_seconds, new_study, work
 
 
 def finalists_finish():
@@ -23,18 +23,14 @@ def claims_stay_quick():
     """With 100,000 candidates, asking for a million finalists takes about as long as for none."""
     for levels, covered in [([1], 100_000), ([1, 3, 9], 25_000), (list(range(1, 33)), 0)]:
         study = new_study(levels=levels, budget=10**15, promote_one_in=2)
-        for _ in range(10):
-            call("POST", study + "/candidates", {"settings": [0] * 10_000})
+        add_candidates(study, 100_000)
         key = enroll(study)
         without = median_claim_seconds(key)
         assert call("PATCH", study, {"finalists": 10**6})["finalists_covered"] == covered
-        assert median_claim_seconds(key) < 5 * without + 0.01
+        expect_quick_claims(key, without)
         assert len(call("GET", study + "/candidates?limit=1000")["items"]) == 1000
 
 
-server = start()
-try:
+with Server():
     finalists_finish()
     claims_stay_quick()
-finally:
-    server.kill()

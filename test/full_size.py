@@ -4,7 +4,7 @@ an outage with thousands of runs under way, and with little memory."""
 import base64, os, random
 from concurrent.futures import ThreadPoolExecutor
 from datetime import datetime
-from client import all_items, call, enroll, new_study, start, status_for_length, work
+from client import Server, add_candidates, all_items, call, enroll, new_study, status_for_length, work
 
 BUDGET = 5_000
 
@@ -60,7 +60,7 @@ def size_limits():
 def largest_crash_reports():
     """A report of 16 MiB is accepted, even if it's all escapes, and one byte more is refused."""
     study = new_study(levels=[1], budget=10)
-    call("POST", study + "/candidates", {"settings": [0]})
+    add_candidates(study, 1)
     key = enroll(study)
     room = (16 << 20) - len('{"message": ""}')
     run = "/runs/" + call("POST", "/runs", token=key)["id"]
@@ -103,7 +103,7 @@ def claim_thousands():
     """Leaves more runs under way than a start renews in one change."""
     count = 2_500
     study = new_study(levels=[1], budget=10 * count, max_crashes_in_a_row=2**63 - 1)
-    call("POST", study + "/candidates", {"settings": [0] * (count + 2)})
+    add_candidates(study, count + 2)
     broken, healthy = enroll(study), enroll(study)
     runs = [call("POST", "/runs", token=broken, idempotency_key=f"claim-{step}") for step in range(count)]
     return broken, healthy, runs
@@ -141,7 +141,7 @@ def machines_cannot_fill_memory():
     count, text = 3_200, "t" * 16_384
     for route, report in [("result", {"error": 1, "state": text}), ("crash", {"effort_used": 0, "message": text})]:
         study = new_study(levels=[1], budget=count, max_crashes=1, max_crashes_in_a_row=count)
-        call("POST", study + "/candidates", {"settings": [0] * count})
+        add_candidates(study, count)
         key = enroll(study)
         for step in range(count):
             run = call("POST", "/runs", token=key, idempotency_key=f"claim-{step}")
@@ -149,32 +149,18 @@ def machines_cannot_fill_memory():
         assert [run.get("message") for run in all_items(study + "/runs")] == [report.get("message")] * count
 
 
-def with_little_memory(test):
-    server = start(STET_MEMORY="64M", DATA=test.__name__)
-    try:
+for test in [claims_can_be_repeated, machines_cannot_fill_memory]:
+    with Server(STET_MEMORY="64M", DATA=test.__name__):
         test()
-    finally:
-        server.kill()
-        server.wait()
 
-
-with_little_memory(claims_can_be_repeated)
-with_little_memory(machines_cannot_fill_memory)
-
-server = start()
-try:
+with Server() as server:
     large, state = largest_values()
     size_limits()
     largest_crash_reports()
     study = whole_study()
     claimed = claim_thousands()
-    server.kill()
-    server.wait()
-    server = start()
+    server.kill_and_restart()
     check(study)
     check_renewed_and_passed_over(*claimed)
     assert call("GET", large + "/candidates/1/states/0")["state"] == state
-    server.terminate()
-    assert server.wait(30) == 0, "the server didn't stop cleanly"
-finally:
-    server.kill()
+    server.expect_clean_stop()

@@ -2,14 +2,13 @@
 """Revokes machines that have many runs under way, on the built server."""
 import time
 from concurrent.futures import ThreadPoolExecutor
-from client import call, enroll, median_claim_seconds, new_study, start
+from client import Server, add_candidates, call, enroll, expect_quick_claims, median_claim_seconds, new_study
 
 
 def study_held_by_one(count):
     """Returns a study, the key of a machine with one run, and the path of one with `count`."""
     study = new_study(levels=[2, 6], budget=10**15, finalists=10, lease_seconds=30 * 86_400)
-    for _ in range(10):
-        call("POST", study + "/candidates", {"settings": [0] * 10_000})
+    add_candidates(study, 100_000)
     other = enroll(study)
     call("POST", "/runs", token=other)
     machine = call("POST", study + "/machines", {"name": "dead"})
@@ -27,20 +26,21 @@ def expect_lapsed(study, count):
     assert [each["crashes_in_a_row"] for each in call("GET", study + "/machines")["items"]] == [0, count]
 
 
-server = start()
-try:
+def lapses_are_quick():
     study, other, machine = study_held_by_one(60_000)
     before = median_claim_seconds(enroll(study_held_by_one(0)[0]))
     call("DELETE", machine)
     expect_lapsed(study, 60_000)
-    assert median_claim_seconds(other) < 5 * before + 0.01
+    expect_quick_claims(other, before)
 
-    # A restart goes on with the lapses that a kill has cut short.
+
+def lapses_go_on_after_a_kill(server):
     study, _, machine = study_held_by_one(5_001)
     call("DELETE", machine)
-    server.kill()
-    server.wait()
-    server = start()
+    server.kill_and_restart()
     expect_lapsed(study, 5_001)
-finally:
-    server.kill()
+
+
+with Server() as server:
+    lapses_are_quick()
+    lapses_go_on_after_a_kill(server)

@@ -3,12 +3,7 @@
 candidates and past thousands of withdrawn results."""
 import random
 from concurrent.futures import ThreadPoolExecutor
-from client import call, enroll, median_claim_seconds, new_study, start
-
-
-def add(study, count):
-    for done in range(0, count, 10_000):
-        call("POST", study + "/candidates", {"settings": [0] * min(count - done, 10_000)})
+from client import Server, add_candidates, call, enroll, expect_quick_claims, median_claim_seconds, new_study
 
 
 def withdraw(study, first, last, **options):
@@ -17,22 +12,22 @@ def withdraw(study, first, last, **options):
 
 def untried_are_skipped():
     study = new_study(levels=[1, 3, 9], budget=10**15, promote_one_in=2)
-    add(study, 110_000)
+    add_candidates(study, 110_000)
     key = enroll(study)
     before = median_claim_seconds(key)
     withdraw(study, 1_001, 11_001, refused_with=400)
     for first in range(102, 100_102, 10_000):
         assert withdraw(study, first, first + 9_999) == {"withdrawn": 10_000}
     assert call("POST", "/runs", token=key)["candidate"] == 100_102
-    assert median_claim_seconds(key) < 5 * before + 0.01
+    expect_quick_claims(key, before)
     assert call("PATCH", study, {"finalists": 10**6})["finalists_covered"] == 2_500
-    assert median_claim_seconds(key) < 5 * before + 0.01
+    expect_quick_claims(key, before)
 
 
 def results_are_skipped(count, error_of):
     """The first half of `count` candidates with results are withdrawn."""
     study = new_study(levels=[1, 10**9], budget=count, promote_one_in=2)  # so nobody is promoted yet
-    add(study, 2 * count)
+    add_candidates(study, 2 * count)
     key = enroll(study)
 
     def score(_):
@@ -45,16 +40,13 @@ def results_are_skipped(count, error_of):
     before = median_claim_seconds(key)
     for first in range(1, count // 2, 10_000):
         withdraw(study, first, min(first + 9_999, count // 2))
-    after = median_claim_seconds(key)
+    slack = 0.02  # With finalists, each plan that a claim tries has to search the withdrawn results.
+    expect_quick_claims(key, before, slack)
     assert call("PATCH", study, {"finalists": 10**6})["finalists_covered"] > 0
-    with_finalists = median_claim_seconds(key)
-    assert max(after, with_finalists) < 5 * before + 0.02
+    expect_quick_claims(key, before, slack)
 
 
-server = start()
-try:
+with Server():
     untried_are_skipped()
     results_are_skipped(4_000, lambda _: 0.5)
     results_are_skipped(4_000, lambda number: random.Random(number).random())
-finally:
-    server.kill()
