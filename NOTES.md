@@ -50,6 +50,7 @@ README.md explains the words that are used here.
 - Each crash or lapse adds one to its machine's `crashes_in_a_row`, even if the machine is paused or
   revoked, or the candidate is withdrawn.
 - A paused machine's new claim is refused even if there's no work.
-- No machine passes over a retry for a crash in data from before machines could be paused.
+- In data from before machines could be paused, studies get the default limit and machines' counts
+  start at 0. No machine passes over a retry for a crash from back then.
 - A revoked machine's runs lapse just after the reply, even if the service restarts in between. After
   a full disk, they lapse within a minute of there being room.
