@@ -35,8 +35,12 @@ class Server:
         self.process.wait()
 
 
+def connect():
+    return http.client.HTTPConnection("127.0.0.1", int(os.environ["PORT"]), timeout=60)
+
+
 def call(method, path, body=None, token=TOKEN, refused_with=None, idempotency_key=None):
-    connection = http.client.HTTPConnection("127.0.0.1", int(os.environ["PORT"]), timeout=60)
+    connection = connect()
     headers = {"authorization": "Bearer " + token, "content-type": "application/json"}
     if idempotency_key:
         headers["idempotency-key"] = idempotency_key
@@ -51,7 +55,7 @@ def call(method, path, body=None, token=TOKEN, refused_with=None, idempotency_ke
 
 def status_for_length(path, token, length):
     """Sends only the headers of a POST, since the server needn't read a body that it refuses."""
-    connection = http.client.HTTPConnection("127.0.0.1", int(os.environ["PORT"]), timeout=60)
+    connection = connect()
     headers = {"authorization": "Bearer " + token, "content-type": "application/json", "content-length": length}
     connection.request("POST", path, None, headers)
     status = connection.getresponse().status
